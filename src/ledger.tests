@@ -1,0 +1,60 @@
+import ./samples { credit, invoice, receipt }
+
+fn sample_ledger() -> Ledger {
+  books = Books {
+    invoices: [invoice("A", 100), invoice("B", 100)],
+    receipts: [receipt("R", 70)],
+    credits: [credit("C", 25), credit("D", 25, "Birch")],
+  }
+
+  Ledger.open(books, 5)
+}
+
+fn entry(source: Source, amount: Amount, to: Str = "A") -> Entry {
+  Entry { receipt: "R", invoice: to, source, amount }
+}
+
+test "a payment, a credit and a fee settle an invoice" {
+  var ledger = sample_ledger()
+  ledger.post(entry(:payment, 70))
+  ledger.post(entry(:credit("C"), 25))
+  ledger.post(entry(:fee, 5))
+  expect ledger.invoices.get("A")
+    == InvoiceAccount { invoice: invoice("A", 100), paid: 70, credited: 25, fees: 5, unpaid: 0 }
+  expect ledger.receipts.get("R")?.remaining == 0
+  expect ledger.credits.get("C")?.remaining == 0
+}
+
+test "an entry that would break a rule is refused" {
+  var ledger = sample_ledger()
+  expect ledger.post(entry(:payment, 100.01)) fails :invoice_overpaid
+  expect ledger.post(entry(:payment, 70.01)) fails :receipt_overspent
+  expect ledger.post(entry(:credit("D"), 1)) fails :another_customers_credit
+  expect ledger.post(entry(:credit("E"), 1)) fails :unknown_record
+  expect ledger.post(entry(:payment, 1, to: "Z")) fails :unknown_record
+}
+
+test "a credit or an allowance that one invoice used up is gone for the next" {
+  var ledger = sample_ledger()
+  ledger.post(entry(:credit("C"), 25))
+  ledger.post(entry(:fee, 5))
+  expect ledger.post(entry(:credit("C"), 0.01, to: "B")) fails :credit_overspent
+  expect ledger.post(entry(:fee, 0.01, to: "B")) fails :fee_too_large
+}
+
+test "two records of one kind can't share an id" {
+  expect Ledger.open(Books { invoices: [invoice("A", 1), invoice("A", 2)] }, 0) fails DuplicateId {
+    kind: :invoice,
+    id: "A",
+  }
+
+  expect Ledger.open(Books { receipts: [receipt("A", 1), receipt("A", 1)] }, 0) fails DuplicateId {
+    kind: :receipt,
+    id: "A",
+  }
+
+  expect Ledger.open(Books { credits: [credit("A", 1), credit("A", 2)] }, 0) fails DuplicateId {
+    kind: :credit,
+    id: "A",
+  }
+}

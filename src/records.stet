@@ -1,0 +1,30 @@
+// The records that the matcher takes in.
+pub module
+
+import time { Date }
+
+pub type Money = Decimal(2)
+pub type Amount = Money where it > 0, "must be more than zero"
+pub type Balance = Money where it >= 0, "can't be negative"
+pub type Name = Text where not it.is_blank(), "can't be blank"
+
+// `amount` is what is still open on the invoice.
+pub data Invoice { id: Name, customer: Name, issued: Date, due: Date, amount: Amount }
+
+// `payer` and `reference` are as the bank gives them, and may be empty.
+pub data Receipt { id: Name, payer: Text, reference: Text, date: Date, amount: Amount }
+
+// An amount that the business owes back to a customer.
+pub data CreditNote { id: Name, customer: Name, issued: Date, amount: Amount }
+
+pub data Books {
+  invoices: List<Invoice> = [],
+  receipts: List<Receipt> = [],
+  credits: List<CreditNote> = [],
+}
+
+pub table RecordKind | noun: Str {
+  invoice            | "invoice"
+  receipt            | "receipt"
+  credit             | "credit note"
+}
