@@ -1,0 +1,114 @@
+// The invoices and credit notes of a run, and the ways to find them from what a receipt says.
+import time { Date }
+import ./payers
+import ./records { Books, CreditNote, Invoice, Receipt }
+import ./words
+
+pub type DocumentKind = invoice | credit
+
+// An invoice or a credit note. A credit note is due on the day that it's issued.
+pub data Document { kind: DocumentKind, id: Text, customer: Text, issued: Date, due: Date }
+
+// A position in `Catalog.documents`.
+pub type DocumentIndex = Size
+
+// What a receipt's payer and reference point to.
+pub data Clues { customers: List<Text>, named: List<DocumentIndex> }
+
+// Shorter numbers turn up in references by chance, as days, months and "1 of 2".
+const min_bare_digits = 4
+
+pub type Catalog {
+  pub readonly documents: List<Document>,  // These are in order of due date.
+  directory: payers.Directory,
+  by_customer: Map<Text, List<DocumentIndex>> = Map(),
+  by_id_words: Map<List<Text>, List<DocumentIndex>> = Map(),
+  invoices_by_number: Map<Text, List<DocumentIndex>> = Map(),
+  most_id_words: Size = 0,
+}
+
+pub fn Catalog.new(books: Books) -> Catalog {
+  var documents = List<Document>()
+  for Invoice { id, customer, issued, due, .. } in books.invoices {
+    documents.push(Document { kind: :invoice, id, customer, issued, due })
+  }
+
+  for CreditNote { id, customer, issued, .. } in books.credits {
+    documents.push(Document { kind: :credit, id, customer, issued, due: issued })
+  }
+
+  documents.sort_by(document => (document.due, document.id[..]))
+
+  directory = payers.Directory.new(documents.map(document => document.customer))
+  var catalog = Catalog { documents, directory }
+  for index, document in documents {
+    catalog.by_customer.get_or_insert(document.customer, []).push(index)
+    id_words = words.split(document.id)
+    catalog.by_id_words.get_or_insert(id_words, []).push(index)
+    catalog.most_id_words = max(catalog.most_id_words, id_words.size)
+    if document.kind is :invoice and bare_number(id_words) is some(number) {
+      catalog.invoices_by_number.get_or_insert(number, []).push(index)
+    }
+  }
+
+  catalog
+}
+
+// Returns the 1042 of INV-1042, which is often all that a customer writes.
+fn bare_number(id_words: [Text]) -> Text? {
+  [_, number] = id_words else return none
+  is_bare = words.is_number(number) and number.size >= min_bare_digits
+  if is_bare and not words.is_number(id_words[0]) { number } else { none }
+}
+
+pub fn Catalog.documents_of(self, customer: Str) -> [DocumentIndex] {
+  @by_customer.get(customer) else panic("a customer is only known from their documents")
+}
+
+pub fn Catalog.clues(self, receipt: Receipt) -> Clues {
+  customers = @directory.customers_for(receipt.payer)
+  reference = words.split(receipt.reference)
+  var named = List<DocumentIndex>(), at = 0
+  while at < reference.size {
+    if @longest_id(reference[at..]) is some((size, matches)) {
+      named.append(@likeliest(matches, customers))
+      at += size
+    } else {
+      // A number alone could be anything, so it only names one of the payer's own invoices.
+      if @invoices_by_number.get(reference[at]) is some(matches) {
+        named.append(@belonging_to(matches, customers))
+      }
+
+      at += 1
+    }
+  }
+
+  named.sort()
+  named.dedup()
+  Clues { customers, named }
+}
+
+// Finds the longest id that the words begin with, and returns its size in words and its documents.
+fn Catalog.longest_id(self, text: [Text]) -> (Size, List<DocumentIndex>)? {
+  for size in reverse 1..min(@most_id_words, text.size) + 1 {
+    if @by_id_words.get(text[..size]) is some(matches) { return (size, matches) }
+  }
+
+  none
+}
+
+// Of documents whose ids read alike, prefers the payer's own, and then invoices to credit notes.
+fn Catalog.likeliest(self, matches: [DocumentIndex], customers: [Text]) -> List<DocumentIndex> {
+  var likeliest = @belonging_to(matches, customers)
+  if likeliest.is_empty() { likeliest = copy matches }
+  invoices = likeliest.filter(index => @documents[index].kind is :invoice)
+  if invoices.is_empty() { likeliest } else { invoices }
+}
+
+pub fn Catalog.belonging_to(
+  self,
+  indexes: [DocumentIndex],
+  customers: [Text],
+) -> List<DocumentIndex> {
+  indexes.filter(index => customers.has(@documents[index].customer))
+}
