@@ -19,7 +19,7 @@ pub data Clues { customers: List<Text>, named: List<DocumentIndex> }
 const min_bare_digits = 4
 
 pub type Catalog {
-  pub readonly documents: List<Document>,  // These are in order of due date.
+  pub readonly documents: List<Frozen<Document>>,  // These are in order of due date.
   directory: payers.Directory,
   by_customer: Map<Text, List<DocumentIndex>> = Map(),
   by_id_words: Map<List<Text>, List<DocumentIndex>> = Map(),
@@ -40,7 +40,7 @@ pub fn Catalog.new(books: Books) -> Catalog {
   documents.sort_by(document => (document.due, document.id[..]))
 
   directory = payers.Directory.new(documents.map(document => document.customer))
-  var catalog = Catalog { documents, directory }
+  var catalog = Catalog { documents: documents.map(document => Frozen.of(document)), directory }
   for index, document in documents {
     catalog.by_customer.get_or_insert(document.customer, []).push(index)
     id_words = words.split(document.id)

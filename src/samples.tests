@@ -1,5 +1,6 @@
 // Short ways to write records in tests. Days are counted from 1 January 2027.
 import time { Date }
+import ./ledger { Entry }
 import ./records { Amount, CreditNote, Invoice, Receipt }
 
 pub fn day(number: Int) -> Date {
@@ -23,4 +24,15 @@ pub fn receipt(
 
 pub fn credit(id: Str, amount: Amount, customer: Str = "Acme", issued: Int = 0) -> CreditNote {
   CreditNote { id, customer, issued: day(issued), amount }
+}
+
+// Writes entries as in "A credit C 20.00, A payment 80.00".
+pub fn show_entries(entries: [Entry]) -> Text {
+  shown = entries.map(entry => match entry.source {
+    :payment => "{entry.invoice} payment {entry.amount}"
+    :fee => "{entry.invoice} fee {entry.amount}"
+    :credit(id) => "{entry.invoice} credit {id} {entry.amount}"
+  })
+
+  shown.join(", ")
 }
