@@ -1,0 +1,98 @@
+// What speaks for an allocation, and how one allocation's evidence ranks against another's.
+pub module
+
+import time { Date }
+
+pub table Payer  | phrase: Str {
+  customer       | "the payer is the customer"
+  unknown        | "the payer isn't recognized"
+  other_customer | "the payer is another customer"
+}
+
+pub table Reference | phrase: Str {
+  names_these       | "the reference names what is paid"
+  names_more        | "the reference names this and more"
+  names_part        | "the reference names part of this"
+  names_none        | "the reference names none of it"
+}
+
+pub table Fit  | matches: Bool | phrase: Str {
+  exact        | true          | "the amount is exact"
+  less_fee     | true          | "the amount is short by a fee within the allowance"
+  part_payment | false         | "the amount pays part of what is owed"
+  overpayment  | false         | "the amount is more than is owed"
+  credit_left  | false         | "the amount leaves some credit unused"
+}
+
+// These are broad bands, best first, so that a day's difference seldom decides between invoices.
+pub table Timing | phrase: Str {
+  near_due       | "it came within a week of the due date"
+  within_terms   | "it came before the due date"
+  late           | "it came late"
+  early          | "it came before the invoice was issued"
+}
+
+const near_due_days = 7
+
+pub fn timing(received: Date, issued: Date, due: Date) -> Timing {
+  if received < issued { return :early }
+  days_late = time.days_between(due, received)
+  if days_late.abs() <= near_due_days {
+    :near_due
+  } else if days_late < 0 {
+    :within_terms
+  } else {
+    :late
+  }
+}
+
+pub data Evidence {
+  payer: Payer,
+  reference: Reference,
+  fit: Fit,
+  timing: Timing,  // With several invoices, this is the worst of theirs.
+  guesses: Size,   // How many of the invoices and credit notes the reference doesn't name.
+}
+
+// Strongest first. All receipts get their turn at one strength before any gets a turn at the next.
+pub type Strength =
+  | named_and_matching
+  | stranger_named_and_matching
+  | partly_named_and_matching
+  | named
+  | stranger_named
+  | one_exact
+  | other_customer_named_and_matching
+  | several_exact
+  | one_less_fee
+  | several_less_fee
+  | payer_only
+
+pub fn Strength.is_at_least(self, other: Strength) -> Bool { Int(self) <= Int(other) }
+
+table strength_of(payer: Payer, reference: Reference, fit: Fit, is_one_guess: Bool) -> Strength {
+  _               | :names_none | :exact              | true  => :one_exact
+  _               | :names_none | :exact              | false => :several_exact
+  _               | :names_none | :less_fee           | true  => :one_less_fee
+  _               | :names_none | :less_fee           | false => :several_less_fee
+  _               | :names_none | _                   | _     => :payer_only
+  _               | :names_part | _                   | _     => :partly_named_and_matching
+  :customer       | _           | :exact or :less_fee | _     => :named_and_matching
+  :customer       | _           | _                   | _     => :named
+  :unknown        | _           | :exact or :less_fee | _     => :stranger_named_and_matching
+  :unknown        | _           | _                   | _     => :stranger_named
+  :other_customer | _           | _                   | _     => :other_customer_named_and_matching
+}
+
+pub fn Evidence.strength(self) -> Strength { strength_of(@payer, @reference, @fit, @guesses == 1) }
+
+// A lower rank is better, and allocations of equal rank tie. No id or position has a part in it.
+pub type Rank = (Int, Bool, Bool, Int, Int)
+
+pub fn Evidence.rank(self) -> Rank {
+  (Int(@strength()), @fit != :exact, @reference == :names_more, @guesses, Int(@timing))
+}
+
+pub fn Evidence.reason(self) -> Text {
+  "{@payer.phrase}, {@reference.phrase}, {@fit.phrase}, and {@timing.phrase}"
+}
