@@ -1,6 +1,6 @@
 // Divides a receipt among invoices and credit notes that have already been chosen.
 import ./catalog { Document, DocumentKind }
-import ./ledger { Entry, Source }
+import ./ledger { Entry, Ledger, Source }
 import ./records { Amount, Balance, Money, Receipt }
 
 // A document with something left on it.
@@ -11,6 +11,26 @@ pub fn OpenItem.is_invoice(self) -> Bool { @document.kind is :invoice }
 // How much the item adds to what the customer has to send.
 pub fn OpenItem.net(self) -> Money {
   if @is_invoice() { @balance } else { -@balance }
+}
+
+pub fn balance(ledger: Ledger, kind: DocumentKind, id: Str) -> Balance {
+  found = match kind {
+    :invoice => ledger.invoices.get(id)?.unpaid
+    :credit => ledger.credits.get(id)?.remaining
+  }
+
+  found else panic("every document has an account")
+}
+
+pub fn has_one_customer(items: [OpenItem]) -> Bool {
+  first = items.first() else return false
+  items.all(item => item.document.customer == first.document.customer)
+}
+
+// One receipt may pay the invoices of several customers, but then it can't use any credit.
+pub fn can_go_together(items: [OpenItem]) -> Bool {
+  invoice_count = items.count(item => item.is_invoice())
+  invoice_count > 0 and (invoice_count == items.size or has_one_customer(items))
 }
 
 pub fn total(items: [OpenItem], kind: DocumentKind) -> Money {

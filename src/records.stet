@@ -28,3 +28,10 @@ pub table RecordKind | noun: Str {
   receipt            | "receipt"
   credit             | "credit note"
 }
+
+pub type OptionCount = Int where it >= 2, "must be at least 2"
+
+pub data Settings {
+  fee_allowance: Balance = 0,       // The most that a bank may have taken from one receipt.
+  options_shown: OptionCount = 10,  // How many allocations of a tie are spelled out.
+}

@@ -1,0 +1,20 @@
+// What can become of a receipt.
+pub module
+
+import ./evidence { Evidence }
+import ./ledger { Entry }
+
+pub data Allocation { entries: List<Entry>, evidence: Evidence }
+
+// Allocations that are equally well supported. `not_shown` counts those past `options_shown`.
+pub data Tie { options: List<Allocation>, not_shown: Size }
+
+pub table NoMatch | reason: Str {
+  already_paid    | "the invoices that it names are already paid"
+  unknown_payer   | "the payer isn't recognized, and the reference isn't enough"
+  other_customer  | "it names another customer's invoice, and the amount doesn't match"
+  no_fit          | "the amount doesn't match the customer's open invoices"
+}
+
+// Only an applied allocation is in the ledger.
+pub type Outcome = applied(Allocation) | tied(Tie) | unmatched(NoMatch)

@@ -1,0 +1,123 @@
+// Finds the best supported allocations of one receipt, given what is open in the ledger now.
+import ./allocation { OpenItem }
+import ./catalog { Catalog, Clues, DocumentIndex }
+import ./evidence { Evidence, Fit, Payer, Reference, Strength }
+import ./ledger { Ledger }
+import ./outcome { Allocation, NoMatch }
+import ./records { Amount, Balance, Receipt, Settings }
+import ./shortlist { Shortlist }
+import ./words
+
+pub data Search {
+  catalog: read Catalog,
+  ledger: read Ledger,
+  settings: Settings,
+  receipt: read Receipt,
+  clues: read Clues,
+}
+
+// Returns none if there's no allocation whose strength is at least `weakest`.
+pub fn Search.best(self, weakest: Strength) -> Shortlist? {
+  var best = Shortlist.new(@settings.options_shown)
+  named = @open_items(@clues.named)
+  @offer_if_matching(edit best, named, :names_these)
+
+  trusted = @trusted(named)
+  if not best.has_at_least(:named) { @offer_oldest_first(edit best, trusted, :names_these) }
+
+  if best.has_at_least(weakest) { best } else { none }
+}
+
+// Says why `best` finds nothing at any strength.
+pub fn Search.why_unmatched(self) -> NoMatch {
+  if @names_only_paid_invoices() { return :already_paid }
+  if @clues.customers.is_empty() { return :unknown_payer }
+  if @names_an_invoice() { :other_customer } else { :no_fit }
+}
+
+// Returns the named items that can be paid even if the amount doesn't match. Those are the payer's
+// own. If the payer is unknown they're the ones with more than a number for an id, since a number
+// can be in a stranger's reference by chance.
+fn Search.trusted(self, named: [OpenItem]) -> List<OpenItem> {
+  invoices = named.filter(
+    item => item.is_invoice()
+      and if @clues.customers.is_empty() {
+        not words.split(item.document.id).all(word => words.is_number(word))
+      } else {
+        @clues.customers.has(item.document.customer)
+      }
+  )
+  if not allocation.has_one_customer(invoices) { return invoices }
+  invoices + named.filter(
+    item => not item.is_invoice() and item.document.customer == invoices[0].document.customer
+  )
+}
+
+fn Search.names_an_invoice(self) -> Bool {
+  @clues.named.any(index => @catalog.documents[index].kind is :invoice)
+}
+
+fn Search.names_only_paid_invoices(self) -> Bool {
+  own = @catalog.belonging_to(@clues.named, @clues.customers)
+  meant = if @clues.customers.is_empty() { @clues.named } else { own }
+  invoices = meant.filter(index => @catalog.documents[index].kind is :invoice)
+  not invoices.is_empty() and @open_items(invoices).is_empty()
+}
+
+fn Search.open_items(self, indexes: [DocumentIndex]) -> List<OpenItem> {
+  indexes.filter_map(index => {
+    document = @catalog.documents[index]
+    OpenItem {
+      document,
+      balance: try Amount.of(allocation.balance(@ledger, document.kind, document.id)),
+    }
+  })
+}
+
+fn Search.offer_if_matching(self, edit best: Shortlist, items: [OpenItem], reference: Reference) {
+  if @fit(items).matches { @offer(edit best, items, reference) }
+}
+
+fn Search.offer_oldest_first(self, edit best: Shortlist, items: [OpenItem], reference: Reference) {
+  if @fit(items).matches { return @offer(edit best, items, reference) }
+  for order in allocation.oldest_first_orders(@receipt, items) {
+    @offer(edit best, order, reference)
+  }
+}
+
+fn Search.offer(self, edit best: Shortlist, items: [OpenItem], reference: Reference) {
+  if not allocation.can_go_together(items) { return }
+  support = @evidence(items, reference)
+  if not best.would_keep(support) { return }
+
+  fee = Balance(if support.fit is :less_fee { allocation.shortfall(@receipt, items) } else { 0 })
+  best.offer(Allocation { entries: allocation.entries(@receipt, items, fee), evidence: support })
+}
+
+fn Search.fit(self, items: [OpenItem]) -> Fit {
+  shortfall = allocation.shortfall(@receipt, items)
+  if shortfall == 0 { return :exact }
+  if shortfall > @settings.fee_allowance { return :part_payment }
+  if shortfall > 0 { return :less_fee }
+  if @receipt.amount > allocation.total(items, :invoice) { :overpayment } else { :credit_left }
+}
+
+fn Search.evidence(self, items: [OpenItem], reference: Reference) -> Evidence {
+  timings = items.filter(item => item.is_invoice()).map(item => {
+    evidence.timing(@receipt.date, item.document.issued, item.document.due)
+  })
+
+  Evidence {
+    payer: @payer(items),
+    reference,
+    fit: @fit(items),
+    timing: timings.max_by(timing => Int(timing)) else panic("an allocation has an invoice"),
+    guesses: 0,
+  }
+}
+
+fn Search.payer(self, items: [OpenItem]) -> Payer {
+  if @clues.customers.is_empty() { return :unknown }
+  is_own = items.any(item => @clues.customers.has(item.document.customer))
+  if is_own { :customer } else { :other_customer }
+}

@@ -1,0 +1,86 @@
+import ./records { Balance, CreditNote, Invoice }
+import ./samples { credit, invoice, receipt, show_entries }
+
+fn show(outcome: Outcome) -> Text {
+  match outcome {
+    :applied(allocation) => show_entries(allocation.entries)
+    :tied(tie) => "tie: {tie.options.map(option => show_entries(option.entries)).join(" | ")}"
+    :unmatched(why) => why.name
+  }
+}
+
+// Returns what became of each receipt, in the order given.
+fn run(
+  invoices: List<Invoice>,
+  receipts: List<Receipt>,
+  credits: List<CreditNote> = [],
+  fee: Balance = 0,
+) -> List<Text> {
+  settled = settle(Books { invoices, receipts, credits }, Settings { fee_allowance: fee })
+  receipts.map(one => show(settled.outcomes.get(one.id) else panic("a receipt has an outcome")))
+}
+
+test "a receipt pays the invoices that it names" {
+  invoices = [invoice("A1", 100), invoice("A2", 50), invoice("A3", 150)]
+  expect run(invoices, [receipt("R", 150, "A1 A2")]) == ["A1 payment 100.00, A2 payment 50.00"]
+}
+
+test "a shortfall is a fee up to the allowance, and a part payment beyond it" {
+  invoices = [invoice("A1", 100)]
+  expect run(invoices, [receipt("R", 95, "A1")], fee: 5) == ["A1 payment 95.00, A1 fee 5.00"]
+  expect run(invoices, [receipt("R", 94.99, "A1")], fee: 5) == ["A1 payment 94.99"]
+  expect run(invoices, [receipt("R", 99.99, "A1")]) == ["A1 payment 99.99"]
+}
+
+test "the last installment can be short by a fee" {
+  receipts = [receipt("R1", 60, "A1", on: 5), receipt("R2", 38, "A1", on: 20)]
+  expect run([invoice("A1", 100)], receipts, fee: 5)
+    == ["A1 payment 60.00", "A1 payment 38.00, A1 fee 2.00"]
+}
+
+test "an overpayment stays on the receipt" {
+  settled = settle(Books { invoices: [invoice("A1", 100)], receipts: [receipt("R", 120, "A1")] })
+  expect settled.ledger.receipts.get("R")?.remaining == 20
+}
+
+test "a second payment of one invoice isn't moved to another" {
+  receipts = [receipt("R1", 100, "A1", on: 6), receipt("R2", 100, "A1", on: 5)]
+  expect run([invoice("A1", 100), invoice("A2", 100)], receipts)
+    == ["already_paid", "A1 payment 100.00"]
+}
+
+test "a named credit note is used once, and only by its own customer" {
+  invoices = [invoice("A1", 100), invoice("A2", 100), invoice("B1", 100, "Birch")]
+  receipts = [
+    receipt("R1", 80, "B1 C1", payer: "Birch", on: 1),
+    receipt("R2", 80, "A1 C1", on: 2),
+    receipt("R3", 80, "A2 C1", on: 3),
+  ]
+  expect run(invoices, receipts, [credit("C1", 20)])
+    == ["B1 payment 80.00", "A1 credit C1 20.00, A1 payment 80.00", "A2 payment 80.00"]
+}
+
+test "a parent company can pay the invoices of two customers" {
+  invoices = [invoice("A1", 100), invoice("B1", 50, "Birch")]
+  expect run(invoices, [receipt("R", 150, "A1 B1", payer: each("Acme", "Holdings"))])
+    == ["A1 payment 100.00, B1 payment 50.00"]
+}
+
+test "a doubtful reference needs the amount to match" {
+  invoices = [invoice("2027", 100), invoice("B1", 100, "Birch")]
+  expect run(invoices, [receipt("R", 40, "rent 2027", payer: "Tenant")]) == ["unknown_payer"]
+  expect run(invoices, [receipt("R", 100, "2027", payer: "J Doe")]) == ["2027 payment 100.00"]
+  expect run(invoices, [receipt("R", 40, "B1", payer: "J Doe")]) == ["B1 payment 40.00"]
+  expect run(invoices, [receipt("R", 40, "B1")]) == ["other_customer"]
+}
+
+test "a part payment of two invoices that are due together is a tie" {
+  expect run([invoice("A1", 100), invoice("A2", 70)], [receipt("R", 30, "A1 A2")])
+    == ["tie: A1 payment 30.00 | A2 payment 30.00"]
+}
+
+test "amounts too large to add up are refused" {
+  huge: Money = 90_000_000_000_000_000
+  books = Books { invoices: [invoice("A1", huge), invoice("A2", huge)] }
+  expect settle(books) fails TotalTooLarge {}
+}
