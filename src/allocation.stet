@@ -1,7 +1,7 @@
 // Divides a receipt among invoices and credit notes that have already been chosen.
-import ./catalog { Document, DocumentKind }
+import ./catalog { Document }
 import ./ledger { Entry, Ledger, Source }
-import ./records { Amount, Balance, Money, Receipt }
+import ./records { Amount, Balance, DocumentKind, Money, Receipt }
 
 // A document with something left on it.
 pub data OpenItem { document: Frozen<Document>, balance: Amount }

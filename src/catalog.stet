@@ -1,10 +1,8 @@
 // The invoices and credit notes of a run, and the ways to find them from what a receipt says.
 import time { Date }
 import ./payers
-import ./records { Books, CreditNote, Invoice, Receipt }
+import ./records { Books, CreditNote, DocumentKind, Invoice, Receipt }
 import ./words
-
-pub type DocumentKind = invoice | credit
 
 // An invoice or a credit note. A credit note is due on the day that it's issued.
 pub data Document { kind: DocumentKind, id: Text, customer: Text, issued: Date, due: Date }

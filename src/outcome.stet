@@ -3,11 +3,18 @@ pub module
 
 import ./evidence { Evidence }
 import ./ledger { Entry }
+import ./records { DocumentKind }
 
 pub data Allocation { entries: List<Entry>, evidence: Evidence }
 
 // Allocations that are equally well supported. `not_shown` counts those past `options_shown`.
 pub data Tie { options: List<Allocation>, not_shown: Size }
+
+// Another unresolved receipt, whose claim on a document is at least as strong.
+pub data Rival { receipt: Text, kind: DocumentKind, document: Text }
+
+// A receipt's best allocation, which can't be applied without deciding against its rivals.
+pub data Contest { allocation: Allocation, rivals: List<Rival> }
 
 pub table NoMatch | reason: Str {
   already_paid    | "the invoices that it names are already paid"
@@ -17,4 +24,4 @@ pub table NoMatch | reason: Str {
 }
 
 // Only an applied allocation is in the ledger.
-pub type Outcome = applied(Allocation) | tied(Tie) | unmatched(NoMatch)
+pub type Outcome = applied(Allocation) | tied(Tie) | contested(Contest) | unmatched(NoMatch)

@@ -29,6 +29,12 @@ pub table RecordKind | noun: Str {
   credit             | "credit note"
 }
 
+// The kinds of record that a receipt can be set against.
+pub table DocumentKind | noun: Str {
+  invoice              | "invoice"
+  credit               | "credit note"
+}
+
 pub type OptionCount = Int where it >= 2, "must be at least 2"
 
 pub data Settings {

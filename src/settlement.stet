@@ -3,10 +3,12 @@ pub module
 
 import ./catalog { Catalog, Clues }
 import ./evidence { Strength }
+import ./holds { Holds }
 import ./ledger { Ledger }
-import ./outcome { Outcome, Tie }
+import ./outcome { Allocation, Contest, Outcome, Tie }
 import ./records { Books, Money, Receipt, Settings }
 import ./search { Search }
+import ./shortlist { Shortlist }
 
 pub data Settlement {
   ledger: Ledger,
@@ -24,36 +26,92 @@ pub fn settle(books: Books, settings: Settings = Settings {}) -> Settlement
     fails TotalTooLarge | ledger.DuplicateId {
   check_total(books, settings)
   sorted = in_date_order(books)
-  var ledger = Ledger.open(sorted, settings.fee_allowance)
-  catalog = Catalog.new(sorted)
-  var pending = sorted.receipts.map(receipt => Pending { receipt, clues: catalog.clues(receipt) })
-  var outcomes = Map<Text, Outcome>()
-  for strength in Strength.all {
-    for Pending { receipt, clues } in pending {
-      best = Search { catalog, ledger, settings, receipt, clues }.best(strength) else continue
-      outcomes[receipt.id] = if best.options is [only] {
-        for entry in only.entries {
-          ledger.post(entry) catch _ { panic("an allocation takes only what is open") }
-        }
-
-        :applied(only)
-      } else {
-        :tied(Tie { options: best.options, not_shown: best.not_shown })
-      }
-    }
-
-    pending.retain(waiting => not outcomes.has(waiting.receipt.id))
+  var run = Run {
+    ledger: Ledger.open(sorted, settings.fee_allowance),
+    catalog: Catalog.new(sorted),
+    settings,
   }
 
-  for Pending { receipt, clues } in pending {
-    outcomes[receipt.id] =
-      :unmatched(Search { catalog, ledger, settings, receipt, clues }.why_unmatched())
+  var pending =
+    sorted.receipts.map(receipt => Pending { receipt, clues: run.catalog.clues(receipt) })
+  for strength in Strength.all { run.take_turns(edit pending, strength) }
+
+  for waiting in pending {
+    run.outcomes[waiting.receipt.id] = :unmatched(run.search(waiting).why_unmatched())
   }
 
-  Settlement { ledger, outcomes }
+  Settlement { ledger: run.ledger, outcomes: run.outcomes }
 }
 
 type Pending { receipt: Receipt, clues: Clues }
+type Proposal { receipt: Text, best: Shortlist }
+
+type Run {
+  ledger: Ledger,
+  catalog: Catalog,
+  settings: Settings,
+  holds: Holds = Holds.new(),
+  outcomes: Map<Text, Outcome> = Map(),
+}
+
+fn Run.search(self, waiting: Pending) -> Search {
+  Search {
+    catalog: @catalog,
+    ledger: @ledger,
+    settings: @settings,
+    receipt: waiting.receipt,
+    clues: waiting.clues,
+  }
+}
+
+// Gives an outcome to each pending receipt that has evidence of this strength, earliest day first.
+// The receipts of one day all search the same ledger, so that none gains from being listed first.
+fn Run.take_turns(edit self, edit pending: List<Pending>, strength: Strength) {
+  for same_day in pending.chunks_by(waiting => waiting.receipt.date) {
+    proposals = same_day.filter_map(waiting => {
+      Proposal { receipt: waiting.receipt.id, best: try @search(waiting).best(strength) }
+    })
+
+    @decide(proposals)
+  }
+
+  pending.retain(waiting => not @outcomes.has(waiting.receipt.id))
+}
+
+fn Run.decide(edit self, proposals: [Proposal]) {
+  for proposal in proposals { @holds.hold(proposal.best.demands) }
+
+  // Applying a receipt lowers a balance and what is held of it by the same amount, so the order of
+  // this loop makes no difference to `can_meet`.
+  for Proposal { receipt, best } in proposals {
+    if best.options is [only] and @holds.can_meet(best.demands, @ledger) {
+      @holds.release(best.demands)
+      @apply(receipt, only)
+    } else {
+      @holds.mark_unresolved(receipt, best.demands)
+    }
+  }
+
+  for Proposal { receipt, best } in proposals {
+    if @outcomes.has(receipt) { continue }
+    @outcomes[receipt] = if best.options is [only] {
+      :contested(Contest {
+        allocation: only,
+        rivals: @holds.rivals(receipt, best.demands, @ledger),
+      })
+    } else {
+      :tied(Tie { options: best.options, not_shown: best.not_shown })
+    }
+  }
+}
+
+fn Run.apply(edit self, receipt: Str, allocation: Allocation) {
+  for entry in allocation.entries {
+    @ledger.post(entry) catch _ { panic("an allocation takes only what is open") }
+  }
+
+  @outcomes[receipt] = :applied(allocation)
+}
 
 // Once the total is known to fit, no sum of some of the amounts can overflow.
 fn check_total(books: Books, settings: Settings) {

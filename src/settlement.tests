@@ -5,6 +5,8 @@ fn show(outcome: Outcome) -> Text {
   match outcome {
     :applied(allocation) => show_entries(allocation.entries)
     :tied(tie) => "tie: {tie.options.map(option => show_entries(option.entries)).join(" | ")}"
+    :contested(contest) =>
+      "contested: {contest.rivals.map(rival => "{rival.document} by {rival.receipt}").join(", ")}"
     :unmatched(why) => why.name
   }
 }
@@ -83,4 +85,28 @@ test "amounts too large to add up are refused" {
   huge: Money = 90_000_000_000_000_000
   books = Books { invoices: [invoice("A1", huge), invoice("A2", huge)] }
   expect settle(books) fails TotalTooLarge {}
+}
+
+test "receipts of one day with an equal claim to an invoice all stay unresolved" {
+  receipts = [receipt("R1", 100, "A1"), receipt("R2", 100, "A1"), receipt("R3", 100, "A1")]
+  expect run([invoice("A1", 100)], receipts)
+    == ["contested: A1 by R2", "contested: A1 by R1", "contested: A1 by R1"]
+}
+
+test "receipts of one day with an equal claim to a credit note both stay unresolved" {
+  receipts = [receipt("R1", 80, "A1 C1"), receipt("R2", 80, "A2 C1")]
+  expect run([invoice("A1", 100), invoice("A2", 100)], receipts, [credit("C1", 20)])
+    == ["contested: C1 by R2", "contested: C1 by R1"]
+}
+
+test "receipts of one day share an invoice that has room for both" {
+  receipts = [receipt("R1", 60, "A1"), receipt("R2", 40, "A1")]
+  expect run([invoice("A1", 100)], receipts) == ["A1 payment 60.00", "A1 payment 40.00"]
+}
+
+test "a later receipt can take only what a tie doesn't need" {
+  invoices = [invoice("A1", 100), invoice("A2", 100)]
+  tied = receipt("R1", 30, "A1 A2", on: 1)
+  expect run(invoices, [tied, receipt("R2", 70, "A1")])[1] == "A1 payment 70.00"
+  expect run(invoices, [tied, receipt("R2", 70.01, "A1")])[1] == "contested: A1 by R1"
 }

@@ -1,5 +1,6 @@
 // Keeps the best supported allocations of one receipt.
 import ./evidence { Evidence, Strength }
+import ./holds { Demands }
 import ./outcome { Allocation }
 import ./records { OptionCount }
 
@@ -7,6 +8,7 @@ pub type Shortlist {
   options_shown: OptionCount,
   pub readonly options: List<Allocation> = [],
   pub readonly not_shown: Size = 0,
+  pub readonly demands: Demands = Demands.new(),  // This covers the options not shown too.
 }
 
 pub fn Shortlist.new(options_shown: OptionCount) -> Shortlist { Shortlist { options_shown } }
@@ -27,5 +29,6 @@ pub fn Shortlist.offer(edit self, take allocation: Allocation) {
     self = Shortlist.new(@options_shown)
   }
 
+  @demands.add_option(allocation.entries)
   if @options.size < @options_shown { @options.push(allocation) } else { @not_shown += 1 }
 }

@@ -1,0 +1,72 @@
+// Keeps what unresolved receipts might need from being given to others, so that a person can still
+// choose any of the allocations that they're shown.
+import ./allocation
+import ./ledger { Entry, Ledger }
+import ./outcome { Rival }
+import ./records { DocumentKind, Money }
+
+type DocumentKey = (DocumentKind, Text)
+
+// The most that one receipt could take from each document, whichever of its options is chosen.
+pub type Demands { amounts: Map<DocumentKey, Money> = Map() }
+
+pub fn Demands.new() -> Demands { Demands {} }
+
+pub fn Demands.add_option(edit self, entries: [Entry]) {
+  var taken = Map<DocumentKey, Money>()
+  for entry in entries {
+    taken.get_or_insert((:invoice, entry.invoice), 0) += entry.amount
+    if entry.source is :credit(id) { taken.get_or_insert((:credit, id), 0) += entry.amount }
+  }
+
+  for key, amount in taken {
+    edit most = @amounts.get_or_insert(key, 0)
+    most = max(most, amount)
+  }
+}
+
+pub type Holds {
+  // Any number of receipts can ask for the same document, so this may not fit in a Money.
+  held_cents: Map<DocumentKey, i128> = Map(),
+  // Two unresolved receipts for each document are enough to name a rival for any receipt.
+  holders: Map<DocumentKey, List<Text>> = Map(),
+}
+
+pub fn Holds.new() -> Holds { Holds {} }
+
+pub fn Holds.hold(edit self, demands: Demands) {
+  for key, amount in demands.amounts { @held_cents.get_or_insert(key, 0) += amount.units }
+}
+
+pub fn Holds.release(edit self, demands: Demands) {
+  for key, amount in demands.amounts { @held_cents.get_or_insert(key, 0) -= amount.units }
+}
+
+// Says whether these demands, which are held, can be met along with all the others.
+pub fn Holds.can_meet(self, demands: Demands, ledger: Ledger) -> Bool {
+  not demands.amounts.any((key, _) => @is_oversubscribed(key, ledger))
+}
+
+pub fn Holds.mark_unresolved(edit self, receipt: Str, demands: Demands) {
+  for key, _ in demands.amounts {
+    edit holders = @holders.get_or_insert(key, [])
+    if holders.size < 2 { holders.push(receipt) }
+  }
+}
+
+// Names another unresolved receipt for each document that can't meet all that is asked of it.
+pub fn Holds.rivals(self, receipt: Str, demands: Demands, ledger: Ledger) -> List<Rival> {
+  var rivals = List<Rival>()
+  for key, _ in demands.amounts {
+    if not @is_oversubscribed(key, ledger) { continue }
+    other = @holders.get(key)?.first_where(holder => holder != receipt)
+      else panic("one receipt alone takes only what is open")
+    rivals.push(Rival { receipt: other, kind: key.0, document: key.1 })
+  }
+
+  rivals
+}
+
+fn Holds.is_oversubscribed(self, key: DocumentKey, ledger: Ledger) -> Bool {
+  @held_cents.get(key) is some(cents) and cents > allocation.balance(ledger, key.0, key.1).units
+}
