@@ -21,6 +21,7 @@ pub table NoMatch | reason: Str {
   unknown_payer   | "the payer isn't recognized, and the reference isn't enough"
   other_customer  | "it names another customer's invoice, and the amount doesn't match"
   no_fit          | "the amount doesn't match the customer's open invoices"
+  search_limit    | "no match was found, but there are too many combinations to try them all"
 }
 
 // Only an applied allocation is in the ledger.

@@ -39,5 +39,6 @@ pub type OptionCount = Int where it >= 2, "must be at least 2"
 
 pub data Settings {
   fee_allowance: Balance = 0,       // The most that a bank may have taken from one receipt.
+  search_limit: Size = 100_000,     // How many combinations to consider for one receipt.
   options_shown: OptionCount = 10,  // How many allocations of a tie are spelled out.
 }

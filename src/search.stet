@@ -1,6 +1,9 @@
 // Finds the best supported allocations of one receipt, given what is open in the ledger now.
+part guessing
+
 import ./allocation { OpenItem }
 import ./catalog { Catalog, Clues, DocumentIndex }
+import ./combinations
 import ./evidence { Evidence, Fit, Payer, Reference, Strength }
 import ./ledger { Ledger }
 import ./outcome { Allocation, NoMatch }
@@ -18,21 +21,29 @@ pub data Search {
 
 // Returns none if there's no allocation whose strength is at least `weakest`.
 pub fn Search.best(self, weakest: Strength) -> Shortlist? {
-  var best = Shortlist.new(@settings.options_shown)
-  named = @open_items(@clues.named)
-  @offer_if_matching(edit best, named, :names_these)
-
-  trusted = @trusted(named)
-  if not best.has_at_least(:named) { @offer_oldest_first(edit best, trusted, :names_these) }
-
-  if best.has_at_least(weakest) { best } else { none }
+  var best = Shortlist.new(weakest, @settings.options_shown)
+  @search_by_reference(edit best)
+  if not @names_only_paid_invoices() { @search_by_payer(edit best) }
+  if best.options.is_empty() { none } else { best }
 }
 
 // Says why `best` finds nothing at any strength.
 pub fn Search.why_unmatched(self) -> NoMatch {
   if @names_only_paid_invoices() { return :already_paid }
   if @clues.customers.is_empty() { return :unknown_payer }
-  if @names_an_invoice() { :other_customer } else { :no_fit }
+  if @names_an_invoice() { return :other_customer }
+  if @accounts().all(account => @can_search_all(account.pool)) { :no_fit } else { :search_limit }
+}
+
+fn Search.search_by_reference(self, edit best: Shortlist) {
+  named = @open_items(@clues.named)
+  if @fit(named).matches { @offer(edit best, named, :names_these) }
+
+  // The named items were offered above if they match, and must not be offered twice.
+  trusted = @trusted(named)
+  if trusted.size < named.size or not @fit(named).matches {
+    @offer_oldest_first(edit best, trusted, :names_these)
+  }
 }
 
 // Returns the named items that can be paid even if the amount doesn't match. Those are the payer's
@@ -74,20 +85,28 @@ fn Search.open_items(self, indexes: [DocumentIndex]) -> List<OpenItem> {
   })
 }
 
-fn Search.offer_if_matching(self, edit best: Shortlist, items: [OpenItem], reference: Reference) {
-  if @fit(items).matches { @offer(edit best, items, reference) }
-}
-
-fn Search.offer_oldest_first(self, edit best: Shortlist, items: [OpenItem], reference: Reference) {
-  if @fit(items).matches { return @offer(edit best, items, reference) }
+fn Search.offer_oldest_first(
+  self,
+  edit best: Shortlist,
+  items: [OpenItem],
+  reference: Reference,
+  guesses: Size = 0,
+) {
+  if @fit(items).matches { return @offer(edit best, items, reference, guesses) }
   for order in allocation.oldest_first_orders(@receipt, items) {
-    @offer(edit best, order, reference)
+    @offer(edit best, order, reference, guesses)
   }
 }
 
-fn Search.offer(self, edit best: Shortlist, items: [OpenItem], reference: Reference) {
+fn Search.offer(
+  self,
+  edit best: Shortlist,
+  items: [OpenItem],
+  reference: Reference,
+  guesses: Size = 0,
+) {
   if not allocation.can_go_together(items) { return }
-  support = @evidence(items, reference)
+  support = @evidence(items, reference, guesses)
   if not best.would_keep(support) { return }
 
   fee = Balance(if support.fit is :less_fee { allocation.shortfall(@receipt, items) } else { 0 })
@@ -102,7 +121,7 @@ fn Search.fit(self, items: [OpenItem]) -> Fit {
   if @receipt.amount > allocation.total(items, :invoice) { :overpayment } else { :credit_left }
 }
 
-fn Search.evidence(self, items: [OpenItem], reference: Reference) -> Evidence {
+fn Search.evidence(self, items: [OpenItem], reference: Reference, guesses: Size) -> Evidence {
   timings = items.filter(item => item.is_invoice()).map(item => {
     evidence.timing(@receipt.date, item.document.issued, item.document.due)
   })
@@ -112,7 +131,7 @@ fn Search.evidence(self, items: [OpenItem], reference: Reference) -> Evidence {
     reference,
     fit: @fit(items),
     timing: timings.max_by(timing => Int(timing)) else panic("an allocation has an invoice"),
-    guesses: 0,
+    guesses,
   }
 }
 

@@ -36,6 +36,13 @@ pub fn settle(books: Books, settings: Settings = Settings {}) -> Settlement
     sorted.receipts.map(receipt => Pending { receipt, clues: run.catalog.clues(receipt) })
   for strength in Strength.all { run.take_turns(edit pending, strength) }
 
+  // A receipt that was passed over may match what later ones have left.
+  loop {
+    count_before = pending.size
+    run.take_turns(edit pending, :payer_only)
+    if pending.size == count_before { break }
+  }
+
   for waiting in pending {
     run.outcomes[waiting.receipt.id] = :unmatched(run.search(waiting).why_unmatched())
   }

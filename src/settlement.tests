@@ -110,3 +110,87 @@ test "a later receipt can take only what a tie doesn't need" {
   expect run(invoices, [tied, receipt("R2", 70, "A1")])[1] == "A1 payment 70.00"
   expect run(invoices, [tied, receipt("R2", 70.01, "A1")])[1] == "contested: A1 by R1"
 }
+
+test "the payer and the amount find an invoice, several invoices, or a credit that was deducted" {
+  invoices = [invoice("A1", 100), invoice("A2", 45), invoice("A3", 12), invoice("B1", 100, "Birch")]
+  credits = [credit("C1", 7), credit("C2", 9, "Birch")]
+  expect run(invoices, [receipt("R", 100)], credits) == ["A1 payment 100.00"]
+  expect run(invoices, [receipt("R", 57)], credits) == ["A2 payment 45.00, A3 payment 12.00"]
+  expect run(invoices, [receipt("R", 93)], credits) == ["A1 credit C1 7.00, A1 payment 93.00"]
+  expect run(invoices, [receipt("R", 91)], credits) == ["A1 payment 91.00"]
+  expect run(invoices, [receipt("R", 143)], credits, fee: 2)
+    == ["A1 payment 100.00, A2 payment 43.00, A2 fee 2.00"]
+}
+
+test "the amount alone is never enough" {
+  expect run([invoice("A1", 100)], [receipt("R", 100, payer: each("", "Stranger"))])
+    == ["unknown_payer"]
+}
+
+test "equal invoices, equal combinations, equal credits and namesakes are ties" {
+  expect run([invoice("A1", 100), invoice("A2", 100, due: 31)], [receipt("R", 100)])
+    == ["tie: A1 payment 100.00 | A2 payment 100.00"]
+  expect run(
+    [invoice("A1", 10), invoice("A2", 90), invoice("A3", 30), invoice("A4", 70)],
+    [receipt("R", 100)],
+  ) == ["tie: A1 payment 10.00, A2 payment 90.00 | A3 payment 30.00, A4 payment 70.00"]
+  expect run([invoice("A1", 100)], [receipt("R", 80)], [credit("C1", 20), credit("C2", 20)])
+    == ["tie: A1 credit C1 20.00, A1 payment 80.00 | A1 credit C2 20.00, A1 payment 80.00"]
+  expect run([invoice("A1", 100, "Acme Inc"), invoice("A2", 100, "Acme Ltd")], [receipt("R", 100)])
+    == ["tie: A1 payment 100.00 | A2 payment 100.00"]
+}
+
+test "an exact amount beats a fee, but a small fee doesn't beat a larger one" {
+  invoices = [invoice("A1", 100), invoice("A2", 102)]
+  expect run(invoices, [receipt("R", 100)], fee: 5) == ["A1 payment 100.00"]
+  expect run(invoices, [receipt("R", 99)], fee: 5)
+    == ["tie: A1 payment 99.00, A1 fee 1.00 | A2 payment 99.00, A2 fee 3.00"]
+}
+
+test "the date tells monthly invoices apart" {
+  invoices = [invoice("A1", 100, due: 30), invoice("A2", 100, due: 60), invoice("A3", 100, due: 90)]
+  expect run(invoices, [receipt("R", 100, on: 62)]) == ["A2 payment 100.00"]
+}
+
+test "only a reference can point to an invoice that isn't issued yet" {
+  invoices = [invoice("A1", 100, due: 90)]
+  expect run(invoices, [receipt("R", 100)]) == ["no_fit"]
+  expect run(invoices, [receipt("R", 100, "A1")]) == ["A1 payment 100.00"]
+}
+
+test "a later receipt that names an invoice goes before an earlier one that doesn't" {
+  receipts = [receipt("R1", 100, on: 5), receipt("R2", 100, "A1", on: 20)]
+  expect run([invoice("A1", 100), invoice("A2", 100)], receipts)
+    == ["A2 payment 100.00", "A1 payment 100.00"]
+}
+
+test "with only the payer to go on, a receipt pays part of an invoice, or all of them" {
+  invoices = [invoice("A1", 30), invoice("A2", 40)]
+  expect run(invoices, [receipt("R", 20)]) == ["tie: A1 payment 20.00 | A2 payment 20.00"]
+  expect run(invoices, [receipt("R", 35)]) == ["A2 payment 35.00"]
+  expect run(invoices, [receipt("R", 50)]) == ["no_fit"]
+  expect run(invoices, [receipt("R", 75)]) == ["A1 payment 30.00, A2 payment 40.00"]
+}
+
+test "a receipt that was passed over matches what a later one leaves" {
+  receipts = [receipt("R1", 35, on: 5), receipt("R2", 15, on: 6)]
+  expect run([invoice("A1", 10), invoice("A2", 10), invoice("A3", 30)], receipts)
+    == ["A1 payment 10.00, A2 payment 10.00, A3 payment 15.00", "A3 payment 15.00"]
+}
+
+test "past the search limit nothing is guessed, apart from the whole account" {
+  invoices = List.filled_by(50, at => invoice("A{at}", 100))
+  expect run(invoices, [receipt("R", each(400, 50))]) == ["search_limit"]
+  settled = settle(Books { invoices, receipts: [receipt("R", 5000)] })
+  expect settled.ledger.invoices.all((_, account) => account.unpaid == 0)
+}
+
+test "a large tie counts the options that it doesn't show, and holds them too" {
+  invoices = List.filled_by(6, at => invoice("A{at}", 100))
+  receipts = [receipt("R1", 100), receipt("R2", 600, on: 31)]
+  settled = settle(Books { invoices, receipts }, Settings { options_shown: 2 })
+  expect settled.outcomes.get("R1") is some(:tied(tie))
+    and tie.options.size == 2
+    and tie.not_shown == 4
+  expect settled.outcomes.get("R2") is some(:contested(contest)) and contest.rivals.size == 6
+}

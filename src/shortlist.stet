@@ -5,20 +5,24 @@ import ./outcome { Allocation }
 import ./records { OptionCount }
 
 pub type Shortlist {
+  weakest: Strength,  // Allocations with less evidence than this are ignored.
   options_shown: OptionCount,
   pub readonly options: List<Allocation> = [],
   pub readonly not_shown: Size = 0,
   pub readonly demands: Demands = Demands.new(),  // This covers the options not shown too.
 }
 
-pub fn Shortlist.new(options_shown: OptionCount) -> Shortlist { Shortlist { options_shown } }
+pub fn Shortlist.new(weakest: Strength, options_shown: OptionCount) -> Shortlist {
+  Shortlist { weakest, options_shown }
+}
 
-pub fn Shortlist.has_at_least(self, strength: Strength) -> Bool {
-  @options.first() is some(best) and best.evidence.strength().is_at_least(strength)
+// Says whether it's still worth searching for allocations of this strength.
+pub fn Shortlist.wants(self, strength: Strength) -> Bool {
+  strength.is_at_least(@options.first()?.evidence.strength() else @weakest)
 }
 
 pub fn Shortlist.would_keep(self, evidence: Evidence) -> Bool {
-  best = @options.first() else return true
+  best = @options.first() else return @wants(evidence.strength())
   evidence.rank() <= best.evidence.rank()
 }
 
@@ -26,7 +30,7 @@ pub fn Shortlist.would_keep(self, evidence: Evidence) -> Bool {
 pub fn Shortlist.offer(edit self, take allocation: Allocation) {
   if not @would_keep(allocation.evidence) { return }
   if @options.first() is some(best) and allocation.evidence.rank() < best.evidence.rank() {
-    self = Shortlist.new(@options_shown)
+    self = Shortlist.new(@weakest, @options_shown)
   }
 
   @demands.add_option(allocation.entries)

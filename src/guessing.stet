@@ -1,0 +1,133 @@
+// Infers from the amount which documents a receipt is for, where its reference doesn't say.
+part of search
+
+// What a customer could be settling: credit notes that the reference names, and a pool to guess
+// from.
+type Account { named_credits: List<OpenItem>, pool: List<OpenItem> }
+
+fn Search.accounts(self) -> List<Account> {
+  @clues.customers.map(customer => {
+    named = @open_items(@catalog.belonging_to(@clues.named, [customer]))
+    Account { named_credits: named.filter(item => not item.is_invoice()), pool: @unnamed(customer) }
+  })
+}
+
+// Nobody pays an invoice or deducts a credit note that they haven't been sent yet.
+fn Search.unnamed(self, customer: Str) -> List<OpenItem> {
+  @open_items(@catalog.documents_of(customer).filter(index => {
+    @catalog.documents[index].issued <= @receipt.date and not @clues.named.has(index)
+  }))
+}
+
+fn Search.search_by_payer(self, edit best: Shortlist) {
+  if not best.wants(:one_exact) { return }
+
+  accounts = @accounts()
+  for account in accounts {
+    Account { named_credits, pool } = account
+    largest = combinations.largest_size(pool.size, @settings.search_limit)
+    for fit in [Fit.exact, Fit.less_fee] {
+      (one, several) = if fit is :exact {
+        (Strength.one_exact, Strength.several_exact)
+      } else {
+        (Strength.one_less_fee, Strength.several_less_fee)
+      }
+
+      if not best.wants(one) { continue }
+      most = if best.wants(several) { largest } else { 1 }
+      @offer_fewest_guesses(edit best, named_credits, pool, fit, most, :names_none)
+    }
+
+    @offer_whole_account(edit best, account, largest)
+  }
+
+  // A part payment is only a fair guess once every combination has been ruled out.
+  if best.wants(:payer_only)
+      and not @names_an_invoice()
+      and accounts.all(account => @can_search_all(account.pool)) {
+    for account in accounts { @offer_by_payer_alone(edit best, account) }
+  }
+}
+
+fn Search.can_search_all(self, pool: [OpenItem]) -> Bool {
+  combinations.largest_size(pool.size, @settings.search_limit) == pool.size
+}
+
+// Offers `known` with each smallest choice from the pool that gives this fit.
+fn Search.offer_fewest_guesses(
+  self,
+  edit best: Shortlist,
+  known: [OpenItem],
+  pool: [OpenItem],
+  fit: Fit,
+  most: Size,
+  reference: Reference,
+) {
+  for size in 1..=most {
+    choices = @choices(known, pool, fit, size)
+    for items in choices { @offer(edit best, items, reference, size) }
+    if not choices.is_empty() { return }
+  }
+}
+
+// Returns each way to add `size` items of the pool to `known` so that the amount is exact, or is
+// short by a fee.
+fn Search.choices(
+  self,
+  known: [OpenItem],
+  pool: [OpenItem],
+  fit: Fit,
+  size: Size,
+) -> List<List<OpenItem>> {
+  missing = -allocation.shortfall(@receipt, known)
+  (low, high) = if fit is :exact {
+    (missing, missing)
+  } else {
+    (missing + 0.01, missing + @settings.fee_allowance)
+  }
+
+  if high < low { return [] }
+
+  combinations.with_sum(pool.map(item => item.net()), size, low, high).filter_map(positions => {
+    chosen = positions.map(at => pool[at])
+    items = known + chosen
+    if allocation.can_go_together(items) and not @fee_swallows_one(items, chosen) {
+      items
+    } else {
+      none
+    }
+  })
+}
+
+// An invoice that is no larger than the fee could be added to any match, and written off unpaid.
+fn Search.fee_swallows_one(self, items: [OpenItem], chosen: [OpenItem]) -> Bool {
+  fee = allocation.shortfall(@receipt, items)
+  chosen.any(item => item.is_invoice() and item.balance <= fee)
+}
+
+// Customers often pay a whole statement, so that's tried even if it's larger than `searched`.
+fn Search.offer_whole_account(self, edit best: Shortlist, account: Account, searched: Size) {
+  invoices = account.pool.filter(item => item.is_invoice())
+  var statements: List<List<OpenItem>> = [account.pool]
+  if invoices.size < account.pool.size { statements.push(invoices) }
+  for chosen in statements {
+    items = account.named_credits + chosen
+    if chosen.size > searched and @fit(items).matches and not @fee_swallows_one(items, chosen) {
+      @offer(edit best, items, :names_none, chosen.size)
+    }
+  }
+}
+
+// The receipt could be part of any invoice that is large enough, or else pay them all with some
+// over.
+fn Search.offer_by_payer_alone(self, edit best: Shortlist, account: Account) {
+  invoices = account.pool.filter(item => item.is_invoice())
+  large_enough = invoices.filter(item => item.balance >= @receipt.amount)
+  for item in large_enough {
+    @offer_oldest_first(edit best, account.named_credits + [item], :names_none, 1)
+  }
+
+  if large_enough.is_empty() and @receipt.amount >= allocation.total(invoices, :invoice) {
+    @offer(edit best, invoices, :names_none, invoices.size)
+  }
+}
