@@ -18,6 +18,7 @@ const min_bare_digits = 4
 
 pub type Catalog {
   pub readonly documents: List<Frozen<Document>>,  // These are in order of due date.
+  pub readonly times_named: List<Int>,             // How many receipts name each document.
   directory: payers.Directory,
   by_customer: Map<Text, List<DocumentIndex>> = Map(),
   by_id_words: Map<List<Text>, List<DocumentIndex>> = Map(),
@@ -38,7 +39,12 @@ pub fn Catalog.new(books: Books) -> Catalog {
   documents.sort_by(document => (document.due, document.id[..]))
 
   directory = payers.Directory.new(documents.map(document => document.customer))
-  var catalog = Catalog { documents: documents.map(document => Frozen.of(document)), directory }
+  var catalog = Catalog {
+    documents: documents.map(document => Frozen.of(document)),
+    times_named: List.filled(documents.size, 0),
+    directory,
+  }
+
   for index, document in documents {
     catalog.by_customer.get_or_insert(document.customer, []).push(index)
     id_words = words.split(document.id)
@@ -47,6 +53,10 @@ pub fn Catalog.new(books: Books) -> Catalog {
     if document.kind is :invoice and bare_number(id_words) is some(number) {
       catalog.invoices_by_number.get_or_insert(number, []).push(index)
     }
+  }
+
+  for receipt in books.receipts {
+    for index in catalog.clues(receipt).named { catalog.times_named[index] += 1 }
   }
 
   catalog

@@ -8,15 +8,47 @@ type Account { named_credits: List<OpenItem>, pool: List<OpenItem> }
 fn Search.accounts(self) -> List<Account> {
   @clues.customers.map(customer => {
     named = @open_items(@catalog.belonging_to(@clues.named, [customer]))
-    Account { named_credits: named.filter(item => not item.is_invoice()), pool: @unnamed(customer) }
+    Account {
+      named_credits: named.filter(item => not item.is_invoice()),
+      pool: @guessable(@catalog.documents_of(customer)),
+    }
   })
 }
 
 // Nobody pays an invoice or deducts a credit note that they haven't been sent yet.
-fn Search.unnamed(self, customer: Str) -> List<OpenItem> {
-  @open_items(@catalog.documents_of(customer).filter(index => {
+fn Search.guessable(self, indexes: [DocumentIndex]) -> List<OpenItem> {
+  @open_items(indexes.filter(index => {
     @catalog.documents[index].issued <= @receipt.date and not @clues.named.has(index)
   }))
+}
+
+// A reference may list more than the receipt pays. Every choice among the named items that matches
+// is as likely as another, whatever its size, so none is offered unless all can be tried.
+fn Search.offer_some_of_named(self, edit best: Shortlist, named: [OpenItem]) {
+  if @fit(named) is :exact or not @can_search_all(named) { return }
+  for fit in [Fit.exact, Fit.less_fee] {
+    for size in 1..named.size {
+      for items in @choices([], named, fit, size) { @offer(edit best, items, :names_more) }
+    }
+  }
+}
+
+// A bank may cut a reference short, and a customer may deduct a credit note without saying so.
+fn Search.offer_named_and_more(self, edit best: Shortlist, named: [OpenItem]) {
+  if not best.wants(:partly_named_and_matching) { return }
+  if not allocation.has_one_customer(named) or @payer(named) is not :customer { return }
+
+  // If another receipt names the same invoice, this one is more likely an installment.
+  if @clues.named.any(index => @catalog.times_named[index] > 1) { return }
+
+  is_over = allocation.shortfall(@receipt, named) < 0
+  unclaimed = @catalog.documents_of(named[0].document.customer)
+    .filter(index => @catalog.times_named[index] == 0)
+  pool = @guessable(unclaimed).filter(item => item.is_invoice() == is_over)
+  largest = combinations.largest_size(pool.size, @settings.search_limit)
+  for fit in [Fit.exact, Fit.less_fee] {
+    @offer_fewest_guesses(edit best, named, pool, fit, largest, :names_part)
+  }
 }
 
 fn Search.search_by_payer(self, edit best: Shortlist) {

@@ -38,12 +38,15 @@ pub fn Search.why_unmatched(self) -> NoMatch {
 fn Search.search_by_reference(self, edit best: Shortlist) {
   named = @open_items(@clues.named)
   if @fit(named).matches { @offer(edit best, named, :names_these) }
+  @offer_some_of_named(edit best, named)
 
   // The named items were offered above if they match, and must not be offered twice.
   trusted = @trusted(named)
   if trusted.size < named.size or not @fit(named).matches {
     @offer_oldest_first(edit best, trusted, :names_these)
   }
+
+  @offer_named_and_more(edit best, trusted)
 }
 
 // Returns the named items that can be paid even if the amount doesn't match. Those are the payer's

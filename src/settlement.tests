@@ -194,3 +194,31 @@ test "a large tie counts the options that it doesn't show, and holds them too" {
     and tie.not_shown == 4
   expect settled.outcomes.get("R2") is some(:contested(contest)) and contest.rivals.size == 6
 }
+
+test "the amount picks from a reference that names too much" {
+  invoices = [invoice("A1", 100), invoice("A2", 60), invoice("A3", 40)]
+  expect run(invoices, [receipt("R", 60, "A1 A2 A3")]) == ["A2 payment 60.00"]
+  expect run(invoices, [receipt("R", 58, "A1 A2 A3")], fee: 2) == ["A2 payment 58.00, A2 fee 2.00"]
+  expect run(invoices, [receipt("R", 100, "A1 A2 A3")])
+    == ["tie: A1 payment 100.00 | A2 payment 60.00, A3 payment 40.00"]
+}
+
+test "a small invoice isn't written off as a fee when the rest match exactly" {
+  invoices = [invoice("A1", 100), invoice("A2", 3)]
+  expect run(invoices, [receipt("R", 100, each("A1 A2", ""))], fee: 5) == ["A1 payment 100.00"]
+}
+
+test "the amount completes a reference that names too little" {
+  invoices = [invoice("A1", 100), invoice("A2", 60)]
+  expect run(invoices, [receipt("R", 160, "A1")]) == ["A1 payment 100.00, A2 payment 60.00"]
+  expect run(invoices, [receipt("R", 80, "A1")], [credit("C1", 20)])
+    == ["A1 credit C1 20.00, A1 payment 80.00"]
+}
+
+test "a guess doesn't take what another receipt names" {
+  invoices = [invoice("A1", 100), invoice("A2", 60)]
+  installments = [receipt("R1", 80, "A1", on: 5), receipt("R2", 20, "A1", on: 9)]
+  expect run(invoices, installments, [credit("C1", 20)]) == ["A1 payment 80.00", "A1 payment 20.00"]
+  expect run(invoices, [receipt("R1", 160, "A1", on: 5), receipt("R2", 10, "A2", on: 9)])
+    == ["A1 payment 100.00", "A2 payment 10.00"]
+}
