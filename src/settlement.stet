@@ -15,6 +15,10 @@ pub data Settlement {
   outcomes: Map<Text, Outcome>,  // There's one for each receipt, by its id.
 }
 
+pub fn Settlement.outcome(self, receipt_id: Str) -> read Outcome {
+  @outcomes.get(receipt_id) else panic("no receipt has this id")
+}
+
 pub data TotalTooLarge {}
 
 TotalTooLarge is Shown {

@@ -19,7 +19,7 @@ fn run(
   fee: Balance = 0,
 ) -> List<Text> {
   settled = settle(Books { invoices, receipts, credits }, Settings { fee_allowance: fee })
-  receipts.map(one => show(settled.outcomes.get(one.id) else panic("a receipt has an outcome")))
+  receipts.map(one => show(settled.outcome(one.id)))
 }
 
 test "a receipt pays the invoices that it names" {

@@ -1,0 +1,57 @@
+import ./records { Books, Settings }
+import ./samples { credit, invoice, receipt }
+
+test "an applied receipt, and the accounts" {
+  books = Books {
+    invoices: [invoice("A1", 1200)],
+    receipts: [receipt("R1", 1175, "A1 C1")],
+    credits: [credit("C1", 20)],
+  }
+
+  expect text(settlement.settle(books, Settings { fee_allowance: 5 })) == """
+    APPLIED (1)
+    R1: 1,175.00 on 2027-01-31 from Acme, "A1 C1"
+      20.00 of credit note C1 set against A1
+      1,175.00 paid to A1
+      5.00 bank fee written off A1
+      Why: the payer is the customer, the reference names what is paid, the amount is short by a fee within the allowance, and it came within a week of the due date.
+
+    INVOICE  customer    amount      paid  credited  fees  unpaid
+    A1       Acme      1,200.00  1,175.00     20.00  5.00    0.00
+    total              1,200.00  1,175.00     20.00  5.00    0.00
+
+    RECEIPT  payer    amount   applied  remaining
+    R1       Acme   1,175.00  1,175.00       0.00
+    total           1,175.00  1,175.00       0.00
+
+    CREDIT NOTE  customer  amount   used  remaining
+    C1           Acme       20.00  20.00       0.00
+    total                   20.00  20.00       0.00
+
+    """
+}
+
+test "a tie shows its options, and a contested receipt its rival" {
+  books = Books {
+    invoices: [invoice("A1", 10), invoice("A2", 10), invoice("A3", 10)],
+    receipts: [receipt("R1", 10), receipt("R2", 31, on: 31)],
+  }
+
+  shown = text(settlement.settle(books, Settings { options_shown: 2 }))
+  expect shown.starts_with("UNRESOLVED (2)\nR1: ")
+  expect shown.contains(
+    each(
+      "  Option 1\n    10.00 paid to A1\n    Why: ",
+      "  Option 2\n    10.00 paid to A2\n    Why: ",
+      "  Options not shown: 1\n",
+      "  Receipt R1 also has a claim to invoice A3.\n  Otherwise\n    10.00 paid to A1\n",
+      "    1.00 remains\n",
+    )
+  )
+}
+
+test "a payer can't forge a line of the report" {
+  books = Books { receipts: [receipt("R1", 10, "x\nAPPLIED", payer: "\u{1b}[2J")] }
+  shown = text(settlement.settle(books))
+  expect not shown.contains("\nAPPLIED") and not shown.contains("\u{1b}")
+}
