@@ -13,7 +13,7 @@ pub table Reference | phrase: Str {
   names_these       | "the reference names what is paid"
   names_more        | "the reference names this and more"
   names_part        | "the reference names part of this"
-  names_none        | "the reference names none of it"
+  names_none        | "the reference names none of the invoices"
 }
 
 pub table Fit  | matches: Bool | phrase: Str {

@@ -28,4 +28,4 @@ test "an exact amount comes first, then fewer guesses, and then the date" {
 }
 
 expect by_payer(:exact, 1, :late).reason()
-  == "the payer is the customer, the reference names none of it, the amount is exact, and it came late"
+  == "the payer is the customer, the reference names none of the invoices, the amount is exact, and it came late"

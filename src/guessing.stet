@@ -143,7 +143,7 @@ fn Search.offer_whole_account(self, edit best: Shortlist, account: Account, sear
   var statements: List<List<OpenItem>> = [account.pool]
   if invoices.size < account.pool.size { statements.push(invoices) }
   for chosen in statements {
-    items = account.named_credits + chosen
+    items = copy account.named_credits + chosen
     if chosen.size > searched and @fit(items).matches and not @fee_swallows_one(items, chosen) {
       @offer(edit best, items, :names_none, chosen.size)
     }
@@ -156,7 +156,7 @@ fn Search.offer_by_payer_alone(self, edit best: Shortlist, account: Account) {
   invoices = account.pool.filter(item => item.is_invoice())
   large_enough = invoices.filter(item => item.balance >= @receipt.amount)
   for item in large_enough {
-    @offer_oldest_first(edit best, account.named_credits + [item], :names_none, 1)
+    @offer_oldest_first(edit best, copy account.named_credits + [item], :names_none, 1)
   }
 
   if large_enough.is_empty() and @receipt.amount >= allocation.total(invoices, :invoice) {

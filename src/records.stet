@@ -1,6 +1,7 @@
 // The records that the matcher takes in.
 pub module
 
+import csv { Csv }
 import time { Date }
 
 pub type Money = Decimal(2)
@@ -16,6 +17,10 @@ pub data Receipt { id: Name, payer: Text, reference: Text, date: Date, amount: A
 
 // An amount that the business owes back to a customer.
 pub data CreditNote { id: Name, customer: Name, issued: Date, amount: Amount }
+
+pub Invoice is Csv
+pub Receipt is Csv
+pub CreditNote is Csv
 
 pub data Books {
   invoices: List<Invoice> = [],
