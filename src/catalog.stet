@@ -10,8 +10,9 @@ pub data Document { kind: DocumentKind, id: Text, customer: Text, issued: Date, 
 // A position in `Catalog.documents`.
 pub type DocumentIndex = Size
 
-// What a receipt's payer and reference point to.
-pub data Clues { customers: List<Text>, named: List<DocumentIndex> }
+// What a receipt's payer and reference point to. If a person has decided what it pays, `named` has
+// their choice, in their order, and the reference is ignored.
+pub data Clues { customers: List<Text>, named: List<DocumentIndex>, is_decided: Bool = false }
 
 // Shorter numbers turn up in references by chance, as days, months and "1 of 2".
 const min_bare_digits = 4
@@ -21,11 +22,13 @@ pub type Catalog {
   pub readonly times_named: List<Int>,             // How many receipts name each document.
   directory: payers.Directory,
   by_customer: Map<Text, List<DocumentIndex>> = Map(),
+  decided: Map<Text, List<DocumentIndex>> = Map(),  // The key is a receipt's id.
   by_id_words: Map<List<Text>, List<DocumentIndex>> = Map(),
   invoices_by_number: Map<Text, List<DocumentIndex>> = Map(),
   most_id_words: Size = 0,
 }
 
+// The decisions have to be valid.
 pub fn Catalog.new(books: Books) -> Catalog {
   var documents = List<Document>()
   for Invoice { id, customer, issued, due, .. } in books.invoices {
@@ -45,7 +48,9 @@ pub fn Catalog.new(books: Books) -> Catalog {
     directory,
   }
 
+  var by_id = Map<(DocumentKind, Text), DocumentIndex>()
   for index, document in documents {
+    by_id[(document.kind, document.id)] = index
     catalog.by_customer.get_or_insert(document.customer, []).push(index)
     id_words = words.split(document.id)
     catalog.by_id_words.get_or_insert(id_words, []).push(index)
@@ -53,6 +58,13 @@ pub fn Catalog.new(books: Books) -> Catalog {
     if document.kind is :invoice and bare_number(id_words) is some(number) {
       catalog.invoices_by_number.get_or_insert(number, []).push(index)
     }
+  }
+
+  for decision in books.decisions {
+    keys = decision.invoices.map(id => (DocumentKind.invoice, id))
+      + decision.credits.map(id => (DocumentKind.credit, id))
+    catalog.decided[decision.receipt] =
+      keys.map(key => by_id.get(key) else panic("a decision's documents exist"))
   }
 
   for receipt in books.receipts {
@@ -75,6 +87,8 @@ pub fn Catalog.documents_of(self, customer: Str) -> [DocumentIndex] {
 
 pub fn Catalog.clues(self, receipt: Receipt) -> Clues {
   customers = @directory.customers_for(receipt.payer)
+  if @decided.get(receipt.id) is some(named) { return Clues { customers, named, is_decided: true } }
+
   reference = words.split(receipt.reference)
   var named = List<DocumentIndex>(), at = 0
   while at < reference.size {

@@ -10,6 +10,7 @@ pub table Payer  | phrase: Str {
 }
 
 pub table Reference | phrase: Str {
+  overruled         | "a person chose this"
   names_these       | "the reference names what is paid"
   names_more        | "the reference names this and more"
   names_part        | "the reference names part of this"
@@ -56,6 +57,7 @@ pub data Evidence {
 
 // Strongest first. All receipts get their turn at one strength before any gets a turn at the next.
 pub type Strength =
+  | decided
   | named_and_matching
   | stranger_named_and_matching
   | partly_named_and_matching
@@ -71,6 +73,7 @@ pub type Strength =
 pub fn Strength.is_at_least(self, other: Strength) -> Bool { Int(self) <= Int(other) }
 
 table strength_of(payer: Payer, reference: Reference, fit: Fit, is_one_guess: Bool) -> Strength {
+  _               | :overruled  | _                   | _     => :decided
   _               | :names_none | :exact              | true  => :one_exact
   _               | :names_none | :exact              | false => :several_exact
   _               | :names_none | :less_fee           | true  => :one_less_fee
@@ -94,5 +97,6 @@ pub fn Evidence.rank(self) -> Rank {
 }
 
 pub fn Evidence.reason(self) -> Text {
+  if @reference is :overruled { return "{@reference.phrase}, and {@fit.phrase}" }
   "{@payer.phrase}, {@reference.phrase}, {@fit.phrase}, and {@timing.phrase}"
 }

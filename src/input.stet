@@ -2,9 +2,10 @@
 pub module
 
 import csv { Csv }
+import ./records { Decision, Name }
 
 // Columns are found by name, in any order and any case, and others are ignored.
-pub fn records<T: Csv + Owned>(text: Str) -> List<T> fails csv.ParseError | csv.RecordError {
+pub fn rows<T: Csv + Owned>(text: Str) -> List<T> fails csv.ParseError | csv.RecordError {
   var reader = csv.named_reader(text, ',')
   reader.rename_columns(name => name.trim().lower_ascii())
   var found = List<T>()
@@ -13,4 +14,21 @@ pub fn records<T: Csv + Owned>(text: Str) -> List<T> fails csv.ParseError | csv.
   }
 
   found
+}
+
+// `invoices` and `credits` are lists of ids, with semicolons between them.
+data DecisionRow { receipt: Name, invoices: Text, credits: Text }
+
+DecisionRow is Csv
+
+pub fn decisions(text: Str) -> List<Decision> fails csv.ParseError | csv.RecordError {
+  rows<DecisionRow>(text).map(row => Decision {
+    receipt: row.receipt,
+    invoices: ids(row.invoices),
+    credits: ids(row.credits),
+  })
+}
+
+fn ids(cell: Str) -> List<Text> {
+  cell.split(';').filter_map(id => if id.is_blank() { none } else { copy id.trim() })
 }

@@ -1,6 +1,5 @@
 // The command, which reads CSV files, runs the matcher and prints its report.
 import cli
-import csv { Csv }
 import io
 import system
 import ./input
@@ -12,10 +11,11 @@ const defaults = Settings {}
 
 // Proposes which invoices each bank receipt pays. It changes no file.
 data Options {
-  invoices: cli.File,  // CSV with the columns id, customer, issued, due, amount
-  receipts: cli.File,  // CSV with the columns id, payer, reference, date, amount
-  credits: cli.File?,  // credit notes, as CSV with the columns id, customer, issued, amount
+  invoices: cli.File,    // CSV with the columns id, customer, issued, due, amount
+  receipts: cli.File,    // CSV with the columns id, payer, reference, date, amount
+  credits: cli.File?,    // credit notes, as CSV with the columns id, customer, issued, amount
   // the most that a bank may take from one receipt
+  decisions: cli.File?,  // your own choices, as CSV with the columns receipt, invoices, credits
   fee_allowance: Balance = defaults.fee_allowance,
   search_limit: Size = defaults.search_limit,  // how many combinations to consider for one receipt
   options_shown: OptionCount = defaults.options_shown,  // how many allocations of a tie to show
@@ -28,17 +28,19 @@ Options is cli.Cli {
 // The ways that a run can fail. Each one holds the message for the user.
 type Failure = invalid_records(Text) | read_failed(Text) | write_failed(Text)
 
-fn load<T: Csv + Owned>(file: cli.File) -> List<T> {
+fn load<T: Owned, E: Shown>(file: cli.File, parse: fn(Str) -> List<T> fails E) -> List<T> {
   text = io.read_text(file.path()) catch e { fail Failure.read_failed("{e}") }
-  input.records<T>(text) catch e { fail Failure.invalid_records("{file.text()}: {e}") }
+  parse(text) catch e { fail Failure.invalid_records("{file.text()}: {e}") }
 }
 
 fn run(options: Options) {
-  books = Books {
-    invoices: load<Invoice>(options.invoices),
-    receipts: load<Receipt>(options.receipts),
-    credits: if options.credits is some(file) { load<CreditNote>(file) } else { [] },
+  var books = Books {
+    invoices: load(options.invoices, input.rows<Invoice>),
+    receipts: load(options.receipts, input.rows<Receipt>),
   }
+
+  if options.credits is some(file) { books.credits = load(file, input.rows<CreditNote>) }
+  if options.decisions is some(file) { books.decisions = load(file, input.decisions) }
 
   settings = Settings {
     fee_allowance: options.fee_allowance,

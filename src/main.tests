@@ -25,6 +25,22 @@ test "the files and the allowance reach the matcher" with scenarios {
   })
 }
 
+test "decisions are read from a file" with scenarios {
+  with_tool(() => {
+    command = "invoices receipts --credits credits --decisions choices"
+    write_file("choices", "receipt,invoices,credits\nR1,A1;,C1\n")
+    expect run_command(command).stdout
+      .contains("A1       Acme      100.00  77.50     20.00  0.00    2.50\n")
+    write_file("choices", "receipt,invoices,credits\nR1,,\n")
+    expect run_command(command).stdout.contains("Why: a person chose to leave it unapplied.")
+    write_file("choices", "receipt,invoices,credits\nR1,A1; A2,\n")
+    expect run_command(command) == CommandResult {
+      exit_code: 1,
+      stderr: "settle: the decision for R1 names an invoice that doesn't exist\n",
+    }
+  })
+}
+
 table BadRow     | row: Str                          | message: Str {
   zero           | "A,X,2027-01-01,2027-01-31,0"     | "bad: amount: must be more than zero, on line 2"
   part_of_a_cent | "A,X,2027-01-01,2027-01-31,1.005" | "bad: amount: must be a number with at most 2 decimal places, on line 2"

@@ -17,6 +17,7 @@ pub data Rival { receipt: Text, kind: DocumentKind, document: Text }
 pub data Contest { allocation: Allocation, rivals: List<Rival> }
 
 pub table NoMatch | reason: Str {
+  set_aside       | "a person chose to leave it unapplied"
   already_paid    | "the invoices that it names are already paid"
   unknown_payer   | "the payer isn't recognized, and the reference isn't enough"
   other_customer  | "it names another customer's invoice, and the amount doesn't match"

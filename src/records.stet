@@ -22,10 +22,15 @@ pub Invoice is Csv
 pub Receipt is Csv
 pub CreditNote is Csv
 
+// A person's choice of what a receipt pays, by id, which is followed in the order given. With no
+// invoices, the receipt is left unapplied.
+pub data Decision { receipt: Name, invoices: List<Text>, credits: List<Text> = [] }
+
 pub data Books {
   invoices: List<Invoice> = [],
   receipts: List<Receipt> = [],
   credits: List<CreditNote> = [],
+  decisions: List<Decision> = [],
 }
 
 pub table RecordKind | noun: Str {

@@ -22,13 +22,22 @@ pub data Search {
 // Returns none if there's no allocation whose strength is at least `weakest`.
 pub fn Search.best(self, weakest: Strength) -> Shortlist? {
   var best = Shortlist.new(weakest, @settings.options_shown)
-  @search_by_reference(edit best)
-  if not @names_only_paid_invoices() { @search_by_payer(edit best) }
+  if @clues.is_decided {
+    @offer(edit best, @open_items(@clues.named), :overruled)
+  } else {
+    @search_by_reference(edit best)
+    if not @names_only_paid_invoices() { @search_by_payer(edit best) }
+  }
+
   if best.options.is_empty() { none } else { best }
 }
 
 // Says why `best` finds nothing at any strength.
 pub fn Search.why_unmatched(self) -> NoMatch {
+  if @clues.is_decided {
+    return if @clues.named.is_empty() { :set_aside } else { :already_paid }
+  }
+
   if @names_only_paid_invoices() { return :already_paid }
   if @clues.customers.is_empty() { return :unknown_payer }
   if @names_an_invoice() { return :other_customer }

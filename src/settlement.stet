@@ -2,9 +2,10 @@
 pub module
 
 import ./catalog { Catalog, Clues }
+import ./decisions { InvalidDecision }
 import ./evidence { Strength }
 import ./holds { Holds }
-import ./ledger { Ledger }
+import ./ledger { DuplicateId, Ledger }
 import ./outcome { Allocation, Contest, Outcome, Tie }
 import ./records { Books, Money, Receipt, Settings }
 import ./search { Search }
@@ -27,15 +28,13 @@ TotalTooLarge is Shown {
 
 // Proposes an allocation for each receipt that has a clear one, and leaves the rest unapplied.
 pub fn settle(books: Books, settings: Settings = Settings {}) -> Settlement
-    fails TotalTooLarge | ledger.DuplicateId {
+    fails TotalTooLarge | DuplicateId | InvalidDecision {
   check_total(books, settings)
   sorted = in_date_order(books)
-  var run = Run {
-    ledger: Ledger.open(sorted, settings.fee_allowance),
-    catalog: Catalog.new(sorted),
-    settings,
-  }
+  ledger = Ledger.open(sorted, settings.fee_allowance)
+  decisions.validate(sorted.decisions, ledger)
 
+  var run = Run { ledger, catalog: Catalog.new(sorted), settings }
   var pending =
     sorted.receipts.map(receipt => Pending { receipt, clues: run.catalog.clues(receipt) })
   for strength in Strength.all { run.take_turns(edit pending, strength) }
@@ -139,5 +138,6 @@ fn in_date_order(books: Books) -> Books {
     invoices: books.invoices.sorted_by(invoice => (invoice.due, invoice.id[..])),
     receipts: books.receipts.sorted_by(receipt => (receipt.date, receipt.id[..])),
     credits: books.credits.sorted_by(credit => (credit.issued, credit.id[..])),
+    decisions: books.decisions.sorted_by(decision => decision.receipt[..]),
   }
 }

@@ -1,4 +1,4 @@
-import ./records { Balance, CreditNote, Invoice }
+import ./records { Balance, CreditNote, Decision, Invoice }
 import ./samples { credit, invoice, receipt, show_entries }
 
 fn show(outcome: Outcome) -> Text {
@@ -17,8 +17,12 @@ fn run(
   receipts: List<Receipt>,
   credits: List<CreditNote> = [],
   fee: Balance = 0,
+  decided: List<Decision> = [],
 ) -> List<Text> {
-  settled = settle(Books { invoices, receipts, credits }, Settings { fee_allowance: fee })
+  settled = settle(
+    Books { invoices, receipts, credits, decisions: decided },
+    Settings { fee_allowance: fee },
+  )
   receipts.map(one => show(settled.outcome(one.id)))
 }
 
@@ -221,4 +225,46 @@ test "a guess doesn't take what another receipt names" {
   expect run(invoices, installments, [credit("C1", 20)]) == ["A1 payment 80.00", "A1 payment 20.00"]
   expect run(invoices, [receipt("R1", 160, "A1", on: 5), receipt("R2", 10, "A2", on: 9)])
     == ["A1 payment 100.00", "A2 payment 10.00"]
+}
+
+test "a decision resolves a tie, and frees the receipts that it held up" {
+  invoices = [invoice("A1", 100), invoice("A2", 100)]
+  receipts = [receipt("R1", 100), receipt("R2", 100)]
+  expect run(invoices, receipts, decided: [Decision { receipt: "R1", invoices: ["A2"] }])
+    == ["A2 payment 100.00", "A1 payment 100.00"]
+}
+
+test "a decision overrules any reference, and is followed in its own order" {
+  invoices = [invoice("A1", 100, due: 1), invoice("A2", 100)]
+  receipts = [receipt("R1", 130, "A1"), receipt("R2", 100, "A2", on: 1)]
+  expect run(invoices, receipts, decided: [Decision { receipt: "R1", invoices: ["A2", "A1"] }])
+    == ["A2 payment 100.00, A1 payment 30.00", "already_paid"]
+}
+
+fn decision_problem(decided: List<Decision>) -> decisions.Problem? {
+  invoices = [invoice("A1", 100), invoice("B1", 100, "Birch")]
+  _ = run(
+    invoices,
+    [receipt("R", 80)],
+    [credit("C1", 20)],
+    decided: decided,
+  ) catch InvalidDecision(e) {
+    return e.problem
+  }
+
+  none
+}
+
+test "a decision that can't be followed is refused" {
+  good = Decision { receipt: "R", invoices: ["A1"], credits: ["C1"] }
+  expect decision_problem([good]) is none
+  expect decision_problem([good, good]) == :repeated_receipt
+  expect decision_problem([Decision { ..good, receipt: "X" }]) == :unknown_receipt
+  expect decision_problem([Decision { ..good, invoices: ["C1"] }]) == :unknown_invoice
+  expect decision_problem([Decision { ..good, credits: ["A1"] }]) == :unknown_credit
+  expect decision_problem([Decision { ..good, credits: ["C1", "C1"] }]) == :repeated_document
+  expect decision_problem([Decision { ..good, invoices: ["A1", "A1"] }]) == :repeated_document
+  expect decision_problem([Decision { ..good, invoices: ["B1"] }]) == :misplaced_credit
+  expect decision_problem([Decision { ..good, invoices: ["A1", "B1"] }]) == :misplaced_credit
+  expect decision_problem([Decision { ..good, invoices: [] }]) == :misplaced_credit
 }

@@ -1,0 +1,2 @@
+receipt,invoices,credits
+R-3,INV-1004,

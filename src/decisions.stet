@@ -1,0 +1,55 @@
+// Checks the decisions by which a person resolves ties and overrules the matcher.
+pub module
+
+import ./ledger { Ledger }
+import ./records { Decision }
+
+pub table Problem   | phrase: Str {
+  unknown_receipt   | "is for a receipt that doesn't exist"
+  repeated_receipt  | "is given more than once"
+  unknown_invoice   | "names an invoice that doesn't exist"
+  unknown_credit    | "names a credit note that doesn't exist"
+  repeated_document | "names something twice"
+  misplaced_credit  | "uses a credit note, so its invoices must all be that customer's"
+}
+
+pub data InvalidDecision { receipt: Text, problem: Problem }
+
+InvalidDecision is Shown {
+  fn text(self) -> Text { "the decision for {@receipt} {@problem.phrase}" }
+}
+
+pub fn validate(decisions: [Decision], ledger: Ledger) fails InvalidDecision {
+  var seen = Set<Text>()
+  for decision in decisions {
+    found = if seen.add(decision.receipt) {
+      problem_with(decision, ledger)
+    } else {
+      Problem.repeated_receipt
+    }
+
+    if found is some(problem) { fail InvalidDecision { receipt: decision.receipt, problem } }
+  }
+}
+
+fn problem_with(decision: Decision, ledger: Ledger) -> Problem? {
+  if not ledger.receipts.has(decision.receipt) { return :unknown_receipt }
+  if has_repeat(decision.invoices) or has_repeat(decision.credits) { return :repeated_document }
+
+  var customers = Set<Text>()
+  for id in decision.invoices {
+    account = ledger.invoices.get(id) else return :unknown_invoice
+    customers.add(account.invoice.customer)
+  }
+
+  for id in decision.credits {
+    account = ledger.credits.get(id) else return :unknown_credit
+    if customers.size != 1 or not customers.has(account.credit.customer) {
+      return :misplaced_credit
+    }
+  }
+
+  none
+}
+
+fn has_repeat(ids: [Text]) -> Bool { Set.of(ids).size < ids.size }
