@@ -1,0 +1,241 @@
+// Tries the rules in NOTES.md on small, crowded books, through the public interface alone.
+import random { Rng }
+import time
+import ./ledger { Entry }
+import ./outcome { Allocation, Outcome }
+import ./records { Amount, Books, Money, Receipt, Settings }
+import ./report
+import ./samples { credit, invoice, receipt }
+import ./settlement { Settlement, settle }
+
+const books_per_seed = 20
+const customers: List<Text> = ["Acme Ltd", "Acme Ltd", "Acme Ltd", "Acme Inc", "Birch"]
+const payers: List<Text> = ["ACME LTD", "ACME LTD", "ACME", "Birch", "Stranger"]
+
+fn pick<T: Copy>(edit rng: Rng, choices: [T]) -> T { choices[rng.below(choices.size)] }
+
+fn tens(edit rng: Rng, most: Int) -> Amount { Money.units(1000 * (1 + rng.below(most))) }
+
+// With `is_renumbered`, the same seed gives the same books, but with ids that sort the other way.
+fn random_books(seed: Int, is_renumbered: Bool = false) -> Books {
+  var rng = random.new(seed), books = Books {}, ids = List<Text>()
+  for at in 0..rng.below(7) {
+    id = "A{number(at, is_renumbered)}"
+    books.invoices.push(
+      invoice(id, tens(edit rng, 4), pick(edit rng, customers), pick(edit rng, [0, 30, 30, 60]))
+    )
+    ids.push(id)
+  }
+
+  for at in 0..rng.below(4) {
+    id = "C{number(at, is_renumbered)}"
+    books.credits.push(
+      credit(id, tens(edit rng, 2), pick(edit rng, customers), pick(edit rng, [0, 0, 35]))
+    )
+    ids.push(id)
+  }
+
+  for at in 0..1 + rng.below(6) {
+    reference = rng.sample(ids, min(pick(edit rng, [0, 0, 1, 2, 4]), ids.size)).join(" ")
+    amount = tens(edit rng, 6) - Money.units(pick(edit rng, [0, 0, 0, 200, 201, 500]))
+    payer = pick(edit rng, payers)
+    books.receipts.push(
+      receipt("R{number(at, is_renumbered)}", amount, reference, payer, pick(edit rng, [
+        10, 30, 30, 45,
+      ]))
+    )
+  }
+
+  books
+}
+
+fn number(at: Int, is_renumbered: Bool) -> Int {
+  if is_renumbered { 9 - at } else { at }
+}
+
+fn random_settings(seed: Int) -> Settings {
+  var rng = random.stream(seed, 1)
+  Settings {
+    fee_allowance: Money.units(pick(edit rng, [0, 200, 200, 1500])),
+    search_limit: pick(edit rng, [0, 20, 100_000, 100_000]),
+    options_shown: pick(edit rng, [2, 10]),
+  }
+}
+
+fn seeds(first: u32) -> List<Int> {
+  List.filled_by(books_per_seed, at => Int(first) * books_per_seed + at)
+}
+
+fn sum_where(entries: [Entry], counts: fn(Entry) -> Bool) -> Money {
+  entries.sum(entry => if counts(entry) { entry.amount } else { 0 })
+}
+
+fn applied_entries(settled: Settlement) -> List<Entry> {
+  settled.outcomes.values()
+    .flat_map(outcome => if outcome is :applied(chosen) { chosen.entries } else { [] })
+}
+
+test "the accounts agree with the records and the allocations that are shown as applied" (
+  first: u32,
+) {
+  for seed in seeds(first) {
+    books = random_books(seed)
+    settled = settle(books, random_settings(seed))
+    entries = applied_entries(settled)
+    expect entries == settled.ledger.entries
+    expect settled.outcomes.keys().sorted() == books.receipts.map(one => one.id).sorted()
+    for one in books.invoices {
+      taken = sum_where(entries, entry => entry.invoice == one.id)
+      expect settled.ledger.invoices.get(one.id)?.unpaid == one.amount - taken
+    }
+
+    for one in books.credits {
+      used = sum_where(entries, entry => entry.source == :credit(one.id))
+      expect settled.ledger.credits.get(one.id)?.remaining == one.amount - used
+    }
+
+    for one in books.receipts {
+      own = entries.filter(entry => entry.receipt == one.id)
+      remaining = one.amount - sum_where(own, entry => entry.source is :payment)
+      expect settled.ledger.receipts.get(one.id)?.remaining == remaining
+
+      // Nothing is written off, and no credit is spent, while the customer's money lies unused.
+      if remaining > 0 { expect own.all(entry => entry.source is :payment) }
+
+      // A fee is only for closing invoices.
+      if own.any(entry => entry.source is :fee) {
+        expect own.all(entry => settled.ledger.invoices.get(entry.invoice)?.unpaid == 0)
+      }
+    }
+  }
+}
+
+test "the order of the records makes no difference" (first: u32) {
+  for seed in seeds(first) {
+    var books = random_books(seed), rng = random.stream(seed, 2)
+    expected = report.text(settle(books, random_settings(seed)))
+    rng.shuffle(edit books.invoices)
+    rng.shuffle(edit books.receipts)
+    rng.shuffle(edit books.credits)
+    expect report.text(settle(books, random_settings(seed))) == expected
+  }
+}
+
+// Says how each record ended, without its id.
+fn endings(books: Books, settings: Settings) -> List<Text> {
+  settled = settle(books, settings)
+  invoices = books.invoices.map(one => "{settled.ledger.invoices.get(one.id)?.unpaid else -1}")
+  credits = books.credits.map(one => "{settled.ledger.credits.get(one.id)?.remaining else -1}")
+  receipts = books.receipts.map(one => match settled.outcome(one.id) {
+    :applied(chosen) => chosen.evidence.reason()
+    :tied(tie) => "a tie of {tie.options.size + tie.not_shown}"
+    :contested(contest) => "contested over {contest.rivals.size}"
+    :unmatched(why) => why.name
+  })
+
+  invoices + credits + receipts
+}
+
+// Sorting by id would be enough to pass the test above, and would break ties in secret.
+test "how the ids sort makes no difference" (first: u32) {
+  for seed in seeds(first) {
+    settings = random_settings(seed)
+    expect endings(random_books(seed), settings) == endings(random_books(seed, true), settings)
+  }
+}
+
+fn open_options(outcome: Outcome) -> List<Allocation> {
+  match outcome {
+    :tied(tie) => tie.options
+    :contested(contest) => [contest.allocation]
+    :applied(_) | :unmatched(_) => []
+  }
+}
+
+test "the options that are shown differ, rank equally and can still be chosen" (first: u32) {
+  for seed in seeds(first) {
+    settled = settle(random_books(seed), random_settings(seed))
+    for _, outcome in settled.outcomes {
+      options = open_options(outcome)
+      if outcome is :tied(_) { expect options.size >= 2 }
+      if outcome is :contested(contest) {
+        expect not contest.rivals.is_empty()
+        expect contest.rivals.all(
+          rival => not open_options(settled.outcome(rival.receipt)).is_empty()
+        )
+      }
+
+      var balances_after = Set<(List<Money>, List<Money>)>()
+      for option in options {
+        expect option.evidence.rank() == options[0].evidence.rank()
+        var ledger = copy settled.ledger
+        for entry in option.entries { ledger.post(entry) }
+        expect balances_after.add(
+          (
+            ledger.invoices.map((_, account) => Money(account.unpaid)),
+            ledger.credits.map((_, account) => Money(account.remaining)),
+          )
+        )
+      }
+    }
+  }
+}
+
+// Tries every subset of one customer's documents against a receipt with no reference, as README.md
+// ranks them, and returns the ids in each of the best.
+fn best_subsets(books: Books, allowance: Money) -> List<List<Text>> {
+  paid = books.receipts[0]
+  invoices = books.invoices.filter(one => one.issued <= paid.date)
+  credits = books.credits.filter(one => one.issued <= paid.date)
+  var ranked = List<((Bool, Int, Int), List<Text>)>()
+  for mask in 1..(1 << (invoices.size + credits.size)) {
+    var ids = List<Text>(), fee = -paid.amount, band = 0, amounts = List<Money>()
+    for at, one in invoices {
+      if ((mask >> at) & 1) == 0 { continue }
+      ids.push(one.id)
+      amounts.push(one.amount)
+      fee += one.amount
+      late = time.days_between(one.due, paid.date)
+      band = max(band, if late > 7 { 2 } else if late < -7 { 1 } else { 0 })
+    }
+
+    for at, one in credits {
+      if ((mask >> (invoices.size + at)) & 1) == 0 { continue }
+      ids.push(one.id)
+      fee -= one.amount
+    }
+
+    if 0 <= fee <= allowance and amounts.all(amount => amount > fee) {
+      ranked.push(((fee > 0, ids.size, band), ids.sorted()))
+    }
+  }
+
+  best = ranked.map(pair => pair.0).min() else return []
+  ranked.filter(pair => pair.0 == best).map(pair => pair.1).sorted()
+}
+
+fn ids_in(option: Allocation) -> List<Text> {
+  var ids = Set.of(option.entries.map(entry => entry.invoice))
+  for entry in option.entries {
+    if entry.source is :credit(id) { ids.add(id) }
+  }
+
+  ids.keys().sorted()
+}
+
+test "a receipt with no reference gets just the best matches that trying everything finds" (
+  first: u32,
+) {
+  for seed in seeds(first) {
+    var books = random_books(seed)
+    for edit one in books.invoices { one.customer = "Acme" }
+    for edit one in books.credits { one.customer = "Acme" }
+    books.receipts = [Receipt { ..books.receipts[0], payer: "Acme", reference: "" }]
+    fee_allowance = random_settings(seed).fee_allowance
+
+    outcome = settle(books, Settings { fee_allowance, options_shown: 1000 }).outcome("R0")
+    options = if outcome is :applied(chosen) { [chosen] } else { open_options(outcome) }
+    found = options.filter(option => option.evidence.fit.matches).map(option => ids_in(option))
+    expect found.sorted() == best_subsets(books, fee_allowance)
+  }
+}
