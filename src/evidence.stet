@@ -93,7 +93,11 @@ pub fn Evidence.strength(self) -> Strength { strength_of(@payer, @reference, @fi
 pub type Rank = (Int, Bool, Bool, Int, Int)
 
 pub fn Evidence.rank(self) -> Rank {
-  (Int(@strength()), @fit != :exact, @reference == :names_more, @guesses, Int(@timing))
+  strength = @strength()
+
+  // Where neither the reference nor the amount points to an invoice, the date is too often wrong.
+  timing_rank = if strength is :payer_only { 0 } else { Int(@timing) }
+  (Int(strength), @fit != :exact, @reference == :names_more, @guesses, timing_rank)
 }
 
 pub fn Evidence.reason(self) -> Text {

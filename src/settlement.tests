@@ -176,6 +176,11 @@ test "with only the payer to go on, a receipt pays part of an invoice, or all of
   expect run(invoices, [receipt("R", 75)]) == ["A1 payment 30.00, A2 payment 40.00"]
 }
 
+test "the date alone doesn't choose an invoice for a part payment" {
+  expect run([invoice("A1", 30), invoice("A2", 40, due: 50)], [receipt("R", 20)])
+    == ["tie: A1 payment 20.00 | A2 payment 20.00"]
+}
+
 test "a receipt that was passed over matches what a later one leaves" {
   receipts = [receipt("R1", 35, on: 5), receipt("R2", 15, on: 6)]
   expect run([invoice("A1", 10), invoice("A2", 10), invoice("A3", 30)], receipts)
