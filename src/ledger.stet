@@ -78,6 +78,13 @@ spec fn cents_if(counts: Bool, entry: Entry) -> Int {
   if counts { entry.amount.units } else { 0 }
 }
 
+// Every record of the books has an account under its id, which holds that record unchanged.
+pub spec fn Ledger.has_records(self, books: Books) -> Bool {
+  books.invoices.all(invoice => @invoices.get(invoice.id)?.invoice == invoice)
+    and books.receipts.all(receipt => @receipts.get(receipt.id)?.receipt == receipt)
+    and books.credits.all(credit => @credits.get(credit.id)?.credit == credit)
+}
+
 pub data DuplicateId { kind: RecordKind, id: Text }
 
 DuplicateId is Shown {
@@ -86,6 +93,10 @@ DuplicateId is Shown {
 
 // Opens an account for each record, in the order given, with nothing applied.
 pub fn Ledger.open(books: Books, fee_allowance: Balance) -> Ledger fails DuplicateId {
+  claim if succeeds {
+    result.has_records(books) and result.fee_allowance == fee_allowance
+  }
+
   var invoices = Map<Text, InvoiceAccount>()
   for invoice in books.invoices {
     if invoices.has(invoice.id) { fail DuplicateId { kind: :invoice, id: invoice.id } }

@@ -17,7 +17,9 @@ pub data Settlement {
 }
 
 pub fn Settlement.outcome(self, receipt_id: Str) -> read Outcome {
-  @outcomes.get(receipt_id) else panic("no receipt has this id")
+  require @outcomes.has(receipt_id)
+
+  @outcomes.get(receipt_id) else panic("that was required")
 }
 
 pub data TotalTooLarge {}
@@ -29,12 +31,17 @@ TotalTooLarge is Shown {
 // Proposes an allocation for each receipt that has a clear one, and leaves the rest unapplied.
 pub fn settle(books: Books, settings: Settings = Settings {}) -> Settlement
     fails TotalTooLarge | DuplicateId | InvalidDecision {
+  // The ledger's own claims are about these records and this allowance.
+  claim if succeeds {
+    result.ledger.has_records(books) and result.ledger.fee_allowance == settings.fee_allowance
+  }
+
   check_total(books, settings)
   sorted = in_date_order(books)
   ledger = Ledger.open(sorted, settings.fee_allowance)
   decisions.validate(sorted.decisions, ledger)
 
-  var run = Run { ledger, catalog: Catalog.new(sorted), settings }
+  var run = Run { books, ledger, catalog: Catalog.new(sorted), settings }
   var pending =
     sorted.receipts.map(receipt => Pending { receipt, clues: run.catalog.clues(receipt) })
   for strength in Strength.all { run.take_turns(edit pending, strength) }
@@ -57,12 +64,14 @@ type Pending { receipt: Receipt, clues: Clues }
 type Proposal { receipt: Text, best: Shortlist }
 
 type Run {
+  books: read Books,
   ledger: Ledger,
   catalog: Catalog,
   settings: Settings,
   holds: Holds = Holds.new(),
   outcomes: Map<Text, Outcome> = Map(),
 }
+  claim @ledger.has_records(@books) and @ledger.fee_allowance == @settings.fee_allowance
 
 fn Run.search(self, waiting: Pending) -> Search {
   Search {
