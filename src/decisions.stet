@@ -1,6 +1,4 @@
 // Checks the decisions by which a person resolves ties and overrules the matcher.
-pub module
-
 import ./ledger { Ledger }
 import ./records { Decision }
 

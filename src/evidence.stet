@@ -1,6 +1,4 @@
 // What speaks for an allocation, and how one allocation's evidence ranks against another's.
-pub module
-
 import time { Date }
 
 pub table Payer  | phrase: Str {

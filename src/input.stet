@@ -1,6 +1,4 @@
 // Reads records from CSV.
-pub module
-
 import csv { Csv }
 import ./records { Decision, Name }
 

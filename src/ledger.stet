@@ -1,7 +1,5 @@
 // The accounts of one run. Money moves only through `Ledger.post`, so the claims here hold whatever
 // the matching code proposes.
-pub module
-
 import ./records { Amount, Balance, Books, CreditNote, Invoice, Money, Receipt, RecordKind }
 
 // What reduces an invoice: the receipt's money, a fee that the bank took from it, or a credit note.

@@ -2,10 +2,9 @@
 import cli
 import io
 import system
+import ../matcher
 import ./input
 import ./records { Balance, Books, CreditNote, Invoice, OptionCount, Receipt, Settings }
-import ./report
-import ./settlement
 
 const defaults = Settings {}
 
@@ -48,8 +47,8 @@ fn run(options: Options) {
     options_shown: options.options_shown,
   }
 
-  settled = settlement.settle(books, settings) catch e { fail Failure.invalid_records("{e}") }
-  io.with_stdout(print => print(report.text(settled))) catch e {
+  settled = matcher.settle(books, settings) catch e { fail Failure.invalid_records("{e}") }
+  io.with_stdout(print => print(matcher.report_text(settled))) catch e {
     fail Failure.write_failed("the output is incomplete: {e.text()}")
   }
 }

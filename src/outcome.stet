@@ -1,6 +1,4 @@
 // What can become of a receipt.
-pub module
-
 import ./evidence { Evidence }
 import ./ledger { Entry }
 import ./records { DocumentKind }

@@ -1,6 +1,4 @@
 // The records that the matcher takes in.
-pub module
-
 import csv { Csv }
 import time { Date }
 

@@ -1,6 +1,4 @@
 // Writes a settlement for a bookkeeper to read.
-pub module
-
 import printf
 import unicode
 import ./ledger { Entry, Ledger }

@@ -1,12 +1,11 @@
-// Tries the rules in NOTES.md on small, crowded books, through the public interface alone.
+// Tries the rules in NOTES.md on small, crowded books.
 import random { Rng }
 import time
+import ../matcher { Settlement, report_text, settle }
 import ./ledger { Entry }
 import ./outcome { Allocation, Outcome }
 import ./records { Amount, Books, Money, Receipt, Settings }
-import ./report
 import ./samples { credit, invoice, receipt }
-import ./settlement { Settlement, settle }
 
 const books_per_seed = 20
 const customers: List<Text> = ["Acme Ltd", "Acme Ltd", "Acme Ltd", "Acme Inc", "Birch"]
@@ -113,11 +112,11 @@ test "the accounts agree with the records and the allocations that are shown as 
 test "the order of the records makes no difference" (first: u32) {
   for seed in seeds(first) {
     var books = random_books(seed), rng = random.stream(seed, 2)
-    expected = report.text(settle(books, random_settings(seed)))
+    expected = report_text(settle(books, random_settings(seed)))
     rng.shuffle(edit books.invoices)
     rng.shuffle(edit books.receipts)
     rng.shuffle(edit books.credits)
-    expect report.text(settle(books, random_settings(seed))) == expected
+    expect report_text(settle(books, random_settings(seed))) == expected
   }
 }
 

@@ -1,6 +1,4 @@
-// The library's entry point, `settle`, which matches receipts to invoices.
-pub module
-
+// Runs the matching: who gets a turn when, and whether a proposal is applied.
 import ./catalog { Catalog, Clues }
 import ./decisions { InvalidDecision }
 import ./evidence { Strength }
@@ -28,14 +26,8 @@ TotalTooLarge is Shown {
   fn text(self) -> Text { "the amounts add up to more than can be counted" }
 }
 
-// Proposes an allocation for each receipt that has a clear one, and leaves the rest unapplied.
 pub fn settle(books: Books, settings: Settings = Settings {}) -> Settlement
     fails TotalTooLarge | DuplicateId | InvalidDecision {
-  // The ledger's own claims are about these records and this allowance.
-  claim if succeeds {
-    result.ledger.has_records(books) and result.ledger.fee_allowance == settings.fee_allowance
-  }
-
   check_total(books, settings)
   sorted = in_date_order(books)
   ledger = Ledger.open(sorted, settings.fee_allowance)

@@ -1,0 +1,73 @@
+// Matches bank receipts to invoices, through part payments, bank fees and credit notes.
+//
+//     settled = matcher.settle(Books { invoices, receipts }, Settings { fee_allowance: 15.00 })
+//     if settled.outcome("R-1") is :tied(tie) { … }
+pub module
+
+import ./src/decisions
+import ./src/evidence
+import ./src/ledger
+import ./src/outcome
+import ./src/records
+import ./src/report
+import ./src/settlement
+
+// What goes in.
+pub type Books = records.Books
+pub type Invoice = records.Invoice
+pub type Receipt = records.Receipt
+pub type CreditNote = records.CreditNote
+pub type Decision = records.Decision
+pub type Settings = records.Settings
+pub type Money = records.Money
+pub type Amount = records.Amount
+pub type Balance = records.Balance
+pub type Name = records.Name
+pub type OptionCount = records.OptionCount
+
+// What became of each receipt, and why.
+pub type Settlement = settlement.Settlement
+pub type Outcome = outcome.Outcome
+pub type Allocation = outcome.Allocation
+pub type Tie = outcome.Tie
+pub type Contest = outcome.Contest
+pub type Rival = outcome.Rival
+pub type NoMatch = outcome.NoMatch
+pub type DocumentKind = records.DocumentKind
+pub type Evidence = evidence.Evidence
+pub type Payer = evidence.Payer
+pub type Reference = evidence.Reference
+pub type Fit = evidence.Fit
+pub type Timing = evidence.Timing
+pub type Strength = evidence.Strength
+
+// Where every cent went.
+pub type Ledger = ledger.Ledger
+pub type InvoiceAccount = ledger.InvoiceAccount
+pub type ReceiptAccount = ledger.ReceiptAccount
+pub type CreditAccount = ledger.CreditAccount
+pub type Entry = ledger.Entry
+pub type Source = ledger.Source
+pub type Refusal = ledger.Refusal
+
+// Why books can be refused.
+pub type DuplicateId = ledger.DuplicateId
+pub type RecordKind = records.RecordKind
+pub type InvalidDecision = decisions.InvalidDecision
+pub type Problem = decisions.Problem
+pub type TotalTooLarge = settlement.TotalTooLarge
+
+// Proposes an allocation for each receipt that has a clear one, and leaves the rest unapplied.
+pub fn settle(books: Books, settings: Settings = Settings {}) -> Settlement
+    fails DuplicateId | InvalidDecision | TotalTooLarge {
+  // The ledger's own claims, which account for every cent, are about these records and this
+  // allowance.
+  claim if succeeds {
+    result.ledger.has_records(books) and result.ledger.fee_allowance == settings.fee_allowance
+  }
+
+  settlement.settle(books, settings)
+}
+
+// Writes a settlement for a bookkeeper to read.
+pub fn report_text(settled: Settlement) -> Text { report.text(settled) }
