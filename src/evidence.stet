@@ -58,6 +58,7 @@ pub type Strength =
   | decided
   | named_and_matching
   | stranger_named_and_matching
+  | some_named_and_matching
   | partly_named_and_matching
   | named
   | stranger_named
@@ -71,18 +72,19 @@ pub type Strength =
 pub fn Strength.is_at_least(self, other: Strength) -> Bool { Int(self) <= Int(other) }
 
 table strength_of(payer: Payer, reference: Reference, fit: Fit, is_one_guess: Bool) -> Strength {
-  _               | :overruled  | _                   | _     => :decided
-  _               | :names_none | :exact              | true  => :one_exact
-  _               | :names_none | :exact              | false => :several_exact
-  _               | :names_none | :less_fee           | true  => :one_less_fee
-  _               | :names_none | :less_fee           | false => :several_less_fee
-  _               | :names_none | _                   | _     => :payer_only
-  _               | :names_part | _                   | _     => :partly_named_and_matching
-  :customer       | _           | :exact or :less_fee | _     => :named_and_matching
-  :customer       | _           | _                   | _     => :named
-  :unknown        | _           | :exact or :less_fee | _     => :stranger_named_and_matching
-  :unknown        | _           | _                   | _     => :stranger_named
-  :other_customer | _           | _                   | _     => :other_customer_named_and_matching
+  _                     | :overruled  | _                   | _     => :decided
+  _                     | :names_none | :exact              | true  => :one_exact
+  _                     | :names_none | :exact              | false => :several_exact
+  _                     | :names_none | :less_fee           | true  => :one_less_fee
+  _                     | :names_none | :less_fee           | false => :several_less_fee
+  _                     | :names_none | _                   | _     => :payer_only
+  _                     | :names_part | _                   | _     => :partly_named_and_matching
+  :customer or :unknown | :names_more | _                   | _     => :some_named_and_matching
+  :customer             | _           | :exact or :less_fee | _     => :named_and_matching
+  :customer             | _           | _                   | _     => :named
+  :unknown              | _           | :exact or :less_fee | _     => :stranger_named_and_matching
+  :unknown              | _           | _                   | _     => :stranger_named
+  :other_customer       | _           | _                   | _     => :other_customer_named_and_matching
 }
 
 pub fn Evidence.strength(self) -> Strength { strength_of(@payer, @reference, @fit, @guesses == 1) }

@@ -25,7 +25,7 @@ fn Search.guessable(self, indexes: [DocumentIndex]) -> List<OpenItem> {
 // A reference may list more than the receipt pays. Every choice among the named items that matches
 // is as likely as another, whatever its size, so none is offered unless all can be tried.
 fn Search.offer_some_of_named(self, edit best: Shortlist, named: [OpenItem]) {
-  if @fit(named) is :exact or not @can_search_all(named) { return }
+  if not best.wants(:some_named_and_matching) or not @can_search_all(named) { return }
   for fit in [Fit.exact, Fit.less_fee] {
     for size in 1..named.size {
       for items in @choices([], named, fit, size) { @offer(edit best, items, :names_more) }

@@ -8,7 +8,7 @@ pub data Allocation { entries: List<Entry>, evidence: Evidence }
 // Allocations that are equally well supported. `not_shown` counts those past `options_shown`.
 pub data Tie { options: List<Allocation>, not_shown: Size }
 
-// Another unresolved receipt, whose claim on a document is at least as strong.
+// Another unresolved receipt, which had its turn no later, and also needs the document.
 pub data Rival { receipt: Text, kind: DocumentKind, document: Text }
 
 // A receipt's best allocation, which can't be applied without deciding against its rivals.

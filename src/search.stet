@@ -46,10 +46,13 @@ pub fn Search.why_unmatched(self) -> NoMatch {
 
 fn Search.search_by_reference(self, edit best: Shortlist) {
   named = @open_items(@clues.named)
-  if @fit(named).matches { @offer(edit best, named, :names_these) }
+
+  // If the fee would cover a whole invoice, one of the smaller choices matches without that one.
+  has_better_choice = @fee_swallows_one(named, named) and @can_search_all(named)
+  if @fit(named).matches and not has_better_choice { @offer(edit best, named, :names_these) }
   @offer_some_of_named(edit best, named)
 
-  // The named items were offered above if they match, and must not be offered twice.
+  // If the named items match, they were dealt with above, and must not be offered twice.
   trusted = @trusted(named)
   if trusted.size < named.size or not @fit(named).matches {
     @offer_oldest_first(edit best, trusted, :names_these)

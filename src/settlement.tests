@@ -212,9 +212,11 @@ test "the amount picks from a reference that names too much" {
     == ["tie: A1 payment 100.00 | A2 payment 60.00, A3 payment 40.00"]
 }
 
-test "a small invoice isn't written off as a fee when the rest match exactly" {
+test "a small invoice isn't written off as a fee when the rest match without it" {
   invoices = [invoice("A1", 100), invoice("A2", 3)]
   expect run(invoices, [receipt("R", 100, each("A1 A2", ""))], fee: 5) == ["A1 payment 100.00"]
+  expect run(invoices, [receipt("R", 99, each("A1 A2", ""))], fee: 5)
+    == ["A1 payment 99.00, A1 fee 1.00"]
 }
 
 test "the amount completes a reference that names too little" {
@@ -272,4 +274,10 @@ test "a decision that can't be followed is refused" {
   expect decision_problem([Decision { ..good, invoices: ["B1"] }]) == :misplaced_credit
   expect decision_problem([Decision { ..good, invoices: ["A1", "B1"] }]) == :misplaced_credit
   expect decision_problem([Decision { ..good, invoices: [] }]) == :misplaced_credit
+}
+
+test "a receipt that names just its invoice goes before an earlier one that lists several" {
+  receipts = [receipt("R1", 100, "A1 A2", on: 29), receipt("R2", 100, "A1")]
+  expect run([invoice("A1", 100), invoice("A2", 100, due: 50)], receipts)
+    == ["A2 payment 100.00", "A1 payment 100.00"]
 }
