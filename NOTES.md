@@ -12,3 +12,20 @@
 5. When two different allocations are equally well supported, the receipt stays unresolved, and I'm shown both.
 6. The order of the records makes no difference to the answer.
 7. Every receipt comes with a reason for what was done with it.
+
+## Other rules
+- Amounts must be more than zero, in whole cents. A withdrawal, a repeated id within one kind of record, or amounts whose total passes 2^63 cents stop the run.
+- A customer is the exact text in `customer`, so "Acme Ltd" and "ACME LTD" don't share credit notes.
+- A payer is a customer if the whole names agree, apart from case, accents, spacing, punctuation and "and". A legal form such as Ltd may be left off, but may not differ.
+- A reference names an id however it's spaced or cased, but not as part of a longer number or word. A number of four or more digits alone names the payer's own invoice, as 1042 does INV-1042.
+- Where ids read alike, the payer's own document is meant, and an invoice before a credit note.
+- If the payer isn't recognized, an id that is only a number counts only when the amount matches.
+- A receipt that names only invoices that are already paid is left unmatched, as a likely duplicate.
+- Only a reference or a decision can point to an invoice or a credit note that is issued after the receipt's date.
+- A credit note is used only if a reference or a decision names it, or it explains the amount. It's never used while some of the receipt remains.
+- A receipt can pay the invoices of several customers only if its reference or a decision names them, and then it uses no credit.
+- A part payment goes to the earliest due date first, and credit notes are used oldest first. If the money runs out among several of the same day, that's a tie.
+- Nothing is added to what a reference names if another receipt names the same document, or the one that would be added.
+- An invoice isn't written off whole as a fee if the receipt is found to match without it.
+- Within one allocation, credit goes to the first invoices and the fee to the last. A smaller fee is no better evidence than a larger one.
+- A decision's invoices and credit notes are used in the order given, and a shortfall within the allowance is a fee. A decision that names an unknown record or another customer's credit stops the run.
