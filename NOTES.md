@@ -24,7 +24,7 @@
 - Only a reference or a decision can point to an invoice or a credit note that is issued after the receipt's date.
 - A credit note is used only if a reference or a decision names it, or it explains the amount. It's never used while some of the receipt remains.
 - A receipt can pay the invoices of several customers only if its reference or a decision names them, and then it uses no credit.
-- A part payment goes to the earliest due date first, and credit notes are used oldest first. If the money runs out among several of the same day, that's a tie.
+- A part payment goes to the earliest due date first, and credit notes are used oldest first. If the money runs out among several of the same day, that's a tie, with one option for each of them in which it goes first.
 - Nothing is added to what a reference names if another receipt names the same document, or the one that would be added.
 - An invoice isn't written off whole as a fee if the receipt is found to match without it.
 - Within one allocation, credit goes to the first invoices and the fee to the last. A smaller fee is no better evidence than a larger one.
