@@ -1,4 +1,4 @@
-import ./records { Balance, CreditNote, Decision, Invoice }
+import ./records { Amount, Balance, CreditNote, Decision, Invoice }
 import ./samples { credit, invoice, receipt, show_entries }
 
 fn show(outcome: Outcome) -> Text {
@@ -280,4 +280,75 @@ test "a receipt that names just its invoice goes before an earlier one that list
   receipts = [receipt("R1", 100, "A1 A2", on: 29), receipt("R2", 100, "A1")]
   expect run([invoice("A1", 100), invoice("A2", 100, due: 50)], receipts)
     == ["A2 payment 100.00", "A1 payment 100.00"]
+}
+
+// Runs receipts against one invoice of 1,000.00, with an allowance of 20.00 unless another is
+// given.
+fn run_1001(
+  receipts: List<Receipt>,
+  credits: List<CreditNote> = [],
+  decided: List<Decision> = [],
+  fee: Balance = 20,
+) -> List<Text> {
+  run([invoice("INV-1001", 1000)], receipts, credits, fee, decided)
+}
+
+fn for_1001(id: Str, amount: Amount, payer: Str = "Acme", on: Int = 30) -> Receipt {
+  receipt(id, amount, "INV-1001", payer, on)
+}
+
+fn to_1001(receipt_id: Str) -> Decision { Decision { receipt: receipt_id, invoices: ["INV-1001"] } }
+
+const paid_less_fee = "INV-1001 payment 985.00, INV-1001 fee 15.00"
+
+test "a shortfall that another receipt pays isn't a fee" {
+  amounts: List<Amount> = [985, 15]
+  first = each(0, 1)
+  receipts = [for_1001("R1", amounts[first]), for_1001("R2", amounts[1 - first], on: each(30, 34))]
+  credits = [credit("CN-1", 15)].first_items(each(0, 1)).map(one => one)
+  decided = ["R1", "R2"].first_items(each(0, 1, 2)).map(id => to_1001(id))
+  expect run_1001(receipts, credits, decided)
+    == receipts.map(one => "INV-1001 payment {one.amount}")
+}
+
+test "the fee goes with the last installment, however small" {
+  expect run_1001([for_1001("R1", 985), for_1001("R2", 10, on: 34)])
+    == ["INV-1001 payment 985.00", "INV-1001 payment 10.00, INV-1001 fee 5.00"]
+  expect run_1001([for_1001("R1", 10), for_1001("R2", 985, on: 34)])
+    == ["INV-1001 payment 10.00", "INV-1001 payment 985.00, INV-1001 fee 5.00"]
+}
+
+test "a second receipt that is larger, set aside or another customer's leaves the fee" {
+  first = for_1001("R1", 985)
+  expect run_1001([first, for_1001("R2", each(985, 15.01), on: 34)])
+    == [paid_less_fee, "already_paid"]
+
+  set_aside = Decision { receipt: "R2", invoices: [] }
+  expect run_1001([first, for_1001("R2", 15, on: 34)], decided: [set_aside])
+    == [paid_less_fee, "set_aside"]
+
+  invoices = [invoice("INV-1001", 1000), invoice("B1", 500, "Birch")]
+  expect run(invoices, [first, for_1001("R2", 15, "Birch", on: 34)], fee: 20)
+    == [paid_less_fee, "other_customer"]
+}
+
+test "a payer who isn't recognized can pay the rest, even of an id that is only a number" {
+  id = each("A1", "1001")
+  receipts = [receipt("R1", 985, id), receipt("R2", 15, id, "J Smith", on: 34)]
+  expect run([invoice(id, 1000)], receipts, fee: 20)
+    == ["{id} payment 985.00", "{id} payment 15.00"]
+}
+
+test "a small receipt holds off a fee while it's unresolved, but not once it has paid elsewhere" {
+  receipts = [receipt("R1", 985, "A1"), receipt("R2", 15, "A1 A2", on: 29)]
+  expect run([invoice("A1", 1000), invoice("A2", 500)], receipts, fee: 20)
+    == ["A1 payment 985.00", "tie: A1 payment 15.00 | A2 payment 15.00"]
+  expect run([invoice("A1", 1000), invoice("A2", 15)], receipts, fee: 20)
+    == ["A1 payment 985.00, A1 fee 15.00", "A2 payment 15.00"]
+}
+
+test "ruling out the fee on one side of a tie doesn't write it off on the other" {
+  receipts = [receipt("R1", 985, "A1 A2"), receipt("R2", 15, each("A1", "A2"), on: 34)]
+  expect run([invoice("A1", 1000), invoice("A2", 1000)], receipts, fee: 20)[0]
+    == "tie: A1 payment 985.00 | A2 payment 985.00"
 }
