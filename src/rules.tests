@@ -4,10 +4,10 @@ import time
 import ../matcher { Settlement, report_text, settle }
 import ./ledger { Entry }
 import ./outcome { Allocation, Outcome }
-import ./records { Amount, Books, Money, Receipt, Settings }
+import ./records { Amount, Books, Decision, Invoice, Money, Receipt, Settings }
 import ./samples { credit, invoice, receipt }
 
-const books_per_seed = 20
+const books_per_seed = 40
 const customers: List<Text> = ["Acme Ltd", "Acme Ltd", "Acme Ltd", "Acme Inc", "Birch"]
 const payers: List<Text> = ["ACME LTD", "ACME LTD", "ACME", "Birch", "Stranger"]
 
@@ -17,6 +17,10 @@ fn tens(edit rng: Rng, most: Int) -> Amount { Money.units(1000 * (1 + rng.below(
 
 // With `is_renumbered`, the same seed gives the same books, but with ids that sort the other way.
 fn random_books(seed: Int, is_renumbered: Bool = false) -> Books {
+  if seed % 2 == 0 { crowded_books(seed, is_renumbered) } else { short_books(seed, is_renumbered) }
+}
+
+fn crowded_books(seed: Int, is_renumbered: Bool) -> Books {
   var rng = random.new(seed), books = Books {}, ids = List<Text>()
   for at in 0..rng.below(7) {
     id = "A{number(at, is_renumbered)}"
@@ -42,6 +46,56 @@ fn random_books(seed: Int, is_renumbered: Bool = false) -> Books {
       receipt("R{number(at, is_renumbered)}", amount, reference, payer, pick(edit rng, [
         10, 30, 30, 45,
       ]))
+    )
+  }
+
+  books
+}
+
+// Books in which most receipts are a little short, and small receipts and credit notes could be
+// why.
+fn short_books(seed: Int, is_renumbered: Bool) -> Books {
+  small: List<Amount> = [1, 1, 2, 2, 3, 10]
+  var rng = random.new(seed), books = Books {}
+  for at in 0..1 + rng.below(4) {
+    id = "{pick(edit rng, ["A", "A", "A", ""])}{number(at, is_renumbered)}"
+    books.invoices.push(
+      invoice(id, tens(edit rng, 6) + 40, pick(edit rng, customers), pick(edit rng, [0, 30, 30]))
+    )
+  }
+
+  for at in 0..rng.below(4) {
+    id = "C{number(at, is_renumbered)}"
+    books.credits.push(
+      credit(id, pick(edit rng, small), pick(edit rng, customers), pick(edit rng, [0, 0, 0, 35]))
+    )
+  }
+
+  for at in 0..1 + rng.below(4) {
+    id = "R{number(at, is_renumbered)}"
+    meant = rng.sample(books.invoices, min(pick(edit rng, [1, 1, 2, 3]), books.invoices.size))
+    paid: Money = meant.first_items(pick(edit rng, [1, 3, 3])).sum(one => one.amount)
+    amount: Money = if rng.below(3) == 0 {
+      pick(edit rng, small)
+    } else {
+      paid - pick(edit rng, small)
+    }
+
+    var named = meant.first_items(pick(edit rng, [0, 1, 3, 3])).map(one => Text(one.id))
+    if rng.below(6) == 0 {
+      books.decisions.push(Decision { receipt: id, invoices: named })
+      named = rng.sample(books.invoices, rng.below(2)).map(one => Text(one.id))
+    }
+
+    if rng.below(6) == 0 and rng.choice(books.credits) is some(note) { named.push(note.id) }
+    books.receipts.push(
+      receipt(
+        id,
+        amount,
+        named.join(" and "),
+        pick(edit rng, payers),
+        pick(edit rng, [10, 30, 30, 45]),
+      )
     )
   }
 
@@ -230,11 +284,88 @@ test "a receipt with no reference gets just the best matches that trying everyth
     for edit one in books.invoices { one.customer = "Acme" }
     for edit one in books.credits { one.customer = "Acme" }
     books.receipts = [Receipt { ..books.receipts[0], payer: "Acme", reference: "" }]
+    books.decisions = []
     fee_allowance = random_settings(seed).fee_allowance
 
     outcome = settle(books, Settings { fee_allowance, options_shown: 1000 }).outcome("R0")
     options = if outcome is :applied(chosen) { [chosen] } else { open_options(outcome) }
     found = options.filter(option => option.evidence.fit.matches).map(option => ids_in(option))
     expect found.sorted() == best_subsets(books, fee_allowance)
+  }
+}
+
+// The rules on fees are checked from the records alone, with none of the matcher's own lookups.
+
+fn decision_for(books: Books, paid: Receipt) -> Decision? {
+  books.decisions.first_where(decision => decision.receipt == paid.id)
+}
+
+fn names(books: Books, paid: Receipt, id: Str) -> Bool {
+  if decision_for(books, paid) is some(decision) {
+    return (decision.invoices + decision.credits).has(id)
+  }
+
+  paid.reference.words().any(word => word == id)
+}
+
+fn is_from_another_customer(books: Books, paid: Receipt, customer: Str) -> Bool {
+  known =
+    books.invoices.map(one => Text(one.customer)) + books.credits.map(one => Text(one.customer))
+  could_be: List<Text> = match paid.payer {
+    "ACME LTD" => ["Acme Ltd"]
+    "ACME" => ["Acme Ltd", "Acme Inc"]
+    else => [paid.payer]
+  }
+
+  could_be.any(name => known.has(name)) and not could_be.has(customer)
+}
+
+// A receipt that was applied with a fee, and the invoices that it closed.
+type WriteOff { receipt: Receipt, fee: Money, invoices: List<Invoice>, allocation: Allocation }
+
+fn write_offs(books: Books, settled: Settlement) -> List<WriteOff> {
+  books.receipts.filter_map(paid => {
+    :applied(allocation) = settled.outcome(paid.id) else return none
+    fee = sum_where(allocation.entries, entry => entry.source is :fee)
+    invoices = books.invoices.filter(one => ids_in(allocation).has(one.id))
+    if fee > 0 { WriteOff { receipt: paid, fee, invoices, allocation } } else { none }
+  })
+}
+
+test "no fee is written off while a receipt that could have paid it is left over" (first: u32) {
+  for seed in seeds(first) {
+    books = random_books(seed)
+    settled = settle(books, random_settings(seed))
+    for WriteOff { fee, invoices, .. } in write_offs(books, settled) {
+      for other in books.receipts {
+        could_pay = invoices.any(
+          one => names(books, other, one.id)
+            and (decision_for(books, other) is not none
+              or not is_from_another_customer(books, other, one.customer))
+        )
+        if could_pay and other.amount <= fee { expect settled.outcome(other.id) is :applied(_) }
+      }
+    }
+  }
+}
+
+test "installments that add up to an invoice pay it in full, whatever the allowance" (first: u32) {
+  for seed in seeds(first) {
+    var rng = random.new(seed), books = Books {}
+    for at in 0..2 + rng.below(4) {
+      amount = Money.units(pick(edit rng, [1, 100, 200, 201, 1500, 50_000]))
+      payer = pick(edit rng, ["Acme", "Acme", "Stranger"].map(name => Text(name)))
+      is_decided = rng.below(4) == 0
+      reference = if is_decided { "" } else { "A1" }
+      books.receipts.push(receipt("R{at}", amount, reference, payer, 29 + rng.below(3)))
+      if is_decided {
+        books.decisions.push(Decision { receipt: "R{at}", invoices: ["A1"] })
+      }
+    }
+
+    total: Money = books.receipts.sum(one => one.amount)
+    books.invoices = [invoice("A1", total)]
+    books.credits = [credit("C1", pick(edit rng, books.receipts).amount)]
+    expect settle(books, random_settings(seed)).ledger.invoices.get("A1")?.paid == total
   }
 }
