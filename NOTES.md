@@ -8,6 +8,7 @@
 5. When two different allocations are equally well supported, the receipt stays unresolved, and I'm shown both.
 6. The order of the records makes no difference to the answer.
 7. Every receipt comes with a reason for what was done with it.
+8. No fee is written off while a receipt no larger than that fee, which names the same invoice and could have paid it, is left unmatched.
 
 ## Other rules
 - All amounts are in one currency with two decimal places.
@@ -18,6 +19,9 @@
 - Where ids read alike, the payer's own document is meant, and an invoice before a credit note.
 - If the payer isn't recognized, an id that is only a number counts only when the amount matches.
 - A receipt that names only invoices that are already paid is left unmatched, as a likely duplicate.
+- A receipt could pay a shortfall until it's applied somewhere, so also while it's unresolved. One from a payer who isn't recognized could, even by an id that is only a number.
+- If another receipt could pay the shortfall of any option in a tie, none of the options has a fee.
+- Installments of one day are applied together, so none of them is the last, and what they leave stays unpaid.
 - Only a reference or a decision can point to an invoice or a credit note that is issued after the receipt's date.
 - A credit note is used only if a reference or a decision names it, or it explains the amount. It's never used while some of the receipt remains.
 - A receipt can pay the invoices of several customers only if its reference or a decision names them, and then it uses no credit.

@@ -67,6 +67,8 @@ At 2 and 5, a payer who is the customer goes before one who isn't recognized. Th
 
 Among one receipt's allocations of the same strength, an exact amount wins, then fewer documents that the reference doesn't name, and then (except at 10) the date: within a week of the due date, before it, late, and lastly before the invoice was issued. Several invoices count as their worst. Whatever is still level is a **tie**, and the receipt stays unresolved. Up to 10 of its options are shown and the rest are counted, which `--options-shown` changes.
 
+A shortfall isn't a fee while another receipt, no larger than the shortfall, names one of the same invoices and could pay it. A decision counts as naming, and a receipt that you set aside or that comes from another customer doesn't count. The receipts are then installments, ranked as if there were no allowance, and the last may still be short by a fee.
+
 Between receipts, the stronger goes first, and then the earlier. Receipts of the same strength and day that can't all be met stay unresolved, and so does any receipt that would take what an unresolved one might need.
 
 The search considers up to 100,000 combinations for a receipt, which `--search-limit` changes. That's every combination for a customer with 16 open documents, up to four at a time for 39, three for 84, two for 446, and one beyond that. The whole account is always tried. Step 10 is skipped unless every combination was tried, and step 3 unless every choice of the named documents was. A combination less a fee can match by chance, so those proposals most need a look.

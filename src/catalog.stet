@@ -1,7 +1,7 @@
 // The invoices and credit notes of a run, and the ways to find them from what a receipt says.
 import time { Date }
 import ./payers
-import ./records { Books, CreditNote, DocumentKind, Invoice, Receipt }
+import ./records { Amount, Books, CreditNote, DocumentKind, Invoice, Money, Receipt }
 import ./words
 
 // An invoice or a credit note. A credit note is due on the day that it's issued.
@@ -14,6 +14,9 @@ pub type DocumentIndex = Size
 // their choice, in their order, and the reference is ignored.
 pub data Clues { customers: List<Text>, named: List<DocumentIndex>, is_decided: Bool = false }
 
+// A receipt that names an invoice, and could be paying it.
+pub data Installment { receipt: Text, amount: Amount }
+
 // Shorter numbers turn up in references by chance, as days, months and "1 of 2".
 const min_bare_digits = 4
 
@@ -22,7 +25,8 @@ pub type Catalog {
   pub readonly times_named: List<Int>,             // How many receipts name each document.
   directory: payers.Directory,
   by_customer: Map<Text, List<DocumentIndex>> = Map(),
-  decided: Map<Text, List<DocumentIndex>> = Map(),  // The key is a receipt's id.
+  decided: Map<Text, List<DocumentIndex>> = Map(),     // The key is a receipt's id.
+  installments: Map<Text, List<Installment>> = Map(),  // The key is an invoice's id.
   by_id_words: Map<List<Text>, List<DocumentIndex>> = Map(),
   invoices_by_number: Map<Text, List<DocumentIndex>> = Map(),
   most_id_words: Size = 0,
@@ -68,10 +72,27 @@ pub fn Catalog.new(books: Books) -> Catalog {
   }
 
   for receipt in books.receipts {
-    for index in catalog.clues(receipt).named { catalog.times_named[index] += 1 }
+    clues = catalog.clues(receipt)
+    for index in clues.named {
+      catalog.times_named[index] += 1
+      if clues.could_pay(documents[index]) {
+        catalog.installments.get_or_insert(documents[index].id, [])
+          .push(Installment { receipt: receipt.id, amount: receipt.amount })
+      }
+    }
+  }
+
+  for _, edit installments in catalog.installments {
+    installments.sort_by_int(one => one.amount.units)
   }
 
   catalog
+}
+
+// Says whether a document that the receipt names is an invoice that it could be an installment of.
+fn Clues.could_pay(self, named: Document) -> Bool {
+  named.kind is :invoice
+    and (@is_decided or @customers.is_empty() or @customers.has(named.customer))
 }
 
 // Returns the 1042 of INV-1042, which is often all that a customer writes.
@@ -83,6 +104,11 @@ fn bare_number(id_words: [Text]) -> Text? {
 
 pub fn Catalog.documents_of(self, customer: Str) -> [DocumentIndex] {
   @by_customer.get(customer) else panic("a customer is only known from their documents")
+}
+
+pub fn Catalog.installments_up_to(self, invoice: Str, most: Money) -> [Installment] {
+  smallest_first = @installments.get(invoice) else return []
+  smallest_first[..smallest_first.partition_point(one => one.amount <= most)]
 }
 
 pub fn Catalog.clues(self, receipt: Receipt) -> Clues {

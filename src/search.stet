@@ -1,5 +1,5 @@
 // Finds the best supported allocations of one receipt, given what is open in the ledger now.
-part guessing
+part fees, guessing
 
 import ./allocation { OpenItem }
 import ./catalog { Catalog, Clues, DocumentIndex }
@@ -21,6 +21,20 @@ pub data Search {
 
 // Returns none if there's no allocation whose strength is at least `weakest`.
 pub fn Search.best(self, weakest: Strength) -> Shortlist? {
+  var best = @shortlist(weakest)
+  short_by_fee = best.take_short_by_fee()
+
+  // One option is enough to rule out them all, since dropping it alone would break a tie in favor
+  // of another fee.
+  if short_by_fee.any(items => @awaits_installment(items)) {
+    best = @without_allowance().shortlist(weakest)
+  }
+
+  if best.options.is_empty() { none } else { best }
+}
+
+// Ranks the allocations as though any shortfall within the allowance could be a fee.
+fn Search.shortlist(self, weakest: Strength) -> Shortlist {
   var best = Shortlist.new(weakest, @settings.options_shown)
   if @clues.is_decided {
     @offer(edit best, @open_items(@clues.named), :overruled)
@@ -29,7 +43,7 @@ pub fn Search.best(self, weakest: Strength) -> Shortlist? {
     if not @names_only_paid_invoices() { @search_by_payer(edit best) }
   }
 
-  if best.options.is_empty() { none } else { best }
+  best
 }
 
 // Says why `best` finds nothing at any strength.
@@ -125,7 +139,10 @@ fn Search.offer(
   if not best.would_keep(support) { return }
 
   fee = Balance(if support.fit is :less_fee { allocation.shortfall(@receipt, items) } else { 0 })
-  best.offer(Allocation { entries: allocation.entries(@receipt, items, fee), evidence: support })
+  best.offer(
+    Allocation { entries: allocation.entries(@receipt, items, fee), evidence: support },
+    items,
+  )
 }
 
 fn Search.fit(self, items: [OpenItem]) -> Fit {

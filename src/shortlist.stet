@@ -1,4 +1,5 @@
 // Keeps the best supported allocations of one receipt.
+import ./allocation { OpenItem }
 import ./evidence { Evidence, Strength }
 import ./holds { Demands }
 import ./outcome { Allocation }
@@ -10,6 +11,7 @@ pub type Shortlist {
   pub readonly options: List<Allocation> = [],
   pub readonly not_shown: Size = 0,
   pub readonly demands: Demands = Demands.new(),  // This covers the options not shown too.
+  short_by_fee: List<List<OpenItem>> = [],
 }
 
 pub fn Shortlist.new(weakest: Strength, options_shown: OptionCount) -> Shortlist {
@@ -27,12 +29,19 @@ pub fn Shortlist.would_keep(self, evidence: Evidence) -> Bool {
 }
 
 // Each allocation has to be offered only once, or it would tie with itself.
-pub fn Shortlist.offer(edit self, take allocation: Allocation) {
-  if not @would_keep(allocation.evidence) { return }
-  if @options.first() is some(best) and allocation.evidence.rank() < best.evidence.rank() {
+pub fn Shortlist.offer(edit self, take option: Allocation, items: [OpenItem]) {
+  if not @would_keep(option.evidence) { return }
+  if @options.first() is some(best) and option.evidence.rank() < best.evidence.rank() {
     self = Shortlist.new(@weakest, @options_shown)
   }
 
-  @demands.add_option(allocation.entries)
-  if @options.size < @options_shown { @options.push(allocation) } else { @not_shown += 1 }
+  @demands.add_option(option.entries)
+  if option.evidence.fit is :less_fee { @short_by_fee.push(copy items) }
+  if @options.size < @options_shown { @options.push(option) } else { @not_shown += 1 }
+}
+
+// Hands over what each option settles, shown or not, if the options need a fee. They rank equally,
+// so either all of them do or none does.
+pub fn Shortlist.take_short_by_fee(edit self) -> List<List<OpenItem>> {
+  replace(edit @short_by_fee, [])
 }
