@@ -352,3 +352,78 @@ test "ruling out the fee on one side of a tie doesn't write it off on the other"
   expect run([invoice("A1", 1000), invoice("A2", 1000)], receipts, fee: 20)[0]
     == "tie: A1 payment 985.00 | A2 payment 985.00"
 }
+
+const paid_less_credit = "INV-1001 credit CN-1 15.00, INV-1001 payment 985.00"
+
+test "credit notes that explain a shortfall go before a fee, whether or not the payer is known" {
+  receipts = [for_1001("R1", 985, each("Acme", "J Smith"))]
+  fee = Balance(each(20, 0))
+  expect run_1001(receipts, [credit("CN-1", 15)], fee: fee) == [paid_less_credit]
+  expect run_1001(receipts, [credit("CN-1", 10), credit("CN-2", 5)], fee: fee)
+    == ["INV-1001 credit CN-1 10.00, INV-1001 credit CN-2 5.00, INV-1001 payment 985.00"]
+  expect run_1001(receipts, [credit("CN-1", 15), credit("CN-2", 15)], fee: fee)
+    == ["tie: {paid_less_credit} | INV-1001 credit CN-2 15.00, INV-1001 payment 985.00"]
+}
+
+test "credit that is too small, too late, another customer's or not in the decision leaves the fee" {
+  receipts = [for_1001("R1", 985, each("Acme", "J Smith"))]
+  credits = [credit("CN-1", 10), credit("CN-2", 15, issued: 31), credit("CN-3", 15, "Birch")]
+  expect run_1001(receipts, credits) == [paid_less_fee]
+  expect run_1001(receipts, [credit("CN-1", 15)], [to_1001("R1")]) == [paid_less_fee]
+}
+
+test "credit isn't guessed for another customer, or where another receipt names it or the invoice" {
+  invoices = [invoice("INV-1001", 1000), invoice("B1", 500, "Birch")]
+  credits = [credit("CN-1", 15)]
+  expect run(invoices, [for_1001("R1", 985, "Birch")], credits, fee: 20) == [paid_less_fee]
+
+  other = receipt("R2", 985, each("INV-1001", "CN-1"), "J Smith", on: 34)
+  expect run(invoices, [for_1001("R1", 985), other], credits, fee: 20)[0] == paid_less_fee
+}
+
+test "one credit note explains one shortfall" {
+  invoices = [invoice("A1", 1000), invoice("A2", 500)]
+  credits = [credit("C1", 15)]
+  first = receipt("R1", 985, "A1")
+  expect run(invoices, [first, receipt("R2", 485, "A2", on: 34)], credits, fee: 20)
+    == ["A1 credit C1 15.00, A1 payment 985.00", "A2 payment 485.00, A2 fee 15.00"]
+  expect run(invoices, [first, receipt("R2", 485, "A2")], credits, fee: 20)
+    == ["contested: C1 by R2", "contested: C1 by R1"]
+}
+
+test "credit goes before a fee where the reference names too much or too little" {
+  invoices = [invoice("A1", 1000), invoice("A2", 100)]
+  expect run(invoices, [receipt("R", 985, "A1 A2")], [credit("C1", 15)], fee: 20)
+    == ["A1 credit C1 15.00, A1 payment 985.00"]
+  expect run(invoices, [receipt("R", 1085, "A1")], [credit("C1", 15)], fee: 20)
+    == ["A1 credit C1 15.00, A1 payment 985.00, A2 payment 100.00"]
+
+  // A1 alone is short by C1, but C2 explains all that the reference names.
+  expect run(invoices, [receipt("R", 985, "A1 A2")], [credit("C1", 15), credit("C2", 115)], fee: 20)
+    == ["A1 credit C2 115.00, A1 payment 885.00, A2 payment 100.00"]
+}
+
+test "a payer who isn't recognized gets no guess but credit that is exact" {
+  invoices = [invoice("A1", 1000), invoice("A2", 60), invoice("2027", 500)]
+  credits = [credit("C1", 100), credit("C2", 3)]
+  outcomes = [("A1", 900), ("A1", 890), ("A1", 1060), ("2027", 497), ("2027", 400)].flat_map(
+    ((reference, amount)) => run(
+      invoices,
+      [receipt("R", Money.units(100 * amount), reference, "J Smith")],
+      credits,
+      fee: 20,
+    )
+  )
+  expect outcomes == [
+    "A1 credit C1 100.00, A1 payment 900.00",
+    "A1 payment 890.00",
+    "A1 payment 1000.00",
+    "2027 credit C2 3.00, 2027 payment 497.00",
+    "unknown_payer",
+  ]
+}
+
+test "credit goes before a fee even if the customer has too many invoices to try in pairs" {
+  invoices = List.filled_by(500, at => invoice("B{at}", 5000)) + [invoice("INV-1001", 1000)]
+  expect run(invoices, [receipt("R", 985)], [credit("CN-1", 15)], fee: 20) == [paid_less_credit]
+}
