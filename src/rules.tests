@@ -4,7 +4,7 @@ import time
 import ../matcher { Settlement, report_text, settle }
 import ./ledger { Entry }
 import ./outcome { Allocation, Outcome }
-import ./records { Amount, Books, Decision, Invoice, Money, Receipt, Settings }
+import ./records { Amount, Books, CreditNote, Decision, Invoice, Money, Receipt, Settings }
 import ./samples { credit, invoice, receipt }
 
 const books_per_seed = 40
@@ -205,6 +205,10 @@ fn open_options(outcome: Outcome) -> List<Allocation> {
   }
 }
 
+fn best_options(outcome: Outcome) -> List<Allocation> {
+  if outcome is :applied(chosen) { [chosen] } else { open_options(outcome) }
+}
+
 test "the options that are shown differ, rank equally and can still be chosen" (first: u32) {
   for seed in seeds(first) {
     settled = settle(random_books(seed), random_settings(seed))
@@ -288,7 +292,7 @@ test "a receipt with no reference gets just the best matches that trying everyth
     fee_allowance = random_settings(seed).fee_allowance
 
     outcome = settle(books, Settings { fee_allowance, options_shown: 1000 }).outcome("R0")
-    options = if outcome is :applied(chosen) { [chosen] } else { open_options(outcome) }
+    options = best_options(outcome)
     found = options.filter(option => option.evidence.fit.matches).map(option => ids_in(option))
     expect found.sorted() == best_subsets(books, fee_allowance)
   }
@@ -367,5 +371,70 @@ test "installments that add up to an invoice pay it in full, whatever the allowa
     books.invoices = [invoice("A1", total)]
     books.credits = [credit("C1", pick(edit rng, books.receipts).amount)]
     expect settle(books, random_settings(seed)).ledger.invoices.get("A1")?.paid == total
+  }
+}
+
+// Returns the credit notes that README.md lets a receipt use unasked, and that nothing has touched.
+fn spare_credits(books: Books, settled: Settlement, written_off: WriteOff) -> List<CreditNote> {
+  WriteOff { receipt: paid, invoices, .. } = written_off
+  if decision_for(books, paid) is not none { return [] }
+
+  others = books.receipts.filter(other => other.id != paid.id)
+  ids = books.invoices.map(one => Text(one.id)) + books.credits.map(one => Text(one.id))
+  var taken = ids.filter(id => others.any(other => names(books, other, id)))
+  if not invoices.any(one => names(books, paid, one.id)) { taken.clear() }
+  if taken.any(id => names(books, paid, id)) { return [] }
+
+  books.credits.filter(
+    note => invoices.all(one => one.customer == note.customer)
+      and not is_from_another_customer(books, paid, note.customer)
+      and note.issued <= paid.date
+      and not taken.has(note.id)
+      and not names(books, paid, note.id)
+      and settled.ledger.credits.get(note.id)?.used == 0
+  )
+}
+
+test "no fee is written off that credit notes explain to the cent" (first: u32) {
+  for seed in seeds(first) {
+    books = random_books(seed)
+    settings = random_settings(seed)
+    settled = settle(books, settings)
+    for written_off in write_offs(books, settled) {
+      // With a search limit of 0, credit notes are only tried one at a time.
+      var sums: List<Money> = [0]
+      for note in spare_credits(books, settled, written_off) {
+        sums += if settings.search_limit == 0 {
+          [note.amount]
+        } else {
+          sums.map(sum => sum + note.amount)
+        }
+      }
+
+      expect not sums.has(written_off.fee)
+    }
+  }
+}
+
+test "credit that a customer deducts is found whatever the allowance, and whoever sends the money" (
+  first: u32,
+) {
+  for seed in seeds(first) {
+    var rng = random.new(seed), books = Books {}
+    books.invoices =
+      List.filled_by(1 + rng.below(3), at => invoice("A{at}", tens(edit rng, 4) + 40))
+    books.credits =
+      List.filled_by(1 + rng.below(4), at => credit("C{at}", pick(edit rng, [Amount(1), 2, 3, 10])))
+    deducted = rng.sample(books.credits, 1 + rng.below(books.credits.size))
+    amount: Money = books.invoices.sum(one => one.amount) - deducted.sum(one => one.amount)
+    reference = books.invoices.map(one => Text(one.id)).join(" ")
+
+    books.receipts = [receipt("R", amount, reference)]
+    expected = best_options(settle(books).outcome("R")).map(option => option.entries)
+    expect expected.all(entries => entries.any(entry => entry.source is :credit(_)))
+
+    books.receipts[0].payer = pick(edit rng, [Text("Acme"), "Stranger"])
+    settled = settle(books, Settings { fee_allowance: pick(edit rng, [Amount(2), 15, 60]) })
+    expect best_options(settled.outcome("R")).map(option => option.entries) == expected
   }
 }
