@@ -1,5 +1,8 @@
 # Notes
 
+## Open questions
+- Should a credit note explain a shortfall when a second receipt names the same invoice? The credit notes that may be used are the same as with an allowance of 0, so today it doesn't. If an earlier installment, a duplicate or even another customer's receipt names the invoice, the shortfall is a fee and the credit note stays open, unless the reference or a decision names it.
+
 ## Rules that must always hold
 1. Every cent of a receipt is accounted for: it equals what was applied plus what remains.
 2. Every cent of an invoice is accounted for: it equals its payments, credits, fees and unpaid balance, and it's never overpaid.
@@ -9,6 +12,7 @@
 6. The order of the records makes no difference to the answer.
 7. Every receipt comes with a reason for what was done with it.
 8. No fee is written off while a receipt no larger than that fee, which names the same invoice and could have paid it, is left unmatched.
+9. Unless I decide so, no fee is written off where credit notes that the receipt may use explain the shortfall exactly.
 
 ## Other rules
 - All amounts are in one currency with two decimal places.
@@ -17,13 +21,14 @@
 - A payer is a customer if the whole names agree, apart from case, accents, spacing, punctuation and "and". A legal form such as Ltd may be left off, but may not differ.
 - A reference names an id however it's spaced or cased, but not as part of a longer number or word. A number of four or more digits alone names the payer's own invoice, as 1042 does INV-1042.
 - Where ids read alike, the payer's own document is meant, and an invoice before a credit note.
-- If the payer isn't recognized, an id that is only a number counts only when the amount matches.
+- If the payer isn't recognized, an id that is only a number counts only when the amount matches without guessing at a credit note.
 - A receipt that names only invoices that are already paid is left unmatched, as a likely duplicate.
 - A receipt could pay a shortfall until it's applied somewhere, so also while it's unresolved. One from a payer who isn't recognized could, even by an id that is only a number.
 - If another receipt could pay the shortfall of any option in a tie, none of the options has a fee.
 - Installments of one day are applied together, so none of them is the last, and what they leave stays unpaid.
 - Only a reference or a decision can point to an invoice or a credit note that is issued after the receipt's date.
 - A credit note is used only if a reference or a decision names it, or it explains the amount. It's never used while some of the receipt remains.
+- Credit notes replace a fee on whichever invoices would have had it, even if the reference names more or fewer, or the search limit is too low to try invoices and credit notes together. Credit that explains all that the reference names goes first.
 - A receipt can pay the invoices of several customers only if its reference or a decision names them, and then it uses no credit.
 - A part payment goes to the earliest due date first, and credit notes are used oldest first. If the money runs out among several of the same day, that's a tie, with one option for each of them in which it goes first.
 - Nothing is added to what a reference names if another receipt names the same document, or the one that would be added.

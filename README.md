@@ -55,7 +55,7 @@ An amount *matches* if it's exact, or short by no more than the allowance. Stron
 1. A person's decision.
 2. The amount matches what the reference names.
 3. It matches some of what the reference names.
-4. It matches what the reference names, with more invoices or a credit note added.
+4. It matches what the reference names, with more invoices or a credit note added. For a payer who isn't recognized, only credit notes are added, and the amount has to be exact.
 5. The reference names invoices, but the amount doesn't match. They're paid oldest first, and any excess remains on the receipt.
 6. The payer is the customer, and the amount is exact for one invoice.
 7. The payer is another customer, but the reference and the amount match.
@@ -68,6 +68,8 @@ At 2 and 5, a payer who is the customer goes before one who isn't recognized. Th
 Among one receipt's allocations of the same strength, an exact amount wins, then fewer documents that the reference doesn't name, and then (except at 10) the date: within a week of the due date, before it, late, and lastly before the invoice was issued. Several invoices count as their worst. Whatever is still level is a **tie**, and the receipt stays unresolved. Up to 10 of its options are shown and the rest are counted, which `--options-shown` changes.
 
 A shortfall isn't a fee while another receipt, no larger than the shortfall, names one of the same invoices and could pay it. A decision counts as naming, and a receipt that you set aside or that comes from another customer doesn't count. The receipts are then installments, ranked as if there were no allowance, and the last may still be short by a fee.
+
+Nor is it a fee if the customer's credit notes explain it to the cent. They're used in its place, which ranks at 4, or at 8 if the reference names none of the invoices. A credit note has to be issued by the receipt's date, and isn't added to a reference if another receipt names it, or names anything that the reference does. A decision uses only the credit notes that it lists.
 
 Between receipts, the stronger goes first, and then the earlier. Receipts of the same strength and day that can't all be met stay unresolved, and so does any receipt that would take what an unresolved one might need.
 

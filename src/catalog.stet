@@ -25,6 +25,7 @@ pub type Catalog {
   pub readonly times_named: List<Int>,             // How many receipts name each document.
   directory: payers.Directory,
   by_customer: Map<Text, List<DocumentIndex>> = Map(),
+  credits_by_customer: Map<Text, List<DocumentIndex>> = Map(),
   decided: Map<Text, List<DocumentIndex>> = Map(),     // The key is a receipt's id.
   installments: Map<Text, List<Installment>> = Map(),  // The key is an invoice's id.
   by_id_words: Map<List<Text>, List<DocumentIndex>> = Map(),
@@ -56,6 +57,10 @@ pub fn Catalog.new(books: Books) -> Catalog {
   for index, document in documents {
     by_id[(document.kind, document.id)] = index
     catalog.by_customer.get_or_insert(document.customer, []).push(index)
+    if document.kind is :credit {
+      catalog.credits_by_customer.get_or_insert(document.customer, []).push(index)
+    }
+
     id_words = words.split(document.id)
     catalog.by_id_words.get_or_insert(id_words, []).push(index)
     catalog.most_id_words = max(catalog.most_id_words, id_words.size)
@@ -75,8 +80,9 @@ pub fn Catalog.new(books: Books) -> Catalog {
     clues = catalog.clues(receipt)
     for index in clues.named {
       catalog.times_named[index] += 1
-      if clues.could_pay(documents[index]) {
-        catalog.installments.get_or_insert(documents[index].id, [])
+      named = documents[index]
+      if named.kind is :invoice and (clues.is_decided or clues.could_be_for(named.customer)) {
+        catalog.installments.get_or_insert(named.id, [])
           .push(Installment { receipt: receipt.id, amount: receipt.amount })
       }
     }
@@ -89,10 +95,9 @@ pub fn Catalog.new(books: Books) -> Catalog {
   catalog
 }
 
-// Says whether a document that the receipt names is an invoice that it could be an installment of.
-fn Clues.could_pay(self, named: Document) -> Bool {
-  named.kind is :invoice
-    and (@is_decided or @customers.is_empty() or @customers.has(named.customer))
+// A payer who isn't recognized could be paying for anyone.
+pub fn Clues.could_be_for(self, customer: Str) -> Bool {
+  @customers.is_empty() or @customers.has(customer)
 }
 
 // Returns the 1042 of INV-1042, which is often all that a customer writes.
@@ -104,6 +109,10 @@ fn bare_number(id_words: [Text]) -> Text? {
 
 pub fn Catalog.documents_of(self, customer: Str) -> [DocumentIndex] {
   @by_customer.get(customer) else panic("a customer is only known from their documents")
+}
+
+pub fn Catalog.credits_of(self, customer: Str) -> [DocumentIndex] {
+  @credits_by_customer.get(customer) else return []
 }
 
 pub fn Catalog.installments_up_to(self, invoice: Str, most: Money) -> [Installment] {

@@ -36,19 +36,29 @@ fn Search.offer_some_of_named(self, edit best: Shortlist, named: [OpenItem]) {
 // A bank may cut a reference short, and a customer may deduct a credit note without saying so.
 fn Search.offer_named_and_more(self, edit best: Shortlist, named: [OpenItem]) {
   if not best.wants(:partly_named_and_matching) { return }
-  if not allocation.has_one_customer(named) or @payer(named) is not :customer { return }
+  if not allocation.has_one_customer(named) { return }
 
-  // If another receipt names the same invoice, this one is more likely an installment.
-  if @clues.named.any(index => @catalog.times_named[index] > 1) { return }
-
+  customer = named[0].document.customer
   is_over = allocation.shortfall(@receipt, named) < 0
-  unclaimed = @catalog.documents_of(named[0].document.customer)
-    .filter(index => @catalog.times_named[index] == 0)
-  pool = @guessable(unclaimed).filter(item => item.is_invoice() == is_over)
+  is_recognized = @payer(named) is :customer
+
+  // For a payer who isn't recognized, the only guess is credit that makes the amount exact.
+  if is_over and not is_recognized { return }
+
+  documents = if is_over { @catalog.documents_of(customer) } else { @catalog.credits_of(customer) }
+  pool = @addable(documents).filter(item => item.is_invoice() == is_over)
   largest = combinations.largest_size(pool.size, @settings.search_limit)
-  for fit in [Fit.exact, Fit.less_fee] {
-    @offer_fewest_guesses(edit best, named, pool, fit, largest, :names_part)
+  @offer_fewest_guesses(edit best, named, pool, :exact, largest, :names_part)
+  if is_recognized {
+    @offer_fewest_guesses(edit best, named, pool, :less_fee, largest, :names_part)
   }
+}
+
+// Returns those of the documents that may be added to what the reference names.
+fn Search.addable(self, indexes: [DocumentIndex]) -> List<OpenItem> {
+  // If another receipt names the same invoice, this one is more likely an installment.
+  if @clues.named.any(index => @catalog.times_named[index] > 1) { return [] }
+  @guessable(indexes.filter(index => @catalog.times_named[index] == 0))
 }
 
 fn Search.search_by_payer(self, edit best: Shortlist) {

@@ -24,13 +24,18 @@ pub fn Search.best(self, weakest: Strength) -> Shortlist? {
   var best = @shortlist(weakest)
   short_by_fee = best.take_short_by_fee()
 
-  // One option is enough to rule out them all, since dropping it alone would break a tie in favor
-  // of another fee.
+  // Explaining one option's shortfall rules out the fee for all. Dropping that option alone would
+  // break a tie in favor of another fee.
   if short_by_fee.any(items => @awaits_installment(items)) {
     best = @without_allowance().shortlist(weakest)
+  } else if not short_by_fee.is_empty()
+      and @credit_for_fee(short_by_fee, best.options[0].evidence) is some(credited) {
+    best = credited
   }
 
-  if best.options.is_empty() { none } else { best }
+  // Guessing at credit is weaker evidence than the fee was, so it may have to wait for its turn.
+  first = try best.options.first()
+  if first.evidence.strength().is_at_least(weakest) { best } else { none }
 }
 
 // Ranks the allocations as though any shortfall within the allowance could be a fee.

@@ -423,6 +423,17 @@ test "a payer who isn't recognized gets no guess but credit that is exact" {
   ]
 }
 
+test "credit notes that are only found one at a time make one allocation, and not a tie" {
+  books = Books {
+    invoices: [invoice("A1", 100)],
+    receipts: [receipt("R", 70, "A1")],
+    credits: [credit("C1", 16), credit("C2", 14)],
+  }
+
+  expect show(settle(books, Settings { fee_allowance: 20, search_limit: 0 }).outcome("R"))
+    == "A1 credit C1 16.00, A1 credit C2 14.00, A1 payment 70.00"
+}
+
 test "credit goes before a fee even if the customer has too many invoices to try in pairs" {
   invoices = List.filled_by(500, at => invoice("B{at}", 5000)) + [invoice("INV-1001", 1000)]
   expect run(invoices, [receipt("R", 985)], [credit("CN-1", 15)], fee: 20) == [paid_less_credit]
