@@ -438,3 +438,32 @@ test "credit goes before a fee even if the customer has too many invoices to try
   invoices = List.filled_by(500, at => invoice("B{at}", 5000)) + [invoice("INV-1001", 1000)]
   expect run(invoices, [receipt("R", 985)], [credit("CN-1", 15)], fee: 20) == [paid_less_credit]
 }
+
+fn three_open() -> List<Invoice> {
+  [invoice("INV-1", 412.30), invoice("INV-2", 596.45), invoice("INV-3", 1730)]
+}
+
+test "a round sum on account closes no invoices by chance" {
+  books = Books { invoices: three_open(), receipts: [receipt("R1", 1000)] }
+  settled = settle(books, Settings { fee_allowance: 20 })
+  expect settled.ledger.receipts.get("R1")?.remaining == 1000
+  expect settled.ledger.invoices.all((_, account) => account.unpaid == account.invoice.amount)
+}
+
+const two_less_fee = "INV-1 payment 412.30, INV-2 payment 587.70, INV-2 fee 8.75"
+
+test "a combination less a fee is applied if a decision or the reference names any of it" {
+  confirmed = Decision { receipt: "R1", invoices: ["INV-1", "INV-2"] }
+  expect run(three_open(), [receipt("R1", 1000)], fee: 20, decided: [confirmed]) == [two_less_fee]
+  expect run(three_open(), [receipt("R1", 1000, each("INV-1 INV-2", "INV-1"))], fee: 20)
+    == [two_less_fee]
+}
+
+test "an exact combination, and one invoice less a fee, need no reference" {
+  expect run(three_open(), [receipt("R1", 1008.75)], fee: 20)
+    == ["INV-1 payment 412.30, INV-2 payment 596.45"]
+  expect run(three_open(), [receipt("R1", 1720)], fee: 20)
+    == ["INV-3 payment 1720.00, INV-3 fee 10.00"]
+  expect run(three_open(), [receipt("R1", 1620, "C1")], [credit("C1", 100)], fee: 20)
+    == ["INV-3 credit C1 100.00, INV-3 payment 1620.00, INV-3 fee 10.00"]
+}
