@@ -438,3 +438,19 @@ test "credit that a customer deducts is found whatever the allowance, and whoeve
     expect best_options(settled.outcome("R")).map(option => option.entries) == expected
   }
 }
+
+// Says whether an allocation takes a fee, and two or more documents found from the amount alone.
+fn is_chance_match(books: Books, paid: Receipt, option: Allocation) -> Bool {
+  option.entries.any(entry => entry.source is :fee)
+    and not option.entries.any(entry => names(books, paid, entry.invoice))
+    and ids_in(option).count(id => not names(books, paid, id)) > 1
+}
+
+test "no fee is written off on a guessed combination that nobody has confirmed" (first: u32) {
+  for seed in seeds(first) {
+    books = random_books(seed)
+    for written_off in write_offs(books, settle(books, random_settings(seed))) {
+      expect not is_chance_match(books, written_off.receipt, written_off.allocation)
+    }
+  }
+}
