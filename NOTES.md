@@ -2,6 +2,7 @@
 
 ## Open questions
 - Should a credit note explain a shortfall when a second receipt names the same invoice? The credit notes that may be used are the same as with an allowance of 0, so today it doesn't. If an earlier installment, a duplicate or even another customer's receipt names the invoice, the shortfall is a fee and the credit note stays open, unless the reference or a decision names it.
+- Should a decision wait for other receipts that name its invoices? Decisions go before every other receipt, so one that confirms a guess or resolves a tie sees the whole invoice, even if what was shown was the balance that another receipt had left. It can then pay more of that invoice than was shown. Giving the other receipt a decision too avoids that, if it came on an earlier day.
 
 ## Rules that must always hold
 1. Every cent of a receipt is accounted for: it equals what was applied plus what remains.
@@ -13,6 +14,7 @@
 7. Every receipt comes with a reason for what was done with it.
 8. No fee is written off while a receipt no larger than that fee, which names the same invoice and could have paid it, is left unmatched.
 9. Unless I decide so, no fee is written off where credit notes that the receipt may use explain the shortfall exactly.
+10. No fee is written off on a combination guessed from the payer and amount alone until I confirm it.
 
 ## Other rules
 - All amounts are in one currency with two decimal places.
@@ -34,4 +36,5 @@
 - Nothing is added to what a reference names if another receipt names the same document, or the one that would be added.
 - An invoice isn't written off whole as a fee if the receipt is found to match without it.
 - Within one allocation, credit goes to the first invoices and the fee to the last. A smaller fee is no better evidence than a larger one.
+- A receipt that has to be confirmed is shown as that, and not as contested, even if another needs the same documents. A credit note that its reference names doesn't count as a guess.
 - A decision's invoices and credit notes are used in the order given, and a shortfall within the allowance is a fee. A decision that names an unknown record or another customer's credit stops the run.

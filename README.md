@@ -18,7 +18,7 @@ That prints [example/report.txt](example/report.txt): the receipts that need a p
 
 The files are UTF-8 CSV, with dates like 2026-12-31 and amounts like 1200.50. `--fee-allowance` is the most that a bank may have taken from one receipt, and is 0 unless you set it. The exit code is 0 even if receipts are unresolved, 1 for an invalid record, 2 for a wrong option or an unreadable file, and 3 if output was lost.
 
-**To resolve a tie** or overrule a match, write down what the receipt pays, and run it again. Put semicolons between several ids, or name no invoice to leave the receipt unapplied.
+**To resolve a tie,** confirm a guess or overrule a match, write down what the receipt pays, and run it again. Put semicolons between several ids, or name no invoice to leave the receipt unapplied.
 
     tmp/settle example/invoices.csv example/receipts.csv --credits example/credits.csv --fee-allowance 20 --decisions example/decisions.csv
 
@@ -41,6 +41,7 @@ fn main() {
     :applied(allocation) => Console.print(allocation.evidence.reason())
     :tied(tie) => Console.print("choose among {tie.options.size}")
     :contested(contest) => Console.print("{contest.rivals[0].receipt} has a claim too")
+    :unconfirmed(allocation) => Console.print("confirm that {allocation.evidence.reason()}")
     :unmatched(why) => Console.print(why.reason)
   }
 
@@ -60,7 +61,7 @@ An amount *matches* if it's exact, or short by no more than the allowance. Stron
 6. The payer is the customer, and the amount is exact for one invoice.
 7. The payer is another customer, but the reference and the amount match.
 8. The payer is the customer, and the amount is exact for a combination of invoices and credit notes.
-9. The payer is the customer, and the amount is short by a fee: for one invoice, and then for a combination.
+9. The payer is the customer, and the amount is short by a fee: for one invoice, and then for a combination, which you have to confirm.
 10. Only the payer is known. The receipt is part of any invoice that is large enough, or pays them all with some over.
 
 At 2 and 5, a payer who is the customer goes before one who isn't recognized. The amount alone is never enough.
@@ -71,9 +72,11 @@ A shortfall isn't a fee while another receipt, no larger than the shortfall, nam
 
 Nor is it a fee if the customer's credit notes explain it to the cent. They're used in its place, which ranks at 4, or at 8 if the reference names none of the invoices. A credit note has to be issued by the receipt's date, and isn't added to a reference if another receipt names it, or names anything that the reference does. A decision uses only the credit notes that it lists.
 
+If the reference names none of the invoices, and the best allocation needs both a fee and a guess at more than one invoice or credit note, it could well be chance. The receipt stays unresolved and shows that allocation, until you **confirm** it with a decision. A single invoice less a fee is applied, but it can still match by chance, so those proposals most need a look.
+
 Between receipts, the stronger goes first, and then the earlier. Receipts of the same strength and day that can't all be met stay unresolved, and so does any receipt that would take what an unresolved one might need.
 
-The search considers up to 100,000 combinations for a receipt, which `--search-limit` changes. That's every combination for a customer with 16 open documents, up to four at a time for 39, three for 84, two for 446, and one beyond that. The whole account is always tried. Step 10 is skipped unless every combination was tried, and step 3 unless every choice of the named documents was. A combination less a fee can match by chance, so those proposals most need a look.
+The search considers up to 100,000 combinations for a receipt, which `--search-limit` changes. That's every combination for a customer with 16 open documents, up to four at a time for 39, three for 84, two for 446, and one beyond that. The whole account is always tried. Step 10 is skipped unless every combination was tried, and step 3 unless every choice of the named documents was.
 
 ## What's proved and what's tested
 
@@ -87,6 +90,6 @@ Proved of the ledger that `settle` returns, for any records:
 
 The ledger keeps those by checking each entry, and the run would stop if the matcher proposed one that it refuses. That this never happens is only tested.
 
-Only tested, by examples and on generated books: which invoices are chosen, that ties stay unresolved and their options can still be chosen, that neither the order of the records nor how their ids sort changes who is paid, and that the allocations shown as applied are the ledger's entries. Reading CSV and printing the report are tested too.
+Only tested, by examples and on generated books: which invoices are chosen, the three rules on when a shortfall isn't written off (an installment, a credit note, or a guess that you haven't confirmed), that ties stay unresolved and their options can still be chosen, that neither the order of the records nor how their ids sort changes who is paid, and that the allocations shown as applied are the ledger's entries. Reading CSV and printing the report are tested too.
 
 100,000 invoices and as many receipts take about three seconds. One customer with thousands of identical invoices, and as many receipts on one day with no references, is the costly case: 2,000 of each take 400 MB.

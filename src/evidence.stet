@@ -89,6 +89,9 @@ table strength_of(payer: Payer, reference: Reference, fit: Fit, is_one_guess: Bo
 
 pub fn Evidence.strength(self) -> Strength { strength_of(@payer, @reference, @fit, @guesses == 1) }
 
+// A round sum is often within a fee of some combination, and the records can't tell if it's chance.
+pub fn Evidence.needs_confirming(self) -> Bool { @strength() is :several_less_fee }
+
 // A lower rank is better, and allocations of equal rank tie. No id or position has a part in it.
 pub type Rank = (Int, Bool, Bool, Int, Int)
 

@@ -19,9 +19,11 @@ fn Search.without_allowance(self) -> Search {
 // Returns the allocations in which credit notes make the amount exact, if there are any. Each of
 // `short_by_fee` is a choice of items that needs a fee, and has `support` for its evidence.
 fn Search.credit_for_fee(self, short_by_fee: [List<OpenItem>], support: Evidence) -> Shortlist? {
+  if @clues.is_decided { return none }
+
   // A guess at several documents has had as many credit notes tried with it as the search limit
   // allows. An exact match beyond that would too often be chance.
-  if support.strength() is :decided | :several_less_fee { return none }
+  if support.needs_confirming() { return none }
 
   // Credit that explains all that the reference names goes first, as it would with no allowance.
   var best = Shortlist.new(:payer_only, @settings.options_shown)

@@ -19,7 +19,11 @@ test "the files and the allowance reach the matcher" with scenarios {
   with_tool(() => {
     ran = run_command("invoices receipts --credits credits --fee-allowance 2.50")
     expect ran.exit_code == 0 and ran.stderr == ""
-    expect ran.stdout.contains("A1       Acme      100.00  77.50     20.00  2.50    0.00\n")
+    expect ran.stdout.contains("You have to confirm this")
+    write_file("choices", "receipt,invoices,credits\nR1,A1,C1\n")
+    expect run_command(
+      "invoices receipts --credits credits --fee-allowance 2.50 --decisions choices"
+    ).stdout.contains("A1       Acme      100.00  77.50     20.00  2.50    0.00\n")
     expect run_command("invoices receipts --credits credits --fee-allowance 2.49").stdout
       .contains("A1       Acme      100.00  77.50      0.00  0.00   22.50\n")
   })

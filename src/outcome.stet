@@ -24,4 +24,9 @@ pub table NoMatch | reason: Str {
 }
 
 // Only an applied allocation is in the ledger.
-pub type Outcome = applied(Allocation) | tied(Tie) | contested(Contest) | unmatched(NoMatch)
+pub type Outcome =
+  | applied(Allocation)
+  | tied(Tie)
+  | contested(Contest)
+  | unconfirmed(Allocation)  // A guessed combination less a fee, which waits for a decision.
+  | unmatched(NoMatch)

@@ -13,9 +13,9 @@ table Section | title: Str {
 }
 
 table section_of(outcome: Outcome) -> Section {
-  :tied(_) or :contested(_) => :unresolved
-  :unmatched(_)             => :unmatched
-  :applied(_)               => :applied
+  :tied(_) or :contested(_) or :unconfirmed(_) => :unresolved
+  :unmatched(_)                                => :unmatched
+  :applied(_)                                  => :applied
 }
 
 // Lists the receipts, with those that need a person first, and then every account.
@@ -60,6 +60,12 @@ fn receipt_block(receipt: Receipt, outcome: Outcome) -> Text {
       }
 
       block.add(line(1, "Otherwise") + allocation_lines(2, receipt, contest.allocation))
+    }
+    :unconfirmed(allocation) => {
+      block.add(
+        line(1, "You have to confirm this with a decision, since it could match by chance.")
+      )
+      block.add(allocation_lines(2, receipt, allocation))
     }
     :unmatched(why) => block.add(line(1, "Why: {why.reason}."))
   }

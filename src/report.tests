@@ -50,6 +50,23 @@ test "a tie shows its options, and a contested receipt its rival" {
   )
 }
 
+test "a guessed combination less a fee is shown, to be confirmed" {
+  books = Books {
+    invoices: [invoice("INV-1", 412.30), invoice("INV-2", 596.45), invoice("INV-3", 1730)],
+    receipts: [receipt("R1", 1000)],
+  }
+
+  expect text(settlement.settle(books, Settings { fee_allowance: 20 })).starts_with("""
+    UNRESOLVED (1)
+    R1: 1,000.00 on 2027-01-31 from Acme
+      You have to confirm this with a decision, since it could match by chance.
+        412.30 paid to INV-1
+        587.70 paid to INV-2
+        8.75 bank fee written off INV-2
+        Why: the payer is the customer, the reference names none of the invoices,
+    """)
+}
+
 test "a payer can't forge a line of the report" {
   books = Books { receipts: [receipt("R1", 10, "x\nAPPLIED", payer: "\u{1b}[2J")] }
   shown = text(settlement.settle(books))

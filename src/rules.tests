@@ -183,6 +183,7 @@ fn endings(books: Books, settings: Settings) -> List<Text> {
     :applied(chosen) => chosen.evidence.reason()
     :tied(tie) => "a tie of {tie.options.size + tie.not_shown}"
     :contested(contest) => "contested over {contest.rivals.size}"
+    :unconfirmed(chosen) => "confirm that {chosen.evidence.reason()}"
     :unmatched(why) => why.name
   })
 
@@ -201,6 +202,7 @@ fn open_options(outcome: Outcome) -> List<Allocation> {
   match outcome {
     :tied(tie) => tie.options
     :contested(contest) => [contest.allocation]
+    :unconfirmed(chosen) => [chosen]
     :applied(_) | :unmatched(_) => []
   }
 }
@@ -451,6 +453,29 @@ test "no fee is written off on a guessed combination that nobody has confirmed" 
     books = random_books(seed)
     for written_off in write_offs(books, settle(books, random_settings(seed))) {
       expect not is_chance_match(books, written_off.receipt, written_off.allocation)
+    }
+  }
+}
+
+test "only a guessed combination less a fee has to be confirmed, and a decision does it" (
+  first: u32,
+) {
+  for seed in seeds(first) {
+    books = random_books(seed)
+    settings = random_settings(seed)
+    for paid in books.receipts {
+      alone = Books { invoices: books.invoices, credits: books.credits, receipts: [paid] }
+      :unconfirmed(shown) = settle(alone, settings).outcome(paid.id) else continue
+      expect is_chance_match(alone, paid, shown)
+
+      var decision = Decision { receipt: paid.id, invoices: [] }
+      for entry in shown.entries {
+        decision.invoices.push_unique(entry.invoice)
+        if entry.source is :credit(id) { decision.credits.push_unique(id) }
+      }
+
+      expect settle(Books { ..alone, decisions: [decision] }, settings).ledger.entries
+        == shown.entries
     }
   }
 }

@@ -95,7 +95,9 @@ fn Run.decide(edit self, proposals: [Proposal]) {
   // Applying a receipt lowers a balance and what is held of it by the same amount, so the order of
   // this loop makes no difference to `can_meet`.
   for Proposal { receipt, best } in proposals {
-    if best.options is [only] and @holds.can_meet(best.demands, @ledger) {
+    if best.options is [only]
+        and not only.evidence.needs_confirming()
+        and @holds.can_meet(best.demands, @ledger) {
       @holds.release(best.demands)
       @apply(receipt, only)
     } else {
@@ -105,13 +107,13 @@ fn Run.decide(edit self, proposals: [Proposal]) {
 
   for Proposal { receipt, best } in proposals {
     if @outcomes.has(receipt) { continue }
-    @outcomes[receipt] = if best.options is [only] {
-      :contested(Contest {
+    @outcomes[receipt] = match best.options {
+      [only] if only.evidence.needs_confirming() => :unconfirmed(only)
+      [only] => :contested(Contest {
         allocation: only,
         rivals: @holds.rivals(receipt, best.demands, @ledger),
       })
-    } else {
-      :tied(Tie { options: best.options, not_shown: best.not_shown })
+      else => :tied(Tie { options: best.options, not_shown: best.not_shown })
     }
   }
 }

@@ -7,6 +7,7 @@ fn show(outcome: Outcome) -> Text {
     :tied(tie) => "tie: {tie.options.map(option => show_entries(option.entries)).join(" | ")}"
     :contested(contest) =>
       "contested: {contest.rivals.map(rival => "{rival.document} by {rival.receipt}").join(", ")}"
+    :unconfirmed(allocation) => "confirm: {show_entries(allocation.entries)}"
     :unmatched(why) => why.name
   }
 }
@@ -123,7 +124,7 @@ test "the payer and the amount find an invoice, several invoices, or a credit th
   expect run(invoices, [receipt("R", 93)], credits) == ["A1 credit C1 7.00, A1 payment 93.00"]
   expect run(invoices, [receipt("R", 91)], credits) == ["A1 payment 91.00"]
   expect run(invoices, [receipt("R", 143)], credits, fee: 2)
-    == ["A1 payment 100.00, A2 payment 43.00, A2 fee 2.00"]
+    == ["confirm: A1 payment 100.00, A2 payment 43.00, A2 fee 2.00"]
 }
 
 test "the amount alone is never enough" {
@@ -443,14 +444,38 @@ fn three_open() -> List<Invoice> {
   [invoice("INV-1", 412.30), invoice("INV-2", 596.45), invoice("INV-3", 1730)]
 }
 
+const two_less_fee = "INV-1 payment 412.30, INV-2 payment 587.70, INV-2 fee 8.75"
+
 test "a round sum on account closes no invoices by chance" {
   books = Books { invoices: three_open(), receipts: [receipt("R1", 1000)] }
   settled = settle(books, Settings { fee_allowance: 20 })
+  expect show(settled.outcome("R1")) == "confirm: {two_less_fee}"
   expect settled.ledger.receipts.get("R1")?.remaining == 1000
   expect settled.ledger.invoices.all((_, account) => account.unpaid == account.invoice.amount)
 }
 
-const two_less_fee = "INV-1 payment 412.30, INV-2 payment 587.70, INV-2 fee 8.75"
+test "a guessed credit note counts toward a combination, and so does the whole account" {
+  expect run(three_open(), [receipt("R1", 1620)], [credit("C1", 100)], fee: 20)
+    == ["confirm: INV-3 credit C1 100.00, INV-3 payment 1620.00, INV-3 fee 10.00"]
+
+  invoices = List.filled_by(50, at => invoice("A{at}", 100))
+  expect run(invoices, [receipt("R1", 4990)], fee: 20)[0].starts_with("confirm: ")
+}
+
+test "what a receipt would need once it's confirmed is kept from others" {
+  first = receipt("R1", 1000)
+  expect run(three_open(), [first, receipt("R2", 2738.76, on: 34)], fee: 20)
+    == ["confirm: {two_less_fee}", "contested: INV-1 by R1, INV-2 by R1"]
+  expect run(three_open(), [first, receipt("R2", 1000, on: each(30, 34))], fee: 20)
+    == ["confirm: {two_less_fee}", "confirm: {two_less_fee}"]
+}
+
+test "combinations less a fee that are equally well supported are still a tie" {
+  invoices = [invoice("A1", 60), invoice("A2", 45), invoice("A3", 46)]
+  expect run(invoices, [receipt("R", 103)], fee: 5) == [
+    "tie: A1 payment 60.00, A2 payment 43.00, A2 fee 2.00 | A1 payment 60.00, A3 payment 43.00, A3 fee 3.00",
+  ]
+}
 
 test "a combination less a fee is applied if a decision or the reference names any of it" {
   confirmed = Decision { receipt: "R1", invoices: ["INV-1", "INV-2"] }
