@@ -33,46 +33,51 @@ fn Search.credit_for_fee(self, short_by_fee: [List<OpenItem>], support: Evidence
     if not best.options.is_empty() { return best }
   }
 
-  for of_one_customer in short_by_fee.group_by(items => items[0].document.customer).values() {
-    @offer_with_credit(edit best, of_one_customer, support)
+  reference: Reference = if support.reference is :names_none { :names_none } else { :names_part }
+
+  // Choices that already have a credit note each can be completed with each other's.
+  var offered = Set<List<(Bool, Text)>>()
+
+  // A tie can have thousands of options, but those with the same gap need only one search.
+  for gap, alike in short_by_fee.group_by(items => @gap(items)) {
+    for credits in @credits_to_fill(gap, reference) {
+      for items in alike {
+        exact = items + credits
+        if offered.add(exact.map(item => (item.is_invoice(), item.document.id)).sorted()) {
+          @offer(edit best, exact, reference, support.guesses + credits.size)
+        }
+      }
+    }
   }
 
   if best.options.is_empty() { none } else { best }
 }
 
-// Offers each of one customer's choices with the fewest credit notes that add up to its fee.
-fn Search.offer_with_credit(
-  self,
-  edit best: Shortlist,
-  short_by_fee: [List<OpenItem>],
-  support: Evidence,
-) {
-  customer = short_by_fee[0][0].document.customer
-  if not @clues.could_be_for(customer) { return }
+// What a choice of items lacks, and the credit notes that it has used already.
+type Gap { customer: Text, fee: Money, used_credits: List<Text> }
 
-  credits = @catalog.credits_of(customer)
-  (pool, reference) = if support.reference is :names_none {
-    (@guessable(credits), Reference.names_none)
-  } else {
-    (@addable(credits), Reference.names_part)
+fn Search.gap(self, items: [OpenItem]) -> Gap {
+  Gap {
+    customer: items[0].document.customer,
+    fee: allocation.shortfall(@receipt, items),
+    used_credits: items.filter_map(item => if item.is_invoice() { none } else { item.document.id }),
   }
+}
 
+// Returns each smallest choice of the credit notes that the receipt may use that adds up to the
+// fee.
+fn Search.credits_to_fill(self, gap: Gap, reference: Reference) -> List<List<OpenItem>> {
+  if not @clues.could_be_for(gap.customer) { return [] }
+
+  credits = @catalog.credits_of(gap.customer)
+  var pool = if reference is :names_none { @guessable(credits) } else { @addable(credits) }
   largest = combinations.largest_size(pool.size, @settings.search_limit)
-
-  // Choices that already have a credit note each can be completed with each other's.
-  var offered = Set<List<(Bool, Text)>>()
-  for items in short_by_fee {
-    fee = allocation.shortfall(@receipt, items)
-    unused = pool.filter(credit => credit.balance <= fee and not items.has(credit))
-    for size in 1..=min(largest, unused.size) {
-      choices = @choices(items, unused, :exact, size)
-      for exact in choices {
-        if offered.add(exact.map(item => (item.is_invoice(), item.document.id)).sorted()) {
-          @offer(edit best, exact, reference, support.guesses + size)
-        }
-      }
-
-      if not choices.is_empty() { break }
-    }
+  pool.retain(credit => credit.balance <= gap.fee and not gap.used_credits.has(credit.document.id))
+  balances = pool.map(credit => Money(credit.balance))
+  for size in 1..=min(largest, pool.size) {
+    found = combinations.with_sum(balances, size, gap.fee, gap.fee)
+    if not found.is_empty() { return found.map(positions => positions.map(at => pool[at])) }
   }
+
+  []
 }

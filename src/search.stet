@@ -7,7 +7,7 @@ import ./combinations
 import ./evidence { Evidence, Fit, Payer, Reference, Strength }
 import ./ledger { Ledger }
 import ./outcome { Allocation, NoMatch }
-import ./records { Amount, Balance, Receipt, Settings }
+import ./records { Amount, Balance, Money, Receipt, Settings }
 import ./shortlist { Shortlist }
 import ./words
 
