@@ -37,4 +37,4 @@
 - An invoice isn't written off whole as a fee if the receipt is found to match without it.
 - Within one allocation, credit goes to the first invoices and the fee to the last. A smaller fee is no better evidence than a larger one.
 - A receipt that has to be confirmed is shown as that, and not as contested, even if another needs the same documents. A credit note that its reference names doesn't count as a guess.
-- A decision's invoices and credit notes are used in the order given, and a shortfall within the allowance is a fee. A decision that names an unknown record or another customer's credit stops the run.
+- A decision's invoices and credit notes are used in the order given, and a shortfall within the allowance is a fee unless another receipt could pay it. A decision that names an unknown record or another customer's credit stops the run.

@@ -92,4 +92,4 @@ The ledger keeps those by checking each entry, and the run would stop if the mat
 
 Only tested, by examples and on generated books: which invoices are chosen, the three rules on when a shortfall isn't written off (an installment, a credit note, or a guess that you haven't confirmed), that ties stay unresolved and their options can still be chosen, that neither the order of the records nor how their ids sort changes who is paid, and that the allocations shown as applied are the ledger's entries. Reading CSV and printing the report are tested too.
 
-100,000 invoices and as many receipts take about three seconds. One customer with thousands of identical invoices, and as many receipts on one day with no references, is the costly case: 2,000 of each take 400 MB.
+100,000 invoices and as many receipts take about three seconds. One customer with thousands of identical invoices, and as many receipts on one day with no references, is the costly case: 2,000 of each take 400 MB. Each fee is checked against its customer's open credit notes, so 100,000 fees from one customer with 1,000 of them take five seconds.
