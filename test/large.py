@@ -16,7 +16,9 @@ def money(cents):
 
 # One customer is far too large for every combination to be tried.
 for customer, count in enumerate([2000] + [20] * 4900):
-    credits.append(f"CN-{customer},Shop {customer},{start},{money(rng.randint(100, 9999))}")
+    credit = rng.randint(100, 9999)
+    credits.append(f"CN-{customer},Shop {customer},{start},{money(credit)}")
+    short_by_credit = []
     for _ in range(count):
         number = len(invoices)
         amount = rng.randint(5000, 500000)
@@ -30,6 +32,13 @@ for customer, count in enumerate([2000] + [20] * 4900):
         receipts.append(f"R-{number},SHOP {customer},{reference},{date},{money(paid)}")
         if reference and paid != amount // 2:
             named[f"INV-{number}"] = [amount, paid, 0, amount - paid, 0]
+            if amount - paid == credit:
+                short_by_credit.append((date, f"INV-{number}", [amount, paid, credit, 0, 0]))
+
+    # The earliest receipt that the credit note explains uses it in place of a fee.
+    if short_by_credit:
+        _, id, expected = min(short_by_credit)
+        named[id] = expected
 
 
 def run():
