@@ -1,123 +1,12 @@
 // Tries the rules in NOTES.md on small, crowded books.
-import random { Rng }
+import random
 import time
 import ../matcher { Settlement, report_text, settle }
+import ./generated { pick, random_books, random_settings, seeds, tens }
 import ./ledger { Entry }
 import ./outcome { Allocation, Outcome }
 import ./records { Amount, Books, CreditNote, Decision, Invoice, Money, Receipt, Settings }
 import ./samples { credit, invoice, receipt }
-
-const books_per_seed = 40
-const customers: List<Text> = ["Acme Ltd", "Acme Ltd", "Acme Ltd", "Acme Inc", "Birch"]
-const payers: List<Text> = ["ACME LTD", "ACME LTD", "ACME", "Birch", "Stranger"]
-
-fn pick<T: Copy>(edit rng: Rng, choices: [T]) -> T { choices[rng.below(choices.size)] }
-
-fn tens(edit rng: Rng, most: Int) -> Amount { Money.units(1000 * (1 + rng.below(most))) }
-
-// With `is_renumbered`, the same seed gives the same books, but with ids that sort the other way.
-fn random_books(seed: Int, is_renumbered: Bool = false) -> Books {
-  if seed % 2 == 0 { crowded_books(seed, is_renumbered) } else { short_books(seed, is_renumbered) }
-}
-
-fn crowded_books(seed: Int, is_renumbered: Bool) -> Books {
-  var rng = random.new(seed), books = Books {}, ids = List<Text>()
-  for at in 0..rng.below(7) {
-    id = "A{number(at, is_renumbered)}"
-    books.invoices.push(
-      invoice(id, tens(edit rng, 4), pick(edit rng, customers), pick(edit rng, [0, 30, 30, 60]))
-    )
-    ids.push(id)
-  }
-
-  for at in 0..rng.below(4) {
-    id = "C{number(at, is_renumbered)}"
-    books.credits.push(
-      credit(id, tens(edit rng, 2), pick(edit rng, customers), pick(edit rng, [0, 0, 35]))
-    )
-    ids.push(id)
-  }
-
-  for at in 0..1 + rng.below(6) {
-    reference = rng.sample(ids, min(pick(edit rng, [0, 0, 1, 2, 4]), ids.size)).join(" ")
-    amount = tens(edit rng, 6) - Money.units(pick(edit rng, [0, 0, 0, 200, 201, 500]))
-    payer = pick(edit rng, payers)
-    books.receipts.push(
-      receipt("R{number(at, is_renumbered)}", amount, reference, payer, pick(edit rng, [
-        10, 30, 30, 45,
-      ]))
-    )
-  }
-
-  books
-}
-
-// Books in which most receipts are a little short, and small receipts and credit notes could be
-// why.
-fn short_books(seed: Int, is_renumbered: Bool) -> Books {
-  small: List<Amount> = [1, 1, 2, 2, 3, 10]
-  var rng = random.new(seed), books = Books {}
-  for at in 0..1 + rng.below(4) {
-    id = "{pick(edit rng, ["A", "A", "A", ""])}{number(at, is_renumbered)}"
-    books.invoices.push(
-      invoice(id, tens(edit rng, 6) + 40, pick(edit rng, customers), pick(edit rng, [0, 30, 30]))
-    )
-  }
-
-  for at in 0..rng.below(4) {
-    id = "C{number(at, is_renumbered)}"
-    books.credits.push(
-      credit(id, pick(edit rng, small), pick(edit rng, customers), pick(edit rng, [0, 0, 0, 35]))
-    )
-  }
-
-  for at in 0..1 + rng.below(4) {
-    id = "R{number(at, is_renumbered)}"
-    meant = rng.sample(books.invoices, min(pick(edit rng, [1, 1, 2, 3]), books.invoices.size))
-    paid: Money = meant.first_items(pick(edit rng, [1, 3, 3])).sum(one => one.amount)
-    amount: Money = if rng.below(3) == 0 {
-      pick(edit rng, small)
-    } else {
-      paid - pick(edit rng, small)
-    }
-
-    var named = meant.first_items(pick(edit rng, [0, 1, 3, 3])).map(one => Text(one.id))
-    if rng.below(6) == 0 {
-      books.decisions.push(Decision { receipt: id, invoices: named })
-      named = rng.sample(books.invoices, rng.below(2)).map(one => Text(one.id))
-    }
-
-    if rng.below(6) == 0 and rng.choice(books.credits) is some(note) { named.push(note.id) }
-    books.receipts.push(
-      receipt(
-        id,
-        amount,
-        named.join(" and "),
-        pick(edit rng, payers),
-        pick(edit rng, [10, 30, 30, 45]),
-      )
-    )
-  }
-
-  books
-}
-
-fn number(at: Int, is_renumbered: Bool) -> Int {
-  if is_renumbered { 9 - at } else { at }
-}
-
-fn random_settings(seed: Int) -> Settings {
-  var rng = random.stream(seed, 1)
-  Settings {
-    fee_allowance: Money.units(pick(edit rng, [0, 200, 200, 1500])),
-    search_limit: pick(edit rng, [0, 20, 100_000, 100_000]),
-    options_shown: pick(edit rng, [2, 10]),
-  }
-}
-
-fn seeds(first: u32) -> List<Int> {
-  List.filled_by(books_per_seed, at => Int(first) * books_per_seed + at)
-}
 
 fn sum_where(entries: [Entry], counts: fn(Entry) -> Bool) -> Money {
   entries.sum(entry => if counts(entry) { entry.amount } else { 0 })
