@@ -13,7 +13,40 @@ pub fn tens(edit rng: Rng, most: Int) -> Amount { Money.units(1000 * (1 + rng.be
 
 // With `is_renumbered`, the same seed gives the same books, but with ids that sort the other way.
 pub fn random_books(seed: Int, is_renumbered: Bool = false) -> Books {
-  if seed % 2 == 0 { crowded_books(seed, is_renumbered) } else { short_books(seed, is_renumbered) }
+  var books = if seed % 2 == 0 {
+    crowded_books(seed, is_renumbered)
+  } else {
+    short_books(seed, is_renumbered)
+  }
+
+  var rng = random.stream(seed, 3)
+  if rng.below(3) == 0 { add_decisions(edit books, edit rng) }
+  books
+}
+
+// Decides more of the receipts, and lists credit notes in each decision that can have them.
+fn add_decisions(edit books: Books, edit rng: Rng) {
+  for paid in books.receipts {
+    if rng.below(2) == 0 or books.decisions.any(one => one.receipt == paid.id) { continue }
+    chosen = rng.sample(books.invoices, min(pick(edit rng, [0, 1, 1, 2, 3]), books.invoices.size))
+    books.decisions.push(Decision { receipt: paid.id, invoices: chosen.map(one => Text(one.id)) })
+  }
+
+  for edit decision in books.decisions {
+    chosen = books.invoices.filter(one => decision.invoices.has(one.id))
+    if chosen.is_empty() { continue }
+    usable = books.credits.filter(note => chosen.all(one => one.customer == note.customer))
+    deducted = rng.sample(usable, min(1 + rng.below(3), usable.size))
+    decision.credits = deducted.map(note => Text(note.id))
+
+    // Left to chance, the amount would seldom match.
+    owed: Money = chosen.sum(one => one.amount) - deducted.sum(note => note.amount)
+    if rng.below(2) == 0 and Amount.of(owed - Money.units(100 * rng.below(3))) is some(amount) {
+      for edit paid in books.receipts {
+        if paid.id == decision.receipt { paid.amount = amount }
+      }
+    }
+  }
 }
 
 fn crowded_books(seed: Int, is_renumbered: Bool) -> Books {

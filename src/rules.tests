@@ -59,8 +59,30 @@ test "the order of the records makes no difference" (first: u32) {
     rng.shuffle(edit books.invoices)
     rng.shuffle(edit books.receipts)
     rng.shuffle(edit books.credits)
+    rng.shuffle(edit books.decisions)
     expect report_text(settle(books, random_settings(seed))) == expected
   }
+}
+
+test "a decision pays only what it lists, and some of the decisions drawn use credit" {
+  var with_credit = 0, with_credit_and_fee = 0
+  for seed in 0..1000 {
+    books = random_books(seed)
+    settled = settle(books, random_settings(seed))
+    for decision in books.decisions {
+      own = settled.ledger.entries.filter(entry => entry.receipt == decision.receipt)
+      for entry in own {
+        expect decision.invoices.has(entry.invoice)
+        if entry.source is :credit(id) { expect decision.credits.has(id) }
+      }
+
+      if not own.any(entry => entry.source is :credit(_)) { continue }
+      with_credit += 1
+      if own.any(entry => entry.source is :fee) { with_credit_and_fee += 1 }
+    }
+  }
+
+  expect with_credit >= 50 and with_credit_and_fee >= 5
 }
 
 // Says how each record ended, without its id.
