@@ -18,15 +18,16 @@ InvalidDecision is Shown {
 }
 
 pub fn validate(decisions: [Decision], ledger: Ledger) fails InvalidDecision {
+  // Repeats are looked for first, or the problem would depend on which of two was listed first.
   var seen = Set<Text>()
-  for decision in decisions {
-    found = if seen.add(decision.receipt) {
-      problem_with(decision, ledger)
-    } else {
-      Problem.repeated_receipt
-    }
+  for Decision { receipt, .. } in decisions {
+    if not seen.add(receipt) { fail InvalidDecision { receipt, problem: :repeated_receipt } }
+  }
 
-    if found is some(problem) { fail InvalidDecision { receipt: decision.receipt, problem } }
+  for decision in decisions {
+    if problem_with(decision, ledger) is some(problem) {
+      fail InvalidDecision { receipt: decision.receipt, problem }
+    }
   }
 }
 

@@ -277,6 +277,13 @@ test "a decision that can't be followed is refused" {
   expect decision_problem([Decision { ..good, invoices: [] }]) == :misplaced_credit
 }
 
+test "two decisions for one receipt are refused alike, whichever is listed first" {
+  good = Decision { receipt: "R", invoices: ["A1"] }
+  bad = Decision { receipt: "R", invoices: ["X"] }
+  expect decision_problem([good, bad]) == :repeated_receipt
+  expect decision_problem([bad, good]) == :repeated_receipt
+}
+
 test "a receipt that names just its invoice goes before an earlier one that lists several" {
   receipts = [receipt("R1", 100, "A1 A2", on: 29), receipt("R2", 100, "A1")]
   expect run([invoice("A1", 100), invoice("A2", 100, due: 50)], receipts)
