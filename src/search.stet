@@ -65,19 +65,25 @@ pub fn Search.why_unmatched(self) -> NoMatch {
 
 fn Search.search_by_reference(self, edit best: Shortlist) {
   named = @open_items(@clues.named)
+  if @fit(named).matches and not @has_better_choice(named, named) {
+    @offer(edit best, named, :names_these)
+  }
 
-  // If the fee would cover a whole invoice, one of the smaller choices matches without that one.
-  has_better_choice = @fee_swallows_one(named, named) and @can_search_all(named)
-  if @fit(named).matches and not has_better_choice { @offer(edit best, named, :names_these) }
   @offer_some_of_named(edit best, named)
 
   // If the named items match, they were dealt with above, and must not be offered twice.
   trusted = @trusted(named)
-  if trusted.size < named.size or not @fit(named).matches {
+  if (trusted.size < named.size or not @fit(named).matches)
+      and not @has_better_choice(trusted, named) {
     @offer_oldest_first(edit best, trusted, :names_these)
   }
 
   @offer_named_and_more(edit best, trusted)
+}
+
+// If the fee would cover a whole invoice, a smaller choice of the named items matches without it.
+fn Search.has_better_choice(self, items: [OpenItem], named: [OpenItem]) -> Bool {
+  @fit(items).matches and @fee_swallows_one(items, items) and @can_search_all(named)
 }
 
 // Returns the named items that can be paid even if the amount doesn't match. Those are the payer's

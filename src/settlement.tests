@@ -220,6 +220,15 @@ test "a small invoice isn't written off as a fee when the rest match without it"
     == ["A1 payment 99.00, A1 fee 1.00"]
 }
 
+test "nor is it written off when the reference also names something that isn't the payer's" {
+  invoices = [invoice("A1", 100), invoice("A2", 3), invoice("B1", 500, "Birch")]
+  credits = [credit("C1", 50, "Birch")]
+  reference = each("A1 A2 B1", "A1 A2 C1")
+  expect run(invoices, [receipt("R", 100, reference)], credits, fee: 5) == ["A1 payment 100.00"]
+  expect run(invoices, [receipt("R", 99, reference)], credits, fee: 5)
+    == ["A1 payment 99.00, A1 fee 1.00"]
+}
+
 test "the amount completes a reference that names too little" {
   invoices = [invoice("A1", 100), invoice("A2", 60)]
   expect run(invoices, [receipt("R", 160, "A1")]) == ["A1 payment 100.00, A2 payment 60.00"]
