@@ -30,6 +30,7 @@
 - Installments of one day are applied together, so none of them is the last, and what they leave stays unpaid.
 - Only a reference or a decision can point to an invoice or a credit note that is issued after the receipt's date.
 - A credit note is used only if a reference or a decision names it, or it explains the amount. It's never used while some of the receipt remains.
+- Invoices that are guessed from the amount have to match after the payer's credit notes that the reference names. If they only match without those, the receipt ranks as if only the payer were known.
 - Credit notes replace a fee on whichever invoices would have had it, even if the reference names more or fewer, or the search limit is too low to try invoices and credit notes together. Credit that explains all that the reference names goes first.
 - A receipt can pay the invoices of several customers only if its reference or a decision names them, and then it uses no credit.
 - A part payment goes to the earliest due date first, and credit notes are used oldest first. If the money runs out among several of the same day, that's a tie, with one option for each of them in which it goes first.

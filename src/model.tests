@@ -1,0 +1,378 @@
+// A slow, plain matcher, written from README.md and NOTES.md, that tries every subset of the
+// documents. It shares no code with the real one, and has no search limit.
+import time { Date }
+import ./records { Books, Money, Receipt }
+
+// An invoice or a credit note, and what is left on it.
+pub data Paper { id: Text, is_invoice: Bool, customer: Text, issued: Date, due: Date, left: Money }
+
+// The steps of README.md's ranking, strongest first.
+pub type Step =
+  | decision
+  | reference
+  | strangers_reference
+  | part_of_reference
+  | reference_and_more
+  | mismatch
+  | strangers_mismatch
+  | one_exact
+  | other_customer
+  | several_exact
+  | one_less_fee
+  | several_less_fee
+  | payer_alone
+
+// The step, whether the amount is inexact, whether the reference names more, the number of guesses,
+// and the band of dates. Lower is better.
+pub type Rank = (Int, Bool, Bool, Int, Int)
+
+// One way to use a receipt. Its papers are in the order that they're used in.
+pub data Choice { step: Step, papers: List<Paper>, fee: Money, rank: Rank }
+
+// The books as one receipt sees them at its turn.
+pub data View {
+  books: read Books,
+  papers: List<Paper>,
+  unapplied: List<Receipt>,
+  receipt: Receipt,
+  allowance: Money,
+}
+
+pub fn papers_of(books: Books) -> List<Paper> {
+  var papers = List<Paper>()
+  for one in books.invoices {
+    papers.push(Paper {
+      id: one.id,
+      is_invoice: true,
+      customer: one.customer,
+      issued: one.issued,
+      due: one.due,
+      left: one.amount,
+    })
+  }
+
+  for one in books.credits {
+    papers.push(Paper {
+      id: one.id,
+      is_invoice: false,
+      customer: one.customer,
+      issued: one.issued,
+      due: one.issued,
+      left: one.amount,
+    })
+  }
+
+  papers.sorted_by(paper => (paper.due, paper.id[..]))
+}
+
+// Returns the receipt's best choices, of which there are several in a tie.
+pub fn View.best(self) -> List<Choice> {
+  best = top(@choices())
+  if best.all(choice => choice.fee == 0) { return best }
+
+  no_fee = View { ..self, allowance: 0 }
+  if best.any(choice => @has_installment(choice)) { return top(no_fee.choices()) }
+  if best[0].step is :decision | :several_less_fee { return best }
+
+  whole =
+    no_fee.completions().filter(choice => choice.papers.any(paper => @is_guessed_credit(paper)))
+  if not whole.is_empty() { return top(whole) }
+
+  credited = best.flat_map(choice => @with_credit_for_fee(choice))
+  if credited.is_empty() { best } else { top(credited) }
+}
+
+fn top(choices: [Choice]) -> List<Choice> {
+  best = choices.map(choice => choice.rank).min() else return []
+  var kept = List<Choice>()
+  for choice in choices {
+    if choice.rank == best { kept.push_unique(choice) }
+  }
+
+  kept
+}
+
+fn View.choices(self) -> List<Choice> {
+  if @books.decisions.first_where(one => one.receipt == @receipt.id) is some(decision) {
+    listed = (decision.invoices + decision.credits).flat_map(
+      id => open(@papers).filter(one => one.id == id)
+    )
+    return if is_payable(listed) { [@choice(:decision, listed)] } else { [] }
+  }
+
+  @by_reference() + @completions() + @by_payer()
+}
+
+// Steps 2, 3, 5 and 7.
+fn View.by_reference(self) -> List<Choice> {
+  named = open(@named())
+  trusted = @trusted()
+  var found = List<Choice>()
+  for papers in subsets(named) {
+    if not @matches(papers) or @swallows(papers, papers) { continue }
+    is_all = papers.size == named.size
+      or papers.size == trusted.size and trusted.all(one => papers.has(one))
+    step: Step = if not papers.any(paper => @could_be_for(paper.customer)) {
+      :other_customer
+    } else if not is_all {
+      :part_of_reference
+    } else if @customers(@receipt).is_empty() {
+      :strangers_reference
+    } else {
+      :reference
+    }
+
+    var choice = @choice(step, papers)
+    choice.rank.2 = not is_all
+    found.push(choice)
+  }
+
+  if is_payable(trusted) and not @matches(trusted) {
+    found += @oldest_first(
+      if @customers(@receipt).is_empty() { :strangers_mismatch } else { :mismatch },
+      trusted,
+    )
+  }
+
+  found
+}
+
+// Step 4.
+fn View.completions(self) -> List<Choice> {
+  trusted = @trusted()
+  if trusted.is_empty() or trusted.any(paper => paper.customer != trusted[0].customer) { return [] }
+
+  is_over = @shortfall(trusted) < 0
+  pool = @addable(trusted[0].customer).filter(paper => paper.is_invoice == is_over)
+  subsets(pool).filter_map(added => {
+    papers = trusted + added
+    is_allowed = not @customers(@receipt).is_empty() or not is_over and @shortfall(papers) == 0
+    if is_allowed and @matches(papers) and not @swallows(papers, added) {
+      @choice(:reference_and_more, papers)
+    } else {
+      none
+    }
+  })
+}
+
+// Steps 6, 8, 9 and 10.
+fn View.by_payer(self) -> List<Choice> {
+  own_invoices = @named().filter(paper => paper.is_invoice and @could_be_for(paper.customer))
+  if not own_invoices.is_empty() and open(own_invoices).is_empty() { return [] }
+
+  var found = List<Choice>()
+  for customer in @customers(@receipt) {
+    deducted = open(@named()).filter(paper => not paper.is_invoice and paper.customer == customer)
+    pool = @guessable(customer)
+    for guessed in subsets(pool) {
+      papers = deducted + guessed
+      if not @matches(papers) or @swallows(papers, guessed) { continue }
+      found.push(@choice(guess_step(@shortfall(papers) == 0, guessed.size == 1), papers))
+    }
+
+    if @named().any(paper => paper.is_invoice) { continue }
+    invoices = pool.filter(paper => paper.is_invoice)
+    large = invoices.filter(paper => paper.left >= @receipt.amount)
+    for paper in large {
+      if not @matches(deducted + [paper]) {
+        found += @oldest_first(:payer_alone, deducted + [paper])
+      }
+    }
+
+    if large.is_empty() and is_payable(invoices) and @shortfall(invoices) <= 0 {
+      found.push(@choice(:payer_alone, invoices))
+    }
+  }
+
+  found
+}
+
+table guess_step(is_exact: Bool, is_one: Bool) -> Step {
+  true  | true  => :one_exact
+  true  | false => :several_exact
+  false | true  => :one_less_fee
+  false | false => :several_less_fee
+}
+
+// Gives each paper in turn the first place among those of its day, and keeps the orders in which
+// the money, or the need for credit, runs out on that day.
+fn View.oldest_first(self, step: Step, papers: [Paper]) -> List<Choice> {
+  is_short = @shortfall(papers) > 0
+  queue = papers.filter(paper => paper.is_invoice == is_short)
+  others = papers.filter(paper => paper.is_invoice != is_short)
+  enough = sum(queue) - @shortfall(papers).abs()
+  var orders = List<List<Paper>>()
+  for at, paper in queue {
+    earlier = queue.filter(one => one.due < paper.due)
+    through = queue.filter(one => one.due <= paper.due)
+    if sum(earlier) < enough < sum(through) {
+      orders.push(earlier + through[at..] + through[earlier.size..at] + queue[through.size..])
+    }
+  }
+
+  if orders.is_empty() { orders.push(queue) }
+  orders.map(order => @choice(step, order + others))
+}
+
+fn View.has_installment(self, choice: Choice) -> Bool {
+  @unapplied.any(other => {
+    is_decided = @books.decisions.any(one => one.receipt == other.id)
+    payers = @customers(other)
+    other.id != @receipt.id
+      and other.amount <= choice.fee
+      and choice.papers.any(
+        paper => paper.is_invoice
+          and @names(other, paper)
+          and (is_decided or payers.is_empty() or payers.has(paper.customer))
+      )
+  })
+}
+
+fn View.with_credit_for_fee(self, choice: Choice) -> List<Choice> {
+  customer = choice.papers[0].customer
+  if not @could_be_for(customer) { return [] }
+
+  is_guess = choice.step is :one_less_fee
+  pool = if is_guess { @guessable(customer) } else { @addable(customer) }
+  subsets(pool.filter(paper => not paper.is_invoice and not choice.papers.has(paper)))
+    .filter(credits => sum(credits) == choice.fee and is_payable(choice.papers + credits))
+    .map(
+      credits => @choice(
+        if is_guess { :several_exact } else { :reference_and_more },
+        choice.papers + credits,
+      )
+    )
+}
+
+fn View.choice(self, step: Step, papers: List<Paper>) -> Choice {
+  bands = papers.filter(paper => paper.is_invoice).map(paper => {
+    days_late = time.days_between(paper.due, @receipt.date)
+    if @receipt.date < paper.issued {
+      3
+    } else if days_late > 7 {
+      2
+    } else if days_late < -7 {
+      1
+    } else {
+      0
+    }
+  })
+
+  date_counts = step != :payer_alone or @shortfall(papers) == 0
+  band = if date_counts { bands.max() else panic("it has an invoice") } else { 0 }
+  guesses = papers.count(paper => not @names(@receipt, paper))
+  Choice {
+    step,
+    papers,
+    fee: if @matches(papers) { @shortfall(papers) } else { 0 },
+    rank: (Int(step), @shortfall(papers) != 0, false, guesses, band),
+  }
+}
+
+// Returns the choice's lines as (invoice, source, amount), where a source is a credit note's id,
+// "payment" or "fee".
+pub fn Choice.lines(self, amount: Money) -> List<(Text, Text, Money)> {
+  invoices = @papers.filter(paper => paper.is_invoice)
+  var needed = sum(invoices) - amount - @fee, sources = List<(Text, Money)>()
+  for note in @papers.filter(paper => not paper.is_invoice) {
+    sources.push((note.id, max(min(note.left, needed), 0)))
+    needed -= note.left
+  }
+
+  sources += [("payment", amount), ("fee", @fee)]
+
+  // With the invoices laid end to end, and the sources beside them, each overlap is a line.
+  var lines = List<(Text, Text, Money)>()
+  for i, paper in invoices {
+    for j, (source, size) in sources {
+      (invoice_start, source_start) = (sum(invoices[..i]), sources[..j].sum(one => one.1))
+      overlap =
+        min(invoice_start + paper.left, source_start + size) - max(invoice_start, source_start)
+      if overlap > 0 { lines.push((paper.id, source, overlap)) }
+    }
+  }
+
+  lines
+}
+
+// The generated books have only these payers, and references that are ids with spaces between.
+fn View.customers(self, receipt: Receipt) -> List<Text> {
+  could_be: List<Text> = match receipt.payer {
+    "ACME LTD" => ["Acme Ltd"]
+    "ACME" => ["Acme Ltd", "Acme Inc"]
+    else => [receipt.payer]
+  }
+
+  could_be.filter(name => @papers.any(paper => paper.customer == name))
+}
+
+fn View.names(self, receipt: Receipt, paper: Paper) -> Bool {
+  decision = @books.decisions.first_where(one => one.receipt == receipt.id)
+    else return receipt.reference.words().any(word => word == paper.id)
+  decision.invoices.has(paper.id) or decision.credits.has(paper.id)
+}
+
+fn View.named(self) -> List<Paper> { @papers.filter(paper => @names(@receipt, paper)) }
+
+fn View.could_be_for(self, customer: Str) -> Bool {
+  @customers(@receipt).is_empty() or @customers(@receipt).has(customer)
+}
+
+// The named papers that can be paid whatever the amount is.
+fn View.trusted(self) -> List<Paper> {
+  is_stranger = @customers(@receipt).is_empty()
+  invoices = open(@named()).filter(
+    paper => paper.is_invoice
+      and @could_be_for(paper.customer)
+      and not (is_stranger and paper.id.to_int() is not none)
+  )
+  invoices + open(@named()).filter(note => not note.is_invoice and is_payable(invoices + [note]))
+}
+
+fn View.guessable(self, customer: Str) -> List<Paper> {
+  open(@papers).filter(
+    paper => paper.customer == customer
+      and paper.issued <= @receipt.date
+      and not @names(@receipt, paper)
+  )
+}
+
+fn View.addable(self, customer: Str) -> List<Paper> {
+  taken = @papers.filter(
+    paper => @books.receipts.any(other => other.id != @receipt.id and @names(other, paper))
+  )
+  if taken.any(paper => @names(@receipt, paper)) { return [] }
+  @guessable(customer).filter(paper => not taken.has(paper))
+}
+
+fn View.is_guessed_credit(self, paper: Paper) -> Bool {
+  not paper.is_invoice and not @names(@receipt, paper)
+}
+
+fn View.shortfall(self, papers: [Paper]) -> Money {
+  papers.sum(paper => if paper.is_invoice { paper.left } else { -paper.left }) - @receipt.amount
+}
+
+fn View.matches(self, papers: [Paper]) -> Bool {
+  0 <= @shortfall(papers) <= @allowance and is_payable(papers)
+}
+
+fn View.swallows(self, papers: [Paper], optional: [Paper]) -> Bool {
+  optional.any(paper => paper.is_invoice and paper.left <= @shortfall(papers))
+}
+
+fn is_payable(papers: [Paper]) -> Bool {
+  papers.any(paper => paper.is_invoice)
+    and papers.all(note => note.is_invoice or papers.all(paper => paper.customer == note.customer))
+}
+
+fn open(papers: [Paper]) -> List<Paper> { papers.filter(paper => paper.left > 0) }
+
+fn sum(papers: [Paper]) -> Money { papers.sum(paper => paper.left) }
+
+// Leaves out the empty one.
+fn subsets(papers: [Paper]) -> List<List<Paper>> {
+  var found = List<List<Paper>>()
+  for paper in papers { found += found.map(subset => subset + [paper]) + [[paper]] }
+  found
+}
