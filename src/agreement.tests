@@ -2,7 +2,8 @@
 import ../matcher { settle }
 import ./generated { random_books, random_settings, seeds }
 import ./model { View }
-import ./outcome { Allocation, Outcome }
+import ./model_turns { Ending }
+import ./outcome { Allocation, Outcome, Tie }
 import ./records { Books, Money, Settings }
 
 fn lines(option: Allocation) -> List<(Text, Text, Money)> {
@@ -17,12 +18,13 @@ fn lines(option: Allocation) -> List<(Text, Text, Money)> {
   })
 }
 
-fn options(outcome: Outcome) -> List<Allocation> {
+fn ending(outcome: Outcome) -> Ending {
   match outcome {
-    :applied(chosen) | :unconfirmed(chosen) => [chosen]
-    :tied(tie) => tie.options
-    :contested(contest) => [contest.allocation]
-    :unmatched(_) => []
+    :applied(chosen) => Ending { status: :applied, options: [lines(chosen)] }
+    :tied(tie) => Ending { status: :tied, options: tie.options.map(one => lines(one)).sorted() }
+    :contested(contest) => Ending { status: :contested, options: [lines(contest.allocation)] }
+    :unconfirmed(chosen) => Ending { status: :unconfirmed, options: [lines(chosen)] }
+    :unmatched(_) => Ending { status: :unmatched }
   }
 }
 
@@ -45,10 +47,36 @@ test "a receipt on its own gets every one of the best allocations, and no other"
         allowance: settings.fee_allowance,
       }
 
-      found =
-        options(settle(books, settings).outcome(receipt.id)).map(option => lines(option)).sorted()
+      found = ending(settle(books, settings).outcome(receipt.id)).options
       expected = view.best().map(choice => choice.lines(receipt.amount)).sorted()
       expect found == expected
+    }
+  }
+}
+
+test "receipts take their turns as they do in the plain matcher" (first: u32) {
+  for seed in seeds(first) {
+    books = random_books(seed)
+    settings = unlimited(seed)
+    settled = settle(books, settings)
+    for id, expected in model_turns.settle(books, settings.fee_allowance) {
+      expect ending(settled.outcome(id)) == expected
+    }
+  }
+}
+
+test "a tie that is cut short shows as many as it may, counts the rest and changes nothing else" (
+  first: u32,
+) {
+  for seed in seeds(first) {
+    books = random_books(seed)
+    settings = random_settings(seed)
+    cut = settle(books, Settings { ..settings, options_shown: 2 })
+    for id, outcome in settle(books, Settings { ..settings, options_shown: 1000 }).outcomes {
+      expect cut.outcome(id) == match outcome {
+        :tied(tie) => :tied(Tie { options: copy tie.options[..2], not_shown: tie.options.size - 2 })
+        else => outcome
+      }
     }
   }
 }
