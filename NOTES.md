@@ -3,6 +3,7 @@
 ## Open questions
 - Should a credit note explain a shortfall when a second receipt names the same invoice? The credit notes that may be used are the same as with an allowance of 0, so today it doesn't. If an earlier installment, a duplicate or even another customer's receipt names the invoice, the shortfall is a fee and the credit note stays open, unless the reference or a decision names it.
 - Should a decision wait for other receipts that name its invoices? Decisions go before every other receipt, so one that confirms a guess or resolves a tie sees the whole invoice, even if what was shown was the balance that another receipt had left. It can then pay more of that invoice than was shown. Giving the other receipt a decision too avoids that, if it came on an earlier day.
+- Should a match wait if the search limit may hide its equal? A payer such as ACME can be two customers, and each is searched as far as their own number of documents allows. So a combination for the smaller one is applied, even if the larger has an equally good one past the limit. So is a whole account.
 
 ## Rules that must always hold
 1. Every cent of a receipt is accounted for: it equals what was applied plus what remains.

@@ -80,3 +80,40 @@ test "a tie that is cut short shows as many as it may, counts the rest and chang
     }
   }
 }
+
+// Counts the ways to choose from 1 to `most` of `count` things.
+fn combination_count(count: Size, most: Size) -> Int {
+  List.filled_by(1 << count, mask => u64(mask).count_ones()).count(size => 1 <= size <= most)
+}
+
+test "a low search limit misses an option of a tie only if it has too many combinations" (
+  first: u32,
+) {
+  for seed in seeds(first) {
+    all = random_books(seed)
+    settings = unlimited(seed)
+    papers = model.papers_of(all)
+    for receipt in all.receipts {
+      books = Books { ..all, receipts: [receipt], decisions: [] }
+      :tied(tie) = settle(books, settings).outcome(receipt.id) else continue
+      for search_limit in [0, 3, 7, 20] {
+        found =
+          ending(settle(books, Settings { ..settings, search_limit }).outcome(receipt.id)).options
+        if not tie.options.any(option => found.has(lines(option))) { continue }
+        for missed in tie.options.filter(option => not found.has(lines(option))) {
+          // Choices among what the reference names are all tried, or else none is.
+          if missed.evidence.reference is :names_more {
+            named = receipt.reference.words().filter(word => word != "and").size
+            expect combination_count(named, named) > search_limit
+            continue
+          }
+
+          customer = papers.first_where(paper => paper.id == missed.entries[0].invoice)?.customer
+          count = papers.count(paper => paper.customer == customer)
+          expect missed.evidence.guesses > 1
+            and combination_count(count, missed.evidence.guesses) > search_limit
+        }
+      }
+    }
+  }
+}
