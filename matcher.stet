@@ -60,6 +60,11 @@ pub type TotalTooLarge = settlement.TotalTooLarge
 // Proposes an allocation for each receipt that has a clear one, and leaves the rest unapplied.
 pub fn settle(books: Books, settings: Settings = Settings {}) -> Settlement
     fails DuplicateId | InvalidDecision | TotalTooLarge {
+  // Books with no decisions, which can name what isn't there, are only refused for these reasons.
+  claim if books.decisions.is_empty() {
+    succeeds == (records.has_unique_ids(books) and records.has_countable_total(books, settings))
+  }
+
   // The ledger's own claims, which account for every cent, are about these records and this
   // allowance.
   claim if succeeds {

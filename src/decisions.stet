@@ -18,6 +18,8 @@ InvalidDecision is Shown {
 }
 
 pub fn validate(decisions: [Decision], ledger: Ledger) fails InvalidDecision {
+  claim if decisions.is_empty() { succeeds }
+
   // Repeats are looked for first, or the problem would depend on which of two was listed first.
   var seen = Set<Text>()
   for Decision { receipt, .. } in decisions {

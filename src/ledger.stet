@@ -1,6 +1,9 @@
 // The accounts of one run. Money moves only through `Ledger.post`, so the claims here hold whatever
 // the matching code proposes.
-import ./records { Amount, Balance, Books, CreditNote, Invoice, Money, Receipt, RecordKind }
+import ./records {
+  Amount, Balance, Books, CreditNote, Invoice, Money, Receipt, RecordKind, has_same_records,
+  has_unique_ids,
+}
 
 // What reduces an invoice: the receipt's money, a fee that the bank took from it, or a credit note.
 pub type Source = payment | fee | credit(Text)
@@ -76,11 +79,37 @@ spec fn cents_if(counts: Bool, entry: Entry) -> Int {
   if counts { entry.amount.units } else { 0 }
 }
 
-// Every record of the books has an account under its id, which holds that record unchanged.
+// Every record of the books has an account under its id, which holds that record unchanged, and
+// there are no other accounts.
 pub spec fn Ledger.has_records(self, books: Books) -> Bool {
-  books.invoices.all(invoice => @invoices.get(invoice.id)?.invoice == invoice)
-    and books.receipts.all(receipt => @receipts.get(receipt.id)?.receipt == receipt)
-    and books.credits.all(credit => @credits.get(credit.id)?.credit == credit)
+  holds_invoices(@invoices, books.invoices)
+    and holds_receipts(@receipts, books.receipts)
+    and holds_credits(@credits, books.credits)
+}
+
+spec fn holds_invoices(accounts: Map<Text, InvoiceAccount>, invoices: [Invoice]) -> Bool {
+  invoices.all(invoice => accounts.get(invoice.id)?.invoice == invoice)
+    and every id, account in accounts { account.invoice.id == id and invoices.has(account.invoice) }
+}
+
+spec fn holds_receipts(accounts: Map<Text, ReceiptAccount>, receipts: [Receipt]) -> Bool {
+  receipts.all(receipt => accounts.get(receipt.id)?.receipt == receipt)
+    and every id, account in accounts { account.receipt.id == id and receipts.has(account.receipt) }
+}
+
+spec fn holds_credits(accounts: Map<Text, CreditAccount>, credits: [CreditNote]) -> Bool {
+  credits.all(credit => accounts.get(credit.id)?.credit == credit)
+    and every id, account in accounts { account.credit.id == id and credits.has(account.credit) }
+}
+
+pub proof fn Ledger.has_records_in_any_order(self, a: Books, b: Books) {
+  require has_same_records(a, b), @has_records(a)
+
+  claim @has_records(b)
+
+  permutation_has_same_items(a.invoices, b.invoices)
+  permutation_has_same_items(a.receipts, b.receipts)
+  permutation_has_same_items(a.credits, b.credits)
 }
 
 pub data DuplicateId { kind: RecordKind, id: Text }
@@ -91,29 +120,78 @@ DuplicateId is Shown {
 
 // Opens an account for each record, in the order given, with nothing applied.
 pub fn Ledger.open(books: Books, fee_allowance: Balance) -> Ledger fails DuplicateId {
+  claim succeeds == has_unique_ids(books)
   claim if succeeds {
-    result.has_records(books) and result.fee_allowance == fee_allowance
+    result.has_records(books)
+      and result.fee_allowance == fee_allowance
+      and result.entries.is_empty()
   }
 
-  var invoices = Map<Text, InvoiceAccount>()
-  for invoice in books.invoices {
-    if invoices.has(invoice.id) { fail DuplicateId { kind: :invoice, id: invoice.id } }
-    invoices[invoice.id] = InvoiceAccount { invoice, unpaid: invoice.amount }
+  Ledger {
+    fee_allowance,
+    invoices: open_invoices(books.invoices),
+    receipts: open_receipts(books.receipts),
+    credits: open_credits(books.credits),
+  }
+}
+
+fn open_invoices(invoices: [Invoice]) -> Map<Text, InvoiceAccount> fails DuplicateId {
+  claim succeeds == invoices.all_distinct(invoice => invoice.id)
+  claim if succeeds {
+    holds_invoices(result, invoices) and every _, account in result {
+      account == InvoiceAccount { invoice: account.invoice, unpaid: account.invoice.amount }
+    }
   }
 
-  var receipts = Map<Text, ReceiptAccount>()
-  for receipt in books.receipts {
-    if receipts.has(receipt.id) { fail DuplicateId { kind: :receipt, id: receipt.id } }
-    receipts[receipt.id] = ReceiptAccount { receipt, remaining: receipt.amount }
+  var accounts = Map<Text, InvoiceAccount>()
+  for at, invoice in invoices {
+    invariant holds_invoices(accounts, invoices[..at])
+      and invoices[..at].all_distinct(one => one.id)
+
+    if accounts.has(invoice.id) { fail DuplicateId { kind: :invoice, id: invoice.id } }
+    accounts[invoice.id] = InvoiceAccount { invoice, unpaid: invoice.amount }
   }
 
-  var credits = Map<Text, CreditAccount>()
-  for credit in books.credits {
-    if credits.has(credit.id) { fail DuplicateId { kind: :credit, id: credit.id } }
-    credits[credit.id] = CreditAccount { credit, remaining: credit.amount }
+  accounts
+}
+
+fn open_receipts(receipts: [Receipt]) -> Map<Text, ReceiptAccount> fails DuplicateId {
+  claim succeeds == receipts.all_distinct(receipt => receipt.id)
+  claim if succeeds {
+    holds_receipts(result, receipts) and every _, account in result {
+      account == ReceiptAccount { receipt: account.receipt, remaining: account.receipt.amount }
+    }
   }
 
-  Ledger { fee_allowance, invoices, receipts, credits }
+  var accounts = Map<Text, ReceiptAccount>()
+  for at, receipt in receipts {
+    invariant holds_receipts(accounts, receipts[..at])
+      and receipts[..at].all_distinct(one => one.id)
+
+    if accounts.has(receipt.id) { fail DuplicateId { kind: :receipt, id: receipt.id } }
+    accounts[receipt.id] = ReceiptAccount { receipt, remaining: receipt.amount }
+  }
+
+  accounts
+}
+
+fn open_credits(credits: [CreditNote]) -> Map<Text, CreditAccount> fails DuplicateId {
+  claim succeeds == credits.all_distinct(credit => credit.id)
+  claim if succeeds {
+    holds_credits(result, credits) and every _, account in result {
+      account == CreditAccount { credit: account.credit, remaining: account.credit.amount }
+    }
+  }
+
+  var accounts = Map<Text, CreditAccount>()
+  for at, credit in credits {
+    invariant holds_credits(accounts, credits[..at]) and credits[..at].all_distinct(one => one.id)
+
+    if accounts.has(credit.id) { fail DuplicateId { kind: :credit, id: credit.id } }
+    accounts[credit.id] = CreditAccount { credit, remaining: credit.amount }
+  }
+
+  accounts
 }
 
 pub type Refusal =
@@ -127,6 +205,10 @@ pub type Refusal =
 // Records the entry, or fails and changes nothing.
 pub fn Ledger.post(edit self, entry: Entry) fails Refusal {
   claim if succeeds { @entries == old @entries + [entry] } else { identical(self, old self) }
+  claim @fee_allowance == old @fee_allowance
+  claim every books: Books {
+    if (old self).has_records(books) { @has_records(books) }
+  }
 
   edit to = @invoices.get(entry.invoice) else fail Refusal.unknown_record
   edit from = @receipts.get(entry.receipt) else fail Refusal.unknown_record

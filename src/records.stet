@@ -50,3 +50,27 @@ pub data Settings {
   search_limit: Size = 100_000,     // How many combinations to consider for one receipt.
   options_shown: OptionCount = 10,  // How many allocations of a tie are spelled out.
 }
+
+// All the amounts and the allowance together come to less than 2^63 cents.
+pub spec fn has_countable_total(books: Books, settings: Settings) -> Bool {
+  settings.fee_allowance.units
+      + books.invoices.sum(invoice => invoice.amount.units)
+      + books.receipts.sum(receipt => receipt.amount.units)
+      + books.credits.sum(credit => credit.amount.units)
+    < 1 << 63
+}
+
+// No two records of one kind have the same id.
+pub spec fn has_unique_ids(books: Books) -> Bool {
+  books.invoices.all_distinct(invoice => invoice.id)
+    and books.receipts.all_distinct(receipt => receipt.id)
+    and books.credits.all_distinct(credit => credit.id)
+}
+
+// The books differ only in the order of their records.
+pub spec fn has_same_records(a: Books, b: Books) -> Bool {
+  is_permutation(a.invoices, b.invoices)
+    and is_permutation(a.receipts, b.receipts)
+    and is_permutation(a.credits, b.credits)
+    and is_permutation(a.decisions, b.decisions)
+}

@@ -5,7 +5,9 @@ import ./evidence { Strength }
 import ./holds { Holds }
 import ./ledger { DuplicateId, Ledger }
 import ./outcome { Allocation, Contest, Outcome, Tie }
-import ./records { Books, Money, Receipt, Settings }
+import ./records {
+  Amount, Books, Money, Receipt, Settings, has_countable_total, has_same_records, has_unique_ids,
+}
 import ./search { Search }
 import ./shortlist { Shortlist }
 
@@ -28,9 +30,18 @@ TotalTooLarge is Shown {
 
 pub fn settle(books: Books, settings: Settings = Settings {}) -> Settlement
     fails TotalTooLarge | DuplicateId | InvalidDecision {
+  claim if books.decisions.is_empty() {
+    succeeds == (has_unique_ids(books) and has_countable_total(books, settings))
+  }
+
+  claim if succeeds {
+    result.ledger.has_records(books) and result.ledger.fee_allowance == settings.fee_allowance
+  }
+
   check_total(books, settings)
   sorted = in_date_order(books)
   ledger = Ledger.open(sorted, settings.fee_allowance)
+  proof ledger.has_records_in_any_order(sorted, books)
   decisions.validate(sorted.decisions, ledger)
 
   var run = Run { books, ledger, catalog: Catalog.new(sorted), settings }
@@ -128,15 +139,33 @@ fn Run.apply(edit self, receipt: Str, allocation: Allocation) {
 
 // Once the total is known to fit, no sum of some of the amounts can overflow.
 fn check_total(books: Books, settings: Settings) {
-  amounts = books.invoices.map(invoice => invoice.amount)
-    + books.receipts.map(receipt => receipt.amount)
-    + books.credits.map(credit => credit.amount)
+  claim succeeds == has_countable_total(books, settings)
+
   var total: Money = settings.fee_allowance
-  for amount in amounts { total = total.checked_add(amount) else fail TotalTooLarge {} }
+  total = add_up(total, books.invoices.map(invoice => invoice.amount))
+  total = add_up(total, books.receipts.map(receipt => receipt.amount))
+  _ = add_up(total, books.credits.map(credit => credit.amount))
+}
+
+fn add_up(start: Money, amounts: [Amount]) -> Money {
+  spec cents = start.units + amounts.sum(amount => amount.units)
+
+  claim if cents < 1 << 63 { succeeds and result.units == cents } else { fails }
+
+  var total = start
+  for at, amount in amounts {
+    invariant total.units == start.units + amounts[..at].sum(one => one.units)
+
+    total = total.checked_add(amount) else fail TotalTooLarge {}
+  }
+
+  total
 }
 
 // The ids only decide the order in which things are listed, and never who is paid.
 fn in_date_order(books: Books) -> Books {
+  claim has_unique_ids(result) == has_unique_ids(books) and has_same_records(result, books)
+
   Books {
     invoices: books.invoices.sorted_by(invoice => (invoice.due, invoice.id[..])),
     receipts: books.receipts.sorted_by(receipt => (receipt.date, receipt.id[..])),
