@@ -75,8 +75,12 @@ pub type Ledger {
     }
   }
 
-spec fn cents_if(counts: Bool, entry: Entry) -> Int {
+pub spec fn cents_if(counts: Bool, entry: Entry) -> Int {
   if counts { entry.amount.units } else { 0 }
+}
+
+pub spec fn cents_from(entries: [Entry], source: Source) -> Int {
+  entries.sum(entry => cents_if(entry.source == source, entry))
 }
 
 // Every record of the books has an account under its id, which holds that record unchanged, and
