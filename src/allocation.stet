@@ -27,8 +27,18 @@ pub fn has_one_customer(items: [OpenItem]) -> Bool {
   items.all(item => item.document.customer == first.document.customer)
 }
 
+pub spec fn go_together(items: [OpenItem]) -> Bool {
+  items.any(item => item.document.kind is :invoice) and every note in items {
+    if note.document.kind is :credit {
+      every item in items { item.document.customer == note.document.customer }
+    }
+  }
+}
+
 // One receipt may pay the invoices of several customers, but then it can't use any credit.
 pub fn can_go_together(items: [OpenItem]) -> Bool {
+  claim result == go_together(items)
+
   invoice_count = items.count(item => item.is_invoice())
   invoice_count > 0 and (invoice_count == items.size or has_one_customer(items))
 }

@@ -1,7 +1,8 @@
 // The invoices and credit notes of a run, and the ways to find them from what a receipt says.
 import time { Date }
+import ./ledger { Entry, cents_from }
 import ./payers
-import ./records { Amount, Books, CreditNote, DocumentKind, Invoice, Money, Receipt }
+import ./records { Amount, Balance, Books, CreditNote, DocumentKind, Invoice, Money, Receipt }
 import ./words
 
 // An invoice or a credit note. A credit note is due on the day that it's issued.
@@ -93,6 +94,26 @@ pub fn Catalog.new(books: Books) -> Catalog {
   }
 
   catalog
+}
+
+// The entries are this receipt's, and are for documents of the catalog. They pay no more than the
+// receipt, write off no more than the allowance, and give no credit to another customer.
+pub spec fn Catalog.allows(self, entries: [Entry], receipt: Receipt, allowance: Balance) -> Bool {
+  cents_from(entries, :payment) <= receipt.amount.units
+    and cents_from(entries, :fee) <= allowance.units
+    and every entry in entries { entry.receipt == receipt.id and @has_documents_for(entry) }
+}
+
+pub spec fn Catalog.has_documents_for(self, entry: Entry) -> Bool {
+  any to in @documents {
+    to.kind is :invoice
+      and to.id == entry.invoice
+      and if entry.source is :credit(id) {
+        any from in @documents {
+          from.kind is :credit and from.id == id and from.customer == to.customer
+        }
+      }
+  }
 }
 
 // A payer who isn't recognized could be paying for anyone.

@@ -17,8 +17,12 @@ fn Search.without_allowance(self) -> Search {
 }
 
 // Returns the allocations in which credit notes make the amount exact, if there are any. Each of
-// `short_by_fee` is a choice of items that needs a fee, and has `support` for its evidence.
+// `short_by_fee` is a choice of items that needs a fee, and has `support` for its evidence. The
+// search has to be one with no allowance.
 fn Search.credit_for_fee(self, short_by_fee: [List<OpenItem>], support: Evidence) -> Shortlist? {
+  proved require every items in short_by_fee { @knows(items) }
+  claim if result is some(best) { @is_sound(best) }
+
   if @clues.is_decided { return none }
 
   // A guess at several documents has had as many credit notes tried with it as the search limit
@@ -29,7 +33,7 @@ fn Search.credit_for_fee(self, short_by_fee: [List<OpenItem>], support: Evidence
   var best = Shortlist.new(:payer_only, @settings.options_shown)
   named = @trusted(@open_items(@clues.named))
   if allocation.shortfall(@receipt, named) > 0 {
-    @without_allowance().offer_named_and_more(edit best, named)
+    @offer_named_and_more(edit best, named)
     if not best.options.is_empty() { return best }
   }
 
@@ -67,6 +71,8 @@ fn Search.gap(self, items: [OpenItem]) -> Gap {
 // Returns each smallest choice of the credit notes that the receipt may use that adds up to the
 // fee.
 fn Search.credits_to_fill(self, gap: Gap, reference: Reference) -> List<List<OpenItem>> {
+  claim every credits in result { @knows(credits) }
+
   if not @clues.could_be_for(gap.customer) { return [] }
 
   credits = @catalog.credits_of(gap.customer)

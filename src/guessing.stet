@@ -6,6 +6,8 @@ part of search
 type Account { named_credits: List<OpenItem>, pool: List<OpenItem> }
 
 fn Search.accounts(self) -> List<Account> {
+  claim every account in result { @knows(account.named_credits) and @knows(account.pool) }
+
   @clues.customers.map(customer => {
     named = @open_items(@catalog.belonging_to(@clues.named, [customer]))
     Account {
@@ -17,6 +19,8 @@ fn Search.accounts(self) -> List<Account> {
 
 // Nobody pays an invoice or deducts a credit note that they haven't been sent yet.
 fn Search.guessable(self, indexes: [DocumentIndex]) -> List<OpenItem> {
+  claim @knows(result)
+
   @open_items(indexes.filter(index => {
     @catalog.documents[index].issued <= @receipt.date and not @clues.named.has(index)
   }))
@@ -25,6 +29,9 @@ fn Search.guessable(self, indexes: [DocumentIndex]) -> List<OpenItem> {
 // A reference may list more than the receipt pays. Every choice among the named items that matches
 // is as likely as another, whatever its size, so none is offered unless all can be tried.
 fn Search.offer_some_of_named(self, edit best: Shortlist, named: [OpenItem]) {
+  proved require @knows(named)
+  claim if @is_sound(old best) { @is_sound(best) }
+
   if not best.wants(:some_named_and_matching) or not @can_search_all(named) { return }
   for fit in [Fit.exact, Fit.less_fee] {
     for size in 1..named.size {
@@ -35,6 +42,9 @@ fn Search.offer_some_of_named(self, edit best: Shortlist, named: [OpenItem]) {
 
 // A bank may cut a reference short, and a customer may deduct a credit note without saying so.
 fn Search.offer_named_and_more(self, edit best: Shortlist, named: [OpenItem]) {
+  proved require @knows(named)
+  claim if @is_sound(old best) { @is_sound(best) }
+
   if not best.wants(:partly_named_and_matching) { return }
   if not allocation.has_one_customer(named) { return }
 
@@ -56,12 +66,16 @@ fn Search.offer_named_and_more(self, edit best: Shortlist, named: [OpenItem]) {
 
 // Returns those of the documents that may be added to what the reference names.
 fn Search.addable(self, indexes: [DocumentIndex]) -> List<OpenItem> {
+  claim @knows(result)
+
   // If another receipt names the same invoice, this one is more likely an installment.
   if @clues.named.any(index => @catalog.times_named[index] > 1) { return [] }
   @guessable(indexes.filter(index => @catalog.times_named[index] == 0))
 }
 
 fn Search.search_by_payer(self, edit best: Shortlist) {
+  claim if @is_sound(old best) { @is_sound(best) }
+
   if not best.wants(:one_exact) { return }
 
   accounts = @accounts()
@@ -105,6 +119,9 @@ fn Search.offer_fewest_guesses(
   most: Size,
   reference: Reference,
 ) {
+  proved require @knows(known) and @knows(pool)
+  claim if @is_sound(old best) { @is_sound(best) }
+
   for size in 1..=most {
     choices = @choices(known, pool, fit, size)
     for items in choices { @offer(edit best, items, reference, size) }
@@ -121,6 +138,10 @@ fn Search.choices(
   fit: Fit,
   size: Size,
 ) -> List<List<OpenItem>> {
+  claim every items in result {
+    every item in items { known.has(item) or pool.has(item) }
+  }
+
   missing = -allocation.shortfall(@receipt, known)
   (low, high) = if fit is :exact {
     (missing, missing)
@@ -149,6 +170,9 @@ fn Search.fee_swallows_one(self, items: [OpenItem], chosen: [OpenItem]) -> Bool 
 
 // Customers often pay a whole statement, so that's tried even if it's larger than `searched`.
 fn Search.offer_whole_account(self, edit best: Shortlist, account: Account, searched: Size) {
+  proved require @knows(account.named_credits) and @knows(account.pool)
+  claim if @is_sound(old best) { @is_sound(best) }
+
   invoices = account.pool.filter(item => item.is_invoice())
   var statements: List<List<OpenItem>> = [account.pool]
   if invoices.size < account.pool.size { statements.push(invoices) }
@@ -163,6 +187,9 @@ fn Search.offer_whole_account(self, edit best: Shortlist, account: Account, sear
 // The receipt could be part of any invoice that is large enough, or else pay them all with some
 // over.
 fn Search.offer_by_payer_alone(self, edit best: Shortlist, account: Account) {
+  proved require @knows(account.named_credits) and @knows(account.pool)
+  claim if @is_sound(old best) { @is_sound(best) }
+
   invoices = account.pool.filter(item => item.is_invoice())
   large_enough = invoices.filter(item => item.balance >= @receipt.amount)
   for item in large_enough {

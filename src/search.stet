@@ -1,5 +1,5 @@
 // Finds the best supported allocations of one receipt, given what is open in the ledger now.
-part fees, guessing
+part fees, guessing, soundness
 
 import ./allocation { OpenItem }
 import ./catalog { Catalog, Clues, DocumentIndex }
@@ -21,6 +21,12 @@ pub data Search {
 
 // Returns none if there's no allocation whose strength is at least `weakest`.
 pub fn Search.best(self, weakest: Strength) -> Shortlist? {
+  claim if result is some(best) {
+    every option in best.options {
+      @catalog.allows(option.entries, @receipt, @settings.fee_allowance)
+    }
+  }
+
   var best = @shortlist(weakest)
   short_by_fee = best.take_short_by_fee()
 
@@ -29,7 +35,8 @@ pub fn Search.best(self, weakest: Strength) -> Shortlist? {
   if short_by_fee.any(items => @awaits_installment(items)) {
     best = @without_allowance().shortlist(weakest)
   } else if not short_by_fee.is_empty()
-      and @credit_for_fee(short_by_fee, best.options[0].evidence) is some(credited) {
+      and @without_allowance().credit_for_fee(short_by_fee, best.options[0].evidence)
+        is some(credited) {
     best = credited
   }
 
@@ -40,6 +47,8 @@ pub fn Search.best(self, weakest: Strength) -> Shortlist? {
 
 // Ranks the allocations as though any shortfall within the allowance could be a fee.
 fn Search.shortlist(self, weakest: Strength) -> Shortlist {
+  claim @is_sound(result)
+
   var best = Shortlist.new(weakest, @settings.options_shown)
   if @clues.is_decided {
     @offer(edit best, @open_items(@clues.named), :overruled)
@@ -64,6 +73,8 @@ pub fn Search.why_unmatched(self) -> NoMatch {
 }
 
 fn Search.search_by_reference(self, edit best: Shortlist) {
+  claim if @is_sound(old best) { @is_sound(best) }
+
   named = @open_items(@clues.named)
   if @fit(named).matches and not @has_better_choice(named, named) {
     @offer(edit best, named, :names_these)
@@ -90,6 +101,8 @@ fn Search.has_better_choice(self, items: [OpenItem], named: [OpenItem]) -> Bool 
 // own. If the payer is unknown they're the ones with more than a number for an id, since a number
 // can be in a stranger's reference by chance.
 fn Search.trusted(self, named: [OpenItem]) -> List<OpenItem> {
+  claim every item in result { named.has(item) }
+
   invoices = named.filter(
     item => item.is_invoice()
       and if @clues.customers.is_empty() {
@@ -116,6 +129,8 @@ fn Search.names_only_paid_invoices(self) -> Bool {
 }
 
 fn Search.open_items(self, indexes: [DocumentIndex]) -> List<OpenItem> {
+  claim @knows(result)
+
   indexes.filter_map(index => {
     document = @catalog.documents[index]
     OpenItem {
@@ -132,6 +147,9 @@ fn Search.offer_oldest_first(
   reference: Reference,
   guesses: Size = 0,
 ) {
+  proved require @knows(items)
+  claim if @is_sound(old best) { @is_sound(best) }
+
   if @fit(items).matches { return @offer(edit best, items, reference, guesses) }
   for order in allocation.oldest_first_orders(@receipt, items) {
     @offer(edit best, order, reference, guesses)
@@ -145,6 +163,9 @@ fn Search.offer(
   reference: Reference,
   guesses: Size = 0,
 ) {
+  proved require @knows(items)
+  claim if @is_sound(old best) { @is_sound(best) }
+
   if not allocation.can_go_together(items) { return }
   support = @evidence(items, reference, guesses)
   if not best.would_keep(support) { return }

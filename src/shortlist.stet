@@ -11,7 +11,7 @@ pub type Shortlist {
   pub readonly options: List<Allocation> = [],
   pub readonly not_shown: Size = 0,
   pub readonly demands: Demands = Demands.new(),  // This covers the options not shown too.
-  short_by_fee: List<List<OpenItem>> = [],
+  pub readonly short_by_fee: List<List<OpenItem>> = [],
 }
 
 pub fn Shortlist.new(weakest: Strength, options_shown: OptionCount) -> Shortlist {
@@ -30,6 +30,9 @@ pub fn Shortlist.would_keep(self, evidence: Evidence) -> Bool {
 
 // Each allocation has to be offered only once, or it would tie with itself.
 pub fn Shortlist.offer(edit self, take option: Allocation, items: [OpenItem]) {
+  claim every kept in @short_by_fee { kept == items or (old @short_by_fee).has(kept) }
+  claim every kept in @options { kept == option or (old @options).has(kept) }
+
   if not @would_keep(option.evidence) { return }
   if @options.first() is some(best) and option.evidence.rank() < best.evidence.rank() {
     self = Shortlist.new(@weakest, @options_shown)
