@@ -71,6 +71,9 @@ pub fn settle(books: Books, settings: Settings = Settings {}) -> Settlement
     result.ledger.has_records(books) and result.ledger.fee_allowance == settings.fee_allowance
   }
 
+  // What is shown for each receipt is what the ledger did with it.
+  claim if succeeds { result.shows_the_ledger() }
+
   settlement.settle(books, settings)
 }
 

@@ -206,13 +206,34 @@ pub type Refusal =
   | credit_overspent
   | another_customers_credit
 
+// The ledgers have accounts for the same records, and the same allowance.
+pub spec fn Ledger.has_same_terms(self, other: Ledger) -> Bool {
+  @fee_allowance == other.fee_allowance
+    and every id: Text {
+      @invoices.get(id)?.invoice == other.invoices.get(id)?.invoice
+    }
+    and every id: Text {
+      @receipts.get(id)?.receipt == other.receipts.get(id)?.receipt
+    }
+    and every id: Text { @credits.get(id)?.credit == other.credits.get(id)?.credit }
+}
+
+// Records the entries in order, and stops at one that is refused.
+pub fn Ledger.post_all(edit self, entries: [Entry]) fails Refusal {
+  claim if succeeds { @entries == old @entries + entries }
+  claim @has_same_terms(old self)
+
+  for at, entry in entries {
+    invariant @entries == old @entries + entries[..at] and @has_same_terms(old self)
+
+    @post(entry)
+  }
+}
+
 // Records the entry, or fails and changes nothing.
 pub fn Ledger.post(edit self, entry: Entry) fails Refusal {
   claim if succeeds { @entries == old @entries + [entry] } else { identical(self, old self) }
-  claim @fee_allowance == old @fee_allowance
-  claim every books: Books {
-    if (old self).has_records(books) { @has_records(books) }
-  }
+  claim @has_same_terms(old self)
 
   edit to = @invoices.get(entry.invoice) else fail Refusal.unknown_record
   edit from = @receipts.get(entry.receipt) else fail Refusal.unknown_record

@@ -30,3 +30,8 @@ pub type Outcome =
   | contested(Contest)
   | unconfirmed(Allocation)  // A guessed combination less a fee, which waits for a decision.
   | unmatched(NoMatch)
+
+// The entries that the ledger should have for a receipt with this outcome, or with none yet.
+pub spec fn posted(outcome: Outcome?) -> [Entry] {
+  if outcome is some(:applied(allocation)) { allocation.entries } else { [] }
+}

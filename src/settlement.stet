@@ -4,7 +4,7 @@ import ./decisions { InvalidDecision }
 import ./evidence { Strength }
 import ./holds { Holds }
 import ./ledger { DuplicateId, Ledger }
-import ./outcome { Allocation, Contest, Outcome, Tie }
+import ./outcome { Allocation, Contest, Outcome, Tie, posted }
 import ./records {
   Amount, Books, Money, Receipt, Settings, has_countable_total, has_same_records, has_unique_ids,
 }
@@ -20,6 +20,18 @@ pub fn Settlement.outcome(self, receipt_id: Str) -> read Outcome {
   require @outcomes.has(receipt_id)
 
   @outcomes.get(receipt_id) else panic("that was required")
+}
+
+// Each receipt has an outcome, and nothing else has one. Its entries in the ledger are those of its
+// applied allocation, so a receipt that is unresolved or unmatched has none.
+pub spec fn Settlement.shows_the_ledger(self) -> Bool {
+  agree(@outcomes, @ledger) and every id, _ in @ledger.receipts { @outcomes.has(id) }
+}
+
+spec fn agree(outcomes: Map<Text, Outcome>, ledger: Ledger) -> Bool {
+  every id, _ in outcomes { ledger.receipts.has(id) } and every id: Text {
+    ledger.entries.filter(entry => entry.receipt == id) == posted(outcomes.get(id))
+  }
 }
 
 pub data TotalTooLarge {}
@@ -38,6 +50,8 @@ pub fn settle(books: Books, settings: Settings = Settings {}) -> Settlement
     result.ledger.has_records(books) and result.ledger.fee_allowance == settings.fee_allowance
   }
 
+  claim if succeeds { result.shows_the_ledger() }
+
   check_total(books, settings)
   sorted = in_date_order(books)
   ledger = Ledger.open(sorted, settings.fee_allowance)
@@ -47,16 +61,24 @@ pub fn settle(books: Books, settings: Settings = Settings {}) -> Settlement
   var run = Run { books, ledger, catalog: Catalog.new(sorted), settings }
   var pending =
     sorted.receipts.map(receipt => Pending { receipt, clues: run.catalog.clues(receipt) })
-  for strength in Strength.all { run.take_turns(edit pending, strength) }
+  for strength in Strength.all {
+    invariant run.is_waiting_for(pending)
+
+    run.take_turns(edit pending, strength)
+  }
 
   // A receipt that was passed over may match what later ones have left.
   loop {
+    invariant run.is_waiting_for(pending)
+
     count_before = pending.size
     run.take_turns(edit pending, :payer_only)
     if pending.size == count_before { break }
   }
 
-  for waiting in pending {
+  for at, waiting in pending {
+    invariant run.is_waiting_for(pending[at..])
+
     run.outcomes[waiting.receipt.id] = :unmatched(run.search(waiting).why_unmatched())
   }
 
@@ -75,6 +97,43 @@ type Run {
   outcomes: Map<Text, Outcome> = Map(),
 }
   claim @ledger.has_records(@books) and @ledger.fee_allowance == @settings.fee_allowance
+  claim agree(@outcomes, @ledger)
+
+// Each receipt either has an outcome or is pending, once.
+spec fn Run.is_waiting_for(self, pending: [Pending]) -> Bool {
+  pending.all_distinct(waiting => waiting.receipt.id)
+    and every waiting in pending { @is_open(waiting.receipt) }
+    and every id, _ in @ledger.receipts {
+      @outcomes.has(id) or pending.any(waiting => waiting.receipt.id == id)
+    }
+}
+
+spec fn Run.is_open(self, receipt: Receipt) -> Bool {
+  @ledger.receipts.get(receipt.id)?.receipt == receipt and not @outcomes.has(receipt.id)
+}
+
+spec fn Run.can_decide(self, proposal: Proposal) -> Bool {
+  @ledger.receipts.get(proposal.receipt) is some(account)
+    and not @outcomes.has(proposal.receipt)
+    and every option in proposal.best.options {
+      @catalog.allows(option.entries, account.receipt, @settings.fee_allowance)
+    }
+}
+
+// The runs are of the same books, with the same settings.
+spec fn Run.continues(self, earlier: Run) -> Bool {
+  identical(@books, earlier.books)
+    and identical(@catalog, earlier.catalog)
+    and @settings == earlier.settings
+    and @ledger.has_same_terms(earlier.ledger)
+}
+
+// No outcome has been lost, and any new one is for one of the proposals.
+spec fn Run.adds_outcomes(self, earlier: Run, proposals: [Proposal]) -> Bool {
+  every id, _ in earlier.outcomes { @outcomes.has(id) } and every id, _ in @outcomes {
+    earlier.outcomes.has(id) or proposals.any(proposal => proposal.receipt == id)
+  }
+}
 
 fn Run.search(self, waiting: Pending) -> Search {
   Search {
@@ -89,23 +148,61 @@ fn Run.search(self, waiting: Pending) -> Search {
 // Gives an outcome to each pending receipt that has evidence of this strength, earliest day first.
 // The receipts of one day all search the same ledger, so that none gains from being listed first.
 fn Run.take_turns(edit self, edit pending: List<Pending>, strength: Strength) {
-  for same_day in pending.chunks_by(waiting => waiting.receipt.date) {
-    proposals = same_day.filter_map(waiting => {
-      Proposal { receipt: waiting.receipt.id, best: try @search(waiting).best(strength) }
-    })
+  proved require @is_waiting_for(pending)
+  claim @is_waiting_for(pending) and @continues(old self)
 
-    @decide(proposals)
+  days = pending.chunks_by(waiting => waiting.receipt.date)
+  spec var done = 0
+  for at, same_day in days {
+    invariant 0 <= done <= pending.size and @continues(old self)
+    invariant identical(days[at..], pending[done..].chunks_by(waiting => waiting.receipt.date))
+    invariant every i in done..pending.size { not @outcomes.has(pending[i].receipt.id) }
+    invariant every id, _ in old @outcomes { @outcomes.has(id) }
+
+    prove identical(same_day, pending[done..done + same_day.size])
+    @decide(@propose(same_day, strength))
+    spec done += same_day.size
   }
 
   pending.retain(waiting => not @outcomes.has(waiting.receipt.id))
 }
 
+fn Run.propose(self, same_day: [Pending], strength: Strength) -> List<Proposal> {
+  proved require same_day.all_distinct(waiting => waiting.receipt.id)
+  proved require every waiting in same_day { @is_open(waiting.receipt) }
+  claim result.all_distinct(proposal => proposal.receipt)
+  claim every proposal in result {
+    @can_decide(proposal) and same_day.any(waiting => waiting.receipt.id == proposal.receipt)
+  }
+
+  var proposals = List<Proposal>()
+  for at, waiting in same_day {
+    invariant proposals.all_distinct(proposal => proposal.receipt)
+    invariant every proposal in proposals {
+      @can_decide(proposal) and same_day[..at].any(done => done.receipt.id == proposal.receipt)
+    }
+
+    best = @search(waiting).best(strength) else continue
+    proposals.push(Proposal { receipt: waiting.receipt.id, best })
+  }
+
+  proposals
+}
+
 fn Run.decide(edit self, proposals: [Proposal]) {
+  proved require proposals.all_distinct(proposal => proposal.receipt)
+  proved require every proposal in proposals { @can_decide(proposal) }
+  claim @continues(old self)
+  claim @adds_outcomes(old self, proposals)
+
   for proposal in proposals { @holds.hold(proposal.best.demands) }
 
   // Applying a receipt lowers a balance and what is held of it by the same amount, so the order of
   // this loop makes no difference to `can_meet`.
-  for Proposal { receipt, best } in proposals {
+  for at, Proposal { receipt, best } in proposals {
+    invariant @continues(old self) and every later in proposals[at..] { @can_decide(later) }
+    invariant @adds_outcomes(old self, proposals[..at])
+
     if best.options is [only]
         and not only.evidence.needs_confirming()
         and @holds.can_meet(best.demands, @ledger) {
@@ -117,6 +214,8 @@ fn Run.decide(edit self, proposals: [Proposal]) {
   }
 
   for Proposal { receipt, best } in proposals {
+    invariant @continues(old self) and @adds_outcomes(old self, proposals)
+
     if @outcomes.has(receipt) { continue }
     @outcomes[receipt] = match best.options {
       [only] if only.evidence.needs_confirming() => :unconfirmed(only)
@@ -130,10 +229,14 @@ fn Run.decide(edit self, proposals: [Proposal]) {
 }
 
 fn Run.apply(edit self, receipt: Str, allocation: Allocation) {
-  for entry in allocation.entries {
-    @ledger.post(entry) catch _ { panic("an allocation takes only what is open") }
+  proved require @ledger.receipts.has(receipt) and not @outcomes.has(receipt)
+  proved require every entry in allocation.entries { entry.receipt == receipt }
+  claim @continues(old self)
+  claim every id: Text {
+    @outcomes.get(id) == if id == receipt { :applied(allocation) } else { (old @outcomes).get(id) }
   }
 
+  @ledger.post_all(allocation.entries) catch _ { panic("an allocation takes only what is open") }
   @outcomes[receipt] = :applied(allocation)
 }
 
