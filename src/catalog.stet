@@ -34,8 +34,22 @@ pub type Catalog {
   most_id_words: Size = 0,
 }
 
+pub spec fn Catalog.lists_only(self, books: Books) -> Bool {
+  every document in @documents { is_in(books, document) }
+}
+
+spec fn is_in(books: Books, document: Document) -> Bool {
+  if document.kind is :invoice {
+    books.invoices.any(one => one.id == document.id and one.customer == document.customer)
+  } else {
+    books.credits.any(one => one.id == document.id and one.customer == document.customer)
+  }
+}
+
 // The decisions have to be valid.
 pub fn Catalog.new(books: Books) -> Catalog {
+  claim result.lists_only(books)
+
   var documents = List<Document>()
   for Invoice { id, customer, issued, due, .. } in books.invoices {
     documents.push(Document { kind: :invoice, id, customer, issued, due })

@@ -1,20 +1,38 @@
 // Keeps what unresolved receipts might need from being given to others, so that a person can still
 // choose any of the allocations that they're shown.
 import ./allocation
-import ./ledger { Entry, Ledger }
+import ./ledger { Entry, Ledger, cents_taken }
 import ./outcome { Rival }
 import ./records { DocumentKind, Money }
 
-type DocumentKey = (DocumentKind, Text)
+pub type DocumentKey = (DocumentKind, Text)
 
 // The most that one receipt could take from each document, whichever of its options is chosen.
 pub type Demands { amounts: Map<DocumentKey, Money> = Map() }
+  claim every _, amount in @amounts { amount >= 0 }
+
+pub spec fn Demands.cents(self, key: DocumentKey) -> Int { @amounts.get(key)?.units else 0 }
+
+pub spec fn Demands.cover(self, entries: [Entry]) -> Bool {
+  every key: DocumentKey { cents_taken(entries, key.0, key.1) <= @cents(key) }
+}
+
+pub spec fn Demands.fit_in(self, ledger: Ledger) -> Bool {
+  every id, account in ledger.invoices { @cents((:invoice, id)) <= account.unpaid.units }
+    and every id, account in ledger.credits { @cents((:credit, id)) <= account.remaining.units }
+}
 
 pub fn Demands.new() -> Demands { Demands {} }
 
 pub fn Demands.add_option(edit self, entries: [Entry]) {
+  claim @cover(entries) and every key: DocumentKey { (old self).cents(key) <= @cents(key) }
+
   var taken = Map<DocumentKey, Money>()
-  for entry in entries {
+  for at, entry in entries {
+    invariant every key: DocumentKey {
+      (taken.get(key)?.units else 0) == cents_taken(entries[..at], key.0, key.1)
+    }
+
     taken.get_or_insert((:invoice, entry.invoice), 0) += entry.amount
     if entry.source is :credit(id) { taken.get_or_insert((:credit, id), 0) += entry.amount }
   }
@@ -32,22 +50,34 @@ pub type Holds {
   holders: Map<DocumentKey, List<Text>> = Map(),
 }
 
+pub spec fn Holds.cents(self, key: DocumentKey) -> Int { @held_cents.get(key) else 0 }
+
 pub fn Holds.new() -> Holds { Holds {} }
 
 pub fn Holds.hold(edit self, demands: Demands) {
+  claim every key: DocumentKey { @cents(key) == (old self).cents(key) + demands.cents(key) }
+
   for key, amount in demands.amounts { @held_cents.get_or_insert(key, 0) += amount.units }
 }
 
 pub fn Holds.release(edit self, demands: Demands) {
+  claim every key: DocumentKey { @cents(key) == (old self).cents(key) - demands.cents(key) }
+
   for key, amount in demands.amounts { @held_cents.get_or_insert(key, 0) -= amount.units }
 }
 
 // Says whether these demands, which are held, can be met along with all the others.
 pub fn Holds.can_meet(self, demands: Demands, ledger: Ledger) -> Bool {
+  claim if result and every key: DocumentKey { demands.cents(key) <= @cents(key) } {
+    demands.fit_in(ledger)
+  }
+
   not demands.amounts.any((key, _) => @is_oversubscribed(key, ledger))
 }
 
 pub fn Holds.mark_unresolved(edit self, receipt: Str, demands: Demands) {
+  claim every key: DocumentKey { @cents(key) == (old self).cents(key) }
+
   for key, _ in demands.amounts {
     edit holders = @holders.get_or_insert(key, [])
     if holders.size < 2 { holders.push(receipt) }

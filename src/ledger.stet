@@ -1,8 +1,8 @@
 // The accounts of one run. Money moves only through `Ledger.post`, so the claims here hold whatever
 // the matching code proposes.
 import ./records {
-  Amount, Balance, Books, CreditNote, Invoice, Money, Receipt, RecordKind, has_same_records,
-  has_unique_ids,
+  Amount, Balance, Books, CreditNote, DocumentKind, Invoice, Money, Receipt, RecordKind,
+  has_same_records, has_unique_ids,
 }
 
 // What reduces an invoice: the receipt's money, a fee that the bank took from it, or a credit note.
@@ -218,15 +218,51 @@ pub spec fn Ledger.has_same_terms(self, other: Ledger) -> Bool {
     and every id: Text { @credits.get(id)?.credit == other.credits.get(id)?.credit }
 }
 
+// How much the entries take from one document.
+pub spec fn cents_taken(entries: [Entry], kind: DocumentKind, id: Text) -> Int {
+  if kind is :credit { return cents_from(entries, :credit(id)) }
+  entries.sum(entry => cents_if(entry.invoice == id, entry))
+}
+
+pub spec fn cents_paid(entries: [Entry], receipt: Text, source: Source) -> Int {
+  entries.sum(entry => cents_if(entry.receipt == receipt and entry.source == source, entry))
+}
+
+// Together, the entries break none of the ledger's rules.
+pub spec fn Ledger.has_room_for(self, entries: [Entry]) -> Bool {
+  every entry in entries { @has_accounts_for(entry) }
+    and every id, account in @invoices {
+      cents_taken(entries, :invoice, id) <= account.unpaid.units
+    }
+    and every id, account in @credits {
+      cents_taken(entries, :credit, id) <= account.remaining.units
+    }
+    and every id, account in @receipts {
+      cents_paid(entries, id, :payment) <= account.remaining.units
+        and cents_paid(entries, id, :fee) <= @fee_allowance.units - account.fees.units
+    }
+}
+
+pub spec fn Ledger.has_accounts_for(self, entry: Entry) -> Bool {
+  @receipts.has(entry.receipt)
+    and @invoices.get(entry.invoice) is some(to)
+    and if entry.source is :credit(id) { @credits.get(id)?.credit.customer == to.invoice.customer }
+}
+
 // Records the entries in order, and stops at one that is refused.
 pub fn Ledger.post_all(edit self, entries: [Entry]) fails Refusal {
+  claim if (old self).has_room_for(entries) { succeeds }
   claim if succeeds { @entries == old @entries + entries }
   claim @has_same_terms(old self)
 
   for at, entry in entries {
     invariant @entries == old @entries + entries[..at] and @has_same_terms(old self)
+    invariant if (old self).has_room_for(entries) { @has_room_for(entries[at..]) }
 
+    spec before = self
+    proof if (old self).has_room_for(entries) { @has_room_for_first(entries[at..]) }
     @post(entry)
+    proof if (old self).has_room_for(entries) { @has_room_for_rest(before, entries[at..]) }
   }
 }
 
@@ -234,6 +270,8 @@ pub fn Ledger.post_all(edit self, entries: [Entry]) fails Refusal {
 pub fn Ledger.post(edit self, entry: Entry) fails Refusal {
   claim if succeeds { @entries == old @entries + [entry] } else { identical(self, old self) }
   claim @has_same_terms(old self)
+  claim if (old self).has_room_for([entry]) { succeeds }
+  claim if succeeds { @has_balances_after(old self, [entry]) }
 
   edit to = @invoices.get(entry.invoice) else fail Refusal.unknown_record
   edit from = @receipts.get(entry.receipt) else fail Refusal.unknown_record
@@ -264,4 +302,58 @@ pub fn Ledger.post(edit self, entry: Entry) fails Refusal {
 
   to.unpaid -= amount
   @entries.push(entry)
+}
+
+// Each balance is what it was before, less what the entries take from it.
+spec fn Ledger.has_balances_after(self, before: Ledger, entries: [Entry]) -> Bool {
+  every id, account in @invoices {
+    before.invoices.get(id) is some(was)
+      and account.unpaid.units == was.unpaid.units - cents_taken(entries, :invoice, id)
+  }
+    and every id, account in @credits {
+      before.credits.get(id) is some(was)
+        and account.remaining.units == was.remaining.units - cents_taken(entries, :credit, id)
+    }
+    and every id, account in @receipts {
+      before.receipts.get(id) is some(was)
+        and account.remaining.units == was.remaining.units - cents_paid(entries, id, :payment)
+        and account.fees.units == was.fees.units + cents_paid(entries, id, :fee)
+    }
+}
+
+proof fn split_off_first(entries: [Entry]) {
+  require entries.size > 0
+
+  claim every kind: DocumentKind {
+    every id: Text {
+      cents_taken(entries, kind, id)
+          == cents_taken([entries[0]], kind, id) + cents_taken(entries[1..], kind, id)
+        and cents_taken(entries[1..], kind, id) >= 0
+    }
+  }
+
+  claim every source: Source {
+    every id: Text {
+      cents_paid(entries, id, source)
+          == cents_paid([entries[0]], id, source) + cents_paid(entries[1..], id, source)
+        and cents_paid(entries[1..], id, source) >= 0
+    }
+  }
+}
+
+proof fn Ledger.has_room_for_first(self, entries: [Entry]) {
+  require entries.size > 0, @has_room_for(entries)
+
+  claim @has_room_for([entries[0]])
+
+  split_off_first(entries)
+}
+
+proof fn Ledger.has_room_for_rest(self, before: Ledger, entries: [Entry]) {
+  require entries.size > 0, before.has_room_for(entries)
+  require @has_same_terms(before), @has_balances_after(before, [entries[0]])
+
+  claim @has_room_for(entries[1..])
+
+  split_off_first(entries)
 }

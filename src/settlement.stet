@@ -2,8 +2,8 @@
 import ./catalog { Catalog, Clues }
 import ./decisions { InvalidDecision }
 import ./evidence { Strength }
-import ./holds { Holds }
-import ./ledger { DuplicateId, Ledger }
+import ./holds { Demands, DocumentKey, Holds }
+import ./ledger { DuplicateId, Entry, Ledger }
 import ./outcome { Allocation, Contest, Outcome, Tie, posted }
 import ./records {
   Amount, Books, Money, Receipt, Settings, has_countable_total, has_same_records, has_unique_ids,
@@ -51,14 +51,14 @@ pub fn settle(books: Books, settings: Settings = Settings {}) -> Settlement
   }
 
   claim if succeeds { result.shows_the_ledger() }
+  claim Ledger.post_all never failed
 
   check_total(books, settings)
   sorted = in_date_order(books)
   ledger = Ledger.open(sorted, settings.fee_allowance)
-  proof ledger.has_records_in_any_order(sorted, books)
   decisions.validate(sorted.decisions, ledger)
 
-  var run = Run { books, ledger, catalog: Catalog.new(sorted), settings }
+  var run = Run { books: sorted, ledger, catalog: Catalog.new(sorted), settings }
   var pending =
     sorted.receipts.map(receipt => Pending { receipt, clues: run.catalog.clues(receipt) })
   for strength in Strength.all {
@@ -82,6 +82,7 @@ pub fn settle(books: Books, settings: Settings = Settings {}) -> Settlement
     run.outcomes[waiting.receipt.id] = :unmatched(run.search(waiting).why_unmatched())
   }
 
+  proof run.ledger.has_records_in_any_order(sorted, books)
   Settlement { ledger: run.ledger, outcomes: run.outcomes }
 }
 
@@ -97,7 +98,9 @@ type Run {
   outcomes: Map<Text, Outcome> = Map(),
 }
   claim @ledger.has_records(@books) and @ledger.fee_allowance == @settings.fee_allowance
+  claim @catalog.lists_only(@books)
   claim agree(@outcomes, @ledger)
+  claim every key: DocumentKey { @holds.cents(key) >= 0 }
 
 // Each receipt either has an outcome or is pending, once.
 spec fn Run.is_waiting_for(self, pending: [Pending]) -> Bool {
@@ -135,6 +138,23 @@ spec fn Run.adds_outcomes(self, earlier: Run, proposals: [Proposal]) -> Bool {
   }
 }
 
+spec fn cents_demanded(proposals: [Proposal], key: DocumentKey) -> Int {
+  claim result >= 0
+
+  proposals.sum(proposal => proposal.best.demands.cents(key))
+}
+
+proof fn Run.has_room(self, receipt: Text, entries: [Entry], demands: Demands) {
+  require @ledger.receipts.get(receipt) is some(account)
+    and @catalog.allows(entries, account.receipt, @settings.fee_allowance)
+  require not @outcomes.has(receipt), demands.cover(entries), demands.fit_in(@ledger)
+
+  claim @ledger.has_room_for(entries)
+
+  prove every entry in entries { @ledger.has_accounts_for(entry) }
+  prove every entry in @ledger.entries { entry.receipt != receipt }
+}
+
 fn Run.search(self, waiting: Pending) -> Search {
   Search {
     catalog: @catalog,
@@ -148,6 +168,7 @@ fn Run.search(self, waiting: Pending) -> Search {
 // Gives an outcome to each pending receipt that has evidence of this strength, earliest day first.
 // The receipts of one day all search the same ledger, so that none gains from being listed first.
 fn Run.take_turns(edit self, edit pending: List<Pending>, strength: Strength) {
+  claim Ledger.post_all never failed
   proved require @is_waiting_for(pending)
   claim @is_waiting_for(pending) and @continues(old self)
 
@@ -190,22 +211,35 @@ fn Run.propose(self, same_day: [Pending], strength: Strength) -> List<Proposal> 
 }
 
 fn Run.decide(edit self, proposals: [Proposal]) {
+  claim Ledger.post_all never failed
   proved require proposals.all_distinct(proposal => proposal.receipt)
   proved require every proposal in proposals { @can_decide(proposal) }
   claim @continues(old self)
   claim @adds_outcomes(old self, proposals)
 
-  for proposal in proposals { @holds.hold(proposal.best.demands) }
+  for at, proposal in proposals {
+    invariant every key: DocumentKey { @holds.cents(key) >= cents_demanded(proposals[..at], key) }
+
+    @holds.hold(proposal.best.demands)
+  }
 
   // Applying a receipt lowers a balance and what is held of it by the same amount, so the order of
   // this loop makes no difference to `can_meet`.
   for at, Proposal { receipt, best } in proposals {
     invariant @continues(old self) and every later in proposals[at..] { @can_decide(later) }
     invariant @adds_outcomes(old self, proposals[..at])
+    invariant every key: DocumentKey { @holds.cents(key) >= cents_demanded(proposals[at..], key) }
 
+    prove every key: DocumentKey {
+      cents_demanded(proposals[at..], key)
+        == best.demands.cents(key) + cents_demanded(proposals[at + 1..], key)
+    }
+
+    prove every key: DocumentKey { best.demands.cents(key) <= @holds.cents(key) }
     if best.options is [only]
         and not only.evidence.needs_confirming()
         and @holds.can_meet(best.demands, @ledger) {
+      proof @has_room(receipt, only.entries, best.demands)
       @holds.release(best.demands)
       @apply(receipt, only)
     } else {
@@ -229,6 +263,9 @@ fn Run.decide(edit self, proposals: [Proposal]) {
 }
 
 fn Run.apply(edit self, receipt: Str, allocation: Allocation) {
+  claim Ledger.post_all never failed
+  proved require @ledger.has_room_for(allocation.entries)
+  claim identical(@holds, old @holds)
   proved require @ledger.receipts.has(receipt) and not @outcomes.has(receipt)
   proved require every entry in allocation.entries { entry.receipt == receipt }
   claim @continues(old self)

@@ -13,6 +13,7 @@ pub type Shortlist {
   pub readonly demands: Demands = Demands.new(),  // This covers the options not shown too.
   pub readonly short_by_fee: List<List<OpenItem>> = [],
 }
+  claim every option in @options { @demands.cover(option.entries) }
 
 pub fn Shortlist.new(weakest: Strength, options_shown: OptionCount) -> Shortlist {
   Shortlist { weakest, options_shown }
