@@ -23,7 +23,8 @@ const min_bare_digits = 4
 
 pub type Catalog {
   pub readonly documents: List<Frozen<Document>>,  // These are in order of due date.
-  pub readonly times_named: List<Int>,             // How many receipts name each document.
+  pub readonly times_named: List<Int> = [],        // How many receipts name each document.
+  pub readonly clues_by_receipt: Map<Text, Clues> = Map(),
   directory: payers.Directory,
   by_customer: Map<Text, List<DocumentIndex>> = Map(),
   credits_by_customer: Map<Text, List<DocumentIndex>> = Map(),
@@ -62,11 +63,7 @@ pub fn Catalog.new(books: Books) -> Catalog {
   documents.sort_by(document => (document.due, document.id[..]))
 
   directory = payers.Directory.new(documents.map(document => document.customer))
-  var catalog = Catalog {
-    documents: documents.map(document => Frozen.of(document)),
-    times_named: List.filled(documents.size, 0),
-    directory,
-  }
+  var catalog = Catalog { documents: documents.map(document => Frozen.of(document)), directory }
 
   var by_id = Map<(DocumentKind, Text), DocumentIndex>()
   for index, document in documents {
@@ -91,23 +88,42 @@ pub fn Catalog.new(books: Books) -> Catalog {
       keys.map(key => by_id.get(key) else panic("a decision's documents exist"))
   }
 
-  for receipt in books.receipts {
-    clues = catalog.clues(receipt)
+  catalog.clues_by_receipt = Map.of(books.receipts, receipt => (receipt.id, catalog.clues(receipt)))
+  catalog.times_named = count_mentions(documents.size, catalog.clues_by_receipt)
+  catalog.installments =
+    list_installments(catalog.documents, books.receipts, catalog.clues_by_receipt)
+  catalog
+}
+
+fn count_mentions(document_count: Size, clues_by_receipt: Map<Text, Clues>) -> List<Int> {
+  var counts = List.filled(document_count, 0)
+  for _, clues in clues_by_receipt {
+    for index in clues.named { counts[index] += 1 }
+  }
+
+  counts
+}
+
+// Returns the receipts that could be paying each invoice, smallest first.
+fn list_installments(
+  documents: [Frozen<Document>],
+  receipts: [Receipt],
+  clues_by_receipt: Map<Text, Clues>,
+) -> Map<Text, List<Installment>> {
+  var installments = Map<Text, List<Installment>>()
+  for receipt in receipts {
+    clues = clues_by_receipt.get(receipt.id) else panic("each receipt has clues")
     for index in clues.named {
-      catalog.times_named[index] += 1
       named = documents[index]
       if named.kind is :invoice and (clues.is_decided or clues.could_be_for(named.customer)) {
-        catalog.installments.get_or_insert(named.id, [])
+        installments.get_or_insert(named.id, [])
           .push(Installment { receipt: receipt.id, amount: receipt.amount })
       }
     }
   }
 
-  for _, edit installments in catalog.installments {
-    installments.sort_by_int(one => one.amount.units)
-  }
-
-  catalog
+  for _, edit of_one in installments { of_one.sort_by_int(one => one.amount.units) }
+  installments
 }
 
 // The entries are this receipt's, and are for documents of the catalog. They pay no more than the
@@ -155,7 +171,11 @@ pub fn Catalog.installments_up_to(self, invoice: Str, most: Money) -> [Installme
   smallest_first[..smallest_first.partition_point(one => one.amount <= most)]
 }
 
-pub fn Catalog.clues(self, receipt: Receipt) -> Clues {
+pub fn Catalog.clues_of(self, receipt_id: Str) -> read Clues {
+  @clues_by_receipt.get(receipt_id) else panic("each receipt has clues")
+}
+
+fn Catalog.clues(self, receipt: Receipt) -> Clues {
   customers = @directory.customers_for(receipt.payer)
   if @decided.get(receipt.id) is some(named) { return Clues { customers, named, is_decided: true } }
 

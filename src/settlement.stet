@@ -60,7 +60,7 @@ pub fn settle(books: Books, settings: Settings = Settings {}) -> Settlement
 
   var run = Run { books: sorted, ledger, catalog: Catalog.new(sorted), settings }
   var pending =
-    sorted.receipts.map(receipt => Pending { receipt, clues: run.catalog.clues(receipt) })
+    sorted.receipts.map(receipt => Pending { receipt, clues: run.catalog.clues_of(receipt.id) })
   for strength in Strength.all {
     invariant run.is_waiting_for(pending)
 
