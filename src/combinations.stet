@@ -20,6 +20,9 @@ pub fn largest_size(count: Size, limit: Int) -> Size {
 // range.
 pub fn with_sum(values: [Money], size: Size, low: Money, high: Money) -> List<List<Size>> {
   require size >= 1
+  claim if size == 1 {
+    every positions in result { positions.size == 1 }
+  }
 
   var positions = List.filled_by(values.size, at => Size(at))
   if size == 1 {

@@ -17,10 +17,9 @@ fn Search.without_allowance(self) -> Search {
 }
 
 // Returns the allocations in which credit notes make the amount exact, if there are any. Each of
-// `short_by_fee` is a choice of items that needs a fee, and has `support` for its evidence. The
-// search has to be one with no allowance.
+// `short_by_fee` is a choice of items that needs a fee, and has `support` for its evidence.
 fn Search.credit_for_fee(self, short_by_fee: [List<OpenItem>], support: Evidence) -> Shortlist? {
-  proved require every items in short_by_fee { @knows(items) }
+  proved require @settings.fee_allowance == 0 and every items in short_by_fee { @knows(items) }
   claim if result is some(best) { @is_sound(best) }
 
   if @clues.is_decided { return none }

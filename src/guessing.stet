@@ -6,7 +6,7 @@ part of search
 type Account { named_credits: List<OpenItem>, pool: List<OpenItem> }
 
 fn Search.accounts(self) -> List<Account> {
-  claim every account in result { @knows(account.named_credits) and @knows(account.pool) }
+  claim every account in result { @can_guess_from(account) }
 
   @clues.customers.map(customer => {
     named = @open_items(@catalog.belonging_to(@clues.named, [customer]))
@@ -29,7 +29,7 @@ fn Search.guessable(self, indexes: [DocumentIndex]) -> List<OpenItem> {
 // A reference may list more than the receipt pays. Every choice among the named items that matches
 // is as likely as another, whatever its size, so none is offered unless all can be tried.
 fn Search.offer_some_of_named(self, edit best: Shortlist, named: [OpenItem]) {
-  proved require @knows(named)
+  proved require @are_named(named)
   claim if @is_sound(old best) { @is_sound(best) }
 
   if not best.wants(:some_named_and_matching) or not @can_search_all(named) { return }
@@ -42,7 +42,8 @@ fn Search.offer_some_of_named(self, edit best: Shortlist, named: [OpenItem]) {
 
 // A bank may cut a reference short, and a customer may deduct a credit note without saying so.
 fn Search.offer_named_and_more(self, edit best: Shortlist, named: [OpenItem]) {
-  proved require @knows(named)
+  proved require is_empty_or_has_invoice(named)
+  proved require @are_named(named)
   claim if @is_sound(old best) { @is_sound(best) }
 
   if not best.wants(:partly_named_and_matching) { return }
@@ -119,7 +120,9 @@ fn Search.offer_fewest_guesses(
   most: Size,
   reference: Reference,
 ) {
-  proved require @knows(known) and @knows(pool)
+  proved require @are_named(known) and @knows(pool)
+  proved require reference is :names_none
+    or (reference is :names_part and known.any(item => item.document.kind is :invoice))
   claim if @is_sound(old best) { @is_sound(best) }
 
   for size in 1..=most {
@@ -138,6 +141,10 @@ fn Search.choices(
   fit: Fit,
   size: Size,
 ) -> List<List<OpenItem>> {
+  claim every items in result {
+    known.is_prefix_of(items) and (size != 1 or items.size == known.size + 1)
+  }
+
   claim every items in result {
     every item in items { known.has(item) or pool.has(item) }
   }
@@ -170,7 +177,7 @@ fn Search.fee_swallows_one(self, items: [OpenItem], chosen: [OpenItem]) -> Bool 
 
 // Customers often pay a whole statement, so that's tried even if it's larger than `searched`.
 fn Search.offer_whole_account(self, edit best: Shortlist, account: Account, searched: Size) {
-  proved require @knows(account.named_credits) and @knows(account.pool)
+  proved require @can_guess_from(account)
   claim if @is_sound(old best) { @is_sound(best) }
 
   invoices = account.pool.filter(item => item.is_invoice())
@@ -187,7 +194,7 @@ fn Search.offer_whole_account(self, edit best: Shortlist, account: Account, sear
 // The receipt could be part of any invoice that is large enough, or else pay them all with some
 // over.
 fn Search.offer_by_payer_alone(self, edit best: Shortlist, account: Account) {
-  proved require @knows(account.named_credits) and @knows(account.pool)
+  proved require @can_guess_from(account)
   claim if @is_sound(old best) { @is_sound(best) }
 
   invoices = account.pool.filter(item => item.is_invoice())

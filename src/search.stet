@@ -5,6 +5,7 @@ import ./allocation { OpenItem }
 import ./catalog { Catalog, Clues, DocumentIndex }
 import ./combinations
 import ./evidence { Evidence, Fit, Payer, Reference, Strength }
+import ./fee_rules { fee_cents }
 import ./ledger { Ledger }
 import ./outcome { Allocation, NoMatch }
 import ./records { Amount, Balance, Money, Receipt, Settings }
@@ -22,9 +23,7 @@ pub data Search {
 // Returns none if there's no allocation whose strength is at least `weakest`.
 pub fn Search.best(self, weakest: Strength) -> Shortlist? {
   claim if result is some(best) {
-    every option in best.options {
-      @catalog.allows(option.entries, @receipt, @settings.fee_allowance)
-    }
+    every option in best.options { @is_sound_option(option) }
   }
 
   var best = @shortlist(weakest)
@@ -101,7 +100,7 @@ fn Search.has_better_choice(self, items: [OpenItem], named: [OpenItem]) -> Bool 
 // own. If the payer is unknown they're the ones with more than a number for an id, since a number
 // can be in a stranger's reference by chance.
 fn Search.trusted(self, named: [OpenItem]) -> List<OpenItem> {
-  claim every item in result { named.has(item) }
+  claim every item in result { named.has(item) } and is_empty_or_has_invoice(result)
 
   invoices = named.filter(
     item => item.is_invoice()
@@ -130,6 +129,7 @@ fn Search.names_only_paid_invoices(self) -> Bool {
 
 fn Search.open_items(self, indexes: [DocumentIndex]) -> List<OpenItem> {
   claim @knows(result)
+  claim if every index in indexes { @clues.named.has(index) } { @are_named(result) }
 
   indexes.filter_map(index => {
     document = @catalog.documents[index]
@@ -148,6 +148,7 @@ fn Search.offer_oldest_first(
   guesses: Size = 0,
 ) {
   proved require @knows(items)
+  proved require @settings.fee_allowance == 0 or @is_honest(items, reference, guesses)
   claim if @is_sound(old best) { @is_sound(best) }
 
   if @fit(items).matches { return @offer(edit best, items, reference, guesses) }
@@ -164,6 +165,7 @@ fn Search.offer(
   guesses: Size = 0,
 ) {
   proved require @knows(items)
+  proved require @settings.fee_allowance == 0 or @is_honest(items, reference, guesses)
   claim if @is_sound(old best) { @is_sound(best) }
 
   if not allocation.can_go_together(items) { return }

@@ -2,6 +2,7 @@
 import ./catalog { Catalog, Clues }
 import ./decisions { InvalidDecision }
 import ./evidence { Strength }
+import ./fee_rules { fee_cents }
 import ./holds { Demands, DocumentKey, Holds }
 import ./ledger { DuplicateId, Entry, Ledger }
 import ./outcome { Allocation, Contest, Outcome, Tie, posted }
@@ -34,6 +35,26 @@ spec fn agree(outcomes: Map<Text, Outcome>, ledger: Ledger) -> Bool {
   }
 }
 
+// Each fee that was written off keeps the rules in fee_rules.stet.
+pub spec fn Settlement.keeps_fee_rules(self, books: Books) -> Bool {
+  if catalog_of(books) returns catalog { fees_are_fair(@outcomes, catalog) }
+}
+
+fn catalog_of(books: Books) -> Catalog { Catalog.new(in_date_order(books)) }
+
+spec fn fees_are_fair(outcomes: Map<Text, Outcome>, catalog: Catalog) -> Bool {
+  every id, outcome in outcomes {
+    if outcome is :applied(allocation) { is_fair(catalog, id, allocation.entries) }
+  }
+}
+
+spec fn is_fair(catalog: Catalog, receipt: Text, entries: [Entry]) -> Bool {
+  catalog.clues_by_receipt.get(receipt) is some(clues)
+    and if fee_cents(entries) > 0 {
+      not fee_rules.is_guessed_combination(catalog, clues, entries)
+    }
+}
+
 pub data TotalTooLarge {}
 
 TotalTooLarge is Shown {
@@ -52,6 +73,7 @@ pub fn settle(books: Books, settings: Settings = Settings {}) -> Settlement
 
   claim if succeeds { result.shows_the_ledger() }
   claim Ledger.post_all never failed
+  claim if succeeds { result.keeps_fee_rules(books) }
 
   check_total(books, settings)
   sorted = in_date_order(books)
@@ -61,15 +83,16 @@ pub fn settle(books: Books, settings: Settings = Settings {}) -> Settlement
   var run = Run { books: sorted, ledger, catalog: Catalog.new(sorted), settings }
   var pending =
     sorted.receipts.map(receipt => Pending { receipt, clues: run.catalog.clues_of(receipt.id) })
+  spec at_first = run
   for strength in Strength.all {
-    invariant run.is_waiting_for(pending)
+    invariant run.is_waiting_for(pending) and run.continues(at_first)
 
     run.take_turns(edit pending, strength)
   }
 
   // A receipt that was passed over may match what later ones have left.
   loop {
-    invariant run.is_waiting_for(pending)
+    invariant run.is_waiting_for(pending) and run.continues(at_first)
 
     count_before = pending.size
     run.take_turns(edit pending, :payer_only)
@@ -100,26 +123,30 @@ type Run {
   claim @ledger.has_records(@books) and @ledger.fee_allowance == @settings.fee_allowance
   claim @catalog.lists_only(@books)
   claim agree(@outcomes, @ledger)
+  claim fees_are_fair(@outcomes, @catalog)
   claim every key: DocumentKey { @holds.cents(key) >= 0 }
 
 // Each receipt either has an outcome or is pending, once.
 spec fn Run.is_waiting_for(self, pending: [Pending]) -> Bool {
   pending.all_distinct(waiting => waiting.receipt.id)
-    and every waiting in pending { @is_open(waiting.receipt) }
+    and every waiting in pending { @is_open(waiting) }
     and every id, _ in @ledger.receipts {
       @outcomes.has(id) or pending.any(waiting => waiting.receipt.id == id)
     }
 }
 
-spec fn Run.is_open(self, receipt: Receipt) -> Bool {
-  @ledger.receipts.get(receipt.id)?.receipt == receipt and not @outcomes.has(receipt.id)
+spec fn Run.is_open(self, waiting: Pending) -> Bool {
+  @ledger.receipts.get(waiting.receipt.id)?.receipt == waiting.receipt
+    and @catalog.clues_by_receipt.get(waiting.receipt.id) == waiting.clues
+    and not @outcomes.has(waiting.receipt.id)
 }
 
 spec fn Run.can_decide(self, proposal: Proposal) -> Bool {
   @ledger.receipts.get(proposal.receipt) is some(account)
     and not @outcomes.has(proposal.receipt)
-    and every option in proposal.best.options {
-      @catalog.allows(option.entries, account.receipt, @settings.fee_allowance)
+    and if proposal.best.options is [only] and not only.evidence.needs_confirming() {
+      @catalog.allows(only.entries, account.receipt, @settings.fee_allowance)
+        and is_fair(@catalog, proposal.receipt, only.entries)
     }
 }
 
@@ -190,7 +217,7 @@ fn Run.take_turns(edit self, edit pending: List<Pending>, strength: Strength) {
 
 fn Run.propose(self, same_day: [Pending], strength: Strength) -> List<Proposal> {
   proved require same_day.all_distinct(waiting => waiting.receipt.id)
-  proved require every waiting in same_day { @is_open(waiting.receipt) }
+  proved require every waiting in same_day { @is_open(waiting) }
   claim result.all_distinct(proposal => proposal.receipt)
   claim every proposal in result {
     @can_decide(proposal) and same_day.any(waiting => waiting.receipt.id == proposal.receipt)
@@ -265,6 +292,7 @@ fn Run.decide(edit self, proposals: [Proposal]) {
 fn Run.apply(edit self, receipt: Str, allocation: Allocation) {
   claim Ledger.post_all never failed
   proved require @ledger.has_room_for(allocation.entries)
+  proved require is_fair(@catalog, receipt, allocation.entries)
   claim identical(@holds, old @holds)
   proved require @ledger.receipts.has(receipt) and not @outcomes.has(receipt)
   proved require every entry in allocation.entries { entry.receipt == receipt }

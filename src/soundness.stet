@@ -6,10 +6,41 @@ spec fn Search.is_sound(self, best: Shortlist) -> Bool {
     and every items in best.short_by_fee { @knows(items) }
 }
 
-spec fn Search.is_sound_option(self, option: Allocation) -> Bool {
+pub spec fn Search.is_sound_option(self, option: Allocation) -> Bool {
   @catalog.allows(option.entries, @receipt, @settings.fee_allowance)
+    and if fee_cents(option.entries) > 0 and not option.evidence.needs_confirming() {
+      not fee_rules.is_guessed_combination(@catalog, @clues, option.entries)
+    }
 }
 
 spec fn Search.knows(self, items: [OpenItem]) -> Bool {
   every item in items { @catalog.documents.has(item.document) }
+}
+
+spec fn Search.is_named(self, item: OpenItem) -> Bool {
+  fee_rules.names(@catalog, @clues, item.document.kind, item.document.id)
+}
+
+spec fn Search.are_named(self, items: [OpenItem]) -> Bool {
+  @knows(items) and every item in items { @is_named(item) }
+}
+
+// The evidence doesn't make the items look less of a guess than they are.
+spec fn Search.is_honest(self, items: [OpenItem], reference: Reference, guesses: Size) -> Bool {
+  match reference {
+    :overruled => @clues.is_decided
+    :names_these | :names_more => @are_named(items)
+    :names_part => any item in items { item.document.kind is :invoice and @is_named(item) }
+    :names_none => guesses != 1 or every a in items {
+      every b in items { @is_named(a) or @is_named(b) or a == b }
+    }
+  }
+}
+
+spec fn Search.can_guess_from(self, account: Account) -> Bool {
+  @are_named(account.named_credits) and @knows(account.pool)
+}
+
+spec fn is_empty_or_has_invoice(items: [OpenItem]) -> Bool {
+  items.is_empty() or items.any(item => item.document.kind is :invoice)
 }
