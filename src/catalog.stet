@@ -1,5 +1,6 @@
 // The invoices and credit notes of a run, and the ways to find them from what a receipt says.
 import time { Date }
+import ./fee_rules { could_pay }
 import ./ledger { Entry, cents_from }
 import ./payers
 import ./records { Amount, Balance, Books, CreditNote, DocumentKind, Invoice, Money, Receipt }
@@ -34,6 +35,7 @@ pub type Catalog {
   invoices_by_number: Map<Text, List<DocumentIndex>> = Map(),
   most_id_words: Size = 0,
 }
+  claim every _, of_one in @installments { is_smallest_first(of_one) }
 
 pub spec fn Catalog.lists_only(self, books: Books) -> Bool {
   every document in @documents { is_in(books, document) }
@@ -47,8 +49,36 @@ spec fn is_in(books: Books, document: Document) -> Bool {
   }
 }
 
+// The receipt is listed under each invoice that it names and could pay.
+pub spec fn Catalog.lists_as_installment(self, receipt: Receipt) -> Bool {
+  @clues_by_receipt.get(receipt.id) is some(clues)
+    and is_listed(@installments, @documents, receipt, clues, clues.named)
+}
+
+spec fn is_listed(
+  installments: Map<Text, List<Installment>>,
+  documents: [Frozen<Document>],
+  receipt: Receipt,
+  clues: Clues,
+  named: [DocumentIndex],
+) -> Bool {
+  every index in named {
+    if documents.get(index) is some(document) and could_pay(clues, document) {
+      installments.get(document.id) is some(of_one)
+        and of_one.has(Installment { receipt: receipt.id, amount: receipt.amount })
+    }
+  }
+}
+
+spec fn is_smallest_first(installments: [Installment]) -> Bool {
+  every j in 0..installments.size {
+    every i in 0..j { installments[i].amount <= installments[j].amount }
+  }
+}
+
 // The decisions have to be valid.
 pub fn Catalog.new(books: Books) -> Catalog {
+  claim every receipt in books.receipts { result.lists_as_installment(receipt) }
   claim result.lists_only(books)
 
   var documents = List<Document>()
@@ -110,6 +140,12 @@ fn list_installments(
   receipts: [Receipt],
   clues_by_receipt: Map<Text, Clues>,
 ) -> Map<Text, List<Installment>> {
+  claim every _, of_one in result { is_smallest_first(of_one) }
+  claim every receipt in receipts {
+    clues_by_receipt.get(receipt.id) is some(clues)
+      and is_listed(result, documents, receipt, clues, clues.named)
+  }
+
   var installments = Map<Text, List<Installment>>()
   for receipt in receipts {
     clues = clues_by_receipt.get(receipt.id) else panic("each receipt has clues")

@@ -3,6 +3,14 @@ part of search
 
 // Says whether another receipt, none of which has been applied, could pay what this one lacks.
 fn Search.awaits_installment(self, items: [OpenItem]) -> Bool {
+  proved require @is_consistent()
+  claim every entries: List<Entry> {
+    if @settles(entries, items)
+        and fee_rules.leaves_an_installment(@catalog, @ledger, @receipt.id, entries) {
+      result
+    }
+  }
+
   shortfall = allocation.shortfall(@receipt, items)
   items.any(
     item => item.is_invoice()

@@ -218,6 +218,17 @@ pub spec fn Ledger.has_same_terms(self, other: Ledger) -> Bool {
     and every id: Text { @credits.get(id)?.credit == other.credits.get(id)?.credit }
 }
 
+// This ledger is the earlier one, with any more money applied and credit used.
+pub spec fn Ledger.comes_after(self, earlier: Ledger) -> Bool {
+  @has_same_terms(earlier)
+    and every id, account in @receipts {
+      earlier.receipts.get(id) is some(was) and was.applied <= account.applied
+    }
+    and every id, account in @credits {
+      earlier.credits.get(id) is some(was) and was.used <= account.used
+    }
+}
+
 // How much the entries take from one document.
 pub spec fn cents_taken(entries: [Entry], kind: DocumentKind, id: Text) -> Int {
   if kind is :credit { return cents_from(entries, :credit(id)) }
@@ -253,10 +264,10 @@ pub spec fn Ledger.has_accounts_for(self, entry: Entry) -> Bool {
 pub fn Ledger.post_all(edit self, entries: [Entry]) fails Refusal {
   claim if (old self).has_room_for(entries) { succeeds }
   claim if succeeds { @entries == old @entries + entries }
-  claim @has_same_terms(old self)
+  claim @comes_after(old self)
 
   for at, entry in entries {
-    invariant @entries == old @entries + entries[..at] and @has_same_terms(old self)
+    invariant @entries == old @entries + entries[..at] and @comes_after(old self)
     invariant if (old self).has_room_for(entries) { @has_room_for(entries[at..]) }
 
     spec before = self
@@ -269,7 +280,7 @@ pub fn Ledger.post_all(edit self, entries: [Entry]) fails Refusal {
 // Records the entry, or fails and changes nothing.
 pub fn Ledger.post(edit self, entry: Entry) fails Refusal {
   claim if succeeds { @entries == old @entries + [entry] } else { identical(self, old self) }
-  claim @has_same_terms(old self)
+  claim @comes_after(old self)
   claim if (old self).has_room_for([entry]) { succeeds }
   claim if succeeds { @has_balances_after(old self, [entry]) }
 

@@ -6,7 +6,7 @@ import ./catalog { Catalog, Clues, DocumentIndex }
 import ./combinations
 import ./evidence { Evidence, Fit, Payer, Reference, Strength }
 import ./fee_rules { fee_cents }
-import ./ledger { Ledger }
+import ./ledger { Entry, Ledger }
 import ./outcome { Allocation, NoMatch }
 import ./records { Amount, Balance, Money, Receipt, Settings }
 import ./shortlist { Shortlist }
@@ -22,8 +22,12 @@ pub data Search {
 
 // Returns none if there's no allocation whose strength is at least `weakest`.
 pub fn Search.best(self, weakest: Strength) -> Shortlist? {
-  claim if result is some(best) {
-    every option in best.options { @is_sound_option(option) }
+  proved require @is_consistent()
+  claim if result is some(best)
+      and best.options is [only]
+      and not only.evidence.needs_confirming() {
+    @catalog.allows(only.entries, @receipt, @settings.fee_allowance)
+      and fee_rules.is_fair(@catalog, @ledger, @receipt.id, only.entries)
   }
 
   var best = @shortlist(weakest)

@@ -2,7 +2,7 @@
 import ./catalog { Catalog, Clues }
 import ./decisions { InvalidDecision }
 import ./evidence { Strength }
-import ./fee_rules { fee_cents }
+import ./fee_rules { is_fair }
 import ./holds { Demands, DocumentKey, Holds }
 import ./ledger { DuplicateId, Entry, Ledger }
 import ./outcome { Allocation, Contest, Outcome, Tie, posted }
@@ -37,22 +37,15 @@ spec fn agree(outcomes: Map<Text, Outcome>, ledger: Ledger) -> Bool {
 
 // Each fee that was written off keeps the rules in fee_rules.stet.
 pub spec fn Settlement.keeps_fee_rules(self, books: Books) -> Bool {
-  if catalog_of(books) returns catalog { fees_are_fair(@outcomes, catalog) }
+  if catalog_of(books) returns catalog { fees_are_fair(@outcomes, catalog, @ledger) }
 }
 
 fn catalog_of(books: Books) -> Catalog { Catalog.new(in_date_order(books)) }
 
-spec fn fees_are_fair(outcomes: Map<Text, Outcome>, catalog: Catalog) -> Bool {
+spec fn fees_are_fair(outcomes: Map<Text, Outcome>, catalog: Catalog, ledger: Ledger) -> Bool {
   every id, outcome in outcomes {
-    if outcome is :applied(allocation) { is_fair(catalog, id, allocation.entries) }
+    if outcome is :applied(allocation) { is_fair(catalog, ledger, id, allocation.entries) }
   }
-}
-
-spec fn is_fair(catalog: Catalog, receipt: Text, entries: [Entry]) -> Bool {
-  catalog.clues_by_receipt.get(receipt) is some(clues)
-    and if fee_cents(entries) > 0 {
-      not fee_rules.is_guessed_combination(catalog, clues, entries)
-    }
 }
 
 pub data TotalTooLarge {}
@@ -122,8 +115,9 @@ type Run {
 }
   claim @ledger.has_records(@books) and @ledger.fee_allowance == @settings.fee_allowance
   claim @catalog.lists_only(@books)
+  claim every receipt in @books.receipts { @catalog.lists_as_installment(receipt) }
   claim agree(@outcomes, @ledger)
-  claim fees_are_fair(@outcomes, @catalog)
+  claim fees_are_fair(@outcomes, @catalog, @ledger)
   claim every key: DocumentKey { @holds.cents(key) >= 0 }
 
 // Each receipt either has an outcome or is pending, once.
@@ -146,7 +140,7 @@ spec fn Run.can_decide(self, proposal: Proposal) -> Bool {
     and not @outcomes.has(proposal.receipt)
     and if proposal.best.options is [only] and not only.evidence.needs_confirming() {
       @catalog.allows(only.entries, account.receipt, @settings.fee_allowance)
-        and is_fair(@catalog, proposal.receipt, only.entries)
+        and is_fair(@catalog, @ledger, proposal.receipt, only.entries)
     }
 }
 
@@ -155,7 +149,7 @@ spec fn Run.continues(self, earlier: Run) -> Bool {
   identical(@books, earlier.books)
     and identical(@catalog, earlier.catalog)
     and @settings == earlier.settings
-    and @ledger.has_same_terms(earlier.ledger)
+    and @ledger.comes_after(earlier.ledger)
 }
 
 // No outcome has been lost, and any new one is for one of the proposals.
@@ -292,7 +286,7 @@ fn Run.decide(edit self, proposals: [Proposal]) {
 fn Run.apply(edit self, receipt: Str, allocation: Allocation) {
   claim Ledger.post_all never failed
   proved require @ledger.has_room_for(allocation.entries)
-  proved require is_fair(@catalog, receipt, allocation.entries)
+  proved require is_fair(@catalog, @ledger, receipt, allocation.entries)
   claim identical(@holds, old @holds)
   proved require @ledger.receipts.has(receipt) and not @outcomes.has(receipt)
   proved require every entry in allocation.entries { entry.receipt == receipt }

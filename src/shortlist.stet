@@ -32,7 +32,11 @@ pub fn Shortlist.would_keep(self, evidence: Evidence) -> Bool {
 // Each allocation has to be offered only once, or it would tie with itself.
 pub fn Shortlist.offer(edit self, take option: Allocation, items: [OpenItem]) {
   claim every kept in @short_by_fee { kept == items or (old @short_by_fee).has(kept) }
-  claim every kept in @options { kept == option or (old @options).has(kept) }
+  claim every kept in @short_by_fee { kept == items or (old @short_by_fee).has(kept) }
+  claim every kept in @options {
+    (kept == option and (option.evidence.fit != :less_fee or @short_by_fee.has(items)))
+      or ((old @options).has(kept) and (old @short_by_fee).is_prefix_of(@short_by_fee))
+  }
 
   if not @would_keep(option.evidence) { return }
   if @options.first() is some(best) and option.evidence.rank() < best.evidence.rank() {

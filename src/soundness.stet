@@ -2,15 +2,34 @@
 part of search
 
 spec fn Search.is_sound(self, best: Shortlist) -> Bool {
-  every option in best.options { @is_sound_option(option) }
-    and every items in best.short_by_fee { @knows(items) }
+  every option in best.options {
+    @is_sound_option(option)
+      and if fee_cents(option.entries) > 0 {
+        any items in best.short_by_fee { @settles(option.entries, items) }
+      }
+  } and every items in best.short_by_fee { @knows(items) }
 }
 
-pub spec fn Search.is_sound_option(self, option: Allocation) -> Bool {
+spec fn Search.is_sound_option(self, option: Allocation) -> Bool {
   @catalog.allows(option.entries, @receipt, @settings.fee_allowance)
     and if fee_cents(option.entries) > 0 and not option.evidence.needs_confirming() {
       not fee_rules.is_guessed_combination(@catalog, @clues, option.entries)
     }
+}
+
+// The entries close just these items, and their fee is all that the receipt lacks.
+spec fn Search.settles(self, entries: [Entry], items: [OpenItem]) -> Bool {
+  allocation.stay_within(entries, @receipt, items)
+    and allocation.use_all(entries, items)
+    and allocation.go_together(items)
+    and fee_cents(entries) == allocation.cents_short(@receipt, items)
+}
+
+// The catalog and the clues are those of the ledger's records.
+pub spec fn Search.is_consistent(self) -> Bool {
+  @catalog.clues_by_receipt.get(@receipt.id) == @clues and every id, account in @ledger.receipts {
+    account.receipt.id == id and @catalog.lists_as_installment(account.receipt)
+  }
 }
 
 spec fn Search.knows(self, items: [OpenItem]) -> Bool {
