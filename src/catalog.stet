@@ -28,7 +28,7 @@ pub type Catalog {
   pub readonly clues_by_receipt: Map<Text, Clues> = Map(),
   directory: payers.Directory,
   by_customer: Map<Text, List<DocumentIndex>> = Map(),
-  credits_by_customer: Map<Text, List<DocumentIndex>> = Map(),
+  credits_by_customer: Map<Text, List<DocumentIndex>>,
   decided: Map<Text, List<DocumentIndex>> = Map(),     // The key is a receipt's id.
   installments: Map<Text, List<Installment>> = Map(),  // The key is an invoice's id.
   by_id_words: Map<List<Text>, List<DocumentIndex>> = Map(),
@@ -36,6 +36,16 @@ pub type Catalog {
   most_id_words: Size = 0,
 }
   claim every _, of_one in @installments { is_smallest_first(of_one) }
+  claim every customer: Text {
+    (@credits_by_customer.get(customer) else []) == credits_among(@documents, customer)
+  }
+
+// The positions of a customer's credit notes.
+pub spec fn credits_among(documents: [Frozen<Document>], customer: Text) -> [Int] {
+  range_list(0, documents.size).filter(
+    at => documents.get(at) is some(one) and one.kind is :credit and one.customer == customer
+  )
+}
 
 pub spec fn Catalog.lists_only(self, books: Books) -> Bool {
   every document in @documents { is_in(books, document) }
@@ -93,16 +103,17 @@ pub fn Catalog.new(books: Books) -> Catalog {
   documents.sort_by(document => (document.due, document.id[..]))
 
   directory = payers.Directory.new(documents.map(document => document.customer))
-  var catalog = Catalog { documents: documents.map(document => Frozen.of(document)), directory }
+  shared_documents = documents.map(document => Frozen.of(document))
+  var catalog = Catalog {
+    documents: shared_documents,
+    directory,
+    credits_by_customer: list_credits(shared_documents),
+  }
 
   var by_id = Map<(DocumentKind, Text), DocumentIndex>()
   for index, document in documents {
     by_id[(document.kind, document.id)] = index
     catalog.by_customer.get_or_insert(document.customer, []).push(index)
-    if document.kind is :credit {
-      catalog.credits_by_customer.get_or_insert(document.customer, []).push(index)
-    }
-
     id_words = words.split(document.id)
     catalog.by_id_words.get_or_insert(id_words, []).push(index)
     catalog.most_id_words = max(catalog.most_id_words, id_words.size)
@@ -123,6 +134,25 @@ pub fn Catalog.new(books: Books) -> Catalog {
   catalog.installments =
     list_installments(catalog.documents, books.receipts, catalog.clues_by_receipt)
   catalog
+}
+
+fn list_credits(documents: [Frozen<Document>]) -> Map<Text, List<DocumentIndex>> {
+  claim every customer: Text {
+    (result.get(customer) else []) == credits_among(documents, customer)
+  }
+
+  var credits = Map<Text, List<DocumentIndex>>()
+  for index, document in documents {
+    invariant every customer: Text {
+      (credits.get(customer) else []) == range_list(0, index).filter(
+        at => documents.get(at) is some(one) and one.kind is :credit and one.customer == customer
+      )
+    }
+
+    if document.kind is :credit { credits.get_or_insert(document.customer, []).push(index) }
+  }
+
+  credits
 }
 
 fn count_mentions(document_count: Size, clues_by_receipt: Map<Text, Clues>) -> List<Int> {
@@ -199,6 +229,8 @@ pub fn Catalog.documents_of(self, customer: Str) -> [DocumentIndex] {
 }
 
 pub fn Catalog.credits_of(self, customer: Str) -> [DocumentIndex] {
+  claim result == credits_among(@documents, customer)
+
   @credits_by_customer.get(customer) else return []
 }
 

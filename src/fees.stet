@@ -28,7 +28,13 @@ fn Search.without_allowance(self) -> Search {
 // `short_by_fee` is a choice of items that needs a fee, and has `support` for its evidence.
 fn Search.credit_for_fee(self, short_by_fee: [List<OpenItem>], support: Evidence) -> Shortlist? {
   proved require @settings.fee_allowance == 0 and every items in short_by_fee { @knows(items) }
+  proved require @is_consistent()
   claim if result is some(best) { @is_sound(best) }
+  claim if short_by_fee is [items]
+      and @is_explained(items, support.reference)
+      and not support.needs_confirming() {
+    result is not none
+  }
 
   if @clues.is_decided { return none }
 
@@ -37,23 +43,42 @@ fn Search.credit_for_fee(self, short_by_fee: [List<OpenItem>], support: Evidence
   if support.needs_confirming() { return none }
 
   // Credit that explains all that the reference names goes first, as it would with no allowance.
-  var best = Shortlist.new(:payer_only, @settings.options_shown)
   named = @trusted(@open_items(@clues.named))
   if allocation.shortfall(@receipt, named) > 0 {
-    @offer_named_and_more(edit best, named)
-    if not best.options.is_empty() { return best }
+    var whole = Shortlist.new(:payer_only, @settings.options_shown)
+    @offer_named_and_more(edit whole, named)
+    if not whole.options.is_empty() { return whole }
   }
 
   reference: Reference = if support.reference is :names_none { :names_none } else { :names_part }
-
-  // Choices that already have a credit note each can be completed with each other's.
-  var offered = Set<List<(Bool, Text)>>()
+  var best = Shortlist.new(:payer_only, @settings.options_shown), offered = Set<ItemIds>()
 
   // A tie can have thousands of options, but those with the same gap need only one search.
-  for gap, alike in short_by_fee.group_by(items => @gap(items)) {
-    for credits in @credits_to_fill(gap, reference) {
-      for items in alike {
-        exact = items + credits
+  groups = @group_by_gap(short_by_fee)
+  spec must_find = short_by_fee is [items] and @is_explained(items, reference)
+  prove if must_find { not groups.is_empty() }
+  for gap, alike in groups {
+    invariant @is_sound(best) and best.weakest is :payer_only
+    invariant if must_find and best.options.is_empty() {
+      offered.is_empty() and _rest.size() == groups.size
+    }
+
+    fillings = @credits_to_fill(gap, reference)
+    prove if must_find {
+      alike == short_by_fee and are_all_for(alike[0], gap.customer) and not fillings.is_empty()
+    }
+
+    for at, credits in fillings {
+      invariant @is_sound(best) and best.weakest is :payer_only
+      invariant if must_find and best.options.is_empty() { offered.is_empty() and at == 0 }
+
+      for done, items in alike {
+        invariant @is_sound(best) and best.weakest is :payer_only
+        invariant if must_find and best.options.is_empty() { offered.is_empty() and done == 0 }
+
+        // Choices that already have a credit note each can be completed with each other's.
+        exact = items + copy credits
+        prove if must_find { allocation.go_together(exact) }
         if offered.add(exact.map(item => (item.is_invoice(), item.document.id)).sorted()) {
           @offer(edit best, exact, reference, support.guesses + credits.size)
         }
@@ -64,31 +89,114 @@ fn Search.credit_for_fee(self, short_by_fee: [List<OpenItem>], support: Evidence
   if best.options.is_empty() { none } else { best }
 }
 
+// Whether each item is an invoice, and its id, in sorted order.
+type ItemIds = List<(Bool, Text)>
+
 // What a choice of items lacks, and the credit notes that it has used already.
 type Gap { customer: Text, fee: Money, used_credits: List<Text> }
 
+fn Search.group_by_gap(self, choices: [List<OpenItem>]) -> Map<Gap, List<List<OpenItem>>> {
+  claim every _, alike in result {
+    every items in alike { choices.has(items) }
+  }
+
+  claim if choices is [items] {
+    not result.is_empty()
+      and every gap, alike in result { alike == choices and @is_gap_of(gap, items) }
+  }
+
+  var groups = Map<Gap, List<List<OpenItem>>>()
+  for at, items in choices {
+    invariant groups.is_empty() == (at == 0)
+    invariant if at == 1 {
+      every gap, alike in groups { alike == choices[..1] and @is_gap_of(gap, choices[0]) }
+    }
+
+    groups.get_or_insert(@gap(items), []).push(items)
+  }
+
+  groups
+}
+
 fn Search.gap(self, items: [OpenItem]) -> Gap {
-  Gap {
+  claim @is_gap_of(result, items)
+
+  gap = Gap {
     customer: items[0].document.customer,
     fee: allocation.shortfall(@receipt, items),
     used_credits: items.filter_map(item => if item.is_invoice() { none } else { item.document.id }),
   }
+
+  proof @gap_is_right(gap, items)
+  gap
 }
 
 // Returns each smallest choice of the credit notes that the receipt may use that adds up to the
 // fee.
 fn Search.credits_to_fill(self, gap: Gap, reference: Reference) -> List<List<OpenItem>> {
-  claim every credits in result { @knows(credits) }
+  claim every credits in result { @knows(credits) and are_all_for(credits, gap.customer) }
+  claim every ids: List<Text> {
+    if @can_fill(gap, reference, ids) { not result.is_empty() }
+  }
 
   if not @clues.could_be_for(gap.customer) { return [] }
 
   credits = @catalog.credits_of(gap.customer)
   var pool = if reference is :names_none { @guessable(credits) } else { @addable(credits) }
   largest = combinations.largest_size(pool.size, @settings.search_limit)
+  prove every ids: List<Text> {
+    if @can_fill(gap, reference, ids) {
+      cents_with_ids(pool, ids) == gap.fee.units
+        and count_with_ids(pool, ids) <= largest
+        and every item in pool {
+          if ids.has(item.document.id) {
+            item.balance <= gap.fee and not gap.used_credits.has(item.document.id)
+          }
+        }
+    }
+  } by {
+    combinations.fewer_are_searched_too(
+      credits.size,
+      credits.count(index => is_chosen(@catalog, ids, index)),
+      pool.size,
+      count_with_ids(pool, ids),
+      @settings.search_limit,
+    )
+  }
+
   pool.retain(credit => credit.balance <= gap.fee and not gap.used_credits.has(credit.document.id))
-  balances = pool.map(credit => Money(credit.balance))
-  for size in 1..=min(largest, pool.size) {
-    found = combinations.with_sum(balances, size, gap.fee, gap.fee)
+  fewest_with_sum(pool, gap.fee, largest)
+}
+
+// Returns each smallest choice of up to `most` items whose balances add up to the sum.
+fn fewest_with_sum(pool: [OpenItem], sum: Money, most: Size) -> List<List<OpenItem>> {
+  claim every chosen in result {
+    every item in chosen { pool.has(item) }
+  }
+
+  claim every ids: List<Text> {
+    if 0 < sum.units == cents_with_ids(pool, ids) and count_with_ids(pool, ids) <= most {
+      not result.is_empty()
+    }
+  }
+
+  balances = pool.map(item => Money(item.balance))
+  for size in 1..min(most, pool.size) + 1 {
+    invariant every ids: List<Text> {
+      if 0 < sum.units == cents_with_ids(pool, ids) { count_with_ids(pool, ids) >= size }
+    }
+
+    found = combinations.with_sum(balances, size, sum, sum)
+    prove every ids: List<Text> {
+      if sum.units == cents_with_ids(pool, ids) and count_with_ids(pool, ids) == size {
+        not found.is_empty()
+      }
+    } by {
+      spec picks = pool.map(item => ids.has(item.document.id))
+      prove combinations.count_picked(picks, range_list(0, pool.size)) == size
+      prove combinations.cents_picked(balances, picks, range_list(0, pool.size)) == sum.units
+    }
+
     if not found.is_empty() { return found.map(positions => positions.map(at => pool[at])) }
   }
 

@@ -19,6 +19,11 @@ fn Search.accounts(self) -> List<Account> {
 
 // Nobody pays an invoice or deducts a credit note that they haven't been sent yet.
 fn Search.guessable(self, indexes: [DocumentIndex]) -> List<OpenItem> {
+  claim @come_from(result, indexes)
+  claim every ids: List<Text> {
+    if @are_guessable(indexes, ids) { @keeps_chosen(result, indexes, ids) }
+  }
+
   claim @knows(result)
 
   @open_items(indexes.filter(index => {
@@ -67,6 +72,13 @@ fn Search.offer_named_and_more(self, edit best: Shortlist, named: [OpenItem]) {
 
 // Returns those of the documents that may be added to what the reference names.
 fn Search.addable(self, indexes: [DocumentIndex]) -> List<OpenItem> {
+  claim @come_from(result, indexes)
+  claim every ids: List<Text> {
+    if @are_guessable(indexes, ids) and @are_addable(indexes, ids) {
+      @keeps_chosen(result, indexes, ids)
+    }
+  }
+
   claim @knows(result)
 
   // If another receipt names the same invoice, this one is more likely an installment.

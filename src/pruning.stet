@@ -76,3 +76,21 @@ proof fn one_is_picked(values: [Money], picks: [Bool], positions: [Int]) {
 proof fn every_size_adds_ways(count: Int, size: Int) {
   claim every larger in size..=count { ways_up_to(count, size) <= ways_up_to(count, larger) }
 }
+
+pub proof fn fewer_are_searched_too(count: Int, size: Int, fewer: Int, smaller: Int, limit: Int) {
+  require is_searched(count, size, limit), 0 <= fewer <= count, smaller <= size
+
+  claim is_searched(fewer, smaller, limit)
+
+  ways_grow(count, size, fewer, smaller)
+}
+
+proof fn ways_grow(count: Int, size: Int, fewer: Int, smaller: Int) {
+  require 0 <= fewer <= count, smaller <= size
+  decreases max(size, 0)
+
+  claim ways_to_choose(fewer, size) <= ways_to_choose(count, size)
+  claim ways_up_to(fewer, smaller) <= ways_up_to(count, size)
+
+  if size > 0 { ways_grow(count, size - 1, fewer, min(smaller, size - 1)) }
+}

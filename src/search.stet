@@ -2,10 +2,10 @@
 part fees, guessing, soundness
 
 import ./allocation { OpenItem }
-import ./catalog { Catalog, Clues, DocumentIndex }
+import ./catalog { Catalog, Clues, DocumentIndex, credits_among }
 import ./combinations
 import ./evidence { Evidence, Fit, Payer, Reference, Strength }
-import ./fee_rules { fee_cents }
+import ./fee_rules { cents_chosen, fee_cents, is_chosen }
 import ./ledger { Entry, Ledger }
 import ./outcome { Allocation, NoMatch }
 import ./records { Amount, Balance, Money, Receipt, Settings }
@@ -27,7 +27,7 @@ pub fn Search.best(self, weakest: Strength) -> Shortlist? {
       and best.options is [only]
       and not only.evidence.needs_confirming() {
     @catalog.allows(only.entries, @receipt, @settings.fee_allowance)
-      and fee_rules.is_fair(@catalog, @ledger, @receipt.id, only.entries)
+      and fee_rules.is_fair(@catalog, @ledger, @settings.search_limit, @receipt.id, only.entries)
   }
 
   var best = @shortlist(weakest)
@@ -132,6 +132,11 @@ fn Search.names_only_paid_invoices(self) -> Bool {
 }
 
 fn Search.open_items(self, indexes: [DocumentIndex]) -> List<OpenItem> {
+  claim @come_from(result, indexes)
+  claim every ids: List<Text> {
+    if @are_unused(indexes, ids) { @keeps_chosen(result, indexes, ids) }
+  }
+
   claim @knows(result)
   claim if every index in indexes { @clues.named.has(index) } { @are_named(result) }
 
@@ -171,6 +176,12 @@ fn Search.offer(
   proved require @knows(items)
   proved require @settings.fee_allowance == 0 or @is_honest(items, reference, guesses)
   claim if @is_sound(old best) { @is_sound(best) }
+
+  claim best.weakest == old best.weakest
+  claim if (old best).weakest is :payer_only
+      and (allocation.go_together(items) or not (old best).options.is_empty()) {
+    not best.options.is_empty()
+  }
 
   if not allocation.can_go_together(items) { return }
   support = @evidence(items, reference, guesses)

@@ -36,15 +36,22 @@ spec fn agree(outcomes: Map<Text, Outcome>, ledger: Ledger) -> Bool {
 }
 
 // Each fee that was written off keeps the rules in fee_rules.stet.
-pub spec fn Settlement.keeps_fee_rules(self, books: Books) -> Bool {
-  if catalog_of(books) returns catalog { fees_are_fair(@outcomes, catalog, @ledger) }
+pub spec fn Settlement.keeps_fee_rules(self, books: Books, settings: Settings) -> Bool {
+  if catalog_of(books) returns catalog { fees_are_fair(@outcomes, catalog, @ledger, settings) }
 }
 
 fn catalog_of(books: Books) -> Catalog { Catalog.new(in_date_order(books)) }
 
-spec fn fees_are_fair(outcomes: Map<Text, Outcome>, catalog: Catalog, ledger: Ledger) -> Bool {
+spec fn fees_are_fair(
+  outcomes: Map<Text, Outcome>,
+  catalog: Catalog,
+  ledger: Ledger,
+  settings: Settings,
+) -> Bool {
   every id, outcome in outcomes {
-    if outcome is :applied(allocation) { is_fair(catalog, ledger, id, allocation.entries) }
+    if outcome is :applied(allocation) {
+      is_fair(catalog, ledger, settings.search_limit, id, allocation.entries)
+    }
   }
 }
 
@@ -66,7 +73,7 @@ pub fn settle(books: Books, settings: Settings = Settings {}) -> Settlement
 
   claim if succeeds { result.shows_the_ledger() }
   claim Ledger.post_all never failed
-  claim if succeeds { result.keeps_fee_rules(books) }
+  claim if succeeds { result.keeps_fee_rules(books, settings) }
 
   check_total(books, settings)
   sorted = in_date_order(books)
@@ -117,7 +124,7 @@ type Run {
   claim @catalog.lists_only(@books)
   claim every receipt in @books.receipts { @catalog.lists_as_installment(receipt) }
   claim agree(@outcomes, @ledger)
-  claim fees_are_fair(@outcomes, @catalog, @ledger)
+  claim fees_are_fair(@outcomes, @catalog, @ledger, @settings)
   claim every key: DocumentKey { @holds.cents(key) >= 0 }
 
 // Each receipt either has an outcome or is pending, once.
@@ -140,7 +147,7 @@ spec fn Run.can_decide(self, proposal: Proposal) -> Bool {
     and not @outcomes.has(proposal.receipt)
     and if proposal.best.options is [only] and not only.evidence.needs_confirming() {
       @catalog.allows(only.entries, account.receipt, @settings.fee_allowance)
-        and is_fair(@catalog, @ledger, proposal.receipt, only.entries)
+        and is_fair(@catalog, @ledger, @settings.search_limit, proposal.receipt, only.entries)
     }
 }
 
@@ -284,9 +291,17 @@ fn Run.decide(edit self, proposals: [Proposal]) {
 }
 
 fn Run.apply(edit self, receipt: Str, allocation: Allocation) {
+  claim every id: Text {
+    every entries: List<Entry> {
+      if is_fair(@catalog, old @ledger, @settings.search_limit, id, entries) {
+        is_fair(@catalog, @ledger, @settings.search_limit, id, entries)
+      }
+    }
+  }
+
   claim Ledger.post_all never failed
   proved require @ledger.has_room_for(allocation.entries)
-  proved require is_fair(@catalog, @ledger, receipt, allocation.entries)
+  proved require is_fair(@catalog, @ledger, @settings.search_limit, receipt, allocation.entries)
   claim identical(@holds, old @holds)
   proved require @ledger.receipts.has(receipt) and not @outcomes.has(receipt)
   proved require every entry in allocation.entries { entry.receipt == receipt }
@@ -296,6 +311,16 @@ fn Run.apply(edit self, receipt: Str, allocation: Allocation) {
   }
 
   @ledger.post_all(allocation.entries) catch _ { panic("an allocation takes only what is open") }
+  prove every id: Text {
+    every entries: List<Entry> {
+      if is_fair(@catalog, old @ledger, @settings.search_limit, id, entries) {
+        is_fair(@catalog, @ledger, @settings.search_limit, id, entries)
+      }
+    }
+  } by {
+    fee_rules.stays_fair(@catalog, old @ledger, @ledger, @settings.search_limit, id, entries)
+  }
+
   @outcomes[receipt] = :applied(allocation)
 }
 

@@ -6,7 +6,7 @@ import ./outcome { Allocation }
 import ./records { OptionCount }
 
 pub type Shortlist {
-  weakest: Strength,  // Allocations with less evidence than this are ignored.
+  pub readonly weakest: Strength,  // Allocations with less evidence than this are ignored.
   options_shown: OptionCount,
   pub readonly options: List<Allocation> = [],
   pub readonly not_shown: Size = 0,
@@ -14,6 +14,7 @@ pub type Shortlist {
   pub readonly short_by_fee: List<List<OpenItem>> = [],
 }
   claim every option in @options { @demands.cover(option.entries) }
+  claim @options.size >= 2 or @short_by_fee.size <= @options.size
 
 pub fn Shortlist.new(weakest: Strength, options_shown: OptionCount) -> Shortlist {
   Shortlist { weakest, options_shown }
@@ -31,6 +32,7 @@ pub fn Shortlist.would_keep(self, evidence: Evidence) -> Bool {
 
 // Each allocation has to be offered only once, or it would tie with itself.
 pub fn Shortlist.offer(edit self, take option: Allocation, items: [OpenItem]) {
+  claim @weakest == old @weakest and (@weakest != :payer_only or not @options.is_empty())
   claim every kept in @short_by_fee { kept == items or (old @short_by_fee).has(kept) }
   claim every kept in @short_by_fee { kept == items or (old @short_by_fee).has(kept) }
   claim every kept in @options {
