@@ -3,7 +3,9 @@ import time { Date }
 import ./fee_rules { could_pay }
 import ./ledger { Entry, cents_from }
 import ./payers
-import ./records { Amount, Balance, Books, CreditNote, DocumentKind, Invoice, Money, Receipt }
+import ./records {
+  Amount, Balance, Books, CreditNote, Decision, DocumentKind, Invoice, Money, Receipt,
+}
 import ./words
 
 // An invoice or a credit note. A credit note is due on the day that it's issued.
@@ -51,6 +53,21 @@ pub spec fn Catalog.lists_only(self, books: Books) -> Bool {
   every document in @documents { is_in(books, document) }
 }
 
+spec fn lists_all(documents: [Frozen<Document>], books: Books) -> Bool {
+  books.invoices.all(invoice => documents.any(one => one == invoice_document(invoice)))
+    and books.credits.all(credit => documents.any(one => one == credit_document(credit)))
+}
+
+spec fn are_mentions(
+  counts: [Int],
+  document_count: Int,
+  clues_by_receipt: Map<Text, Clues>,
+) -> Bool {
+  counts.size == document_count and every index in 0..document_count {
+    counts[index] == clues_by_receipt.entry_list().sum(entry => entry.value.named.count_of(index))
+  }
+}
+
 spec fn is_in(books: Books, document: Document) -> Bool {
   if document.kind is :invoice {
     books.invoices.any(one => one.id == document.id and one.customer == document.customer)
@@ -89,30 +106,21 @@ spec fn is_smallest_first(installments: [Installment]) -> Bool {
 // The decisions have to be valid.
 pub fn Catalog.new(books: Books) -> Catalog {
   claim every receipt in books.receipts { result.lists_as_installment(receipt) }
-  claim result.lists_only(books)
+  claim result.lists_only(books) and lists_all(result.documents, books)
 
-  var documents = List<Document>()
-  for Invoice { id, customer, issued, due, .. } in books.invoices {
-    documents.push(Document { kind: :invoice, id, customer, issued, due })
+  // The rules on fees read these, so they're only as true as these are.
+  claim every id, clues in result.clues_by_receipt {
+    books.receipts.any(receipt => receipt.id == id)
+      and clues.is_decided == books.decisions.any(decision => decision.receipt == id)
   }
 
-  for CreditNote { id, customer, issued, .. } in books.credits {
-    documents.push(Document { kind: :credit, id, customer, issued, due: issued })
-  }
+  claim are_mentions(result.times_named, result.documents.size, result.clues_by_receipt)
 
-  documents.sort_by(document => (document.due, document.id[..]))
-
+  documents = list_documents(books)
   directory = payers.Directory.new(documents.map(document => document.customer))
-  shared_documents = documents.map(document => Frozen.of(document))
-  var catalog = Catalog {
-    documents: shared_documents,
-    directory,
-    credits_by_customer: list_credits(shared_documents),
-  }
+  var catalog = Catalog { documents, directory, credits_by_customer: list_credits(documents) }
 
-  var by_id = Map<(DocumentKind, Text), DocumentIndex>()
   for index, document in documents {
-    by_id[(document.kind, document.id)] = index
     catalog.by_customer.get_or_insert(document.customer, []).push(index)
     id_words = words.split(document.id)
     catalog.by_id_words.get_or_insert(id_words, []).push(index)
@@ -122,18 +130,31 @@ pub fn Catalog.new(books: Books) -> Catalog {
     }
   }
 
-  for decision in books.decisions {
-    keys = decision.invoices.map(id => (DocumentKind.invoice, id))
-      + decision.credits.map(id => (DocumentKind.credit, id))
-    catalog.decided[decision.receipt] =
-      keys.map(key => by_id.get(key) else panic("a decision's documents exist"))
-  }
-
+  catalog.decided = list_decided(documents, books.decisions)
   catalog.clues_by_receipt = Map.of(books.receipts, receipt => (receipt.id, catalog.clues(receipt)))
   catalog.times_named = count_mentions(documents.size, catalog.clues_by_receipt)
   catalog.installments =
     list_installments(catalog.documents, books.receipts, catalog.clues_by_receipt)
   catalog
+}
+
+fn list_documents(books: Books) -> List<Frozen<Document>> {
+  claim lists_all(result, books) and every document in result { is_in(books, document) }
+
+  var documents = books.invoices.map(invoice => invoice_document(invoice))
+    + books.credits.map(credit => credit_document(credit))
+  documents.sort_by(document => (document.due, document.id[..]))
+  documents.map(document => Frozen.of(document))
+}
+
+fn invoice_document(invoice: Invoice) -> Document {
+  Invoice { id, customer, issued, due, .. } = invoice
+  Document { kind: :invoice, id, customer, issued, due }
+}
+
+fn credit_document(credit: CreditNote) -> Document {
+  CreditNote { id, customer, issued, .. } = credit
+  Document { kind: :credit, id, customer, issued, due: issued }
 }
 
 fn list_credits(documents: [Frozen<Document>]) -> Map<Text, List<DocumentIndex>> {
@@ -155,7 +176,36 @@ fn list_credits(documents: [Frozen<Document>]) -> Map<Text, List<DocumentIndex>>
   credits
 }
 
+// Returns the documents that each decision lists, by its receipt's id.
+fn list_decided(
+  documents: [Frozen<Document>],
+  decisions: [Decision],
+) -> Map<Text, List<DocumentIndex>> {
+  claim every id: Text {
+    result.has(id) == decisions.any(decision => decision.receipt == id)
+  }
+
+  var by_id = Map<(DocumentKind, Text), DocumentIndex>()
+  for index, document in documents { by_id[(document.kind, document.id)] = index }
+
+  var decided = Map<Text, List<DocumentIndex>>()
+  for at, decision in decisions {
+    invariant every id: Text {
+      decided.has(id) == decisions[..at].any(done => done.receipt == id)
+    }
+
+    keys = decision.invoices.map(id => (DocumentKind.invoice, id))
+      + decision.credits.map(id => (DocumentKind.credit, id))
+    decided[decision.receipt] =
+      keys.map(key => by_id.get(key) else panic("a decision's documents exist"))
+  }
+
+  decided
+}
+
 fn count_mentions(document_count: Size, clues_by_receipt: Map<Text, Clues>) -> List<Int> {
+  claim are_mentions(result, document_count, clues_by_receipt)
+
   var counts = List.filled(document_count, 0)
   for _, clues in clues_by_receipt {
     for index in clues.named { counts[index] += 1 }
@@ -244,6 +294,8 @@ pub fn Catalog.clues_of(self, receipt_id: Str) -> read Clues {
 }
 
 fn Catalog.clues(self, receipt: Receipt) -> Clues {
+  claim result.is_decided == @decided.has(receipt.id)
+
   customers = @directory.customers_for(receipt.payer)
   if @decided.get(receipt.id) is some(named) { return Clues { customers, named, is_decided: true } }
 
