@@ -74,7 +74,25 @@ pub fn settle(books: Books, settings: Settings = Settings {}) -> Settlement
   // What is shown for each receipt is what the ledger did with it.
   claim if succeeds { result.shows_the_ledger() }
 
+  // No fee is written off that an installment or credit notes explain, or on a guessed combination.
+  // - What a reference names, and which customer a payer is, are taken as the matcher reads them.
+  claim if succeeds { result.keeps_fee_rules(books, settings) }
+
+  // The ledger never refuses an allocation that the matcher applies.
+  claim ledger.Ledger.post_all never failed
+
   settlement.settle(books, settings)
+}
+
+// Books that are accepted in one order are accepted in any, with the very same settlement.
+pub proof fn order_is_ignored(a: Books, b: Books, settings: Settings) {
+  require records.has_same_records(a, b)
+
+  claim if settle(a, settings) returns settled {
+    settle(b, settings) returns _ and identical(settle(b, settings), settled)
+  }
+
+  settlement.order_is_ignored(a, b, settings)
 }
 
 // Writes a settlement for a bookkeeper to read.

@@ -19,6 +19,7 @@ InvalidDecision is Shown {
 
 pub fn validate(decisions: [Decision], ledger: Ledger) fails InvalidDecision {
   claim if decisions.is_empty() { succeeds }
+  claim if succeeds { decisions.all_distinct(decision => decision.receipt) }
 
   // Repeats are looked for first, or the problem would depend on which of two was listed first.
   var seen = Set<Text>()

@@ -75,14 +75,81 @@ pub fn settle(books: Books, settings: Settings = Settings {}) -> Settlement
   claim Ledger.post_all never failed
   claim if succeeds { result.keeps_fee_rules(books, settings) }
 
-  check_total(books, settings)
   sorted = in_date_order(books)
-  ledger = Ledger.open(sorted, settings.fee_allowance)
-  decisions.validate(sorted.decisions, ledger)
+  settled = settle_in_order(sorted, settings)
+  proof settled.ledger.has_records_in_any_order(sorted, books)
+  settled
+}
 
-  var run = Run { books: sorted, ledger, catalog: Catalog.new(sorted), settings }
+// Books that are accepted in one order are accepted in any, with the very same settlement.
+pub proof fn order_is_ignored(a: Books, b: Books, settings: Settings) {
+  require has_same_records(a, b)
+
+  claim if settle(a, settings) returns settled {
+    settle(b, settings) returns _ and identical(settle(b, settings), settled)
+  }
+
+  if settle(a, settings) returns _ { sorts_alike(a, b) }
+}
+
+proof fn sorts_alike(a: Books, b: Books) {
+  require has_same_records(a, b),
+    has_unique_ids(a),
+    a.decisions.all_distinct(decision => decision.receipt)
+
+  claim identical(in_date_order(a), in_date_order(b))
+
+  spec x = in_date_order(a)
+  spec y = in_date_order(b)
+  prove identical(x.invoices, y.invoices) by {
+    prove is_permutation(x.invoices, y.invoices) and y.invoices.all_distinct(one => one.id)
+    permutation_sorted(x.invoices, y.invoices, (p, q) => (p.due, p.id[..]) < (q.due, q.id[..]))
+  }
+
+  prove identical(x.receipts, y.receipts) by {
+    prove is_permutation(x.receipts, y.receipts) and y.receipts.all_distinct(one => one.id)
+    permutation_sorted(x.receipts, y.receipts, (p, q) => (p.date, p.id[..]) < (q.date, q.id[..]))
+  }
+
+  prove identical(x.credits, y.credits) by {
+    prove is_permutation(x.credits, y.credits) and y.credits.all_distinct(one => one.id)
+    permutation_sorted(x.credits, y.credits, (p, q) => (p.issued, p.id[..]) < (q.issued, q.id[..]))
+  }
+
+  prove identical(x.decisions, y.decisions) by {
+    prove is_permutation(x.decisions, y.decisions) and y.decisions.all_distinct(one => one.receipt)
+    permutation_sorted(x.decisions, y.decisions, (p, q) => p.receipt[..] < q.receipt[..])
+  }
+}
+
+fn settle_in_order(books: Books, settings: Settings) -> Settlement
+    fails TotalTooLarge | DuplicateId | InvalidDecision {
+  claim Ledger.post_all never failed
+  claim if books.decisions.is_empty()
+      and has_unique_ids(books)
+      and has_countable_total(books, settings) {
+    succeeds
+  }
+
+  claim if succeeds {
+    has_unique_ids(books)
+      and has_countable_total(books, settings)
+      and books.decisions.all_distinct(decision => decision.receipt)
+      and result.ledger.has_records(books)
+      and result.ledger.fee_allowance == settings.fee_allowance
+      and result.shows_the_ledger()
+      and if Catalog.new(books) returns catalog {
+        fees_are_fair(result.outcomes, catalog, result.ledger, settings)
+      }
+  }
+
+  check_total(books, settings)
+  ledger = Ledger.open(books, settings.fee_allowance)
+  decisions.validate(books.decisions, ledger)
+
+  var run = Run { books, ledger, catalog: Catalog.new(books), settings }
   var pending =
-    sorted.receipts.map(receipt => Pending { receipt, clues: run.catalog.clues_of(receipt.id) })
+    books.receipts.map(receipt => Pending { receipt, clues: run.catalog.clues_of(receipt.id) })
   spec at_first = run
   for strength in Strength.all {
     invariant run.is_waiting_for(pending) and run.continues(at_first)
@@ -105,7 +172,6 @@ pub fn settle(books: Books, settings: Settings = Settings {}) -> Settlement
     run.outcomes[waiting.receipt.id] = :unmatched(run.search(waiting).why_unmatched())
   }
 
-  proof run.ledger.has_records_in_any_order(sorted, books)
   Settlement { ledger: run.ledger, outcomes: run.outcomes }
 }
 
