@@ -189,11 +189,7 @@ fn list_decided(
   for index, document in documents { by_id[(document.kind, document.id)] = index }
 
   var decided = Map<Text, List<DocumentIndex>>()
-  for at, decision in decisions {
-    invariant every id: Text {
-      decided.has(id) == decisions[..at].any(done => done.receipt == id)
-    }
-
+  for decision in decisions {
     keys = decision.invoices.map(id => (DocumentKind.invoice, id))
       + decision.credits.map(id => (DocumentKind.credit, id))
     decided[decision.receipt] =

@@ -44,7 +44,6 @@ pub fn largest_size(count: Size, limit: Int) -> Size {
 
   var size = min(count, 1), of_this_size = i128(count), so_far = i128(count)
   while size < count {
-    invariant size <= count
     invariant if count > 0 {
       size >= 1
         and of_this_size == ways_to_choose(count, size)
@@ -53,7 +52,6 @@ pub fn largest_size(count: Size, limit: Int) -> Size {
 
     of_this_size = of_this_size * (count - size) / (size + 1)
     so_far += of_this_size
-    proof every_size_adds_ways(count, size + 1)
     if so_far > limit { break }
     size += 1
   }
@@ -94,18 +92,7 @@ pub fn with_sum(values: [Money], size: Size, low: Money, high: Money) -> List<Li
 
   positions.sort_by_int(at => values[at].units)
   var sums: List<Money> = [0]
-  for done, at in positions {
-    invariant sums.size == done + 1 and every i in 0..done {
-      sums[i + 1].units == sums[i].units + values[positions[i]].units
-    }
-
-    sums.push(sums[sums.size - 1] + values[at])
-  }
-
-  prove every picks: List<Bool> {
-    count_picked(picks, positions) == count_picked(picks, all)
-      and cents_picked(values, picks, positions) == cents_picked(values, picks, all)
-  }
+  for at in positions { sums.push(sums[sums.size - 1] + values[at]) }
 
   var walk = Walk { values: proof_only(values), positions, sums, low, high }
   walk.choose(size, 0, 0)
@@ -137,10 +124,7 @@ fn Walk.choose(edit self, left: Size, start: Size, sum: Money) {
   if left == 0 { return @found.push(@chosen.sorted()) }
 
   count = @positions.size
-  prove every picks: List<Bool> { count_picked(picks, @positions[start..]) <= count - start }
   for next in start..count - left + 1 {
-    invariant identical(self, Walk { ..old self, chosen: @chosen, found: @found })
-      and @found.size >= (old @found).size
     invariant every picks: List<Bool> {
       if (old self).can_finish(picks, left, start, sum) {
         not @found.is_empty() or (old self).can_finish(picks, left, next, sum)

@@ -56,7 +56,6 @@ fn Search.credit_for_fee(self, short_by_fee: [List<OpenItem>], support: Evidence
   // A tie can have thousands of options, but those with the same gap need only one search.
   groups = @group_by_gap(short_by_fee)
   spec must_find = short_by_fee is [items] and @is_explained(items, reference)
-  prove if must_find { not groups.is_empty() }
   for gap, alike in groups {
     invariant @is_sound(best) and best.weakest is :payer_only
     invariant if must_find and best.options.is_empty() {
@@ -69,11 +68,9 @@ fn Search.credit_for_fee(self, short_by_fee: [List<OpenItem>], support: Evidence
     }
 
     for at, credits in fillings {
-      invariant @is_sound(best) and best.weakest is :payer_only
       invariant if must_find and best.options.is_empty() { offered.is_empty() and at == 0 }
 
       for done, items in alike {
-        invariant @is_sound(best) and best.weakest is :payer_only
         invariant if must_find and best.options.is_empty() { offered.is_empty() and done == 0 }
 
         // Choices that already have a credit note each can be completed with each other's.

@@ -110,10 +110,6 @@ pub proof fn Ledger.has_records_in_any_order(self, a: Books, b: Books) {
   require has_same_records(a, b), @has_records(a)
 
   claim @has_records(b)
-
-  permutation_has_same_items(a.invoices, b.invoices)
-  permutation_has_same_items(a.receipts, b.receipts)
-  permutation_has_same_items(a.credits, b.credits)
 }
 
 pub data DuplicateId { kind: RecordKind, id: Text }

@@ -41,7 +41,6 @@ proof fn Walk.prunes_safely(self, left: Int, next: Int, sum: Money) {
         }
     }
   } by {
-    @picks_are_bounded(picks, next)
     @picks_are_bounded(picks, next + 1)
   }
 }
@@ -71,10 +70,6 @@ proof fn one_is_picked(values: [Money], picks: [Bool], positions: [Int]) {
   }
 
   if positions.size > 0 { one_is_picked(values, picks, positions[1..]) }
-}
-
-proof fn every_size_adds_ways(count: Int, size: Int) {
-  claim every larger in size..=count { ways_up_to(count, size) <= ways_up_to(count, larger) }
 }
 
 pub proof fn fewer_are_searched_too(count: Int, size: Int, fewer: Int, smaller: Int, limit: Int) {

@@ -117,7 +117,6 @@ proof fn Search.gap_is_right(self, gap: Gap, items: [OpenItem]) {
     }
   } by {
     prove are_all_for(items, customer)
-    prove gap.customer == customer
   }
 }
 
