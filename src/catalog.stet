@@ -1,4 +1,6 @@
 // The invoices and credit notes of a run, and the ways to find them from what a receipt says.
+part proofs/catalog
+
 import time { Date }
 import ./fee_rules { could_pay }
 import ./ledger { Entry, cents_from }
@@ -53,54 +55,10 @@ pub spec fn Catalog.lists_only(self, books: Books) -> Bool {
   every document in @documents { is_in(books, document) }
 }
 
-spec fn lists_all(documents: [Frozen<Document>], books: Books) -> Bool {
-  books.invoices.all(invoice => documents.any(one => one == invoice_document(invoice)))
-    and books.credits.all(credit => documents.any(one => one == credit_document(credit)))
-}
-
-spec fn are_mentions(
-  counts: [Int],
-  document_count: Int,
-  clues_by_receipt: Map<Text, Clues>,
-) -> Bool {
-  counts.size == document_count and every index in 0..document_count {
-    counts[index] == clues_by_receipt.entry_list().sum(entry => entry.value.named.count_of(index))
-  }
-}
-
-spec fn is_in(books: Books, document: Document) -> Bool {
-  if document.kind is :invoice {
-    books.invoices.any(one => one.id == document.id and one.customer == document.customer)
-  } else {
-    books.credits.any(one => one.id == document.id and one.customer == document.customer)
-  }
-}
-
 // The receipt is listed under each invoice that it names and could pay.
 pub spec fn Catalog.lists_as_installment(self, receipt: Receipt) -> Bool {
   @clues_by_receipt.get(receipt.id) is some(clues)
     and is_listed(@installments, @documents, receipt, clues, clues.named)
-}
-
-spec fn is_listed(
-  installments: Map<Text, List<Installment>>,
-  documents: [Frozen<Document>],
-  receipt: Receipt,
-  clues: Clues,
-  named: [DocumentIndex],
-) -> Bool {
-  every index in named {
-    if documents.get(index) is some(document) and could_pay(clues, document) {
-      installments.get(document.id) is some(of_one)
-        and of_one.has(Installment { receipt: receipt.id, amount: receipt.amount })
-    }
-  }
-}
-
-spec fn is_smallest_first(installments: [Installment]) -> Bool {
-  every j in 0..installments.size {
-    every i in 0..j { installments[i].amount <= installments[j].amount }
-  }
 }
 
 // The decisions have to be valid.

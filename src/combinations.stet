@@ -1,5 +1,5 @@
 // Searches for amounts that add up to a target.
-part pruning
+part proofs/combinations
 
 import ./records { Money }
 

@@ -26,36 +26,6 @@ pub spec fn is_fair(
     }
 }
 
-// Applying more receipts can't make a fee unfair.
-pub proof fn stays_fair(
-  catalog: Catalog,
-  before: Ledger,
-  after: Ledger,
-  search_limit: Int,
-  receipt: Text,
-  entries: [Entry],
-) {
-  claim if after.comes_after(before) and is_fair(catalog, before, search_limit, receipt, entries) {
-    is_fair(catalog, after, search_limit, receipt, entries)
-  }
-
-  prove every customer: Text {
-    every ids: List<Text> {
-      if after.comes_after(before)
-          and is_explained_by(catalog, after, search_limit, receipt, entries, customer, ids) {
-        is_explained_by(catalog, before, search_limit, receipt, entries, customer, ids)
-      }
-    }
-  } by {
-    spec notes = credits_among(catalog.documents, customer)
-    prove every index: Int {
-      cents_issued(catalog, before, index) == cents_issued(catalog, after, index)
-    }
-
-    prove cents_chosen(catalog, before, ids, notes) == cents_chosen(catalog, after, ids, notes)
-  }
-}
-
 pub spec fn fee_cents(entries: [Entry]) -> Int { cents_from(entries, :fee) }
 
 pub spec fn names(catalog: Catalog, clues: Clues, kind: DocumentKind, id: Text) -> Bool {
@@ -192,5 +162,61 @@ pub spec fn is_guessed_combination(catalog: Catalog, clues: Clues, entries: [Ent
   not clues.is_decided and not names_an_invoice(catalog, clues, entries) and any entry in entries {
     entry.invoice != entries[0].invoice
       or (entry.source is :credit(id) and not names(catalog, clues, :credit, id))
+  }
+}
+
+pub spec fn keeps_fair(catalog: Catalog, before: Ledger, after: Ledger, search_limit: Int) -> Bool {
+  every id: Text {
+    every entries: List<Entry> {
+      if is_fair(catalog, before, search_limit, id, entries) {
+        is_fair(catalog, after, search_limit, id, entries)
+      }
+    }
+  }
+}
+
+// Applying more receipts can't make a fee unfair.
+pub proof fn fees_stay_fair(catalog: Catalog, before: Ledger, after: Ledger, search_limit: Int) {
+  require after.comes_after(before)
+
+  claim keeps_fair(catalog, before, after, search_limit)
+
+  prove every id: Text {
+    every entries: List<Entry> {
+      if is_fair(catalog, before, search_limit, id, entries) {
+        is_fair(catalog, after, search_limit, id, entries)
+      }
+    }
+  } by {
+    stays_fair(catalog, before, after, search_limit, id, entries)
+  }
+}
+
+proof fn stays_fair(
+  catalog: Catalog,
+  before: Ledger,
+  after: Ledger,
+  search_limit: Int,
+  receipt: Text,
+  entries: [Entry],
+) {
+  claim if after.comes_after(before) and is_fair(catalog, before, search_limit, receipt, entries) {
+    is_fair(catalog, after, search_limit, receipt, entries)
+  }
+
+  prove every customer: Text {
+    every ids: List<Text> {
+      if after.comes_after(before)
+          and is_explained_by(catalog, after, search_limit, receipt, entries, customer, ids) {
+        is_explained_by(catalog, before, search_limit, receipt, entries, customer, ids)
+      }
+    }
+  } by {
+    spec notes = credits_among(catalog.documents, customer)
+    prove every index: Int {
+      cents_issued(catalog, before, index) == cents_issued(catalog, after, index)
+    }
+
+    prove cents_chosen(catalog, before, ids, notes) == cents_chosen(catalog, after, ids, notes)
   }
 }

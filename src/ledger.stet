@@ -1,5 +1,7 @@
 // The accounts of one run. Money moves only through `Ledger.post`, so the claims here hold whatever
 // the matching code proposes.
+part proofs/ledger
+
 import ./records {
   Amount, Balance, Books, CreditNote, DocumentKind, Invoice, Money, Receipt, RecordKind,
   has_same_records, has_unique_ids,
@@ -104,12 +106,6 @@ spec fn holds_receipts(accounts: Map<Text, ReceiptAccount>, receipts: [Receipt])
 spec fn holds_credits(accounts: Map<Text, CreditAccount>, credits: [CreditNote]) -> Bool {
   credits.all(credit => accounts.get(credit.id)?.credit == credit)
     and every id, account in accounts { account.credit.id == id and credits.has(account.credit) }
-}
-
-pub proof fn Ledger.has_records_in_any_order(self, a: Books, b: Books) {
-  require has_same_records(a, b), @has_records(a)
-
-  claim @has_records(b)
 }
 
 pub data DuplicateId { kind: RecordKind, id: Text }
@@ -309,58 +305,4 @@ pub fn Ledger.post(edit self, entry: Entry) fails Refusal {
 
   to.unpaid -= amount
   @entries.push(entry)
-}
-
-// Each balance is what it was before, less what the entries take from it.
-spec fn Ledger.has_balances_after(self, before: Ledger, entries: [Entry]) -> Bool {
-  every id, account in @invoices {
-    before.invoices.get(id) is some(was)
-      and account.unpaid.units == was.unpaid.units - cents_taken(entries, :invoice, id)
-  }
-    and every id, account in @credits {
-      before.credits.get(id) is some(was)
-        and account.remaining.units == was.remaining.units - cents_taken(entries, :credit, id)
-    }
-    and every id, account in @receipts {
-      before.receipts.get(id) is some(was)
-        and account.remaining.units == was.remaining.units - cents_paid(entries, id, :payment)
-        and account.fees.units == was.fees.units + cents_paid(entries, id, :fee)
-    }
-}
-
-proof fn split_off_first(entries: [Entry]) {
-  require entries.size > 0
-
-  claim every kind: DocumentKind {
-    every id: Text {
-      cents_taken(entries, kind, id)
-          == cents_taken([entries[0]], kind, id) + cents_taken(entries[1..], kind, id)
-        and cents_taken(entries[1..], kind, id) >= 0
-    }
-  }
-
-  claim every source: Source {
-    every id: Text {
-      cents_paid(entries, id, source)
-          == cents_paid([entries[0]], id, source) + cents_paid(entries[1..], id, source)
-        and cents_paid(entries[1..], id, source) >= 0
-    }
-  }
-}
-
-proof fn Ledger.has_room_for_first(self, entries: [Entry]) {
-  require entries.size > 0, @has_room_for(entries)
-
-  claim @has_room_for([entries[0]])
-
-  split_off_first(entries)
-}
-
-proof fn Ledger.has_room_for_rest(self, before: Ledger, entries: [Entry]) {
-  require entries.size > 0, before.has_room_for(entries)
-  require @has_same_terms(before), @has_balances_after(before, [entries[0]])
-
-  claim @has_room_for(entries[1..])
-
-  split_off_first(entries)
 }

@@ -1,5 +1,5 @@
 // Finds the best supported allocations of one receipt, given what is open in the ledger now.
-part fees, guessing, soundness
+part fees, guessing, proofs/search
 
 import ./allocation { OpenItem }
 import ./catalog { Catalog, Clues, DocumentIndex, credits_among }

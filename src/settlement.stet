@@ -1,8 +1,10 @@
 // Runs the matching: who gets a turn when, and whether a proposal is applied.
+part proofs/settlement
+
 import ./catalog { Catalog, Clues }
 import ./decisions { InvalidDecision }
 import ./evidence { Strength }
-import ./fee_rules { is_fair }
+import ./fee_rules { fees_stay_fair, is_fair, keeps_fair }
 import ./holds { Demands, DocumentKey, Holds }
 import ./ledger { DuplicateId, Entry, Ledger }
 import ./outcome { Allocation, Contest, Outcome, Tie, posted }
@@ -75,9 +77,7 @@ pub fn settle(books: Books, settings: Settings = Settings {}) -> Settlement
   claim Ledger.post_all never failed
   claim if succeeds { result.keeps_fee_rules(books, settings) }
 
-  sorted = in_date_order(books)
-  settled = settle_in_order(sorted, settings)
-  settled
+  settle_in_order(in_date_order(books), settings)
 }
 
 // Books that are accepted in one order are accepted in any, with the very same settlement.
@@ -89,36 +89,6 @@ pub proof fn order_is_ignored(a: Books, b: Books, settings: Settings) {
   }
 
   if settle(a, settings) returns _ { sorts_alike(a, b) }
-}
-
-proof fn sorts_alike(a: Books, b: Books) {
-  require has_same_records(a, b),
-    has_unique_ids(a),
-    a.decisions.all_distinct(decision => decision.receipt)
-
-  claim identical(in_date_order(a), in_date_order(b))
-
-  spec x = in_date_order(a)
-  spec y = in_date_order(b)
-  prove identical(x.invoices, y.invoices) by {
-    prove is_permutation(x.invoices, y.invoices) and y.invoices.all_distinct(one => one.id)
-    permutation_sorted(x.invoices, y.invoices, (p, q) => (p.due, p.id[..]) < (q.due, q.id[..]))
-  }
-
-  prove identical(x.receipts, y.receipts) by {
-    prove is_permutation(x.receipts, y.receipts) and y.receipts.all_distinct(one => one.id)
-    permutation_sorted(x.receipts, y.receipts, (p, q) => (p.date, p.id[..]) < (q.date, q.id[..]))
-  }
-
-  prove identical(x.credits, y.credits) by {
-    prove is_permutation(x.credits, y.credits) and y.credits.all_distinct(one => one.id)
-    permutation_sorted(x.credits, y.credits, (p, q) => (p.issued, p.id[..]) < (q.issued, q.id[..]))
-  }
-
-  prove identical(x.decisions, y.decisions) by {
-    prove is_permutation(x.decisions, y.decisions) and y.decisions.all_distinct(one => one.receipt)
-    permutation_sorted(x.decisions, y.decisions, (p, q) => p.receipt[..] < q.receipt[..])
-  }
 }
 
 fn settle_in_order(books: Books, settings: Settings) -> Settlement
@@ -192,62 +162,6 @@ type Run {
   claim fees_are_fair(@outcomes, @catalog, @ledger, @settings)
   claim every key: DocumentKey { @holds.cents(key) >= 0 }
 
-// Each receipt either has an outcome or is pending, once.
-spec fn Run.is_waiting_for(self, pending: [Pending]) -> Bool {
-  pending.all_distinct(waiting => waiting.receipt.id)
-    and every waiting in pending { @is_open(waiting) }
-    and every id, _ in @ledger.receipts {
-      @outcomes.has(id) or pending.any(waiting => waiting.receipt.id == id)
-    }
-}
-
-spec fn Run.is_open(self, waiting: Pending) -> Bool {
-  @ledger.receipts.get(waiting.receipt.id)?.receipt == waiting.receipt
-    and @catalog.clues_by_receipt.get(waiting.receipt.id) == waiting.clues
-    and not @outcomes.has(waiting.receipt.id)
-}
-
-spec fn Run.can_decide(self, proposal: Proposal) -> Bool {
-  @ledger.receipts.get(proposal.receipt) is some(account)
-    and not @outcomes.has(proposal.receipt)
-    and if proposal.best.options is [only] and not only.evidence.needs_confirming() {
-      @catalog.allows(only.entries, account.receipt, @settings.fee_allowance)
-        and is_fair(@catalog, @ledger, @settings.search_limit, proposal.receipt, only.entries)
-    }
-}
-
-// The runs are of the same books, with the same settings.
-spec fn Run.continues(self, earlier: Run) -> Bool {
-  identical(@books, earlier.books)
-    and identical(@catalog, earlier.catalog)
-    and @settings == earlier.settings
-    and @ledger.comes_after(earlier.ledger)
-}
-
-// No outcome has been lost, and any new one is for one of the proposals.
-spec fn Run.adds_outcomes(self, earlier: Run, proposals: [Proposal]) -> Bool {
-  every id, _ in earlier.outcomes { @outcomes.has(id) } and every id, _ in @outcomes {
-    earlier.outcomes.has(id) or proposals.any(proposal => proposal.receipt == id)
-  }
-}
-
-spec fn cents_demanded(proposals: [Proposal], key: DocumentKey) -> Int {
-  claim result >= 0
-
-  proposals.sum(proposal => proposal.best.demands.cents(key))
-}
-
-proof fn Run.has_room(self, receipt: Text, entries: [Entry], demands: Demands) {
-  require @ledger.receipts.get(receipt) is some(account)
-    and @catalog.allows(entries, account.receipt, @settings.fee_allowance)
-  require not @outcomes.has(receipt), demands.cover(entries), demands.fit_in(@ledger)
-
-  claim @ledger.has_room_for(entries)
-
-  prove every entry in entries { @ledger.has_accounts_for(entry) }
-  prove every entry in @ledger.entries { entry.receipt != receipt }
-}
-
 fn Run.search(self, waiting: Pending) -> Search {
   Search {
     catalog: @catalog,
@@ -261,8 +175,8 @@ fn Run.search(self, waiting: Pending) -> Search {
 // Gives an outcome to each pending receipt that has evidence of this strength, earliest day first.
 // The receipts of one day all search the same ledger, so that none gains from being listed first.
 fn Run.take_turns(edit self, edit pending: List<Pending>, strength: Strength) {
-  claim Ledger.post_all never failed
   proved require @is_waiting_for(pending)
+  claim Ledger.post_all never failed
   claim @is_waiting_for(pending) and @continues(old self)
 
   days = pending.chunks_by(waiting => waiting.receipt.date)
@@ -303,11 +217,10 @@ fn Run.propose(self, same_day: [Pending], strength: Strength) -> List<Proposal> 
 }
 
 fn Run.decide(edit self, proposals: [Proposal]) {
-  claim Ledger.post_all never failed
   proved require proposals.all_distinct(proposal => proposal.receipt)
   proved require every proposal in proposals { @can_decide(proposal) }
-  claim @continues(old self)
-  claim @adds_outcomes(old self, proposals)
+  claim Ledger.post_all never failed
+  claim @continues(old self) and @adds_outcomes(old self, proposals)
 
   for at, proposal in proposals {
     invariant every key: DocumentKey { @holds.cents(key) >= cents_demanded(proposals[..at], key) }
@@ -355,36 +268,19 @@ fn Run.decide(edit self, proposals: [Proposal]) {
 }
 
 fn Run.apply(edit self, receipt: Str, allocation: Allocation) {
-  claim every id: Text {
-    every entries: List<Entry> {
-      if is_fair(@catalog, old @ledger, @settings.search_limit, id, entries) {
-        is_fair(@catalog, @ledger, @settings.search_limit, id, entries)
-      }
-    }
-  }
-
-  claim Ledger.post_all never failed
-  proved require @ledger.has_room_for(allocation.entries)
-  proved require is_fair(@catalog, @ledger, @settings.search_limit, receipt, allocation.entries)
-  claim identical(@holds, old @holds)
   proved require @ledger.receipts.has(receipt) and not @outcomes.has(receipt)
   proved require every entry in allocation.entries { entry.receipt == receipt }
-  claim @continues(old self)
+  proved require @ledger.has_room_for(allocation.entries)
+  proved require is_fair(@catalog, @ledger, @settings.search_limit, receipt, allocation.entries)
+  claim Ledger.post_all never failed
+  claim @continues(old self) and identical(@holds, old @holds)
+  claim keeps_fair(@catalog, old @ledger, @ledger, @settings.search_limit)
   claim every id: Text {
     @outcomes.get(id) == if id == receipt { :applied(allocation) } else { (old @outcomes).get(id) }
   }
 
   @ledger.post_all(allocation.entries) catch _ { panic("an allocation takes only what is open") }
-  prove every id: Text {
-    every entries: List<Entry> {
-      if is_fair(@catalog, old @ledger, @settings.search_limit, id, entries) {
-        is_fair(@catalog, @ledger, @settings.search_limit, id, entries)
-      }
-    }
-  } by {
-    fee_rules.stays_fair(@catalog, old @ledger, @ledger, @settings.search_limit, id, entries)
-  }
-
+  proof fees_stay_fair(@catalog, old @ledger, @ledger, @settings.search_limit)
   @outcomes[receipt] = :applied(allocation)
 }
 
@@ -405,7 +301,6 @@ fn add_up(start: Money, amounts: [Amount]) -> Money {
 
   var total = start
   for amount in amounts { total = total.checked_add(amount) else fail TotalTooLarge {} }
-
   total
 }
 

@@ -1,0 +1,89 @@
+// What holds between the turns of a run, and why the order of the records is ignored. None of this
+// is run.
+part of settlement
+
+proof fn sorts_alike(a: Books, b: Books) {
+  require has_same_records(a, b),
+    has_unique_ids(a),
+    a.decisions.all_distinct(decision => decision.receipt)
+
+  claim identical(in_date_order(a), in_date_order(b))
+
+  spec x = in_date_order(a)
+  spec y = in_date_order(b)
+  prove identical(x.invoices, y.invoices) by {
+    prove is_permutation(x.invoices, y.invoices) and y.invoices.all_distinct(one => one.id)
+    permutation_sorted(x.invoices, y.invoices, (p, q) => (p.due, p.id[..]) < (q.due, q.id[..]))
+  }
+
+  prove identical(x.receipts, y.receipts) by {
+    prove is_permutation(x.receipts, y.receipts) and y.receipts.all_distinct(one => one.id)
+    permutation_sorted(x.receipts, y.receipts, (p, q) => (p.date, p.id[..]) < (q.date, q.id[..]))
+  }
+
+  prove identical(x.credits, y.credits) by {
+    prove is_permutation(x.credits, y.credits) and y.credits.all_distinct(one => one.id)
+    permutation_sorted(x.credits, y.credits, (p, q) => (p.issued, p.id[..]) < (q.issued, q.id[..]))
+  }
+
+  prove identical(x.decisions, y.decisions) by {
+    prove is_permutation(x.decisions, y.decisions) and y.decisions.all_distinct(one => one.receipt)
+    permutation_sorted(x.decisions, y.decisions, (p, q) => p.receipt[..] < q.receipt[..])
+  }
+}
+
+// Each receipt either has an outcome or is pending, once.
+spec fn Run.is_waiting_for(self, pending: [Pending]) -> Bool {
+  pending.all_distinct(waiting => waiting.receipt.id)
+    and every waiting in pending { @is_open(waiting) }
+    and every id, _ in @ledger.receipts {
+      @outcomes.has(id) or pending.any(waiting => waiting.receipt.id == id)
+    }
+}
+
+spec fn Run.is_open(self, waiting: Pending) -> Bool {
+  @ledger.receipts.get(waiting.receipt.id)?.receipt == waiting.receipt
+    and @catalog.clues_by_receipt.get(waiting.receipt.id) == waiting.clues
+    and not @outcomes.has(waiting.receipt.id)
+}
+
+spec fn Run.can_decide(self, proposal: Proposal) -> Bool {
+  @ledger.receipts.get(proposal.receipt) is some(account)
+    and not @outcomes.has(proposal.receipt)
+    and if proposal.best.options is [only] and not only.evidence.needs_confirming() {
+      @catalog.allows(only.entries, account.receipt, @settings.fee_allowance)
+        and is_fair(@catalog, @ledger, @settings.search_limit, proposal.receipt, only.entries)
+    }
+}
+
+// The runs are of the same books, with the same settings.
+spec fn Run.continues(self, earlier: Run) -> Bool {
+  identical(@books, earlier.books)
+    and identical(@catalog, earlier.catalog)
+    and @settings == earlier.settings
+    and @ledger.comes_after(earlier.ledger)
+}
+
+// No outcome has been lost, and any new one is for one of the proposals.
+spec fn Run.adds_outcomes(self, earlier: Run, proposals: [Proposal]) -> Bool {
+  every id, _ in earlier.outcomes { @outcomes.has(id) } and every id, _ in @outcomes {
+    earlier.outcomes.has(id) or proposals.any(proposal => proposal.receipt == id)
+  }
+}
+
+spec fn cents_demanded(proposals: [Proposal], key: DocumentKey) -> Int {
+  claim result >= 0
+
+  proposals.sum(proposal => proposal.best.demands.cents(key))
+}
+
+proof fn Run.has_room(self, receipt: Text, entries: [Entry], demands: Demands) {
+  require @ledger.receipts.get(receipt) is some(account)
+    and @catalog.allows(entries, account.receipt, @settings.fee_allowance)
+  require not @outcomes.has(receipt), demands.cover(entries), demands.fit_in(@ledger)
+
+  claim @ledger.has_room_for(entries)
+
+  prove every entry in entries { @ledger.has_accounts_for(entry) }
+  prove every entry in @ledger.entries { entry.receipt != receipt }
+}
