@@ -18,3 +18,9 @@ test "part of a name, or no name, is nobody" {
   directory = Directory.new(["Acme Tools", "???"])
   expect directory.customers_for(each("Acme", "Acme Tools North", "Ltd", "", "-")).is_empty()
 }
+
+test "each long legal form is its short one, and not another" {
+  directory = Directory.new(["Acme Corp", "Acme Co"])
+  expect directory.customers_for("ACME CORPORATION") == ["Acme Corp"]
+  expect directory.customers_for("ACME COMPANY") == ["Acme Co"]
+}

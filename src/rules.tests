@@ -2,9 +2,10 @@
 import random
 import time
 import ../matcher { Settlement, report_text, settle }
+import ./evidence { Evidence }
 import ./generated { pick, random_books, random_settings, seeds, tens }
 import ./ledger { Entry }
-import ./outcome { Allocation, Outcome }
+import ./outcome { Allocation, NoMatch, Outcome }
 import ./records { Amount, Books, CreditNote, Decision, Invoice, Money, Receipt, Settings }
 import ./samples { credit, invoice, receipt }
 
@@ -387,6 +388,100 @@ test "only a guessed combination less a fee has to be confirmed, and a decision 
 
       expect settle(Books { ..alone, decisions: [decision] }, settings).ledger.entries
         == shown.entries
+    }
+  }
+}
+
+fn is_recognized(books: Books, paid: Receipt) -> Bool {
+  is_from_another_customer(books, paid, "No such customer")
+}
+
+fn customers_of(books: Books, option: Allocation) -> List<Text> {
+  books.invoices.filter(one => ids_in(option).has(one.id)).map(one => Text(one.customer))
+}
+
+test "the reason for an allocation is true of the records" (first: u32) {
+  for seed in seeds(first) {
+    books = random_books(seed)
+    settled = settle(books, random_settings(seed))
+    for paid in books.receipts {
+      for option in best_options(settled.outcome(paid.id)) {
+        Evidence { payer, reference, fit, .. } = option.evidence
+        spent = sum_where(option.entries, entry => entry.source is :payment)
+        expect (fit is :overpayment) == (spent < paid.amount)
+        expect (fit is :less_fee) == option.entries.any(entry => entry.source is :fee)
+        expect (reference is :overruled) == (decision_for(books, paid) is not none)
+        if reference is :overruled { continue }
+
+        is_own =
+          customers_of(books, option).any(name => not is_from_another_customer(books, paid, name))
+        expect payer
+          == if not is_recognized(books, paid) {
+            :unknown
+          } else if is_own {
+            :customer
+          } else {
+            :other_customer
+          }
+
+        expect (reference is :names_none)
+          == not option.entries.any(entry => names(books, paid, entry.invoice))
+        expect (reference is :names_these | :names_more)
+          == ids_in(option).all(id => names(books, paid, id))
+      }
+    }
+  }
+}
+
+test "the reason that a receipt is unmatched is true of the records" (first: u32) {
+  for seed in seeds(first) {
+    books = random_books(seed)
+    settings = random_settings(seed)
+    settled = settle(books, settings)
+    for paid in books.receipts {
+      :unmatched(why) = settled.outcome(paid.id) else continue
+      named = books.invoices.filter(one => names(books, paid, one.id))
+      decided = decision_for(books, paid)
+      own = named.filter(
+        one => decided is not none or not is_from_another_customer(books, paid, one.customer)
+      )
+      expected: NoMatch = if decided?.invoices.is_empty() == true {
+        :set_aside
+      } else if not own.is_empty()
+          and own.all(one => settled.ledger.invoices.get(one.id)?.unpaid == 0) {
+        :already_paid
+      } else if not is_recognized(books, paid) {
+        :unknown_payer
+      } else if not named.is_empty() {
+        :other_customer
+      } else {
+        :no_fit
+      }
+
+      // The default limit reaches every combination of books this small.
+      is_limited = settings.search_limit < 100_000
+      expect why == expected or (why is :search_limit and expected is :no_fit and is_limited)
+    }
+  }
+}
+
+test "the report shows each receipt once, with a reason for each of its options" (first: u32) {
+  for seed in seeds(first) {
+    books = random_books(seed)
+    settled = settle(books, random_settings(seed))
+    lines = report_text(settled).lines().map(line => Text(line))
+    for paid in books.receipts {
+      expect lines.count(line => line.starts_with("{paid.id}: ")) == 1
+      start = lines.find_where(line => line.starts_with("{paid.id}: ")) else panic("it was counted")
+      size = lines[start + 1..].find_where(line => not line.starts_with("  "))
+        else panic("tables follow")
+      shown = lines[start + 1..start + 1 + size].filter_map(
+        line => line.trim().strip_prefix("Why: ")?.trim_suffix(".")
+      )
+      expect shown.map(one => Text(one)) == match settled.outcome(paid.id) {
+        :unmatched(why) => [Text(why.reason)]
+        else => best_options(settled.outcome(paid.id)).map(option => option.evidence.reason())
+      }
     }
   }
 }
