@@ -1,7 +1,7 @@
 // Runs the matching: who gets a turn when, and whether a proposal is applied.
 part proofs/settlement
 
-import ./catalog { Catalog, Clues }
+import ./catalog { Catalog }
 import ./decisions { InvalidDecision }
 import ./evidence { Strength }
 import ./fee_rules { fees_stay_fair, is_fair, keeps_fair }
@@ -117,8 +117,7 @@ fn settle_in_order(books: Books, settings: Settings) -> Settlement
   decisions.validate(books.decisions, ledger)
 
   var run = Run { books, ledger, catalog: Catalog.new(books), settings }
-  var pending =
-    books.receipts.map(receipt => Pending { receipt, clues: run.catalog.clues_of(receipt.id) })
+  var pending = copy books.receipts
   spec at_first = run
   for strength in Strength.all {
     invariant run.is_waiting_for(pending) and run.continues(at_first)
@@ -138,13 +137,12 @@ fn settle_in_order(books: Books, settings: Settings) -> Settlement
   for at, waiting in pending {
     invariant run.is_waiting_for(pending[at..])
 
-    run.outcomes[waiting.receipt.id] = :unmatched(run.search(waiting).why_unmatched())
+    run.outcomes[waiting.id] = :unmatched(run.search(waiting).why_unmatched())
   }
 
   Settlement { ledger: run.ledger, outcomes: run.outcomes }
 }
 
-type Pending { receipt: Receipt, clues: Clues }
 type Proposal { receipt: Text, best: Shortlist }
 
 type Run {
@@ -162,29 +160,29 @@ type Run {
   claim fees_are_fair(@outcomes, @catalog, @ledger, @settings)
   claim every key: DocumentKey { @holds.cents(key) >= 0 }
 
-fn Run.search(self, waiting: Pending) -> Search {
+fn Run.search(self, receipt: Receipt) -> Search {
   Search {
     catalog: @catalog,
     ledger: @ledger,
     settings: @settings,
-    receipt: waiting.receipt,
-    clues: waiting.clues,
+    receipt,
+    clues: @catalog.clues_of(receipt.id),
   }
 }
 
 // Gives an outcome to each pending receipt that has evidence of this strength, earliest day first.
 // The receipts of one day all search the same ledger, so that none gains from being listed first.
-fn Run.take_turns(edit self, edit pending: List<Pending>, strength: Strength) {
+fn Run.take_turns(edit self, edit pending: List<Receipt>, strength: Strength) {
   proved require @is_waiting_for(pending)
   claim Ledger.post_all never failed
   claim @is_waiting_for(pending) and @continues(old self)
 
-  days = pending.chunks_by(waiting => waiting.receipt.date)
+  days = pending.chunks_by(waiting => waiting.date)
   spec var done = 0
   for at, same_day in days {
     invariant 0 <= done <= pending.size and @continues(old self)
-    invariant identical(days[at..], pending[done..].chunks_by(waiting => waiting.receipt.date))
-    invariant every i in done..pending.size { not @outcomes.has(pending[i].receipt.id) }
+    invariant identical(days[at..], pending[done..].chunks_by(waiting => waiting.date))
+    invariant every i in done..pending.size { not @outcomes.has(pending[i].id) }
     invariant every id, _ in old @outcomes { @outcomes.has(id) }
 
     prove identical(same_day, pending[done..done + same_day.size])
@@ -192,25 +190,25 @@ fn Run.take_turns(edit self, edit pending: List<Pending>, strength: Strength) {
     spec done += same_day.size
   }
 
-  pending.retain(waiting => not @outcomes.has(waiting.receipt.id))
+  pending.retain(waiting => not @outcomes.has(waiting.id))
 }
 
-fn Run.propose(self, same_day: [Pending], strength: Strength) -> List<Proposal> {
-  proved require same_day.all_distinct(waiting => waiting.receipt.id)
+fn Run.propose(self, same_day: [Receipt], strength: Strength) -> List<Proposal> {
+  proved require same_day.all_distinct(waiting => waiting.id)
   proved require every waiting in same_day { @is_open(waiting) }
   claim result.all_distinct(proposal => proposal.receipt)
   claim every proposal in result {
-    @can_decide(proposal) and same_day.any(waiting => waiting.receipt.id == proposal.receipt)
+    @can_decide(proposal) and same_day.any(waiting => waiting.id == proposal.receipt)
   }
 
   var proposals = List<Proposal>()
   for at, waiting in same_day {
     invariant every proposal in proposals {
-      @can_decide(proposal) and same_day[..at].any(done => done.receipt.id == proposal.receipt)
+      @can_decide(proposal) and same_day[..at].any(done => done.id == proposal.receipt)
     }
 
     best = @search(waiting).best(strength) else continue
-    proposals.push(Proposal { receipt: waiting.receipt.id, best })
+    proposals.push(Proposal { receipt: waiting.id, best })
   }
 
   proposals

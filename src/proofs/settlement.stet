@@ -33,18 +33,16 @@ proof fn sorts_alike(a: Books, b: Books) {
 }
 
 // Each receipt either has an outcome or is pending, once.
-spec fn Run.is_waiting_for(self, pending: [Pending]) -> Bool {
-  pending.all_distinct(waiting => waiting.receipt.id)
+spec fn Run.is_waiting_for(self, pending: [Receipt]) -> Bool {
+  pending.all_distinct(waiting => waiting.id)
     and every waiting in pending { @is_open(waiting) }
     and every id, _ in @ledger.receipts {
-      @outcomes.has(id) or pending.any(waiting => waiting.receipt.id == id)
+      @outcomes.has(id) or pending.any(waiting => waiting.id == id)
     }
 }
 
-spec fn Run.is_open(self, waiting: Pending) -> Bool {
-  @ledger.receipts.get(waiting.receipt.id)?.receipt == waiting.receipt
-    and @catalog.clues_by_receipt.get(waiting.receipt.id) == waiting.clues
-    and not @outcomes.has(waiting.receipt.id)
+spec fn Run.is_open(self, waiting: Receipt) -> Bool {
+  @ledger.receipts.get(waiting.id)?.receipt == waiting and not @outcomes.has(waiting.id)
 }
 
 spec fn Run.can_decide(self, proposal: Proposal) -> Bool {
