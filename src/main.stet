@@ -13,8 +13,8 @@ data Options {
   invoices: cli.File,    // CSV with the columns id, customer, issued, due, amount
   receipts: cli.File,    // CSV with the columns id, payer, reference, date, amount
   credits: cli.File?,    // credit notes, as CSV with the columns id, customer, issued, amount
-  // the most that a bank may take from one receipt
   decisions: cli.File?,  // your own choices, as CSV with the columns receipt, invoices, credits
+  // the most that a bank may take from one receipt
   fee_allowance: Balance = defaults.fee_allowance,
   search_limit: Size = defaults.search_limit,  // how many combinations to consider for one receipt
   options_shown: OptionCount = defaults.options_shown,  // how many allocations of a tie to show

@@ -73,6 +73,13 @@ test "a wrong command line or a missing file exits with 2" with scenarios {
   })
 }
 
+test "the help says what the allowance is" with scenarios {
+  with_tool(() => {
+    expect run_command("--help").stdout
+      .contains("--fee-allowance AMOUNT  the most that a bank may take from one receipt")
+  })
+}
+
 test "a reader that goes away ends the tool with 141" with scenarios {
   with_tool(() => {
     process = start_command("invoices receipts")
