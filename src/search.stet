@@ -177,6 +177,13 @@ fn Search.offer(
   proved require @settings.fee_allowance == 0 or @is_honest(items, reference, guesses)
   claim if @is_sound(old best) { @is_sound(best) }
 
+  // Items that are as well supported as the best so far make a tie.
+  claim if allocation.go_together(items)
+      and (old best).options.first() is some(first)
+      and @evidence(items, reference, guesses).rank() == first.evidence.rank() {
+    best.options.size >= 2
+  }
+
   claim best.weakest == old best.weakest
   claim if (old best).weakest is :payer_only
       and (allocation.go_together(items) or not (old best).options.is_empty()) {

@@ -220,6 +220,11 @@ fn Run.decide(edit self, proposals: [Proposal]) {
   claim Ledger.post_all never failed
   claim @continues(old self) and @adds_outcomes(old self, proposals)
 
+  // A receipt with several best options stays unresolved, and they're shown.
+  claim every proposal in proposals {
+    if proposal.is_tie() { @shows_tie(proposal) }
+  }
+
   for at, proposal in proposals {
     invariant every key: DocumentKey { @holds.cents(key) >= cents_demanded(proposals[..at], key) }
 
@@ -231,6 +236,10 @@ fn Run.decide(edit self, proposals: [Proposal]) {
   for at, Proposal { receipt, best } in proposals {
     invariant @continues(old self) and every later in proposals[at..] { @can_decide(later) }
     invariant @adds_outcomes(old self, proposals[..at])
+    invariant every one in proposals {
+      if one.is_tie() { not @outcomes.has(one.receipt) }
+    }
+
     invariant every key: DocumentKey { @holds.cents(key) >= cents_demanded(proposals[at..], key) }
 
     prove every key: DocumentKey {
@@ -250,8 +259,13 @@ fn Run.decide(edit self, proposals: [Proposal]) {
     }
   }
 
-  for Proposal { receipt, best } in proposals {
+  for at, Proposal { receipt, best } in proposals {
     invariant @continues(old self) and @adds_outcomes(old self, proposals)
+    invariant every i, one in proposals {
+      if one.is_tie() {
+        if i < at { @shows_tie(one) } else { not @outcomes.has(one.receipt) }
+      }
+    }
 
     if @outcomes.has(receipt) { continue }
     @outcomes[receipt] = match best.options {

@@ -14,6 +14,8 @@ pub type Shortlist {
   pub readonly short_by_fee: List<List<OpenItem>> = [],
 }
   claim every option in @options { @demands.cover(option.entries) }
+  claim every option in @options { option.evidence.rank() == @options[0].evidence.rank() }
+  claim @options.size <= @options_shown and (@not_shown == 0 or @options.size == @options_shown)
   claim @options.size >= 2 or @short_by_fee.size <= @options.size
 
 pub fn Shortlist.new(weakest: Strength, options_shown: OptionCount) -> Shortlist {
@@ -32,8 +34,20 @@ pub fn Shortlist.would_keep(self, evidence: Evidence) -> Bool {
 
 // Each allocation has to be offered only once, or it would tie with itself.
 pub fn Shortlist.offer(edit self, take option: Allocation, items: [OpenItem]) {
+  // An option that is as good as the best so far makes a tie, and only a better one ends that.
+  claim if (old @options).first() is some(best) {
+    if option.evidence.rank() < best.evidence.rank() {
+      @options == [option] and @not_shown == 0
+    } else if option.evidence.rank() > best.evidence.rank() {
+      identical(self, old self)
+    } else if (old @options).size < @options_shown {
+      @options == old @options + [option] and @not_shown == 0
+    } else {
+      @options == old @options and @not_shown == old @not_shown + 1
+    }
+  }
+
   claim @weakest == old @weakest and (@weakest != :payer_only or not @options.is_empty())
-  claim every kept in @short_by_fee { kept == items or (old @short_by_fee).has(kept) }
   claim every kept in @short_by_fee { kept == items or (old @short_by_fee).has(kept) }
   claim every kept in @options {
     (kept == option and (option.evidence.fit != :less_fee or @short_by_fee.has(items)))

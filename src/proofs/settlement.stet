@@ -54,6 +54,14 @@ spec fn Run.can_decide(self, proposal: Proposal) -> Bool {
     }
 }
 
+spec fn Proposal.is_tie(self) -> Bool { @best.options.size + @best.not_shown >= 2 }
+
+spec fn Run.shows_tie(self, proposal: Proposal) -> Bool {
+  @outcomes.get(proposal.receipt) is some(:tied(tie))
+    and tie.options == proposal.best.options
+    and tie.not_shown == proposal.best.not_shown
+}
+
 // The runs are of the same books, with the same settings.
 spec fn Run.continues(self, earlier: Run) -> Bool {
   identical(@books, earlier.books)
