@@ -49,6 +49,16 @@ fn add_decisions(edit books: Books, edit rng: Rng) {
   }
 }
 
+// Adds about half of the credit notes to each reference, whether or not they were deducted.
+pub fn name_more_credits(edit books: Books, seed: Int) {
+  var rng = random.stream(seed, 4)
+  for edit paid in books.receipts {
+    for note in books.credits {
+      if rng.below(2) == 0 { paid.reference.add(" {note.id}") }
+    }
+  }
+}
+
 fn crowded_books(seed: Int, is_renumbered: Bool) -> Books {
   var rng = random.new(seed), books = Books {}, ids = List<Text>()
   for at in 0..rng.below(7) {

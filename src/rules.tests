@@ -288,7 +288,7 @@ test "installments that add up to an invoice pay it in full, whatever the allowa
   }
 }
 
-// Returns the credit notes that README.md lets a receipt use unasked, and that nothing has touched.
+// Returns the credit notes that README.md lets a receipt use, and that nothing has touched.
 fn spare_credits(books: Books, settled: Settlement, written_off: WriteOff) -> List<CreditNote> {
   WriteOff { receipt: paid, invoices, .. } = written_off
   if decision_for(books, paid) is not none { return [] }
@@ -297,21 +297,23 @@ fn spare_credits(books: Books, settled: Settlement, written_off: WriteOff) -> Li
   ids = books.invoices.map(one => Text(one.id)) + books.credits.map(one => Text(one.id))
   var taken = ids.filter(id => others.any(other => names(books, other, id)))
   if not invoices.any(one => names(books, paid, one.id)) { taken.clear() }
-  if taken.any(id => names(books, paid, id)) { return [] }
+  may_add = not taken.any(id => names(books, paid, id))
 
   books.credits.filter(
     note => invoices.all(one => one.customer == note.customer)
       and not is_from_another_customer(books, paid, note.customer)
-      and note.issued <= paid.date
-      and not taken.has(note.id)
-      and not names(books, paid, note.id)
+      and (names(books, paid, note.id)
+        or may_add and note.issued <= paid.date and not taken.has(note.id))
       and settled.ledger.credits.get(note.id)?.used == 0
   )
 }
 
+// The claim in fee_rules.stet leaves out credit notes that the reference names, and this doesn't.
 test "no fee is written off that credit notes explain to the cent" (first: u32) {
+  names_more = each(false, true)
   for seed in seeds(first) {
-    books = random_books(seed)
+    var books = random_books(seed)
+    if names_more { generated.name_more_credits(edit books, seed) }
     settings = random_settings(seed)
     settled = settle(books, settings)
     for written_off in write_offs(books, settled) {
