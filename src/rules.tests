@@ -487,3 +487,33 @@ test "the report shows each receipt once, with a reason for each of its options"
     }
   }
 }
+
+fn times(amount: Money, factor: Int) -> Money { Money.units(amount.units * factor) }
+
+fn scaled(take books: Books, factor: Int) -> Books {
+  for edit one in books.invoices { one.amount = times(one.amount, factor) }
+  for edit one in books.receipts { one.amount = times(one.amount, factor) }
+  for edit one in books.credits { one.amount = times(one.amount, factor) }
+  books
+}
+
+// The claims are about calls that return, so they don't rule out a sum that overflows.
+test "books settle alike when their amounts are as large as is allowed" (first: u32) {
+  for seed in seeds(first) {
+    books = random_books(seed)
+    settings = random_settings(seed)
+    total: Money = settings.fee_allowance
+      + books.invoices.sum(one => one.amount)
+      + books.receipts.sum(one => one.amount)
+      + books.credits.sum(one => one.amount)
+    factor = Int.max_value() / total.units
+    large = settle(scaled(books, factor), Settings {
+      ..settings,
+      fee_allowance: times(settings.fee_allowance, factor),
+    })
+
+    expect large.ledger.entries == settle(books, settings).ledger.entries
+      .map(entry => Entry { ..entry, amount: times(entry.amount, factor) })
+    expect report_text(large).contains("total")
+  }
+}

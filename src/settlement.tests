@@ -92,6 +92,16 @@ test "amounts too large to add up are refused" {
   expect settle(books) fails TotalTooLarge {}
 }
 
+test "a total of one cent under 2^63 is accepted, and the allowance counts toward it" {
+  books = Books {
+    invoices: [invoice("A1", Money.units(Int.max_value() - 100))],
+    receipts: [receipt("R", 1, "A1")],
+  }
+
+  expect show(settle(books).outcome("R")) == "A1 payment 1.00"
+  expect settle(books, Settings { fee_allowance: 0.01 }) fails TotalTooLarge {}
+}
+
 test "receipts of one day with an equal claim to an invoice all stay unresolved" {
   receipts = [receipt("R1", 100, "A1"), receipt("R2", 100, "A1"), receipt("R3", 100, "A1")]
   expect run([invoice("A1", 100)], receipts)
