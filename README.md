@@ -80,16 +80,31 @@ The search considers up to 100,000 combinations for a receipt, which `--search-l
 
 ## What's proved and what's tested
 
-Proved of the ledger that `settle` returns, for any records:
-- Every record that was passed in has an account, which holds it unchanged.
+The proofs cover `settle`, for any records and settings, whenever it returns. That it never panics or overflows is only tested, also with totals near the limit of 2^63 cents.
+
+**Proved of the money:**
+- Every record that was passed in has an account, which holds it unchanged, and there are no other accounts.
 - Each receipt equals what was applied plus what remains.
 - Each invoice equals its payments, credits, fees and unpaid balance.
 - Each credit note equals what was used plus what remains, so none is spent twice. It's only ever set against its own customer's invoices.
 - The fees written off for a receipt are within the allowance.
 - What was applied, paid, credited, written off or used is the sum of the ledger's entries, and no balance is negative.
+- Every receipt has an outcome. Its entries in the ledger are just those of the allocation that is shown as applied, so an unresolved or unmatched receipt has none.
+- The ledger, which checks each entry as it's posted, never refuses one that the matcher applies.
 
-The ledger keeps those by checking each entry, and the run would stop if the matcher proposed one that it refuses. That this never happens is only tested.
+**Proved of the input:**
+- Books with no decisions are refused only for a repeated id or a total that is too large. Which decisions are refused is only tested.
+- Books that are accepted in one order are accepted in any, with the very same settlement. The records are sorted by date and id for that, and it's only tested that how the ids sort never decides who is paid.
 
-Only tested, by examples and on generated books: which invoices are chosen, the three rules on when a shortfall isn't written off (an installment, a credit note, or a guess that you haven't confirmed), that ties stay unresolved and their options can still be chosen, that neither the order of the records nor how their ids sort changes who is paid, and that the allocations shown as applied are the ledger's entries. Reading CSV and printing the report are tested too.
+**Proved of each fee that is written off** ([src/fee_rules.stet](src/fee_rules.stet) has the exact terms):
+- No other receipt is left unapplied that is no larger than the fee, names one of the same invoices and could pay it.
+- Unless you decided on it, it isn't the sum of any credit notes that the receipt may use unasked and that are left wholly unused. That holds for as many notes at a time as the search limit reaches among all of the customer's. Notes that the reference names, or that are partly used, are only tested.
+- Unless you decided on it or the reference names one of its invoices, it's on a single invoice, with no credit note that the reference doesn't name.
+
+Those three take as given what a reference or a decision names, and which customer a payer is. Reading those is only tested.
+
+**Ties are proved in two steps only.** An allocation that is found and ranks with the best so far is kept or counted beside it, and a receipt whose search ends with several is left unresolved with those options. It's only tested that the search finds every equally good allocation and passes them on, that they're ranked as described above, and that each option can still be chosen.
+
+**Only tested.** A matcher that applied nothing would keep all of the above, so which invoices are paid rests on tests. Besides examples, there's a slow, plain matcher that tries every subset. On small generated books with references, credit notes, fees and decisions, every receipt has to end the same way in both, with the same options. The plain one has no search limit, so another test checks that a low limit hides only the options of a tie that are past it. The reasons, reading CSV and printing the report are tested too.
 
 100,000 invoices and as many receipts take about three seconds. One customer with thousands of identical invoices, and as many receipts on one day with no references, is the costly case: 2,000 of each take 400 MB. Each fee is checked against its customer's open credit notes, so 100,000 fees from one customer with 1,000 of them take five seconds.
