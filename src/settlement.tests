@@ -126,6 +126,13 @@ test "a later receipt can take only what a tie doesn't need" {
   expect run(invoices, [tied, receipt("R2", 70.01, "A1")])[1] == "contested: A1 by R1"
 }
 
+test "a tie holds the most that one of its options needs, and not what they need together" {
+  invoices = [invoice("A1", 10), invoice("A2", 10), invoice("A3", 100)]
+  tied = receipt("R1", 25, "A1 A2 A3")  // Its options pay 5, 15 and 25 of A3.
+  expect run(invoices, [tied, receipt("R2", 75, "A3", on: 31)])[1] == "A3 payment 75.00"
+  expect run(invoices, [tied, receipt("R2", 75.01, "A3", on: 31)])[1] == "contested: A3 by R1"
+}
+
 test "the payer and the amount find an invoice, several invoices, or a credit that was deducted" {
   invoices = [invoice("A1", 100), invoice("A2", 45), invoice("A3", 12), invoice("B1", 100, "Birch")]
   credits = [credit("C1", 7), credit("C2", 9, "Birch")]
@@ -196,6 +203,24 @@ test "a receipt that was passed over matches what a later one leaves" {
   receipts = [receipt("R1", 35, on: 5), receipt("R2", 15, on: 6)]
   expect run([invoice("A1", 10), invoice("A2", 10), invoice("A3", 30)], receipts)
     == ["A1 payment 10.00, A2 payment 10.00, A3 payment 15.00", "A3 payment 15.00"]
+}
+
+test "receipts that were passed over get turns until none of them matches" {
+  invoices = [
+    invoice("A1", 100),
+    invoice("A2", 70),
+    invoice("A3", 60),
+    invoice("A4", 45),
+    invoice("A5", 81),
+  ]
+
+  // Each of these matches only once the next has been applied.
+  receipts = [receipt("R1", 135, on: 1), receipt("R2", 140, on: 2), receipt("R3", 90, on: 3)]
+  expect run(invoices, receipts) == [
+    "A4 payment 45.00, A5 payment 81.00",
+    "A1 payment 10.00, A2 payment 70.00, A3 payment 60.00",
+    "A1 payment 90.00",
+  ]
 }
 
 test "past the search limit nothing is guessed, apart from the whole account" {
@@ -471,6 +496,18 @@ fn three_open() -> List<Invoice> {
 }
 
 const two_less_fee = "INV-1 payment 412.30, INV-2 payment 587.70, INV-2 fee 8.75"
+
+test "what is left of a credit note goes before a fee" {
+  books = Books {
+    invoices: [invoice("A1", 100), invoice("A2", 200), invoice("A3", 500)],
+    receipts: [receipt("R1", 97), receipt("R2", 198)],
+    credits: [credit("C1", 5)],
+    decisions: [Decision { receipt: "R1", invoices: ["A1"], credits: ["C1"] }],
+  }
+
+  settled = settle(books, Settings { fee_allowance: 5, search_limit: each(0, 100_000) })
+  expect show(settled.outcome("R2")) == "A2 credit C1 2.00, A2 payment 198.00"
+}
 
 test "a round sum on account closes no invoices by chance" {
   books = Books { invoices: three_open(), receipts: [receipt("R1", 1000)] }
