@@ -29,6 +29,17 @@ test "the files and the allowance reach the matcher" with scenarios {
   })
 }
 
+test "the search limit and the number of options reach the matcher" with scenarios {
+  with_tool(() => {
+    rows = ["A1", "A2", "A3"].map(id => "{id},Acme,2027-01-01,2027-01-31,38.75\n")
+    write_file("halves", "{invoice_header}{rows.join("")}")
+    expect run_command("halves receipts").stdout.contains("Option 3\n")
+    expect run_command("halves receipts --options-shown 2").stdout
+      .contains("Options not shown: 1\n")
+    expect run_command("halves receipts --search-limit 5").stdout.contains("too many combinations")
+  })
+}
+
 test "decisions are read from a file" with scenarios {
   with_tool(() => {
     command = "invoices receipts --credits credits --decisions choices"
