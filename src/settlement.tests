@@ -555,3 +555,21 @@ test "an exact combination, and one invoice less a fee, need no reference" {
   expect run(three_open(), [receipt("R1", 1620, "C1")], [credit("C1", 100)], fee: 20)
     == ["INV-3 credit C1 100.00, INV-3 payment 1620.00, INV-3 fee 10.00"]
 }
+
+test "a date, an amount or a bank's code doesn't send the money to an invoice that it resembles" {
+  invoices = [invoice("INV-2010", 500), invoice("INV-2027", 1200), invoice("29", 900)]
+  reference = each(
+    "rent 2027-01-30",
+    "paid 30.01.2027",
+    "EUR 2027.50",
+    "tx 9f2027ab",
+    "INV-2027B",
+    "from GB29NWBK60161331926819",
+  )
+  expect run(invoices, [receipt("R", 500, reference)]) == ["INV-2010 payment 500.00"]
+}
+
+test "a stranger's payout isn't applied to an invoice whose id is inside its code" {
+  expect run([invoice("A12", 900)], [receipt("R", 500, "payout 4f3a12b9", "Stripe")])
+    == ["unknown_payer"]
+}
