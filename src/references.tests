@@ -1,0 +1,72 @@
+// Writes references around ids that are known, and checks that just those are read back.
+import random { Rng }
+import ./catalog { Catalog }
+import ./generated { pick, seeds }
+import ./records { Books }
+import ./samples { invoice, receipt }
+
+// Each of these is also a day, a month, a year or part of an amount.
+const numbers: List<Int> = [1, 5, 10, 12, 30, 50, 250, 2027]
+
+fn numbered_ids(edit rng: Rng) -> List<Text> {
+  prefix = pick(edit rng, [Text(""), "A", "INV-", "UK-INV-", "INV-2026-", "2026/", "2026."])
+  width = pick(edit rng, [1, 1, 2, 4])
+  numbers.map(number => "{prefix}{number.zero_pad(width)}")
+}
+
+fn named(ids: [Text], reference: Str) -> List<Text> {
+  catalog = Catalog.new(Books {
+    invoices: ids.map(id => invoice(id, 1)),
+    receipts: [receipt("R", 1, reference)],
+  })
+
+  catalog.clues_of("R").named.map(index => catalog.documents[index].id).sorted()
+}
+
+fn date(edit rng: Rng) -> Text {
+  width = pick(edit rng, [1, 2])
+  day = pick(edit rng, [1, 5, 12, 30]).zero_pad(width)
+  month = pick(edit rng, [1, 5, 10, 12])
+  gap = pick(edit rng, [Text("-"), ".", "/"])
+  parts: List<Text> = match rng.below(6) {
+    0 => ["2027", month.zero_pad(width), day]
+    1 => [day, month.zero_pad(width), "2027"]
+    2 => [month.zero_pad(width), day, "2027"]
+    3 => [day, month.zero_pad(width), "27"]
+    4 => ["2027", month.zero_pad(2)]
+    else => [month.zero_pad(2), "2027"]
+  }
+
+  parts.join(gap)
+}
+
+fn amount(edit rng: Rng) -> Text {
+  whole = pick(edit rng, [Text("12."), "2027.", "1,250.", "2027,", "250,", "1.250,"])
+  "{whole}{pick(edit rng, [0, 10, 50]).zero_pad(2)}"
+}
+
+// Something that a payer or a bank adds, which has an id or its number inside it.
+fn filler(edit rng: Rng, ids: [Text]) -> Text {
+  number = pick(edit rng, numbers)
+  match rng.below(7) {
+    0 => "on {date(edit rng)}"
+    1 => "EUR {amount(edit rng)}"
+    2 => "GB{number}NWBK60161331926819"
+    3 => "4f3a{number}bed9"
+    4 => "{pick(edit rng, ids)}B"
+    5 => "{number}th"
+    else => "thanks"
+  }
+}
+
+test "a reference names the ids that were written in it, whatever else it says" (first: u32) {
+  for seed in seeds(first) {
+    var rng = random.new(seed)
+    ids = numbered_ids(edit rng)
+    meant = rng.sample(ids, rng.below(4))
+    var parts = meant + List.filled_by(rng.below(4), _ => filler(edit rng, ids))
+    rng.shuffle(edit parts)
+    reference = parts.join(pick(edit rng, [Text(" "), ", ", " / ", ";"]))
+    expect (reference, named(ids, reference)) == (reference, meant.sorted())
+  }
+}
