@@ -8,7 +8,7 @@ import ./payers
 import ./records {
   Amount, Balance, Books, CreditNote, Decision, DocumentKind, Invoice, Money, Receipt,
 }
-import ./words
+import ./references
 
 // An invoice or a credit note. A credit note is due on the day that it's issued.
 pub data Document { kind: DocumentKind, id: Text, customer: Text, issued: Date, due: Date }
@@ -23,9 +23,6 @@ pub data Clues { customers: List<Text>, named: List<DocumentIndex>, is_decided: 
 // A receipt that names an invoice, and could be paying it.
 pub data Installment { receipt: Text, amount: Amount }
 
-// Shorter numbers turn up in references by chance, as days, months and "1 of 2".
-const min_bare_digits = 4
-
 pub type Catalog {
   pub readonly documents: List<Frozen<Document>>,  // These are in order of due date.
   pub readonly times_named: List<Int> = [],        // How many receipts name each document.
@@ -35,9 +32,7 @@ pub type Catalog {
   credits_by_customer: Map<Text, List<DocumentIndex>>,
   decided: Map<Text, List<DocumentIndex>> = Map(),     // The key is a receipt's id.
   installments: Map<Text, List<Installment>> = Map(),  // The key is an invoice's id.
-  by_id_words: Map<List<Text>, List<DocumentIndex>> = Map(),
-  invoices_by_number: Map<Text, List<DocumentIndex>> = Map(),
-  most_id_words: Size = 0,
+  ids: references.Ids = references.Ids.new(),
 }
   claim every _, of_one in @installments { is_smallest_first(of_one) }
   claim every customer: Text {
@@ -80,12 +75,7 @@ pub fn Catalog.new(books: Books) -> Catalog {
 
   for index, document in documents {
     catalog.by_customer.get_or_insert(document.customer, []).push(index)
-    id_words = words.split(document.id)
-    catalog.by_id_words.get_or_insert(id_words, []).push(index)
-    catalog.most_id_words = max(catalog.most_id_words, id_words.size)
-    if document.kind is :invoice and bare_number(id_words) is some(number) {
-      catalog.invoices_by_number.get_or_insert(number, []).push(index)
-    }
+    catalog.ids.add(document.kind, document.id, index)
   }
 
   catalog.decided = list_decided(documents, books.decisions)
@@ -221,13 +211,6 @@ pub fn Clues.could_be_for(self, customer: Str) -> Bool {
   @customers.is_empty() or @customers.has(customer)
 }
 
-// Returns the 1042 of INV-1042, which is often all that a customer writes.
-fn bare_number(id_words: [Text]) -> Text? {
-  [_, number] = id_words else return none
-  is_bare = words.is_number(number) and number.size >= min_bare_digits
-  if is_bare and not words.is_number(id_words[0]) { number } else { none }
-}
-
 pub fn Catalog.documents_of(self, customer: Str) -> [DocumentIndex] {
   @by_customer.get(customer) else panic("a customer is only known from their documents")
 }
@@ -253,34 +236,11 @@ fn Catalog.clues(self, receipt: Receipt) -> Clues {
   customers = @directory.customers_for(receipt.payer)
   if @decided.get(receipt.id) is some(named) { return Clues { customers, named, is_decided: true } }
 
-  reference = words.split(receipt.reference)
-  var named = List<DocumentIndex>(), at = 0
-  while at < reference.size {
-    if @longest_id(reference[at..]) is some((size, matches)) {
-      named.append(@likeliest(matches, customers))
-      at += size
-    } else {
-      // A number alone could be anything, so it only names one of the payer's own invoices.
-      if @invoices_by_number.get(reference[at]) is some(matches) {
-        named.append(@belonging_to(matches, customers))
-      }
-
-      at += 1
-    }
-  }
-
+  mentions = @ids.mentions(receipt.reference, index => customers.has(@documents[index].customer))
+  var named = mentions.flat_map(mention => @likeliest(mention.documents, customers))
   named.sort()
   named.dedup()
   Clues { customers, named }
-}
-
-// Finds the longest id that the words begin with, and returns its size in words and its documents.
-fn Catalog.longest_id(self, text: [Text]) -> (Size, List<DocumentIndex>)? {
-  for size in reverse 1..min(@most_id_words, text.size) + 1 {
-    if @by_id_words.get(text[..size]) is some(matches) { return (size, matches) }
-  }
-
-  none
 }
 
 // Of documents whose ids read alike, prefers the payer's own, and then invoices to credit notes.

@@ -70,3 +70,18 @@ test "a reference names the ids that were written in it, whatever else it says" 
     expect (reference, named(ids, reference)) == (reference, meant.sorted())
   }
 }
+
+test "an id may be run together with a word or another id" {
+  reference = each("INV100JAN", "ACME01INV100", "INV100JAN27", "INV100分", "INV-100/2")
+  expect named(["INV-100"], reference) == ["INV-100"]
+  expect named(["1042"], each("INV1042", "RE1042", "1042thanks")) == ["1042"]
+  expect named(["INV-1042"], "Invoice1042") == ["INV-1042"]
+  expect named(["A1", "A2"], "A1A2") == ["A1", "A2"]
+  expect named(["INV-7A"], "INV-7A2").is_empty()
+}
+
+test "a list of numbers isn't taken for a date or an amount" {
+  ids: List<Text> = each(["41", "42"], ["101", "102"], ["2026", "2027"], ["41", "42", "43"])
+  expect named(ids, ids.join(each(",", "/", "-"))) == ids
+  expect named(["INV-2027"], each("INV-2027/1", "INV-2027,500.00")) == ["INV-2027"]
+}

@@ -1,16 +1,23 @@
 // Splits what people and banks write into words that can be compared.
 import unicode
 
+// `gap` has the spaces and punctuation that came just before the word.
+pub data Word { gap: Text, text: Text }
+
 // Returns the runs of letters and the runs of digits, in lower case and without accents, since
 // banks often drop those. "Réf INV-007/b" gives ref, inv, 007 and b.
-pub fn split(text: Str) -> List<Text> {
-  var words = List<Text>(), previous = CharKind.separator
+pub fn split(text: Str) -> List<Text> { with_gaps(text).map(word => word.text) }
+
+pub fn with_gaps(text: Str) -> List<Word> {
+  var words = List<Word>(), gap = "", previous = CharKind.separator
   for char in unicode.fold_full(unicode.nfkd(text)).chars {
     if is_accent(char) { continue }
     kind = kind_of(char)
-    if kind != :separator {
-      if kind != previous { words.push("") }
-      words[words.size - 1].push_char(char)
+    if kind is :separator {
+      gap.push_char(char)
+    } else {
+      if kind != previous { words.push(Word { gap: replace(edit gap, ""), text: "" }) }
+      words[words.size - 1].text.push_char(char)
     }
 
     previous = kind
@@ -39,3 +46,4 @@ expect split("inv007") == split("ＩＮＶ　００７")
 expect split("Straße\t&\nSöhne") == ["strasse", "sohne"]
 expect split("किरण") != split("करण")
 expect split(" -- ").is_empty()
+expect with_gaps("#a1, b").map(word => word.gap) == ["#", "", ", "]

@@ -1,0 +1,125 @@
+// Finds the ids in a receipt's reference, among whatever else the payer and the bank wrote.
+import ./figures
+import ./records { DocumentKind }
+import ./words { Word }
+
+// Shorter numbers turn up in references by chance, as days, months and "1 of 2".
+const min_bare_digits = 4
+
+// Fewer letters turn up by chance in a code, and after an id they make it another id.
+const min_word_letters = 3
+
+// The positions of the documents that go by each id.
+pub type Ids {
+  by_words: Map<List<Text>, List<Size>> = Map(),
+  invoices_by_number: Map<Text, List<Size>> = Map(),
+  most_words: Size = 0,
+}
+
+pub fn Ids.new() -> Ids { Ids {} }
+
+pub fn Ids.add(edit self, kind: DocumentKind, id: Str, position: Size) {
+  id_words = words.split(id)
+  @by_words.get_or_insert(id_words, []).push(position)
+  @most_words = max(@most_words, id_words.size)
+  if kind is :invoice and bare_number(id_words) is some(number) {
+    @invoices_by_number.get_or_insert(number, []).push(position)
+  }
+}
+
+// Returns the 1042 of INV-1042, which is often all that a customer writes.
+fn bare_number(id_words: [Text]) -> Text? {
+  [_, number] = id_words else return none
+  is_bare = words.is_number(number) and number.size >= min_bare_digits
+  if is_bare and not words.is_number(id_words[0]) { number } else { none }
+}
+
+// The words from `start` up to `end` read as the id of each of the documents.
+pub data Mention { start: Size, end: Size, documents: List<Size> }
+
+// `is_own` says whether a document is the payer's.
+pub fn Ids.mentions(self, reference: Str, is_own: fn(Size) -> Bool) -> List<Mention> {
+  text = Reference.new(reference)
+  var found = List<Mention>(), at = 0
+  while at < text.words.size {
+    if (@longest_id(text, at) else @own_number(text, at, is_own)) is some(mention) {
+      at = mention.end
+      found.push(mention)
+    } else {
+      at += 1
+    }
+  }
+
+  without_chance_ones(found, text.words)
+}
+
+type Reference { words: List<Word>, texts: List<Text>, continues_figure: List<Bool> }
+
+fn Reference.new(reference: Str) -> Reference {
+  found = words.with_gaps(reference)
+  Reference {
+    words: found,
+    texts: found.map(word => word.text),
+    continues_figure: figures.continuations(found),
+  }
+}
+
+// An id may have a whole date or amount in it, but can't begin or end inside one.
+fn Reference.cuts_a_figure(self, start: Size, end: Size) -> Bool {
+  @continues_figure[start] or @continues_figure.get(end) == true
+}
+
+fn Ids.longest_id(self, text: Reference, start: Size) -> Mention? {
+  for end in reverse start + 1..min(start + @most_words, text.words.size) + 1 {
+    if text.cuts_a_figure(start, end) { continue }
+    if @by_words.get(text.texts[start..end]) is some(documents) {
+      return Mention { start, end, documents }
+    }
+  }
+
+  none
+}
+
+// A number alone could be anything, so it only names one of the payer's own invoices.
+fn Ids.own_number(self, text: Reference, at: Size, is_own: fn(Size) -> Bool) -> Mention? {
+  if text.cuts_a_figure(at, at + 1) { return none }
+  documents = (try @invoices_by_number.get(text.texts[at])).filter(position => is_own(position))
+  if documents.is_empty() { none } else { Mention { start: at, end: at + 1, documents } }
+}
+
+// Leaves out an id that is only the start of a longer one, as in INV-100B, or that a code happens
+// to have inside it, as GB29NWBK6016 has 29.
+fn without_chance_ones(mentions: [Mention], text: [Word]) -> List<Mention> {
+  var is_stray = List.filled(text.size, true)
+  for mention in mentions {
+    for at in mention.start..mention.end { is_stray[at] = false }
+  }
+
+  is_in_code = find_codes(text, is_stray)
+  mentions.filter(mention => {
+    Mention { start, end, .. } = mention
+    has_suffix =
+      text.get(end) is some(next) and is_stray[end] and next.gap == "" and not is_spelled(next)
+    not has_suffix and (is_spelled(text[start]) or not (is_in_code[start] or is_in_code[end - 1]))
+  })
+}
+
+// Says of each word whether it's run together with a number that is no part of an id.
+fn find_codes(text: [Word], is_stray: [Bool]) -> List<Bool> {
+  var is_in_code = List<Bool>(), has_stray_number = false
+  for at, word in text {
+    if is_stray[at] and words.is_number(word.text) { has_stray_number = true }
+    if text.get(at + 1)?.gap != "" {
+      is_in_code.grow_to(at + 1, has_stray_number)
+      has_stray_number = false
+    }
+  }
+
+  is_in_code
+}
+
+// Says whether this is a word of some language. Outside ASCII, one character may be.
+fn is_spelled(word: Word) -> Bool {
+  not words.is_number(word.text)
+    and (word.text.size >= min_word_letters or not word.text.is_ascii())
+}
