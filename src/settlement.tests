@@ -573,3 +573,9 @@ test "a stranger's payout isn't applied to an invoice whose id is inside its cod
   expect run([invoice("A12", 900)], [receipt("R", 500, "payout 4f3a12b9", "Stripe")])
     == ["unknown_payer"]
 }
+
+test "an id that has lost or gained a gap still says which of two equal invoices is paid" {
+  invoices = [invoice("INV-2026-001", 500, due: 0), invoice("INV-2026-002", 500)]
+  expect run(invoices, [receipt("R", 500, each("INV2026001", "INV-20 26-001"))])
+    == ["INV-2026-001 payment 500.00"]
+}
