@@ -71,6 +71,24 @@ test "a reference names the ids that were written in it, whatever else it says" 
   }
 }
 
+// Writes the id's letters and digits with gaps in other places, or with none.
+fn respaced(edit rng: Rng, id: Str) -> Text {
+  gaps: List<Text> = if rng.below(3) == 0 { [""] } else { ["", "", "", " ", "_"] }
+  letters = id.char_list().filter(char => not (char is '-' | '/'))
+  letters.map(char => "{char}{pick(edit rng, gaps)}").join("")
+}
+
+test "an id is named wherever its gaps are" (first: u32) {
+  for seed in seeds(first) {
+    var rng = random.new(seed)
+    prefix = pick(edit rng, [Text("A"), "INV-", "UK-INV-", "INV-2026-", "2026/", "100"])
+    ids = numbers.map(number => "{prefix}{number.zero_pad(4)}")
+    meant = rng.sample(ids, 1 + rng.below(3))
+    reference = meant.map(id => respaced(edit rng, id)).join(", ")
+    expect (reference, named(ids, reference)) == (reference, meant.sorted())
+  }
+}
+
 test "an id may be run together with a word or another id" {
   reference = each("INV100JAN", "ACME01INV100", "INV100JAN27", "INV100分", "INV-100/2")
   expect named(["INV-100"], reference) == ["INV-100"]
