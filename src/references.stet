@@ -6,14 +6,19 @@ import ./words { Word }
 // Shorter numbers turn up in references by chance, as days, months and "1 of 2".
 const min_bare_digits = 4
 
+// Fewer digits join up into an id by chance, as 30/01 and 10:42 would.
+const min_respaced_digits = 7
+
 // Fewer letters turn up by chance in a code, and after an id they make it another id.
 const min_word_letters = 3
 
 // The positions of the documents that go by each id.
 pub type Ids {
   by_words: Map<List<Text>, List<Size>> = Map(),
+  by_spelling: Map<Text, List<Size>> = Map(),  // The key is the words with nothing between them.
   invoices_by_number: Map<Text, List<Size>> = Map(),
   most_words: Size = 0,
+  longest_spelling: Size = 0,
 }
 
 pub fn Ids.new() -> Ids { Ids {} }
@@ -22,6 +27,13 @@ pub fn Ids.add(edit self, kind: DocumentKind, id: Str, position: Size) {
   id_words = words.split(id)
   @by_words.get_or_insert(id_words, []).push(position)
   @most_words = max(@most_words, id_words.size)
+
+  spelling = id_words.join("")
+  if not words.is_number(spelling) or spelling.size >= min_respaced_digits {
+    @longest_spelling = max(@longest_spelling, spelling.size)
+    @by_spelling.get_or_insert(spelling, []).push(position)
+  }
+
   if kind is :invoice and bare_number(id_words) is some(number) {
     @invoices_by_number.get_or_insert(number, []).push(position)
   }
@@ -42,7 +54,8 @@ pub fn Ids.mentions(self, reference: Str, is_own: fn(Size) -> Bool) -> List<Ment
   text = Reference.new(reference)
   var found = List<Mention>(), at = 0
   while at < text.words.size {
-    if (@longest_id(text, at) else @own_number(text, at, is_own)) is some(mention) {
+    likeliest = @longest_id(text, at) else @own_number(text, at, is_own) else @respaced_id(text, at)
+    if likeliest is some(mention) {
       at = mention.end
       found.push(mention)
     } else {
@@ -85,6 +98,19 @@ fn Ids.own_number(self, text: Reference, at: Size, is_own: fn(Size) -> Bool) -> 
   if text.cuts_a_figure(at, at + 1) { return none }
   documents = (try @invoices_by_number.get(text.texts[at])).filter(position => is_own(position))
   if documents.is_empty() { none } else { Mention { start: at, end: at + 1, documents } }
+}
+
+// Finds the longest id that has lost or gained gaps, as INV-2026-001 has in INV2026001. The digits
+// of a date or an amount are never joined up.
+fn Ids.respaced_id(self, text: Reference, start: Size) -> Mention? {
+  var longest: Mention? = none, spelling = ""
+  for end in start + 1..text.words.size + 1 {
+    spelling.add(text.texts[end - 1])
+    if spelling.size > @longest_spelling or text.cuts_a_figure(start, end) { break }
+    if @by_spelling.get(spelling) is some(documents) { longest = Mention { start, end, documents } }
+  }
+
+  longest
 }
 
 // Leaves out an id that is only the start of a longer one, as in INV-100B, or that a code happens

@@ -103,3 +103,14 @@ test "a list of numbers isn't taken for a date or an amount" {
   expect named(ids, ids.join(each(",", "/", "-"))) == ids
   expect named(["INV-2027"], each("INV-2027/1", "INV-2027,500.00")) == ["INV-2027"]
 }
+
+test "an id as it's written goes before one that would have to be respaced" {
+  ids: List<Text> = ["INV-1-12", "INV-11-2", "INV-100", "INV-1002"]
+  expect named(ids, "INV 1 12") == ["INV-1-12"]
+  expect named(ids, "INV-100 2 of 3") == ["INV-100"]
+}
+
+test "a date, an amount or a few digits aren't joined up into an id" {
+  reference = each("30/01", "10:42", "2027-01-30", "12,500.00")
+  expect named(["3001", "1042", "20270130", "1250000"], reference).is_empty()
+}
