@@ -579,3 +579,9 @@ test "an id that has lost or gained a gap still says which of two equal invoices
   expect run(invoices, [receipt("R", 500, each("INV2026001", "INV-20 26-001"))])
     == ["INV-2026-001 payment 500.00"]
 }
+
+test "another customer's credit note 1042 doesn't hide the payer's own INV-1042" {
+  invoices = [invoice("INV-1042", 500, due: 0), invoice("INV-1043", 500)]
+  expect run(invoices, [receipt("R", 500, "1042")], [credit("1042", 10, "Birch")])
+    == ["INV-1042 payment 500.00"]
+}
