@@ -3,7 +3,7 @@ import random { Rng }
 import ./catalog { Catalog }
 import ./generated { pick, seeds }
 import ./records { Books }
-import ./samples { invoice, receipt }
+import ./samples { credit, invoice, receipt }
 
 // Each of these is also a day, a month, a year or part of an amount.
 const numbers: List<Int> = [1, 5, 10, 12, 30, 50, 250, 2027]
@@ -14,9 +14,11 @@ fn numbered_ids(edit rng: Rng) -> List<Text> {
   numbers.map(number => "{prefix}{number.zero_pad(width)}")
 }
 
-fn named(ids: [Text], reference: Str) -> List<Text> {
+// `ids` are those of the payer's invoices, and `others` has other customers' records.
+fn named(ids: [Text], reference: Str, others: Books = Books {}) -> List<Text> {
   catalog = Catalog.new(Books {
-    invoices: ids.map(id => invoice(id, 1)),
+    invoices: ids.map(id => invoice(id, 1)) + others.invoices,
+    credits: others.credits,
     receipts: [receipt("R", 1, reference)],
   })
 
@@ -86,6 +88,24 @@ test "an id is named wherever its gaps are" (first: u32) {
     meant = rng.sample(ids, 1 + rng.below(3))
     reference = meant.map(id => respaced(edit rng, id)).join(", ")
     expect (reference, named(ids, reference)) == (reference, meant.sorted())
+  }
+}
+
+test "the payer's own invoice is meant, even if another customer's id is just what was written" (
+  first: u32,
+) {
+  for seed in seeds(first) {
+    var rng = random.new(seed), others = Books {}
+    number = pick(edit rng, numbers).zero_pad(4)
+    own = "INV-{number}"
+    written = pick(edit rng, [number, "inv {number}", respaced(edit rng, own)])
+    if rng.below(2) == 0 {
+      others.invoices.push(invoice(written, 1, "Birch"))
+    } else {
+      others.credits.push(credit(written, 1, "Birch"))
+    }
+
+    expect (written, named([own], written, others)) == (written, [own])
   }
 }
 
