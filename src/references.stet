@@ -54,8 +54,7 @@ pub fn Ids.mentions(self, reference: Str, is_own: fn(Size) -> Bool) -> List<Ment
   text = Reference.new(reference)
   var found = List<Mention>(), at = 0
   while at < text.words.size {
-    likeliest = @longest_id(text, at) else @own_number(text, at, is_own) else @respaced_id(text, at)
-    if likeliest is some(mention) {
+    if @likeliest(text, at, is_own) is some(mention) {
       at = mention.end
       found.push(mention)
     } else {
@@ -80,6 +79,17 @@ fn Reference.new(reference: Str) -> Reference {
 // An id may have a whole date or amount in it, but can't begin or end inside one.
 fn Reference.cuts_a_figure(self, start: Size, end: Size) -> Bool {
   @continues_figure[start] or @continues_figure.get(end) == true
+}
+
+// An id as it's written goes first, unless the same words also read as the payer's own document.
+fn Ids.likeliest(self, text: Reference, at: Size, is_own: fn(Size) -> Bool) -> Mention? {
+  tried = [@longest_id(text, at), @own_number(text, at, is_own), @respaced_id(text, at)]
+  readings = tried.filter_map(reading => reading)
+  first = try readings.first()
+  own = readings.first_where(
+    reading => reading.end == first.end and reading.documents.any(position => is_own(position))
+  )
+  own else first
 }
 
 fn Ids.longest_id(self, text: Reference, start: Size) -> Mention? {

@@ -134,3 +134,8 @@ test "a date, an amount or a few digits aren't joined up into an id" {
   reference = each("30/01", "10:42", "2027-01-30", "12,500.00")
   expect named(["3001", "1042", "20270130", "1250000"], reference).is_empty()
 }
+
+test "the payer's own id isn't read out of another customer's longer one" {
+  others = Books { invoices: [invoice("INV-100-2", 1, "Birch")] }
+  expect named(["INV-100"], "INV-100-2", others) == ["INV-100-2"]
+}
