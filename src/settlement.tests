@@ -585,3 +585,20 @@ test "another customer's credit note 1042 doesn't hide the payer's own INV-1042"
   expect run(invoices, [receipt("R", 500, "1042")], [credit("1042", 10, "Birch")])
     == ["INV-1042 payment 500.00"]
 }
+
+test "a payer who leaves off Ltd isn't taken for another customer" {
+  invoices = [invoice("A1", 500, "Smith & Co Ltd"), invoice("B1", 900, "Smith")]
+  expect run(invoices, [receipt("R", 500, payer: "SMITH & CO")]) == ["A1 payment 500.00"]
+}
+
+test "a payer is recognized as a bank spaces and spells the name" {
+  (customer, payer) = each(
+    ("Acme Co., Ltd.", "ACME CO.LTD"),
+    ("Acme S.A.", "ACME S A"),
+    ("Acme Ltd", "ACMELTD"),
+    ("Łódź Steel", "LODZ STEEL"),
+    ("Ørsted", "ORSTED"),
+  )
+  expect run([invoice("A1", 500, customer)], [receipt("R", 500, payer: payer)])
+    == ["A1 payment 500.00"]
+}
