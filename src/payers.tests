@@ -1,3 +1,6 @@
+import random
+import ./generated { pick, seeds }
+
 test "case, accents, punctuation and the spelling of a legal form don't matter" {
   directory = Directory.new(["Müller & Sons Ltd.", "Delta B.V."])
   payer = each("MULLER AND SONS LIMITED", "muller&sons", " Müller & Sons, Ltd")
@@ -23,4 +26,36 @@ test "each long legal form is its short one, and not another" {
   directory = Directory.new(["Acme Corp", "Acme Co"])
   expect directory.customers_for("ACME CORPORATION") == ["Acme Corp"]
   expect directory.customers_for("ACME COMPANY") == ["Acme Co"]
+}
+
+// Names as the books have them, and in a bank's capitals.
+const stems: List<(Text, Text)> = [
+  ("Acme", "ACME"),
+  ("Birch and Sons", "BIRCH AND SONS"),
+  ("O'Neill 24", "ONEILL 24"),
+  ("Café Đà Nẵng", "CAFE DA NANG"),
+  ("Søren Łuk", "SOREN LUK"),
+  ("Işık Œuvre", "ISIK OEUVRE"),
+]
+
+const endings: List<List<Text>> = [[], ["Ltd"], ["S.A."], ["GmbH"], ["Co.", "Ltd"], ["Pty", "Ltd"]]
+
+test "a customer is recognized however a bank writes the name, and nobody else is" (first: u32) {
+  for seed in seeds(first) {
+    var rng = random.new(seed)
+    (stem, capitals) = pick(edit rng, stems)
+    forms = pick(edit rng, endings)
+    customer = "{stem} {forms.join(" ")}"
+    directory = Directory.new([customer, "{stem} North {forms.join(" ")}"])
+
+    letters = "{capitals}{forms.join("")}".char_list().filter(char => not (char is ' ' | '.'))
+    gaps: List<Text> = ["", "", "", " ", ".", "-"]
+    respaced = letters.map(char => "{char}{pick(edit rng, gaps)}").join("")
+    shortened = "{capitals} {forms.first_items(rng.below(3)).join(" ")}"
+    for payer in [respaced, shortened] {
+      expect (payer, directory.customers_for(payer)) == (payer, [customer])
+    }
+
+    if not forms.is_empty() { expect directory.customers_for("{capitals} INC").is_empty() }
+  }
 }
