@@ -21,7 +21,7 @@
 - All amounts are in one currency with two decimal places.
 - Amounts must be more than zero, in whole cents. A withdrawal, a repeated id within one kind of record, or amounts whose total passes 2^63 cents stop the run.
 - A customer is the exact text in `customer`, so "Acme Ltd" and "ACME LTD" don't share credit notes.
-- A payer is a customer if the whole names agree, apart from case, accents, spacing, punctuation and "and". A legal form such as Ltd may be left off, but may not differ.
+- A payer is a customer if the whole names agree, apart from case, accents, spacing, punctuation and "and". A legal form such as Ltd may be left off the end, but may not differ.
 - A reference names an id however it's spaced or cased, and an id with the same gaps goes first. An id that is only digits needs seven to be read with other gaps. A number of four or more digits names the payer's own invoice, as 1042 does INV-1042.
 - An id isn't named as part of a longer number or id (XINV-100, INV-100B), a date (2027-01-30, 10/11/12, 01/2027) or an amount with cents (1,250.00). It may be run together with a word or another id (INVOICE1042, INV100JAN). In a code that has other digits, such as an IBAN, it counts only if it begins with three letters.
 - Where ids read alike, the payer's own document is meant, and an invoice before a credit note.

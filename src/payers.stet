@@ -1,7 +1,7 @@
 // Works out which customer a bank's payer name stands for.
 import ./words
 
-type CompanyName { stem: Text, legal_form: Text? }
+type CompanyName { stem: Text, legal_forms: List<Text> }
 
 table legal_form(word: Str) -> Str? {
   "ltd" or "limited"      => "ltd"
@@ -22,36 +22,44 @@ fn company_name(name: Str) -> CompanyName {
     parts.truncate(parts.size - 1)
   }
 
-  CompanyName {
-    stem: parts.join(""),
-    legal_form: if forms.is_empty() { none } else { forms.join(" ") },
-  }
+  CompanyName { stem: parts.join(""), legal_forms: forms.reversed() }
 }
 
-type Customer { name: Text, legal_form: Text? }
+// A gap that moves can hide a legal form, as in ACMELTD or ACME S A, but doesn't change this.
+fn spelling(name: Str) -> Text { words.split(name).join("") }
 
-pub type Directory { by_stem: Map<Text, List<Customer>> }
+type Customer { name: Text, legal_forms: List<Text> }
+
+pub type Directory { by_stem: Map<Text, List<Customer>>, by_spelling: Map<Text, List<Text>> }
 
 pub fn Directory.new(customers: [Text]) -> Directory {
-  var by_stem = Map<Text, List<Customer>>()
+  var directory = Directory { by_stem: Map(), by_spelling: Map() }
   for name in Set.of(customers) {
-    company = company_name(name)
-    if company.stem.is_empty() { continue }
-    by_stem.get_or_insert(company.stem, []).push(Customer { name, legal_form: company.legal_form })
+    CompanyName { stem, legal_forms } = company_name(name)
+    if stem.is_empty() { continue }
+    directory.by_stem.get_or_insert(stem, []).push(Customer { name, legal_forms })
+    directory.by_spelling.get_or_insert(spelling(name), []).push(name)
   }
 
-  Directory { by_stem }
+  directory
 }
 
-// Returns every customer that the payer could equally well be. A legal form may be left off on
-// either side, but Acme Ltd and Acme Inc are different companies.
+// Returns every customer that the payer could equally well be. Legal forms may be left off the end
+// on either side, but Acme Ltd and Acme Inc are different companies.
 pub fn Directory.customers_for(self, payer: Str) -> List<Text> {
-  company = company_name(payer)
-  namesakes = @by_stem.get(company.stem) else return []
-  var found = namesakes.filter(customer => customer.legal_form == company.legal_form)
-  if found.is_empty() {
-    found = namesakes.filter(customer => customer.legal_form is none or company.legal_form is none)
+  CompanyName { stem, legal_forms } = company_name(payer)
+  namesakes: [Customer] = @by_stem.get(stem) else []
+  same = namesakes.filter(customer => customer.legal_forms == legal_forms)
+  if not same.is_empty() { return same.map(customer => customer.name) }
+
+  var found = namesakes
+    .filter(customer => begin_alike(customer.legal_forms, legal_forms))
+    .map(customer => customer.name)
+  if @by_spelling.get(spelling(payer)) is some(names) {
+    for name in names { found.push_unique(name) }
   }
 
-  found.map(customer => customer.name)
+  found
 }
+
+fn begin_alike(a: [Text], b: [Text]) -> Bool { a.first_items(b.size) == b.first_items(a.size) }

@@ -59,3 +59,8 @@ test "a customer is recognized however a bank writes the name, and nobody else i
     if not forms.is_empty() { expect directory.customers_for("{capitals} INC").is_empty() }
   }
 }
+
+test "only the last legal forms may be left off, and a name's own ending isn't one" {
+  directory = Directory.new(["Acme Pty Ltd", "Tesco"])
+  expect directory.customers_for(each("ACME LTD", "TES")).is_empty()
+}

@@ -1,4 +1,5 @@
 // Splits what people and banks write into words that can be compared.
+import text_search
 import unicode
 
 // `gap` has the spaces and punctuation that came just before the word.
@@ -10,8 +11,7 @@ pub fn split(text: Str) -> List<Text> { with_gaps(text).map(word => word.text) }
 
 pub fn with_gaps(text: Str) -> List<Word> {
   var words = List<Word>(), gap = "", previous = CharKind.separator
-  for char in unicode.fold_full(unicode.nfkd(text)).chars {
-    if is_accent(char) { continue }
+  for char in text_search.fold(unicode.nfkd(text)).chars {
     kind = kind_of(char)
     if kind is :separator {
       gap.push_char(char)
@@ -39,11 +39,10 @@ fn kind_of(char: Char) -> CharKind {
   if is_gap { :separator } else { :letter }
 }
 
-fn is_accent(char: Char) -> Bool { char is '\u{300}'..='\u{36f}' }
-
 expect split("Réf INV-007/b") == ["ref", "inv", "007", "b"]
 expect split("inv007") == split("ＩＮＶ　００７")
 expect split("Straße\t&\nSöhne") == ["strasse", "sohne"]
+expect split("Ørsted Łódź Андрій") == split("ORSTED LODZ АНДРІЙ")
 expect split("किरण") != split("करण")
 expect split(" -- ").is_empty()
 expect with_gaps("#a1, b").map(word => word.gap) == ["#", "", ", "]
