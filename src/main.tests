@@ -98,3 +98,12 @@ test "a reader that goes away ends the tool with 141" with scenarios {
     expect process.wait_for_exit(1m) == 141
   })
 }
+
+test "a file whose only line is a record is refused, and not taken for a header" with scenarios {
+  with_tool(() => {
+    write_file("note", "C1,Acme,2027-01-02,20.00\n")
+    expect run_command("invoices receipts --credits note").exit_code == 1
+    write_file("choices", "R1,A1,C1\n")
+    expect run_command("invoices receipts --credits credits --decisions choices").exit_code == 1
+  })
+}
