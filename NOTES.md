@@ -20,6 +20,7 @@
 ## Other rules
 - All amounts are in one currency with two decimal places.
 - Amounts must be more than zero, in whole cents. A withdrawal, a repeated id within one kind of record, or amounts whose total passes 2^63 cents stop the run.
+- A file's first line has to name its columns, even if no rows follow. An empty file has no records.
 - A customer is the exact text in `customer`, so "Acme Ltd" and "ACME LTD" don't share credit notes.
 - A payer is a customer if the whole names agree, apart from case, accents, spacing, punctuation and "and". A legal form such as Ltd may be left off the end, but may not differ.
 - A reference names an id however it's spaced or cased, and an id with the same gaps goes first. An id that is only digits needs seven to be read with other gaps. A number of four or more digits names the payer's own invoice, as 1042 does INV-1042.

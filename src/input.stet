@@ -11,6 +11,12 @@ pub fn rows<T: Csv + Owned>(text: Str) -> List<T> fails csv.ParseError | csv.Rec
     found.push(reader.decode<T>(csv.RecordOptions { trim_cells: true }))
   }
 
+  // Only decoding a row looks for the columns, so a lone record would pass for a header.
+  if not reader.names.is_empty()
+      and csv.column_names<T>().first_where(name => not reader.names.has(name)) is some(column) {
+    fail csv.RecordError { column, line: 1, message: "there's no column with this name" }
+  }
+
   found
 }
 
