@@ -22,6 +22,8 @@ The files are UTF-8 CSV, with dates like 2026-12-31 and amounts like 1200.50. `-
 
     tmp/settle example/invoices.csv example/receipts.csv --credits example/credits.csv --fee-allowance 20 --decisions example/decisions.csv
 
+Read the new report, since the result may not be the option that you were shown. A decision goes before the other receipts, so it can take what one of them had paid, and a shortfall within the allowance becomes a fee.
+
 ## The library
 
 Add this folder to your project with `stet add DIR books/matcher`. [matcher.stet](matcher.stet) lists the interface.
@@ -98,13 +100,13 @@ The proofs cover `settle`, for any records and settings, whenever it returns. Th
 
 **Proved of each fee that is written off** ([src/fee_rules.stet](src/fee_rules.stet) has the exact terms):
 - No other receipt is left unapplied that is no larger than the fee, names one of the same invoices and could pay it.
-- Unless you decided on it, it isn't the sum of any credit notes that the receipt may use unasked and that are left wholly unused. That holds for as many notes at a time as the search limit reaches among all of the customer's. Notes that the reference names, or that are partly used, are only tested.
+- Unless you decided on it, it isn't the sum of any credit notes that the receipt may use unasked and that are left wholly unused. That holds for as many notes at a time as the search limit reaches among all of the customer's. Notes that the reference names, or that are partly used, are only tested. If a second receipt names the same invoice, the fee can be written off although a note explains it.
 - Unless you decided on it or the reference names one of its invoices, it's on a single invoice, with no credit note that the reference doesn't name.
 
 Those three take as given what a reference or a decision names, and which customer a payer is. Reading those is only tested.
 
-**Ties are proved in two steps only.** An allocation that is found and ranks with the best so far is kept or counted beside it, and a receipt whose search ends with several is left unresolved with those options. It's only tested that the search finds every equally good allocation and passes them on, that they're ranked as described above, and that each option can still be chosen.
+**Ties are proved in two steps only.** An allocation that is found and ranks with the best so far is kept or counted beside it, and a receipt whose search ends with several is left unresolved with those options. It's only tested that the search finds every equally good allocation within its limit and passes them on, that they're ranked as described above, and that the balances still have room for each option.
 
-**Only tested.** A matcher that applied nothing would keep all of the above, so which invoices are paid rests on tests. Besides examples, there's a slow, plain matcher that tries every subset. On small generated books with references, credit notes, fees and decisions, every receipt has to end the same way in both, with the same options. The plain one has no search limit, so another test checks that a low limit hides only the options of a tie that are past it. The reasons, reading CSV and printing the report are tested too.
+**Only tested.** A matcher would keep all of the above if it applied nothing, paid the wrong customer's invoice, ignored a decision, or took a fee on an invoice that stays open. So which invoices are paid rests on tests. Besides examples, there's a slow, plain matcher that tries every subset. On small generated books with references, credit notes, fees and decisions, every receipt has to end the same way in both, with the same options. The plain one has no search limit, so another test checks that a low limit hides only the options of a tie that are past it. The reasons, reading CSV and printing the report are tested too.
 
-100,000 invoices and as many receipts take about three seconds. One customer with thousands of identical invoices, and as many receipts on one day with no references, is the costly case: 2,000 of each take 400 MB. Each fee is checked against its customer's open credit notes, so 100,000 fees from one customer with 1,000 of them take five seconds.
+100,000 invoices and as many receipts take about four seconds. Receipts with no references cost more. For one customer, the time grows with their invoices times those receipts: 10,000 of each take six seconds if the amounts match, and a minute if they don't. So does memory, if the invoices are identical and the receipts came on one day: 2,000 of each take 400 MB, and 4,000 take 1.5 GB. A receipt that ties among thousands of combinations takes about 25 ms. Each fee is checked against its customer's open credit notes, so 100,000 fees from one customer with 1,000 of them take five seconds.
