@@ -6,7 +6,7 @@
 - Should a match wait if the search limit may hide its equal? A payer such as ACME can be two customers, and each is searched as far as their own number of documents allows. So a combination for the smaller one is applied, even if the larger has an equally good one past the limit. So is a whole account. Likewise, one invoice less a fee is applied when an exact combination lies past the limit. Such a match could wait to be confirmed, at the cost of more decisions for large customers.
 - Should a number in a reference need more to name an invoice? "Rent January 2027", "PO2027" and "CN-2027" (if there's no such credit note) all name the payer's INV-2027, and "1 of 2" names invoices 1 and 2. That part payment goes before an exact amount for another invoice. Nothing tells these from "Invoice 2027", but such a number could count only when the amount matches.
 - Should it be a tie when one mention reads as two of the payer's invoices, as 1042 does for INV-1042 and PRO-1042, or A1 for A1 and A-1? Today both are named, so a part payment goes to the older.
-- Should a reference that names more documents than the search limit reaches (17 by default) wait? Today it's paid oldest first even if some of them match exactly, and a small invoice that was left out can be written off whole as a fee.
+- Should a reference that names more documents than the search limit reaches (16 by default) wait? Today it's paid oldest first even if some of them match exactly, and a small invoice that was left out can be written off whole as a fee.
 - Should a small receipt with no reference hold off a fee? Today 985.00 for an invoice of 1,000.00 is written off as 15.00 short, while 15.00 from the same customer is left unmatched.
 - Should MUELLER be Müller? Today only MULLER is.
 
