@@ -1,7 +1,8 @@
 // Short ways to write records in tests. Days are counted from 1 January 2027.
 import time { Date }
 import ./ledger { Entry }
-import ./records { Amount, CreditNote, Invoice, Receipt }
+import ./outcome { Allocation }
+import ./records { Amount, CreditNote, Decision, Invoice, Receipt }
 
 pub fn day(number: Int) -> Date {
   Date.of(2027, 1, 1)?.plus_days(number) else panic("the tests use days near 2027")
@@ -35,4 +36,15 @@ pub fn show_entries(entries: [Entry]) -> Text {
   })
 
   shown.join(", ")
+}
+
+// The decision that a person writes to choose an option: its invoices and its credit notes.
+pub fn confirming(option: Allocation) -> Decision {
+  var decision = Decision { receipt: option.entries[0].receipt, invoices: [] }
+  for entry in option.entries {
+    decision.invoices.push_unique(entry.invoice)
+    if entry.source is :credit(id) { decision.credits.push_unique(id) }
+  }
+
+  decision
 }

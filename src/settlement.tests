@@ -602,3 +602,15 @@ test "a payer is recognized as a bank spaces and spells the name" {
   expect run([invoice("A1", 500, customer)], [receipt("R", 500, payer: payer)])
     == ["A1 payment 500.00"]
 }
+
+test "confirming an option applies it, even if another receipt paid part of its invoice" {
+  invoices = [invoice("INV-1001", 1000), invoice("INV-1002", 600)]
+  receipts = [for_1001("R1", 650), receipt("R2", 940, on: 34)]
+  settled = settle(Books { invoices, receipts }, Settings { fee_allowance: 20 })
+  :unconfirmed(shown) = settled.outcome("R2") else panic("it's a guess with a fee")
+
+  both = "INV-1001 payment 350.00, INV-1002 payment 590.00, INV-1002 fee 10.00"
+  expect show_entries(shown.entries) == both
+  expect run(invoices, receipts, fee: 20, decided: [samples.confirming(shown)])
+    == ["INV-1001 payment 650.00", both]
+}
