@@ -250,18 +250,23 @@ fn write_offs(books: Books, settled: Settlement) -> List<WriteOff> {
   })
 }
 
+fn could_pay(books: Books, paid: Receipt, invoices: [Invoice]) -> Bool {
+  invoices.any(
+    one => names(books, paid, one.id)
+      and (decision_for(books, paid) is not none
+        or not is_from_another_customer(books, paid, one.customer))
+  )
+}
+
 test "no fee is written off while a receipt that could have paid it is left over" (first: u32) {
   for seed in seeds(first) {
     books = random_books(seed)
     settled = settle(books, random_settings(seed))
     for WriteOff { fee, invoices, .. } in write_offs(books, settled) {
       for other in books.receipts {
-        could_pay = invoices.any(
-          one => names(books, other, one.id)
-            and (decision_for(books, other) is not none
-              or not is_from_another_customer(books, other, one.customer))
-        )
-        if could_pay and other.amount <= fee { expect settled.outcome(other.id) is :applied(_) }
+        if could_pay(books, other, invoices) and other.amount <= fee {
+          expect settled.outcome(other.id) is :applied(_)
+        }
       }
     }
   }
@@ -381,15 +386,38 @@ test "only a guessed combination less a fee has to be confirmed, and a decision 
       alone = Books { invoices: books.invoices, credits: books.credits, receipts: [paid] }
       :unconfirmed(shown) = settle(alone, settings).outcome(paid.id) else continue
       expect is_chance_match(alone, paid, shown)
+      decisions = [samples.confirming(shown)]
+      expect settle(Books { ..alone, decisions }, settings).ledger.entries == shown.entries
+    }
+  }
+}
 
-      var decision = Decision { receipt: paid.id, invoices: [] }
-      for entry in shown.entries {
-        decision.invoices.push_unique(entry.invoice)
-        if entry.source is :credit(id) { decision.credits.push_unique(id) }
+// Says whether another decision needs the option's documents, or another receipt could pay its fee.
+fn has_rival(books: Books, paid: Receipt, option: Allocation) -> Bool {
+  ids = ids_in(option)
+  invoices = books.invoices.filter(one => ids.has(one.id))
+  fee = sum_where(option.entries, entry => entry.source is :fee)
+  books.receipts
+    .filter(other => other.id != paid.id)
+    .any(
+      other => (decision_for(books, other) is not none and ids.any(id => names(books, other, id)))
+        or (other.amount <= fee and could_pay(books, other, invoices))
+    )
+}
+
+test "the decision for an option that is shown applies just that option" (first: u32) {
+  for seed in seeds(first) {
+    books = random_books(seed)
+    settings = random_settings(seed)
+    settled = settle(books, settings)
+    for paid in books.receipts {
+      others = books.decisions.filter(one => one.receipt != paid.id)
+      for option in open_options(settled.outcome(paid.id)) {
+        decided =
+          settle(Books { ..books, decisions: others + [samples.confirming(option)] }, settings)
+        if has_rival(books, paid, option) { continue }
+        expect decided.ledger.entries.filter(entry => entry.receipt == paid.id) == option.entries
       }
-
-      expect settle(Books { ..alone, decisions: [decision] }, settings).ledger.entries
-        == shown.entries
     }
   }
 }
