@@ -2,7 +2,6 @@
 
 ## Open questions
 - Should a credit note explain a shortfall when a second receipt names the same invoice? The credit notes that may be used are the same as with an allowance of 0, so today it doesn't. If an earlier installment, a duplicate or even another customer's receipt names the invoice, the shortfall is a fee and the credit note stays open, unless the reference or a decision names it.
-- Should a decision wait for other receipts that name its invoices? Decisions go before every other receipt, so one that confirms a guess or resolves a tie sees the whole invoice, even if what was shown was the balance that another receipt had left. It can then pay more of that invoice than was shown, and leave the other receipt unmatched as already paid. Giving the other receipt a decision too avoids that, if it came on an earlier day.
 - Should a match wait if the search limit may hide its equal? A payer such as ACME can be two customers, and each is searched as far as their own number of documents allows. So a combination for the smaller one is applied, even if the larger has an equally good one past the limit. So is a whole account. Likewise, one invoice less a fee is applied when an exact combination lies past the limit. Such a match could wait to be confirmed, at the cost of more decisions for large customers.
 - Should a number in a reference need more to name an invoice? "Rent January 2027", "PO2027" and "CN-2027" (if there's no such credit note) all name the payer's INV-2027, and "1 of 2" names invoices 1 and 2. That part payment goes before an exact amount for another invoice. Nothing tells these from "Invoice 2027", but such a number could count only when the amount matches.
 - Should it be a tie when one mention reads as two of the payer's invoices, as 1042 does for INV-1042 and PRO-1042, or A1 for A1 and A-1? Today both are named, so a part payment goes to the older.
@@ -21,6 +20,7 @@
 8. No fee is written off while a receipt no larger than that fee, which names the same invoice and could have paid it, is left unmatched.
 9. Unless I decide so, no fee is written off where credit notes that the receipt may use explain the shortfall exactly.
 10. No fee is written off on a combination guessed from the payer and amount alone until I confirm it.
+11. If I add the decision given for an allocation, exactly that allocation is applied, unless another decision needs the same documents or another receipt could pay its fee.
 
 ## Other rules
 - All amounts are in one currency with two decimal places.

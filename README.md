@@ -51,6 +51,8 @@ fn main() {
 }
 ```
 
+`allocation.decision()` gives the decision that applies an allocation, to add to `Books.decisions`. Its amounts are in `caps`.
+
 ## How evidence is ranked
 
 An amount *matches* if it's exact, or short by no more than the allowance. Strongest first:

@@ -18,6 +18,7 @@ pub type Invoice = records.Invoice
 pub type Receipt = records.Receipt
 pub type CreditNote = records.CreditNote
 pub type Decision = records.Decision
+pub type Cap = records.Cap
 pub type Settings = records.Settings
 pub type Money = records.Money
 pub type Amount = records.Amount

@@ -23,6 +23,9 @@ pub data Clues { customers: List<Text>, named: List<DocumentIndex>, is_decided: 
 // A receipt that names an invoice, and could be paying it.
 pub data Installment { receipt: Text, amount: Amount }
 
+// A decision's receipt, and the kind and id of one of its documents.
+type CapKey = (Text, DocumentKind, Text)
+
 pub type Catalog {
   pub readonly documents: List<Frozen<Document>>,  // These are in order of due date.
   pub readonly times_named: List<Int> = [],        // How many receipts name each document.
@@ -32,6 +35,7 @@ pub type Catalog {
   credits_by_customer: Map<Text, List<DocumentIndex>>,
   decided: Map<Text, List<DocumentIndex>> = Map(),     // The key is a receipt's id.
   installments: Map<Text, List<Installment>> = Map(),  // The key is an invoice's id.
+  caps: Map<CapKey, Amount>,
   ids: references.Ids = references.Ids.new(),
 }
   claim every _, of_one in @installments { is_smallest_first(of_one) }
@@ -71,7 +75,12 @@ pub fn Catalog.new(books: Books) -> Catalog {
 
   documents = list_documents(books)
   directory = payers.Directory.new(documents.map(document => document.customer))
-  var catalog = Catalog { documents, directory, credits_by_customer: list_credits(documents) }
+  var catalog = Catalog {
+    documents,
+    directory,
+    credits_by_customer: list_credits(documents),
+    caps: list_caps(books.decisions),
+  }
 
   for index, document in documents {
     catalog.by_customer.get_or_insert(document.customer, []).push(index)
@@ -145,6 +154,15 @@ fn list_decided(
   }
 
   decided
+}
+
+fn list_caps(decisions: [Decision]) -> Map<CapKey, Amount> {
+  var caps = Map<CapKey, Amount>()
+  for decision in decisions {
+    for cap in decision.caps { caps[(decision.receipt, cap.kind, cap.id)] = cap.amount }
+  }
+
+  caps
 }
 
 fn count_mentions(document_count: Size, clues_by_receipt: Map<Text, Clues>) -> List<Int> {
@@ -224,6 +242,11 @@ pub fn Catalog.credits_of(self, customer: Str) -> [DocumentIndex] {
 pub fn Catalog.installments_up_to(self, invoice: Str, most: Money) -> [Installment] {
   smallest_first = @installments.get(invoice) else return []
   smallest_first[..smallest_first.partition_point(one => one.amount <= most)]
+}
+
+// Returns the amount that the receipt's decision gives for the document, if it gives one.
+pub fn Catalog.cap(self, receipt_id: Str, document: Document) -> Amount? {
+  @caps.get((receipt_id, document.kind, document.id))
 }
 
 pub fn Catalog.clues_of(self, receipt_id: Str) -> read Clues {

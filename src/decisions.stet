@@ -1,6 +1,6 @@
 // Checks the decisions by which a person resolves ties and overrules the matcher.
 import ./ledger { Ledger }
-import ./records { Decision }
+import ./records { Amount, Decision, DocumentKind }
 
 pub table Problem   | phrase: Str {
   unknown_receipt   | "is for a receipt that doesn't exist"
@@ -9,6 +9,8 @@ pub table Problem   | phrase: Str {
   unknown_credit    | "names a credit note that doesn't exist"
   repeated_document | "names something twice"
   misplaced_credit  | "uses a credit note, so its invoices must all be that customer's"
+  stray_amount      | "gives an amount for something that it doesn't list"
+  amount_too_large  | "gives an amount that is more than the invoice or credit note itself"
 }
 
 pub data InvalidDecision { receipt: Text, problem: Problem }
@@ -38,10 +40,11 @@ fn problem_with(decision: Decision, ledger: Ledger) -> Problem? {
   if not ledger.receipts.has(decision.receipt) { return :unknown_receipt }
   if has_repeat(decision.invoices) or has_repeat(decision.credits) { return :repeated_document }
 
-  var customers = Set<Text>()
+  var customers = Set<Text>(), amounts = Map<(DocumentKind, Text), Amount>()
   for id in decision.invoices {
     account = ledger.invoices.get(id) else return :unknown_invoice
     customers.add(account.invoice.customer)
+    amounts[(:invoice, id)] = account.invoice.amount
   }
 
   for id in decision.credits {
@@ -49,9 +52,17 @@ fn problem_with(decision: Decision, ledger: Ledger) -> Problem? {
     if customers.size != 1 or not customers.has(account.credit.customer) {
       return :misplaced_credit
     }
+
+    amounts[(:credit, id)] = account.credit.amount
+  }
+
+  if has_repeat(decision.caps.map(cap => (cap.kind, cap.id))) { return :repeated_document }
+  for cap in decision.caps {
+    own_amount = amounts.get((cap.kind, cap.id)) else return :stray_amount
+    if cap.amount > own_amount { return :amount_too_large }
   }
 
   none
 }
 
-fn has_repeat(ids: [Text]) -> Bool { Set.of(ids).size < ids.size }
+fn has_repeat<T: Key + Copy>(ids: [T]) -> Bool { Set.of(ids).size < ids.size }

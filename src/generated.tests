@@ -1,6 +1,6 @@
 // Draws small, crowded books for the tests of the rules.
 import random { Rng }
-import ./records { Amount, Books, Decision, Money, Settings }
+import ./records { Amount, Books, Cap, Decision, Money, Settings }
 import ./samples { credit, invoice, receipt }
 
 const books_per_seed = 40
@@ -21,6 +21,7 @@ pub fn random_books(seed: Int, is_renumbered: Bool = false) -> Books {
 
   var rng = random.stream(seed, 3)
   if rng.below(3) == 0 { add_decisions(edit books, edit rng) }
+  if rng.below(3) == 0 { add_caps(edit books, edit rng) }
   books
 }
 
@@ -45,6 +46,19 @@ fn add_decisions(edit books: Books, edit rng: Rng) {
       for edit paid in books.receipts {
         if paid.id == decision.receipt { paid.amount = amount }
       }
+    }
+  }
+}
+
+// Gives amounts for about half of what the decisions list.
+fn add_caps(edit books: Books, edit rng: Rng) {
+  whole = books.invoices.map(one => Cap { kind: :invoice, id: one.id, amount: one.amount })
+    + books.credits.map(one => Cap { kind: :credit, id: one.id, amount: one.amount })
+  for edit decision in books.decisions {
+    for cap in whole {
+      if not (decision.invoices + decision.credits).has(cap.id) or rng.below(2) == 0 { continue }
+      amount = Amount.of(cap.amount - pick(edit rng, [Money(0), 1, 2, 10])) else continue
+      decision.caps.push(Cap { ..cap, amount })
     }
   }
 }

@@ -94,9 +94,15 @@ fn top(choices: [Choice]) -> List<Choice> {
 
 fn View.choices(self) -> List<Choice> {
   if @books.decisions.first_where(one => one.receipt == @receipt.id) is some(decision) {
-    listed = (decision.invoices + decision.credits).flat_map(
+    var listed = (decision.invoices + decision.credits).flat_map(
       id => open(@papers).filter(one => one.id == id)
     )
+    for edit paper in listed {
+      for cap in decision.caps {
+        if cap.id == paper.id and cap.amount < paper.left { paper.left = cap.amount }
+      }
+    }
+
     return if is_payable(listed) { [@choice(:decision, listed)] } else { [] }
   }
 

@@ -1,9 +1,27 @@
 // What can become of a receipt.
 import ./evidence { Evidence }
 import ./ledger { Entry }
-import ./records { DocumentKind }
+import ./records { Cap, Decision, DocumentKind, Money }
 
 pub data Allocation { entries: List<Entry>, evidence: Evidence }
+
+// Returns the decision that applies this allocation. It gives every amount, since a decision goes
+// before the receipts that had already paid part of the same invoices.
+pub fn Allocation.decision(self) -> Decision {
+  var invoices = Map<Text, Money>(), credits = Map<Text, Money>()
+  for entry in @entries {
+    invoices.get_or_insert(entry.invoice, 0) += entry.amount
+    if entry.source is :credit(id) { credits.get_or_insert(id, 0) += entry.amount }
+  }
+
+  Decision {
+    receipt: @entries[0].receipt,
+    invoices: invoices.keys(),
+    credits: credits.keys(),
+    caps: invoices.map((id, amount) => Cap { kind: :invoice, id, amount })
+      + credits.map((id, amount) => Cap { kind: :credit, id, amount }),
+  }
+}
 
 // Allocations that are equally well supported. `not_shown` counts those past `options_shown`.
 pub data Tie { options: List<Allocation>, not_shown: Size }

@@ -22,7 +22,16 @@ pub CreditNote is Csv
 
 // A person's choice of what a receipt pays, by id, which is followed in the order given. With no
 // invoices, the receipt is left unapplied.
-pub data Decision { receipt: Name, invoices: List<Text>, credits: List<Text> = [] }
+pub data Decision {
+  receipt: Name,
+  invoices: List<Text>,
+  credits: List<Text> = [],
+  caps: List<Cap> = [],
+}
+
+// The amount that a decision gives for one of its documents. The decision is followed as if no more
+// than that were open, so an invoice's covers payment, credit and fee together.
+pub data Cap { kind: DocumentKind, id: Text, amount: Amount }
 
 pub data Books {
   invoices: List<Invoice> = [],

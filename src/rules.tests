@@ -6,7 +6,7 @@ import ./evidence { Evidence }
 import ./generated { pick, random_books, random_settings, seeds, tens }
 import ./ledger { Entry }
 import ./outcome { Allocation, NoMatch, Outcome }
-import ./records { Amount, Books, CreditNote, Decision, Invoice, Money, Receipt, Settings }
+import ./records { Amount, Books, Cap, CreditNote, Decision, Invoice, Money, Receipt, Settings }
 import ./samples { credit, invoice, receipt }
 
 fn sum_where(entries: [Entry], counts: fn(Entry) -> Bool) -> Money {
@@ -45,9 +45,13 @@ test "the accounts agree with the records and the allocations that are shown as 
       // Nothing is written off, and no credit is spent, while the customer's money lies unused.
       if remaining > 0 { expect own.all(entry => entry.source is :payment) }
 
-      // A fee is only for closing invoices.
+      // A fee is only for closing invoices, or for making up the amounts that a decision gives.
       if own.any(entry => entry.source is :fee) {
-        expect own.all(entry => settled.ledger.invoices.get(entry.invoice)?.unpaid == 0)
+        for Entry { invoice: id, .. } in own {
+          cap = Cap { kind: :invoice, id, amount: sum_where(own, entry => entry.invoice == id) }
+          expect settled.ledger.invoices.get(id)?.unpaid == 0
+            or decision_for(books, one)?.caps.has(cap) == true
+        }
       }
     }
   }
@@ -386,7 +390,7 @@ test "only a guessed combination less a fee has to be confirmed, and a decision 
       alone = Books { invoices: books.invoices, credits: books.credits, receipts: [paid] }
       :unconfirmed(shown) = settle(alone, settings).outcome(paid.id) else continue
       expect is_chance_match(alone, paid, shown)
-      decisions = [samples.confirming(shown)]
+      decisions = [shown.decision()]
       expect settle(Books { ..alone, decisions }, settings).ledger.entries == shown.entries
     }
   }
@@ -413,8 +417,7 @@ test "the decision for an option that is shown applies just that option" (first:
     for paid in books.receipts {
       others = books.decisions.filter(one => one.receipt != paid.id)
       for option in open_options(settled.outcome(paid.id)) {
-        decided =
-          settle(Books { ..books, decisions: others + [samples.confirming(option)] }, settings)
+        decided = settle(Books { ..books, decisions: others + [option.decision()] }, settings)
         if has_rival(books, paid, option) { continue }
         expect decided.ledger.entries.filter(entry => entry.receipt == paid.id) == option.entries
       }
@@ -522,6 +525,10 @@ fn scaled(take books: Books, factor: Int) -> Books {
   for edit one in books.invoices { one.amount = times(one.amount, factor) }
   for edit one in books.receipts { one.amount = times(one.amount, factor) }
   for edit one in books.credits { one.amount = times(one.amount, factor) }
+  for edit decision in books.decisions {
+    for edit cap in decision.caps { cap.amount = times(cap.amount, factor) }
+  }
+
   books
 }
 

@@ -1,8 +1,7 @@
 // Short ways to write records in tests. Days are counted from 1 January 2027.
 import time { Date }
 import ./ledger { Entry }
-import ./outcome { Allocation }
-import ./records { Amount, CreditNote, Decision, Invoice, Receipt }
+import ./records { Amount, CreditNote, Invoice, Receipt }
 
 pub fn day(number: Int) -> Date {
   Date.of(2027, 1, 1)?.plus_days(number) else panic("the tests use days near 2027")
@@ -36,15 +35,4 @@ pub fn show_entries(entries: [Entry]) -> Text {
   })
 
   shown.join(", ")
-}
-
-// The decision that a person writes to choose an option: its invoices and its credit notes.
-pub fn confirming(option: Allocation) -> Decision {
-  var decision = Decision { receipt: option.entries[0].receipt, invoices: [] }
-  for entry in option.entries {
-    decision.invoices.push_unique(entry.invoice)
-    if entry.source is :credit(id) { decision.credits.push_unique(id) }
-  }
-
-  decision
 }

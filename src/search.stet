@@ -54,13 +54,23 @@ fn Search.shortlist(self, weakest: Strength) -> Shortlist {
 
   var best = Shortlist.new(weakest, @settings.options_shown)
   if @clues.is_decided {
-    @offer(edit best, @open_items(@clues.named), :overruled)
+    @offer(edit best, @decided_items(), :overruled)
   } else {
     @search_by_reference(edit best)
     if not @names_only_paid_invoices() { @search_by_payer(edit best) }
   }
 
   best
+}
+
+// Returns what the decision lists, with no more open on each than the amount that it gives.
+fn Search.decided_items(self) -> List<OpenItem> {
+  claim @knows(result)
+
+  @open_items(@clues.named).map(item => {
+    cap = @catalog.cap(@receipt.id, item.document) else return item
+    OpenItem { ..item, balance: min(item.balance, cap) }
+  })
 }
 
 // Says why `best` finds nothing at any strength.

@@ -1,4 +1,4 @@
-import ./records { Amount, Balance, CreditNote, Decision, Invoice }
+import ./records { Amount, Balance, Cap, CreditNote, Decision, Invoice }
 import ./samples { credit, invoice, receipt, show_entries }
 
 fn show(outcome: Outcome) -> Text {
@@ -611,6 +611,35 @@ test "confirming an option applies it, even if another receipt paid part of its 
 
   both = "INV-1001 payment 350.00, INV-1002 payment 590.00, INV-1002 fee 10.00"
   expect show_entries(shown.entries) == both
-  expect run(invoices, receipts, fee: 20, decided: [samples.confirming(shown)])
+  expect run(invoices, receipts, fee: 20, decided: [shown.decision()])
     == ["INV-1001 payment 650.00", both]
+}
+
+test "a decision's amounts limit what it takes, and don't make more open than there is" {
+  invoices = [invoice("A1", 100), invoice("A2", 100)]
+  receipts = [receipt("R1", 70), receipt("R2", 80, on: 34)]
+  caps = [Cap { kind: :invoice, id: "A1", amount: 70 }]
+  decided = ["R1", "R2"].map(id => Decision { receipt: id, invoices: ["A1", "A2"], caps })
+  expect run(invoices, receipts, decided: decided)
+    == ["A1 payment 70.00", "A1 payment 30.00, A2 payment 50.00"]
+}
+
+test "an invoice's amount in a decision covers its fee too" {
+  caps = [Cap { kind: :invoice, id: "INV-1001", amount: 300 }]
+  expect run_1001([receipt("R1", 290)], decided: [Decision { ..to_1001("R1"), caps }])
+    == ["INV-1001 payment 290.00, INV-1001 fee 10.00"]
+}
+
+test "a decision's amount has to be for something that it lists, once, and within its own" {
+  good = Decision { receipt: "R", invoices: ["A1"], credits: ["C1"] }
+  whole = Cap { kind: :invoice, id: "A1", amount: 100 }
+  note = Cap { kind: :credit, id: "C1", amount: 20 }
+  expect decision_problem([Decision { ..good, caps: [whole, note] }]) is none
+  expect decision_problem([Decision { ..good, caps: [whole, whole] }]) == :repeated_document
+
+  stray = each(Cap { ..whole, id: "B1" }, Cap { ..note, kind: :invoice })
+  expect decision_problem([Decision { ..good, caps: [stray] }]) == :stray_amount
+
+  large = each(Cap { ..whole, amount: 100.01 }, Cap { ..note, amount: 20.01 })
+  expect decision_problem([Decision { ..good, caps: [large] }]) == :amount_too_large
 }
