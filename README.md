@@ -22,7 +22,7 @@ The files are UTF-8 CSV, with dates like 2026-12-31 and amounts like 1200.50. `-
 
     tmp/settle example/invoices.csv example/receipts.csv --credits example/credits.csv --fee-allowance 20 --decisions example/decisions.csv
 
-Read the new report, since the result may not be the option that you were shown. A decision goes before the other receipts, so it can take what one of them had paid, and a shortfall within the allowance becomes a fee.
+Any id may have an amount after it, as in `R-3,INV-1004=250.00;INV-1005,`. The decision then works as if no more than that were open on the invoice or credit note, so an invoice's amount covers payment, credit and fee together. The amount has to be more than zero, in whole cents, and no more than the document's own. A decision goes before the other receipts, so without amounts it can take what one of them had paid. A shortfall within the allowance becomes a fee.
 
 ## The library
 

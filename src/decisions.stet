@@ -9,6 +9,7 @@ pub table Problem   | phrase: Str {
   unknown_credit    | "names a credit note that doesn't exist"
   repeated_document | "names something twice"
   misplaced_credit  | "uses a credit note, so its invoices must all be that customer's"
+  invalid_amount    | "gives an amount that isn't more than zero, in whole cents"
   stray_amount      | "gives an amount for something that it doesn't list"
   amount_too_large  | "gives an amount that is more than the invoice or credit note itself"
 }

@@ -1,6 +1,8 @@
 // Reads records from CSV.
 import csv { Csv }
-import ./records { Decision, Name }
+import ./decision_lines { KnownIds, Row }
+import ./decisions as checks { InvalidDecision }
+import ./records { Books, Decision }
 
 // Columns are found by name, in any order and any case, and others are ignored.
 pub fn rows<T: Csv + Owned>(text: Str) -> List<T> fails csv.ParseError | csv.RecordError {
@@ -20,19 +22,8 @@ pub fn rows<T: Csv + Owned>(text: Str) -> List<T> fails csv.ParseError | csv.Rec
   found
 }
 
-// `invoices` and `credits` are lists of ids, with semicolons between them.
-data DecisionRow { receipt: Name, invoices: Text, credits: Text }
-
-DecisionRow is Csv
-
-pub fn decisions(text: Str) -> List<Decision> fails csv.ParseError | csv.RecordError {
-  rows<DecisionRow>(text).map(row => Decision {
-    receipt: row.receipt,
-    invoices: ids(row.invoices),
-    credits: ids(row.credits),
-  })
-}
-
-fn ids(cell: Str) -> List<Text> {
-  cell.split(';').filter_map(id => if id.is_blank() { none } else { copy id.trim() })
+pub fn decisions(text: Str, books: Books) -> List<Decision>
+    fails csv.ParseError | csv.RecordError | InvalidDecision {
+  known = KnownIds.new(books)
+  rows<Row>(text).map(row => decision_lines.parse(row, known))
 }

@@ -13,7 +13,7 @@ fn record_count(file: File, text: Str) -> Size? {
     :invoices => rows<Invoice>(text).size
     :receipts => rows<Receipt>(text).size
     :credits => rows<CreditNote>(text).size
-    :decisions => decisions(text).size
+    :decisions => decisions(text, Books {}).size
   } catch _ {
     return none
   }

@@ -39,7 +39,9 @@ fn run(options: Options) {
   }
 
   if options.credits is some(file) { books.credits = load(file, input.rows<CreditNote>) }
-  if options.decisions is some(file) { books.decisions = load(file, input.decisions) }
+  if options.decisions is some(file) {
+    books.decisions = load(file, text => input.decisions(text, books))
+  }
 
   settings = Settings {
     fee_allowance: options.fee_allowance,

@@ -107,3 +107,77 @@ test "a file whose only line is a record is refused, and not taken for a header"
     expect run_command("invoices receipts --credits credits --decisions choices").exit_code == 1
   })
 }
+
+// Writes Acme Ltd's documents from (id, amount), and its receipts from (id, reference, amount). The
+// receipts come four days apart, from the day that the invoices are due.
+fn write_books(invoices: [(Str, Str)], credits: [(Str, Str)], receipts: [(Str, Str, Str)]) {
+  var text = Text(invoice_header)
+  for (id, amount) in invoices { text.add("{id},Acme Ltd,2026-11-01,2026-12-01,{amount}\n") }
+  write_file("invoices", text)
+
+  text = "id,customer,issued,amount\n"
+  for (id, amount) in credits { text.add("{id},Acme Ltd,2026-11-01,{amount}\n") }
+  write_file("credits", text)
+
+  text = "id,payer,reference,date,amount\n"
+  for at, (id, reference, amount) in receipts {
+    text.add("{id},ACME LTD,{reference},2026-12-0{1 + 4 * at},{amount}\n")
+  }
+
+  write_file("receipts", text)
+}
+
+fn run_with_decision(line: Str) -> CommandResult {
+  write_file("choices", "receipt,invoices,credits\n{line}\n")
+  run_command("invoices receipts --credits credits --fee-allowance 20 --decisions choices")
+}
+
+// Returns the amounts in a record's account, with one space between them.
+fn account(ran: CommandResult, id: Str) -> Text {
+  row = ran.stdout.lines().first_where(line => line.starts_with("{id} ")) else panic("it has a row")
+  row.words().list()[3..].join(" ")
+}
+
+const two_invoices: List<(Str, Str)> = [("INV-1001", "1000"), ("INV-1002", "600")]
+
+test "a decision can give an amount after any id" with scenarios {
+  with_tool(() => {
+    write_books(two_invoices, [("CN-1", "100")], [("R1", "", "450")])
+    all = run_with_decision("R1,INV-1001=300.00;INV-1002=200.00,CN-1=50.00")
+    expect account(all, "INV-1001") == "1,000.00 250.00 50.00 0.00 700.00"
+    expect account(all, "INV-1002") == "600.00 200.00 0.00 0.00 400.00"
+    expect account(all, "CN-1") == "100.00 50.00 50.00"
+
+    one = run_with_decision(
+      each("R1,INV-1001=300.00;INV-1002,", "R1,INV-1001 = 300; INV-1002=600,")
+    )
+    expect account(one, "INV-1001") == "1,000.00 300.00 0.00 0.00 700.00"
+    expect account(one, "INV-1002") == "600.00 150.00 0.00 0.00 450.00"
+  })
+}
+
+test "an amount that isn't whole cents, from one to the document's own, stops the run"
+    with scenarios {
+  with_tool(() => {
+    write_books(two_invoices, [("CN-1", "100")], [("R1", "", "450")])
+    expect run_with_decision(each("R1,INV-1002=600.01,", "R1,INV-1002,CN-1=100.01"))
+      == CommandResult {
+        exit_code: 1,
+        stderr: "settle: the decision for R1 gives an amount that is more than the invoice or credit note itself\n",
+      }
+
+    expect run_with_decision("R1,INV-1002={each("0", "1.005", "", "-1", "all")},")
+      == CommandResult {
+        exit_code: 1,
+        stderr: "settle: choices: the decision for R1 gives an amount that isn't more than zero, in whole cents\n",
+      }
+  })
+}
+
+test "an id that has = in it is still that id, and can have an amount too" with scenarios {
+  with_tool(() => {
+    write_books([("A", "500"), ("A=100", "500")], [], [("R1", "", "450")])
+    expect account(run_with_decision("R1,A=100,"), "A=100") == "500.00 450.00 0.00 0.00 50.00"
+    expect account(run_with_decision("R1,A=100=70,"), "A=100") == "500.00 70.00 0.00 0.00 430.00"
+  })
+}
