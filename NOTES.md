@@ -48,3 +48,4 @@
 - A receipt that has to be confirmed is shown as that, and not as contested, even if another needs the same documents. A credit note that its reference names doesn't count as a guess.
 - A decision's invoices and credit notes are used in the order given, and a shortfall within the allowance is a fee unless another receipt could pay it. A decision that names an unknown record or another customer's credit stops the run.
 - In a decision, `A=100` is the document with that very id if there is one, and otherwise 100.00 of A.
+- In a decision's line, an id with an amount may be percent-encoded, as in `A%3BB=10.00` for A;B, and then so may the receipt's. The report does that for an id that has a semicolon or a control character, or that looks encoded.

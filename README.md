@@ -18,11 +18,11 @@ That prints [example/report.txt](example/report.txt): the receipts that need a p
 
 The files are UTF-8 CSV, with dates like 2026-12-31 and amounts like 1200.50. `--fee-allowance` is the most that a bank may have taken from one receipt, and is 0 unless you set it. The exit code is 0 even if receipts are unresolved, 1 for an invalid record, 2 for a wrong option or an unreadable file, and 3 if output was lost.
 
-**To resolve a tie,** confirm a guess or overrule a match, write down what the receipt pays, and run it again. Put semicolons between several ids, or name no invoice to leave the receipt unapplied.
+**To resolve a tie,** confirm a guess or overrule a match, write down what the receipt pays, and run it again. Under each allocation of an unresolved receipt, the report prints `Decision: ` and the line to paste into the decisions file, in place of any that the receipt has. That applies exactly what was shown, unless another decision needs the same documents or another receipt could pay its fee.
 
     tmp/settle example/invoices.csv example/receipts.csv --credits example/credits.csv --fee-allowance 20 --decisions example/decisions.csv
 
-Any id may have an amount after it, as in `R-3,INV-1004=250.00;INV-1005,`. The decision then works as if no more than that were open on the invoice or credit note, so an invoice's amount covers payment, credit and fee together. The amount has to be more than zero, in whole cents, and no more than the document's own. A decision goes before the other receipts, so without amounts it can take what one of them had paid. A shortfall within the allowance becomes a fee.
+In a line of your own, put semicolons between several ids, or name no invoice to leave the receipt unapplied. Any id may have an amount after it, as in `R-3,INV-1004=250.00;INV-1005,`. The decision then works as if no more than that were open on the invoice or credit note, so an invoice's amount covers payment, credit and fee together. The amount has to be more than zero, in whole cents, and no more than the document's own. A decision goes before the other receipts, so without amounts it can take what one of them had paid. A shortfall within the allowance becomes a fee.
 
 ## The library
 

@@ -4,9 +4,11 @@ R-3: 300.00 on 2026-12-22 from BIRCH AND SONS, "thank you"
   Option 1
     300.00 paid to INV-1004
     Why: the payer is the customer, the reference names none of the invoices, the amount is exact, and it came within a week of the due date.
+    Decision: R-3,INV-1004=300.00,
   Option 2
     300.00 paid to INV-1005
     Why: the payer is the customer, the reference names none of the invoices, the amount is exact, and it came within a week of the due date.
+    Decision: R-3,INV-1005=300.00,
 
 UNMATCHED (1)
 R-5: 75.00 on 2026-12-28 from J SMITH

@@ -181,3 +181,22 @@ test "an id that has = in it is still that id, and can have an amount too" with 
     expect account(run_with_decision("R1,A=100=70,"), "A=100") == "500.00 70.00 0.00 0.00 430.00"
   })
 }
+
+test "the report gives the decision that applies what it shows" with scenarios {
+  with_tool(() => {
+    write_books(two_invoices, [], [("R1", "INV-1001", "650"), ("R2", "", "940")])
+    line = "R2,INV-1001=350.00;INV-1002=600.00,"
+    expect run_with_decision("").stdout.contains("\n    Decision: {line}\n")
+
+    confirmed = run_with_decision(line)
+    expect confirmed.stdout.starts_with("APPLIED (2)")
+    expect account(confirmed, "INV-1001") == "1,000.00 1,000.00 0.00 0.00 0.00"
+    expect account(confirmed, "INV-1002") == "600.00 590.00 0.00 10.00 0.00"
+    expect account(confirmed, "R1") == "650.00 650.00 0.00"
+    expect account(confirmed, "R2") == "940.00 940.00 0.00"
+
+    without_amounts = run_with_decision("R2,INV-1001;INV-1002,")
+    expect account(without_amounts, "INV-1002") == "600.00 0.00 0.00 0.00 600.00"
+    expect account(without_amounts, "R1") == "650.00 60.00 590.00"
+  })
+}

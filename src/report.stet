@@ -1,6 +1,7 @@
 // Writes a settlement for a bookkeeper to read.
 import printf
 import unicode
+import ./decision_lines
 import ./ledger { Entry, Ledger }
 import ./outcome { Allocation, Outcome }
 import ./records { Money, Receipt }
@@ -24,7 +25,11 @@ pub fn text(settled: Settlement) -> Text {
   for section in Section.all {
     receipts = settled.ledger.receipts.filter_map((id, account) => {
       outcome = settled.outcome(id)
-      if section_of(outcome) == section { receipt_block(account.receipt, outcome) } else { none }
+      if section_of(outcome) == section {
+        receipt_block(account.receipt, outcome, settled.ledger)
+      } else {
+        none
+      }
     })
 
     if not receipts.is_empty() {
@@ -36,7 +41,7 @@ pub fn text(settled: Settlement) -> Text {
   blocks.join("\n")
 }
 
-fn receipt_block(receipt: Receipt, outcome: Outcome) -> Text {
+fn receipt_block(receipt: Receipt, outcome: Outcome, ledger: Ledger) -> Text {
   var heading = "{receipt.id}: {money(receipt.amount)} on {receipt.date}"
   if not receipt.payer.is_empty() { heading.add(" from {receipt.payer}") }
   if not receipt.reference.is_empty() { heading.add(", \"{receipt.reference}\"") }
@@ -47,7 +52,7 @@ fn receipt_block(receipt: Receipt, outcome: Outcome) -> Text {
     :tied(tie) => {
       block.add(line(1, "These are equally well supported."))
       for index, option in tie.options {
-        block.add(line(1, "Option {index + 1}") + allocation_lines(2, receipt, option))
+        block.add(line(1, "Option {index + 1}") + option_lines(receipt, option, ledger))
       }
 
       if tie.not_shown > 0 { block.add(line(1, "Options not shown: {tie.not_shown}")) }
@@ -59,18 +64,23 @@ fn receipt_block(receipt: Receipt, outcome: Outcome) -> Text {
         )
       }
 
-      block.add(line(1, "Otherwise") + allocation_lines(2, receipt, contest.allocation))
+      block.add(line(1, "Otherwise") + option_lines(receipt, contest.allocation, ledger))
     }
     :unconfirmed(allocation) => {
       block.add(
         line(1, "You have to confirm this with a decision, since it could match by chance.")
       )
-      block.add(allocation_lines(2, receipt, allocation))
+      block.add(option_lines(receipt, allocation, ledger))
     }
     :unmatched(why) => block.add(line(1, "Why: {why.reason}."))
   }
 
   block
+}
+
+// Shows an allocation that wasn't applied, and the line that would apply it.
+fn option_lines(receipt: Receipt, option: Allocation, ledger: Ledger) -> Text {
+  allocation_lines(2, receipt, option) + line(2, "Decision: {decision_lines.write(option, ledger)}")
 }
 
 fn allocation_lines(depth: Int, receipt: Receipt, allocation: Allocation) -> Text {

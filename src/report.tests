@@ -46,6 +46,9 @@ test "a tie shows its options, and a contested receipt its rival" {
       "  Options not shown: 1\n",
       "  Receipt R1 also has a claim to invoice A3.\n  Otherwise\n    10.00 paid to A1\n",
       "    1.00 remains\n",
+      "    Decision: R1,A1=10.00,\n  Option 2\n",
+      "    Decision: R1,A2=10.00,\n  Options not shown",
+      "    Decision: R2,A1=10.00;A2=10.00;A3=10.00,\n",
     )
   )
 }
