@@ -643,3 +643,27 @@ test "a decision's amount has to be for something that it lists, once, and withi
   large = each(Cap { ..whole, amount: 100.01 }, Cap { ..note, amount: 20.01 })
   expect decision_problem([Decision { ..good, caps: [large] }]) == :amount_too_large
 }
+
+test "a credit note explains the shortfall of the last installment" {
+  expect run_1001([for_1001("R1", 500), for_1001("R2", 485, on: 34)], [credit("CN-1", 15)])
+    == ["INV-1001 payment 500.00", "INV-1001 credit CN-1 15.00, INV-1001 payment 485.00"]
+}
+
+test "a duplicate payment doesn't keep a credit note from explaining a shortfall" {
+  expect run_1001([for_1001("R1", 985), for_1001("R2", 985, on: 34)], [credit("CN-1", 15)])
+    == [paid_less_credit, "already_paid"]
+}
+
+test "a credit note that another receipt names is left for it" {
+  invoices = [invoice("INV-1001", 1000), invoice("INV-1002", 600)]
+  receipts = [
+    for_1001("R1", 500),
+    for_1001("R2", 485, on: 34),
+    receipt("R3", 585, "INV-1002 CN-1", on: 38),
+  ]
+  expect run(invoices, receipts, [credit("CN-1", 15)], fee: 20) == [
+    "INV-1001 payment 500.00",
+    "INV-1001 payment 485.00, INV-1001 fee 15.00",
+    "INV-1002 credit CN-1 15.00, INV-1002 payment 585.00",
+  ]
+}
