@@ -135,8 +135,7 @@ pub spec fn cents_issued(catalog: Catalog, ledger: Ledger, index: Int) -> Int {
 }
 
 // The credit note is unused, was issued by the receipt's date, and isn't one that the receipt
-// names. If that names one of the invoices, then no receipt names the credit note, and no second
-// receipt names anything that this one does.
+// names. If that names one of the invoices, then no receipt names the credit note.
 pub spec fn may_use(
   catalog: Catalog,
   ledger: Ledger,
@@ -150,10 +149,7 @@ pub spec fn may_use(
     and not entries.any(entry => entry.source == :credit(note.id))
     and note.issued <= date
     and not clues.named.has(index)
-    and if names_an_invoice(catalog, clues, entries) {
-      catalog.times_named.get(index) == 0
-        and every named in clues.named { (catalog.times_named.get(named) else 0) <= 1 }
-    }
+    and if names_an_invoice(catalog, clues, entries) { catalog.times_named.get(index) == 0 }
 }
 
 // Rule 10. Nobody has decided on the entries, the reference names none of their invoices, and they

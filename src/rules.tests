@@ -306,13 +306,11 @@ fn spare_credits(books: Books, settled: Settlement, written_off: WriteOff) -> Li
   ids = books.invoices.map(one => Text(one.id)) + books.credits.map(one => Text(one.id))
   var taken = ids.filter(id => others.any(other => names(books, other, id)))
   if not invoices.any(one => names(books, paid, one.id)) { taken.clear() }
-  may_add = not taken.any(id => names(books, paid, id))
 
   books.credits.filter(
     note => invoices.all(one => one.customer == note.customer)
       and not is_from_another_customer(books, paid, note.customer)
-      and (names(books, paid, note.id)
-        or may_add and note.issued <= paid.date and not taken.has(note.id))
+      and (names(books, paid, note.id) or note.issued <= paid.date and not taken.has(note.id))
       and settled.ledger.credits.get(note.id)?.used == 0
   )
 }
