@@ -1,7 +1,6 @@
 # Notes
 
 ## Open questions
-- Should a credit note explain a shortfall when a second receipt names the same invoice? The credit notes that may be used are the same as with an allowance of 0, so today it doesn't. If an earlier installment, a duplicate or even another customer's receipt names the invoice, the shortfall is a fee and the credit note stays open, unless the reference or a decision names it.
 - Should a match wait if the search limit may hide its equal? A payer such as ACME can be two customers, and each is searched as far as their own number of documents allows. So a combination for the smaller one is applied, even if the larger has an equally good one past the limit. So is a whole account. Likewise, one invoice less a fee is applied when an exact combination lies past the limit. Such a match could wait to be confirmed, at the cost of more decisions for large customers.
 - Should a number in a reference need more to name an invoice? "Rent January 2027", "PO2027" and "CN-2027" (if there's no such credit note) all name the payer's INV-2027, and "1 of 2" names invoices 1 and 2. That part payment goes before an exact amount for another invoice. Nothing tells these from "Invoice 2027", but such a number could count only when the amount matches.
 - Should it be a tie when one mention reads as two of the payer's invoices, as 1042 does for INV-1042 and PRO-1042, or A1 for A1 and A-1? Today both are named, so a part payment goes to the older.
@@ -39,10 +38,10 @@
 - Only a reference or a decision can point to an invoice or a credit note that is issued after the receipt's date.
 - A credit note is used only if a reference or a decision names it, or it explains the amount. It's never used while some of the receipt remains.
 - Invoices that are guessed from the amount have to match after the payer's credit notes that the reference names. If they only match without those, the receipt ranks as if only the payer were known.
-- Credit notes replace a fee on whichever invoices would have had it, even if the reference names more or fewer, or the search limit is too low to try invoices and credit notes together. Credit that explains all that the reference names goes first.
+- Credit notes replace a fee on whichever invoices would have had it, even if the reference names more or fewer, or the search limit is too low to try invoices and credit notes together. Credit that explains all that the reference names goes first, unless another receipt could pay that shortfall.
 - A receipt can pay the invoices of several customers only if its reference or a decision names them, and then it uses no credit.
 - A part payment goes to the earliest due date first, and credit notes are used oldest first. If the money runs out among several of the same day, that's a tie, with one option for each of them in which it goes first.
-- Nothing is added to what a reference names if another receipt names the same document, or the one that would be added.
+- Nothing that another receipt names is added to a reference. If another receipt names anything that the reference does, all that is added is credit in place of a fee.
 - An invoice isn't written off whole as a fee if the receipt is found to match without it.
 - Within one allocation, credit goes to the first invoices and the fee to the last. A smaller fee is no better evidence than a larger one.
 - A receipt that has to be confirmed is shown as that, and not as contested, even if another needs the same documents. A credit note that its reference names doesn't count as a guess.

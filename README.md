@@ -74,7 +74,7 @@ Among one receipt's allocations of the same strength, an exact amount wins, then
 
 A shortfall isn't a fee while another receipt, no larger than the shortfall, names one of the same invoices and could pay it. A decision counts as naming, and a receipt that you set aside or that comes from another customer doesn't count. The receipts are then installments, ranked as if there were no allowance, and the last may still be short by a fee.
 
-Nor is it a fee if the customer's credit notes explain it to the cent. They're used in its place, which ranks at 4, or at 8 if the reference names none of the invoices. A credit note has to be issued by the receipt's date, and isn't added to a reference if another receipt names it, or names anything that the reference does. A decision uses only the credit notes that it lists.
+Nor is it a fee if the customer's credit notes explain it to the cent. They're used in its place, which ranks at 4, or at 8 if the reference names none of the invoices. A credit note has to be issued by the receipt's date, and isn't added to a reference if another receipt names it. It replaces a fee even if other receipts name the same invoices, as on the last installment. A decision uses only the credit notes that it lists.
 
 If the reference names none of the invoices, and the best allocation needs both a fee and a guess at more than one invoice or credit note, it could well be chance. The receipt stays unresolved and shows that allocation, until you **confirm** it with a decision. A single invoice less a fee is applied, but it can still match by chance, so those proposals most need a look.
 
@@ -102,7 +102,7 @@ The proofs cover `settle`, for any records and settings, whenever it returns. Th
 
 **Proved of each fee that is written off** ([src/fee_rules.stet](src/fee_rules.stet) has the exact terms):
 - No other receipt is left unapplied that is no larger than the fee, names one of the same invoices and could pay it.
-- Unless you decided on it, it isn't the sum of any credit notes that the receipt may use unasked and that are left wholly unused. That holds for as many notes at a time as the search limit reaches among all of the customer's. Notes that the reference names, or that are partly used, are only tested. If a second receipt names the same invoice, the fee can be written off although a note explains it.
+- Unless you decided on it, it isn't the sum of any credit notes that the receipt may use unasked and that are left wholly unused. That holds for as many notes at a time as the search limit reaches among all of the customer's. Notes that the reference names, or that are partly used, are only tested.
 - Unless you decided on it or the reference names one of its invoices, it's on a single invoice, with no credit note that the reference doesn't name.
 
 Those three take as given what a reference or a decision names, and which customer a payer is. Reading those is only tested.

@@ -42,9 +42,9 @@ fn Search.credit_for_fee(self, short_by_fee: [List<OpenItem>], support: Evidence
   // allows. An exact match beyond that would too often be chance.
   if support.needs_confirming() { return none }
 
-  // Credit that explains all that the reference names goes first, as it would with no allowance.
+  // Credit that explains all that the reference names goes first, unless an installment could.
   named = @trusted(@open_items(@clues.named))
-  if allocation.shortfall(@receipt, named) > 0 {
+  if allocation.shortfall(@receipt, named) > 0 and not @awaits_installment(named) {
     var whole = Shortlist.new(:payer_only, @settings.options_shown)
     @offer_named_and_more(edit whole, named)
     if not whole.options.is_empty() { return whole }

@@ -81,8 +81,6 @@ fn Search.addable(self, indexes: [DocumentIndex]) -> List<OpenItem> {
 
   claim @knows(result)
 
-  // If another receipt names the same invoice, this one is more likely an installment.
-  if @clues.named.any(index => @catalog.times_named[index] > 1) { return [] }
   @guessable(indexes.filter(index => @catalog.times_named[index] == 0))
 }
 

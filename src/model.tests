@@ -71,12 +71,12 @@ pub fn View.best(self) -> List<Choice> {
   if best.all(choice => choice.fee == 0) { return best }
 
   no_fee = View { ..self, allowance: 0 }
-  if best.any(choice => @has_installment(choice)) { return top(no_fee.choices()) }
+  if best.any(choice => @has_installment(choice.papers)) { return top(no_fee.choices()) }
   if best[0].step is :decision | :several_less_fee { return best }
 
   whole =
     no_fee.completions().filter(choice => choice.papers.any(paper => @is_guessed_credit(paper)))
-  if not whole.is_empty() { return top(whole) }
+  if not whole.is_empty() and not @has_installment(@trusted()) { return top(whole) }
 
   credited = best.flat_map(choice => @with_credit_for_fee(choice))
   if credited.is_empty() { best } else { top(credited) }
@@ -106,6 +106,7 @@ fn View.choices(self) -> List<Choice> {
     return if is_payable(listed) { [@choice(:decision, listed)] } else { [] }
   }
 
+  if @named().any(paper => @is_named_by_another(paper)) { return @by_reference() + @by_payer() }
   @by_reference() + @completions() + @by_payer()
 }
 
@@ -220,13 +221,13 @@ fn View.oldest_first(self, step: Step, papers: [Paper]) -> List<Choice> {
   orders.map(order => @choice(step, order + others))
 }
 
-fn View.has_installment(self, choice: Choice) -> Bool {
+fn View.has_installment(self, papers: [Paper]) -> Bool {
   @unapplied.any(other => {
     is_decided = @books.decisions.any(one => one.receipt == other.id)
     payers = @customers(other)
     other.id != @receipt.id
-      and other.amount <= choice.fee
-      and choice.papers.any(
+      and other.amount <= @shortfall(papers)
+      and papers.any(
         paper => paper.is_invoice
           and @names(other, paper)
           and (is_decided or payers.is_empty() or payers.has(paper.customer))
@@ -344,11 +345,11 @@ fn View.guessable(self, customer: Str) -> List<Paper> {
 }
 
 fn View.addable(self, customer: Str) -> List<Paper> {
-  taken = @papers.filter(
-    paper => @books.receipts.any(other => other.id != @receipt.id and @names(other, paper))
-  )
-  if taken.any(paper => @names(@receipt, paper)) { return [] }
-  @guessable(customer).filter(paper => not taken.has(paper))
+  @guessable(customer).filter(paper => not @is_named_by_another(paper))
+}
+
+fn View.is_named_by_another(self, paper: Paper) -> Bool {
+  @books.receipts.any(other => other.id != @receipt.id and @names(other, paper))
 }
 
 fn View.is_guessed_credit(self, paper: Paper) -> Bool {

@@ -102,7 +102,10 @@ fn Search.search_by_reference(self, edit best: Shortlist) {
     @offer_oldest_first(edit best, trusted, :names_these)
   }
 
-  @offer_named_and_more(edit best, trusted)
+  // If another receipt names the same invoice, this one is more likely an installment.
+  if @clues.named.all(index => @catalog.times_named[index] == 1) {
+    @offer_named_and_more(edit best, trusted)
+  }
 }
 
 // If the fee would cover a whole invoice, a smaller choice of the named items matches without it.

@@ -424,12 +424,12 @@ test "credit that is too small, too late, another customer's or not in the decis
   expect run_1001(receipts, [credit("CN-1", 15)], [to_1001("R1")]) == [paid_less_fee]
 }
 
-test "credit isn't guessed for another customer, or where another receipt names it or the invoice" {
+test "credit isn't guessed for another customer, or where another receipt names it" {
   invoices = [invoice("INV-1001", 1000), invoice("B1", 500, "Birch")]
   credits = [credit("CN-1", 15)]
   expect run(invoices, [for_1001("R1", 985, "Birch")], credits, fee: 20) == [paid_less_fee]
 
-  other = receipt("R2", 985, each("INV-1001", "CN-1"), "J Smith", on: 34)
+  other = receipt("R2", 985, "CN-1", "J Smith", on: 34)
   expect run(invoices, [for_1001("R1", 985), other], credits, fee: 20)[0] == paid_less_fee
 }
 
@@ -666,4 +666,19 @@ test "a credit note that another receipt names is left for it" {
     "INV-1001 payment 485.00, INV-1001 fee 15.00",
     "INV-1002 credit CN-1 15.00, INV-1002 payment 585.00",
   ]
+}
+
+test "credit explains all that a reference names, unless another receipt could pay that much" {
+  invoices = [invoice("A1", 1000), invoice("A2", 100)]
+  credits = [credit("C1", 15), credit("C2", 115)]
+  first = receipt("R1", 985, "A1 A2")
+  expect run(invoices, [first, receipt("R2", 500, "A1", on: 34)], credits, fee: 20)[0]
+    == "A1 credit C2 115.00, A1 payment 885.00, A2 payment 100.00"
+  expect run(invoices, [first, receipt("R2", 50, "A2", on: 34)], credits, fee: 20)
+    == ["A1 credit C1 15.00, A1 payment 985.00", "A2 payment 50.00"]
+}
+
+test "credit isn't guessed for an installment that is short by more than a fee" {
+  expect run_1001([for_1001("R1", 500), for_1001("R2", 400, on: 34)], [credit("CN-1", 100)])
+    == ["INV-1001 payment 500.00", "INV-1001 payment 400.00"]
 }

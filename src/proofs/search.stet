@@ -155,10 +155,7 @@ spec fn Search.are_guessable(self, indexes: [Int], ids: [Text]) -> Bool {
 
 spec fn Search.are_addable(self, indexes: [Int], ids: [Text]) -> Bool {
   every index in indexes {
-    if is_chosen(@catalog, ids, index) {
-      @catalog.times_named.get(index) == 0
-        and every named in @clues.named { (@catalog.times_named.get(named) else 0) <= 1 }
-    }
+    if is_chosen(@catalog, ids, index) { @catalog.times_named.get(index) == 0 }
   }
 }
 
