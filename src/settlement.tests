@@ -682,3 +682,16 @@ test "credit isn't guessed for an installment that is short by more than a fee" 
   expect run_1001([for_1001("R1", 500), for_1001("R2", 400, on: 34)], [credit("CN-1", 100)])
     == ["INV-1001 payment 500.00", "INV-1001 payment 400.00"]
 }
+
+fn rent_invoices() -> List<Invoice> { [invoice("INV-2027", 900), invoice("INV-2010", 500, due: 9)] }
+
+test "a number alone ties with an exact amount for another invoice, whatever their dates" {
+  expect run(rent_invoices(), [receipt("R1", 500, each("Rent January 2027", "PO2027"))], fee: 20)
+    == ["tie: INV-2027 payment 500.00 | INV-2010 payment 500.00"]
+}
+
+test "a whole id isn't in doubt, and nor is a number that matches or has no exact rival" {
+  (amount, reference) = each((Amount(500), "INV-2027"), (400, "Rent January 2027"), (900, "PO2027"))
+  expect run(rent_invoices(), [receipt("R1", amount, reference)], fee: 20)
+    == ["INV-2027 payment {amount}"]
+}
