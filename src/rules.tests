@@ -2,12 +2,12 @@
 import random
 import time
 import ../matcher { Settlement, report_text, settle }
-import ./evidence { Evidence }
+import ./evidence { Evidence, Strength }
 import ./generated { pick, random_books, random_settings, seeds, tens }
 import ./ledger { Entry }
 import ./outcome { Allocation, NoMatch, Outcome }
 import ./records { Amount, Books, Cap, CreditNote, Decision, Invoice, Money, Receipt, Settings }
-import ./samples { credit, invoice, receipt }
+import ./samples { credit, invoice, receipt, show_entries }
 
 fn sum_where(entries: [Entry], counts: fn(Entry) -> Bool) -> Money {
   entries.sum(entry => if counts(entry) { entry.amount } else { 0 })
@@ -548,5 +548,50 @@ test "books settle alike when their amounts are as large as is allowed" (first: 
     expect large.ledger.entries == settle(books, settings).ledger.entries
       .map(entry => Entry { ..entry, amount: times(entry.amount, factor) })
     expect report_text(large).contains("total")
+  }
+}
+
+// Returns the entries of each best option of a receipt, if they have this strength.
+fn options_at(
+  strength: Strength,
+  books: Books,
+  paid: Receipt,
+  settings: Settings,
+) -> List<List<Entry>> {
+  outcome = settle(Books { ..books, receipts: [paid] }, settings).outcome(paid.id)
+  best_options(outcome).filter_map(option => if option.evidence.strength() == strength {
+    option.entries
+  } else {
+    none
+  })
+}
+
+// One reading is what the receipt pays if it gives the whole ids, and the other if it gives none.
+test "a number alone gives what the whole id does, or ties that with an exact amount" (first: u32) {
+  for seed in seeds(first) {
+    var rng = random.new(seed), books = Books {}
+    for at in 0..2 + rng.below(4) {
+      due = pick(edit rng, [0, 30, 30, 60])
+      books.invoices.push(invoice("INV-{2025 + at}", tens(edit rng, 5), due: due))
+    }
+
+    books.credits = List.filled_by(rng.below(2), _ => credit("CN-1", 10))
+    deducted = books.credits.first_items(rng.below(2)).map(note => Text(note.id)).join(" ")
+    ids = rng.sample(books.invoices, 1 + rng.below(2)).map(one => Text(one.id))
+    unnamed = receipt("R", tens(edit rng, 5), deducted)
+    by_id = Receipt { ..unnamed, reference: "{ids.join(" ")} {deducted}" }
+    lead = pick(edit rng, [Text(""), "PO", "January "])
+    by_number = Receipt { ..by_id, reference: by_id.reference.replace("INV-", lead) }
+
+    settings = Settings { fee_allowance: random_settings(seed).fee_allowance }
+    mismatched = options_at(:named, books, by_id, settings)
+    exact = options_at(:one_exact, books, unnamed, settings)
+    found = settle(Books { ..books, receipts: [by_number] }, settings).outcome("R")
+    if mismatched.is_empty() or exact.is_empty() {
+      expect found == settle(Books { ..books, receipts: [by_id] }, settings).outcome("R")
+    } else {
+      expect open_options(found).map(option => show_entries(option.entries)).sorted()
+        == (mismatched + exact).map(entries => show_entries(entries)).sorted()
+    }
   }
 }
