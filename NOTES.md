@@ -2,7 +2,6 @@
 
 ## Open questions
 - Should a match wait if the search limit may hide its equal? A payer such as ACME can be two customers, and each is searched as far as their own number of documents allows. So a combination for the smaller one is applied, even if the larger has an equally good one past the limit. So is a whole account. Likewise, one invoice less a fee is applied when an exact combination lies past the limit. Such a match could wait to be confirmed, at the cost of more decisions for large customers.
-- Should a number in a reference need more to name an invoice? "Rent January 2027", "PO2027" and "CN-2027" (if there's no such credit note) all name the payer's INV-2027, and "1 of 2" names invoices 1 and 2. That part payment goes before an exact amount for another invoice. Nothing tells these from "Invoice 2027", but such a number could count only when the amount matches.
 - Should it be a tie when one mention reads as two of the payer's invoices, as 1042 does for INV-1042 and PRO-1042, or A1 for A1 and A-1? Today both are named, so a part payment goes to the older.
 - Should a reference that names more documents than the search limit reaches (16 by default) wait? Today it's paid oldest first even if some of them match exactly, and a small invoice that was left out can be written off whole as a fee.
 - Should a small receipt with no reference hold off a fee? Today 985.00 for an invoice of 1,000.00 is written off as 15.00 short, while 15.00 from the same customer is left unmatched.
@@ -30,6 +29,8 @@
 - A reference names an id however it's spaced or cased, and an id with the same gaps goes first. An id that is only digits needs seven to be read with other gaps. A number of four or more digits names the payer's own invoice, as 1042 does INV-1042.
 - An id isn't named as part of a longer number or id (XINV-100, INV-100B), a date (2027-01-30, 10/11/12, 01/2027) or an amount with cents (1,250.00). It may be run together with a word or another id (INVOICE1042, INV100JAN). In a code that has other digits, such as an IBAN, it counts only if it begins with three letters.
 - Where ids read alike, the payer's own document is meant, and an invoice before a credit note.
+- A reference names the payer's invoices by number alone only if it gives the letters of none of them, paid or not. How it names credit notes and other customers' invoices doesn't matter.
+- In a tie between the readings of a number, each reading brings its own best options, so the date still chooses among several exact invoices. The first option of each is always shown, and the tie takes its turn at step 5.
 - If the payer isn't recognized, an id that is only a number counts only when the amount matches without guessing at a credit note.
 - A receipt that names only invoices that are already paid is left unmatched, as a likely duplicate.
 - A receipt could pay a shortfall until it's applied somewhere, so also while it's unresolved. One from a payer who isn't recognized could, even by an id that is only a number.

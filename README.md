@@ -72,6 +72,8 @@ At 2 and 5, a payer who is the customer goes before one who isn't recognized. Th
 
 Among one receipt's allocations of the same strength, an exact amount wins, then fewer documents that the reference doesn't name, and then (except at 10) the date: within a week of the due date, before it, late, and lastly before the invoice was issued. Several invoices count as their worst. Whatever is still level is a **tie**, and the receipt stays unresolved. Up to 10 of its options are shown and the rest are counted, which `--options-shown` changes.
 
+A number may be a year or an order's, as in "Rent January 2027" or "PO2027". So if a recognized payer's reference names their invoices by number alone (without the ids' letters, or where the ids have none), and the receipt would be paid at 5 but has an exact match at 6, both readings make a tie, whatever their dates.
+
 A shortfall isn't a fee while another receipt, no larger than the shortfall, names one of the same invoices and could pay it. A decision counts as naming, and a receipt that you set aside or that comes from another customer doesn't count. The receipts are then installments, ranked as if there were no allowance, and the last may still be short by a fee.
 
 Nor is it a fee if the customer's credit notes explain it to the cent. They're used in its place, which ranks at 4, or at 8 if the reference names none of the invoices. A credit note has to be issued by the receipt's date, and isn't added to a reference if another receipt names it. It replaces a fee even if other receipts name the same invoices, as on the last installment. A decision uses only the credit notes that it lists.

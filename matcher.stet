@@ -40,6 +40,7 @@ pub type Payer = evidence.Payer
 pub type Reference = evidence.Reference
 pub type Fit = evidence.Fit
 pub type Timing = evidence.Timing
+pub type Doubt = evidence.Doubt
 pub type Strength = evidence.Strength
 
 // Where every cent went.

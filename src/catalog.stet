@@ -18,7 +18,12 @@ pub type DocumentIndex = Size
 
 // What a receipt's payer and reference point to. If a person has decided what it pays, `named` has
 // their choice, in their order, and the reference is ignored.
-pub data Clues { customers: List<Text>, named: List<DocumentIndex>, is_decided: Bool = false }
+pub data Clues {
+  customers: List<Text>,
+  named: List<DocumentIndex>,
+  is_decided: Bool = false,
+  spells_an_invoice: Bool = false,  // It names one of the payer's invoices by more than a number.
+}
 
 // A receipt that names an invoice, and could be paying it.
 pub data Installment { receipt: Text, amount: Amount }
@@ -263,7 +268,12 @@ fn Catalog.clues(self, receipt: Receipt) -> Clues {
   var named = mentions.flat_map(mention => @likeliest(mention.documents, customers))
   named.sort()
   named.dedup()
-  Clues { customers, named }
+  spells_an_invoice = mentions.any(
+    mention => mention.has_letters
+      and @belonging_to(mention.documents, customers)
+        .any(index => @documents[index].kind is :invoice)
+  )
+  Clues { customers, named, spells_an_invoice }
 }
 
 // Of documents whose ids read alike, prefers the payer's own, and then invoices to credit notes.

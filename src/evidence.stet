@@ -45,12 +45,18 @@ pub fn timing(received: Date, issued: Date, due: Date) -> Timing {
   }
 }
 
+// Why an allocation can't be taken at its strength.
+pub table Doubt | phrase: Str {
+  bare_number   | "the reference gives only a number, which may not mean an invoice"
+}
+
 pub data Evidence {
   payer: Payer,
   reference: Reference,
   fit: Fit,
   timing: Timing,  // With several invoices, this is the worst of theirs.
   guesses: Size,   // How many of the invoices and credit notes the reference doesn't name.
+  doubt: Doubt? = none,
 }
 
 // Strongest first. All receipts get their turn at one strength before any gets a turn at the next.
@@ -96,6 +102,9 @@ pub fn Evidence.needs_confirming(self) -> Bool { @strength() is :several_less_fe
 pub type Rank = (Int, Bool, Bool, Int, Int)
 
 pub fn Evidence.rank(self) -> Rank {
+  // The two readings of a bare number are level, whatever their amounts and dates.
+  if @doubt == :bare_number { return (Int(Strength.named), true, false, 0, 0) }
+
   strength = @strength()
 
   // Where neither the reference nor the amount points to an invoice, the date is too often wrong.

@@ -75,8 +75,9 @@ pub fn name_more_credits(edit books: Books, seed: Int) {
 
 fn crowded_books(seed: Int, is_renumbered: Bool) -> Books {
   var rng = random.new(seed), books = Books {}, ids = List<Text>()
+  prefix = if seed % 3 == 0 { "" } else { "A" }
   for at in 0..rng.below(7) {
-    id = "A{number(at, is_renumbered)}"
+    id = "{prefix}{number(at, is_renumbered)}"
     books.invoices.push(
       invoice(id, tens(edit rng, 4), pick(edit rng, customers), pick(edit rng, [0, 30, 30, 60]))
     )

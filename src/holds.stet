@@ -37,7 +37,14 @@ pub fn Demands.add_option(edit self, entries: [Entry]) {
     if entry.source is :credit(id) { taken.get_or_insert((:credit, id), 0) += entry.amount }
   }
 
-  for key, amount in taken {
+  @include(Demands { amounts: taken })
+}
+
+// Makes room for the options of `other` too.
+pub fn Demands.include(edit self, other: Demands) {
+  claim every key: DocumentKey { @cents(key) == max((old self).cents(key), other.cents(key)) }
+
+  for key, amount in other.amounts {
     edit most = @amounts.get_or_insert(key, 0)
     most = max(most, amount)
   }

@@ -67,6 +67,17 @@ pub fn papers_of(books: Books) -> List<Paper> {
 
 // Returns the receipt's best choices, of which there are several in a tie.
 pub fn View.best(self) -> List<Choice> {
+  best = @best_if_numbers_are_ids()
+  own_invoices = @named().filter(paper => paper.is_invoice and @could_be_for(paper.customer))
+  if best.any(choice => choice.step is :mismatch)
+      and own_invoices.all(paper => paper.id.to_int() is not none) {
+    return best + top(@by_payer().filter(choice => choice.step is :one_exact))
+  }
+
+  best
+}
+
+fn View.best_if_numbers_are_ids(self) -> List<Choice> {
   best = top(@choices())
   if best.all(choice => choice.fee == 0) { return best }
 

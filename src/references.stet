@@ -47,7 +47,7 @@ fn bare_number(id_words: [Text]) -> Text? {
 }
 
 // The words from `start` up to `end` read as the id of each of the documents.
-pub data Mention { start: Size, end: Size, documents: List<Size> }
+pub data Mention { start: Size, end: Size, documents: List<Size>, has_letters: Bool }
 
 // `is_own` says whether a document is the payer's.
 pub fn Ids.mentions(self, reference: Str, is_own: fn(Size) -> Bool) -> List<Mention> {
@@ -76,6 +76,11 @@ fn Reference.new(reference: Str) -> Reference {
   }
 }
 
+fn Reference.mention(self, start: Size, end: Size, take documents: List<Size>) -> Mention {
+  has_letters = not @texts[start..end].all(word => words.is_number(word))
+  Mention { start, end, documents, has_letters }
+}
+
 // An id may have a whole date or amount in it, but can't begin or end inside one.
 fn Reference.cuts_a_figure(self, start: Size, end: Size) -> Bool {
   @continues_figure[start] or @continues_figure.get(end) == true
@@ -96,7 +101,7 @@ fn Ids.longest_id(self, text: Reference, start: Size) -> Mention? {
   for end in reverse start + 1..min(start + @most_words, text.words.size) + 1 {
     if text.cuts_a_figure(start, end) { continue }
     if @by_words.get(text.texts[start..end]) is some(documents) {
-      return Mention { start, end, documents }
+      return text.mention(start, end, documents)
     }
   }
 
@@ -107,7 +112,7 @@ fn Ids.longest_id(self, text: Reference, start: Size) -> Mention? {
 fn Ids.own_number(self, text: Reference, at: Size, is_own: fn(Size) -> Bool) -> Mention? {
   if text.cuts_a_figure(at, at + 1) { return none }
   documents = (try @invoices_by_number.get(text.texts[at])).filter(position => is_own(position))
-  if documents.is_empty() { none } else { Mention { start: at, end: at + 1, documents } }
+  if documents.is_empty() { none } else { text.mention(at, at + 1, documents) }
 }
 
 // Finds the longest id that has lost or gained gaps, as INV-2026-001 has in INV2026001. The digits
@@ -117,7 +122,9 @@ fn Ids.respaced_id(self, text: Reference, start: Size) -> Mention? {
   for end in start + 1..text.words.size + 1 {
     spelling.add(text.texts[end - 1])
     if spelling.size > @longest_spelling or text.cuts_a_figure(start, end) { break }
-    if @by_spelling.get(spelling) is some(documents) { longest = Mention { start, end, documents } }
+    if @by_spelling.get(spelling) is some(documents) {
+      longest = text.mention(start, end, documents)
+    }
   }
 
   longest

@@ -51,6 +51,10 @@ fn receipt_block(receipt: Receipt, outcome: Outcome, ledger: Ledger) -> Text {
     :applied(allocation) => block.add(allocation_lines(1, receipt, allocation))
     :tied(tie) => {
       block.add(line(1, "These are equally well supported."))
+      if tie.options[0].evidence.doubt is some(doubt) {
+        block.add(line(1, "That's because {doubt.phrase}."))
+      }
+
       for index, option in tie.options {
         block.add(line(1, "Option {index + 1}") + option_lines(receipt, option, ledger))
       }

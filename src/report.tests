@@ -75,3 +75,18 @@ test "a payer can't forge a line of the report" {
   shown = text(settlement.settle(books))
   expect not shown.contains("\nAPPLIED") and not shown.contains("\u{1b}")
 }
+
+test "a tie between the readings of a number says so, and gives the decision for each" {
+  books = Books {
+    invoices: [invoice("INV-2027", 900), invoice("INV-2010", 500, due: 9)],
+    receipts: [receipt("R1", 500, "Rent January 2027")],
+  }
+
+  expect text(settlement.settle(books)).contains(
+    each(
+      "  That's because the reference gives only a number, which may not mean an invoice.\n",
+      "    Decision: R1,INV-2027=500.00,\n  Option 2\n",
+      "    Decision: R1,INV-2010=500.00,\n\n",
+    )
+  )
+}

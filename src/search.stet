@@ -1,5 +1,5 @@
 // Finds the best supported allocations of one receipt, given what is open in the ledger now.
-part fees, guessing, proofs/search
+part doubts, fees, guessing, proofs/search
 
 import ./allocation { OpenItem }
 import ./catalog { Catalog, Clues, DocumentIndex, credits_among }
@@ -45,7 +45,10 @@ pub fn Search.best(self, weakest: Strength) -> Shortlist? {
 
   // Guessing at credit is weaker evidence than the fee was, so it may have to wait for its turn.
   first = try best.options.first()
-  if first.evidence.strength().is_at_least(weakest) { best } else { none }
+  if not first.evidence.strength().is_at_least(weakest) { return none }
+
+  if @other_reading(first.evidence) is some(exact) { return best.tied_with(exact) }
+  best
 }
 
 // Ranks the allocations as though any shortfall within the allowance could be a fee.

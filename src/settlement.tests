@@ -695,3 +695,22 @@ test "a whole id isn't in doubt, and nor is a number that matches or has no exac
   expect run(rent_invoices(), [receipt("R1", amount, reference)], fee: 20)
     == ["INV-2027 payment {amount}"]
 }
+
+test "ids that have no letters are named by number alone, unless one with letters is named too" {
+  invoices = [invoice("2027", 900), invoice("2010", 500), invoice("A1", 700, due: 40)]
+  expect run(invoices, [receipt("R1", 500, "INV-2027")])
+    == ["tie: 2027 payment 500.00 | 2010 payment 500.00"]
+  expect run(invoices, [receipt("R1", 500, "2027 A1")]) == ["2027 payment 500.00"]
+  expect run(rent_invoices(), [receipt("R1", 500, "INV-2027, January 2027")])
+    == ["INV-2027 payment 500.00"]
+}
+
+test "both readings of a number are shown however few options are, and all of them are held" {
+  invoices = ["INV-2026", "INV-2027"].map(id => invoice(id, 900))
+    + ["A1", "A2", "A3"].map(id => invoice(id, 500))
+  receipts = [receipt("R1", 500, "2026 2027"), receipt("R2", 1, "A3", on: 34)]
+  settled = settle(Books { invoices, receipts }, Settings { options_shown: 2 })
+  expect show(settled.outcome("R1")) == "tie: INV-2026 payment 500.00 | A1 payment 500.00"
+  expect settled.outcome("R1") is :tied(tie) and tie.not_shown == 3
+  expect show(settled.outcome("R2")) == "contested: A3 by R1"
+}

@@ -1,6 +1,6 @@
 // Keeps the best supported allocations of one receipt.
 import ./allocation { OpenItem }
-import ./evidence { Evidence, Strength }
+import ./evidence { Doubt, Evidence, Strength }
 import ./holds { Demands }
 import ./outcome { Allocation }
 import ./records { OptionCount }
@@ -62,6 +62,32 @@ pub fn Shortlist.offer(edit self, take option: Allocation, items: [OpenItem]) {
   @demands.add_option(option.entries)
   if option.evidence.fit is :less_fee { @short_by_fee.push(copy items) }
   if @options.size < @options_shown { @options.push(option) } else { @not_shown += 1 }
+}
+
+// Makes one tie of the two readings of a bare number. The first option of each goes first, so that
+// both are shown however few options are.
+pub fn Shortlist.tied_with(self, other: Shortlist) -> Shortlist {
+  require not @options.is_empty() and not other.options.is_empty()
+  require @options_shown == other.options_shown
+  claim result.options.size >= 2
+  claim result.options.size + result.not_shown
+    == @options.size + @not_shown + other.options.size + other.not_shown
+
+  all = @options[..1] + other.options[..1] + @options[1..] + other.options[1..]
+  options = all.first_items(@options_shown).map(option => doubted(option, :bare_number))
+  var demands = @demands
+  demands.include(other.demands)
+  Shortlist {
+    weakest: @weakest,
+    options_shown: @options_shown,
+    options,
+    not_shown: @not_shown + other.not_shown + all.size - options.size,
+    demands,
+  }
+}
+
+fn doubted(option: Allocation, doubt: Doubt) -> Allocation {
+  Allocation { ..option, evidence: Evidence { ..option.evidence, doubt } }
 }
 
 // Hands over what each option settles, shown or not, if the options need a fee. They rank equally,
