@@ -714,3 +714,59 @@ test "both readings of a number are shown however few options are, and all of th
   expect settled.outcome("R1") is :tied(tie) and tie.not_shown == 3
   expect show(settled.outcome("R2")) == "contested: A3 by R1"
 }
+
+// Acme Inc and Acme Ltd each have three invoices that come to 600.00, and some that are far larger.
+fn namesakes(large_count: Size, paid: Receipt, search_limit: Size = 100_000) -> Text {
+  small: List<Amount> = [100, 200, 300, 9000, 110, 210, 280]
+  invoices = List.filled_by(
+    7,
+    at => invoice("A{at}", small[at], if at < 4 { "Acme Inc" } else { "Acme Ltd" }),
+  ) + List.filled_by(large_count, at => invoice("B{at}", 10_000, "Acme Ltd"))
+  settings = Settings { fee_allowance: 20, search_limit }
+  show(settle(Books { invoices, receipts: [paid] }, settings).outcome(paid.id))
+}
+
+const three_of_inc = "A0 payment 100.00, A1 payment 200.00, A2 payment 300.00"
+
+test "a match waits if the search limit may hide its equal for another customer" {
+  expect namesakes(82, receipt("R1", 600, payer: "ACME")) == "confirm: {three_of_inc}"
+}
+
+test "a match doesn't wait if every customer that the payer could be was searched that far" {
+  tie = "tie: {three_of_inc} | A4 payment 110.00, A5 payment 210.00, A6 payment 280.00"
+  expect namesakes(81, receipt("R1", 600, payer: "ACME")) == tie
+  expect namesakes(82, receipt("R1", 600, payer: "ACME"), 200_000) == tie
+  expect namesakes(82, receipt("R1", 600, payer: "ACME INC")) == three_of_inc
+  expect namesakes(82, receipt("R1", 9100, payer: "ACME"))
+    == "A0 payment 100.00, A3 payment 9000.00"
+}
+
+// The receipt names all 17 invoices, which are 100.00 each but for the oldest.
+fn seventeen(oldest: Amount, amount: Amount, search_limit: Size = 100_000) -> Text {
+  invoices = List.filled_by(
+    17,
+    at => invoice("INV-{1001 + at}", if at == 0 { oldest } else { 100 }, due: 30 + at),
+  )
+  receipts = [receipt("R1", amount, invoices.map(one => Text(one.id)).join(" "))]
+  show(
+    settle(Books { invoices, receipts }, Settings { fee_allowance: 20, search_limit }).outcome("R1")
+  )
+}
+
+fn hundreds_up_to(last: Int) -> Text {
+  List.filled_by(last - 1001, at => "INV-{1002 + at} payment 100.00").join(", ")
+}
+
+test "a part payment or a whole invoice's fee waits if the reference names too many to try" {
+  expect seventeen(55, 1600)
+    == "confirm: INV-1001 payment 55.00, {hundreds_up_to(1016)}, INV-1017 payment 45.00"
+  expect seventeen(15, 1600)
+    == "confirm: INV-1001 payment 15.00, {hundreds_up_to(1016)}, INV-1017 payment 85.00, INV-1017 fee 15.00"
+}
+
+test "a long reference doesn't wait if every choice was tried, or the amount is for all of it" {
+  expect seventeen(55, 1600, 200_000) == hundreds_up_to(1017)
+  expect seventeen(55, each(1655, 1700)) == "INV-1001 payment 55.00, {hundreds_up_to(1017)}"
+  expect seventeen(55, 1645)
+    == "INV-1001 payment 55.00, {hundreds_up_to(1016)}, INV-1017 payment 90.00, INV-1017 fee 10.00"
+}
