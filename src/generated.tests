@@ -156,6 +156,25 @@ fn short_books(seed: Int, is_renumbered: Bool) -> Books {
   books
 }
 
+// One receipt from a payer who could be either of two customers, whose documents are much alike.
+pub fn namesake_books(seed: Int) -> Books {
+  var rng = random.new(seed), books = Books {}
+  for customer in ["Acme Ltd", "Acme Inc"] {
+    for _ in 0..1 + rng.below(4) {
+      books.invoices.push(invoice("A{books.invoices.size}", tens(edit rng, 3), customer))
+    }
+
+    for _ in 0..pick(edit rng, [0, 2, 4]) {
+      books.credits.push(credit("C{books.credits.size}", pick(edit rng, [Amount(1), 1, 3]), customer))
+    }
+  }
+
+  named = rng.sample(books.invoices, min(pick(edit rng, [0, 0, 2, 5]), books.invoices.size))
+  amount = tens(edit rng, 5) - pick(edit rng, [Money(0), 2])
+  books.receipts = [receipt("R", amount, named.map(one => Text(one.id)).join(" "), "ACME")]
+  books
+}
+
 fn number(at: Int, is_renumbered: Bool) -> Int {
   if is_renumbered { 9 - at } else { at }
 }
