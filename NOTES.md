@@ -1,9 +1,7 @@
 # Notes
 
 ## Open questions
-- Should a match wait if the search limit may hide its equal? A payer such as ACME can be two customers, and each is searched as far as their own number of documents allows. So a combination for the smaller one is applied, even if the larger has an equally good one past the limit. So is a whole account. Likewise, one invoice less a fee is applied when an exact combination lies past the limit. Such a match could wait to be confirmed, at the cost of more decisions for large customers.
 - Should it be a tie when one mention reads as two of the payer's invoices, as 1042 does for INV-1042 and PRO-1042, or A1 for A1 and A-1? Today both are named, so a part payment goes to the older.
-- Should a reference that names more documents than the search limit reaches (16 by default) wait? Today it's paid oldest first even if some of them match exactly, and a small invoice that was left out can be written off whole as a fee.
 - Should a small receipt with no reference hold off a fee? Today 985.00 for an invoice of 1,000.00 is written off as 15.00 short, while 15.00 from the same customer is left unmatched.
 - Should MUELLER be Müller? Today only MULLER is.
 
@@ -19,6 +17,7 @@
 9. Unless I decide so, no fee is written off where credit notes that the receipt may use explain the shortfall exactly.
 10. No fee is written off on a combination guessed from the payer and amount alone until I confirm it.
 11. If I add the decision given for an allocation, exactly that allocation is applied, unless another decision needs the same documents or another receipt could pay its fee.
+12. The search limit never breaks a tie between two customers that a payer could be.
 
 ## Other rules
 - All amounts are in one currency with two decimal places.
@@ -45,7 +44,7 @@
 - Nothing that another receipt names is added to a reference. If another receipt names anything that the reference does, all that is added is credit in place of a fee.
 - An invoice isn't written off whole as a fee if the receipt is found to match without it.
 - Within one allocation, credit goes to the first invoices and the fee to the last. A smaller fee is no better evidence than a larger one.
-- A receipt that has to be confirmed is shown as that, and not as contested, even if another needs the same documents. A credit note that its reference names doesn't count as a guess.
+- A receipt that has to be confirmed is shown as that, and not as contested, even if another needs the same documents. A credit note that its reference names doesn't count as a guess, nor toward the size of a match that the search limit puts in doubt.
 - A decision's invoices and credit notes are used in the order given, and a shortfall within the allowance is a fee unless another receipt could pay it. A decision that names an unknown record or another customer's credit stops the run.
 - In a decision, `A=100` is the document with that very id if there is one, and otherwise 100.00 of A.
 - In a decision's line, an id with an amount may be percent-encoded, as in `A%3BB=10.00` for A;B, and then so may the receipt's. The report does that for an id that has a semicolon or a control character, or that looks encoded.

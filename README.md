@@ -84,6 +84,11 @@ Between receipts, the stronger goes first, and then the earlier. Receipts of the
 
 The search considers up to 100,000 combinations for a receipt, which `--search-limit` changes. That's every combination for a customer with 16 open documents, up to four at a time for 39, three for 84, two for 446, and one beyond that. The whole account is always tried. Step 10 is skipped unless every combination was tried, and step 3 unless every choice of the named documents was.
 
+Where the limit may hide an equal or better match, the allocation waits to be confirmed, and the report says that the limit is why. A tie stays a tie. These wait:
+- A match by payer and amount, if the payer could be another customer for whom the limit left untried any combination of that many documents or fewer.
+- Credit notes in place of a fee, if that fee tied with one for such a customer, and the limit left untried any combination of that many of their credit notes or fewer.
+- A part payment, or a fee as large as one of the invoices, where the reference names more open documents than the limit can try every choice of.
+
 ## What's proved and what's tested
 
 The proofs cover `settle`, for any records and settings, whenever it returns. That it never panics or overflows is only tested, also with totals near the limit of 2^63 cents.

@@ -1,5 +1,6 @@
 // Compares the matcher with the plain one in model.tests, on generated books.
 import ../matcher { settle }
+import ./evidence { Evidence }
 import ./generated { random_books, random_settings, seeds }
 import ./model { View }
 import ./model_turns { Ending }
@@ -84,6 +85,37 @@ test "a tie that is cut short shows as many as it may, counts the rest and chang
 // Counts the ways to choose from 1 to `most` of `count` things.
 fn combination_count(count: Size, most: Size) -> Int {
   List.filled_by(1 << count, mask => u64(mask).count_ones()).count(size => 1 <= size <= most)
+}
+
+// Says whether the limit leaves a doubt about the only best allocation of a namesake's receipt.
+fn is_in_doubt(books: Books, limit: Size, option: Allocation) -> Bool {
+  Evidence { reference, fit, guesses, .. } = option.evidence
+  papers = model.papers_of(books)
+  named = papers.filter(paper => books.receipts[0].reference.words().has(paper.id))
+  paid = papers.filter(paper => option.entries.any(entry => entry.invoice == paper.id))
+  fee: Money = option.entries.sum(entry => if entry.source is :fee { entry.amount } else { 0 })
+  others = papers.count(paper => paper.customer != paid[0].customer and not named.has(paper))
+
+  is_long = named.size > 1 and combination_count(named.size, named.size) > limit
+  is_cut = any size in 2..guesses + 1 { size < others and combination_count(others, size) > limit }
+  (is_long and (fit is :part_payment or paid.any(paper => paper.left <= fee)))
+    or (is_cut and reference is :names_none and fit.matches)
+}
+
+test "a receipt waits because of the search limit just when README.md says so" (first: u32) {
+  for seed in seeds(first) {
+    books = generated.namesake_books(seed)
+    for search_limit in [0, 3, 7, 20] {
+      option = match settle(books, Settings { ..unlimited(seed), search_limit }).outcome("R") {
+        :applied(only) | :unconfirmed(only) => only
+        else => continue
+      }
+
+      // Credit in place of a fee is left to the test of ties between two customers.
+      if option.evidence.reference is :names_part and option.evidence.fit is :exact { continue }
+      expect (option.evidence.doubt == :search_limit) == is_in_doubt(books, search_limit, option)
+    }
+  }
 }
 
 test "a low search limit misses an option of a tie only if it has too many combinations" (

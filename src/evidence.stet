@@ -48,6 +48,7 @@ pub fn timing(received: Date, issued: Date, due: Date) -> Timing {
 // Why an allocation can't be taken at its strength.
 pub table Doubt | phrase: Str {
   bare_number   | "the reference gives only a number, which may not mean an invoice"
+  search_limit  | "the search limit may hide a match that is as good or better"
 }
 
 pub data Evidence {
@@ -96,7 +97,9 @@ table strength_of(payer: Payer, reference: Reference, fit: Fit, is_one_guess: Bo
 pub fn Evidence.strength(self) -> Strength { strength_of(@payer, @reference, @fit, @guesses == 1) }
 
 // A round sum is often within a fee of some combination, and the records can't tell if it's chance.
-pub fn Evidence.needs_confirming(self) -> Bool { @strength() is :several_less_fee }
+pub fn Evidence.could_be_chance(self) -> Bool { @strength() is :several_less_fee }
+
+pub fn Evidence.needs_confirming(self) -> Bool { @could_be_chance() or @doubt == :search_limit }
 
 // A lower rank is better, and allocations of equal rank tie. No id or position has a part in it.
 pub type Rank = (Int, Bool, Bool, Int, Int)

@@ -165,7 +165,9 @@ pub fn namesake_books(seed: Int) -> Books {
     }
 
     for _ in 0..pick(edit rng, [0, 2, 4]) {
-      books.credits.push(credit("C{books.credits.size}", pick(edit rng, [Amount(1), 1, 3]), customer))
+      books.credits.push(
+        credit("C{books.credits.size}", pick(edit rng, [Amount(1), 1, 3]), customer)
+      )
     }
   }
 

@@ -46,7 +46,7 @@ pub type Outcome =
   | applied(Allocation)
   | tied(Tie)
   | contested(Contest)
-  | unconfirmed(Allocation)  // A guessed combination less a fee, which waits for a decision.
+  | unconfirmed(Allocation)  // It waits for a decision, and its evidence says why.
   | unmatched(NoMatch)
 
 // The entries that the ledger should have for a receipt with this outcome, or with none yet.

@@ -2,6 +2,7 @@
 import printf
 import unicode
 import ./decision_lines
+import ./evidence { Evidence }
 import ./ledger { Entry, Ledger }
 import ./outcome { Allocation, Outcome }
 import ./records { Money, Receipt }
@@ -72,7 +73,10 @@ fn receipt_block(receipt: Receipt, outcome: Outcome, ledger: Ledger) -> Text {
     }
     :unconfirmed(allocation) => {
       block.add(
-        line(1, "You have to confirm this with a decision, since it could match by chance.")
+        line(
+          1,
+          "You have to confirm this with a decision, since {why_confirm(allocation.evidence)}.",
+        )
       )
       block.add(option_lines(receipt, allocation, ledger))
     }
@@ -80,6 +84,13 @@ fn receipt_block(receipt: Receipt, outcome: Outcome, ledger: Ledger) -> Text {
   }
 
   block
+}
+
+fn why_confirm(evidence: Evidence) -> Text {
+  var reasons = List<Text>()
+  if evidence.could_be_chance() { reasons.push("it could match by chance") }
+  if evidence.doubt is some(doubt) { reasons.push(doubt.phrase) }
+  reasons.join(", and ")
 }
 
 // Shows an allocation that wasn't applied, and the line that would apply it.

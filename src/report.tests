@@ -1,4 +1,4 @@
-import ./records { Books, Settings }
+import ./records { Books, Money, Settings }
 import ./samples { credit, invoice, receipt }
 
 test "an applied receipt, and the accounts" {
@@ -89,4 +89,16 @@ test "a tie between the readings of a number says so, and gives the decision for
       "    Decision: R1,INV-2010=500.00,\n\n",
     )
   )
+}
+
+test "an allocation that waits because of the search limit says so" {
+  invoices = ["A1", "A2"].map(id => invoice(id, 50, "Acme Inc"))
+    + ["B1", "B2", "B3"].map(id => invoice(id, 500, "Acme Ltd"))
+  (amount, chance) = each((Money(100), ""), (99, "it could match by chance, and "))
+  books = Books { invoices, receipts: [receipt("R1", amount)] }
+  shown = text(settlement.settle(books, Settings { fee_allowance: 1, search_limit: 3 }))
+  expect shown.contains(
+    "with a decision, since {chance}the search limit may hide a match that is as good or better.\n"
+  )
+  expect shown.contains("    Decision: R1,A1=50.00;A2=50.00,\n")
 }

@@ -378,7 +378,7 @@ test "no fee is written off on a guessed combination that nobody has confirmed" 
   }
 }
 
-test "only a guessed combination less a fee has to be confirmed, and a decision does it" (
+test "only a chance match or the search limit calls for confirming, and a decision does it" (
   first: u32,
 ) {
   for seed in seeds(first) {
@@ -388,6 +388,7 @@ test "only a guessed combination less a fee has to be confirmed, and a decision 
       alone = Books { invoices: books.invoices, credits: books.credits, receipts: [paid] }
       :unconfirmed(shown) = settle(alone, settings).outcome(paid.id) else continue
       expect is_chance_match(alone, paid, shown)
+        or (shown.evidence.doubt == :search_limit and settings.search_limit < 100_000)
       decisions = [shown.decision()]
       expect settle(Books { ..alone, decisions }, settings).ledger.entries == shown.entries
     }

@@ -48,6 +48,10 @@ pub fn Search.best(self, weakest: Strength) -> Shortlist? {
   if not first.evidence.strength().is_at_least(weakest) { return none }
 
   if @other_reading(first.evidence) is some(exact) { return best.tied_with(exact) }
+  if best.options is [only] and @limit_may_hide_a_match(only, short_by_fee) {
+    best.doubt_search_limit()
+  }
+
   best
 }
 

@@ -770,3 +770,23 @@ test "a long reference doesn't wait if every choice was tried, or the amount is 
   expect seventeen(55, 1645)
     == "INV-1001 payment 55.00, {hundreds_up_to(1016)}, INV-1017 payment 90.00, INV-1017 fee 10.00"
 }
+
+test "credit in place of a fee waits if the limit may hide as much for a namesake's invoice" {
+  books = Books {
+    invoices: [invoice("A1", 100, "Acme Inc"), invoice("B1", 100, "Acme Ltd")],
+    receipts: [receipt("R", 98, "A1 B1")],
+    credits: ["C1", "C2"].map(id => credit(id, 1, "Acme Inc"))
+      + [credit("D1", 1, "Acme Ltd"), credit("D2", 1, "Acme Ltd"), credit("D3", 9, "Acme Ltd")],
+  }
+
+  expect settle(books, Settings { fee_allowance: 5 }).outcome("R") is :tied(_)
+  expect show(settle(books, Settings { fee_allowance: 5, search_limit: 3 }).outcome("R"))
+    == "confirm: A1 credit C1 1.00, A1 credit C2 1.00, A1 payment 98.00"
+}
+
+test "one invoice less a fee is applied even if an exact pair lies past the search limit" {
+  invoices = [invoice("A1", 101), invoice("A2", 60), invoice("A3", 40)]
+  books = Books { invoices, receipts: [receipt("R", 100)] }
+  expect show(settle(books, Settings { fee_allowance: 5, search_limit: 3 }).outcome("R"))
+    == "A1 payment 100.00, A1 fee 1.00"
+}

@@ -86,6 +86,14 @@ pub fn Shortlist.tied_with(self, other: Shortlist) -> Shortlist {
   }
 }
 
+// Has the only option wait to be confirmed.
+pub fn Shortlist.doubt_search_limit(edit self) {
+  require @options.size == 1
+  claim @options is [only] and only.evidence.needs_confirming()
+
+  @options = [doubted(@options[0], :search_limit)]
+}
+
 fn doubted(option: Allocation, doubt: Doubt) -> Allocation {
   Allocation { ..option, evidence: Evidence { ..option.evidence, doubt } }
 }
