@@ -1,9 +1,7 @@
 # Notes
 
 ## Open questions
-- Should it be a tie when one mention reads as two of the payer's invoices, as 1042 does for INV-1042 and PRO-1042, or A1 for A1 and A-1? Today both are named, so a part payment goes to the older.
-- Should a small receipt with no reference hold off a fee? Today 985.00 for an invoice of 1,000.00 is written off as 15.00 short, while 15.00 from the same customer is left unmatched.
-- Should MUELLER be Müller? Today only MULLER is.
+- Should one invoice less a fee wait if the payer could be two customers who each have an exact combination past the search limit? With a higher limit that is a tie between them, so rule 12 could be read to cover it. Today it's applied, as you settled for any exact combination past the limit. Neither side of the tie is chosen.
 
 ## Rules that must always hold
 1. Every cent of a receipt is accounted for: it equals what was applied plus what remains.

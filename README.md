@@ -51,7 +51,7 @@ fn main() {
 }
 ```
 
-`allocation.decision()` gives the decision that applies an allocation, to add to `Books.decisions`. Its amounts are in `caps`.
+`allocation.decision()` gives the decision that applies an allocation, to add to `Books.decisions`. Its amounts are in `caps`. `evidence.doubt` says if the search limit is why an allocation waits, or a bare number is why it ties.
 
 ## How evidence is ranked
 
@@ -89,6 +89,13 @@ Where the limit may hide an equal or better match, the allocation waits to be co
 - Credit notes in place of a fee, if that fee tied with one for such a customer, and the limit left untried any combination of that many of their credit notes or fewer.
 - A part payment, or a fee as large as one of the invoices, where the reference names more open documents than the limit can try every choice of.
 
+## Limits
+
+- One invoice less a fee is applied even if an exact combination lies past the search limit.
+- A mention that reads as two of the payer's invoices names both, as 1042 does INV-1042 and PRO-1042. A part payment then goes to the older.
+- A receipt that names nothing doesn't hold off a fee. 985.00 for an invoice of 1,000.00 is written off as 15.00 short, even if 15.00 with no reference is left unmatched.
+- MUELLER isn't Müller, though MULLER is.
+
 ## What's proved and what's tested
 
 The proofs cover `settle`, for any records and settings, whenever it returns. That it never panics or overflows is only tested, also with totals near the limit of 2^63 cents.
@@ -114,8 +121,8 @@ The proofs cover `settle`, for any records and settings, whenever it returns. Th
 
 Those three take as given what a reference or a decision names, and which customer a payer is. Reading those is only tested.
 
-**Ties are proved in two steps only.** An allocation that is found and ranks with the best so far is kept or counted beside it, and a receipt whose search ends with several is left unresolved with those options. It's only tested that the search finds every equally good allocation within its limit and passes them on, that they're ranked as described above, and that the balances still have room for each option.
+**Ties are proved in two steps only.** An allocation that is found and ranks with the best so far is kept or counted beside it, and a receipt whose search ends with several is left unresolved with those options. It's only tested that the search finds every equally good allocation within its limit and passes them on, that they're ranked as described above, that the two readings of a number make a tie, and that the balances still have room for each option.
 
-**Only tested.** A matcher would keep all of the above if it applied nothing, paid the wrong customer's invoice, ignored a decision, or took a fee on an invoice that stays open. So which invoices are paid rests on tests. Besides examples, there's a slow, plain matcher that tries every subset. On small generated books with references, credit notes, fees and decisions, every receipt has to end the same way in both, with the same options. The plain one has no search limit, so another test checks that a low limit hides only the options of a tie that are past it. The reasons, reading CSV and printing the report are tested too.
+**Only tested.** A matcher would keep all of the above if it applied nothing, paid the wrong customer's invoice, ignored a decision, or took a fee on an invoice that stays open. So which invoices are paid rests on tests. Besides examples, there's a slow, plain matcher that tries every subset. On small generated books with references, credit notes, fees and decisions, every receipt has to end the same way in both, with the same options. The plain one has no search limit, so other tests check that a low limit hides only the options of a tie that are past it, never breaks a tie between two customers, and has a receipt wait just when it should. That an allocation's decision applies just that allocation is tested on those books too, and so is reading its line back, with odd characters in the ids. The reasons, reading CSV and printing the report are tested too.
 
 100,000 invoices and as many receipts take about four seconds. Receipts with no references cost more. For one customer, the time grows with their invoices times those receipts: 10,000 of each take six seconds if the amounts match, and a minute if they don't. So does memory, if the invoices are identical and the receipts came on one day: 2,000 of each take 400 MB, and 4,000 take 1.5 GB. A receipt that ties among thousands of combinations takes about 25 ms. Each fee is checked against its customer's open credit notes, so 100,000 fees from one customer with 1,000 of them take five seconds.

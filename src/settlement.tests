@@ -790,3 +790,18 @@ test "one invoice less a fee is applied even if an exact pair lies past the sear
   expect show(settle(books, Settings { fee_allowance: 5, search_limit: 3 }).outcome("R"))
     == "A1 payment 100.00, A1 fee 1.00"
 }
+
+test "a mention that reads as two of the payer's invoices names both" {
+  invoices = [invoice("INV-1042", 500, due: 20), invoice("PRO-1042", 500)]
+  expect run(invoices, [receipt("R", 600, "1042")])
+    == ["INV-1042 payment 500.00, PRO-1042 payment 100.00"]
+}
+
+test "a receipt that names nothing doesn't hold off a fee" {
+  expect run_1001([for_1001("R1", 985), receipt("R2", 15, on: 34)]) == [paid_less_fee, "no_fit"]
+}
+
+test "MUELLER isn't Müller" {
+  expect run([invoice("A1", 500, "Müller")], [receipt("R", 500, payer: "MUELLER")])
+    == ["unknown_payer"]
+}
