@@ -125,4 +125,4 @@ Those three take as given what a reference or a decision names, and which custom
 
 **Only tested.** A matcher would keep all of the above if it applied nothing, paid the wrong customer's invoice, ignored a decision, or took a fee on an invoice that stays open. So which invoices are paid rests on tests. Besides examples, there's a slow, plain matcher that tries every subset. On small generated books with references, credit notes, fees and decisions, every receipt has to end the same way in both, with the same options. The plain one has no search limit, so other tests check that a low limit hides only the options of a tie that are past it, never breaks a tie between two customers, and has a receipt wait just when it should. That an allocation's decision applies just that allocation is tested on those books too, and so is reading its line back, with odd characters in the ids. The reasons, reading CSV and printing the report are tested too.
 
-100,000 invoices and as many receipts take about four seconds. Receipts with no references cost more. For one customer, the time grows with their invoices times those receipts: 10,000 of each take six seconds if the amounts match, and a minute if they don't. So does memory, if the invoices are identical and the receipts came on one day: 2,000 of each take 400 MB, and 4,000 take 1.5 GB. A receipt that ties among thousands of combinations takes about 25 ms. Each fee is checked against its customer's open credit notes, so 100,000 fees from one customer with 1,000 of them take five seconds.
+100,000 invoices and as many receipts take about four seconds. Receipts with no references cost more. For one customer, the time grows with their invoices times those receipts: 10,000 of each take six seconds if the amounts match, and a minute if they don't. So does memory, if the invoices are identical and the receipts came on one day: 2,000 of each take 400 MB, and 4,000 take 1.5 GB. A receipt that names its invoices by number alone and doesn't match them costs about as much as one with no reference, since its exact match is looked for: 10,000 for one customer take three seconds. A receipt that ties among thousands of combinations takes about 25 ms. Each fee is checked against its customer's open credit notes, so 100,000 fees from one customer with 1,000 of them take five seconds.
