@@ -1,13 +1,13 @@
 # Notes
 
 ## Open questions
-- Should one invoice less a fee wait if the payer could be two customers who each have an exact combination past the search limit? With a higher limit that is a tie between them, so rule 12 could be read to cover it. Today it's applied, as you settled for any exact combination past the limit. Neither side of the tie is chosen.
+- Should a posted receipt be listed as unmatched when its decision can apply nothing, because the invoices are paid? Today it's only under `POSTED`, with what remains. Otherwise each old decision for an overpayment would be listed every month.
 
 ## Rules that must always hold
 1. Every cent of a receipt is accounted for: it equals what was applied plus what remains.
 2. Every cent of an invoice is accounted for: it equals its payments, credits, fees and unpaid balance, and it's never overpaid.
 3. No credit is spent twice, or given to another customer.
-4. No receipt has more written off as a bank fee than the allowance that I set, which is one fixed amount for each receipt.
+4. No receipt has more written off as a bank fee than the allowance that I set, which is one fixed amount for each receipt. This rule and 8 to 10 are for new fees, and a posted fee stands.
 5. When two different allocations are equally well supported, the receipt stays unresolved, and I'm shown both.
 6. The order of the records makes no difference to the answer.
 7. Every receipt comes with a reason for what was done with it.
@@ -15,7 +15,12 @@
 9. Unless I decide so, no fee is written off where credit notes that the receipt may use explain the shortfall exactly.
 10. No fee is written off on a combination guessed from the payer and amount alone until I confirm it.
 11. If I add the decision given for an allocation, exactly that allocation is applied, unless another decision needs the same documents or another receipt could pay its fee.
-12. The search limit never breaks a tie between two customers that a payer could be.
+12. The search limit never breaks a tie between two customers that a payer could be. But one invoice less a fee is applied, even if each has an exact combination past the limit.
+13. No run changes or drops a posted entry, whatever records, decisions or options come later.
+14. No cent is posted twice. Posted and new entries together never exceed a receipt, invoice or credit note, and every account still adds up.
+15. A journal that the program has just written is accepted with the same records and decisions, and with any new records added.
+16. A run that fails posts nothing, and one that's killed posts all of its batch or none.
+17. What remains of a posted receipt is applied only by a decision, and never with a fee.
 
 ## Other rules
 - All amounts are in one currency with two decimal places.
@@ -46,3 +51,10 @@
 - A decision's invoices and credit notes are used in the order given, and a shortfall within the allowance is a fee unless another receipt could pay it. A decision that names an unknown record or another customer's credit stops the run.
 - In a decision, `A=100` is the document with that very id if there is one, and otherwise 100.00 of A.
 - In a decision's line, an id with an amount may be percent-encoded, as in `A%3BB=10.00` for A;B, and then so may the receipt's. The report does that for an id that has a semicolon or a control character, or that looks encoded.
+- A batch is a whole number from 1. The order of the journal's rows makes no difference, and the report lists a receipt's posted entries by batch and then by invoice.
+- A receipt is posted while any of its rows is left, even if that's only a fee or a credit.
+- The decision of a posted receipt is checked like any other. It counts as naming only the documents that it could still take from, and nothing if none of those is an invoice.
+- What remains of a posted receipt holds off another's fee as a receipt of that amount would, if its decision names the invoice.
+- A receipt could have paid a posted fee if it would have held that fee off: it's no larger, and names any invoice that the fee's receipt is posted to.
+- New rows of the journal end as its last complete line does, in LF or CR LF.
+- If the journal changes during a run with `--post`, as when two run at once, that run posts nothing and exits with 3.
