@@ -48,8 +48,8 @@ pub type Ledger = ledger.Ledger
 pub type InvoiceAccount = ledger.InvoiceAccount
 pub type ReceiptAccount = ledger.ReceiptAccount
 pub type CreditAccount = ledger.CreditAccount
-pub type Entry = ledger.Entry
-pub type Source = ledger.Source
+pub type Entry = records.Entry
+pub type Source = records.Source
 pub type Refusal = ledger.Refusal
 
 // Why books can be refused.

@@ -1,7 +1,7 @@
 // Divides a receipt among invoices and credit notes that have already been chosen.
 import ./catalog { Document }
-import ./ledger { Entry, Ledger, Source, cents_from }
-import ./records { Amount, Balance, DocumentKind, Money, Receipt }
+import ./ledger { Ledger, cents_from }
+import ./records { Amount, Balance, DocumentKind, Entry, Money, Receipt, Source }
 
 // A document with something left on it.
 pub data OpenItem { document: Frozen<Document>, balance: Amount }

@@ -3,10 +3,10 @@ part proofs/catalog
 
 import time { Date }
 import ./fee_rules { could_pay }
-import ./ledger { Entry, cents_from }
+import ./ledger { cents_from }
 import ./payers
 import ./records {
-  Amount, Balance, Books, CreditNote, Decision, DocumentKind, Invoice, Money, Receipt,
+  Amount, Balance, Books, CreditNote, Decision, DocumentKind, Entry, Invoice, Money, Receipt,
 }
 import ./references
 

@@ -5,8 +5,8 @@
 import time { Date }
 import ./catalog { Catalog, Clues, Document, credits_among }
 import ./combinations
-import ./ledger { Entry, Ledger, cents_from }
-import ./records { DocumentKind }
+import ./ledger { Ledger, cents_from }
+import ./records { DocumentKind, Entry }
 
 // If the entries of this receipt write off a fee, they break none of the rules below.
 pub spec fn is_fair(

@@ -1,9 +1,9 @@
 // Keeps what unresolved receipts might need from being given to others, so that a person can still
 // choose any of the allocations that they're shown.
 import ./allocation
-import ./ledger { Entry, Ledger, cents_taken }
+import ./ledger { Ledger, cents_taken }
 import ./outcome { Rival }
-import ./records { DocumentKind, Money }
+import ./records { DocumentKind, Entry, Money }
 
 pub type DocumentKey = (DocumentKind, Text)
 

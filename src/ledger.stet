@@ -3,15 +3,9 @@
 part proofs/ledger
 
 import ./records {
-  Amount, Balance, Books, CreditNote, DocumentKind, Invoice, Money, Receipt, RecordKind,
-  has_same_records, has_unique_ids,
+  Amount, Balance, Books, CreditNote, DocumentKind, Entry, Invoice, Money, Receipt, RecordKind,
+  Source, has_same_records, has_unique_ids,
 }
-
-// What reduces an invoice: the receipt's money, a fee that the bank took from it, or a credit note.
-pub type Source = payment | fee | credit(Text)
-
-// One amount that is set against an invoice when a receipt is applied.
-pub data Entry { receipt: Text, invoice: Text, source: Source, amount: Amount }
 
 pub data InvoiceAccount {
   invoice: Invoice,

@@ -1,7 +1,6 @@
 // What can become of a receipt.
 import ./evidence { Evidence }
-import ./ledger { Entry }
-import ./records { Cap, Decision, DocumentKind, Money }
+import ./records { Cap, Decision, DocumentKind, Entry, Money }
 
 pub data Allocation { entries: List<Entry>, evidence: Evidence }
 
@@ -50,6 +49,6 @@ pub type Outcome =
   | unmatched(NoMatch)
 
 // The entries that the ledger should have for a receipt with this outcome, or with none yet.
-pub spec fn posted(outcome: Outcome?) -> [Entry] {
+pub spec fn applied_entries(outcome: Outcome?) -> [Entry] {
   if outcome is some(:applied(allocation)) { allocation.entries } else { [] }
 }

@@ -33,6 +33,12 @@ pub data Decision {
 // than that were open, so an invoice's covers payment, credit and fee together.
 pub data Cap { kind: DocumentKind, id: Text, amount: Amount }
 
+// What reduces an invoice: the receipt's money, a fee that the bank took from it, or a credit note.
+pub type Source = payment | fee | credit(Text)
+
+// One amount that is set against an invoice when a receipt is applied.
+pub data Entry { receipt: Text, invoice: Text, source: Source, amount: Amount }
+
 pub data Books {
   invoices: List<Invoice> = [],
   receipts: List<Receipt> = [],

@@ -3,9 +3,9 @@ import printf
 import unicode
 import ./decision_lines
 import ./evidence { Evidence }
-import ./ledger { Entry, Ledger }
+import ./ledger { Ledger }
 import ./outcome { Allocation, Outcome }
-import ./records { Money, Receipt }
+import ./records { Entry, Money, Receipt }
 import ./settlement { Settlement }
 
 table Section | title: Str {

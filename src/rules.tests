@@ -4,9 +4,10 @@ import time
 import ../matcher { Settlement, report_text, settle }
 import ./evidence { Evidence, Strength }
 import ./generated { pick, random_books, random_settings, seeds, tens }
-import ./ledger { Entry }
 import ./outcome { Allocation, NoMatch, Outcome }
-import ./records { Amount, Books, Cap, CreditNote, Decision, Invoice, Money, Receipt, Settings }
+import ./records {
+  Amount, Books, Cap, CreditNote, Decision, Entry, Invoice, Money, Receipt, Settings,
+}
 import ./samples { credit, invoice, receipt, show_entries }
 
 fn sum_where(entries: [Entry], counts: fn(Entry) -> Bool) -> Money {

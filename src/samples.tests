@@ -1,7 +1,6 @@
 // Short ways to write records in tests. Days are counted from 1 January 2027.
 import time { Date }
-import ./ledger { Entry }
-import ./records { Amount, CreditNote, Invoice, Receipt }
+import ./records { Amount, CreditNote, Entry, Invoice, Receipt }
 
 pub fn day(number: Int) -> Date {
   Date.of(2027, 1, 1)?.plus_days(number) else panic("the tests use days near 2027")

@@ -6,10 +6,11 @@ import ./decisions { InvalidDecision }
 import ./evidence { Strength }
 import ./fee_rules { fees_stay_fair, is_fair, keeps_fair }
 import ./holds { Demands, DocumentKey, Holds }
-import ./ledger { DuplicateId, Entry, Ledger }
-import ./outcome { Allocation, Contest, Outcome, Tie, posted }
+import ./ledger { DuplicateId, Ledger }
+import ./outcome { Allocation, Contest, Outcome, Tie, applied_entries }
 import ./records {
-  Amount, Books, Money, Receipt, Settings, has_countable_total, has_same_records, has_unique_ids,
+  Amount, Books, Entry, Money, Receipt, Settings, has_countable_total, has_same_records,
+  has_unique_ids,
 }
 import ./search { Search }
 import ./shortlist { Shortlist }
@@ -33,7 +34,7 @@ pub spec fn Settlement.shows_the_ledger(self) -> Bool {
 
 spec fn agree(outcomes: Map<Text, Outcome>, ledger: Ledger) -> Bool {
   every id, _ in outcomes { ledger.receipts.has(id) } and every id: Text {
-    ledger.entries.filter(entry => entry.receipt == id) == posted(outcomes.get(id))
+    ledger.entries.filter(entry => entry.receipt == id) == applied_entries(outcomes.get(id))
   }
 }
 
