@@ -12,6 +12,8 @@ import ./src/records
 import ./src/report
 import ./src/settlement
 
+
+
 // What goes in.
 pub type Books = records.Books
 pub type Invoice = records.Invoice
@@ -19,6 +21,8 @@ pub type Receipt = records.Receipt
 pub type CreditNote = records.CreditNote
 pub type Decision = records.Decision
 pub type Cap = records.Cap
+pub type Posting = records.Posting
+pub type Batch = records.Batch
 pub type Settings = records.Settings
 pub type Money = records.Money
 pub type Amount = records.Amount

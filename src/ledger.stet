@@ -1,10 +1,10 @@
-// The accounts of one run. Money moves only through `Ledger.post`, so the claims here hold whatever
-// the matching code proposes.
+// The accounts of one run. Money moves only through `move_money`, so the claims here hold whatever
+// the journal has, and whatever the matching code proposes.
 part proofs/ledger
 
 import ./records {
-  Amount, Balance, Books, CreditNote, DocumentKind, Entry, Invoice, Money, Receipt, RecordKind,
-  Source, has_same_records, has_unique_ids,
+  Amount, Balance, Books, CreditNote, DocumentKind, Entry, Invoice, Money, Posting, Receipt,
+  RecordKind, Source, has_same_records, has_unique_ids,
 }
 
 pub data InvoiceAccount {
@@ -21,55 +21,69 @@ pub data ReceiptAccount {
   applied: Balance = 0,
   remaining: Balance,
   fees: Balance = 0,
+  posted: List<Posting> = [],
+  opening: Balance,  // What remained after the posted entries, when the run began.
 }
+
+pub fn ReceiptAccount.is_posted(self) -> Bool { not @posted.is_empty() }
 
 pub data CreditAccount { credit: CreditNote, used: Balance = 0, remaining: Balance }
 
-// Each Map's key is the record's id.
+// Each Map's key is the record's id. The accounts include both lists of entries.
 pub type Ledger {
   pub readonly fee_allowance: Balance,
   pub readonly invoices: Map<Text, InvoiceAccount>,
   pub readonly receipts: Map<Text, ReceiptAccount>,
   pub readonly credits: Map<Text, CreditAccount>,
-  pub readonly entries: List<Entry> = [],
+  pub readonly posted: List<Posting> = [],  // These come from the journal.
+  pub readonly entries: List<Entry> = [],   // These are new in this run.
 }
   // Each invoice equals its payments, credits, fees and unpaid balance.
   claim every id, account in @invoices {
+    all = all_entries(@posted, @entries)
     account.invoice.amount == account.paid + account.credited + account.fees + account.unpaid
-      and account.paid.units
-        == @entries.sum(e => cents_if(e.invoice == id and e.source is :payment, e))
+      and account.paid.units == all.sum(e => cents_if(e.invoice == id and e.source is :payment, e))
       and account.credited.units
-        == @entries.sum(e => cents_if(e.invoice == id and e.source is :credit(_), e))
-      and account.fees.units == @entries.sum(e => cents_if(e.invoice == id and e.source is :fee, e))
+        == all.sum(e => cents_if(e.invoice == id and e.source is :credit(_), e))
+      and account.fees.units == all.sum(e => cents_if(e.invoice == id and e.source is :fee, e))
   }
   // Each receipt equals what was applied plus what remains.
   claim every id, account in @receipts {
     account.receipt.amount == account.applied + account.remaining
-      and account.applied.units
-        == @entries.sum(e => cents_if(e.receipt == id and e.source is :payment, e))
+      and account.applied.units == cents_paid(all_entries(@posted, @entries), id, :payment)
+      and account.opening.units == account.remaining.units + cents_paid(@entries, id, :payment)
   }
-  // A receipt's fees are within the allowance.
+  // A receipt's new fees are within the allowance, and a posted receipt has none.
   claim every id, account in @receipts {
-    account.fees <= @fee_allowance
-      and account.fees.units == @entries.sum(e => cents_if(e.receipt == id and e.source is :fee, e))
+    account.fees.units == cents_paid(all_entries(@posted, @entries), id, :fee)
+      and account.posted == @posted.filter(posting => posting.entry.receipt == id)
+      and if account.is_posted() {
+        cents_paid(@entries, id, :fee) == 0
+      } else {
+        account.fees <= @fee_allowance
+      }
   }
   // No credit is spent twice.
   claim every id, account in @credits {
     account.credit.amount == account.used + account.remaining
-      and account.used.units == @entries.sum(e => cents_if(e.source == :credit(id), e))
+      and account.used.units == cents_from(all_entries(@posted, @entries), :credit(id))
   }
   // No money comes from nowhere, or goes nowhere.
-  claim every entry in @entries {
+  claim every entry in all_entries(@posted, @entries) {
     @invoices.has(entry.invoice) and @receipts.has(entry.receipt)
   }
   // No credit is given to another customer.
-  claim every entry in @entries {
+  claim every entry in all_entries(@posted, @entries) {
     if entry.source is :credit(id) {
       @credits.get(id) is some(from)
         and @invoices.get(entry.invoice) is some(to)
         and from.credit.customer == to.invoice.customer
     }
   }
+
+spec fn all_entries(posted: [Posting], entries: [Entry]) -> [Entry] {
+  posted.map(posting => posting.entry) + entries
+}
 
 pub spec fn cents_if(counts: Bool, entry: Entry) -> Int {
   if counts { entry.amount.units } else { 0 }
@@ -149,7 +163,8 @@ fn open_receipts(receipts: [Receipt]) -> Map<Text, ReceiptAccount> fails Duplica
   claim succeeds == receipts.all_distinct(receipt => receipt.id)
   claim if succeeds {
     holds_receipts(result, receipts) and every _, account in result {
-      account == ReceiptAccount { receipt: account.receipt, remaining: account.receipt.amount }
+      amount = account.receipt.amount
+      account == ReceiptAccount { receipt: account.receipt, remaining: amount, opening: amount }
     }
   }
 
@@ -159,7 +174,11 @@ fn open_receipts(receipts: [Receipt]) -> Map<Text, ReceiptAccount> fails Duplica
       and receipts[..at].all_distinct(one => one.id)
 
     if accounts.has(receipt.id) { fail DuplicateId { kind: :receipt, id: receipt.id } }
-    accounts[receipt.id] = ReceiptAccount { receipt, remaining: receipt.amount }
+    accounts[receipt.id] = ReceiptAccount {
+      receipt,
+      remaining: receipt.amount,
+      opening: receipt.amount,
+    }
   }
 
   accounts
@@ -184,13 +203,16 @@ fn open_credits(credits: [CreditNote]) -> Map<Text, CreditAccount> fails Duplica
   accounts
 }
 
-pub type Refusal =
-  | unknown_record
-  | invoice_overpaid
-  | receipt_overspent
-  | fee_too_large
-  | credit_overspent
-  | another_customers_credit
+pub table Refusal          | phrase: Str {
+  unknown_record           | "names a receipt, invoice or credit note that doesn't exist"
+  invoice_overpaid         | "takes more than is left of the invoice"
+  receipt_overspent        | "takes more than is left of the receipt"
+  fee_too_large            | "writes off more than is allowed"
+  credit_overspent         | "takes more than is left of the credit note"
+  another_customers_credit | "uses another customer's credit note"
+  different_date           | "has a different date from the receipt"
+  different_customer       | "has a different customer from the invoice"
+}
 
 // The ledgers have accounts for the same records, and the same allowance.
 pub spec fn Ledger.has_same_terms(self, other: Ledger) -> Bool {
@@ -236,7 +258,7 @@ pub spec fn Ledger.has_room_for(self, entries: [Entry]) -> Bool {
     }
     and every id, account in @receipts {
       cents_paid(entries, id, :payment) <= account.remaining.units
-        and cents_paid(entries, id, :fee) <= @fee_allowance.units - account.fees.units
+        and cents_paid(entries, id, :fee) <= account.fee_room(@fee_allowance).units
     }
 }
 
@@ -272,6 +294,43 @@ pub fn Ledger.post(edit self, entry: Entry) fails Refusal {
 
   edit to = @invoices.get(entry.invoice) else fail Refusal.unknown_record
   edit from = @receipts.get(entry.receipt) else fail Refusal.unknown_record
+  if entry.source is :fee and entry.amount > from.fee_room(@fee_allowance) {
+    fail Refusal.fee_too_large
+  }
+
+  move_money(entry, edit to, edit from, edit @credits)
+  @entries.push(entry)
+}
+
+// How much more may be written off for this receipt.
+pub fn ReceiptAccount.fee_room(self, allowance: Balance) -> Money {
+  if @is_posted() { 0 } else { allowance - @fees }
+}
+
+// Records an entry of the journal, or fails and changes nothing. A fee stands whatever the
+// allowance is now.
+fn Ledger.bring_forward(edit self, posting: Posting) fails Refusal {
+  require @entries.is_empty()
+  claim if succeeds { @posted == old @posted + [posting] } else { identical(self, old self) }
+  claim @entries.is_empty() and @has_same_terms(old self)
+
+  edit to = @invoices.get(posting.entry.invoice) else fail Refusal.unknown_record
+  edit from = @receipts.get(posting.entry.receipt) else fail Refusal.unknown_record
+  if posting.date != from.receipt.date { fail Refusal.different_date }
+  if posting.customer != to.invoice.customer { fail Refusal.different_customer }
+
+  move_money(posting.entry, edit to, edit from, edit @credits)
+  from.opening = from.remaining
+  from.posted.push(posting)
+  @posted.push(posting)
+}
+
+fn move_money(
+  entry: Entry,
+  edit to: InvoiceAccount,
+  edit from: ReceiptAccount,
+  edit credits: Map<Text, CreditAccount>,
+) fails Refusal {
   amount = entry.amount
   if amount > to.unpaid { fail Refusal.invoice_overpaid }
 
@@ -283,12 +342,11 @@ pub fn Ledger.post(edit self, entry: Entry) fails Refusal {
       to.paid += amount
     }
     :fee => {
-      if amount > @fee_allowance - from.fees { fail Refusal.fee_too_large }
       from.fees += amount
       to.fees += amount
     }
     :credit(id) => {
-      edit note = @credits.get(id) else fail Refusal.unknown_record
+      edit note = credits.get(id) else fail Refusal.unknown_record
       if note.credit.customer != to.invoice.customer { fail Refusal.another_customers_credit }
       if amount > note.remaining { fail Refusal.credit_overspent }
       note.remaining -= amount
@@ -298,5 +356,4 @@ pub fn Ledger.post(edit self, entry: Entry) fails Refusal {
   }
 
   to.unpaid -= amount
-  @entries.push(entry)
 }

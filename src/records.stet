@@ -39,6 +39,11 @@ pub type Source = payment | fee | credit(Text)
 // One amount that is set against an invoice when a receipt is applied.
 pub data Entry { receipt: Text, invoice: Text, source: Source, amount: Amount }
 
+pub type Batch = Int where it >= 1, "must be at least 1"
+
+// An entry in the journal. The date is its receipt's, and the customer is its invoice's.
+pub data Posting { batch: Batch, date: Date, customer: Text, entry: Entry }
+
 pub data Books {
   invoices: List<Invoice> = [],
   receipts: List<Receipt> = [],

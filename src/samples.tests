@@ -1,6 +1,6 @@
 // Short ways to write records in tests. Days are counted from 1 January 2027.
 import time { Date }
-import ./records { Amount, CreditNote, Entry, Invoice, Receipt }
+import ./records { Amount, Batch, CreditNote, Entry, Invoice, Posting, Receipt, Source }
 
 pub fn day(number: Int) -> Date {
   Date.of(2027, 1, 1)?.plus_days(number) else panic("the tests use days near 2027")
@@ -23,6 +23,18 @@ pub fn receipt(
 
 pub fn credit(id: Str, amount: Amount, customer: Str = "Acme", issued: Int = 0) -> CreditNote {
   CreditNote { id, customer, issued: day(issued), amount }
+}
+
+// An entry of a receipt that came on the usual day.
+pub fn posting(
+  receipt_id: Str,
+  invoice_id: Str,
+  amount: Amount,
+  source: Source = :payment,
+  batch: Batch = 1,
+) -> Posting {
+  entry = Entry { receipt: receipt_id, invoice: invoice_id, source, amount }
+  Posting { batch, date: day(30), customer: "Acme", entry }
 }
 
 // Writes entries as in "A credit C 20.00, A payment 80.00".
