@@ -12,8 +12,6 @@ import ./src/records
 import ./src/report
 import ./src/settlement
 
-
-
 // What goes in.
 pub type Books = records.Books
 pub type Invoice = records.Invoice
@@ -59,15 +57,17 @@ pub type Refusal = ledger.Refusal
 // Why books can be refused.
 pub type DuplicateId = ledger.DuplicateId
 pub type RecordKind = records.RecordKind
+pub type InvalidPosting = ledger.InvalidPosting
 pub type InvalidDecision = decisions.InvalidDecision
 pub type Problem = decisions.Problem
 pub type TotalTooLarge = settlement.TotalTooLarge
 
 // Proposes an allocation for each receipt that has a clear one, and leaves the rest unapplied.
 pub fn settle(books: Books, settings: Settings = Settings {}) -> Settlement
-    fails DuplicateId | InvalidDecision | TotalTooLarge {
-  // Books with no decisions, which can name what isn't there, are only refused for these reasons.
-  claim if books.decisions.is_empty() {
+    fails DuplicateId | InvalidPosting | InvalidDecision | TotalTooLarge {
+  // Decisions and posted entries can name what isn't there. Books with neither are only refused for
+  // these reasons.
+  claim if books.decisions.is_empty() and books.posted.is_empty() {
     succeeds == (records.has_unique_ids(books) and records.has_countable_total(books, settings))
   }
 
@@ -76,6 +76,9 @@ pub fn settle(books: Books, settings: Settings = Settings {}) -> Settlement
   claim if succeeds {
     result.ledger.has_records(books) and result.ledger.fee_allowance == settings.fee_allowance
   }
+
+  // No posted entry is changed or dropped, and the accounts count each of them once.
+  claim if succeeds { is_permutation(result.ledger.posted, books.posted) }
 
   // What is shown for each receipt is what the ledger did with it.
   claim if succeeds { result.shows_the_ledger() }

@@ -26,6 +26,7 @@ fn ending(outcome: Outcome) -> Ending {
     :contested(contest) => Ending { status: :contested, options: [lines(contest.allocation)] }
     :unconfirmed(chosen) => Ending { status: :unconfirmed, options: [lines(chosen)] }
     :unmatched(_) => Ending { status: :unmatched }
+    :posted => Ending { status: :posted }
   }
 }
 

@@ -17,7 +17,7 @@ fn expect_lines_to_read_back(books: Books, settings: Settings) {
     :tied(tie) => tie.options
     :contested(contest) => [contest.allocation]
     :unconfirmed(allocation) => [allocation]
-    :applied(_) | :unmatched(_) => []
+    :applied(_) | :unmatched(_) | :posted => []
   })
 
   pasted = "receipt,invoices,credits\n{printed_lines(settled).join("\n")}"

@@ -122,21 +122,43 @@ DuplicateId is Shown {
   fn text(self) -> Text { "more than one {@kind.noun} has the id {@id}" }
 }
 
-// Opens an account for each record, in the order given, with nothing applied.
-pub fn Ledger.open(books: Books, fee_allowance: Balance) -> Ledger fails DuplicateId {
-  claim succeeds == has_unique_ids(books)
+pub data InvalidPosting { posting: Posting, problem: Refusal }
+
+InvalidPosting is Shown {
+  fn text(self) -> Text {
+    Posting { batch, entry, .. } = @posting
+    "the entry posted for {entry.receipt} to {entry.invoice} in batch {batch} {@problem.phrase}"
+  }
+}
+
+// Opens an account for each record, in the order given, with only the posted entries applied.
+pub fn Ledger.open(books: Books, fee_allowance: Balance) -> Ledger
+    fails DuplicateId | InvalidPosting {
+  claim if books.posted.is_empty() and has_unique_ids(books) { succeeds }
   claim if succeeds {
-    result.has_records(books)
+    has_unique_ids(books)
+      and result.has_records(books)
       and result.fee_allowance == fee_allowance
+      and result.posted == books.posted
       and result.entries.is_empty()
   }
 
-  Ledger {
+  var ledger = Ledger {
     fee_allowance,
     invoices: open_invoices(books.invoices),
     receipts: open_receipts(books.receipts),
     credits: open_credits(books.credits),
   }
+
+  for posting in books.posted {
+    ledger.bring_forward(posting) catch problem { fail InvalidPosting { posting, problem } }
+  }
+
+  ledger
+}
+
+pub fn Ledger.account_of(self, receipt_id: Str) -> read ReceiptAccount {
+  @receipts.get(receipt_id) else panic("every receipt has an account")
 }
 
 fn open_invoices(invoices: [Invoice]) -> Map<Text, InvoiceAccount> fails DuplicateId {
@@ -229,8 +251,12 @@ pub spec fn Ledger.has_same_terms(self, other: Ledger) -> Bool {
 // This ledger is the earlier one, with any more money applied and credit used.
 pub spec fn Ledger.comes_after(self, earlier: Ledger) -> Bool {
   @has_same_terms(earlier)
+    and @posted == earlier.posted
     and every id, account in @receipts {
-      earlier.receipts.get(id) is some(was) and was.applied <= account.applied
+      earlier.receipts.get(id) is some(was)
+        and was.applied <= account.applied
+        and was.opening == account.opening
+        and was.posted == account.posted
     }
     and every id, account in @credits {
       earlier.credits.get(id) is some(was) and was.used <= account.used

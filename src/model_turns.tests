@@ -2,7 +2,7 @@
 import ./model { Choice, Paper, Step, View }
 import ./records { Books, Money, Receipt }
 
-pub type Status = applied | tied | contested | unconfirmed | unmatched
+pub type Status = applied | tied | contested | unconfirmed | unmatched | posted
 
 // What became of a receipt, and the lines of each of its options, sorted.
 pub data Ending { status: Status, options: List<List<(Text, Text, Money)>> = [] }

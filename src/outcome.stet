@@ -40,15 +40,16 @@ pub table NoMatch | reason: Str {
   search_limit    | "no match was found, but there are too many combinations to try them all"
 }
 
-// Only an applied allocation is in the ledger.
+// Only an applied allocation adds to the ledger.
 pub type Outcome =
   | applied(Allocation)
   | tied(Tie)
   | contested(Contest)
   | unconfirmed(Allocation)  // It waits for a decision, and its evidence says why.
   | unmatched(NoMatch)
+  | posted  // Its account has entries from the journal, and this run adds none.
 
-// The entries that the ledger should have for a receipt with this outcome, or with none yet.
+// The new entries that the ledger should have for a receipt with this outcome, or with none yet.
 pub spec fn applied_entries(outcome: Outcome?) -> [Entry] {
   if outcome is some(:applied(allocation)) { allocation.entries } else { [] }
 }

@@ -49,6 +49,7 @@ pub data Books {
   receipts: List<Receipt> = [],
   credits: List<CreditNote> = [],
   decisions: List<Decision> = [],
+  posted: List<Posting> = [],
 }
 
 pub table RecordKind | noun: Str {
@@ -93,4 +94,5 @@ pub spec fn has_same_records(a: Books, b: Books) -> Bool {
     and is_permutation(a.receipts, b.receipts)
     and is_permutation(a.credits, b.credits)
     and is_permutation(a.decisions, b.decisions)
+    and is_permutation(a.posted, b.posted)
 }

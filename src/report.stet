@@ -3,7 +3,7 @@ import printf
 import unicode
 import ./decision_lines
 import ./evidence { Evidence }
-import ./ledger { Ledger }
+import ./ledger { Ledger, ReceiptAccount }
 import ./outcome { Allocation, Outcome }
 import ./records { Entry, Money, Receipt }
 import ./settlement { Settlement }
@@ -12,12 +12,14 @@ table Section | title: Str {
   unresolved  | "UNRESOLVED"
   unmatched   | "UNMATCHED"
   applied     | "APPLIED"
+  posted      | "POSTED"
 }
 
 table section_of(outcome: Outcome) -> Section {
   :tied(_) or :contested(_) or :unconfirmed(_) => :unresolved
   :unmatched(_)                                => :unmatched
   :applied(_)                                  => :applied
+  :posted                                      => :posted
 }
 
 // Lists the receipts, with those that need a person first, and then every account.
@@ -27,7 +29,7 @@ pub fn text(settled: Settlement) -> Text {
     receipts = settled.ledger.receipts.filter_map((id, account) => {
       outcome = settled.outcome(id)
       if section_of(outcome) == section {
-        receipt_block(account.receipt, outcome, settled.ledger)
+        receipt_block(account, outcome, settled.ledger)
       } else {
         none
       }
@@ -42,7 +44,8 @@ pub fn text(settled: Settlement) -> Text {
   blocks.join("\n")
 }
 
-fn receipt_block(receipt: Receipt, outcome: Outcome, ledger: Ledger) -> Text {
+fn receipt_block(account: ReceiptAccount, outcome: Outcome, ledger: Ledger) -> Text {
+  receipt = account.receipt
   var heading = "{receipt.id}: {money(receipt.amount)} on {receipt.date}"
   if not receipt.payer.is_empty() { heading.add(" from {receipt.payer}") }
   if not receipt.reference.is_empty() { heading.add(", \"{receipt.reference}\"") }
@@ -81,9 +84,20 @@ fn receipt_block(receipt: Receipt, outcome: Outcome, ledger: Ledger) -> Text {
       block.add(option_lines(receipt, allocation, ledger))
     }
     :unmatched(why) => block.add(line(1, "Why: {why.reason}."))
+    :posted => block.add(posted_lines(account))
   }
 
   block
+}
+
+fn posted_lines(account: ReceiptAccount) -> Text {
+  lines = account.posted
+    .map(posting => line(1, "{describe(posting.entry)}, in batch {posting.batch}"))
+    .join("")
+  if account.remaining == 0 { return lines + line(1, "Why: it's in the journal.") }
+  lines
+    + line(1, "{money(account.remaining)} remains")
+    + line(1, "Why: it's in the journal, and the rest waits for a decision that can apply it.")
 }
 
 fn why_confirm(evidence: Evidence) -> Text {

@@ -1,5 +1,5 @@
 import ./records { Books, Money, Settings }
-import ./samples { credit, invoice, receipt }
+import ./samples { credit, invoice, posting, receipt }
 
 test "an applied receipt, and the accounts" {
   books = Books {
@@ -101,4 +101,40 @@ test "an allocation that waits because of the search limit says so" {
     "with a decision, since {chance}the search limit may hide a match that is as good or better.\n"
   )
   expect shown.contains("    Decision: R1,A1=50.00;A2=50.00,\n")
+}
+
+test "posted receipts come after the applied ones, with their entries and batches" {
+  books = Books {
+    invoices: [invoice("A1", 100), invoice("A2", 50), invoice("A3", 7)],
+    receipts: [receipt("R1", 75), receipt("R2", 60), receipt("R3", 7)],
+    credits: [credit("C1", 20)],
+    posted: [
+      posting("R2", "A2", 10, batch: 12),
+      posting("R2", "A2", 40, batch: 2),
+      posting("R1", "A1", 5, :fee),
+      posting("R1", "A1", 75),
+      posting("R1", "A1", 20, :credit("C1")),
+    ],
+  }
+
+  shown = text(settlement.settle(books))
+  expect shown.starts_with("APPLIED (1)\nR3: ")
+  expect shown.contains("""
+    due date.
+
+    POSTED (2)
+    R1: 75.00 on 2027-01-31 from Acme
+      20.00 of credit note C1 set against A1, in batch 1
+      75.00 paid to A1, in batch 1
+      5.00 bank fee written off A1, in batch 1
+      Why: it's in the journal.
+    R2: 60.00 on 2027-01-31 from Acme
+      40.00 paid to A2, in batch 2
+      10.00 paid to A2, in batch 12
+      10.00 remains
+      Why: it's in the journal, and the rest waits for a decision that can apply it.
+
+    INVOICE  customer  amount    paid  credited  fees  unpaid
+    A1       Acme      100.00   75.00     20.00  5.00    0.00
+    """)
 }

@@ -102,6 +102,7 @@ fn endings(books: Books, settings: Settings) -> List<Text> {
     :contested(contest) => "contested over {contest.rivals.size}"
     :unconfirmed(chosen) => "confirm that {chosen.evidence.reason()}"
     :unmatched(why) => why.name
+    :posted => "posted"
   })
 
   invoices + credits + receipts
@@ -120,7 +121,7 @@ fn open_options(outcome: Outcome) -> List<Allocation> {
     :tied(tie) => tie.options
     :contested(contest) => [contest.allocation]
     :unconfirmed(chosen) => [chosen]
-    :applied(_) | :unmatched(_) => []
+    :applied(_) | :unmatched(_) | :posted => []
   }
 }
 

@@ -1,15 +1,17 @@
 // Runs the matching: who gets a turn when, and whether a proposal is applied.
 part proofs/settlement
 
+import time { Date }
 import ./catalog { Catalog }
 import ./decisions { InvalidDecision }
 import ./evidence { Strength }
 import ./fee_rules { fees_stay_fair, is_fair, keeps_fair }
 import ./holds { Demands, DocumentKey, Holds }
-import ./ledger { DuplicateId, Ledger }
+import ./journal
+import ./ledger { DuplicateId, InvalidPosting, Ledger }
 import ./outcome { Allocation, Contest, Outcome, Tie, applied_entries }
 import ./records {
-  Amount, Books, Entry, Money, Receipt, Settings, has_countable_total, has_same_records,
+  Amount, Books, Entry, Money, Posting, Receipt, Settings, has_countable_total, has_same_records,
   has_unique_ids,
 }
 import ./search { Search }
@@ -26,8 +28,8 @@ pub fn Settlement.outcome(self, receipt_id: Str) -> read Outcome {
   @outcomes.get(receipt_id) else panic("that was required")
 }
 
-// Each receipt has an outcome, and nothing else has one. Its entries in the ledger are those of its
-// applied allocation, so a receipt that is unresolved or unmatched has none.
+// Each receipt has an outcome, and nothing else has one. Its new entries in the ledger are those of
+// its applied allocation, so a receipt that is unresolved, unmatched or just posted has none.
 pub spec fn Settlement.shows_the_ledger(self) -> Bool {
   agree(@outcomes, @ledger) and every id, _ in @ledger.receipts { @outcomes.has(id) }
 }
@@ -65,8 +67,8 @@ TotalTooLarge is Shown {
 }
 
 pub fn settle(books: Books, settings: Settings = Settings {}) -> Settlement
-    fails TotalTooLarge | DuplicateId | InvalidDecision {
-  claim if books.decisions.is_empty() {
+    fails TotalTooLarge | DuplicateId | InvalidPosting | InvalidDecision {
+  claim if books.decisions.is_empty() and books.posted.is_empty() {
     succeeds == (has_unique_ids(books) and has_countable_total(books, settings))
   }
 
@@ -93,9 +95,10 @@ pub proof fn order_is_ignored(a: Books, b: Books, settings: Settings) {
 }
 
 fn settle_in_order(books: Books, settings: Settings) -> Settlement
-    fails TotalTooLarge | DuplicateId | InvalidDecision {
+    fails TotalTooLarge | DuplicateId | InvalidPosting | InvalidDecision {
   claim Ledger.post_all never failed
   claim if books.decisions.is_empty()
+      and books.posted.is_empty()
       and has_unique_ids(books)
       and has_countable_total(books, settings) {
     succeeds
@@ -117,8 +120,9 @@ fn settle_in_order(books: Books, settings: Settings) -> Settlement
   ledger = Ledger.open(books, settings.fee_allowance)
   decisions.validate(books.decisions, ledger)
 
-  var run = Run { books, ledger, catalog: Catalog.new(books), settings }
-  var pending = copy books.receipts
+  to_match = journal.left_to_match(books, ledger)
+  var run = Run { books, ledger, catalog: Catalog.new(to_match), settings }
+  var pending = copy to_match.receipts
   spec at_first = run
   for strength in Strength.all {
     invariant run.is_waiting_for(pending) and run.continues(at_first)
@@ -139,6 +143,10 @@ fn settle_in_order(books: Books, settings: Settings) -> Settlement
     invariant run.is_waiting_for(pending[at..])
 
     run.outcomes[waiting.id] = :unmatched(run.search(waiting).why_unmatched())
+  }
+
+  for posting in books.posted {
+    _ = run.outcomes.get_or_insert(posting.entry.receipt, :posted)
   }
 
   Settlement { ledger: run.ledger, outcomes: run.outcomes }
@@ -326,5 +334,18 @@ fn in_date_order(books: Books) -> Books {
     receipts: books.receipts.sorted_by(receipt => (receipt.date, receipt.id[..])),
     credits: books.credits.sorted_by(credit => (credit.issued, credit.id[..])),
     decisions: books.decisions.sorted_by(decision => decision.receipt[..]),
+    posted: books.posted.sorted_by(posting => listing_key(posting)),
   }
+}
+
+// Every field has a part in this, so only postings that are the same in all of them are level.
+fn listing_key(posting: Posting) -> (Int, Str, Int, Str, Str, Money, Date, Str) {
+  Entry { receipt, invoice, source, amount } = posting.entry
+  (place, credit): (Int, Str) = match source {
+    :credit(id) => (0, id)
+    :payment => (1, "")
+    :fee => (2, "")
+  }
+
+  (posting.batch, invoice, place, credit, receipt, amount, posting.date, posting.customer)
 }

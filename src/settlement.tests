@@ -9,6 +9,7 @@ fn show(outcome: Outcome) -> Text {
       "contested: {contest.rivals.map(rival => "{rival.document} by {rival.receipt}").join(", ")}"
     :unconfirmed(allocation) => "confirm: {show_entries(allocation.entries)}"
     :unmatched(why) => why.name
+    :posted => "posted"
   }
 }
 
