@@ -12,6 +12,7 @@ pub table Problem   | phrase: Str {
   invalid_amount    | "gives an amount that isn't more than zero, in whole cents"
   stray_amount      | "gives an amount for something that it doesn't list"
   amount_too_large  | "gives an amount that is more than the invoice or credit note itself"
+  already_posted    | "would overrule the journal, where it's posted in full"
 }
 
 pub data InvalidDecision { receipt: Text, problem: Problem }
@@ -38,7 +39,7 @@ pub fn validate(decisions: [Decision], ledger: Ledger) fails InvalidDecision {
 }
 
 fn problem_with(decision: Decision, ledger: Ledger) -> Problem? {
-  if not ledger.receipts.has(decision.receipt) { return :unknown_receipt }
+  receipt = ledger.receipts.get(decision.receipt) else return :unknown_receipt
   if has_repeat(decision.invoices) or has_repeat(decision.credits) { return :repeated_document }
 
   var customers = Set<Text>(), amounts = Map<(DocumentKind, Text), Amount>()
@@ -61,6 +62,11 @@ fn problem_with(decision: Decision, ledger: Ledger) -> Problem? {
   for cap in decision.caps {
     own_amount = amounts.get((cap.kind, cap.id)) else return :stray_amount
     if cap.amount > own_amount { return :amount_too_large }
+  }
+
+  if receipt.remaining == 0
+      and not receipt.posted.any(posting => amounts.has((:invoice, posting.entry.invoice))) {
+    return :already_posted
   }
 
   none

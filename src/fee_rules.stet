@@ -39,7 +39,8 @@ pub spec fn names_an_invoice(catalog: Catalog, clues: Clues, entries: [Entry]) -
 }
 
 // Rule 8. Another receipt, which is no larger than the fee and hasn't been applied anywhere, names
-// one of the invoices and could pay it.
+// one of the invoices and could pay it. What remains of a posted receipt counts as one, if its
+// decision names the invoice.
 pub spec fn leaves_an_installment(
   catalog: Catalog,
   ledger: Ledger,
@@ -48,8 +49,8 @@ pub spec fn leaves_an_installment(
 ) -> Bool {
   any id, other in ledger.receipts {
     id != receipt
-      and other.receipt.amount.units <= fee_cents(entries)
-      and other.applied == 0
+      and other.opening.units <= fee_cents(entries)
+      and other.remaining == other.opening
       and catalog.clues_by_receipt.get(id) is some(clues)
       and any index in clues.named {
         catalog.documents.get(index) is some(document)

@@ -1,7 +1,7 @@
 // Looks for a better explanation of a shortfall, before it's written off as a bank fee.
 part of search
 
-// Says whether another receipt, none of which has been applied, could pay what this one lacks.
+// Says whether another receipt, which this run hasn't applied, could pay what this one lacks.
 fn Search.awaits_installment(self, items: [OpenItem]) -> Bool {
   proved require @is_consistent()
   claim every entries: List<Entry> {
@@ -15,7 +15,8 @@ fn Search.awaits_installment(self, items: [OpenItem]) -> Bool {
   items.any(
     item => item.is_invoice()
       and @catalog.installments_up_to(item.document.id, shortfall).any(
-        other => other.receipt != @receipt.id and @ledger.receipts.get(other.receipt)?.applied == 0
+        other => other.receipt != @receipt.id
+          and @ledger.receipts.get(other.receipt)?.remaining == other.amount
       )
   )
 }

@@ -1,4 +1,4 @@
-import ../matcher { InvalidPosting, Settlement, settle }
+import ../matcher { InvalidDecision, InvalidPosting, settle }
 import ./records { Settings }
 import ./samples { credit, invoice, posting, receipt, show_entries }
 
@@ -60,4 +60,95 @@ test "of two batches that overpay an invoice, the later one is refused" {
   }
 
   expect settle(books) fails InvalidPosting { posting: late, problem: :invoice_overpaid }
+}
+
+fn decision(receipt_id: Str, invoice_id: Str, amount: Amount? = none) -> Decision {
+  var chosen = Decision { receipt: receipt_id, invoices: [invoice_id] }
+  if amount is some(most) {
+    chosen.caps.push(Cap { kind: :invoice, id: invoice_id, amount: most })
+  }
+
+  chosen
+}
+
+// R1 has 50.00 left after paying A1.
+fn overpaid() -> Books {
+  Books {
+    invoices: [invoice("A1", 1000), invoice("A2", 60)],
+    receipts: [receipt("R1", 1050, "A1 A2")],
+    posted: [posting("R1", "A1", 1000)],
+  }
+}
+
+test "what remains of a posted receipt is applied only by a decision, and with no fee" {
+  expect new_entries(overpaid()) == ""
+  expect new_entries(Books { ..overpaid(), decisions: [decision("R1", "A2")] })
+    == "A2 payment 50.00"
+
+  idle = each(decision("R1", "A1"), Decision { receipt: "R1", invoices: [] })
+  expect settle(Books { ..overpaid(), decisions: [idle] }).outcome("R1") is :posted
+}
+
+test "an amount in a decision includes the payments, credit and fees that the receipt has posted" {
+  var books = Books {
+    invoices: [invoice("A1", 1000)],
+    receipts: [receipt("R1", 500), receipt("R2", 7)],
+    credits: [credit("C1", 100)],
+    posted: [
+      posting("R1", "A1", 360),
+      posting("R1", "A1", 30, :credit("C1")),
+      posting("R1", "A1", 10, :fee),
+      posting("R2", "A1", 7),
+    ],
+  }
+
+  books.decisions = [decision("R1", "A1", each(Amount(300), 400))]
+  expect new_entries(books) == ""
+  books.decisions = [decision("R1", "A1", 450)]
+  expect new_entries(books) == "A1 payment 50.00"
+
+  caps = [Cap { kind: :credit, id: "C1", amount: 45 }]
+  books.decisions = [Decision { receipt: "R1", invoices: ["A1"], credits: ["C1"], caps }]
+  expect new_entries(books) == "A1 credit C1 15.00, A1 payment 140.00"
+}
+
+test "a decision for a receipt that is posted in full does nothing, unless it would overrule that" {
+  var books = overpaid()
+  books.receipts[0].amount = 1000
+  books.decisions = [Decision { receipt: "R1", invoices: ["A2", "A1"] }]
+  expect new_entries(books) == ""
+
+  books.decisions = [each(decision("R1", "A2"), Decision { receipt: "R1", invoices: [] })]
+  expect settle(books) fails InvalidDecision { receipt: "R1", problem: :already_posted }
+}
+
+test "an old decision doesn't keep another receipt's reference from being completed" {
+  books = Books {
+    invoices: [invoice("A1", 1000), invoice("A2", 600)],
+    receipts: [receipt("R1", each(Amount(650), 700)), receipt("R3", 950, "A1", on: 60)],
+    decisions: [decision("R1", "A1", 650)],
+    posted: [posting("R1", "A1", 650)],
+  }
+
+  expect new_entries(books) == "A1 payment 350.00, A2 payment 600.00"
+}
+
+test "no fee is written off that a decision gives the rest of a posted receipt to pay" {
+  var books = overpaid()
+  books.receipts = [receipt("R1", 1010), receipt("R2", 50, on: 1)]
+  books.decisions = [decision("R1", "A2"), decision("R2", "A2")]
+  expect new_entries(books) == "A2 payment 50.00, A2 payment 10.00"
+}
+
+test "the decision given for the rest of a posted receipt includes what it has posted" {
+  books = Books {
+    invoices: [invoice("A1", 100)],
+    receipts: [receipt("R1", 90), receipt("R2", 90)],
+    decisions: [decision("R1", "A1"), decision("R2", "A1")],
+    posted: [posting("R1", "A1", 60)],
+  }
+
+  :contested(contest) = settle(books).outcome("R1") else panic("both need the last 40.00")
+  expect show_entries(contest.allocation.entries) == "A1 payment 30.00"
+  expect contest.allocation.decision() == decision("R1", "A1", 90)
 }

@@ -27,6 +27,8 @@ pub data ReceiptAccount {
 
 pub fn ReceiptAccount.is_posted(self) -> Bool { not @posted.is_empty() }
 
+pub fn ReceiptAccount.posted_entries(self) -> List<Entry> { @posted.map(posting => posting.entry) }
+
 pub data CreditAccount { credit: CreditNote, used: Balance = 0, remaining: Balance }
 
 // Each Map's key is the record's id. The accounts include both lists of entries.

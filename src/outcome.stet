@@ -2,24 +2,39 @@
 import ./evidence { Evidence }
 import ./records { Cap, Decision, DocumentKind, Entry, Money }
 
-pub data Allocation { entries: List<Entry>, evidence: Evidence }
+pub data Allocation {
+  entries: List<Entry>,
+  evidence: Evidence,
+  posted: List<Entry> = [],  // What the journal already has for the same receipt.
+}
 
 // Returns the decision that applies this allocation. It gives every amount, since a decision goes
-// before the receipts that had already paid part of the same invoices.
+// before the receipts that had already paid part of the same invoices. Each includes what this
+// receipt has posted to that document.
 pub fn Allocation.decision(self) -> Decision {
-  var invoices = Map<Text, Money>(), credits = Map<Text, Money>()
-  for entry in @entries {
-    invoices.get_or_insert(entry.invoice, 0) += entry.amount
-    if entry.source is :credit(id) { credits.get_or_insert(id, 0) += entry.amount }
-  }
+  posted = totals_taken(@posted)
+  caps = totals_taken(@entries)
+    .map((key, amount) => Cap { kind: key.0, id: key.1, amount: amount + (posted.get(key) else 0) })
 
+  invoices = caps.filter(cap => cap.kind is :invoice)
+  credits = caps.filter(cap => cap.kind is :credit)
   Decision {
     receipt: @entries[0].receipt,
-    invoices: invoices.keys(),
-    credits: credits.keys(),
-    caps: invoices.map((id, amount) => Cap { kind: :invoice, id, amount })
-      + credits.map((id, amount) => Cap { kind: :credit, id, amount }),
+    invoices: invoices.map(cap => cap.id),
+    credits: credits.map(cap => cap.id),
+    caps: invoices + credits,
   }
+}
+
+// Returns how much the entries take from each document, in the order that they first do.
+pub fn totals_taken(entries: [Entry]) -> Map<(DocumentKind, Text), Money> {
+  var totals = Map<(DocumentKind, Text), Money>()
+  for entry in entries {
+    totals.get_or_insert((:invoice, entry.invoice), 0) += entry.amount
+    if entry.source is :credit(id) { totals.get_or_insert((:credit, id), 0) += entry.amount }
+  }
+
+  totals
 }
 
 // Allocations that are equally well supported. `not_shown` counts those past `options_shown`.

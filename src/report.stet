@@ -28,8 +28,11 @@ pub fn text(settled: Settlement) -> Text {
   for section in Section.all {
     receipts = settled.ledger.receipts.filter_map((id, account) => {
       outcome = settled.outcome(id)
-      if section_of(outcome) == section {
-        receipt_block(account, outcome, settled.ledger)
+      if section_of(outcome) == section { return receipt_block(account, outcome, settled.ledger) }
+
+      // If a decision is for what remains of a posted receipt, the two parts are listed apart.
+      if section is :posted and account.is_posted() {
+        receipt_block(account, :posted, settled.ledger)
       } else {
         none
       }
@@ -114,8 +117,12 @@ fn option_lines(receipt: Receipt, option: Allocation, ledger: Ledger) -> Text {
 
 fn allocation_lines(depth: Int, receipt: Receipt, allocation: Allocation) -> Text {
   var lines = allocation.entries.map(entry => line(depth, describe(entry))).join("")
-  paid: Money =
-    allocation.entries.sum(entry => if entry.source is :payment { entry.amount } else { 0 })
+  paid: Money = (allocation.posted + allocation.entries).sum(entry => if entry.source is :payment {
+    entry.amount
+  } else {
+    0
+  })
+
   if paid < receipt.amount {
     lines.add(line(depth, "{money(receipt.amount - paid)} remains"))
   }

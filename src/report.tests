@@ -1,4 +1,4 @@
-import ./records { Books, Money, Settings }
+import ./records { Books, Decision, Money, Settings }
 import ./samples { credit, invoice, posting, receipt }
 
 test "an applied receipt, and the accounts" {
@@ -136,5 +136,27 @@ test "posted receipts come after the applied ones, with their entries and batche
 
     INVOICE  customer  amount    paid  credited  fees  unpaid
     A1       Acme      100.00   75.00     20.00  5.00    0.00
+    """)
+}
+
+test "what a decision adds to a posted receipt is listed apart from what was posted" {
+  books = Books {
+    invoices: [invoice("A1", 1000), invoice("A2", 30)],
+    receipts: [receipt("R1", 1050)],
+    decisions: [Decision { receipt: "R1", invoices: ["A2"] }],
+    posted: [posting("R1", "A1", 1000)],
+  }
+
+  expect text(settlement.settle(books)).starts_with("""
+    APPLIED (1)
+    R1: 1,050.00 on 2027-01-31 from Acme
+      30.00 paid to A2
+      20.00 remains
+      Why: a person chose this, and the amount is more than is owed.
+
+    POSTED (1)
+    R1: 1,050.00 on 2027-01-31 from Acme
+      1,000.00 paid to A1, in batch 1
+      20.00 remains
     """)
 }

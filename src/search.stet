@@ -16,7 +16,8 @@ pub data Search {
   catalog: read Catalog,
   ledger: read Ledger,
   settings: Settings,
-  receipt: read Receipt,
+  receipt: read Receipt,  // If it's posted, this has only the amount that remains.
+  posted: List<Entry>,
   clues: read Clues,
 }
 
@@ -216,7 +217,11 @@ fn Search.offer(
 
   fee = Balance(if support.fit is :less_fee { allocation.shortfall(@receipt, items) } else { 0 })
   best.offer(
-    Allocation { entries: allocation.entries(@receipt, items, fee), evidence: support },
+    Allocation {
+      entries: allocation.entries(@receipt, items, fee),
+      evidence: support,
+      posted: @posted,
+    },
     items,
   )
 }

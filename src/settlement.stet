@@ -142,6 +142,7 @@ fn settle_in_order(books: Books, settings: Settings) -> Settlement
   for at, waiting in pending {
     invariant run.is_waiting_for(pending[at..])
 
+    if run.ledger.account_of(waiting.id).is_posted() { continue }
     run.outcomes[waiting.id] = :unmatched(run.search(waiting).why_unmatched())
   }
 
@@ -170,11 +171,17 @@ type Run {
   claim every key: DocumentKey { @holds.cents(key) >= 0 }
 
 fn Run.search(self, receipt: Receipt) -> Search {
+  account = @ledger.account_of(receipt.id)
   Search {
     catalog: @catalog,
     ledger: @ledger,
-    settings: @settings,
+    settings: if account.is_posted() {
+      Settings { ..@settings, fee_allowance: 0 }
+    } else {
+      @settings
+    },
     receipt,
+    posted: account.posted_entries(),
     clues: @catalog.clues_of(receipt.id),
   }
 }
