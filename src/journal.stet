@@ -1,5 +1,6 @@
 // What the posted entries leave for a run to do.
 import ./allocation
+import ./catalog { Catalog }
 import ./ledger { Ledger }
 import ./outcome { totals_taken }
 import ./records { Amount, Books, Cap, Decision, DocumentKind, Receipt }
@@ -47,4 +48,21 @@ fn still_open(
   ledger: Ledger,
 ) -> List<Text> {
   ids.filter(id => not used_up.has((kind, id)) and allocation.balance(ledger, kind, id) > 0)
+}
+
+// Returns, for each receipt that would have held off a posted fee, the receipts with those fees.
+pub fn payable_fees(catalog: Catalog, ledger: Ledger) -> Map<Text, List<Text>> {
+  var found = Map<Text, List<Text>>()
+  for id, account in ledger.receipts {
+    if not account.is_posted() { continue }
+    for entry in account.posted_entries() {
+      // A posted receipt gets no new fee, so these are all in the journal.
+      for other in catalog.installments_up_to(entry.invoice, account.fees) {
+        edit with_fees = found.get_or_insert(other.receipt, [])
+        if with_fees.last() != id { with_fees.push(id) }
+      }
+    }
+  }
+
+  found
 }

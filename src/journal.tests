@@ -1,4 +1,4 @@
-import ../matcher { InvalidDecision, InvalidPosting, settle }
+import ../matcher { InvalidDecision, InvalidPosting, report_text, settle }
 import ./records { Settings }
 import ./samples { credit, invoice, posting, receipt, show_entries }
 
@@ -151,4 +151,43 @@ test "the decision given for the rest of a posted receipt includes what it has p
   :contested(contest) = settle(books).outcome("R1") else panic("both need the last 40.00")
   expect show_entries(contest.allocation.entries) == "A1 payment 30.00"
   expect contest.allocation.decision() == decision("R1", "A1", 90)
+}
+
+test "an unmatched receipt could have paid a posted fee if it would have held that off" {
+  books = Books {
+    invoices: [
+      invoice("A1", 100),
+      invoice("A2", 100),
+      invoice("A3", 100),
+      invoice("B1", 5, "Birch"),
+    ],
+    receipts: [
+      receipt("R1", 185),
+      receipt("R2", 95),
+      receipt("same", 15, "A2"),
+      receipt("other invoice", 15, "A1", "Stranger"),
+      receipt("both", 5, "A1 A2 A3"),
+      receipt("decided", 1),
+      receipt("larger", 15.01, "A2"),
+      receipt("set aside", 15, "A2"),
+      receipt("other customer", 15, "A2", "Birch"),
+      receipt("no reference", 15),
+      receipt("applied", 5, "A2 B1", "Stranger"),
+    ],
+    decisions: [decision("decided", "A3"), Decision { receipt: "set aside", invoices: [] }],
+    posted: [
+      posting("R1", "A1", 100),
+      posting("R1", "A2", 85),
+      posting("R1", "A2", 15, :fee),
+      posting("R2", "A3", 95),
+      posting("R2", "A3", 5, :fee),
+    ],
+  }
+
+  settled = settle(books)
+  expect settled.missed_fees.map((id, with_fees) => "{id}: {with_fees.join(" ")}").sorted()
+    == ["both: R1 R2", "decided: R2", "other invoice: R1", "same: R1"]
+  expect report_text(settled).contains(
+    "\"A1 A2 A3\"\n  Why: the invoices that it names are already paid, and it could have paid the fee posted with R1 or with R2.\n"
+  )
 }

@@ -28,11 +28,11 @@ pub fn text(settled: Settlement) -> Text {
   for section in Section.all {
     receipts = settled.ledger.receipts.filter_map((id, account) => {
       outcome = settled.outcome(id)
-      if section_of(outcome) == section { return receipt_block(account, outcome, settled.ledger) }
+      if section_of(outcome) == section { return receipt_block(account, outcome, settled) }
 
       // If a decision is for what remains of a posted receipt, the two parts are listed apart.
       if section is :posted and account.is_posted() {
-        receipt_block(account, :posted, settled.ledger)
+        receipt_block(account, :posted, settled)
       } else {
         none
       }
@@ -47,8 +47,9 @@ pub fn text(settled: Settlement) -> Text {
   blocks.join("\n")
 }
 
-fn receipt_block(account: ReceiptAccount, outcome: Outcome, ledger: Ledger) -> Text {
+fn receipt_block(account: ReceiptAccount, outcome: Outcome, settled: Settlement) -> Text {
   receipt = account.receipt
+  ledger = settled.ledger
   var heading = "{receipt.id}: {money(receipt.amount)} on {receipt.date}"
   if not receipt.payer.is_empty() { heading.add(" from {receipt.payer}") }
   if not receipt.reference.is_empty() { heading.add(", \"{receipt.reference}\"") }
@@ -86,7 +87,7 @@ fn receipt_block(account: ReceiptAccount, outcome: Outcome, ledger: Ledger) -> T
       )
       block.add(option_lines(receipt, allocation, ledger))
     }
-    :unmatched(why) => block.add(line(1, "Why: {why.reason}."))
+    :unmatched(why) => block.add(line(1, "Why: {settled.explain(receipt.id, why)}."))
     :posted => block.add(posted_lines(account))
   }
 

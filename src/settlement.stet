@@ -9,7 +9,7 @@ import ./fee_rules { fees_stay_fair, is_fair, keeps_fair }
 import ./holds { Demands, DocumentKey, Holds }
 import ./journal
 import ./ledger { DuplicateId, InvalidPosting, Ledger }
-import ./outcome { Allocation, Contest, Outcome, Tie, applied_entries }
+import ./outcome { Allocation, Contest, NoMatch, Outcome, Tie, applied_entries }
 import ./records {
   Amount, Books, Entry, Money, Posting, Receipt, Settings, has_countable_total, has_same_records,
   has_unique_ids,
@@ -20,12 +20,21 @@ import ./shortlist { Shortlist }
 pub data Settlement {
   ledger: Ledger,
   outcomes: Map<Text, Outcome>,  // There's one for each receipt, by its id.
+  // For an unmatched receipt that could have paid posted fees, the receipts that they're posted
+  // with.
+  missed_fees: Map<Text, List<Text>> = Map(),
 }
 
 pub fn Settlement.outcome(self, receipt_id: Str) -> read Outcome {
   require @outcomes.has(receipt_id)
 
   @outcomes.get(receipt_id) else panic("that was required")
+}
+
+// Gives an unmatched receipt's whole reason, which names any posted fee that it could have paid.
+pub fn Settlement.explain(self, receipt_id: Str, why: NoMatch) -> Text {
+  with_fees = @missed_fees.get(receipt_id) else return why.reason
+  "{why.reason}, and it could have paid the fee posted with {with_fees.join(" or with ")}"
 }
 
 // Each receipt has an outcome, and nothing else has one. Its new entries in the ledger are those of
@@ -150,7 +159,9 @@ fn settle_in_order(books: Books, settings: Settings) -> Settlement
     _ = run.outcomes.get_or_insert(posting.entry.receipt, :posted)
   }
 
-  Settlement { ledger: run.ledger, outcomes: run.outcomes }
+  var missed_fees = journal.payable_fees(run.catalog, run.ledger)
+  missed_fees.retain((id, _) => run.outcomes.get(id) is some(:unmatched(_)))
+  Settlement { ledger: run.ledger, outcomes: run.outcomes, missed_fees }
 }
 
 type Proposal { receipt: Text, best: Shortlist }
