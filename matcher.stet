@@ -61,6 +61,7 @@ pub type InvalidPosting = ledger.InvalidPosting
 pub type InvalidDecision = decisions.InvalidDecision
 pub type Problem = decisions.Problem
 pub type TotalTooLarge = settlement.TotalTooLarge
+pub type BatchTooLarge = settlement.BatchTooLarge
 
 // Proposes an allocation for each receipt that has a clear one, and leaves the rest unapplied.
 pub fn settle(books: Books, settings: Settings = Settings {}) -> Settlement

@@ -1,6 +1,6 @@
-import ../matcher { InvalidDecision, InvalidPosting, report_text, settle }
+import ../matcher { BatchTooLarge, InvalidDecision, InvalidPosting, Posting, report_text, settle }
 import ./records { Settings }
-import ./samples { credit, invoice, posting, receipt, show_entries }
+import ./samples { credit, day, invoice, posting, receipt, show_entries }
 
 const allowance = Settings { fee_allowance: 20 }
 
@@ -190,4 +190,27 @@ test "an unmatched receipt could have paid a posted fee if it would have held th
   expect report_text(settled).contains(
     "\"A1 A2 A3\"\n  Why: the invoices that it names are already paid, and it could have paid the fee posted with R1 or with R2.\n"
   )
+}
+
+test "the new entries are one batch after the highest, in the order of the receipts' dates" {
+  books = Books {
+    invoices: [invoice("A1", 100), invoice("A2", 50), invoice("A3", 7)],
+    receipts: [receipt("R1", 95), receipt("R2", 50, "A2", "Stranger", on: 31), receipt("R3", 7)],
+    posted: [posting("R3", "A3", 3, batch: 7), posting("R3", "A3", 4, batch: 2)],
+  }
+
+  expect settle(books, allowance).new_postings() == [
+    posting("R1", "A1", 95, batch: 8),
+    posting("R1", "A1", 5, :fee, 8),
+    Posting { ..posting("R2", "A2", 50, batch: 8), date: day(31) },
+  ]
+  expect settle(Books { ..books, posted: [] }).new_postings().all(posting => posting.batch == 1)
+}
+
+test "the last batch that can be numbered is accepted, but nothing can be posted after it" {
+  var books = overpaid()
+  books.posted[0].batch = Int.max_value()
+  expect settle(books).new_postings().is_empty()
+  books.decisions = [decision("R1", "A2")]
+  expect settle(books).new_postings() fails BatchTooLarge {}
 }

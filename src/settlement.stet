@@ -37,6 +37,37 @@ pub fn Settlement.explain(self, receipt_id: Str, why: NoMatch) -> Text {
   "{why.reason}, and it could have paid the fee posted with {with_fees.join(" or with ")}"
 }
 
+pub data BatchTooLarge {}
+
+BatchTooLarge is Shown {
+  fn text(self) -> Text {
+    "the highest batch's number is too large to have one after it"
+  }
+}
+
+// Returns what this run applied as the journal's next batch, in the report's order.
+pub fn Settlement.new_postings(self) -> List<Posting> fails BatchTooLarge {
+  if @ledger.entries.is_empty() { return [] }
+
+  highest = @ledger.posted.map(posting => Int(posting.batch)).max() else 0
+  batch = highest.checked_add(1) else fail BatchTooLarge {}
+  var postings = List<Posting>()
+  for id, account in @ledger.receipts {
+    :applied(allocation) = @outcome(id) else continue
+    for entry in allocation.entries {
+      paid = @ledger.invoices.get(entry.invoice) else panic("every invoice has an account")
+      postings.push(Posting {
+        batch,
+        date: account.receipt.date,
+        customer: paid.invoice.customer,
+        entry,
+      })
+    }
+  }
+
+  postings
+}
+
 // Each receipt has an outcome, and nothing else has one. Its new entries in the ledger are those of
 // its applied allocation, so a receipt that is unresolved, unmatched or just posted has none.
 pub spec fn Settlement.shows_the_ledger(self) -> Bool {
