@@ -57,8 +57,9 @@ test "a receipt on its own gets every one of the best allocations, and no other"
 }
 
 test "receipts take their turns as they do in the plain matcher" (first: u32) {
+  has_journal = each(false, true)
   for seed in seeds(first) {
-    books = random_books(seed)
+    books = if has_journal { generated.posted_books(seed) } else { random_books(seed) }
     settings = unlimited(seed)
     settled = settle(books, settings)
     for id, expected in model_turns.settle(books, settings.fee_allowance) {

@@ -1,5 +1,7 @@
 // Draws small, crowded books for the tests of the rules.
 import random { Rng }
+import ../matcher { settle }
+import ./model
 import ./records { Amount, Books, Cap, Decision, Money, Settings }
 import ./samples { credit, invoice, receipt }
 
@@ -22,6 +24,37 @@ pub fn random_books(seed: Int, is_renumbered: Bool = false) -> Books {
   var rng = random.stream(seed, 3)
   if rng.below(3) == 0 { add_decisions(edit books, edit rng) }
   if rng.below(3) == 0 { add_caps(edit books, edit rng) }
+  books
+}
+
+// Returns the books as they were before some of the records came.
+pub fn earlier_books(take books: Books, edit rng: Rng) -> Books {
+  books.receipts.retain(_ => rng.below(3) > 0)
+  ids = books.receipts.map(one => one.id)
+  books.decisions.retain(decision => ids.has(decision.receipt))
+  listed = books.decisions.flat_map(decision => decision.invoices + decision.credits)
+  books.invoices.retain(one => listed.has(one.id) or rng.below(4) > 0)
+  books.credits.retain(one => listed.has(one.id) or rng.below(4) > 0)
+  books
+}
+
+// Books with a journal from an earlier run, which had fewer records and other settings. Since then,
+// some of its rows may have been deleted, and some decisions changed.
+pub fn posted_books(seed: Int) -> Books {
+  var books = random_books(seed), rng = random.stream(seed, 5)
+  posted = settle(earlier_books(books, edit rng), random_settings(seed + 1)).new_postings()
+  is_edited = rng.below(2) == 0
+  books.posted = posted.filter(_ => not is_edited or rng.below(3) > 0)
+  if rng.below(2) == 0 { return books }
+
+  // A decision that would overrule a receipt that is posted in full stops the run, so those keep
+  // theirs.
+  remaining = model.remainders(books).map(one => one.id)
+  var changed = Books { ..books, decisions: [] }
+  add_decisions(edit changed, edit rng)
+  add_caps(edit changed, edit rng)
+  books.decisions = books.decisions.filter(one => not remaining.has(one.receipt))
+    + changed.decisions.filter(one => remaining.has(one.receipt))
   books
 }
 

@@ -1,7 +1,7 @@
 // A slow, plain matcher, written from README.md and NOTES.md, that tries every subset of the
 // documents. It shares no code with the real one, and has no search limit.
 import time { Date }
-import ./records { Books, Money, Receipt }
+import ./records { Amount, Books, Decision, Entry, Money, Receipt }
 
 // An invoice or a credit note, and what is left on it.
 pub data Paper { id: Text, is_invoice: Bool, customer: Text, issued: Date, due: Date, left: Money }
@@ -62,7 +62,30 @@ pub fn papers_of(books: Books) -> List<Paper> {
     })
   }
 
+  for edit paper in papers {
+    paper.left -= taken(books.posted.map(row => row.entry), paper.id)
+  }
+
   papers.sorted_by(paper => (paper.due, paper.id[..]))
+}
+
+pub fn posted_by(books: Books, receipt_id: Str) -> List<Entry> {
+  books.posted.map(row => row.entry).filter(entry => entry.receipt == receipt_id)
+}
+
+fn taken(entries: [Entry], paper_id: Text) -> Money {
+  entries
+    .filter(entry => entry.invoice == paper_id or entry.source == :credit(paper_id))
+    .sum(entry => entry.amount)
+}
+
+// Returns the receipts that the journal hasn't used up, each with the amount that remains.
+pub fn remainders(books: Books) -> List<Receipt> {
+  books.receipts.filter_map(one => {
+    paid: Money =
+      posted_by(books, one.id).filter(entry => entry.source is :payment).sum(entry => entry.amount)
+    Receipt { ..one, amount: try Amount.of(one.amount - paid) }
+  })
 }
 
 // Returns the receipt's best choices, of which there are several in a tie.
@@ -105,20 +128,26 @@ fn top(choices: [Choice]) -> List<Choice> {
 
 fn View.choices(self) -> List<Choice> {
   if @books.decisions.first_where(one => one.receipt == @receipt.id) is some(decision) {
-    var listed = (decision.invoices + decision.credits).flat_map(
-      id => open(@papers).filter(one => one.id == id)
-    )
-    for edit paper in listed {
-      for cap in decision.caps {
-        if cap.id == paper.id and cap.amount < paper.left { paper.left = cap.amount }
-      }
-    }
-
+    listed = @listed(decision, @papers)
     return if is_payable(listed) { [@choice(:decision, listed)] } else { [] }
   }
 
+  if not posted_by(@books, @receipt.id).is_empty() { return [] }
   if @named().any(paper => @is_named_by_another(paper)) { return @by_reference() + @by_payer() }
   @by_reference() + @completions() + @by_payer()
+}
+
+// Returns the papers that the decision can take from, with what it can take.
+fn View.listed(self, decision: Decision, papers: [Paper]) -> List<Paper> {
+  var listed =
+    (decision.invoices + decision.credits).flat_map(id => papers.filter(one => one.id == id))
+  for edit paper in listed {
+    for cap in decision.caps.filter(one => one.id == paper.id) {
+      paper.left = min(paper.left, cap.amount - taken(posted_by(@books, decision.receipt), cap.id))
+    }
+  }
+
+  open(listed)
 }
 
 // Steps 2, 3, 5 and 7.
@@ -325,9 +354,17 @@ fn View.customers(self, receipt: Receipt) -> List<Text> {
 }
 
 fn View.names(self, receipt: Receipt, paper: Paper) -> Bool {
+  is_new = posted_by(@books, receipt.id).is_empty()
   decision = @books.decisions.first_where(one => one.receipt == receipt.id)
-    else return receipt.reference.words().any(word => word == paper.id)
-  decision.invoices.has(paper.id) or decision.credits.has(paper.id)
+    else return is_new and receipt.reference.words().any(word => word == paper.id)
+  if is_new {
+    return decision.invoices.has(paper.id) or decision.credits.has(paper.id)
+  }
+
+  listed = @listed(decision, papers_of(@books))
+  remainders(@books).any(one => one.id == receipt.id)
+    and is_payable(listed)
+    and listed.any(one => one.id == paper.id)
 }
 
 fn View.named(self) -> List<Paper> { @papers.filter(paper => @names(@receipt, paper)) }

@@ -17,19 +17,24 @@ pub fn settle(books: Books, allowance: Money) -> Map<Text, Ending> {
   for step in Step.all { state.take_turns(books, allowance, step) }
   for _ in books.receipts { state.take_turns(books, allowance, :payer_alone) }
   for receipt in books.receipts {
-    _ = state.endings.get_or_insert(receipt.id, Ending { status: :unmatched })
+    is_new = model.posted_by(books, receipt.id).is_empty()
+    _ = state.endings.get_or_insert(receipt.id, Ending {
+      status: if is_new { :unmatched } else { :posted },
+    })
   }
 
   state.endings
 }
 
 fn State.take_turns(edit self, books: Books, allowance: Money, step: Step) {
+  receipts = model.remainders(books)
   for day in Set.of(books.receipts.map(one => one.date)).keys().sorted() {
-    unapplied = books.receipts.filter(one => @endings.get(one.id)?.status != :applied)
+    unapplied = receipts.filter(one => @endings.get(one.id)?.status != :applied)
     var turns = List<Turn>()
-    for receipt in books.receipts {
+    for receipt in receipts {
       if receipt.date != day or @endings.has(receipt.id) { continue }
-      choices = View { books, papers: @papers, unapplied, receipt, allowance }.best()
+      most: Money = if model.posted_by(books, receipt.id).is_empty() { allowance } else { 0 }
+      choices = View { books, papers: @papers, unapplied, receipt, allowance: most }.best()
       if choices.any(choice => Int(choice.step) <= Int(step)) {
         turns.push(Turn { receipt, choices })
       }
