@@ -4,6 +4,7 @@ import io
 import system
 import ../matcher
 import ./input
+import ./journal_rows
 import ./records { Balance, Books, CreditNote, Invoice, OptionCount, Receipt, Settings }
 
 const defaults = Settings {}
@@ -14,6 +15,7 @@ data Options {
   receipts: cli.File,    // CSV with the columns id, payer, reference, date, amount
   credits: cli.File?,    // credit notes, as CSV with the columns id, customer, issued, amount
   decisions: cli.File?,  // your own choices, as CSV with the columns receipt, invoices, credits
+  journal: cli.File?,    // the entries that you have posted, as CSV, which may be empty
   // the most that a bank may take from one receipt
   fee_allowance: Balance = defaults.fee_allowance,
   search_limit: Size = defaults.search_limit,  // how many combinations to consider for one receipt
@@ -39,6 +41,7 @@ fn run(options: Options) {
   }
 
   if options.credits is some(file) { books.credits = load(file, input.rows<CreditNote>) }
+  if options.journal is some(file) { books.posted = load(file, journal_rows.parse) }
   if options.decisions is some(file) {
     books.decisions = load(file, text => input.decisions(text, books))
   }

@@ -1,5 +1,5 @@
 // These tests run the real main on a simulated machine.
-import server/scenarios { CommandResult, run_command, start_command, write_file }
+import server/scenarios { CommandResult, read_file, run_command, start_command, write_file }
 
 const invoice_header = "id,customer,issued,due,amount\n"
 
@@ -198,5 +198,79 @@ test "the report gives the decision that applies what it shows" with scenarios {
     without_amounts = run_with_decision("R2,INV-1001;INV-1002,")
     expect account(without_amounts, "INV-1002") == "600.00 0.00 0.00 0.00 600.00"
     expect account(without_amounts, "R1") == "650.00 60.00 590.00"
+  })
+}
+
+const journal_header = "batch,receipt,date,customer,invoice,kind,credit,amount\n"
+const first_batch = """
+  batch,receipt,date,customer,invoice,kind,credit,amount
+  1,R1,2026-12-01,Acme Ltd,INV-1001,credit,CN-1,100.00
+  1,R1,2026-12-01,Acme Ltd,INV-1001,payment,,885.00
+  1,R1,2026-12-01,Acme Ltd,INV-1001,fee,,15.00
+
+  """
+
+const with_journal = "invoices receipts --credits credits --decisions choices --journal journal"
+
+fn decide(line: Str) { write_file("choices", "receipt,invoices,credits\n{line}\n") }
+
+// R1 is short by a fee, and R2 is a tie.
+fn write_first_month(journal: Str) {
+  write_books(
+    [("INV-1001", "1000.00"), ("INV-1002", "300"), ("INV-1003", "300")],
+    [("CN-1", "100")],
+    [("R1", "INV-1001 CN-1", "885"), ("R2", "", "300")],
+  )
+  decide("")
+  write_file("journal", journal)
+}
+
+fn tables(ran: CommandResult) -> Text {
+  ran.stdout.cut_text("\nINVOICE ").1 else panic("a report has its tables")
+}
+
+test "a run starts from the journal, and an empty one changes nothing" with scenarios {
+  with_tool(() => {
+    write_first_month(each("", journal_header))
+    first = run_command("{with_journal} --fee-allowance 20")
+    expect first == run_with_decision("")
+
+    write_file("journal", first_batch)
+    second = run_command(with_journal)
+    expect second.stdout.starts_with("UNRESOLVED (1)\nR2: ")
+      and not second.stdout.contains("APPLIED")
+    expect second.stdout.cut_text("POSTED (1)\nR1: ").0
+      == first.stdout.cut_text("APPLIED (1)\nR1: ").0
+    expect tables(second) == tables(first)
+  })
+}
+
+// Each replaces some text in one file, after the first batch.
+table Misfit     | file: Str  | from: Str    | to: Str                 | message: Str {
+  no_invoice     | "invoices" | "INV-1001"   | "INV-9"                 | "the entry posted for R1 to INV-1001 in batch 1 names a receipt, invoice or credit note that doesn't exist"
+  lower_amount   | "invoices" | "1000.00"    | "999.99"                | "the entry posted for R1 to INV-1001 in batch 1 takes more than is left of the invoice"
+  other_date     | "receipts" | "2026-12-01" | "2026-12-02"            | "the entry posted for R1 to INV-1001 in batch 1 has a different date from the receipt"
+  other_customer | "journal"  | "Acme Ltd"   | "Birch"                 | "the entry posted for R1 to INV-1001 in batch 1 has a different customer from the invoice"
+  others_credit  | "credits"  | "Acme Ltd"   | "Birch"                 | "the entry posted for R1 to INV-1001 in batch 1 uses another customer's credit note"
+  row_twice      | "journal"  | "fee,,15.00" | "fee,,15.00\n1,R1,2026-12-01,Acme Ltd,INV-1001,payment,,885.00" | "the entry posted for R1 to INV-1001 in batch 1 takes more than is left of the invoice"
+  refund         | "journal"  | "fee"        | "refund"                | "journal: kind: must be one of the allowed values (payment, credit, fee), on line 4"
+  zero           | "journal"  | "15.00"      | "0.00"                  | "journal: amount: must be more than zero, on line 4"
+  no_batch       | "journal"  | "1,R1"       | "0,R1"                  | "journal: batch: must be at least 1, on line 2"
+  fee_with_note  | "journal"  | "fee,,"      | "fee,CN-1,"             | "journal: a credit has to name a credit note, and nothing else may, on line 4"
+  credit_without | "journal"  | "CN-1"       | ""                      | "journal: a credit has to name a credit note, and nothing else may, on line 2"
+  no_column      | "journal"  | "kind"       | "sort"                  | "journal: kind: there's no column with this name (no field matches 'sort'), on line 2"
+  other_invoice  | "choices"  | "credits"    | "credits\nR1,INV-1002," | "the decision for R1 would overrule the journal, where it's posted in full"
+  set_aside      | "choices"  | "credits"    | "credits\nR1,,"         | "the decision for R1 would overrule the journal, where it's posted in full"
+}
+
+fn contents(file: Str) -> Text { read_file(file) else panic("the test wrote it") }
+
+test "a journal that is malformed or doesn't fit stops the run, with exit code 1" with scenarios {
+  misfit = each(Misfit.all)
+  with_tool(() => {
+    write_first_month(first_batch)
+    write_file(misfit.file, contents(misfit.file).replace(misfit.from, misfit.to))
+    expect run_command(with_journal)
+      == CommandResult { exit_code: 1, stderr: "settle: {misfit.message}\n" }
   })
 }
