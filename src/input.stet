@@ -5,9 +5,14 @@ import ./decisions as checks { InvalidDecision }
 import ./records { Books, Decision }
 
 // Columns are found by name, in any order and any case, and others are ignored.
+pub fn open_reader(text: Str) -> csv.Reader fails csv.ParseError {
+  var named = csv.named_reader(text, ',')
+  named.rename_columns(name => name.trim().lower_ascii())
+  named
+}
+
 pub fn rows<T: Csv + Owned>(text: Str) -> List<T> fails csv.ParseError | csv.RecordError {
-  var reader = csv.named_reader(text, ',')
-  reader.rename_columns(name => name.trim().lower_ascii())
+  var reader = open_reader(text)
   var found = List<T>()
   while reader.next() {
     found.push(reader.decode<T>(csv.RecordOptions { trim_cells: true }))

@@ -1,4 +1,4 @@
-// Reads the rows of the journal's file.
+// Reads and writes the rows of the journal's file.
 import csv { Csv }
 import time { Date }
 import ./input
@@ -34,4 +34,38 @@ fn Row.posting(self) -> Posting {
 
   entry = Entry { receipt: @receipt, invoice: @invoice, source, amount: @amount }
   Posting { batch: @batch, date: @date, customer: @customer, entry }
+}
+
+// Returns the journal with a row for each posting after its own, which `parse` has to accept.
+pub fn with_added(text: Str, postings: [Posting]) -> Text {
+  claim text.bytes.is_prefix_of(result.bytes)
+
+  added = new_lines(text, postings) catch _ {
+    panic("the journal was read, so it has every column")
+  }
+
+  text + added
+}
+
+fn new_lines(text: Str, postings: [Posting]) -> Text {
+  is_crlf = text.cut_last('\n').0.ends_with("\r")
+  var out = csv.Writer.for_programs(',', line_ending: if is_crlf { :crlf } else { :lf })
+  columns = input.open_reader(text).names
+  if columns.is_empty() { out.write_header<Row>() } else { out.use_header(columns) }
+  for posting in postings { out.write_record(row_of(posting)) }
+
+  if columns.is_empty() or text.ends_with("\n") { return out.take_text() }
+  (if is_crlf { "\r\n" } else { "\n" }) + out.take_text()
+}
+
+fn row_of(posting: Posting) -> Row {
+  Posting { batch, date, customer, entry } = posting
+  (kind, credit): (Kind, Text) = match entry.source {
+    :payment => (:payment, "")
+    :credit(id) => (:credit, id)
+    :fee => (:fee, "")
+  }
+
+  Entry { receipt, invoice, amount, .. } = entry
+  Row { batch, receipt, date, customer, invoice, kind, credit, amount }
 }

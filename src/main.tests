@@ -1,5 +1,8 @@
 // These tests run the real main on a simulated machine.
-import server/scenarios { CommandResult, read_file, run_command, start_command, write_file }
+import server/scenarios {
+  CommandResult, check_all_or_nothing, check_concurrent, read_file, run_command, start_command,
+  write_file,
+}
 
 const invoice_header = "id,customer,issued,due,amount\n"
 
@@ -211,6 +214,7 @@ const first_batch = """
   """
 
 const with_journal = "invoices receipts --credits credits --decisions choices --journal journal"
+const post_command = "{with_journal} --fee-allowance 20 --post"
 
 fn decide(line: Str) { write_file("choices", "receipt,invoices,credits\n{line}\n") }
 
@@ -270,7 +274,191 @@ test "a journal that is malformed or doesn't fit stops the run, with exit code 1
   with_tool(() => {
     write_first_month(first_batch)
     write_file(misfit.file, contents(misfit.file).replace(misfit.from, misfit.to))
-    expect run_command(with_journal)
+    before = contents("journal")
+    expect run_command(each(with_journal, post_command))
       == CommandResult { exit_code: 1, stderr: "settle: {misfit.message}\n" }
+    expect contents("journal") == before
+  })
+}
+
+// Runs the command, and returns what it adds to the journal.
+fn added_by(command: Str = post_command) -> Text {
+  before = contents("journal")
+  expect run_command(command).exit_code == 0
+  contents("journal").strip_prefix(before) else panic("the old rows stay")
+}
+
+test "each run posts what it applied as a batch, and only if it's asked to" with scenarios {
+  with_tool(() => {
+    write_first_month("")
+    expect added_by("{with_journal} --fee-allowance 20") == ""
+    expect added_by() == first_batch
+    expect added_by() == ""
+    decide("R2,INV-1003=300.00,")
+    expect added_by() == "2,R2,2026-12-05,Acme Ltd,INV-1003,payment,,300.00\n"
+    expect added_by() == ""
+  })
+}
+
+test "with nothing to post, an empty journal doesn't even get a header" with scenarios {
+  with_tool(() => {
+    write_first_month("")
+    write_file("receipts", "")
+    expect added_by() == ""
+  })
+}
+
+test "a journal that is missing, or --post without one, exits with 2" with scenarios {
+  with_tool(() => {
+    expect run_command("invoices receipts --journal x {each("", "--post")}")
+      == CommandResult { exit_code: 2, stderr: "settle: \"x\": no such file or folder\n" }
+    expect read_file("x") is none
+
+    ran = run_command("invoices receipts --post")
+    expect ran.exit_code == 2 and ran.stdout == "" and ran.stderr.contains("--post needs --journal")
+  })
+}
+
+test "a journal that can't be written exits with 3, and stays as it was" with scenarios {
+  with_tool(() => {
+    write_first_month(journal_header)
+    scenarios.main_host().edit_disk(disk => { disk.free_bytes = 0 })
+    ran = run_command(post_command)
+    expect ran.exit_code == 3 and ran.stderr.starts_with("settle: the journal couldn't be saved: ")
+    expect contents("journal") == journal_header
+  })
+}
+
+test "nothing is posted if the report's reader goes away" with scenarios {
+  with_tool(() => {
+    write_first_month("")
+    process = start_command(post_command)
+    process.close_output()
+    expect process.wait_for_exit(1m) == 141 and contents("journal") == ""
+  })
+}
+
+test "whatever fails, the journal gets all of a batch or none" with scenarios {
+  with_tool(() => {
+    write_first_month(journal_header)
+    check_all_or_nothing(post_command, reads: [with_journal])
+  })
+}
+
+test "two runs at once post as if one ran after the other" with scenarios {
+  with_tool(() => {
+    write_first_month("")
+    write_file("other", "receipt,invoices,credits\nR2,INV-1003,\n")
+    check_concurrent(
+      post_command,
+      post_command.replace("choices", each("choices", "other")),
+      busy: ["changed"],
+    )
+  })
+}
+
+fn add_line(file: Str, line: Str) { write_file(file, "{contents(file)}{line}\n") }
+
+fn add_third_receipt(amount: Str) {
+  add_line("receipts", "R3,ACME LTD,INV-1001,2027-01-05,{amount}")
+}
+
+fn start_journal(invoices: [(Str, Str)], reference: Str, amount: Str) {
+  write_books(invoices, [], [("R1", reference, amount)])
+  decide("")
+  write_file("journal", "")
+}
+
+test "a second payment of last month's invoice doesn't move the first" with scenarios {
+  with_tool(() => {
+    start_journal([("INV-1001", "500")], "", "500")
+    add_line("invoices", "INV-1002,Acme Ltd,2026-11-01,2027-01-05,500")
+    expect added_by() == "{journal_header}1,R1,2026-12-01,Acme Ltd,INV-1001,payment,,500.00\n"
+    add_third_receipt("500")
+    expect added_by() == ""
+    ran = run_command(post_command)
+    expect ran.stdout.contains(
+      "  Why: the invoices that it names are already paid.\n\nPOSTED (1)\nR1: "
+    )
+    expect account(ran, "INV-1002") == "500.00 0.00 0.00 0.00 500.00"
+    expect run_with_decision("").stdout.contains("from ACME LTD\n  500.00 paid to INV-1002\n")
+  })
+}
+
+test "the next batch pays what is left open" with scenarios {
+  with_tool(() => {
+    start_journal(two_invoices, "INV-1001", "650")
+    _ = added_by()
+    add_third_receipt("950")
+    expect added_by() == """
+      2,R3,2027-01-05,Acme Ltd,INV-1001,payment,,350.00
+      2,R3,2027-01-05,Acme Ltd,INV-1002,payment,,600.00
+
+      """
+    expect account(run_command(post_command), "INV-1001") == "1,000.00 1,000.00 0.00 0.00 0.00"
+  })
+}
+
+test "a posted fee stands until its row is deleted" with scenarios {
+  with_tool(() => {
+    start_journal([("INV-1001", "1000")], "INV-1001", "985")
+    fee_row = "1,R1,2026-12-01,Acme Ltd,INV-1001,fee,,15.00\n"
+    expect added_by().ends_with(fee_row)
+    expect added_by("{with_journal} --post") == ""
+    add_line("credits", "CN-1,Acme Ltd,2026-11-01,15")
+    expect added_by() == ""
+
+    add_third_receipt("15")
+    expect added_by() == ""
+    expect run_command(post_command).stdout.contains("it could have paid the fee posted with R1.\n")
+
+    write_file("journal", contents("journal").replace(fee_row, ""))
+    expect added_by() == "2,R3,2027-01-05,Acme Ltd,INV-1001,payment,,15.00\n"
+    expect account(run_command(post_command), "INV-1001") == "1,000.00 1,000.00 0.00 0.00 0.00"
+  })
+}
+
+test "a decision posts what remains of a receipt, once" with scenarios {
+  with_tool(() => {
+    start_journal([("INV-1001", "1000")], "INV-1001", "1050")
+    _ = added_by()
+    add_line("invoices", "INV-1002,Acme Ltd,2026-11-01,2026-12-01,60")
+    expect added_by() == ""
+    decide("R1,INV-1002,")
+    expect added_by() == "2,R1,2026-12-01,Acme Ltd,INV-1002,payment,,50.00\n"
+    expect added_by() == ""
+    expect account(run_command(post_command), "INV-1002") == "60.00 50.00 0.00 0.00 10.00"
+  })
+}
+
+test "raising a decision's amount posts the difference, and lowering it undoes nothing"
+    with scenarios {
+  with_tool(() => {
+    start_journal([("INV-1001", "1000")], "", "500")
+    decide("R1,INV-1001=400.00,")
+    expect added_by() == "{journal_header}1,R1,2026-12-01,Acme Ltd,INV-1001,payment,,400.00\n"
+    expect added_by() == "" and account(run_command(post_command), "R1") == "500.00 400.00 100.00"
+    decide("R1,INV-1001=450.00,")
+    expect added_by() == "2,R1,2026-12-01,Acme Ltd,INV-1001,payment,,50.00\n"
+    decide("R1,INV-1001=300.00,")
+    expect added_by() == "" and account(run_command(post_command), "R1") == "500.00 450.00 50.00"
+  })
+}
+
+test "new rows follow the header and the numbers of a journal that was edited" with scenarios {
+  with_tool(() => {
+    start_journal([("INV-1001", "1000"), (`"INV ""B"", 2"`, "600")], "INV-1001", "650")
+    write_file(
+      "journal",
+      "amount,batch,receipt,date,customer,invoice,kind,credit,note\n650.00,7,R1,2026-12-01,Acme Ltd,INV-1001,payment,,checked",
+    )
+    add_third_receipt("950")
+    expect added_by() == """
+
+      350.00,8,R3,2027-01-05,Acme Ltd,INV-1001,payment,,
+      600.00,8,R3,2027-01-05,Acme Ltd,"INV ""B"", 2",payment,,
+
+      """
+    expect added_by() == ""
   })
 }

@@ -37,8 +37,21 @@ expect_text err "there's no column with this name"
 expect_exit 2 "$PROGRAM" missing missing
 expect_text err 'no such file or folder'
 
+mkdir books
+: > books/journal.csv
+expect_exit 0 settle_example --journal books/journal.csv --post
+diff "$example/report.txt" out
+cp books/journal.csv first_batch
+expect_exit 0 settle_example --journal books/journal.csv --post
+expect_text out 'POSTED (3)'
+cmp first_batch books/journal.csv
+
 if [ -w /dev/full ]; then
-  settle_to_full_disk() { settle_example > /dev/full; }
+  settle_to_full_disk() { settle_example "$@" > /dev/full; }
   expect_exit 3 settle_to_full_disk
   expect_text err 'the output is incomplete'
+
+  expect_exit 3 settle_to_full_disk --decisions "$example/decisions.csv" \
+    --journal books/journal.csv --post
+  cmp first_batch books/journal.csv
 fi
