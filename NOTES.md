@@ -49,7 +49,7 @@
 - Within one allocation, credit goes to the first invoices and the fee to the last. A smaller fee is no better evidence than a larger one.
 - A receipt that has to be confirmed is shown as that, and not as contested, even if another needs the same documents. A credit note that its reference names doesn't count as a guess, nor toward the size of a match that the search limit puts in doubt.
 - A decision's invoices and credit notes are used in the order given, and a shortfall within the allowance is a fee unless another receipt could pay it. A decision that names an unknown record or another customer's credit stops the run.
-- In a decision, `A=100` is the document with that very id if there is one, and otherwise 100.00 of A.
+- In a decision, `A=100` is the document with that very id if there is one, and otherwise 100.00 of A. But if only the second reading keeps the decision from overruling a receipt that is posted in full, that one is meant.
 - In a decision's line, an id with an amount may be percent-encoded, as in `A%3BB=10.00` for A;B, and then so may the receipt's. The report does that for an id that has a semicolon or a control character, or that looks encoded.
 - A batch is a whole number from 1. The order of the journal's rows makes no difference, and the report lists a receipt's posted entries by batch and then by invoice.
 - A receipt is posted while any of its rows is left, even if that's only a fee or a credit.

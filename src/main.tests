@@ -462,3 +462,15 @@ test "new rows follow the header and the numbers of a journal that was edited" w
     expect added_by() == ""
   })
 }
+
+test "a new invoice whose id spells an old decision doesn't make that overrule the journal"
+    with scenarios {
+  (old_id, new_id) = each(("A", "A=100"), ("A%41", "AA"))
+  with_tool(() => {
+    start_journal([(old_id, "500")], "", "100")
+    decide("R1,{old_id}=100,")
+    expect added_by() != ""
+    add_line("invoices", "{new_id},Acme Ltd,2026-11-01,2026-12-01,100")
+    expect added_by() == ""
+  })
+}
