@@ -1,5 +1,6 @@
 #!/usr/bin/env python3
-"""Runs the built program on 100,000 invoices and receipts, and checks the printed accounts."""
+"""Runs the built program on 100,000 invoices and receipts, checks the printed accounts, and posts them."""
+import csv
 import datetime
 import os
 import random
@@ -41,7 +42,7 @@ for customer, count in enumerate([2000] + [20] * 4900):
         named[id] = expected
 
 
-def run():
+def run(*options):
     for name, header, rows in [
         ("invoices", "id,customer,issued,due,amount", invoices),
         ("receipts", "id,payer,reference,date,amount", receipts),
@@ -51,7 +52,7 @@ def run():
         with open(name, "w") as file:
             file.write("\n".join([header] + rows))
     command = [os.environ["PROGRAM"], "invoices", "receipts", "--credits=credits", "--fee-allowance=5"]
-    return subprocess.run(command, check=True, capture_output=True, text=True).stdout
+    return subprocess.run([*command, *options], check=True, capture_output=True, text=True).stdout
 
 
 def read_accounts(table, columns, count):
@@ -68,7 +69,8 @@ def read_accounts(table, columns, count):
 
 
 report = run()
-assert run() == report, "the order of the records changed the report"
+open("journal", "w").close()
+assert run("--journal=journal", "--post") == report, "the order of the records changed the report"
 
 tables = report.split("\n\n")[-3:]
 by_invoice, (_, paid, credited, _, _) = read_accounts(tables[0], 5, len(invoices))
@@ -77,3 +79,10 @@ _, (_, used, _) = read_accounts(tables[2], 3, len(credits))
 assert paid == applied and credited == used
 for id, expected in named.items():
     assert by_invoice[id] == expected, id
+
+# The journal has just what the report applied, and the next run starts from it.
+with open("journal") as file:
+    rows = list(csv.DictReader(file))
+for kind, total in [("payment", paid), ("credit", credited)]:
+    assert sum(int(row["amount"].replace(".", "")) for row in rows if row["kind"] == kind) == total
+assert f"\nPOSTED ({len({row['receipt'] for row in rows})})\n" in run("--journal=journal")
