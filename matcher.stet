@@ -81,10 +81,14 @@ pub fn settle(books: Books, settings: Settings = Settings {}) -> Settlement
   // No posted entry is changed or dropped, and the accounts count each of them once.
   claim if succeeds { is_permutation(result.ledger.posted, books.posted) }
 
+  // A posted receipt isn't matched again, unless a person decides what the rest of it pays.
+  claim if succeeds { result.respects_posted(books) }
+
   // What is shown for each receipt is what the ledger did with it.
   claim if succeeds { result.shows_the_ledger() }
 
-  // No fee is written off that an installment or credit notes explain, or on a guessed combination.
+  // No new fee is written off that an installment or credit notes explain, or on a guessed
+  // combination.
   // - What a reference names, and which customer a payer is, are taken as the matcher reads them.
   claim if succeeds { result.keeps_fee_rules(books, settings) }
 

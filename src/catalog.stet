@@ -26,7 +26,7 @@ pub data Clues {
 }
 
 // A receipt that names an invoice, and could be paying it.
-pub data Installment { receipt: Text, amount: Amount }
+pub data Installment { receipt: Text, amount: Balance }
 
 // A decision's receipt, and the kind and id of one of its documents.
 type CapKey = (Text, DocumentKind, Text)
@@ -59,15 +59,21 @@ pub spec fn Catalog.lists_only(self, books: Books) -> Bool {
   every document in @documents { is_in(books, document) }
 }
 
-// The receipt is listed under each invoice that it names and could pay.
-pub spec fn Catalog.lists_as_installment(self, receipt: Receipt) -> Bool {
-  @clues_by_receipt.get(receipt.id) is some(clues)
-    and is_listed(@installments, @documents, receipt, clues, clues.named)
+// If the receipt is one to match, it's listed with this amount under each invoice that it names and
+// could pay.
+pub spec fn Catalog.lists_as_installment(self, receipt: Text, amount: Balance) -> Bool {
+  if @clues_by_receipt.get(receipt) is some(clues) {
+    is_listed(@installments, @documents, Installment { receipt, amount }, clues)
+  }
 }
 
 // The decisions have to be valid.
 pub fn Catalog.new(books: Books) -> Catalog {
-  claim every receipt in books.receipts { result.lists_as_installment(receipt) }
+  claim every receipt in books.receipts {
+    result.clues_by_receipt.has(receipt.id)
+      and result.lists_as_installment(receipt.id, receipt.amount)
+  }
+
   claim result.lists_only(books) and lists_all(result.documents, books)
 
   // The rules on fees read these, so they're only as true as these are.
@@ -190,7 +196,12 @@ fn list_installments(
   claim every _, of_one in result { is_smallest_first(of_one) }
   claim every receipt in receipts {
     clues_by_receipt.get(receipt.id) is some(clues)
-      and is_listed(result, documents, receipt, clues, clues.named)
+      and is_listed(
+        result,
+        documents,
+        Installment { receipt: receipt.id, amount: receipt.amount },
+        clues,
+      )
   }
 
   var installments = Map<Text, List<Installment>>()
@@ -210,11 +221,17 @@ fn list_installments(
 }
 
 // The entries are this receipt's, and are for documents of the catalog. They pay no more than the
-// receipt, write off no more than the allowance, and give no credit to another customer.
-pub spec fn Catalog.allows(self, entries: [Entry], receipt: Receipt, allowance: Balance) -> Bool {
-  cents_from(entries, :payment) <= receipt.amount.units
+// amount, write off no more than the allowance, and give no credit to another customer.
+pub spec fn Catalog.allows(
+  self,
+  entries: [Entry],
+  receipt: Text,
+  amount: Balance,
+  allowance: Balance,
+) -> Bool {
+  cents_from(entries, :payment) <= amount.units
     and cents_from(entries, :fee) <= allowance.units
-    and every entry in entries { entry.receipt == receipt.id and @has_documents_for(entry) }
+    and every entry in entries { entry.receipt == receipt and @has_documents_for(entry) }
 }
 
 pub spec fn Catalog.has_documents_for(self, entry: Entry) -> Bool {

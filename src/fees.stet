@@ -12,6 +12,15 @@ fn Search.awaits_installment(self, items: [OpenItem]) -> Bool {
   }
 
   shortfall = allocation.shortfall(@receipt, items)
+  prove every id, account in @ledger.receipts {
+    every item in items {
+      if @could_pay(id, item) and account.opening <= shortfall {
+        @catalog.installments_up_to(item.document.id, shortfall)
+          .has(Installment { receipt: id, amount: account.opening })
+      }
+    }
+  }
+
   items.any(
     item => item.is_invoice()
       and @catalog.installments_up_to(item.document.id, shortfall).any(

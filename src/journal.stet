@@ -8,20 +8,79 @@ import ./records { Amount, Books, Cap, Decision, DocumentKind, Receipt }
 // Returns the books as the search sees them. A posted receipt is only there if its decision can
 // apply more of it, and then it has the amount that remains. The decisions have to be valid.
 pub fn left_to_match(books: Books, ledger: Ledger) -> Books {
+  proved require ledger.has_records(books)
+  claim result.invoices == books.invoices and result.credits == books.credits
+  claim if books.receipts.all_distinct(one => one.id) {
+    result.receipts.all_distinct(one => one.id)
+  }
+
+  claim every receipt in result.receipts { is_part_of(receipt, ledger) }
+
+  // A receipt that isn't posted is left as it is, and so is its decision.
+  claim every receipt in books.receipts {
+    if is_new(receipt.id, ledger) { result.receipts.has(receipt) }
+  }
+
+  claim every decision in books.decisions {
+    if is_new(decision.receipt, ledger) { result.decisions.has(decision) }
+  }
+
+  // Nobody is taken to have decided what they haven't, and a posted receipt needs a decision.
+  claim every left in result.decisions { books.decisions.any(one => one.receipt == left.receipt) }
+  claim every receipt in result.receipts {
+    if not is_new(receipt.id, ledger) { books.decisions.any(one => one.receipt == receipt.id) }
+  }
+
   decisions = books.decisions.filter_map(decision => left_to_follow(decision, ledger))
   decided = Set.of(decisions.map(decision => Text(decision.receipt)))
-  receipts = books.receipts.filter_map(receipt => {
-    account = ledger.account_of(receipt.id)
-    if account.is_posted() and not decided.has(receipt.id) { return none }
-    Receipt { ..receipt, amount: try Amount.of(account.opening) }
-  })
+  Books {
+    invoices: books.invoices,
+    receipts: left_to_apply(books.receipts, decided, ledger),
+    credits: books.credits,
+    decisions,
+  }
+}
 
-  Books { invoices: books.invoices, receipts, credits: books.credits, decisions }
+fn left_to_apply(receipts: [Receipt], decided: Set<Text>, ledger: Ledger) -> List<Receipt> {
+  proved require every one in receipts { ledger.receipts.get(one.id)?.receipt == one }
+  claim if receipts.all_distinct(one => one.id) { result.all_distinct(one => one.id) }
+  claim every one in result {
+    is_part_of(one, ledger) and (is_new(one.id, ledger) or decided.has(one.id))
+  }
+
+  claim every one in receipts {
+    if is_new(one.id, ledger) { result.has(one) }
+  }
+
+  var left = List<Receipt>()
+  for at, receipt in receipts {
+    invariant every one in left { receipts[..at].any(done => done.id == one.id) }
+
+    account = ledger.account_of(receipt.id)
+    if account.is_posted() and not decided.has(receipt.id) { continue }
+    if Amount.of(account.opening) is some(amount) { left.push(Receipt { ..receipt, amount }) }
+  }
+
+  left
+}
+
+spec fn is_new(receipt_id: Text, ledger: Ledger) -> Bool {
+  ledger.receipts.get(receipt_id) is some(account) and not account.is_posted()
+}
+
+// The receipt is one of the ledger's, with the amount that its posted entries left.
+pub spec fn is_part_of(receipt: Receipt, ledger: Ledger) -> Bool {
+  ledger.receipts.get(receipt.id) is some(account)
+    and account.opening == receipt.amount
+    and account.receipt.date == receipt.date
 }
 
 // Takes what the receipt has posted off the decision's amounts, and drops the documents that have
 // nothing left for it. So an old decision has no effect on the other receipts.
 fn left_to_follow(decision: Decision, ledger: Ledger) -> Decision? {
+  claim if is_new(decision.receipt, ledger) { result == decision }
+  claim if result is some(left) { left.receipt == decision.receipt }
+
   account = ledger.account_of(decision.receipt)
   if not account.is_posted() { return decision }
   if account.opening == 0 { return none }

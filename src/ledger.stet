@@ -55,6 +55,11 @@ pub type Ledger {
       and account.applied.units == cents_paid(all_entries(@posted, @entries), id, :payment)
       and account.opening.units == account.remaining.units + cents_paid(@entries, id, :payment)
   }
+  // A receipt opens with its whole amount unless it's posted, and never gains.
+  claim every _, account in @receipts {
+    account.remaining <= account.opening
+      and (account.is_posted() or account.opening == account.receipt.amount)
+  }
   // A receipt's new fees are within the allowance, and a posted receipt has none.
   claim every id, account in @receipts {
     account.fees.units == cents_paid(all_entries(@posted, @entries), id, :fee)
@@ -330,9 +335,14 @@ pub fn Ledger.post(edit self, entry: Entry) fails Refusal {
   @entries.push(entry)
 }
 
-// How much more may be written off for this receipt.
-pub fn ReceiptAccount.fee_room(self, allowance: Balance) -> Money {
-  if @is_posted() { 0 } else { allowance - @fees }
+// How much this run may write off for the receipt.
+pub fn ReceiptAccount.allowance(self, fee_allowance: Balance) -> Balance {
+  if @is_posted() { 0 } else { fee_allowance }
+}
+
+// How much of that is left.
+pub fn ReceiptAccount.fee_room(self, fee_allowance: Balance) -> Money {
+  if @is_posted() { 0 } else { fee_allowance - @fees }
 }
 
 // Records an entry of the journal, or fails and changes nothing. A fee stands whatever the

@@ -2,7 +2,7 @@
 part doubts, fees, guessing, proofs/search
 
 import ./allocation { OpenItem }
-import ./catalog { Catalog, Clues, DocumentIndex, credits_among }
+import ./catalog { Catalog, Clues, DocumentIndex, Installment, credits_among }
 import ./combinations
 import ./evidence { Evidence, Fit, Payer, Reference, Strength }
 import ./fee_rules { cents_chosen, fee_cents, is_chosen }
@@ -27,7 +27,7 @@ pub fn Search.best(self, weakest: Strength) -> Shortlist? {
   claim if result is some(best)
       and best.options is [only]
       and not only.evidence.needs_confirming() {
-    @catalog.allows(only.entries, @receipt, @settings.fee_allowance)
+    @catalog.allows(only.entries, @receipt.id, @receipt.amount, @settings.fee_allowance)
       and fee_rules.is_fair(@catalog, @ledger, @settings.search_limit, @receipt.id, only.entries)
   }
 

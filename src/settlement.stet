@@ -47,22 +47,39 @@ BatchTooLarge is Shown {
 
 // Returns what this run applied as the journal's next batch, in the report's order.
 pub fn Settlement.new_postings(self) -> List<Posting> fails BatchTooLarge {
+  // The batch has each of the ledger's new entries once, and nothing else.
+  claim if succeeds and @shows_the_ledger() {
+    every id: Text {
+      result.map(posting => posting.entry).filter(entry => entry.receipt == id)
+        == @ledger.entries.filter(entry => entry.receipt == id)
+    }
+  }
+
   if @ledger.entries.is_empty() { return [] }
 
   highest = @ledger.posted.map(posting => Int(posting.batch)).max() else 0
   batch = highest.checked_add(1) else fail BatchTooLarge {}
   var postings = List<Posting>()
   for id, account in @ledger.receipts {
-    :applied(allocation) = @outcome(id) else continue
-    for entry in allocation.entries {
-      paid = @ledger.invoices.get(entry.invoice) else panic("every invoice has an account")
-      postings.push(Posting {
-        batch,
-        date: account.receipt.date,
-        customer: paid.invoice.customer,
-        entry,
-      })
+    invariant if @shows_the_ledger() {
+      every other: Text {
+        postings.map(posting => posting.entry).filter(entry => entry.receipt == other)
+          == if _rest.has(other) { [] } else { applied_entries(@outcomes.get(other)) }
+      }
     }
+
+    :applied(allocation) = @outcome(id) else continue
+    added = allocation.entries.map(entry => {
+      paid = @ledger.invoices.get(entry.invoice) else panic("every invoice has an account")
+      Posting { batch, date: account.receipt.date, customer: paid.invoice.customer, entry }
+    })
+
+    prove added.map(posting => posting.entry) == allocation.entries
+    prove if @shows_the_ledger() {
+      every entry in allocation.entries { entry.receipt == id }
+    }
+
+    postings.append(added)
   }
 
   postings
@@ -80,12 +97,29 @@ spec fn agree(outcomes: Map<Text, Outcome>, ledger: Ledger) -> Bool {
   }
 }
 
-// Each fee that was written off keeps the rules in fee_rules.stet.
-pub spec fn Settlement.keeps_fee_rules(self, books: Books, settings: Settings) -> Bool {
-  if catalog_of(books) returns catalog { fees_are_fair(@outcomes, catalog, @ledger, settings) }
+// More of a posted receipt is applied only if it has a decision.
+pub spec fn Settlement.respects_posted(self, books: Books) -> Bool {
+  every id, outcome in @outcomes {
+    if outcome is :applied(_) and @ledger.receipts.get(id)?.is_posted() == true {
+      books.decisions.any(decision => decision.receipt == id)
+    }
+  }
 }
 
-fn catalog_of(books: Books) -> Catalog { Catalog.new(in_date_order(books)) }
+// Each new fee keeps the rules in fee_rules.stet.
+pub spec fn Settlement.keeps_fee_rules(self, books: Books, settings: Settings) -> Bool {
+  if catalog_of(books, settings) returns catalog {
+    fees_are_fair(@outcomes, catalog, @ledger, settings)
+  }
+}
+
+fn catalog_of(books: Books, settings: Settings) -> Catalog {
+  catalog_in_order(in_date_order(books), settings)
+}
+
+fn catalog_in_order(books: Books, settings: Settings) -> Catalog {
+  Catalog.new(journal.left_to_match(books, Ledger.open(books, settings.fee_allowance)))
+}
 
 spec fn fees_are_fair(
   outcomes: Map<Text, Outcome>,
@@ -116,7 +150,8 @@ pub fn settle(books: Books, settings: Settings = Settings {}) -> Settlement
     result.ledger.has_records(books) and result.ledger.fee_allowance == settings.fee_allowance
   }
 
-  claim if succeeds { result.shows_the_ledger() }
+  claim if succeeds { is_permutation(result.ledger.posted, books.posted) }
+  claim if succeeds { result.shows_the_ledger() and result.respects_posted(books) }
   claim Ledger.post_all never failed
   claim if succeeds { result.keeps_fee_rules(books, settings) }
 
@@ -150,8 +185,10 @@ fn settle_in_order(books: Books, settings: Settings) -> Settlement
       and books.decisions.all_distinct(decision => decision.receipt)
       and result.ledger.has_records(books)
       and result.ledger.fee_allowance == settings.fee_allowance
+      and result.ledger.posted == books.posted
       and result.shows_the_ledger()
-      and if Catalog.new(books) returns catalog {
+      and result.respects_posted(books)
+      and if catalog_in_order(books, settings) returns catalog {
         fees_are_fair(result.outcomes, catalog, result.ledger, settings)
       }
   }
@@ -179,17 +216,7 @@ fn settle_in_order(books: Books, settings: Settings) -> Settlement
     if pending.size == count_before { break }
   }
 
-  for at, waiting in pending {
-    invariant run.is_waiting_for(pending[at..])
-
-    if run.ledger.account_of(waiting.id).is_posted() { continue }
-    run.outcomes[waiting.id] = :unmatched(run.search(waiting).why_unmatched())
-  }
-
-  for posting in books.posted {
-    _ = run.outcomes.get_or_insert(posting.entry.receipt, :posted)
-  }
-
+  run.end(pending)
   var missed_fees = journal.payable_fees(run.catalog, run.ledger)
   missed_fees.retain((id, _) => run.outcomes.get(id) is some(:unmatched(_)))
   Settlement { ledger: run.ledger, outcomes: run.outcomes, missed_fees }
@@ -207,8 +234,11 @@ type Run {
 }
   claim @ledger.has_records(@books) and @ledger.fee_allowance == @settings.fee_allowance
   claim @catalog.lists_only(@books)
-  claim every receipt in @books.receipts { @catalog.lists_as_installment(receipt) }
+  claim every id, account in @ledger.receipts { @catalog.lists_as_installment(id, account.opening) }
   claim agree(@outcomes, @ledger)
+  claim every id, outcome in @outcomes {
+    if outcome is :applied(_) { @catalog.clues_by_receipt.has(id) }
+  }
   claim fees_are_fair(@outcomes, @catalog, @ledger, @settings)
   claim every key: DocumentKey { @holds.cents(key) >= 0 }
 
@@ -217,11 +247,7 @@ fn Run.search(self, receipt: Receipt) -> Search {
   Search {
     catalog: @catalog,
     ledger: @ledger,
-    settings: if account.is_posted() {
-      Settings { ..@settings, fee_allowance: 0 }
-    } else {
-      @settings
-    },
+    settings: Settings { ..@settings, fee_allowance: account.allowance(@settings.fee_allowance) },
     receipt,
     posted: account.posted_entries(),
     clues: @catalog.clues_of(receipt.id),
@@ -249,6 +275,23 @@ fn Run.take_turns(edit self, edit pending: List<Receipt>, strength: Strength) {
   }
 
   pending.retain(waiting => not @outcomes.has(waiting.id))
+}
+
+// Gives an outcome to each receipt that had nothing to propose.
+fn Run.end(edit self, pending: [Receipt]) {
+  proved require @is_waiting_for(pending)
+  claim @continues(old self) and every id, _ in @ledger.receipts { @outcomes.has(id) }
+
+  for at, waiting in pending {
+    invariant @is_waiting_for(pending[at..]) and @continues(old self)
+
+    if @ledger.account_of(waiting.id).is_posted() { continue }
+    @outcomes[waiting.id] = :unmatched(@search(waiting).why_unmatched())
+  }
+
+  for id, account in @ledger.receipts {
+    if account.is_posted() and not @outcomes.has(id) { @outcomes[id] = :posted }
+  }
 }
 
 fn Run.propose(self, same_day: [Receipt], strength: Strength) -> List<Proposal> {
@@ -339,6 +382,7 @@ fn Run.decide(edit self, proposals: [Proposal]) {
 
 fn Run.apply(edit self, receipt: Str, allocation: Allocation) {
   proved require @ledger.receipts.has(receipt) and not @outcomes.has(receipt)
+  proved require @catalog.clues_by_receipt.has(receipt)
   proved require every entry in allocation.entries { entry.receipt == receipt }
   proved require @ledger.has_room_for(allocation.entries)
   proved require is_fair(@catalog, @ledger, @settings.search_limit, receipt, allocation.entries)

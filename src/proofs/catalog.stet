@@ -27,14 +27,12 @@ spec fn is_in(books: Books, document: Document) -> Bool {
 spec fn is_listed(
   installments: Map<Text, List<Installment>>,
   documents: [Frozen<Document>],
-  receipt: Receipt,
+  installment: Installment,
   clues: Clues,
-  named: [DocumentIndex],
 ) -> Bool {
-  every index in named {
+  every index in clues.named {
     if documents.get(index) is some(document) and could_pay(clues, document) {
-      installments.get(document.id) is some(of_one)
-        and of_one.has(Installment { receipt: receipt.id, amount: receipt.amount })
+      installments.get(document.id) is some(of_one) and of_one.has(installment)
     }
   }
 }

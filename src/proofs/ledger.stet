@@ -14,6 +14,7 @@ spec fn Ledger.has_balances_after(self, before: Ledger, entries: [Entry]) -> Boo
     and every id, account in @receipts {
       before.receipts.get(id) is some(was)
         and account.remaining.units == was.remaining.units - cents_paid(entries, id, :payment)
+        and account.posted == was.posted
         and account.fees.units == was.fees.units + cents_paid(entries, id, :fee)
     }
 }
@@ -53,4 +54,18 @@ proof fn Ledger.has_room_for_rest(self, before: Ledger, entries: [Entry]) {
   claim @has_room_for(entries[1..])
 
   split_off_first(entries)
+}
+
+// A receipt with no new entry has all that it had when the run began.
+pub proof fn Ledger.is_untouched(self, receipt: Text) {
+  require every entry in @entries { entry.receipt != receipt }
+
+  claim if @receipts.get(receipt) is some(account) {
+    account.remaining == account.opening
+      and account.fee_room(@fee_allowance) == account.allowance(@fee_allowance)
+  }
+
+  prove if @receipts.get(receipt) is some(account) and not account.is_posted() {
+    every posting in @posted { posting.entry.receipt != receipt }
+  }
 }

@@ -11,7 +11,7 @@ spec fn Search.is_sound(self, best: Shortlist) -> Bool {
 }
 
 spec fn Search.is_sound_option(self, option: Allocation) -> Bool {
-  @catalog.allows(option.entries, @receipt, @settings.fee_allowance)
+  @catalog.allows(option.entries, @receipt.id, @receipt.amount, @settings.fee_allowance)
     and if fee_cents(option.entries) > 0 and not option.evidence.needs_confirming() {
       not fee_rules.is_guessed_combination(@catalog, @clues, option.entries)
         and (@clues.is_decided
@@ -31,10 +31,16 @@ spec fn Search.settles(self, entries: [Entry], items: [OpenItem]) -> Bool {
 // The catalog and the clues are those of the ledger's records.
 pub spec fn Search.is_consistent(self) -> Bool {
   @catalog.clues_by_receipt.get(@receipt.id) == @clues
-    and @ledger.receipts.get(@receipt.id)?.receipt == @receipt
-    and every id, account in @ledger.receipts {
-      account.receipt.id == id and @catalog.lists_as_installment(account.receipt)
-    }
+    and @ledger.receipts.get(@receipt.id)?.receipt.date == @receipt.date
+    and every id, account in @ledger.receipts { @catalog.lists_as_installment(id, account.opening) }
+}
+
+spec fn Search.could_pay(self, receipt: Text, item: OpenItem) -> Bool {
+  @catalog.clues_by_receipt.get(receipt) is some(clues) and any index in clues.named {
+    @catalog.documents.get(index) is some(document)
+      and fee_rules.could_pay(clues, document)
+      and document.id == item.document.id
+  }
 }
 
 spec fn Search.knows(self, items: [OpenItem]) -> Bool {

@@ -32,25 +32,30 @@ proof fn sorts_alike(a: Books, b: Books) {
   }
 }
 
-// Each receipt either has an outcome or is pending, once.
+// Each receipt either has an outcome or is pending, once, unless it's posted.
 spec fn Run.is_waiting_for(self, pending: [Receipt]) -> Bool {
   pending.all_distinct(waiting => waiting.id)
     and every waiting in pending { @is_open(waiting) }
-    and every id, _ in @ledger.receipts {
-      @outcomes.has(id) or pending.any(waiting => waiting.id == id)
+    and every id, account in @ledger.receipts {
+      account.is_posted() or @outcomes.has(id) or pending.any(waiting => waiting.id == id)
     }
 }
 
 spec fn Run.is_open(self, waiting: Receipt) -> Bool {
-  @ledger.receipts.get(waiting.id)?.receipt == waiting and not @outcomes.has(waiting.id)
+  journal.is_part_of(waiting, @ledger) and not @outcomes.has(waiting.id)
 }
 
 spec fn Run.can_decide(self, proposal: Proposal) -> Bool {
   @ledger.receipts.get(proposal.receipt) is some(account)
+    and @catalog.clues_by_receipt.has(proposal.receipt)
     and not @outcomes.has(proposal.receipt)
     and if proposal.best.options is [only] and not only.evidence.needs_confirming() {
-      @catalog.allows(only.entries, account.receipt, @settings.fee_allowance)
-        and is_fair(@catalog, @ledger, @settings.search_limit, proposal.receipt, only.entries)
+      @catalog.allows(
+        only.entries,
+        proposal.receipt,
+        account.opening,
+        account.allowance(@settings.fee_allowance),
+      ) and is_fair(@catalog, @ledger, @settings.search_limit, proposal.receipt, only.entries)
     }
 }
 
@@ -85,11 +90,18 @@ spec fn cents_demanded(proposals: [Proposal], key: DocumentKey) -> Int {
 
 proof fn Run.has_room(self, receipt: Text, entries: [Entry], demands: Demands) {
   require @ledger.receipts.get(receipt) is some(account)
-    and @catalog.allows(entries, account.receipt, @settings.fee_allowance)
+    and @catalog.allows(
+      entries,
+      receipt,
+      account.opening,
+      account.allowance(@settings.fee_allowance),
+    )
   require not @outcomes.has(receipt), demands.cover(entries), demands.fit_in(@ledger)
 
   claim @ledger.has_room_for(entries)
 
   prove every entry in entries { @ledger.has_accounts_for(entry) }
   prove every entry in @ledger.entries { entry.receipt != receipt }
+
+  @ledger.is_untouched(receipt)
 }
