@@ -19,7 +19,7 @@
 13. No run changes or drops a posted entry, whatever records, decisions or options come later.
 14. No cent is posted twice. Posted and new entries together never exceed a receipt, invoice or credit note, and every account still adds up.
 15. A journal that the program has just written is accepted with the same records and decisions, and with any new records added.
-16. A run that fails posts nothing, and one that's killed posts all of its batch or none.
+16. A run that fails posts nothing, and one that's killed posts all of its batch or none. README.md's limits have the one exception, a disk that fails as the file is put in place.
 17. What remains of a posted receipt is applied only by a decision, and never with a fee.
 
 ## Other rules
@@ -57,4 +57,4 @@
 - What remains of a posted receipt holds off another's fee as a receipt of that amount would, if its decision names the invoice.
 - A receipt could have paid a posted fee if it would have held that fee off: it's no larger, and names any invoice that the fee's receipt is posted to.
 - New rows of the journal end as its last complete line does, in LF or CR LF.
-- If the journal changes during a run with `--post`, as when two run at once, that run posts nothing and exits with 3.
+- If the journal changes during a run that has a batch to post, as when two run at once, that run posts nothing and exits with 3.

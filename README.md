@@ -7,22 +7,60 @@ A library, with a small command, that works out which invoices each bank receipt
     stet build -o tmp/settle
     tmp/settle example/invoices.csv example/receipts.csv --credits example/credits.csv --fee-allowance 20
 
-That prints [example/report.txt](example/report.txt): the receipts that need a person, those that were applied, and then the account of every invoice, receipt and credit note. It changes no file.
+That prints [example/report.txt](example/report.txt): the receipts that need a person, those that were applied, and then the account of every invoice, receipt and credit note. It changes no file unless you add `--post`.
 
 | File | Columns |
 |-|-|
-| invoices | `id`, `customer`, `issued`, `due`, `amount` (what is still open) |
+| invoices | `id`, `customer`, `issued`, `due`, `amount` (what is open, before any entries in the journal) |
 | receipts | `id`, `payer`, `reference`, `date`, `amount` |
 | `--credits` | `id`, `customer`, `issued`, `amount` |
 | `--decisions` | `receipt`, `invoices`, `credits` |
+| `--journal` | `batch`, `receipt`, `date`, `customer`, `invoice`, `kind`, `credit`, `amount` |
 
-The files are UTF-8 CSV, with dates like 2026-12-31 and amounts like 1200.50. `--fee-allowance` is the most that a bank may have taken from one receipt, and is 0 unless you set it. The exit code is 0 even if receipts are unresolved, 1 for an invalid record, 2 for a wrong option or an unreadable file, and 3 if output was lost.
+The files are UTF-8 CSV, with dates like 2026-12-31 and amounts like 1200.50. `--fee-allowance` is the most that a bank may have taken from one receipt, and is 0 unless you set it. The exit code is 0 even if receipts are unresolved, 1 for an invalid record, 2 for a wrong option or an unreadable file, and 3 if output was lost or the journal couldn't be written.
 
 **To resolve a tie,** confirm a guess or overrule a match, write down what the receipt pays, and run it again. Under each allocation of an unresolved receipt, the report prints `Decision: ` and the line to paste into the decisions file, in place of any that the receipt has. That applies exactly what was shown, unless another decision needs the same documents or another receipt could pay its fee.
 
     tmp/settle example/invoices.csv example/receipts.csv --credits example/credits.csv --fee-allowance 20 --decisions example/decisions.csv
 
 In a line of your own, put semicolons between several ids, or name no invoice to leave the receipt unapplied. Any id may have an amount after it, as in `R-3,INV-1004=250.00;INV-1005,`. The decision then works as if no more than that were open on the invoice or credit note, so an invoice's amount covers payment, credit and fee together. The amount has to be more than zero, in whole cents, and no more than the document's own. A decision goes before the other receipts, so without amounts it can take what one of them had paid. A shortfall within the allowance becomes a fee.
+
+## Keeping a journal
+
+A journal keeps what you've booked. `--journal` names a file that has to exist, and may be empty. The run starts from its entries, which are *posted*. With `--post` too, it adds the entries that it applied, as the next batch. Here is December:
+
+    cp -r example tmp/books && cd tmp/books
+    touch journal.csv
+    ../settle invoices.csv receipts.csv --credits credits.csv --fee-allowance 20 --journal journal.csv --post
+
+The report is the same as above, and the journal now has:
+
+    batch,receipt,date,customer,invoice,kind,credit,amount
+    1,R-1,2026-12-15,Acme Tools Ltd,INV-1001,credit,CN-7,100.00
+    1,R-1,2026-12-15,Acme Tools Ltd,INV-1001,payment,,1100.00
+    1,R-1,2026-12-15,Acme Tools Ltd,INV-1002,payment,,450.00
+    1,R-2,2026-12-21,Müller GmbH,INV-1003,payment,,1985.00
+    1,R-2,2026-12-21,Müller GmbH,INV-1003,fee,,15.00
+    1,R-4,2026-12-23,Cedar Cafe,INV-1006,payment,,450.00
+
+In January, keep the old rows in your other files, with their amounts unchanged, and add the new ones. This run also has the decision for December's tie:
+
+    echo 'R-6,CEDAR CAFE,rest of 1006,2027-01-20,450.00' >> receipts.csv
+    echo 'R-7,MULLER GMBH,INV-1003,2027-01-21,15.00' >> receipts.csv
+    ../settle invoices.csv receipts.csv --credits credits.csv --fee-allowance 20 --decisions decisions.csv --journal journal.csv --post
+
+The report lists R-1, R-2 and R-4 under `POSTED`, and says that R-7 is unmatched and could have paid the fee posted with R-2. The journal gains:
+
+    2,R-3,2026-12-22,Birch & Sons,INV-1004,payment,,300.00
+    2,R-6,2027-01-20,Cedar Cafe,INV-1006,payment,,450.00
+
+- **To undo an entry, delete its row.** Without the row for R-2's fee, the next run has R-7 pay those 15.00. You can also reorder the columns and add your own, and new rows follow your header.
+- A receipt with a posted entry isn't matched again, and its reference no longer affects the others. They're matched afresh against what is left open, so a second run on the same files sometimes applies more.
+- A posted fee stands, whatever the allowance is now and whatever would explain it. The rules on fees below are for new ones.
+- What remains of a posted receipt is applied only by a decision, and never with a fee. The new part is listed separately from the posted one.
+- Old decisions can stay. An amount in a decision includes what that receipt has already posted to that document. If nothing remains of the receipt, its decision does nothing, but it stops the run if it names none of the invoices that the receipt is posted to.
+- A journal that doesn't fit the records stops the run with exit code 1, and the message names the receipt.
+- The journal is saved after the report is printed, and in one step, so a run that fails or is killed leaves no part of a batch. A report was only booked if the exit code is 0.
 
 ## The library
 
@@ -44,7 +82,8 @@ fn main() {
     :tied(tie) => Console.print("choose among {tie.options.size}")
     :contested(contest) => Console.print("{contest.rivals[0].receipt} has a claim too")
     :unconfirmed(allocation) => Console.print("confirm that {allocation.evidence.reason()}")
-    :unmatched(why) => Console.print(why.reason)
+    :unmatched(why) => Console.print(settled.explain("R-1", why))
+    :posted => Console.print("it's booked already")
   }
 
   for id, account in settled.ledger.invoices { Console.print("{id}: {account.unpaid} unpaid") }
@@ -52,6 +91,8 @@ fn main() {
 ```
 
 `allocation.decision()` gives the decision that applies an allocation, to add to `Books.decisions`. Its amounts are in `caps`. `evidence.doubt` says if the search limit is why an allocation waits, or a bare number is why it ties.
+
+To keep a journal without files, add `settled.new_postings()` to the next run's `Books.posted`. The ledger's accounts include both its `posted` entries and its new `entries`. `settled.explain` adds to an unmatched receipt's reason any posted fees that it could have paid, which are in `settled.missed_fees`.
 
 ## How evidence is ranked
 
@@ -94,6 +135,7 @@ Where the limit may hide an equal or better match, the allocation waits to be co
 - One invoice less a fee is applied even if an exact combination lies past the search limit.
 - A mention that reads as two of the payer's invoices names both, as 1042 does INV-1042 and PRO-1042. A part payment then goes to the older.
 - A receipt that names nothing doesn't hold off a fee. 985.00 for an invoice of 1,000.00 is written off as 15.00 short, even if 15.00 with no reference is left unmatched.
+- If the disk fails just as the new journal is put in place, the exit code is 3 though the whole batch may be there. The next run shows whether it is.
 - MUELLER isn't Müller, though MULLER is.
 
 ## What's proved and what's tested
@@ -105,24 +147,32 @@ The proofs cover `settle`, for any records and settings, whenever it returns. Th
 - Each receipt equals what was applied plus what remains.
 - Each invoice equals its payments, credits, fees and unpaid balance.
 - Each credit note equals what was used plus what remains, so none is spent twice. It's only ever set against its own customer's invoices.
-- The fees written off for a receipt are within the allowance.
-- What was applied, paid, credited, written off or used is the sum of the ledger's entries, and no balance is negative.
-- Every receipt has an outcome. Its entries in the ledger are just those of the allocation that is shown as applied, so an unresolved or unmatched receipt has none.
+- The new fees written off for a receipt are within the allowance, and a posted receipt gets none.
+- What was applied, paid, credited, written off or used is the sum of the posted and the new entries, and no balance is negative. So together they never exceed a receipt, invoice or credit note.
+- Every receipt has an outcome. Its new entries in the ledger are just those of the allocation that is shown as applied, so an unresolved or unmatched receipt has none.
 - The ledger, which checks each entry as it's posted, never refuses one that the matcher applies.
 
+**Proved of the journal:**
+- The ledger has just the posted entries that were passed in, unchanged.
+- More of a posted receipt is applied only if it has a decision.
+- `new_postings` has each new entry once, and no other. Their batch, dates, customers and order are only tested.
+- The command saves the journal only with `--post`, after the report was printed, and changes no other file. The function that adds rows keeps the old text, byte for byte, at the start.
+
+It's only tested that a journal that was just written is accepted again, that a decision's amounts include what is posted, and that a kill, a power cut or a second run at the same time leaves all of a batch or none.
+
 **Proved of the input:**
-- Books with no decisions are refused only for a repeated id or a total that is too large. Which decisions are refused is only tested.
+- Books with no decisions and no posted entries are refused only for a repeated id or a total that is too large. Which decisions and journals are refused is only tested.
 - Books that are accepted in one order are accepted in any, with the very same settlement. The records are sorted by date and id for that, and it's only tested that how the ids sort never decides who is paid.
 
-**Proved of each fee that is written off** ([src/fee_rules.stet](src/fee_rules.stet) has the exact terms):
+**Proved of each new fee** ([src/fee_rules.stet](src/fee_rules.stet) has the exact terms):
 - No other receipt is left unapplied that is no larger than the fee, names one of the same invoices and could pay it.
 - Unless you decided on it, it isn't the sum of any credit notes that the receipt may use unasked and that are left wholly unused. That holds for as many notes at a time as the search limit reaches among all of the customer's. Notes that the reference names, or that are partly used, are only tested.
 - Unless you decided on it or the reference names one of its invoices, it's on a single invoice, with no credit note that the reference doesn't name.
 
-Those three take as given what a reference or a decision names, and which customer a payer is. Reading those is only tested.
+Those three take as given what a reference or a decision names, which customer a payer is, and which posted receipts still count because of their decisions. Working those out is only tested.
 
 **Ties are proved in two steps only.** An allocation that is found and ranks with the best so far is kept or counted beside it, and a receipt whose search ends with several is left unresolved with those options. It's only tested that the search finds every equally good allocation within its limit and passes them on, that they're ranked as described above, that the two readings of a number make a tie, and that the balances still have room for each option.
 
-**Only tested.** A matcher would keep all of the above if it applied nothing, paid the wrong customer's invoice, ignored a decision, or took a fee on an invoice that stays open. So which invoices are paid rests on tests. Besides examples, there's a slow, plain matcher that tries every subset. On small generated books with references, credit notes, fees and decisions, every receipt has to end the same way in both, with the same options. The plain one has no search limit, so other tests check that a low limit hides only the options of a tie that are past it, never breaks a tie between two customers, and has a receipt wait just when it should. That an allocation's decision applies just that allocation is tested on those books too, and so is reading its line back, with odd characters in the ids. The reasons, reading CSV and printing the report are tested too.
+**Only tested.** A matcher would keep all of the above if it applied nothing, paid the wrong customer's invoice, ignored a decision, or took a fee on an invoice that stays open. So which invoices are paid rests on tests. Besides examples, there's a slow, plain matcher that tries every subset. On small generated books with references, credit notes, fees, decisions and journals, every receipt has to end the same way in both, with the same options. The plain one has no search limit, so other tests check that a low limit hides only the options of a tie that are past it, never breaks a tie between two customers, and has a receipt wait just when it should. That an allocation's decision applies just that allocation is tested on those books too, and so is reading its line back, with odd characters in the ids. The reasons, reading CSV and printing the report are tested too.
 
-100,000 invoices and as many receipts take about four seconds. Receipts with no references cost more. For one customer, the time grows with their invoices times those receipts: 10,000 of each take six seconds if the amounts match, and a minute if they don't. So does memory, if the invoices are identical and the receipts came on one day: 2,000 of each take 400 MB, and 4,000 take 1.5 GB. A receipt that names its invoices by number alone and doesn't match them costs about as much as one with no reference, since its exact match is looked for: 10,000 for one customer take three seconds. A receipt that ties among thousands of combinations takes about 25 ms. Each fee is checked against its customer's open credit notes, so 100,000 fees from one customer with 1,000 of them take five seconds.
+100,000 invoices and as many receipts take about four seconds, with `--post` too, and half that once they're posted. Receipts with no references cost more. For one customer, the time grows with their invoices times those receipts: 10,000 of each take six seconds if the amounts match, and a minute if they don't. So does memory, if the invoices are identical and the receipts came on one day: 2,000 of each take 400 MB, and 4,000 take 1.5 GB. A receipt that names its invoices by number alone and doesn't match them costs about as much as one with no reference, since its exact match is looked for: 10,000 for one customer take three seconds. A receipt that ties among thousands of combinations takes about 25 ms. Each fee is checked against its customer's open credit notes, so 100,000 fees from one customer with 1,000 of them take five seconds.

@@ -55,3 +55,12 @@ if [ -w /dev/full ]; then
     --journal books/journal.csv --post
   cmp first_batch books/journal.csv
 fi
+
+# README.md's second month adds just the rows that it shows.
+cp "$example/receipts.csv" receipts.csv
+echo 'R-6,CEDAR CAFE,rest of 1006,2027-01-20,450.00' >> receipts.csv
+echo 'R-7,MULLER GMBH,INV-1003,2027-01-21,15.00' >> receipts.csv
+expect_exit 0 "$PROGRAM" "$example/invoices.csv" receipts.csv --credits "$example/credits.csv" \
+  --fee-allowance 20 --decisions "$example/decisions.csv" --journal books/journal.csv --post
+expect_text out 'could have paid the fee posted with R-2'
+sed -nE 's/^    ((batch|[0-9]+),.*)/\1/p' "$example/../README.md" | diff - books/journal.csv
