@@ -156,7 +156,7 @@ The proofs cover `settle`, for any records and settings, whenever it returns. Th
 - The ledger has just the posted entries that were passed in, unchanged.
 - More of a posted receipt is applied only if it has a decision.
 - `new_postings` has each new entry once, and no other. Their batch, dates, customers and order are only tested.
-- The command saves the journal only with `--post`, after the report was printed, and changes no other file. The function that adds rows keeps the old text, byte for byte, at the start.
+- The command saves the journal only with `--post`, and only after the report was printed. The function that adds rows keeps the old text, byte for byte, at the start.
 
 It's only tested that a journal that was just written is accepted again, that a decision's amounts include what is posted, and that a kill, a power cut or a second run at the same time leaves all of a batch or none.
 

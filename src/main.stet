@@ -83,6 +83,8 @@ fn run(options: Options) {
 }
 
 fn print_report(settled: matcher.Settlement) {
+  claim if succeeds { io.with_stdout returned _ }
+
   io.with_stdout(print => print(matcher.report_text(settled))) catch e {
     fail Failure.write_failed("the output is incomplete: {e.text()}")
   }
