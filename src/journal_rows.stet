@@ -36,7 +36,7 @@ fn Row.posting(self) -> Posting {
   Posting { batch: @batch, date: @date, customer: @customer, entry }
 }
 
-// Returns the journal with a row for each posting after its own, which `parse` has to accept.
+// Returns the text with a row added for each posting. It has to be text that `parse` accepts.
 pub fn with_added(text: Str, postings: [Posting]) -> Text {
   claim text.bytes.is_prefix_of(result.bytes)
 
