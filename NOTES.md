@@ -1,7 +1,8 @@
 # Notes
 
 ## Open questions
-- Should a posted receipt be listed as unmatched when its decision can apply nothing, because the invoices are paid? Today it's only under `POSTED`, with what remains. Otherwise each old decision for an overpayment would be listed every month.
+- If a listed payer is also another customer's own name, should the row replace that name? Today the payer could be either, since a customer's own name has to go on working, and equal matches tie.
+- Should a row go before another customer's name that only fits with a legal form left off? Today it does, as a customer of that name would. With the row `ACME,Acme Ltd`, ACME is no longer taken for Acme Inc, though ACME INC still is.
 
 ## Rules that must always hold
 1. Every cent of a receipt is accounted for: it equals what was applied plus what remains.
@@ -21,6 +22,9 @@
 15. A journal that the program has just written is accepted with the same records and decisions, and with any new records added.
 16. A run that fails posts nothing, and one that's killed posts all of its batch or none. README.md's limits have the one exception, a disk that fails as the file is put in place.
 17. What remains of a posted receipt is applied only by a decision, and never with a fee.
+18. With no list of payers, or an empty one, a payer is recognized by the customers' own names alone.
+19. A valid row of that list changes nothing if it fits no receipt's payer, or if its customer has no invoice or credit note.
+20. A receipt from a listed payer is matched and ranked just as the customer's own would be.
 
 ## Other rules
 - All amounts are in one currency with two decimal places.
@@ -28,6 +32,10 @@
 - A file's first line has to name its columns, even if no rows follow. An empty file has no records.
 - A customer is the exact text in `customer`, so "Acme Ltd" and "ACME LTD" don't share credit notes.
 - A payer is a customer if the whole names agree, apart from case, accents, spacing, punctuation and "and". A legal form such as Ltd may be left off the end, but may not differ.
+- Listed payers and customers' own names are compared with a payer all together, and those with the very same legal form go first.
+- A payer who is listed for several customers could be any of them. A repeated row counts once.
+- A row counts even if all of its customer's invoices are paid in the journal.
+- A reason says that the payer is listed unless the allocation pays a customer whom the payer could be without the list.
 - A reference names an id however it's spaced or cased, and an id with the same gaps goes first. An id that is only digits needs seven to be read with other gaps. A number of four or more digits names the payer's own invoice, as 1042 does INV-1042.
 - An id isn't named as part of a longer number or id (XINV-100, INV-100B), a date (2027-01-30, 10/11/12, 01/2027) or an amount with cents (1,250.00). It may be run together with a word or another id (INVOICE1042, INV100JAN). In a code that has other digits, such as an IBAN, it counts only if it begins with three letters.
 - Where ids read alike, the payer's own document is meant, and an invoice before a credit note.
@@ -54,6 +62,7 @@
 - A batch is a whole number from 1. The order of the journal's rows makes no difference, and the report lists a receipt's posted entries by batch and then by invoice.
 - A receipt is posted while any of its rows is left, even if that's only a fee or a credit.
 - The decision of a posted receipt is checked like any other. It counts as naming only the documents that it could still take from, and nothing if none of those is an invoice.
+- A posted receipt whose decision can apply nothing is listed only under `POSTED`.
 - What remains of a posted receipt holds off another's fee as a receipt of that amount would, if its decision names the invoice.
 - A receipt could have paid a posted fee if it would have held that fee off: it's no larger, and names any invoice that the fee's receipt is posted to.
 - New rows of the journal end as its last complete line does, in LF or CR LF.
