@@ -17,6 +17,7 @@ pub type Books = records.Books
 pub type Invoice = records.Invoice
 pub type Receipt = records.Receipt
 pub type CreditNote = records.CreditNote
+pub type ListedPayer = records.ListedPayer
 pub type Decision = records.Decision
 pub type Cap = records.Cap
 pub type Posting = records.Posting
@@ -26,6 +27,7 @@ pub type Money = records.Money
 pub type Amount = records.Amount
 pub type Balance = records.Balance
 pub type Name = records.Name
+pub type PayerName = records.PayerName
 pub type OptionCount = records.OptionCount
 
 // What became of each receipt, and why.

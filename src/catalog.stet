@@ -85,7 +85,7 @@ pub fn Catalog.new(books: Books) -> Catalog {
   claim are_mentions(result.times_named, result.documents.size, result.clues_by_receipt)
 
   documents = list_documents(books)
-  directory = payers.Directory.new(documents.map(document => document.customer))
+  directory = payers.Directory.new(documents.map(document => document.customer), books.payers)
   var catalog = Catalog {
     documents,
     directory,

@@ -38,6 +38,7 @@ pub fn left_to_match(books: Books, ledger: Ledger) -> Books {
     receipts: left_to_apply(books.receipts, decided, ledger),
     credits: books.credits,
     decisions,
+    payers: books.payers,
   }
 }
 

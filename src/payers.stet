@@ -1,4 +1,5 @@
 // Works out which customer a bank's payer name stands for.
+import ./records { ListedPayer }
 import ./words
 
 type CompanyName { stem: Text, legal_forms: List<Text> }
@@ -28,37 +29,56 @@ fn company_name(name: Str) -> CompanyName {
 // A gap that moves can hide a legal form, as in ACMELTD or ACME S A, but doesn't change this.
 fn spelling(name: Str) -> Text { words.split(name).join("") }
 
-type Customer { name: Text, legal_forms: List<Text> }
+// `with_list` has the customers' own names too, and is none if no row adds to them.
+pub type Directory { own_names: Index, with_list: Index? }
 
-pub type Directory { by_stem: Map<Text, List<Customer>>, by_spelling: Map<Text, List<Text>> }
+// The list is kept for good, so its rows for anyone but these customers are ignored.
+pub fn Directory.new(customers: [Text], list: [ListedPayer] = []) -> Directory {
+  known = Set.of(customers)
+  var own_names = Index {}
+  for customer in known { own_names.add(customer, customer) }
 
-pub fn Directory.new(customers: [Text]) -> Directory {
-  var directory = Directory { by_stem: Map(), by_spelling: Map() }
-  for name in Set.of(customers) {
-    CompanyName { stem, legal_forms } = company_name(name)
-    if stem.is_empty() { continue }
-    directory.by_stem.get_or_insert(stem, []).push(Customer { name, legal_forms })
-    directory.by_spelling.get_or_insert(spelling(name), []).push(name)
-  }
+  rows = list.filter(row => known.has(row.customer))
+  if rows.is_empty() { return Directory { own_names, with_list: none } }
 
-  directory
+  var with_list = own_names
+  for row in Set.of(rows) { with_list.add(row.payer, row.customer) }
+  Directory { own_names, with_list }
 }
 
-// Returns every customer that the payer could equally well be. Legal forms may be left off the end
-// on either side, but Acme Ltd and Acme Inc are different companies.
+// Returns every customer that the payer could equally well be.
 pub fn Directory.customers_for(self, payer: Str) -> List<Text> {
+  with_list = @with_list else return @own_names.customers_for(payer).keys()
+  with_list.customers_for(payer).keys()
+}
+
+// `legal_forms` are those of the name that the customer is found by, which may not be their own.
+type Customer { name: Text, legal_forms: List<Text> }
+
+// Customers, by the names that they pay under.
+type Index {
+  by_stem: Map<Text, List<Customer>> = Map(),
+  by_spelling: Map<Text, List<Text>> = Map(),
+}
+
+fn Index.add(edit self, payer: Str, customer: Str) {
+  CompanyName { stem, legal_forms } = company_name(payer)
+  if stem.is_empty() { return }
+  @by_stem.get_or_insert(stem, []).push(Customer { name: customer, legal_forms })
+  @by_spelling.get_or_insert(spelling(payer), []).push(customer)
+}
+
+// Legal forms may be left off the end on either side, but Acme Ltd and Acme Inc are different
+// companies.
+fn Index.customers_for(self, payer: Str) -> Set<Text> {
   CompanyName { stem, legal_forms } = company_name(payer)
   namesakes: [Customer] = @by_stem.get(stem) else []
   same = namesakes.filter(customer => customer.legal_forms == legal_forms)
-  if not same.is_empty() { return same.map(customer => customer.name) }
+  if not same.is_empty() { return Set.of(same.map(customer => customer.name)) }
 
-  var found = namesakes
-    .filter(customer => begin_alike(customer.legal_forms, legal_forms))
-    .map(customer => customer.name)
-  if @by_spelling.get(spelling(payer)) is some(names) {
-    for name in names { found.push_unique(name) }
-  }
-
+  alike = namesakes.filter(customer => begin_alike(customer.legal_forms, legal_forms))
+  var found = Set.of(alike.map(customer => customer.name))
+  if @by_spelling.get(spelling(payer)) is some(names) { found.extend(names) }
   found
 }
 

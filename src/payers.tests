@@ -1,5 +1,6 @@
 import random
 import ./generated { pick, seeds }
+import ./samples { listed }
 
 test "case, accents, punctuation and the spelling of a legal form don't matter" {
   directory = Directory.new(["Müller & Sons Ltd.", "Delta B.V."])
@@ -63,4 +64,40 @@ test "a customer is recognized however a bank writes the name, and nobody else i
 test "only the last legal forms may be left off, and a name's own ending isn't one" {
   directory = Directory.new(["Acme Pty Ltd", "Tesco"])
   expect directory.customers_for(each("ACME LTD", "TES")).is_empty()
+}
+
+test "a listed payer is compared as a customer's name is, and their own name still works" {
+  directory = Directory.new(["Acme"], [listed("Müller & Sons Ltd"), listed("MR J SMITH")])
+  payer = each("MULLER AND SONS LIMITED", "muller&sons", "MULLERSONSLTD", "Mr. J. Smith", "ACME")
+  expect directory.customers_for(payer) == ["Acme"]
+  expect directory.customers_for(each("MULLER AND SONS INC", "J SMITH", "MR J SMITHSON", "")) == []
+}
+
+test "a customer is found once, however many of their names fit" {
+  rows = ["ACME LTD", "ACME LTD", "Acme Limited", "ACME INC"].map(name => listed(name, "Acme Ltd"))
+  directory = Directory.new(["Acme Ltd"], rows)
+  expect directory.customers_for(each("ACME LTD", "ACME", "ACMELTD")) == ["Acme Ltd"]
+}
+
+test "a payer could be each customer that they're listed for, and the one with that name" {
+  rows = [listed("BIRCH"), listed("SMITH"), listed("Smith", "Birch")]
+  directory = Directory.new(["Acme", "Birch"], rows)
+  expect directory.customers_for(each("SMITH", "BIRCH")).sorted() == ["Acme", "Birch"]
+}
+
+test "the same legal form goes first, whether it's in a row or in a customer's own name" {
+  directory = Directory.new(["Acme Ltd", "Acme Inc"], [listed("ACME", "Acme Ltd")])
+  expect directory.customers_for("ACME") == ["Acme Ltd"]
+  expect directory.customers_for("ACME INC") == ["Acme Inc"]
+}
+
+test "a row for an unknown customer finds nobody, and hides nobody" {
+  directory = Directory.new(["Acme Ltd"], [listed("SMITH", "ACME LTD"), listed("ACME", "Birch")])
+  expect directory.customers_for("SMITH") == []
+  expect directory.customers_for("ACME") == ["Acme Ltd"]
+}
+
+test "one row doesn't lead on to another" {
+  directory = Directory.new(["Acme", "Birch"], [listed("SMITH", "Birch"), listed("Birch")])
+  expect directory.customers_for("SMITH") == ["Birch"]
 }

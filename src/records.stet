@@ -1,11 +1,13 @@
 // The records that the matcher takes in.
 import csv { Csv }
 import time { Date }
+import ./words
 
 pub type Money = Decimal(2)
 pub type Amount = Money where it > 0, "must be more than zero"
 pub type Balance = Money where it >= 0, "can't be negative"
 pub type Name = Text where not it.is_blank(), "can't be blank"
+pub type PayerName = Text where not words.split(it).is_empty(), "must have a letter or a digit"
 
 // `amount` is what is still open on the invoice.
 pub data Invoice { id: Name, customer: Name, issued: Date, due: Date, amount: Amount }
@@ -16,9 +18,13 @@ pub data Receipt { id: Name, payer: Text, reference: Text, date: Date, amount: A
 // An amount that the business owes back to a customer.
 pub data CreditNote { id: Name, customer: Name, issued: Date, amount: Amount }
 
+// Another name that a customer pays under. `customer` is the exact text on their documents.
+pub data ListedPayer { payer: PayerName, customer: Name }
+
 pub Invoice is Csv
 pub Receipt is Csv
 pub CreditNote is Csv
+pub ListedPayer is Csv
 
 // A person's choice of what a receipt pays, by id, which is followed in the order given. With no
 // invoices, the receipt is left unapplied.
@@ -50,6 +56,7 @@ pub data Books {
   credits: List<CreditNote> = [],
   decisions: List<Decision> = [],
   posted: List<Posting> = [],
+  payers: List<ListedPayer> = [],
 }
 
 pub table RecordKind | noun: Str {
@@ -95,4 +102,5 @@ pub spec fn has_same_records(a: Books, b: Books) -> Bool {
     and is_permutation(a.credits, b.credits)
     and is_permutation(a.decisions, b.decisions)
     and is_permutation(a.posted, b.posted)
+    and is_permutation(a.payers, b.payers)
 }

@@ -1,6 +1,8 @@
 // Short ways to write records in tests. Days are counted from 1 January 2027.
 import time { Date }
-import ./records { Amount, Batch, CreditNote, Entry, Invoice, Posting, Receipt, Source }
+import ./records {
+  Amount, Batch, CreditNote, Entry, Invoice, ListedPayer, Posting, Receipt, Source,
+}
 
 pub fn day(number: Int) -> Date {
   Date.of(2027, 1, 1)?.plus_days(number) else panic("the tests use days near 2027")
@@ -24,6 +26,8 @@ pub fn receipt(
 pub fn credit(id: Str, amount: Amount, customer: Str = "Acme", issued: Int = 0) -> CreditNote {
   CreditNote { id, customer, issued: day(issued), amount }
 }
+
+pub fn listed(payer: Str, customer: Str = "Acme") -> ListedPayer { ListedPayer { payer, customer } }
 
 // An entry of a receipt that came on the usual day.
 pub fn posting(

@@ -428,6 +428,7 @@ fn in_date_order(books: Books) -> Books {
     credits: books.credits.sorted_by(credit => (credit.issued, credit.id[..])),
     decisions: books.decisions.sorted_by(decision => decision.receipt[..]),
     posted: books.posted.sorted_by(posting => listing_key(posting)),
+    payers: books.payers.sorted_by(row => (row.customer[..], row.payer[..])),
   }
 }
 

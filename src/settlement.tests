@@ -1,5 +1,5 @@
 import ./records { Amount, Balance, Cap, CreditNote, Decision, Invoice }
-import ./samples { credit, invoice, receipt, show_entries }
+import ./samples { credit, invoice, listed, receipt, show_entries }
 
 fn show(outcome: Outcome) -> Text {
   match outcome {
@@ -805,4 +805,16 @@ test "a receipt that names nothing doesn't hold off a fee" {
 test "MUELLER isn't Müller" {
   expect run([invoice("A1", 500, "Müller")], [receipt("R", 500, payer: "MUELLER")])
     == ["unknown_payer"]
+}
+
+test "a payer who is listed for two customers pays the one that matches, or else ties" {
+  rows = [listed("SMITH"), listed("SMITH", "Birch")]
+  settled = settle(Books {
+    invoices: [invoice("A1", 100), invoice("B1", 100, "Birch"), invoice("B2", 70, "Birch")],
+    receipts: [receipt("R1", 100, payer: "Smith"), receipt("R2", 70, payer: "Smith")],
+    payers: each(copy rows[..], rows.reversed()),
+  })
+
+  expect show(settled.outcome("R1")) == "tie: A1 payment 100.00 | B1 payment 100.00"
+  expect show(settled.outcome("R2")) == "B2 payment 70.00"
 }
