@@ -20,6 +20,7 @@ pub type DocumentIndex = Size
 // their choice, in their order, and the reference is ignored.
 pub data Clues {
   customers: List<Text>,
+  only_listed_for: List<Text> = [],  // Those of the customers that only the list of payers gives.
   named: List<DocumentIndex>,
   is_decided: Bool = false,
   spells_an_invoice: Bool = false,  // It names one of the payer's invoices by more than a number.
@@ -279,7 +280,10 @@ fn Catalog.clues(self, receipt: Receipt) -> Clues {
   claim result.is_decided == @decided.has(receipt.id)
 
   customers = @directory.customers_for(receipt.payer)
-  if @decided.get(receipt.id) is some(named) { return Clues { customers, named, is_decided: true } }
+  only_listed_for = @directory.only_listed_for(receipt.payer)
+  if @decided.get(receipt.id) is some(named) {
+    return Clues { customers, only_listed_for, named, is_decided: true }
+  }
 
   mentions = @ids.mentions(receipt.reference, index => customers.has(@documents[index].customer))
   var named = mentions.flat_map(mention => @likeliest(mention.documents, customers))
@@ -290,7 +294,7 @@ fn Catalog.clues(self, receipt: Receipt) -> Clues {
       and @belonging_to(mention.documents, customers)
         .any(index => @documents[index].kind is :invoice)
   )
-  Clues { customers, named, spells_an_invoice }
+  Clues { customers, only_listed_for, named, spells_an_invoice }
 }
 
 // Of documents whose ids read alike, prefers the payer's own, and then invoices to credit notes.

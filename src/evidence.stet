@@ -3,6 +3,7 @@ import time { Date }
 
 pub table Payer  | phrase: Str {
   customer       | "the payer is the customer"
+  listed         | "the payer is listed for the customer"
   unknown        | "the payer isn't recognized"
   other_customer | "the payer is another customer"
 }
@@ -79,19 +80,19 @@ pub type Strength =
 pub fn Strength.is_at_least(self, other: Strength) -> Bool { Int(self) <= Int(other) }
 
 table strength_of(payer: Payer, reference: Reference, fit: Fit, is_one_guess: Bool) -> Strength {
-  _                     | :overruled  | _                   | _     => :decided
-  _                     | :names_none | :exact              | true  => :one_exact
-  _                     | :names_none | :exact              | false => :several_exact
-  _                     | :names_none | :less_fee           | true  => :one_less_fee
-  _                     | :names_none | :less_fee           | false => :several_less_fee
-  _                     | :names_none | _                   | _     => :payer_only
-  _                     | :names_part | _                   | _     => :partly_named_and_matching
-  :customer or :unknown | :names_more | _                   | _     => :some_named_and_matching
-  :customer             | _           | :exact or :less_fee | _     => :named_and_matching
-  :customer             | _           | _                   | _     => :named
-  :unknown              | _           | :exact or :less_fee | _     => :stranger_named_and_matching
-  :unknown              | _           | _                   | _     => :stranger_named
-  :other_customer       | _           | _                   | _     => :other_customer_named_and_matching
+  _                                | :overruled  | _                   | _     => :decided
+  _                                | :names_none | :exact              | true  => :one_exact
+  _                                | :names_none | :exact              | false => :several_exact
+  _                                | :names_none | :less_fee           | true  => :one_less_fee
+  _                                | :names_none | :less_fee           | false => :several_less_fee
+  _                                | :names_none | _                   | _     => :payer_only
+  _                                | :names_part | _                   | _     => :partly_named_and_matching
+  :customer or :listed or :unknown | :names_more | _                   | _     => :some_named_and_matching
+  :customer or :listed             | _           | :exact or :less_fee | _     => :named_and_matching
+  :customer or :listed             | _           | _                   | _     => :named
+  :unknown                         | _           | :exact or :less_fee | _     => :stranger_named_and_matching
+  :unknown                         | _           | _                   | _     => :stranger_named
+  :other_customer                  | _           | _                   | _     => :other_customer_named_and_matching
 }
 
 pub fn Evidence.strength(self) -> Strength { strength_of(@payer, @reference, @fit, @guesses == 1) }

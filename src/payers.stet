@@ -52,6 +52,12 @@ pub fn Directory.customers_for(self, payer: Str) -> List<Text> {
   with_list.customers_for(payer).keys()
 }
 
+// Returns the customers that the payer could be only because of the list.
+pub fn Directory.only_listed_for(self, payer: Str) -> List<Text> {
+  with_list = @with_list else return []
+  with_list.customers_for(payer).difference(@own_names.customers_for(payer)).keys()
+}
+
 // `legal_forms` are those of the name that the customer is found by, which may not be their own.
 type Customer { name: Text, legal_forms: List<Text> }
 

@@ -212,18 +212,23 @@ fn Search.offer(
   }
 
   if not allocation.can_go_together(items) { return }
-  support = @evidence(items, reference, guesses)
+  var support = @evidence(items, reference, guesses)
   if not best.would_keep(support) { return }
 
   fee = Balance(if support.fit is :less_fee { allocation.shortfall(@receipt, items) } else { 0 })
-  best.offer(
-    Allocation {
-      entries: allocation.entries(@receipt, items, fee),
-      evidence: support,
-      posted: @posted,
-    },
-    items,
-  )
+  entries = allocation.entries(@receipt, items, fee)
+  if support.payer is :customer and @rests_on_list(entries) { support.payer = :listed }
+  best.offer(Allocation { entries, evidence: support, posted: @posted }, items)
+}
+
+// Says whether the payer is listed, and is by name none of the customers who are paid. This goes by
+// the entries, since a part payment may not reach every customer whose invoice is named.
+fn Search.rests_on_list(self, entries: [Entry]) -> Bool {
+  not @clues.only_listed_for.is_empty() and entries.all(entry => {
+    paid = @ledger.invoices.get(entry.invoice) else panic("every invoice has an account")
+    customer = paid.invoice.customer
+    @clues.only_listed_for.has(customer) or not @clues.customers.has(customer)
+  })
 }
 
 fn Search.fit(self, items: [OpenItem]) -> Fit {
@@ -248,6 +253,7 @@ fn Search.evidence(self, items: [OpenItem], reference: Reference, guesses: Size)
   }
 }
 
+// A listed payer is the customer here, so that the search can't treat them differently.
 fn Search.payer(self, items: [OpenItem]) -> Payer {
   if @clues.customers.is_empty() { return :unknown }
   is_own = items.any(item => @clues.customers.has(item.document.customer))

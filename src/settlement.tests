@@ -818,3 +818,35 @@ test "a payer who is listed for two customers pays the one that matches, or else
   expect show(settled.outcome("R1")) == "tie: A1 payment 100.00 | B1 payment 100.00"
   expect show(settled.outcome("R2")) == "B2 payment 70.00"
 }
+
+fn payer_in_reason(books: Books) -> Text {
+  :applied(allocation) = settle(books).outcome("R") else panic("the receipt is applied")
+  allocation.evidence.reason().cut(',').0
+}
+
+test "a row that only repeats a customer's own name isn't given as the reason" {
+  books = Books {
+    invoices: [invoice("A1", 100, "Acme Ltd")],
+    receipts: [receipt("R", 100, payer: each("ACME", "ACME LTD"))],
+    payers: [listed(each("ACME", "ACME LTD"), "Acme Ltd")],
+  }
+
+  expect payer_in_reason(books) == "the payer is the customer"
+}
+
+test "if one customer is listed for another, the reason goes by whose invoice is paid" {
+  var books = Books {
+    invoices: [invoice("A1", 100, due: 20), invoice("B1", 70, "Birch")],
+    payers: [listed("Birch")],
+  }
+
+  for paid in [receipt("R", 100, "", "Birch"), receipt("R", 40, "A1 B1", "Birch")] {
+    books.receipts = [paid]
+    expect payer_in_reason(books) == "the payer is listed for the customer"
+  }
+
+  for paid in [receipt("R", 70, "", "Birch"), receipt("R", 140, "A1 B1", "Birch")] {
+    books.receipts = [paid]
+    expect payer_in_reason(books) == "the payer is the customer"
+  }
+}
