@@ -1,10 +1,11 @@
-import ./records { CreditNote, Invoice, Receipt }
+import ./records { CreditNote, Invoice, ListedPayer, Receipt }
 
 table File  | header: Str                      | row: Str {
   invoices  | "id,customer,issued,due,amount"  | "A1,Acme,2027-01-01,2027-01-31,100"
   receipts  | "id,payer,reference,date,amount" | "R1,ACME,A1,2027-01-30,100"
   credits   | "id,customer,issued,amount"      | "C1,Acme,2027-01-02,20"
   decisions | "receipt,invoices,credits"       | "R1,A1,C1"
+  payers    | "payer,customer"                 | "MR J SMITH,Acme"
 }
 
 // Returns none if the text is refused.
@@ -14,6 +15,7 @@ fn record_count(file: File, text: Str) -> Size? {
     :receipts => rows<Receipt>(text).size
     :credits => rows<CreditNote>(text).size
     :decisions => decisions(text, Books {}).size
+    :payers => rows<ListedPayer>(text).size
   } catch _ {
     return none
   }

@@ -6,7 +6,9 @@ import system
 import ../matcher
 import ./input
 import ./journal_rows
-import ./records { Balance, Books, CreditNote, Invoice, OptionCount, Posting, Receipt, Settings }
+import ./records {
+  Balance, Books, CreditNote, Invoice, ListedPayer, OptionCount, Posting, Receipt, Settings,
+}
 
 const defaults = Settings {}
 
@@ -16,8 +18,10 @@ data Options {
   receipts: cli.File,    // CSV with the columns id, payer, reference, date, amount
   credits: cli.File?,    // credit notes, as CSV with the columns id, customer, issued, amount
   decisions: cli.File?,  // your own choices, as CSV with the columns receipt, invoices, credits
-  journal: cli.File?,    // the entries that you have posted, as CSV, which may be empty
-  post: Bool,            // add the entries that are applied to the journal, as one batch
+  // other names that customers pay under, as CSV with the columns payer, customer
+  payers: cli.File?,
+  journal: cli.File?,  // the entries that you have posted, as CSV, which may be empty
+  post: Bool,          // add the entries that are applied to the journal, as one batch
   // the most that a bank may take from one receipt
   fee_allowance: Balance = defaults.fee_allowance,
   search_limit: Size = defaults.search_limit,  // how many combinations to consider for one receipt
@@ -50,6 +54,7 @@ fn run(options: Options) {
   }
 
   if options.credits is some(file) { books.credits = load(file, input.rows<CreditNote>) }
+  if options.payers is some(file) { books.payers = load(file, input.rows<ListedPayer>) }
   var journal_text = ""
   if options.journal is some(file) {
     books.posted = load(file, text => {

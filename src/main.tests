@@ -474,3 +474,139 @@ test "a new invoice whose id spells an old decision doesn't make that overrule t
     expect added_by() == ""
   })
 }
+
+const northern = "Northern Engineering Ltd"
+const without_list = "invoices receipts --credits credits --fee-allowance 20"
+const with_list = "{without_list} --payers payers"
+const is_listed = "  Why: the payer is listed for the customer, "
+const is_unrecognized = "  Why: the payer isn't recognized, and the reference isn't enough.\n"
+
+// Writes two customers' invoices and a list of payers. The receipts, from (payer, reference,
+// amount), are R1, R2 and so on.
+fn write_listed_books(receipts: [(Str, Str, Str)]) {
+  write_file("invoices", invoice_header)
+  add_line("invoices", "INV-1001,{northern},2026-11-01,2026-12-01,1000")
+  add_line("invoices", "INV-1002,{northern},2026-11-01,2026-12-01,400")
+  add_line("invoices", "INV-2001,Birch Ltd,2026-11-01,2026-12-01,250")
+  write_file("credits", "id,customer,issued,amount\n")
+  write_file("payers", "payer,customer\nNORTHERN ENGINEERI,{northern}\nMR J SMITH,{northern}\n")
+  write_file("receipts", "id,payer,reference,date,amount\n")
+  for at, (payer, reference, amount) in receipts {
+    add_line("receipts", "R{at + 1},{payer},{reference},2026-12-01,{amount}")
+  }
+}
+
+test "listed payers pay the customer's invoices, and are shown as the bank wrote them"
+    with scenarios {
+  with_tool(() => {
+    write_listed_books([
+      ("NORTHERN ENGINEERI", "", "1000"),
+      ("Mr. J. Smith", "", "400"),
+      ("NORTHERN ENGINEERING LTD", "", "70"),
+    ])
+    add_line("invoices", "INV-1003,{northern},2026-11-01,2026-12-01,70")
+    report = run_command(with_list).stdout
+    expect report.starts_with("APPLIED (3)\n")
+    expect report.contains("from NORTHERN ENGINEERI\n  1,000.00 paid to INV-1001\n{is_listed}")
+    expect report.contains("from Mr. J. Smith\n  400.00 paid to INV-1002\n{is_listed}")
+    expect report.contains("  70.00 paid to INV-1003\n  Why: the payer is the customer, ")
+    expect report.contains("\nR2       Mr. J. Smith ")
+
+    unlisted = run_command(without_list)
+    expect unlisted.stdout.starts_with("UNMATCHED (2)\n")
+      and unlisted.stdout.contains("APPLIED (1)\nR3: ")
+    write_file("payers", each("", "payer,customer\n"))
+    expect run_command(with_list) == unlisted
+  })
+}
+
+test "nothing is guessed from part of a listed name" with scenarios {
+  with_tool(() => {
+    write_listed_books([(each("NORTHERN ENGINEER", "J SMITH", "MR J SMITHSON"), "", "1000")])
+    report = run_command(with_list).stdout
+    expect report.starts_with("UNMATCHED (1)\n") and report.contains(is_unrecognized)
+  })
+}
+
+test "a listed payer's shortfall is a fee or a credit, or waits to be confirmed" with scenarios {
+  with_tool(() => {
+    write_listed_books([("MR J SMITH", "", "985")])
+    expect account(run_command(with_list), "INV-1001").ends_with("1,000.00 985.00 0.00 15.00 0.00")
+    add_line("credits", "CN-1,{northern},2026-11-01,15")
+    expect account(run_command(with_list), "INV-1001").ends_with("1,000.00 985.00 15.00 0.00 0.00")
+
+    write_listed_books([("MR J SMITH", "", "1385")])
+    report = run_command(with_list).stdout
+    expect report.starts_with("UNRESOLVED (1)\n") and report.contains("You have to confirm this")
+    expect report.contains("  15.00 bank fee written off INV-1002\n  {is_listed}")
+    expect report.contains("Decision: R1,INV-1001=1000.00;INV-1002=400.00,\n")
+  })
+}
+
+test "a number alone names an invoice of the customer that the payer is listed for" with scenarios {
+  with_tool(() => {
+    write_listed_books([("MR J SMITH", "1002", "300")])
+    expect account(run_command(with_list), "INV-1002").ends_with("400.00 300.00 0.00 0.00 100.00")
+    expect run_command(without_list).stdout.starts_with("UNMATCHED (1)\n")
+  })
+}
+
+test "a listed payer pays another customer's invoice only if the amount matches" with scenarios {
+  with_tool(() => {
+    write_listed_books([("MR J SMITH", "INV-2001", "250")])
+    expect run_command(with_list).stdout
+      .contains("\n  250.00 paid to INV-2001\n  Why: the payer is another customer, ")
+
+    write_listed_books([("MR J SMITH", "INV-2001", "100")])
+    expect run_command(with_list).stdout
+      .contains("Why: it names another customer's invoice, and the amount doesn't match.")
+    expect account(run_command(without_list), "INV-2001") == "250.00 100.00 0.00 0.00 150.00"
+  })
+}
+
+test "a receipt that was left unmatched is posted once its payer is listed" with scenarios {
+  with_tool(() => {
+    write_listed_books([("MR J SMITH", "", "1000"), ("BIRCH LTD", "", "250")])
+    write_file("journal", "")
+    expect added_by("{without_list} --journal journal --post")
+      == "{journal_header}1,R2,2026-12-01,Birch Ltd,INV-2001,payment,,250.00\n"
+    expect added_by("{with_list} --journal journal --post")
+      == "2,R1,2026-12-01,Northern Engineering Ltd,INV-1001,payment,,1000.00\n"
+    expect run_command("{without_list} --journal journal").stdout.starts_with("POSTED (2)\n")
+  })
+}
+
+test "a row does nothing unless a document has that very customer" with scenarios {
+  with_tool(() => {
+    write_listed_books([("MR J SMITH", "", "1000")])
+    write_file("payers", "payer,customer\nMR J SMITH,NORTHERN ENGINEERING LTD\n")
+    ran = run_command(with_list)
+    expect ran.exit_code == 0 and ran == run_command(without_list)
+  })
+}
+
+table BadPayer | row: Str        | message: Str {
+  no_customer  | "MR J SMITH,"   | "customer: can't be blank"
+  no_payer     | ",Birch Ltd"    | "payer: must have a letter or a digit"
+  only_dashes  | "---,Birch Ltd" | "payer: must have a letter or a digit"
+  for_nobody   | "---,Nobody"    | "payer: must have a letter or a digit"
+}
+
+test "an invalid row of the list stops the run, and its file and line are given" with scenarios {
+  bad = each(BadPayer.all)
+  with_tool(() => {
+    write_listed_books([])
+    add_line("payers", bad.row)
+    expect run_command(with_list)
+      == CommandResult { exit_code: 1, stderr: "settle: payers: {bad.message}, on line 4\n" }
+  })
+}
+
+test "a list without its columns exits with 1, and one that is missing with 2" with scenarios {
+  with_tool(() => {
+    expect run_command(with_list)
+      == CommandResult { exit_code: 2, stderr: "settle: \"payers\": no such file or folder\n" }
+    write_file("payers", "payer,name\n{each("", "MR J SMITH,Acme\n")}")
+    expect run_command(with_list).exit_code == 1
+  })
+}
