@@ -56,10 +56,17 @@ test "a receipt on its own gets every one of the best allocations, and no other"
   }
 }
 
+type BooksKind = plain | posted | listed
+
 test "receipts take their turns as they do in the plain matcher" (first: u32) {
-  has_journal = each(false, true)
+  kind = each(BooksKind.all)
   for seed in seeds(first) {
-    books = if has_journal { generated.posted_books(seed) } else { random_books(seed) }
+    books = match kind {
+      :plain => random_books(seed)
+      :posted => generated.posted_books(seed)
+      :listed => generated.listed_books(seed)
+    }
+
     settings = unlimited(seed)
     settled = settle(books, settings)
     for id, expected in model_turns.settle(books, settings.fee_allowance) {

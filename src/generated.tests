@@ -3,7 +3,7 @@ import random { Rng }
 import ../matcher { settle }
 import ./model
 import ./records { Amount, Books, Cap, Decision, Money, Settings }
-import ./samples { credit, invoice, receipt }
+import ./samples { credit, invoice, listed, receipt }
 
 const books_per_seed = 40
 const customers: List<Text> = ["Acme Ltd", "Acme Ltd", "Acme Ltd", "Acme Inc", "Birch"]
@@ -55,6 +55,18 @@ pub fn posted_books(seed: Int) -> Books {
   add_caps(edit changed, edit rng)
   books.decisions = books.decisions.filter(one => not remaining.has(one.receipt))
     + changed.decisions.filter(one => remaining.has(one.receipt))
+  books
+}
+
+// Books with a list of payers, and half the time a journal. The rows may repeat, give one payer
+// several customers, use another customer's own name, or be for a customer with no documents.
+pub fn listed_books(seed: Int) -> Books {
+  var rng = random.stream(seed, 8)
+  var books = if rng.below(2) == 0 { posted_books(seed) } else { random_books(seed) }
+  for _ in 0..1 + rng.below(4) {
+    books.payers.push(listed(pick(edit rng, payers), pick(edit rng, customers)))
+  }
+
   books
 }
 

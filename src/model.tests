@@ -342,17 +342,25 @@ pub fn Choice.lines(self, amount: Money) -> List<(Text, Text, Money)> {
   lines
 }
 
-// The generated books have only these payers, and references that are ids with spaces between.
+// In the generated books, a name is one word that may have a legal form after it.
 fn View.customers(self, receipt: Receipt) -> List<Text> {
-  could_be: List<Text> = match receipt.payer {
-    "ACME LTD" => ["Acme Ltd"]
-    "ACME" => ["Acme Ltd", "Acme Inc"]
-    else => [receipt.payer]
+  var same = Set<Text>(), alike = Set<Text>()
+  for paper in @papers {
+    rows = @books.payers.filter(row => row.customer == paper.customer)
+    for name in rows.map(row => Text(row.payer)) + [paper.customer] {
+      if name.equals_no_case_ascii(receipt.payer) { same.add(paper.customer) }
+      if is_short_for(name, receipt.payer) or is_short_for(receipt.payer, name) {
+        alike.add(paper.customer)
+      }
+    }
   }
 
-  could_be.filter(name => @papers.any(paper => paper.customer == name))
+  if same.is_empty() { alike.keys() } else { same.keys() }
 }
 
+fn is_short_for(short: Str, name: Str) -> Bool { name.cut(' ').0.equals_no_case_ascii(short) }
+
+// In the generated books, a reference is ids with spaces between.
 fn View.names(self, receipt: Receipt, paper: Paper) -> Bool {
   is_new = posted_by(@books, receipt.id).is_empty()
   decision = @books.decisions.first_where(one => one.receipt == receipt.id)

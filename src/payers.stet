@@ -41,8 +41,14 @@ pub fn Directory.new(customers: [Text], list: [ListedPayer] = []) -> Directory {
   rows = list.filter(row => known.has(row.customer))
   if rows.is_empty() { return Directory { own_names, with_list: none } }
 
+  // Going by customer has a tie list its options as it would for the customers' own names.
+  rows_of = rows.group_by(row => Text(row.customer))
   var with_list = own_names
-  for row in Set.of(rows) { with_list.add(row.payer, row.customer) }
+  for customer in known {
+    listed = rows_of.get(customer) else continue
+    for row in Set.of(listed) { with_list.add(row.payer, customer) }
+  }
+
   Directory { own_names, with_list }
 }
 
