@@ -86,3 +86,10 @@ with open("journal") as file:
 for kind, total in [("payment", paid), ("credit", credited)]:
     assert sum(int(row["amount"].replace(".", "")) for row in rows if row["kind"] == kind) == total
 assert f"\nPOSTED ({len({row['receipt'] for row in rows})})\n" in run("--journal=journal")
+
+# Every customer pays under another name, and the list makes up for that.
+receipts = [row.replace(",SHOP ", ",BOSS ") for row in receipts]
+with open("payers", "w") as file:
+    file.write("payer,customer\n" + "".join(f"Boss {at},Shop {at}\n" for at in range(100_000)))
+expected = report.replace("SHOP ", "BOSS ").replace("is the customer", "is listed for the customer")
+assert run("--payers=payers") == expected, "listed payers were matched differently"
