@@ -116,6 +116,11 @@ pub fn Evidence.rank(self) -> Rank {
   (Int(strength), @fit != :exact, @reference == :names_more, @guesses, timing_rank)
 }
 
+// Being listed is no better and no worse evidence than being the customer.
+claim every support: Evidence {
+  Evidence { ..support, payer: :listed }.rank() == Evidence { ..support, payer: :customer }.rank()
+}
+
 pub fn Evidence.reason(self) -> Text {
   if @reference is :overruled { return "{@reference.phrase}, and {@fit.phrase}" }
   "{@payer.phrase}, {@reference.phrase}, {@fit.phrase}, and {@timing.phrase}"

@@ -54,6 +54,9 @@ pub fn Directory.new(customers: [Text], list: [ListedPayer] = []) -> Directory {
 
 // Returns every customer that the payer could equally well be.
 pub fn Directory.customers_for(self, payer: Str) -> List<Text> {
+  // A customer who was found twice would have each allocation tie with itself.
+  claim result.all_distinct(customer => customer)
+
   with_list = @with_list else return @own_names.customers_for(payer).keys()
   with_list.customers_for(payer).keys()
 }

@@ -11,8 +11,8 @@ import ./journal
 import ./ledger { DuplicateId, InvalidPosting, Ledger }
 import ./outcome { Allocation, Contest, NoMatch, Outcome, Tie, applied_entries }
 import ./records {
-  Amount, Books, Entry, Money, Posting, Receipt, Settings, has_countable_total, has_same_records,
-  has_unique_ids,
+  Amount, Books, Entry, ListedPayer, Money, Posting, Receipt, Settings, has_countable_total,
+  has_same_records, has_unique_ids,
 }
 import ./search { Search }
 import ./shortlist { Shortlist }
@@ -428,8 +428,12 @@ fn in_date_order(books: Books) -> Books {
     credits: books.credits.sorted_by(credit => (credit.issued, credit.id[..])),
     decisions: books.decisions.sorted_by(decision => decision.receipt[..]),
     posted: books.posted.sorted_by(posting => listing_key(posting)),
-    payers: books.payers.sorted_by(row => (row.customer[..], row.payer[..])),
+    payers: in_name_order(books.payers),
   }
+}
+
+fn in_name_order(rows: [ListedPayer]) -> List<ListedPayer> {
+  rows.sorted_by(row => (row.customer[..], row.payer[..]))
 }
 
 // Every field has a part in this, so only postings that are the same in all of them are level.

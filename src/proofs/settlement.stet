@@ -30,6 +30,23 @@ proof fn sorts_alike(a: Books, b: Books) {
     prove is_permutation(x.decisions, y.decisions) and y.decisions.all_distinct(one => one.receipt)
     permutation_sorted(x.decisions, y.decisions, (p, q) => p.receipt[..] < q.receipt[..])
   }
+
+  prove identical(x.posted, y.posted) by {
+    permutation_sorted(x.posted, y.posted, (p, q) => listing_key(p) < listing_key(q))
+  }
+
+  payers_sort_alike(a.payers, b.payers)
+}
+
+proof fn payers_sort_alike(a: List<ListedPayer>, b: List<ListedPayer>) {
+  require is_permutation(a, b)
+
+  claim identical(in_name_order(a), in_name_order(b))
+
+  spec x = in_name_order(a)
+  spec y = in_name_order(b)
+  prove is_permutation(x, y)
+  permutation_sorted(x, y, (p, q) => (p.customer[..], p.payer[..]) < (q.customer[..], q.payer[..]))
 }
 
 // Each receipt either has an outcome or is pending, once, unless it's posted.
