@@ -585,11 +585,13 @@ test "a row does nothing unless a document has that very customer" with scenario
   })
 }
 
-table BadPayer | row: Str        | message: Str {
-  no_customer  | "MR J SMITH,"   | "customer: can't be blank"
-  no_payer     | ",Birch Ltd"    | "payer: must have a letter or a digit"
-  only_dashes  | "---,Birch Ltd" | "payer: must have a letter or a digit"
-  for_nobody   | "---,Nobody"    | "payer: must have a letter or a digit"
+table BadPayer | row: Str              | message: Str {
+  no_customer  | "MR J SMITH,"         | "customer: can't be blank"
+  no_payer     | ",Birch Ltd"          | "payer: must have a letter or a digit"
+  only_dashes  | "---,Birch Ltd"       | "payer: must have a letter or a digit"
+  only_emoji   | "❤\u{fe0f},Birch Ltd" | "payer: must have a letter or a digit"
+  only_symbol  | "™,Birch Ltd"         | "payer: must have a letter or a digit"
+  for_nobody   | "---,Nobody"          | "payer: must have a letter or a digit"
 }
 
 test "an invalid row of the list stops the run, and its file and line are given" with scenarios {

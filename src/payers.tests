@@ -73,6 +73,11 @@ test "a listed payer is compared as a customer's name is, and their own name sti
   expect directory.customers_for(each("MULLER AND SONS INC", "J SMITH", "MR J SMITHSON", "")) == []
 }
 
+test "a listed payer may be in any script, or be only digits" {
+  payer = each("山田", "किरण", "Андрій", "40-12-76", "٤٢")
+  expect Directory.new(["Acme"], [listed(payer)]).customers_for(payer) == ["Acme"]
+}
+
 test "a customer is found once, however many of their names fit" {
   rows = ["ACME LTD", "ACME LTD", "Acme Limited", "ACME INC"].map(name => listed(name, "Acme Ltd"))
   directory = Directory.new(["Acme Ltd"], rows)

@@ -1,13 +1,17 @@
 // The records that the matcher takes in.
 import csv { Csv }
 import time { Date }
-import ./words
+import unicode
 
 pub type Money = Decimal(2)
 pub type Amount = Money where it > 0, "must be more than zero"
 pub type Balance = Money where it >= 0, "can't be negative"
 pub type Name = Text where not it.is_blank(), "can't be blank"
-pub type PayerName = Text where not words.split(it).is_empty(), "must have a letter or a digit"
+pub type PayerName = Text where has_letter_or_digit(it), "must have a letter or a digit"
+
+fn has_letter_or_digit(text: Str) -> Bool {
+  text.chars.any(char => unicode.is_letter(char) or unicode.is_digit(char))
+}
 
 // `amount` is what is still open on the invoice.
 pub data Invoice { id: Name, customer: Name, issued: Date, due: Date, amount: Amount }
