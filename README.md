@@ -15,6 +15,7 @@ That prints [example/report.txt](example/report.txt): the receipts that need a p
 | receipts | `id`, `payer`, `reference`, `date`, `amount` |
 | `--credits` | `id`, `customer`, `issued`, `amount` |
 | `--decisions` | `receipt`, `invoices`, `credits` |
+| `--payers` | `payer`, `customer` |
 | `--journal` | `batch`, `receipt`, `date`, `customer`, `invoice`, `kind`, `credit`, `amount` |
 
 The files are UTF-8 CSV, with dates like 2026-12-31 and amounts like 1200.50. `--fee-allowance` is the most that a bank may have taken from one receipt, and is 0 unless you set it. The exit code is 0 even if receipts are unresolved, 1 for an invalid record, 2 for a wrong option or an unreadable file, and 3 if output was lost or the journal couldn't be written.
@@ -24,6 +25,29 @@ The files are UTF-8 CSV, with dates like 2026-12-31 and amounts like 1200.50. `-
     tmp/settle example/invoices.csv example/receipts.csv --credits example/credits.csv --fee-allowance 20 --decisions example/decisions.csv
 
 In a line of your own, put semicolons between several ids, or name no invoice to leave the receipt unapplied. Any id may have an amount after it, as in `R-3,INV-1004=250.00;INV-1005,`. The decision then works as if no more than that were open on the invoice or credit note, so an invoice's amount covers payment, credit and fee together. The amount has to be more than zero, in whole cents, and no more than the document's own. A decision goes before the other receipts, so without amounts it can take what one of them had paid. A shortfall within the allowance becomes a fee.
+
+## Listing other names that customers pay under
+
+A bank may cut a name short, or a director may pay from their own account. In the example, R-5 is unmatched because no customer is called J SMITH. [example/payers.csv](example/payers.csv) says once who that is:
+
+    payer,customer
+    J SMITH,Cedar Cafe
+
+Pass it with `--payers`:
+
+    tmp/settle example/invoices.csv example/receipts.csv --credits example/credits.csv --fee-allowance 20 --payers example/payers.csv
+
+R-5 is now matched and ranked just as Cedar Cafe's own receipt would be:
+
+    R-5: 75.00 on 2026-12-28 from J SMITH
+      75.00 paid to INV-1006
+      Why: the payer is listed for the customer, the reference names none of the invoices, the amount pays part of what is owed, and it came within a week of the due date.
+
+- `payer` is compared with a receipt's payer as a customer's name is, so that row also fits "J. Smith". Nothing is guessed from part of a name, so it doesn't fit MR J SMITH.
+- `customer` is the exact text on the invoices. A row whose customer has no invoice or credit note does nothing, so you can keep one list for good. If a row has no effect, check that spelling first.
+- A customer may have several rows, and their own name works without one. A payer who is listed for several customers could be any of them, and equal matches tie.
+- Like the customer, a listed payer pays another customer's invoice only if the reference names it and the amount matches.
+- A row with no customer, or with no letter or digit in its payer, is an invalid record.
 
 ## Keeping a journal
 
@@ -92,11 +116,13 @@ fn main() {
 
 `allocation.decision()` gives the decision that applies an allocation, to add to `Books.decisions`. Its amounts are in `caps`. `evidence.doubt` says if the search limit is why an allocation waits, or a bare number is why it ties.
 
+The list of payers is `Books.payers`, with rows such as `ListedPayer { payer: "J SMITH", customer: "Acme Ltd" }`. Where only the list makes the payer the customer, `evidence.payer` is `:listed` and not `:customer`.
+
 To keep a journal without files, add `settled.new_postings()` to the next run's `Books.posted`. The ledger's accounts include both its `posted` entries and its new `entries`. `settled.explain` adds to an unmatched receipt's reason any posted fees that it could have paid, which are in `settled.missed_fees`.
 
 ## How evidence is ranked
 
-An amount *matches* if it's exact, or short by no more than the allowance. Strongest first:
+An amount *matches* if it's exact, or short by no more than the allowance. A payer who is listed for a customer counts as that customer. Strongest first:
 
 1. A person's decision.
 2. The amount matches what the reference names.

@@ -31,6 +31,11 @@ expect_exit 0 settle_example --decisions "$example/decisions.csv"
 expect_text out 'APPLIED (4)'
 expect_text out 'Why: a person chose this, and the amount is exact.'
 
+# With the list of payers, R-5 is applied just as README.md shows.
+expect_exit 0 settle_example --payers "$example/payers.csv"
+grep -A2 '^R-5:' out > listed
+grep -A2 '^    R-5:' "$example/../README.md" | cut -c5- | diff - listed
+
 expect_exit 1 "$PROGRAM" "$example/receipts.csv" "$example/invoices.csv"
 expect_text err "there's no column with this name"
 

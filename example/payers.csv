@@ -1,0 +1,2 @@
+payer,customer
+J SMITH,Cedar Cafe
