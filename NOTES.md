@@ -34,6 +34,7 @@
 - A payer is a customer if the whole names agree, apart from case, accents, spacing, punctuation and "and". A legal form such as Ltd may be left off the end, but may not differ.
 - Listed payers and customers' own names are compared with a payer all together, and those with the very same legal form go first.
 - A payer who is listed for several customers could be any of them. A repeated row counts once.
+- A symbol such as ™ or an emoji isn't a letter, so a listed payer can't be only that. An invalid row stops the run even if its customer has no documents.
 - A row counts even if all of its customer's invoices are paid in the journal.
 - A reason says that the payer is listed unless the allocation pays a customer whom the payer could be without the list.
 - A reference names an id however it's spaced or cased, and an id with the same gaps goes first. An id that is only digits needs seven to be read with other gaps. A number of four or more digits names the payer's own invoice, as 1042 does INV-1042.

@@ -197,8 +197,14 @@ It's only tested that a journal that was just written is accepted again, that a 
 
 Those three take as given what a reference or a decision names, which customer a payer is, and which posted receipts still count because of their decisions. Working those out is only tested.
 
+**Proved of the list of payers:**
+- All of the above holds with any list, and the order of its rows makes no difference.
+- Evidence that the payer is listed has the same rank as evidence that the payer is the customer.
+
+Which customers a payer could be is only tested. So it's only tested, on examples and generated books, that a listed payer's receipts end just as the customer's own do, and that an empty list or a row that fits no payer changes nothing.
+
 **Ties are proved in two steps only.** An allocation that is found and ranks with the best so far is kept or counted beside it, and a receipt whose search ends with several is left unresolved with those options. It's only tested that the search finds every equally good allocation within its limit and passes them on, that they're ranked as described above, that the two readings of a number make a tie, and that the balances still have room for each option.
 
-**Only tested.** A matcher would keep all of the above if it applied nothing, paid the wrong customer's invoice, ignored a decision, or took a fee on an invoice that stays open. So which invoices are paid rests on tests. Besides examples, there's a slow, plain matcher that tries every subset. On small generated books with references, credit notes, fees, decisions and journals, every receipt has to end the same way in both, with the same options. The plain one has no search limit, so other tests check that a low limit hides only the options of a tie that are past it, never breaks a tie between two customers, and has a receipt wait just when it should. That an allocation's decision applies just that allocation is tested on those books too, and so is reading its line back, with odd characters in the ids. The reasons, reading CSV and printing the report are tested too.
+**Only tested.** A matcher would keep all of the above if it applied nothing, paid the wrong customer's invoice, ignored a decision, or took a fee on an invoice that stays open. So which invoices are paid rests on tests. Besides examples, there's a slow, plain matcher that tries every subset. On small generated books with references, credit notes, fees, decisions, journals and lists of payers, every receipt has to end the same way in both, with the same options. The plain one has no search limit, so other tests check that a low limit hides only the options of a tie that are past it, never breaks a tie between two customers, and has a receipt wait just when it should. That an allocation's decision applies just that allocation is tested on those books too, and so is reading its line back, with odd characters in the ids. The reasons, reading CSV and printing the report are tested too.
 
-100,000 invoices and as many receipts take about four seconds, with `--post` too, and half that once they're posted. Receipts with no references cost more. For one customer, the time grows with their invoices times those receipts: 10,000 of each take six seconds if the amounts match, and a minute if they don't. So does memory, if the invoices are identical and the receipts came on one day: 2,000 of each take 400 MB, and 4,000 take 1.5 GB. A receipt that names its invoices by number alone and doesn't match them costs about as much as one with no reference, since its exact match is looked for: 10,000 for one customer take three seconds. A receipt that ties among thousands of combinations takes about 25 ms. Each fee is checked against its customer's open credit notes, so 100,000 fees from one customer with 1,000 of them take five seconds.
+100,000 invoices and as many receipts take about four seconds, with `--post` too, and half that once they're posted. Receipts with no references cost more. For one customer, the time grows with their invoices times those receipts: 10,000 of each take six seconds if the amounts match, and a minute if they don't. So does memory, if the invoices are identical and the receipts came on one day: 2,000 of each take 400 MB, and 4,000 take 1.5 GB. A receipt that names its invoices by number alone and doesn't match them costs about as much as one with no reference, since its exact match is looked for: 10,000 for one customer take three seconds. A receipt that ties among thousands of combinations takes about 25 ms. Each fee is checked against its customer's open credit notes, so 100,000 fees from one customer with 1,000 of them take five seconds. A list of 100,000 payers adds little. But a payer who is listed for many customers has each receipt tried against all of their invoices: 2,000 receipts for 100 customers add little, and 20,000 for 1,000 take 30 seconds and 2 GB.
