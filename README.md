@@ -166,23 +166,24 @@ Where the limit may hide an equal or better match, the allocation waits to be co
 
 ## What's proved and what's tested
 
-The proofs cover `settle`, for any records and settings, whenever it returns. That it never panics or overflows is only tested, also with totals near the limit of 2^63 cents.
+The proofs cover the library's function `matcher.settle`, for any records and settings, whenever it returns. That it never panics or overflows is only tested, also with totals near the limit of 2^63 cents. It's also only tested that the command reads your files correctly, and that its report and the journal's rows say what the library worked out.
 
 **Proved of the money:**
-- Every record that was passed in has an account, which holds it unchanged, and there are no other accounts.
+- Every invoice, receipt and credit note that was passed in has an account, which holds it unchanged, and there are no other accounts.
 - Each receipt equals what was applied plus what remains.
 - Each invoice equals its payments, credits, fees and unpaid balance.
 - Each credit note equals what was used plus what remains, so none is spent twice. It's only ever set against its own customer's invoices.
 - The new fees written off for a receipt are within the allowance, and a posted receipt gets none.
 - What was applied, paid, credited, written off or used is the sum of the posted and the new entries, and no balance is negative. So together they never exceed a receipt, invoice or credit note.
 - Every receipt has an outcome. Its new entries in the ledger are just those of the allocation that is shown as applied, so an unresolved or unmatched receipt has none.
-- The ledger, which checks each entry as it's posted, never refuses one that the matcher applies.
+- The ledger checks each new entry, and never has to refuse one that the matcher applies.
 
 **Proved of the journal:**
 - The ledger has just the posted entries that were passed in, unchanged.
 - More of a posted receipt is applied only if it has a decision.
 - `new_postings` has each new entry once, and no other. Their batch, dates, customers and order are only tested.
-- The command saves the journal only with `--post`, and only after the report was printed. The function that adds rows keeps the old text, byte for byte, at the start.
+- The command saves the journal only with `--post`, and only after the report was printed.
+- Adding rows to a journal's text keeps the old text, byte for byte, at the start. That the command saves just that text is only tested.
 
 It's only tested that a journal that was just written is accepted again, that a decision's amounts include what is posted, and that a kill, a power cut or a second run at the same time leaves all of a batch or none.
 
@@ -192,19 +193,22 @@ It's only tested that a journal that was just written is accepted again, that a 
 
 **Proved of each new fee** ([src/fee_rules.stet](src/fee_rules.stet) has the exact terms):
 - No other receipt is left unapplied that is no larger than the fee, names one of the same invoices and could pay it.
-- Unless you decided on it, it isn't the sum of any credit notes that the receipt may use unasked and that are left wholly unused. That holds for as many notes at a time as the search limit reaches among all of the customer's. Notes that the reference names, or that are partly used, are only tested.
+- Unless you decided on it, no credit notes that the receipt could have used in its place add up to it. That's proved for notes that are left wholly unused and that the reference doesn't name, and only tested for others. It holds for as many notes at a time as the search limit allows, counting all of the customer's notes.
 - Unless you decided on it or the reference names one of its invoices, it's on a single invoice, with no credit note that the reference doesn't name.
 
 Those three take as given what a reference or a decision names, which customer a payer is, and which posted receipts still count because of their decisions. Working those out is only tested.
 
 **Proved of the list of payers:**
 - All of the above holds with any list, and the order of its rows makes no difference.
-- Evidence that the payer is listed has the same rank as evidence that the payer is the customer.
+- An allocation has the same rank whether its payer is listed for the customer or is the customer.
 
 Which customers a payer could be is only tested. So it's only tested, on examples and generated books, that a listed payer's receipts end just as the customer's own do, and that an empty list or a row that fits no payer changes nothing.
 
-**Ties are proved in two steps only.** An allocation that is found and ranks with the best so far is kept or counted beside it, and a receipt whose search ends with several is left unresolved with those options. It's only tested that the search finds every equally good allocation within its limit and passes them on, that they're ranked as described above, that the two readings of a number make a tie, and that the balances still have room for each option.
+**Ties are proved in two steps only.** An allocation that is found and ranks with the best so far is kept or counted beside it. And a receipt that has several best allocations at its turn is marked unresolved, with those options. The rest is only tested:
+- The search finds every equally good allocation within its limit, ranks them as described above, and passes them all on.
+- The two readings of a number make a tie.
+- The receipt is still unresolved when the run ends, and the balances still have room for each option.
 
-**Only tested.** A matcher would keep all of the above if it applied nothing, paid the wrong customer's invoice, ignored a decision, or took a fee on an invoice that stays open. So which invoices are paid rests on tests. Besides examples, there's a slow, plain matcher that tries every subset. On small generated books with references, credit notes, fees, decisions, journals and lists of payers, every receipt has to end the same way in both, with the same options. The plain one has no search limit, so other tests check that a low limit hides only the options of a tie that are past it, never breaks a tie between two customers, and has a receipt wait just when it should. That an allocation's decision applies just that allocation is tested on those books too, and so is reading its line back, with odd characters in the ids. The reasons, reading CSV and printing the report are tested too.
+**Only tested.** A matcher would keep all of the above if it applied nothing, paid the wrong customer's invoice, ignored a decision, or took a fee on an invoice that stays open. So which invoices are paid rests on tests. Besides examples, there's a slow, plain matcher that tries every subset. On small generated books with references, credit notes, fees, decisions, journals and lists of payers, every receipt has to end the same way in both, with the same options. The plain one has no search limit, so other tests check that a low limit hides only the options of a tie that are past it, never breaks a tie between two customers, and has a receipt wait in just the three cases that are listed under "How evidence is ranked". In other cases the limit can hide a better match without warning. That an allocation's decision applies just that allocation is tested on those books too, and so is reading its line back, with odd characters in the ids. The reasons are tested too.
 
 100,000 invoices and as many receipts take about four seconds, with `--post` too, and half that once they're posted. Receipts with no references cost more. For one customer, the time grows with their invoices times those receipts: 10,000 of each take six seconds if the amounts match, and a minute if they don't. So does memory, if the invoices are identical and the receipts came on one day: 2,000 of each take 400 MB, and 4,000 take 1.5 GB. A receipt that names its invoices by number alone and doesn't match them costs about as much as one with no reference, since its exact match is looked for: 10,000 for one customer take three seconds. A receipt that ties among thousands of combinations takes about 25 ms. Each fee is checked against its customer's open credit notes, so 100,000 fees from one customer with 1,000 of them take five seconds. A list of 100,000 payers adds little. But a payer who is listed for many customers has each receipt tried against all of their invoices: 2,000 receipts for 100 customers add little, and 20,000 for 1,000 take 30 seconds and 2 GB.
