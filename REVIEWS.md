@@ -44,3 +44,83 @@ These follow the rules as they're written. I saw each of them, and each could hu
 - Malformed CSV, odd amounts and dates, control characters, and spellings of payers. The spellings that failed, such as ACME LTD for Acme™ Ltd, were left unmatched.
 - Ties of 59,000 options, 50,000 installments, a reference that names 2,000 invoices, and a statement of 20,000. None took more than four seconds.
 - README.md's library example, from another project.
+
+## 2027-01-07, second review, of 26348b3
+
+Six more bugs. In the first five the wrong thing is applied with no warning, and the accounts still add up. The allowance and the dates are as above, and documents and receipts are Acme's, unless it says otherwise. The code hasn't changed since the first review, so its two bugs are still there.
+
+### 1. A reference that names too few invoices gets a worse match, if 17 or more others are open
+
+This is the reverse of the first review's bug 1, in which the reference names 17.
+
+**Input.** Acme owes 100.00 on each of INV-1001 to INV-1019. R1 is 1,900.00, and the bank has cut its reference to "INV-1001 INV-1002 IN".
+
+**Right answer.** It pays all 19, as it does with no reference, or with `--search-limit 200000`. README.md says "The whole account is always tried".
+
+**What it did.** It's APPLIED to INV-1001 and INV-1002, with no word of the limit. 1,700.00 remains, and 17 invoices stay unpaid. Once that's posted, a higher limit doesn't mend it.
+
+It can also close the wrong invoices. Let INV-1018 be 755.00 and INV-1019 be 855.00, and R1 be 1,700.00, "INV-1001". That's exact for INV-1001 to INV-1017, as `--search-limit 300000` finds, so it should at least wait. It's APPLIED to INV-1001, INV-1018 and INV-1019, with a fee of 10.00.
+
+That isn't rare. I gave 500 customers 30 invoices each, of 50.00 to 2,000.00. Each paid eight exactly, and named two. 46 receipts closed wrong invoices, 36 of them with a fee, and 104 paid just the two. The other 350 were unresolved.
+
+### 2. The year of a date takes the money from the invoice that is named in full
+
+**Input.** Acme owes 800.00 on INV-2027, and 1,000.00 on INV-2031, which is due on 2027-01-07. R1 is 300.00 on that day, "INV-2031 7 Jan 2027".
+
+**Right answer.** It part-pays INV-2031, as it does with "INV-2031 07/01/2027". NOTES.md says that an id isn't named as part of a date or of an amount with cents, and README.md that a number may be a year.
+
+**What it did.** It's APPLIED to INV-2027, because "the reference names what is paid", and INV-2031 gets nothing. There's no tie. "INV-2031 07-JAN-2027" and "INV-2031-2027-01-07" do the same.
+- If INV-2027 is 310.00, it's closed with a fee of 10.00.
+- If INV-2027 is 1,000.00, a second payment of INV-2031 that is marked "INV-2031 7 January 2027" pays it, and isn't left as a duplicate.
+- An amount does it too. 1,250.00 marked "INV-1301,1250.00" part-pays an older INV-1250 of 2,000.00, and not INV-1301 of 3,000.00. With a space for the comma, it's right.
+
+### 3. A fee is written off on a receipt that is exact, if it names a small invoice
+
+**Input.** Acme owes 10.00 on INV-1001 and 500.00 on INV-1002. R1 is 500.00, "INV-1001", as from a standing order whose reference wasn't changed.
+
+**Right answer.** There's no fee. R1 is exact for INV-1002, and pays just that if its reference is empty or names both. NOTES.md says "An invoice isn't written off whole as a fee if the receipt is found to match without it".
+
+**What it did.** It's APPLIED to both, with a fee of 10.00, which is all that INV-1001 had open. The report puts the fee on INV-1002, so that doesn't show. The same happens to 1,500.00 marked "INV-1001 INV-1002", with invoices of 1,000.00 and 10.00, and an INV-1003 of 500.00.
+
+### 4. A second payment of another customer's invoice closes one of the payer's own
+
+**Input.** Birch owes 250.00 on INV-2001, and Acme 260.00 on INV-1001. R1 is 250.00 from Acme, "INV-2001", and R2 is the same a day later.
+
+**Right answer.** R1 pays INV-2001, and R2 is unmatched. NOTES.md says "A receipt that names only invoices that are already paid is left unmatched, as a likely duplicate". It is, if its payer isn't recognized.
+
+**What it did.** R2 is APPLIED to INV-1001, with a fee of 10.00. If INV-1001 is 460.00, R2 is unmatched, but the reason is "the amount doesn't match", though it's just the amount of INV-2001. Nothing says that the invoice is paid.
+
+### 5. A stray number from an unknown payer spends a credit note
+
+**Input.** Acme owes 1,000.00 on INV-1001, and has a credit note with the id `3`, for 200.00. R1 is 300.00 from the unrecognized J SMITH, "INV-1001 1 of 3".
+
+**Right answer.** It pays 300.00, and the credit note stays open. NOTES.md says "If the payer isn't recognized, an id that is only a number counts only when the amount matches", and it doesn't match.
+
+**What it did.** It's APPLIED with all 200.00 of the credit note too.
+
+### 6. An exact last installment is held up by a weaker receipt of the same day
+
+**Input.** Acme owes 1,000.00 on INV-1001, and three receipts name it. R1 is 400.00. R2 is 600.00 and R3 is 100.00, both on 2026-12-05.
+
+**Right answer.** R2 pays the rest, and R3 is unmatched. R2 is exact and R3 isn't, and README.md says "Between receipts, the stronger goes first". That's the answer once R1 is posted, or if the invoice is 600.00 and there's no R1.
+
+**What it did.** R2 and R3 are both UNRESOLVED, each as the other's rival. No money goes astray.
+
+### For the owner to decide
+
+These follow the rules as they're written. I saw each of them, and each could hurt.
+- **A part payment can close its invoice with guessed credit notes and a fee, without being confirmed.** 500.00 marked "INV-1001 first half", for 1,000.00, spends credit notes of 120.00, 175.00 and 190.00 that it doesn't name, and writes off 15.00. With three open credit notes of 10.00 to 300.00, 62 of 500 half payments got a fee.
+- **Running again can settle a tie that nobody resolved.** Two invoices are 1,000.00 each. R1 is 300.00 and names both, and R2 is 690.00 a day later, "INV-1001". The first `--post` leaves R1 tied. A second, on the same files, applies it to INV-1001 with a fee of 10.00 that neither option had.
+- **A fee is written off though the customer sends the rest with their next payment.** For invoices of 1,000.00 and 500.00, 985.00 marked "INV-1001" gets a fee of 15.00. Then 515.00 marked "INV-1002 and rest of INV-1001" has 15.00 left over.
+- **A guess with a fee goes before an exact amount that needs both an invoice and a credit note added.** 1,400.00 marked "INV-1001" is exact for INV-1001 (1,000.00) and INV-1002 (500.00), less CN-1 (100.00). It closes INV-1001 and INV-1003 (410.00), with a fee of 10.00.
+- **Chance matches are common with no reference.** With 30 invoices open, 141 of 500 half payments closed another invoice with a fee, and 20 of 500 payments of five invoices were applied to a wrong exact combination.
+- **An id that is written in full is ignored if it also reads as a date or an amount.** 400.00 marked "INV-2001/01", for an invoice of 800.00, pays INV-2002 of 400.00. "INV-1001/01" is read rightly. "INV-101,250.00" doesn't name INV-101.
+- **Two slips with the journal book a receipt again.** If `--journal` is given twice, the first is silently ignored. And posting parts a journal from its hard links, so a run through the other name starts from the old entries.
+
+### What else I tried, and found nothing wrong with
+- 15,500 receipts built from known answers, for customers with 8 to 300 invoices. With 16 or fewer open, all but one of the 4,000 exact payments were applied rightly or left unresolved. That one matched another combination to the cent.
+- 8,000 random books, each posted twice and also run with `--options-shown 2`. Every journal was accepted, and the option changed no balance. The second run applied more in about one book in 200, as README.md allows.
+- Journals with CR alone, blank lines, short rows or only a BOM, or given through a pipe. Customers with line breaks or quotes in their names. Each kind of file that I passed in another's place was refused, except that invoices pass for credit notes.
+- A decision for 20,000 invoices, 20,000 part payments against 2,000 credit notes, 10,000 customers with the same invoice numbers, and a reference of 1 MB. None took ten seconds. 2,000 large ties took 39 seconds, as README.md predicts. An id of 2,000 words, with a reference built against it, took nearly three minutes, but no real books have one.
+
+I tried all of this through the command, and didn't call the library directly.
