@@ -1,8 +1,7 @@
 # Notes
 
 ## Open questions
-- If a listed payer is also another customer's own name, should the row replace that name? Today the payer could be either, since a customer's own name has to go on working, and equal matches tie.
-- Should a row go before another customer's name that only fits with a legal form left off? Today it does, as a customer of that name would. With the row `ACME,Acme Ltd`, ACME is no longer taken for Acme Inc, though ACME INC still is.
+None.
 
 ## Rules that must always hold
 1. Every cent of a receipt is accounted for: it equals what was applied plus what remains.
@@ -32,7 +31,8 @@
 - A file's first line has to name its columns, even if no rows follow. An empty file has no records.
 - A customer is the exact text in `customer`, so "Acme Ltd" and "ACME LTD" don't share credit notes.
 - A payer is a customer if the whole names agree, apart from case, accents, spacing, punctuation and "and". A legal form such as Ltd may be left off the end, but may not differ.
-- Listed payers and customers' own names are compared with a payer all together, and those with the very same legal form go first.
+- Listed payers and customers' own names are compared with a payer all together, and those with the very same legal form go first. With the row `ACME,Acme Ltd`, ACME isn't taken for Acme Inc, though ACME INC is.
+- A listed payer that is also another customer's own name could be either, and equal matches tie.
 - A payer who is listed for several customers could be any of them. A repeated row counts once.
 - A symbol such as ™ or an emoji isn't a letter, so a listed payer can't be only that. An invalid row stops the run even if its customer has no documents.
 - A row counts even if all of its customer's invoices are paid in the journal.
