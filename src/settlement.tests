@@ -850,3 +850,94 @@ test "if one customer is listed for another, the reason goes by whose invoice is
     expect payer_in_reason(books) == "the payer is the customer"
   }
 }
+
+// Invoices of one amount, with the ids from INV-`first` to INV-`last`.
+fn numbered(first: Int, last: Int, amount: Amount) -> List<Invoice> {
+  List.filled_by(last - first + 1, at => invoice("INV-{first + at}", amount))
+}
+
+fn ids_of(invoices: [Invoice]) -> Text { invoices.map(one => Text(one.id)).join(" ") }
+
+fn paid_in_full(invoices: [Invoice]) -> Text {
+  invoices.map(one => "{one.id} payment {one.amount}").join(", ")
+}
+
+// Returns what became of R1, with an allowance of 20.00. If it waits, this checks that the limit is
+// why, that nothing is applied, and that its decision applies what was shown.
+fn limited(books: Books, search_limit: Size = 100_000) -> Text {
+  settings = Settings { fee_allowance: 20, search_limit }
+  settled = settle(books, settings)
+  if settled.outcome("R1") is :unconfirmed(shown) {
+    expect shown.evidence.doubt == :search_limit and settled.new_postings().is_empty()
+    decided = Books { ..books, decisions: [shown.decision()] }
+    expect settle(decided, settings).ledger.entries == shown.entries
+  }
+
+  show(settled.outcome("R1"))
+}
+
+test "a receipt that is exact for every invoice pays them, though its reference was cut short" {
+  invoices = numbered(1001, 1019, 100)
+  receipts = [receipt("R1", 1900, "INV-1001 INV-1002 IN")]
+  expect limited(Books { invoices, receipts }) == paid_in_full(invoices)
+}
+
+test "a receipt that is exact for every invoice pays them, though it names a credit note too" {
+  invoices = numbered(101, 116, 1000)
+  receipts = [receipt("R1", 16_000, "{ids_of(invoices)} CN-1")]
+  expect limited(Books { invoices, receipts, credits: [credit("CN-1", 50)] })
+    == paid_in_full(invoices)
+}
+
+fn naming_one_of_nineteen(amount: Amount) -> Books {
+  Books {
+    invoices: numbered(1001, 1017, 100) + [invoice("INV-1018", 5000), invoice("INV-1019", 6000)],
+    receipts: [receipt("R1", amount, "INV-1001")],
+  }
+}
+
+test "a receipt waits if the limit left untried some invoices that could be added to its reference" {
+  expect limited(naming_one_of_nineteen(1700)) == "confirm: INV-1001 payment 100.00"
+  expect limited(naming_one_of_nineteen(1700), 400_000) == paid_in_full(numbered(1001, 1017, 100))
+}
+
+test "a receipt doesn't wait if nothing that the limit left untried could rank higher" {
+  (amount, expected) = each(
+    (Amount(5100), "INV-1001 payment 100.00, INV-1018 payment 5000.00"),
+    (40, "INV-1001 payment 40.00"),
+    (90, "INV-1001 payment 90.00, INV-1001 fee 10.00"),
+    (150, "INV-1001 payment 100.00"),
+  )
+  expect limited(naming_one_of_nineteen(amount)) == expected
+}
+
+test "credit isn't added to a reference that names more than the limit can choose among" {
+  (last, note, ending) = each(
+    (Amount(100), Amount(100), "INV-117 payment 100.00"),
+    (100, 90, "INV-117 payment 90.00, INV-117 fee 10.00"),
+    (10, 10, "INV-117 payment 10.00"),
+  )
+  invoices = numbered(101, 116, 1000) + [invoice("INV-117", last)]
+  books = Books {
+    invoices,
+    receipts: [receipt("R1", 16_000, ids_of(invoices))],
+    credits: [credit("CN-1", note)],
+  }
+
+  first = "INV-101 credit CN-1 {note}, INV-101 payment {1000 - note}"
+  expect limited(books) == "confirm: {first}, {paid_in_full(invoices[1..16])}, {ending}"
+  expect limited(books, 400_000) == paid_in_full(invoices[..16])
+}
+
+test "the oldest credit note isn't spent if the limit hides which of the named ones was deducted" {
+  invoices = numbered(101, 115, 1000)
+  books = Books {
+    invoices,
+    receipts: [receipt("R1", 14_970, "{ids_of(invoices)} CN-1 CN-2")],
+    credits: [credit("CN-1", 50, issued: -31), credit("CN-2", 30)],
+  }
+
+  rest = "30.00, INV-101 payment 970.00, {paid_in_full(invoices[1..])}"
+  expect limited(books) == "confirm: INV-101 credit CN-1 {rest}"
+  expect limited(books, 400_000) == "INV-101 credit CN-2 {rest}"
+}
