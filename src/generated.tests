@@ -222,6 +222,34 @@ pub fn namesake_books(seed: Int) -> Books {
   books
 }
 
+// One receipt that pays some of the invoices less some of the credit notes, and perhaps a fee. Its
+// reference may name fewer documents than that, or more, or other ones.
+pub fn misnamed_books(seed: Int) -> Books {
+  var rng = random.stream(seed, 10), books = Books {}
+  owners: List<Text> = pick(edit rng, [["Acme Ltd"], ["Acme Ltd"], ["Acme Ltd", "Birch"], customers])
+  for at in 0..1 + rng.below(7) {
+    books.invoices.push(
+      invoice("A{at}", tens(edit rng, 6) + 20, pick(edit rng, owners), pick(edit rng, [0, 20, 30]))
+    )
+  }
+
+  for at in 0..rng.below(5) {
+    books.credits.push(
+      credit("C{at}", pick(edit rng, [Amount(1), 1, 2, 3, 5]), pick(edit rng, owners), -at)
+    )
+  }
+
+  paid = rng.sample(books.invoices, 1 + rng.below(books.invoices.size))
+  deducted = rng.sample(books.credits, rng.below(books.credits.size + 1))
+  owed: Money = paid.sum(one => one.amount) - deducted.sum(one => one.amount)
+  invoices = rng.sample(books.invoices, min(pick(edit rng, [1, 1, 2, 4, 7]), books.invoices.size))
+  credits = rng.sample(books.credits, min(pick(edit rng, [0, 0, 1, 4]), books.credits.size))
+  reference = (invoices.map(one => Text(one.id)) + credits.map(one => Text(one.id))).join(" ")
+  amount = owed - pick(edit rng, [Money(0), 0, 2])
+  books.receipts = [receipt("R", amount, reference, pick(edit rng, payers))]
+  books
+}
+
 fn number(at: Int, is_renumbered: Bool) -> Int {
   if is_renumbered { 9 - at } else { at }
 }
