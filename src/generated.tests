@@ -226,7 +226,8 @@ pub fn namesake_books(seed: Int) -> Books {
 // reference may name fewer documents than that, or more, or other ones.
 pub fn misnamed_books(seed: Int) -> Books {
   var rng = random.stream(seed, 10), books = Books {}
-  owners: List<Text> = pick(edit rng, [["Acme Ltd"], ["Acme Ltd"], ["Acme Ltd", "Birch"], customers])
+  owners: List<Text> =
+    pick(edit rng, [["Acme Ltd"], ["Acme Ltd"], ["Acme Ltd", "Birch"], customers])
   for at in 0..1 + rng.below(7) {
     books.invoices.push(
       invoice("A{at}", tens(edit rng, 6) + 20, pick(edit rng, owners), pick(edit rng, [0, 20, 30]))

@@ -37,7 +37,17 @@ fn Search.offer_some_of_named(self, edit best: Shortlist, named: [OpenItem]) {
   proved require @are_named(named)
   claim if @is_sound(old best) { @is_sound(best) }
 
-  if not best.wants(:some_named_and_matching) or not @can_search_all(named) { return }
+  if not best.wants(:some_named_and_matching) { return }
+  if not @can_search_all(named) {
+    // If the invoices are exact without any of the credit notes, no other choice can be.
+    invoices = named.filter(item => item.is_invoice())
+    if invoices.size < named.size and @fit(invoices) is :exact {
+      @offer(edit best, invoices, :names_more)
+    }
+
+    return
+  }
+
   for fit in [Fit.exact, Fit.less_fee] {
     for size in 1..named.size {
       for items in @choices([], named, fit, size) { @offer(edit best, items, :names_more) }
@@ -65,6 +75,13 @@ fn Search.offer_named_and_more(self, edit best: Shortlist, named: [OpenItem]) {
   pool = @addable(documents).filter(item => item.is_invoice() == is_over)
   largest = combinations.largest_size(pool.size, @settings.search_limit)
   @offer_fewest_guesses(edit best, named, pool, :exact, largest, :names_part)
+
+  // Customers often pay a whole statement, so that's tried whatever its size.
+  if is_over and pool.size > largest {
+    statement = copy named + pool
+    if @fit(statement) is :exact { @offer(edit best, statement, :names_part, pool.size) }
+  }
+
   if is_recognized {
     @offer_fewest_guesses(edit best, named, pool, :less_fee, largest, :names_part)
   }
