@@ -24,6 +24,7 @@ None.
 18. With no list of payers, or an empty one, a payer is recognized by the customers' own names alone.
 19. A valid row of that list changes nothing if it fits no receipt's payer, or if its customer has no invoice or credit note.
 20. A receipt from a listed payer is matched and ranked just as the customer's own would be.
+21. Where a reference names invoices and the amount doesn't match what it names, the search limit never has a worse match applied until I confirm it.
 
 ## Other rules
 - All amounts are in one currency with two decimal places.

@@ -149,12 +149,13 @@ If the reference names none of the invoices, and the best allocation needs both 
 
 Between receipts, the stronger goes first, and then the earlier. Receipts of the same strength and day that can't all be met stay unresolved, and so does any receipt that would take what an unresolved one might need.
 
-The search considers up to 100,000 combinations for a receipt, which `--search-limit` changes. That's every combination for a customer with 16 open documents, up to four at a time for 39, three for 84, two for 446, and one beyond that. The whole account is always tried. Step 10 is skipped unless every combination was tried, and step 3 unless every choice of the named documents was.
+The search considers up to 100,000 combinations for a receipt, which `--search-limit` changes. That's every combination for a customer with 16 open documents, up to four at a time for 39, three for 84, two for 446, and one beyond that. The whole account is always tried, and an amount that is exact for all of the invoices pays them as it would with no limit, even if the reference names only some. Step 10 is skipped unless every combination was tried, and step 3 unless every choice of the named documents was.
 
 Where the limit may hide an equal or better match, the allocation waits to be confirmed, and the report says that the limit is why. A tie stays a tie. These wait:
 - A match by payer and amount, if the payer could be another customer for whom the limit left untried any combination of that many documents or fewer.
 - Credit notes in place of a fee, if that fee tied with one for such a customer, and the limit left untried any combination of that many of their credit notes or fewer.
-- A part payment, or a fee as large as one of the invoices, where the reference names more open documents than the limit can try every choice of.
+- A part payment, or a fee as large as one of the invoices or the credit in its place, where the reference names more open documents than the limit can try every choice of.
+- Any other allocation, where the reference names invoices and the amount doesn't match what it names, if the limit left untried anything that could rank higher. That's a choice among the named documents, invoices or credit notes to add, or credit in place of a fee. A number of documents is ruled out if the smallest that many come to too much, or the largest to too little. So 50.00 over the named invoice doesn't wait if every other invoice is 100.00.
 
 ## Limits
 

@@ -99,6 +99,24 @@ pub fn with_sum(values: [Money], size: Size, low: Money, high: Money) -> List<Li
   walk.found
 }
 
+// Says whether a choice of `fewest` to `most` values could have a sum in the range. It only looks
+// at the least and the greatest sum of each size, so false is certain and true isn't.
+pub fn could_reach(values: [Money], fewest: Int, most: Int, low: Money, high: Money) -> Bool {
+  require most <= values.size
+
+  if most < fewest { return false }
+
+  var rising = copy values, least = Money(0), greatest = Money(0)
+  rising.sort_by_int(value => value.units)
+  for size in 1..=most {
+    least += rising[size - 1]
+    greatest += rising[rising.size - size]
+    if size >= fewest and least <= high and low <= greatest { return true }
+  }
+
+  false
+}
+
 // `positions` has the smallest value first, and `sums[n]` is the sum of the n smallest.
 type Walk {
   values: ProofOnly<List<Money>>,

@@ -28,3 +28,15 @@ test "finds what trying every subset finds" (cents: Few, low: Small, high: Small
     expect with_sum(values, size, Money.units(low), Money.units(high)).sorted() == expected.sorted()
   }
 }
+
+test "a range is never ruled out if some choice reaches it" (cents: Few, low: Small, high: Small) {
+  values = cents.map(one => Money.units(one))
+  (from, to) = (Money.units(low), Money.units(high))
+  for size in 1..values.size + 1 {
+    if with_sum(values, size, from, to).is_empty() { continue }
+    expect could_reach(values, size, size, from, to)
+      and could_reach(values, 1, values.size, from, to)
+  }
+}
+
+expect not could_reach([5, 6, 7], 2, 3, 0, 10) and not could_reach([5, 6, 7], 1, 2, 14, 20)

@@ -62,29 +62,39 @@ fn Search.offer_named_and_more(self, edit best: Shortlist, named: [OpenItem]) {
   claim if @is_sound(old best) { @is_sound(best) }
 
   if not best.wants(:partly_named_and_matching) { return }
-  if not allocation.has_one_customer(named) { return }
 
-  customer = named[0].document.customer
-  is_over = allocation.shortfall(@receipt, named) < 0
-  is_recognized = @payer(named) is :customer
+  pool = @pool_to_add(named)
+  if pool.is_empty() { return }
 
-  // For a payer who isn't recognized, the only guess is credit that makes the amount exact.
-  if is_over and not is_recognized { return }
-
-  documents = if is_over { @catalog.documents_of(customer) } else { @catalog.credits_of(customer) }
-  pool = @addable(documents).filter(item => item.is_invoice() == is_over)
   largest = combinations.largest_size(pool.size, @settings.search_limit)
   @offer_fewest_guesses(edit best, named, pool, :exact, largest, :names_part)
 
   // Customers often pay a whole statement, so that's tried whatever its size.
-  if is_over and pool.size > largest {
+  if pool[0].is_invoice() and pool.size > largest {
     statement = copy named + pool
     if @fit(statement) is :exact { @offer(edit best, statement, :names_part, pool.size) }
   }
 
-  if is_recognized {
+  if @payer(named) is :customer {
     @offer_fewest_guesses(edit best, named, pool, :less_fee, largest, :names_part)
   }
+}
+
+// Returns the invoices that may be added to the items if the receipt is more than they come to, and
+// otherwise the credit notes.
+fn Search.pool_to_add(self, items: [OpenItem]) -> List<OpenItem> {
+  claim @knows(result) and (result.is_empty() or not items.is_empty())
+
+  if not allocation.has_one_customer(items) { return [] }
+
+  customer = items[0].document.customer
+  is_over = allocation.shortfall(@receipt, items) < 0
+
+  // For a payer who isn't recognized, the only guess is credit that makes the amount exact.
+  if is_over and @payer(items) != :customer { return [] }
+
+  documents = if is_over { @catalog.documents_of(customer) } else { @catalog.credits_of(customer) }
+  @addable(documents).filter(item => item.is_invoice() == is_over)
 }
 
 // Returns those of the documents that may be added to what the reference names.

@@ -33,6 +33,7 @@ pub fn Search.best(self, weakest: Strength) -> Shortlist? {
 
   var best = @shortlist(weakest)
   short_by_fee = best.take_short_by_fee()
+  var replaced: Evidence? = none
 
   // Explaining one option's shortfall rules out the fee for all. Dropping that option alone would
   // break a tie in favor of another fee.
@@ -41,6 +42,7 @@ pub fn Search.best(self, weakest: Strength) -> Shortlist? {
   } else if not short_by_fee.is_empty()
       and @without_allowance().credit_for_fee(short_by_fee, best.options[0].evidence)
         is some(credited) {
+    replaced = best.options[0].evidence
     best = credited
   }
 
@@ -49,7 +51,8 @@ pub fn Search.best(self, weakest: Strength) -> Shortlist? {
   if not first.evidence.strength().is_at_least(weakest) { return none }
 
   if @other_reading(first.evidence) is some(exact) { return best.tied_with(exact) }
-  if best.options is [only] and @limit_may_hide_a_match(only, short_by_fee) {
+  if best.options is [only]
+      and @limit_may_hide_a_match(only, replaced else only.evidence, short_by_fee) {
     best.doubt_search_limit()
   }
 
@@ -110,10 +113,12 @@ fn Search.search_by_reference(self, edit best: Shortlist) {
     @offer_oldest_first(edit best, trusted, :names_these)
   }
 
-  // If another receipt names the same invoice, this one is more likely an installment.
-  if @clues.named.all(index => @catalog.times_named[index] == 1) {
-    @offer_named_and_more(edit best, trusted)
-  }
+  if @may_add_to_reference() { @offer_named_and_more(edit best, trusted) }
+}
+
+// If another receipt names the same invoice, this one is more likely an installment.
+fn Search.may_add_to_reference(self) -> Bool {
+  @clues.named.all(index => @catalog.times_named[index] == 1)
 }
 
 // If the fee would cover a whole invoice, a smaller choice of the named items matches without it.

@@ -941,3 +941,17 @@ test "the oldest credit note isn't spent if the limit hides which of the named o
   expect limited(books) == "confirm: INV-101 credit CN-1 {rest}"
   expect limited(books, 400_000) == "INV-101 credit CN-2 {rest}"
 }
+
+test "a fee on more or fewer than the named invoices waits if the limit hides credit in its place" {
+  (reference, amount, shown) = each(
+    ("A1", Amount(127), "A1 payment 100.00, A2 payment 27.00, A2 fee 3.00"),
+    ("A1 A2", 97, "A1 payment 97.00, A1 fee 3.00"),
+  )
+  books = Books {
+    invoices: [invoice("A1", 100), invoice("A2", 30)],
+    receipts: [receipt("R1", amount, reference)],
+    credits: ["C1", "C2", "C3"].map(id => credit(id, 1)),
+  }
+
+  expect limited(books, 3) == "confirm: {shown}"
+}
