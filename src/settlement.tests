@@ -862,18 +862,25 @@ fn paid_in_full(invoices: [Invoice]) -> Text {
   invoices.map(one => "{one.id} payment {one.amount}").join(", ")
 }
 
-// Returns what became of R1, with an allowance of 20.00. If it waits, this checks that the limit is
-// why, that nothing is applied, and that its decision applies what was shown.
-fn limited(books: Books, search_limit: Size = 100_000) -> Text {
+// Returns what became of R1, with an allowance of 20.00. If it waits, this checks that nothing is
+// applied, and that its decision applies what was shown.
+fn outcome_of_r1(books: Books, search_limit: Size = 100_000) -> Outcome {
   settings = Settings { fee_allowance: 20, search_limit }
   settled = settle(books, settings)
   if settled.outcome("R1") is :unconfirmed(shown) {
-    expect shown.evidence.doubt == :search_limit and settled.new_postings().is_empty()
+    expect settled.new_postings().is_empty()
     decided = Books { ..books, decisions: [shown.decision()] }
     expect settle(decided, settings).ledger.entries == shown.entries
   }
 
-  show(settled.outcome("R1"))
+  settled.outcome("R1")
+}
+
+// If R1 waits, the limit has to be why.
+fn limited(books: Books, search_limit: Size = 100_000) -> Text {
+  outcome = outcome_of_r1(books, search_limit)
+  if outcome is :unconfirmed(shown) { expect shown.evidence.doubt == :search_limit }
+  show(outcome)
 }
 
 test "a receipt that is exact for every invoice pays them, though its reference was cut short" {
@@ -954,4 +961,44 @@ test "a fee on more or fewer than the named invoices waits if the limit hides cr
   }
 
   expect limited(books, 3) == "confirm: {shown}"
+}
+
+fn with_three_notes(amount: Amount, reference: Str) -> Books {
+  Books {
+    invoices: [invoice("INV-1001", 1000)],
+    receipts: [receipt("R1", amount, reference)],
+    credits: [credit("CN-1", 120), credit("CN-2", 175), credit("CN-3", 190)],
+  }
+}
+
+const three_notes =
+  "INV-1001 credit CN-1 120.00, INV-1001 credit CN-2 175.00, INV-1001 credit CN-3 190.00"
+
+const one_note_and_fee = "INV-1001 credit CN-1 120.00, INV-1001 payment 865.00, INV-1001 fee 15.00"
+
+test "a half payment doesn't close its invoice with guessed credit notes and a fee" {
+  books = with_three_notes(500, "INV-1001 first half")
+  expect show(outcome_of_r1(books))
+    == "confirm: {three_notes}, INV-1001 payment 500.00, INV-1001 fee 15.00"
+  expect show(outcome_of_r1(Books { ..books, decisions: [to_1001("R1")] }))
+    == "INV-1001 payment 500.00"
+}
+
+test "a credit note that is added to a reference waits only if there's a fee too" {
+  expect show(outcome_of_r1(with_three_notes(865, "INV-1001"))) == "confirm: {one_note_and_fee}"
+  expect show(outcome_of_r1(with_three_notes(865, "INV-1001 CN-1"))) == one_note_and_fee
+  expect show(outcome_of_r1(with_three_notes(515, "INV-1001")))
+    == "{three_notes}, INV-1001 payment 515.00"
+}
+
+test "an invoice that is added to a reference waits if there's a fee" {
+  invoices = [invoice("INV-1001", 10), invoice("INV-1002", 500)]
+  expect show(outcome_of_r1(Books { invoices, receipts: [for_1001("R1", 500)] }))
+    == "confirm: INV-1001 payment 10.00, INV-1002 payment 490.00, INV-1002 fee 10.00"
+}
+
+test "so does one of the payer's invoices, if the reference names only another customer's" {
+  invoices = [invoice("INV-1001", 900, "Birch"), invoice("INV-1002", 510)]
+  expect show(outcome_of_r1(Books { invoices, receipts: [for_1001("R1", 500)] }))
+    == "confirm: INV-1002 payment 500.00, INV-1002 fee 10.00"
 }
