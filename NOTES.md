@@ -25,6 +25,7 @@ None.
 19. A valid row of that list changes nothing if it fits no receipt's payer, or if its customer has no invoice or credit note.
 20. A receipt from a listed payer is matched and ranked just as the customer's own would be.
 21. Where a reference names invoices and the amount doesn't match what it names, the search limit never has a worse match applied until I confirm it.
+22. No fee is written off together with a document that was added to a reference until I confirm it.
 
 ## Other rules
 - All amounts are in one currency with two decimal places.

@@ -23,6 +23,7 @@ pub spec fn is_fair(
       not leaves_an_installment(catalog, ledger, receipt, entries)
         and not leaves_credit(catalog, ledger, search_limit, receipt, entries)
         and not is_guessed_combination(catalog, clues, entries)
+        and not adds_to_reference(catalog, clues, entries)
     }
 }
 
@@ -160,6 +161,17 @@ pub spec fn is_guessed_combination(catalog: Catalog, clues: Clues, entries: [Ent
     entry.invoice != entries[0].invoice
       or (entry.source is :credit(id) and not names(catalog, clues, :credit, id))
   }
+}
+
+// Rule 22. Nobody has decided on the entries, the reference names some invoice, and they have an
+// invoice or a credit note that it doesn't name.
+pub spec fn adds_to_reference(catalog: Catalog, clues: Clues, entries: [Entry]) -> Bool {
+  not clues.is_decided
+    and any index in clues.named { catalog.documents.get(index)?.kind == :invoice }
+    and any entry in entries {
+      not names(catalog, clues, :invoice, entry.invoice)
+        or (entry.source is :credit(id) and not names(catalog, clues, :credit, id))
+    }
 }
 
 pub spec fn keeps_fair(catalog: Catalog, before: Ledger, after: Ledger, search_limit: Int) -> Bool {
