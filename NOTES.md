@@ -1,7 +1,7 @@
 # Notes
 
 ## Open questions
-None.
+- If a reference names only another customer's invoice, is one of the payer's own invoices "added" to it? Today it is, since that's the safer reading of rule 22. So that invoice less a fee waits to be confirmed.
 
 ## Rules that must always hold
 1. Every cent of a receipt is accounted for: it equals what was applied plus what remains.
@@ -15,7 +15,7 @@ None.
 9. Unless I decide so, no fee is written off where credit notes that the receipt may use explain the shortfall exactly.
 10. No fee is written off on a combination guessed from the payer and amount alone until I confirm it.
 11. If I add the decision given for an allocation, exactly that allocation is applied, unless another decision needs the same documents or another receipt could pay its fee.
-12. The search limit never breaks a tie between two customers that a payer could be. But one invoice less a fee is applied, even if each has an exact combination past the limit.
+12. The search limit never breaks a tie between two customers that a payer could be. But one invoice less a fee is applied, even if each has an exact combination past the limit, unless the reference names invoices.
 13. No run changes or drops a posted entry, whatever records, decisions or options come later.
 14. No cent is posted twice. Posted and new entries together never exceed a receipt, invoice or credit note, and every account still adds up.
 15. A journal that the program has just written is accepted with the same records and decisions, and with any new records added.

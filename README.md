@@ -127,7 +127,7 @@ An amount *matches* if it's exact, or short by no more than the allowance. A pay
 1. A person's decision.
 2. The amount matches what the reference names.
 3. It matches some of what the reference names.
-4. It matches what the reference names, with more invoices or a credit note added. For a payer who isn't recognized, only credit notes are added, and the amount has to be exact.
+4. It matches what the reference names, with more invoices or a credit note added. If that needs a fee too, you have to confirm it. For a payer who isn't recognized, only credit notes are added, and the amount has to be exact.
 5. The reference names invoices, but the amount doesn't match. They're paid oldest first, and any excess remains on the receipt.
 6. The payer is the customer, and the amount is exact for one invoice.
 7. The payer is another customer, but the reference and the amount match.
@@ -146,6 +146,8 @@ A shortfall isn't a fee while another receipt, no larger than the shortfall, nam
 Nor is it a fee if the customer's credit notes explain it to the cent. They're used in its place, which ranks at 4, or at 8 if the reference names none of the invoices. A credit note has to be issued by the receipt's date, and isn't added to a reference if another receipt names it. It replaces a fee even if other receipts name the same invoices, as on the last installment. A decision uses only the credit notes that it lists.
 
 If the reference names none of the invoices, and the best allocation needs both a fee and a guess at more than one invoice or credit note, it could well be chance. The receipt stays unresolved and shows that allocation, until you **confirm** it with a decision. A single invoice less a fee is applied, but it can still match by chance, so those proposals most need a look.
+
+If the reference does name invoices, an allocation waits in the same way if it has a fee and any invoice or credit note that the reference doesn't name. So a half payment can't close its invoice with guessed credit notes and a fee.
 
 Between receipts, the stronger goes first, and then the earlier. Receipts of the same strength and day that can't all be met stay unresolved, and so does any receipt that would take what an unresolved one might need.
 
@@ -196,8 +198,9 @@ It's only tested that a journal that was just written is accepted again, that a 
 - No other receipt is left unapplied that is no larger than the fee, names one of the same invoices and could pay it.
 - Unless you decided on it, no credit notes that the receipt could have used in its place add up to it. That's proved for notes that are left wholly unused and that the reference doesn't name, and only tested for others. It holds for as many notes at a time as the search limit allows, counting all of the customer's notes.
 - Unless you decided on it or the reference names one of its invoices, it's on a single invoice, with no credit note that the reference doesn't name.
+- Unless you decided on it, if the reference names any invoice, then it names every invoice and credit note of the allocation.
 
-Those three take as given what a reference or a decision names, which customer a payer is, and which posted receipts still count because of their decisions. Working those out is only tested.
+Those take as given what a reference or a decision names, which customer a payer is, and which posted receipts still count because of their decisions. Working those out is only tested.
 
 **Proved of the list of payers:**
 - All of the above holds with any list, and the order of its rows makes no difference.

@@ -59,6 +59,7 @@ pub data Evidence {
   timing: Timing,  // With several invoices, this is the worst of theirs.
   guesses: Size,   // How many of the invoices and credit notes the reference doesn't name.
   doubt: Doubt? = none,
+  adds_to_reference: Bool = false,  // There are guesses, though the reference names invoices.
 }
 
 // Strongest first. All receipts get their turn at one strength before any gets a turn at the next.
@@ -100,7 +101,12 @@ pub fn Evidence.strength(self) -> Strength { strength_of(@payer, @reference, @fi
 // A round sum is often within a fee of some combination, and the records can't tell if it's chance.
 pub fn Evidence.could_be_chance(self) -> Bool { @strength() is :several_less_fee }
 
-pub fn Evidence.needs_confirming(self) -> Bool { @could_be_chance() or @doubt == :search_limit }
+// With a fee to make up the difference, a few open documents explain many a part payment.
+pub fn Evidence.adds_with_fee(self) -> Bool { @adds_to_reference and @fit is :less_fee }
+
+pub fn Evidence.needs_confirming(self) -> Bool {
+  @could_be_chance() or @adds_with_fee() or @doubt == :search_limit
+}
 
 // A lower rank is better, and allocations of equal rank tie. No id or position has a part in it.
 pub type Rank = (Int, Bool, Bool, Int, Int)

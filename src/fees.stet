@@ -42,7 +42,7 @@ fn Search.credit_for_fee(self, short_by_fee: [List<OpenItem>], support: Evidence
   claim if result is some(best) { @is_sound(best) }
   claim if short_by_fee is [items]
       and @is_explained(items, support.reference)
-      and not support.needs_confirming() {
+      and not support.could_be_chance() {
     result is not none
   }
 
@@ -50,7 +50,7 @@ fn Search.credit_for_fee(self, short_by_fee: [List<OpenItem>], support: Evidence
 
   // A guess at several documents has had as many credit notes tried with it as the search limit
   // allows. An exact match beyond that would too often be chance.
-  if support.needs_confirming() { return none }
+  if support.could_be_chance() { return none }
 
   // Credit that explains all that the reference names goes first, unless an installment could.
   named = @trusted(@open_items(@clues.named))

@@ -27,7 +27,7 @@ pub type Step =
 pub type Rank = (Int, Bool, Bool, Int, Int)
 
 // One way to use a receipt. Its papers are in the order that they're used in.
-pub data Choice { step: Step, papers: List<Paper>, fee: Money, rank: Rank }
+pub data Choice { step: Step, papers: List<Paper>, fee: Money, rank: Rank, waits: Bool }
 
 // The books as one receipt sees them at its turn.
 pub data View {
@@ -308,11 +308,14 @@ fn View.choice(self, step: Step, papers: List<Paper>) -> Choice {
   date_counts = step != :payer_alone or @shortfall(papers) == 0
   band = if date_counts { bands.max() else panic("it has an invoice") } else { 0 }
   guesses = papers.count(paper => not @names(@receipt, paper))
+  fee: Money = if @matches(papers) { @shortfall(papers) } else { 0 }
+  is_added = guesses > 0 and @named().any(paper => paper.is_invoice)
   Choice {
     step,
     papers,
-    fee: if @matches(papers) { @shortfall(papers) } else { 0 },
+    fee,
     rank: (Int(step), @shortfall(papers) != 0, false, guesses, band),
+    waits: step is :several_less_fee or (fee > 0 and is_added),
   }
 }
 

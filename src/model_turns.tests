@@ -49,7 +49,7 @@ fn State.take_turns(edit self, books: Books, allowance: Money, step: Step) {
 
 fn Turn.status(self, scarce: [Paper]) -> Status {
   [only] = @choices else return :tied
-  if only.step is :several_less_fee { return :unconfirmed }
+  if only.waits { return :unconfirmed }
   if scarce.any(paper => @most_of(paper) > 0) { :contested } else { :applied }
 }
 

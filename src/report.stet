@@ -107,6 +107,10 @@ fn posted_lines(account: ReceiptAccount) -> Text {
 fn why_confirm(evidence: Evidence) -> Text {
   var reasons = List<Text>()
   if evidence.could_be_chance() { reasons.push("it could match by chance") }
+  if evidence.adds_with_fee() {
+    reasons.push("it has both a fee and a document that the reference doesn't name")
+  }
+
   if evidence.doubt is some(doubt) { reasons.push(doubt.phrase) }
   reasons.join(", and ")
 }

@@ -103,6 +103,20 @@ test "an allocation that waits because of the search limit says so" {
   expect shown.contains("    Decision: R1,A1=50.00;A2=50.00,\n")
 }
 
+test "a fee that waits says why, and gives the decision that applies it" {
+  books = Books {
+    invoices: [invoice("A1", 100)],
+    receipts: [receipt("R1", 65, "A1")],
+    credits: [credit("C1", 30)],
+  }
+
+  shown = text(settlement.settle(books, Settings { fee_allowance: 20 }))
+  expect shown.contains(
+    "with a decision, since it has both a fee and a document that the reference doesn't name.\n"
+  )
+  expect shown.contains("    Decision: R1,A1=100.00,C1=30.00\n")
+}
+
 test "posted receipts come after the applied ones, with their entries and batches" {
   books = Books {
     invoices: [invoice("A1", 100), invoice("A2", 50), invoice("A3", 7)],

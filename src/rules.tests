@@ -380,7 +380,14 @@ test "no fee is written off on a guessed combination that nobody has confirmed" 
   }
 }
 
-test "only a chance match or the search limit calls for confirming, and a decision does it" (
+// Says whether an allocation takes a fee, and a document that a reference with invoices leaves out.
+fn is_added_with_fee(books: Books, paid: Receipt, option: Allocation) -> Bool {
+  option.entries.any(entry => entry.source is :fee)
+    and books.invoices.any(one => names(books, paid, one.id))
+    and ids_in(option).any(id => not names(books, paid, id))
+}
+
+test "only a doubtful fee or the search limit calls for confirming, and a decision does it" (
   first: u32,
 ) {
   for seed in seeds(first) {
@@ -390,6 +397,7 @@ test "only a chance match or the search limit calls for confirming, and a decisi
       alone = Books { invoices: books.invoices, credits: books.credits, receipts: [paid] }
       :unconfirmed(shown) = settle(alone, settings).outcome(paid.id) else continue
       expect is_chance_match(alone, paid, shown)
+        or is_added_with_fee(alone, paid, shown)
         or (shown.evidence.doubt == :search_limit and settings.search_limit < 100_000)
       decisions = [shown.decision()]
       expect settle(Books { ..alone, decisions }, settings).ledger.entries == shown.entries

@@ -255,6 +255,7 @@ fn Search.evidence(self, items: [OpenItem], reference: Reference, guesses: Size)
     fit: @fit(items),
     timing: timings.max_by(timing => Int(timing)) else panic("an allocation has an invoice"),
     guesses,
+    adds_to_reference: guesses > 0 and @names_an_invoice(),
   }
 }
 

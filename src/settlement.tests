@@ -541,11 +541,11 @@ test "combinations less a fee that are equally well supported are still a tie" {
   ]
 }
 
-test "a combination less a fee is applied if a decision or the reference names any of it" {
+test "a combination less a fee is applied if a decision or the reference names all of it" {
   confirmed = Decision { receipt: "R1", invoices: ["INV-1", "INV-2"] }
   expect run(three_open(), [receipt("R1", 1000)], fee: 20, decided: [confirmed]) == [two_less_fee]
-  expect run(three_open(), [receipt("R1", 1000, each("INV-1 INV-2", "INV-1"))], fee: 20)
-    == [two_less_fee]
+  expect run(three_open(), [receipt("R1", 1000, "INV-1 INV-2")], fee: 20) == [two_less_fee]
+  expect run(three_open(), [receipt("R1", 1000, "INV-1")], fee: 20) == ["confirm: {two_less_fee}"]
 }
 
 test "an exact combination, and one invoice less a fee, need no reference" {

@@ -14,6 +14,7 @@ spec fn Search.is_sound_option(self, option: Allocation) -> Bool {
   @catalog.allows(option.entries, @receipt.id, @receipt.amount, @settings.fee_allowance)
     and if fee_cents(option.entries) > 0 and not option.evidence.needs_confirming() {
       not fee_rules.is_guessed_combination(@catalog, @clues, option.entries)
+        and not fee_rules.adds_to_reference(@catalog, @clues, option.entries)
         and (@clues.is_decided
           or option.evidence.reference is :names_none
           or fee_rules.names_an_invoice(@catalog, @clues, option.entries))
@@ -60,10 +61,12 @@ spec fn Search.is_honest(self, items: [OpenItem], reference: Reference, guesses:
   match reference {
     :overruled => @clues.is_decided
     :names_these | :names_more => @are_named(items)
-    :names_part => any item in items { item.document.kind is :invoice and @is_named(item) }
-    :names_none => guesses != 1 or every a in items {
-      every b in items { @is_named(a) or @is_named(b) or a == b }
-    }
+    :names_part => guesses > 0
+      and any item in items { item.document.kind is :invoice and @is_named(item) }
+    :names_none => (guesses > 0 or @are_named(items))
+      and (guesses != 1 or every a in items {
+        every b in items { @is_named(a) or @is_named(b) or a == b }
+      })
   }
 }
 
