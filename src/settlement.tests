@@ -1002,3 +1002,21 @@ test "so does one of the payer's invoices, if the reference names only another c
   expect show(outcome_of_r1(Books { invoices, receipts: [for_1001("R1", 500)] }))
     == "confirm: INV-1002 payment 500.00, INV-1002 fee 10.00"
 }
+
+fn small_invoice(receipts: List<Receipt>) -> Books {
+  Books { invoices: [invoice("INV-1001", 20)], receipts }
+}
+
+test "a fee that is larger than its receipt waits" {
+  (amount, status) = each((Amount(0.01), "confirm: "), (9.99, "confirm: "), (10, ""))
+  expect show(outcome_of_r1(small_invoice([receipt("R1", amount, each("", "INV-1001"))])))
+    == "{status}INV-1001 payment {amount}, INV-1001 fee {20 - amount}"
+}
+
+test "a cent that checks the account leaves the invoice to the real payment, or to exact credit" {
+  invoices = [invoice("INV-1001", 20)]
+  expect run(invoices, [receipt("R1", 0.01), receipt("R2", 20, on: 34)], fee: 20)
+    == ["no_fit", "INV-1001 payment 20.00"]
+  expect run(invoices, [for_1001("R1", 0.01)], [credit("CN-1", 19.99)], fee: 20)
+    == ["INV-1001 credit CN-1 19.99, INV-1001 payment 0.01"]
+}
