@@ -26,6 +26,7 @@
 20. A receipt from a listed payer is matched and ranked just as the customer's own would be.
 21. Where a reference names invoices and the amount doesn't match what it names, the search limit never has a worse match applied until I confirm it.
 22. No fee is written off together with a document that was added to a reference until I confirm it.
+23. No fee that is larger than its receipt is written off until I confirm it.
 
 ## Other rules
 - All amounts are in one currency with two decimal places.

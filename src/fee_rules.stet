@@ -24,6 +24,7 @@ pub spec fn is_fair(
         and not leaves_credit(catalog, ledger, search_limit, receipt, entries)
         and not is_guessed_combination(catalog, clues, entries)
         and not adds_to_reference(catalog, clues, entries)
+        and not outweighs_receipt(ledger, clues, receipt, entries)
     }
 }
 
@@ -172,6 +173,19 @@ pub spec fn adds_to_reference(catalog: Catalog, clues: Clues, entries: [Entry]) 
       not names(catalog, clues, :invoice, entry.invoice)
         or (entry.source is :credit(id) and not names(catalog, clues, :credit, id))
     }
+}
+
+// Rule 23. Nobody has decided on the entries, and their fee is larger than the receipt. `opening`
+// is its whole amount, since a posted receipt gets no fee.
+pub spec fn outweighs_receipt(
+  ledger: Ledger,
+  clues: Clues,
+  receipt: Text,
+  entries: [Entry],
+) -> Bool {
+  not clues.is_decided
+    and ledger.receipts.get(receipt) is some(account)
+    and fee_cents(entries) > account.opening.units
 }
 
 pub spec fn keeps_fair(catalog: Catalog, before: Ledger, after: Ledger, search_limit: Int) -> Bool {
