@@ -114,7 +114,7 @@ fn main() {
 }
 ```
 
-`allocation.decision()` gives the decision that applies an allocation, to add to `Books.decisions`. Its amounts are in `caps`. `evidence.doubt` says if the search limit is why an allocation waits, or a bare number is why it ties.
+`allocation.decision()` gives the decision that applies an allocation, to add to `Books.decisions`. Its amounts are in `caps`. `evidence.doubt` says if the search limit is why an allocation waits, or a bare number is why it ties. The other reasons to wait are `could_be_chance()`, `adds_with_fee()` and `has_outsize_fee`.
 
 The list of payers is `Books.payers`, with rows such as `ListedPayer { payer: "J SMITH", customer: "Acme Ltd" }`. Where only the list makes the payer the customer, `evidence.payer` is `:listed` and not `:customer`.
 
@@ -147,7 +147,7 @@ Nor is it a fee if the customer's credit notes explain it to the cent. They're u
 
 If the reference names none of the invoices, and the best allocation needs both a fee and a guess at more than one invoice or credit note, it could well be chance. The receipt stays unresolved and shows that allocation, until you **confirm** it with a decision. A single invoice less a fee is applied, but it can still match by chance, so those proposals most need a look.
 
-If the reference does name invoices, an allocation waits in the same way if it has a fee and any invoice or credit note that the reference doesn't name. So a half payment can't close its invoice with guessed credit notes and a fee.
+If the reference does name invoices, an allocation waits in the same way if it has a fee and any invoice or credit note that the reference doesn't name. So a half payment can't close its invoice with guessed credit notes and a fee. A fee that is larger than its receipt waits too, as when 0.01 is sent to check the account. A tie stays a tie, and a decision never waits.
 
 Between receipts, the stronger goes first, and then the earlier. Receipts of the same strength and day that can't all be met stay unresolved, and so does any receipt that would take what an unresolved one might need.
 
@@ -199,6 +199,7 @@ It's only tested that a journal that was just written is accepted again, that a 
 - Unless you decided on it, no credit notes that the receipt could have used in its place add up to it. That's proved for notes that are left wholly unused and that the reference doesn't name, and only tested for others. It holds for as many notes at a time as the search limit allows, counting all of the customer's notes.
 - Unless you decided on it or the reference names one of its invoices, it's on a single invoice, with no credit note that the reference doesn't name.
 - Unless you decided on it, if the reference names any invoice, then it names every invoice and credit note of the allocation.
+- Unless you decided on it, it's no larger than its receipt.
 
 Those take as given what a reference or a decision names, which customer a payer is, and which posted receipts still count because of their decisions. Working those out is only tested.
 

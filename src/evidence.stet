@@ -60,6 +60,7 @@ pub data Evidence {
   guesses: Size,   // How many of the invoices and credit notes the reference doesn't name.
   doubt: Doubt? = none,
   adds_to_reference: Bool = false,  // There are guesses, though the reference names invoices.
+  has_outsize_fee: Bool = false,    // Nobody decided on the fee, and it's larger than the receipt.
 }
 
 // Strongest first. All receipts get their turn at one strength before any gets a turn at the next.
@@ -105,7 +106,7 @@ pub fn Evidence.could_be_chance(self) -> Bool { @strength() is :several_less_fee
 pub fn Evidence.adds_with_fee(self) -> Bool { @adds_to_reference and @fit is :less_fee }
 
 pub fn Evidence.needs_confirming(self) -> Bool {
-  @could_be_chance() or @adds_with_fee() or @doubt == :search_limit
+  @could_be_chance() or @adds_with_fee() or @has_outsize_fee or @doubt == :search_limit
 }
 
 // A lower rank is better, and allocations of equal rank tie. No id or position has a part in it.

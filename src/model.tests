@@ -315,7 +315,9 @@ fn View.choice(self, step: Step, papers: List<Paper>) -> Choice {
     papers,
     fee,
     rank: (Int(step), @shortfall(papers) != 0, false, guesses, band),
-    waits: step is :several_less_fee or (fee > 0 and is_added),
+    waits: step is :several_less_fee
+      or (fee > 0 and is_added)
+      or (fee > @receipt.amount and step != :decision),
   }
 }
 

@@ -111,6 +111,7 @@ fn why_confirm(evidence: Evidence) -> Text {
     reasons.push("it has both a fee and a document that the reference doesn't name")
   }
 
+  if evidence.has_outsize_fee { reasons.push("the fee is larger than the receipt") }
   if evidence.doubt is some(doubt) { reasons.push(doubt.phrase) }
   reasons.join(", and ")
 }

@@ -117,6 +117,12 @@ test "a fee that waits says why, and gives the decision that applies it" {
   expect shown.contains("    Decision: R1,A1=100.00,C1=30.00\n")
 }
 
+test "a fee that is larger than its receipt says so" {
+  books = Books { invoices: [invoice("A1", 20)], receipts: [receipt("R1", 0.01)] }
+  expect text(settlement.settle(books, Settings { fee_allowance: 20 }))
+    .contains("with a decision, since the fee is larger than the receipt.\n")
+}
+
 test "posted receipts come after the applied ones, with their entries and batches" {
   books = Books {
     invoices: [invoice("A1", 100), invoice("A2", 50), invoice("A3", 7)],

@@ -398,6 +398,7 @@ test "only a doubtful fee or the search limit calls for confirming, and a decisi
       :unconfirmed(shown) = settle(alone, settings).outcome(paid.id) else continue
       expect is_chance_match(alone, paid, shown)
         or is_added_with_fee(alone, paid, shown)
+        or sum_where(shown.entries, entry => entry.source is :fee) > paid.amount
         or (shown.evidence.doubt == :search_limit and settings.search_limit < 100_000)
       decisions = [shown.decision()]
       expect settle(Books { ..alone, decisions }, settings).ledger.entries == shown.entries

@@ -249,13 +249,17 @@ fn Search.evidence(self, items: [OpenItem], reference: Reference, guesses: Size)
     evidence.timing(@receipt.date, item.document.issued, item.document.due)
   })
 
+  fit = @fit(items)
   Evidence {
     payer: @payer(items),
     reference,
-    fit: @fit(items),
+    fit,
     timing: timings.max_by(timing => Int(timing)) else panic("an allocation has an invoice"),
     guesses,
     adds_to_reference: guesses > 0 and @names_an_invoice(),
+    has_outsize_fee: fit is :less_fee
+      and not @clues.is_decided
+      and allocation.shortfall(@receipt, items) > @receipt.amount,
   }
 }
 

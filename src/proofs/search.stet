@@ -15,6 +15,7 @@ spec fn Search.is_sound_option(self, option: Allocation) -> Bool {
     and if fee_cents(option.entries) > 0 and not option.evidence.needs_confirming() {
       not fee_rules.is_guessed_combination(@catalog, @clues, option.entries)
         and not fee_rules.adds_to_reference(@catalog, @clues, option.entries)
+        and (@clues.is_decided or fee_cents(option.entries) <= @receipt.amount.units)
         and (@clues.is_decided
           or option.evidence.reference is :names_none
           or fee_rules.names_an_invoice(@catalog, @clues, option.entries))
@@ -33,6 +34,7 @@ spec fn Search.settles(self, entries: [Entry], items: [OpenItem]) -> Bool {
 pub spec fn Search.is_consistent(self) -> Bool {
   @catalog.clues_by_receipt.get(@receipt.id) == @clues
     and @ledger.receipts.get(@receipt.id)?.receipt.date == @receipt.date
+    and @ledger.receipts.get(@receipt.id)?.opening == @receipt.amount
     and every id, account in @ledger.receipts { @catalog.lists_as_installment(id, account.opening) }
 }
 
