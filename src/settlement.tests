@@ -1020,3 +1020,22 @@ test "a cent that checks the account leaves the invoice to the real payment, or 
   expect run(invoices, [for_1001("R1", 0.01)], [credit("CN-1", 19.99)], fee: 20)
     == ["INV-1001 credit CN-1 19.99, INV-1001 payment 0.01"]
 }
+
+test "the word after an id isn't taken as part of it" {
+  invoices = [invoice("INV-1001", 500), invoice("INV-1001A", 800), invoice("INV-1001-2", 900)]
+  (reference, paid) = each(
+    ("INV-1001 A/C 5521", "INV-1001"),
+    ("INV-1001, 2 of 3", "INV-1001"),
+    ("INV-1001 (2 Dec)", "INV-1001"),
+    ("INV-1001A", "INV-1001A"),
+    ("INV-1001-A", "INV-1001A"),
+    ("inv 1001 a", "INV-1001A"),
+    ("INV-1001-2", "INV-1001-2"),
+  )
+  expect run(invoices, [receipt("R1", 500, reference)], fee: 20) == ["{paid} payment 500.00"]
+}
+
+test "an id isn't joined up across a comma to reach another customer's invoice" {
+  receipts = [receipt("R1", 250, "INV-10, 1 of 2", "J SMITH")]
+  expect run([invoice("INV-101", 500, "Birch")], receipts, fee: 20) == ["unknown_payer"]
+}
