@@ -91,6 +91,39 @@ test "an id is named wherever its gaps are" (first: u32) {
   }
 }
 
+const stems: List<Text> = ["INV-1001", "A7", "inv 12", "2026/41", "#77", "FV(12)", "Nº 5", "B,40"]
+
+fn recased(edit rng: Rng, id: Str) -> Text {
+  pick(edit rng, [Text(id), id.lower_ascii(), id.upper_ascii()])
+}
+
+test "an id as it's written, with a space after it, is continued only by an id as it's written" (
+  first: u32,
+) {
+  for seed in seeds(first) {
+    var rng = random.new(seed)
+    stem = pick(edit rng, stems)
+    word = pick(edit rng, [Text("A"), "2", "Dec"])
+    longer = "{stem}{pick(edit rng, [Text(""), "-", "/", " ", " - ", " ("])}{word}"
+    written = "{stem}{pick(edit rng, [Text(" "), "  ", " - ", " (", "\u{a0}- "])}{word}"
+    reference = "for {recased(edit rng, written)}{pick(edit rng, [Text(""), " of 3", "/C"])}"
+    is_longer = written.replace("\u{a0}", " ") == longer
+    expect (reference, named([stem, longer], reference))
+      == (reference, [if is_longer { longer } else { stem }])
+  }
+}
+
+test "an id is read across a comma only if it has one there" (first: u32) {
+  for seed in seeds(first) {
+    var rng = random.new(seed)
+    id = pick(edit rng, [Text("INV-101"), "A-7-B", "UK-INV-2-5", "2026/00410", "B,40-1"])
+    at = 1 + rng.below(id.size - 1)
+    reference = "{id[..at]}{pick(edit rng, [Text(","), ", ", " ,", "，"])}{id[at..]}"
+    has_comma = id[at - 1] == ',' or id[at] == ','
+    expect (reference, named([id], reference).size) == (reference, if has_comma { 1 } else { 0 })
+  }
+}
+
 test "the payer's own invoice is meant, even if another customer's id is just what was written" (
   first: u32,
 ) {
