@@ -40,7 +40,7 @@
 - A symbol such as ™ or an emoji isn't a letter, so a listed payer can't be only that. An invalid row stops the run even if its customer has no documents.
 - A row counts even if all of its customer's invoices are paid in the journal.
 - A reason says that the payer is listed unless the allocation pays a customer whom the payer could be without the list.
-- A reference names an id however it's spaced or cased, and an id with the same gaps goes first. An id that is only digits needs seven to be read with other gaps. A number of four or more digits names the payer's own invoice, as 1042 does INV-1042.
+- A reference names an id however it's spaced or cased, within what README.md says of longer ids and commas, and an id with the same gaps goes first. An id that is only digits needs seven to be read with other gaps. A number of four or more digits names the payer's own invoice, as 1042 does INV-1042.
 - An id isn't named as part of a longer number or id (XINV-100, INV-100B), a date (2027-01-30, 10/11/12, 01/2027) or an amount with cents (1,250.00). It may be run together with a word or another id (INVOICE1042, INV100JAN). In a code that has other digits, such as an IBAN, it counts only if it begins with three letters.
 - Where ids read alike, the payer's own document is meant, and an invoice before a credit note.
 - A reference names the payer's invoices by number alone only if it gives the letters of none of them, paid or not. How it names credit notes and other customers' invoices doesn't matter.

@@ -1,7 +1,7 @@
 // Finds the ids in a receipt's reference, among whatever else the payer and the bank wrote.
 import ./figures
 import ./records { DocumentKind }
-import ./words { Word }
+import ./words { Phrase, Word }
 
 // Shorter numbers turn up in references by chance, as days, months and "1 of 2".
 const min_bare_digits = 4
@@ -17,6 +17,7 @@ pub type Ids {
   by_words: Map<List<Text>, List<Size>> = Map(),
   by_spelling: Map<Text, List<Size>> = Map(),  // The key is the words with nothing between them.
   invoices_by_number: Map<Text, List<Size>> = Map(),
+  as_written: Map<Size, Text> = Map(),  // The key is a position.
   most_words: Size = 0,
   longest_spelling: Size = 0,
 }
@@ -24,6 +25,7 @@ pub type Ids {
 pub fn Ids.new() -> Ids { Ids {} }
 
 pub fn Ids.add(edit self, kind: DocumentKind, id: Str, position: Size) {
+  @as_written[position] = id.trim()
   id_words = words.split(id)
   @by_words.get_or_insert(id_words, []).push(position)
   @most_words = max(@most_words, id_words.size)
@@ -53,7 +55,7 @@ pub data Mention { start: Size, end: Size, documents: List<Size>, has_letters: B
 pub fn Ids.mentions(self, reference: Str, is_own: fn(Size) -> Bool) -> List<Mention> {
   text = Reference.new(reference)
   var found = List<Mention>(), at = 0
-  while at < text.words.size {
+  while at < text.texts.size {
     if @likeliest(text, at, is_own) is some(mention) {
       at = mention.end
       found.push(mention)
@@ -62,17 +64,17 @@ pub fn Ids.mentions(self, reference: Str, is_own: fn(Size) -> Bool) -> List<Ment
     }
   }
 
-  without_chance_ones(found, text.words)
+  without_chance_ones(found, text.phrase.words)
 }
 
-type Reference { words: List<Word>, texts: List<Text>, continues_figure: List<Bool> }
+type Reference { phrase: Phrase, texts: List<Text>, continues_figure: List<Bool> }
 
 fn Reference.new(reference: Str) -> Reference {
-  found = words.with_gaps(reference)
+  phrase = words.with_gaps(reference)
   Reference {
-    words: found,
-    texts: found.map(word => word.text),
-    continues_figure: figures.continuations(found),
+    phrase,
+    texts: phrase.words.map(word => word.text),
+    continues_figure: figures.continuations(phrase.words),
   }
 }
 
@@ -97,15 +99,69 @@ fn Ids.likeliest(self, text: Reference, at: Size, is_own: fn(Size) -> Bool) -> M
   own else first
 }
 
+// Once an id is there just as it's written, with a space after it, a longer one has to be as it's
+// written too. So "INV-1001 A/C" doesn't name INV-1001A.
 fn Ids.longest_id(self, text: Reference, start: Size) -> Mention? {
-  for end in reverse start + 1..min(start + @most_words, text.words.size) + 1 {
+  var longest: Mention? = none, is_complete = false
+  for end in start + 1..min(start + @most_words, text.texts.size) + 1 {
     if text.cuts_a_figure(start, end) { continue }
-    if @by_words.get(text.texts[start..end]) is some(documents) {
-      return text.mention(start, end, documents)
+    alike = @by_words.get(text.texts[start..end]) else continue
+    if longest is some(shorter)
+        and shorter.documents.any(
+          position => starts_with_space(@gap_after(position, text, start))
+        ) {
+      is_complete = true
     }
+
+    documents = if is_complete {
+      alike.filter(position => @gap_after(position, text, start) is not none)
+    } else {
+      @with_same_commas(alike, text, start, end)
+    }
+
+    if not documents.is_empty() { longest = text.mention(start, end, documents) }
   }
 
-  none
+  longest
+}
+
+fn Ids.id(self, position: Size) -> Phrase {
+  words.with_gaps(@as_written.get(position) else panic("each position has an id"))
+}
+
+// The reference has the words of the document's id at `start`. If it has the id just as it's
+// written, this returns the gap that follows.
+fn Ids.gap_after(self, position: Size, text: Reference, start: Size) -> Text? {
+  id = @id(position)
+  is_as_written = text.phrase.gap_before(start).ends_with(id.gap_before(0))
+    and every at in 1..id.words.size { text.phrase.gap_before(start + at) == id.gap_before(at) }
+  if not is_as_written { return none }
+  Text(try text.phrase.gap_before(start + id.words.size).strip_prefix(id.tail))
+}
+
+fn starts_with_space(gap: Str?) -> Bool { gap?.chars.first()?.is_space() == true }
+
+// Returns the documents whose ids have each comma that the reference has between these words.
+fn Ids.with_same_commas(
+  self,
+  documents: [Size],
+  text: Reference,
+  start: Size,
+  end: Size,
+) -> List<Size> {
+  crossed = find_commas(text.phrase.words[start..end])
+  documents.filter(position => crossed.all(at => find_commas(@id(position).words).has(at)))
+}
+
+// Returns the size of the letters and digits before each comma between the words.
+fn find_commas(text: [Word]) -> List<Int> {
+  var found = List<Int>(), size = 0
+  for word in text {
+    if size > 0 and word.gap.has(',') { found.push(size) }
+    size += word.text.size
+  }
+
+  found
 }
 
 // A number alone could be anything, so it only names one of the payer's own invoices.
@@ -119,12 +175,11 @@ fn Ids.own_number(self, text: Reference, at: Size, is_own: fn(Size) -> Bool) -> 
 // of a date or an amount are never joined up.
 fn Ids.respaced_id(self, text: Reference, start: Size) -> Mention? {
   var longest: Mention? = none, spelling = ""
-  for end in start + 1..text.words.size + 1 {
+  for end in start + 1..text.texts.size + 1 {
     spelling.add(text.texts[end - 1])
     if spelling.size > @longest_spelling or text.cuts_a_figure(start, end) { break }
-    if @by_spelling.get(spelling) is some(documents) {
-      longest = text.mention(start, end, documents)
-    }
+    documents = @with_same_commas(@by_spelling.get(spelling) else continue, text, start, end)
+    if not documents.is_empty() { longest = text.mention(start, end, documents) }
   }
 
   longest

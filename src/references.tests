@@ -172,3 +172,9 @@ test "the payer's own id isn't read out of another customer's longer one" {
   others = Books { invoices: [invoice("INV-100-2", 1, "Birch")] }
   expect named(["INV-100"], "INV-100-2", others) == ["INV-100-2"]
 }
+
+test "where README.md says that the next word is still taken as part of an id" {
+  expect named(["INV-1001", "INV-1001A"], each("INV-1001-A/C", "inv 1001 a/c")) == ["INV-1001A"]
+  expect named(["INV-1001A"], "INV-1001 A/C") == ["INV-1001A"]
+  expect named(["INV-1001", "INV-1001 A"], "INV-1001 A/C") == ["INV-1001 A"]
+}

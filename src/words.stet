@@ -7,9 +7,16 @@ pub data Word { gap: Text, text: Text }
 
 // Returns the runs of letters and the runs of digits, in lower case and without accents, since
 // banks often drop those. "Réf INV-007/b" gives ref, inv, 007 and b.
-pub fn split(text: Str) -> List<Text> { with_gaps(text).map(word => word.text) }
+pub fn split(text: Str) -> List<Text> { with_gaps(text).words.map(word => word.text) }
 
-pub fn with_gaps(text: Str) -> List<Word> {
+// `tail` has the spaces and punctuation after the last word.
+pub data Phrase { words: List<Word>, tail: Text }
+
+pub fn Phrase.gap_before(self, at: Size) -> Str {
+  if at == @words.size { @tail } else { @words[at].gap }
+}
+
+pub fn with_gaps(text: Str) -> Phrase {
   var words = List<Word>(), gap = "", previous = CharKind.separator
   for char in text_search.fold(unicode.nfkd(text)).chars {
     kind = kind_of(char)
@@ -23,7 +30,7 @@ pub fn with_gaps(text: Str) -> List<Word> {
     previous = kind
   }
 
-  words
+  Phrase { words, tail: gap }
 }
 
 pub fn is_number(word: Str) -> Bool { word.chars.all(char => unicode.is_digit(char)) }
@@ -45,4 +52,5 @@ expect split("Straße\t&\nSöhne") == ["strasse", "sohne"]
 expect split("Ørsted Łódź Андрій") == split("ORSTED LODZ АНДРІЙ")
 expect split("किरण") != split("करण")
 expect split(" -- ").is_empty()
-expect with_gaps("#a1, b").map(word => word.gap) == ["#", "", ", "]
+expect with_gaps("#a1, b").words.map(word => word.gap) == ["#", "", ", "]
+expect with_gaps("(a) ").tail == ") "
