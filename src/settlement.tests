@@ -1039,3 +1039,27 @@ test "an id isn't joined up across a comma to reach another customer's invoice" 
   receipts = [receipt("R1", 250, "INV-10, 1 of 2", "J SMITH")]
   expect run([invoice("INV-101", 500, "Birch")], receipts, fee: 20) == ["unknown_payer"]
 }
+
+fn with_2027(amount: Amount) -> List<Invoice> {
+  [invoice("INV-2027", amount, due: 19), invoice("INV-2031", 1000)]
+}
+
+test "a date or an amount doesn't take the money from an invoice that is given with its letters" {
+  reference = each(
+    "INV-2031 7 Jan 2027",
+    "INV-2031 January 2027",
+    "INV-2031 07-JAN-2027",
+    "INV-2031-2027-01-07",
+    "INV-2031,2027.00",
+  )
+  expect run(with_2027(each(800, 310)), [receipt("R1", 300, reference)], fee: 20)
+    == ["INV-2031 payment 300.00"]
+}
+
+test "a number that isn't in a date still names its invoice, and so does a year with no id" {
+  reference = each("INV-2031 2027", "INV-2031,2027", "INV-2031 Jan INV-2027")
+  expect run(with_2027(800), [receipt("R1", 1800, reference)], fee: 20)
+    == ["INV-2027 payment 800.00, INV-2031 payment 1000.00"]
+  expect run(with_2027(800), [receipt("R1", 1000, "Rent January 2027")], fee: 20)
+    == ["tie: INV-2027 payment 800.00 | INV-2031 payment 1000.00"]
+}
