@@ -73,6 +73,42 @@ test "a reference names the ids that were written in it, whatever else it says" 
   }
 }
 
+const months =
+  "January February March April May June July August September October November December"
+
+// A date in 2027 with its month's name, which may be cut to three letters.
+fn spelled_date(edit rng: Rng) -> Text {
+  name = pick(edit rng, months.words().map(word => Text(word)))
+  month = recased(edit rng, name.first_bytes(pick(edit rng, [3, 9])))
+  day = pick(edit rng, [Text("07"), "7", "11", "31"])
+  forms: List<Text> = [
+    "{month} 2027",
+    "{month}2027",
+    "{month}. 2027",
+    "{day} {month} 2027",
+    "{day}-{month}-2027",
+    "{month} {day}, 2027",
+    "{month} 7th 2027",
+  ]
+  pick(edit rng, forms)
+}
+
+test "beside an id with its letters, a date or an amount names nothing and hides nothing" (
+  first: u32,
+) {
+  for seed in seeds(first) {
+    var rng = random.new(seed)
+    prefix = pick(edit rng, [Text("A"), "INV-", "INV-2026-"])
+    lettered = (numbers + [101, 2031]).map(number => "{prefix}{number}")
+    ids = lettered + numbers.filter(_ => rng.below(2) == 0).map(number => "{number}")
+    meant = pick(edit rng, lettered)
+    figure = pick(edit rng, [date(edit rng), amount(edit rng), spelled_date(edit rng)])
+    gap = pick(edit rng, [Text(" "), "-", ","])
+    reference = pick(edit rng, ["{meant}{gap}{figure}", "{figure}{gap}{meant}"])
+    expect (reference, named(ids, reference)) == (reference, [meant])
+  }
+}
+
 // Writes the id's letters and digits with gaps in other places, or with none.
 fn respaced(edit rng: Rng, id: Str) -> Text {
   gaps: List<Text> = if rng.below(3) == 0 { [""] } else { ["", "", "", " ", "_"] }
