@@ -42,6 +42,7 @@
 - A reason says that the payer is listed unless the allocation pays a customer whom the payer could be without the list.
 - A reference names an id however it's spaced or cased, within what README.md says of longer ids and commas, and an id with the same gaps goes first. An id that is only digits needs seven to be read with other gaps. A number of four or more digits names the payer's own invoice, as 1042 does INV-1042.
 - An id isn't named as part of a longer number or id (XINV-100, INV-100B), a date (2027-01-30, 10/11/12, 01/2027) or an amount with cents (1,250.00). It may be run together with a word or another id (INVOICE1042, INV100JAN). In a code that has other digits, such as an IBAN, it counts only if it begins with three letters.
+- A date or an amount that a hyphen or a comma joins to an id with letters names nothing, whoever's document that is. If the id is given as it's written, it's named even where its last digits could begin a figure, as in INV-101,250.00.
 - Where ids read alike, the payer's own document is meant, and an invoice before a credit note.
 - A reference names the payer's invoices by number alone only if it gives the letters of none of them, paid or not. How it names credit notes and other customers' invoices doesn't matter.
 - In a tie between the readings of a number, each reading brings its own best options, so the date still chooses among several exact invoices. The first option of each is always shown, and the tie takes its turn at step 5.

@@ -141,6 +141,8 @@ Among one receipt's allocations of the same strength, an exact amount wins, then
 
 A number may be a year or an order's, as in "Rent January 2027" or "PO2027". So if a recognized payer's reference names their invoices by number alone (without the ids' letters, or where the ids have none), and the receipt would be paid at 5 but has an exact match at 6, both readings make a tie, whatever their dates.
 
+Where a reference gives one of the payer's invoices with its letters, a number alone names nothing if it's a year from 2000 to 2099 after an English month's name, in full or as three letters. The day may come between, as in "January 7th, 2027". Nor does a date or an amount with cents that is joined to an id's end by a hyphen or a comma, as in "INV-2031-2027-01-07" and "INV-2031,2027.00".
+
 An id that is given just as it's written, apart from case and accents, with a space after it, isn't the start of a longer id, unless that is given just as it's written too. So "INV-1001 A/C 5521" names INV-1001 and not INV-1001A. No id is read across a comma that it doesn't have.
 
 A shortfall isn't a fee while another receipt, no larger than the shortfall, names one of the same invoices and could pay it. A decision counts as naming, and a receipt that you set aside or that comes from another customer doesn't count. The receipts are then installments, ranked as if there were no allowance, and the last may still be short by a fee.
@@ -165,6 +167,7 @@ Where the limit may hide an equal or better match, the allocation waits to be co
 
 - One invoice less a fee is applied even if an exact combination lies past the search limit.
 - A mention that reads as two of the payer's invoices names both, as 1042 does INV-1042 and PRO-1042. A part payment then goes to the older.
+- Other years and amounts can still name an invoice. After INV-2031, each of "2027", "Sept 2027", "janvier 2027", "2027 Jan", "Q1 2027", ",2027" and "/2027/01/07" also names INV-2027. So does "2031 Jan 2027", which gives no id with its letters. The day in "7 Jan" can name a document whose whole id is 7.
 - The word after an id can still be taken as part of it. "INV-1001-A/C" and "inv 1001 a/c" name INV-1001A, and so does "INV-1001 A/C" if INV-1001 isn't in your files. That also names an invoice whose id is written `INV-1001 A`.
 - A receipt that names nothing doesn't hold off a fee. 985.00 for an invoice of 1,000.00 is written off as 15.00 short, even if 15.00 with no reference is left unmatched.
 - If the disk fails just as the new journal is put in place, the exit code is 3 though the whole batch may be there. The next run shows whether it is.

@@ -285,15 +285,19 @@ fn Catalog.clues(self, receipt: Receipt) -> Clues {
     return Clues { customers, only_listed_for, named, is_decided: true }
   }
 
-  mentions = @ids.mentions(receipt.reference, index => customers.has(@documents[index].customer))
-  var named = mentions.flat_map(mention => @likeliest(mention.documents, customers))
-  named.sort()
-  named.dedup()
+  var mentions =
+    @ids.mentions(receipt.reference, index => customers.has(@documents[index].customer))
   spells_an_invoice = mentions.any(
     mention => mention.has_letters
       and @belonging_to(mention.documents, customers)
         .any(index => @documents[index].kind is :invoice)
   )
+
+  // A payer who writes one id with its letters would hardly leave them off another.
+  if spells_an_invoice { mentions.retain(mention => not mention.is_year) }
+  var named = mentions.flat_map(mention => @likeliest(mention.documents, customers))
+  named.sort()
+  named.dedup()
   Clues { customers, only_listed_for, named, spells_an_invoice }
 }
 

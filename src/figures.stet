@@ -1,25 +1,27 @@
 // Recognizes the dates and amounts in a reference, whose digits could be mistaken for ids.
 import ./words { Word }
 
+const date_marks: List<Text> = ["-", "/", "."]
+const amount_marks: List<Text> = [".", ","]
+
+const months: List<Text> = [
+  "january", "february", "march", "april", "may", "june", "july", "august", "september", "october",
+  "november", "december",
+]
+
 // Says of each word whether it's a later part of a date or an amount, as the 01 of 2027-01 is.
 pub fn continuations(text: [Word]) -> List<Bool> {
   var continues = List.filled(text.size, false)
-  for mark in ["-", "/", "."] { flag(edit continues, text, [mark], is_date) }
-  flag(edit continues, text, [".", ","], is_amount)
+  for mark in date_marks { flag(edit continues, text, [mark], is_date) }
+  flag(edit continues, text, amount_marks, is_amount)
   continues
 }
 
 // Tries each run of numbers that have one of the marks between them.
-fn flag(edit continues: List<Bool>, text: [Word], marks: [Str], is_figure: fn([Word]) -> Bool) {
+fn flag(edit continues: List<Bool>, text: [Word], marks: [Text], is_figure: fn([Word]) -> Bool) {
   var start = 0
-  for end in 1..=text.size {
-    if text.get(end) is some(next)
-        and marks.has(next.gap)
-        and words.is_number(next.text)
-        and words.is_number(text[end - 1].text) {
-      continue
-    }
-
+  while start < text.size {
+    end = start + run_size(text[start..], marks)
     if is_figure(text[start..end]) {
       for at in start + 1..end { continues[at] = true }
     }
@@ -27,6 +29,45 @@ fn flag(edit continues: List<Bool>, text: [Word], marks: [Str], is_figure: fn([W
     start = end
   }
 }
+
+// Counts the first word, and the numbers that the marks join to it.
+fn run_size(text: [Word], marks: [Text]) -> Size {
+  for at in 1..text.size {
+    is_joined = marks.has(text[at].gap)
+      and words.is_number(text[at].text)
+      and words.is_number(text[at - 1].text)
+    if not is_joined { return at }
+  }
+
+  text.size
+}
+
+// Counts the words of the date or the amount that the text begins with, if it begins with one.
+pub fn leading_size(text: [Word]) -> Size? {
+  if text is [day, month, ..] and is_up_to(day.text, 31) and is_month(month.text) { return 2 }
+  for mark in date_marks {
+    size = run_size(text, [mark])
+    if is_date(text[..size]) { return size }
+  }
+
+  size = run_size(text, amount_marks)
+  if is_amount(text[..size]) { size } else { none }
+}
+
+// Says whether the words end with a month's name and a year of this century. The day may come
+// between them, as in January 7th, 2027.
+pub fn ends_with_month_and_year(text: [Text]) -> Bool {
+  [.., year] = text else return false
+  if not is_year(year) or not year.starts_with("20") { return false }
+  match text[..text.size - 1] {
+    [.., month] if is_month(month) => true
+    [.., month, day] if is_month(month) => is_up_to(day, 31)
+    [.., month, day, "st" | "nd" | "rd" | "th"] => is_month(month) and is_up_to(day, 31)
+    else => false
+  }
+}
+
+fn is_month(word: Str) -> Bool { months.any(name => word == name or word == name[..3]) }
 
 fn is_date(numbers: [Word]) -> Bool {
   match numbers {

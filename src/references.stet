@@ -49,15 +49,24 @@ fn bare_number(id_words: [Text]) -> Text? {
 }
 
 // The words from `start` up to `end` read as the id of each of the documents.
-pub data Mention { start: Size, end: Size, documents: List<Size>, has_letters: Bool }
+pub data Mention {
+  start: Size,
+  end: Size,
+  documents: List<Size>,
+  has_letters: Bool,
+  is_year: Bool,  // It's a number alone that follows a month's name, and could be its year.
+}
 
 // `is_own` says whether a document is the payer's.
 pub fn Ids.mentions(self, reference: Str, is_own: fn(Size) -> Bool) -> List<Mention> {
-  text = Reference.new(reference)
-  var found = List<Mention>(), at = 0
+  var text = Reference.new(reference), found = List<Mention>(), at = 0
   while at < text.texts.size {
     if @likeliest(text, at, is_own) is some(mention) {
       at = mention.end
+      if text.figure_joined_to(mention.start, at) is some(size) {
+        for later in at + 1..at + size { text.continues_figure[later] = true }
+      }
+
       found.push(mention)
     } else {
       at += 1
@@ -79,8 +88,19 @@ fn Reference.new(reference: Str) -> Reference {
 }
 
 fn Reference.mention(self, start: Size, end: Size, take documents: List<Size>) -> Mention {
-  has_letters = not @texts[start..end].all(word => words.is_number(word))
-  Mention { start, end, documents, has_letters }
+  is_year = end == start + 1 and figures.ends_with_month_and_year(@texts[..end])
+  Mention { start, end, documents, has_letters: @has_letters(start, end), is_year }
+}
+
+fn Reference.has_letters(self, start: Size, end: Size) -> Bool {
+  not @texts[start..end].all(word => words.is_number(word))
+}
+
+// Counts the words of a date or an amount that a hyphen or a comma joins to an id with letters. The
+// id's own digits keep it from being recognized otherwise, as in INV-2031-2027-01-07.
+fn Reference.figure_joined_to(self, start: Size, end: Size) -> Size? {
+  is_joined = @phrase.gap_before(end) is "-" | "," and @has_letters(start, end)
+  if is_joined { figures.leading_size(@phrase.words[end..]) } else { none }
 }
 
 // An id may have a whole date or amount in it, but can't begin or end inside one.
@@ -104,8 +124,14 @@ fn Ids.likeliest(self, text: Reference, at: Size, is_own: fn(Size) -> Bool) -> M
 fn Ids.longest_id(self, text: Reference, start: Size) -> Mention? {
   var longest: Mention? = none, is_complete = false
   for end in start + 1..min(start + @most_words, text.texts.size) + 1 {
-    if text.cuts_a_figure(start, end) { continue }
     alike = @by_words.get(text.texts[start..end]) else continue
+
+    // An id as it's written may only seem to end inside a figure, as in INV-1001,07-01-2027.
+    is_cut = text.cuts_a_figure(start, end)
+    if is_cut and (text.continues_figure[start] or text.figure_joined_to(start, end) is none) {
+      continue
+    }
+
     if longest is some(shorter)
         and shorter.documents.any(
           position => starts_with_space(@gap_after(position, text, start))
@@ -113,7 +139,7 @@ fn Ids.longest_id(self, text: Reference, start: Size) -> Mention? {
       is_complete = true
     }
 
-    documents = if is_complete {
+    documents = if is_complete or is_cut {
       alike.filter(position => @gap_after(position, text, start) is not none)
     } else {
       @with_same_commas(alike, text, start, end)

@@ -214,3 +214,19 @@ test "where README.md says that the next word is still taken as part of an id" {
   expect named(["INV-1001A"], "INV-1001 A/C") == ["INV-1001A"]
   expect named(["INV-1001", "INV-1001 A"], "INV-1001 A/C") == ["INV-1001 A"]
 }
+
+test "where README.md says that a year still names an invoice" {
+  ids: List<Text> = ["INV-2027", "INV-2031"]
+  rest =
+    each(" 2027", " Sept 2027", " janvier 2027", " 2027 Jan", " Q1 2027", ",2027", "/2027/01/07")
+  expect named(ids, "INV-2031{rest}") == ids and named(ids, "2031 Jan 2027") == ids
+  expect named(["7", "INV-2031"], "INV-2031 7 Jan") == ["7", "INV-2031"]
+}
+
+test "a year is from 2000 to 2099, and another customer's id doesn't rule it out" {
+  ids: List<Text> = ["A1", "INV-1999", "INV-2000", "INV-2099", "INV-2100"]
+  expect named(ids, "A1 May 1999 May 2000 May 2099 May 2100") == ["A1", "INV-1999", "INV-2100"]
+
+  others = Books { invoices: [invoice("B1", 1, "Birch")] }
+  expect named(ids, "B1 May 2000", others) == ["B1", "INV-2000"]
+}
