@@ -1063,3 +1063,40 @@ test "a number that isn't in a date still names its invoice, and so does a year 
   expect run(with_2027(800), [receipt("R1", 1000, "Rent January 2027")], fee: 20)
     == ["tie: INV-2027 payment 800.00 | INV-2031 payment 1000.00"]
 }
+
+fn with_1002(amount: Amount) -> List<Invoice> {
+  [invoice("INV-1001", 1000), invoice("INV-1002", amount)]
+}
+
+fn for_both(amount: Amount, on: Int = 34) -> Receipt {
+  receipt("R2", amount, "INV-1001 INV-1002", on: on)
+}
+
+test "a shortfall that comes with the next payment isn't a fee, and uses no credit" {
+  other: Amount = each(500, 980)
+  credits = List.filled(each(0, 1), credit("CN-1", 15))
+  expect run(with_1002(other), [for_1001("R1", 985), for_both(other + 15)], credits, fee: 20)
+    == ["INV-1001 payment 985.00", "INV-1001 payment 15.00, INV-1002 payment {other}"]
+}
+
+test "the fee stays unless a later receipt names the invoice, and has just the shortfall for it" {
+  next = each(
+    for_both(500),
+    for_both(516),
+    for_both(515, on: 30),
+    receipt("R2", 515, "INV-1002", on: 34),
+    Receipt { ..for_both(515), payer: "Birch" },
+  )
+  invoices = with_1002(500) + [invoice("B1", 1, "Birch")]
+  expect run(invoices, [for_1001("R1", 985), next], fee: 20)[0] == paid_less_fee
+}
+
+test "a posted fee stands though the next payment has the shortfall" {
+  settings = Settings { fee_allowance: 20 }
+  var books = Books { invoices: with_1002(500), receipts: [for_1001("R1", 985)] }
+  books.posted = settle(books, settings).new_postings()
+  books.receipts.push(for_both(515))
+  settled = settle(books, settings)
+  expect settled.ledger.invoices.get("INV-1001")?.fees == 15
+  expect show(settled.outcome("R2")) == "INV-1002 payment 500.00"
+}
