@@ -251,6 +251,35 @@ pub fn misnamed_books(seed: Int) -> Books {
   books
 }
 
+// R1 is a little short of some invoices. R2 comes later, names one or more of those with all the
+// rest, and makes up just what is owed.
+pub fn catch_up_books(seed: Int) -> Books {
+  var rng = random.stream(seed, 11), books = Books {}
+  for at in 0..2 + rng.below(4) {
+    books.invoices.push(invoice("A{at}", tens(edit rng, 3) + 40, due: pick(edit rng, [0, 30, 30])))
+  }
+
+  shortfall = pick(edit rng, [Amount(0.01), 2, 5, 10, 15])
+  books.credits = List.filled(rng.below(2), credit("C0", shortfall))
+
+  var shuffled = copy books.invoices
+  rng.shuffle(edit shuffled)
+  count = 1 + rng.below(shuffled.size - 1)
+  (first, rest) = (shuffled[..count], shuffled[count..])
+  repeated = rng.sample(first, 1 + rng.below(count))
+  for (id, named, amount, on) in [
+    ("R1", copy first, first.sum(one => one.amount) - shortfall, 30),
+    ("R2", copy rest + repeated, rest.sum(one => one.amount) + shortfall, 31 + rng.below(30)),
+  ] {
+    ids = named.map(one => Text(one.id))
+    payer = pick(edit rng, [Text("Acme"), "Acme", "Stranger"])
+    books.receipts.push(receipt(id, amount, ids.join(" "), payer, on))
+    if id == "R1" and rng.below(4) == 0 { books.decisions.push(Decision { receipt: id, invoices: ids }) }
+  }
+
+  books
+}
+
 fn number(at: Int, is_renumbered: Bool) -> Int {
   if is_renumbered { 9 - at } else { at }
 }

@@ -299,6 +299,16 @@ test "installments that add up to an invoice pay it in full, whatever the allowa
   }
 }
 
+test "a customer who makes up a shortfall with the next payment has paid everything in full" (
+  first: u32,
+) {
+  for seed in seeds(first) {
+    settings = Settings { ..random_settings(seed), fee_allowance: 15 }
+    ledger = settle(generated.catch_up_books(seed), settings).ledger
+    expect ledger.invoices.all((_, account) => account.paid == account.invoice.amount)
+  }
+}
+
 // Returns the credit notes that README.md lets a receipt use, and that nothing has touched.
 fn spare_credits(books: Books, settled: Settlement, written_off: WriteOff) -> List<CreditNote> {
   WriteOff { receipt: paid, invoices, .. } = written_off
