@@ -50,6 +50,8 @@
 - A receipt that names only invoices that are already paid is left unmatched, as a likely duplicate.
 - A receipt could pay a shortfall until it's applied somewhere, so also while it's unresolved. One from a payer who isn't recognized could, even by an id that is only a number.
 - If another receipt could pay the shortfall of any option in a tie, none of the options has a fee.
+- A later receipt that makes up a shortfall may or may not deduct the credit notes that it names. It goes before a small receipt that could pay the same shortfall.
+- A receipt for several invoices, even by a decision, leaves its shortfall on the one that the later receipt names, or on the last of those, as with a fee. If two later receipts would make it up on different invoices, that's a tie, but a decision takes the last.
 - Installments of one day are applied together, so none of them is the last, and what they leave stays unpaid.
 - Only a reference or a decision can point to an invoice or a credit note that is issued after the receipt's date.
 - A credit note is used only if a reference or a decision names it, or it explains the amount. It's never used while some of the receipt remains.

@@ -147,6 +147,8 @@ An id that is given just as it's written, apart from case and accents, with a sp
 
 A shortfall isn't a fee while another receipt, no larger than the shortfall, names one of the same invoices and could pay it. A decision counts as naming, and a receipt that you set aside or that comes from another customer doesn't count. The receipts are then installments, ranked as if there were no allowance, and the last may still be short by a fee.
 
+Nor is it a fee if a later receipt that could pay it names that invoice with others, and is exactly those others plus the shortfall. The first receipt keeps its turn and leaves the shortfall open, and the later one pays it, before any credit note does. So 985.00 for INV-1001 of 1,000.00, and then 515.00 for that and INV-1002 of 500.00, pay both in full.
+
 Nor is it a fee if the customer's credit notes explain it to the cent. They're used in its place, which ranks at 4, or at 8 if the reference names none of the invoices. A credit note has to be issued by the receipt's date, and isn't added to a reference if another receipt names it. It replaces a fee even if other receipts name the same invoices, as on the last installment. A decision uses only the credit notes that it lists.
 
 If the reference names none of the invoices, and the best allocation needs both a fee and a guess at more than one invoice or credit note, it could well be chance. The receipt stays unresolved and shows that allocation, until you **confirm** it with a decision. A single invoice less a fee is applied, but it can still match by chance, so those proposals most need a look.
@@ -170,6 +172,8 @@ Where the limit may hide an equal or better match, the allocation waits to be co
 - Other years and amounts can still name an invoice. After INV-2031, each of "2027", "Sept 2027", "janvier 2027", "2027 Jan", "Q1 2027", ",2027" and "/2027/01/07" also names INV-2027. So does "2031 Jan 2027", which gives no id with its letters. The day in "7 Jan" can name a document whose whole id is 7.
 - The word after an id can still be taken as part of it. "INV-1001-A/C" and "inv 1001 a/c" name INV-1001A, and so does "INV-1001 A/C" if INV-1001 isn't in your files. That also names an invoice whose id is written `INV-1001 A`.
 - A receipt that names nothing doesn't hold off a fee. 985.00 for an invoice of 1,000.00 is written off as 15.00 short, even if 15.00 with no reference is left unmatched.
+- A receipt only makes up a shortfall along with other invoices if it came on a later day, and is exact for all the others that it names, as they're open at the short receipt's turn. So the fee is still written off if that receipt is short too, makes up two receipts' shortfalls, or is for what an unposted part payment leaves of the others. A fee that was posted before it came stands.
+- That later receipt can also have its turn first, as when the short one names no invoice, and is then matched as if the invoice were wholly open. With INV-1002 of 980.00, 995.00 that names both closes INV-1001 with a fee of 5.00.
 - If the disk fails just as the new journal is put in place, the exit code is 3 though the whole batch may be there. The next run shows whether it is.
 - MUELLER isn't Müller, though MULLER is.
 

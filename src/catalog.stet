@@ -29,6 +29,9 @@ pub data Clues {
 // A receipt that names an invoice, and could be paying it.
 pub data Installment { receipt: Text, amount: Balance }
 
+// A receipt that names several invoices.
+pub data CombinedPayment { receipt: Text, date: Date }
+
 // A decision's receipt, and the kind and id of one of its documents.
 type CapKey = (Text, DocumentKind, Text)
 
@@ -41,6 +44,7 @@ pub type Catalog {
   credits_by_customer: Map<Text, List<DocumentIndex>>,
   decided: Map<Text, List<DocumentIndex>> = Map(),     // The key is a receipt's id.
   installments: Map<Text, List<Installment>> = Map(),  // The key is an invoice's id.
+  combined: Map<Text, List<CombinedPayment>> = Map(),  // So is this one's.
   caps: Map<CapKey, Amount>,
   ids: references.Ids = references.Ids.new(),
 }
@@ -104,6 +108,7 @@ pub fn Catalog.new(books: Books) -> Catalog {
   catalog.times_named = count_mentions(documents.size, catalog.clues_by_receipt)
   catalog.installments =
     list_installments(catalog.documents, books.receipts, catalog.clues_by_receipt)
+  catalog.combined = catalog.list_combined(books.receipts)
   catalog
 }
 
@@ -221,6 +226,22 @@ fn list_installments(
   installments
 }
 
+// Returns the receipts that name each invoice with others, earliest first.
+fn Catalog.list_combined(self, receipts: [Receipt]) -> Map<Text, List<CombinedPayment>> {
+  var combined = Map<Text, List<CombinedPayment>>()
+  for receipt in receipts {
+    invoices = @clues_of(receipt.id).named.filter(index => @documents[index].kind is :invoice)
+    if invoices.size < 2 { continue }
+    for index in invoices {
+      combined.get_or_insert(@documents[index].id, [])
+        .push(CombinedPayment { receipt: receipt.id, date: receipt.date })
+    }
+  }
+
+  for _, edit of_one in combined { of_one.sort_by(one => one.date) }
+  combined
+}
+
 // The entries are this receipt's, and are for documents of the catalog. They pay no more than the
 // amount, write off no more than the allowance, and give no credit to another customer.
 pub spec fn Catalog.allows(
@@ -265,6 +286,11 @@ pub fn Catalog.credits_of(self, customer: Str) -> [DocumentIndex] {
 pub fn Catalog.installments_up_to(self, invoice: Str, most: Money) -> [Installment] {
   smallest_first = @installments.get(invoice) else return []
   smallest_first[..smallest_first.partition_point(one => one.amount <= most)]
+}
+
+pub fn Catalog.combined_after(self, invoice: Str, date: Date) -> [CombinedPayment] {
+  earliest_first = @combined.get(invoice) else return []
+  earliest_first[earliest_first.partition_point(one => one.date <= date)..]
 }
 
 // Returns the amount that the receipt's decision gives for the document, if it gives one.

@@ -19,6 +19,7 @@ pub table Reference | phrase: Str {
 pub table Fit  | matches: Bool | phrase: Str {
   exact        | true          | "the amount is exact"
   less_fee     | true          | "the amount is short by a fee within the allowance"
+  rest_to_come | true          | "the amount is short by what a later receipt may pay"
   part_payment | false         | "the amount pays part of what is owed"
   overpayment  | false         | "the amount is more than is owed"
   credit_left  | false         | "the amount leaves some credit unused"
@@ -97,7 +98,16 @@ table strength_of(payer: Payer, reference: Reference, fit: Fit, is_one_guess: Bo
   :other_customer                  | _           | _                   | _     => :other_customer_named_and_matching
 }
 
-pub fn Evidence.strength(self) -> Strength { strength_of(@payer, @reference, @fit, @guesses == 1) }
+// A receipt that leaves its shortfall to a later one keeps the turn that it had with a fee.
+// Otherwise the later one could go first, and take the whole invoice.
+pub fn Evidence.strength(self) -> Strength {
+  strength_of(
+    @payer,
+    @reference,
+    if @fit is :rest_to_come { :less_fee } else { @fit },
+    @guesses == 1,
+  )
+}
 
 // A round sum is often within a fee of some combination, and the records can't tell if it's chance.
 pub fn Evidence.could_be_chance(self) -> Bool { @strength() is :several_less_fee }

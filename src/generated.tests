@@ -2,7 +2,7 @@
 import random { Rng }
 import ../matcher { settle }
 import ./model
-import ./records { Amount, Books, Cap, Decision, Money, Settings }
+import ./records { Amount, Books, Cap, Decision, Money, Receipt, Settings }
 import ./samples { credit, invoice, listed, receipt }
 
 const books_per_seed = 40
@@ -274,9 +274,31 @@ pub fn catch_up_books(seed: Int) -> Books {
     ids = named.map(one => Text(one.id))
     payer = pick(edit rng, [Text("Acme"), "Acme", "Stranger"])
     books.receipts.push(receipt(id, amount, ids.join(" "), payer, on))
-    if id == "R1" and rng.below(4) == 0 { books.decisions.push(Decision { receipt: id, invoices: ids }) }
+    if id == "R1" and rng.below(4) == 0 {
+      books.decisions.push(Decision { receipt: id, invoices: ids })
+    }
   }
 
+  books
+}
+
+// The same, but each reference may name other documents, a third receipt may make up the shortfall
+// too, and there may be more decisions.
+pub fn muddled_catch_up_books(seed: Int) -> Books {
+  var rng = random.stream(seed, 12), books = catch_up_books(seed)
+  ids = books.invoices.map(one => Text(one.id)) + books.credits.map(one => Text(one.id))
+  if rng.below(2) == 0 {
+    books.receipts.push(Receipt { ..books.receipts[1], id: "R3" })
+  }
+
+  for edit paid in books.receipts {
+    if rng.below(2) == 0 {
+      paid.reference = rng.sample(ids, rng.below(ids.size + 1)).join(" ")
+    }
+  }
+
+  if rng.below(4) == 0 { add_decisions(edit books, edit rng) }
+  if rng.below(4) == 0 { add_caps(edit books, edit rng) }
   books
 }
 

@@ -104,6 +104,10 @@ fn View.best_if_numbers_are_ids(self) -> List<Choice> {
   best = top(@choices())
   if best.all(choice => choice.fee == 0) { return best }
 
+  if best.any(choice => not @made_up_later(choice).is_empty()) {
+    return best.flat_map(choice => @left_short(choice))
+  }
+
   no_fee = View { ..self, allowance: 0 }
   if best.any(choice => @has_installment(choice.papers)) { return top(no_fee.choices()) }
   if best[0].step is :decision | :several_less_fee { return best }
@@ -273,6 +277,49 @@ fn View.has_installment(self, papers: [Paper]) -> Bool {
           and (is_decided or payers.is_empty() or payers.has(paper.customer))
       )
   })
+}
+
+// Returns the later receipts that name the invoice with others, and are those plus the choice's
+// fee.
+fn View.catching_up(self, choice: Choice, invoice: Paper) -> List<Receipt> {
+  @unapplied.filter(other => {
+    theirs = View { ..self, receipt: other }
+    decision = @books.decisions.first_where(one => one.receipt == other.id)
+    named = if decision is some(one) { @listed(one, @papers) } else { open(theirs.named()) }
+    others = named.filter(paper => not choice.papers.any(own => own.id == paper.id))
+    invoices = others.filter(paper => paper.is_invoice)
+    other.date > @receipt.date
+      and invoice.is_invoice
+      and named.any(paper => paper.id == invoice.id and min(paper.left, invoice.left) >= choice.fee)
+      and (decision is not none or theirs.could_be_for(invoice.customer))
+      and not invoices.is_empty()
+      and (theirs.shortfall(invoices) == -choice.fee
+        or (theirs.shortfall(others) == -choice.fee and is_payable(named)))
+  })
+}
+
+// Returns the invoices that later receipts could pay the fee on, but for any that the same receipts
+// could pay after it.
+fn View.made_up_later(self, choice: Choice) -> List<Paper> {
+  var found = List<Paper>()
+  for paper in choice.papers {
+    payers = @catching_up(choice, paper)
+    if payers.is_empty() { continue }
+    found.retain(earlier => choice.step != :decision and @catching_up(choice, earlier) != payers)
+    found.push(paper)
+  }
+
+  found
+}
+
+fn View.left_short(self, choice: Choice) -> List<Choice> {
+  var orders =
+    @made_up_later(choice).map(last => choice.papers.filter(paper => paper != last) + [last])
+  if orders.is_empty() {
+    orders = @oldest_first(choice.step, choice.papers).map(one => one.papers)
+  }
+
+  orders.map(papers => Choice { ..choice, papers, fee: 0, waits: choice.step is :several_less_fee })
 }
 
 fn View.with_credit_for_fee(self, choice: Choice) -> List<Choice> {

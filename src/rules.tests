@@ -130,8 +130,10 @@ fn best_options(outcome: Outcome) -> List<Allocation> {
 }
 
 test "the options that are shown differ, rank equally and can still be chosen" (first: u32) {
+  is_catching_up = each(false, true)
   for seed in seeds(first) {
-    settled = settle(random_books(seed), random_settings(seed))
+    books = if is_catching_up { generated.muddled_catch_up_books(seed) } else { random_books(seed) }
+    settled = settle(books, random_settings(seed))
     for _, outcome in settled.outcomes {
       options = open_options(outcome)
       if outcome is :tied(_) { expect options.size >= 2 }
@@ -430,8 +432,9 @@ fn has_rival(books: Books, paid: Receipt, option: Allocation) -> Bool {
 }
 
 test "the decision for an option that is shown applies just that option" (first: u32) {
+  is_catching_up = each(false, true)
   for seed in seeds(first) {
-    books = random_books(seed)
+    books = if is_catching_up { generated.muddled_catch_up_books(seed) } else { random_books(seed) }
     settings = random_settings(seed)
     settled = settle(books, settings)
     for paid in books.receipts {

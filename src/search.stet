@@ -1,11 +1,12 @@
 // Finds the best supported allocations of one receipt, given what is open in the ledger now.
-part doubts, fees, guessing, proofs/search
+part catching_up, doubts, fees, guessing, proofs/search
 
 import ./allocation { OpenItem }
 import ./catalog { Catalog, Clues, DocumentIndex, Installment, credits_among }
 import ./combinations
 import ./evidence { Evidence, Fit, Payer, Reference, Strength }
 import ./fee_rules { cents_chosen, fee_cents, is_chosen }
+import ./holds { DocumentKey }
 import ./ledger { Ledger }
 import ./outcome { Allocation, NoMatch }
 import ./records { Amount, Balance, Entry, Money, Receipt, Settings }
@@ -19,6 +20,7 @@ pub data Search {
   receipt: read Receipt,  // If it's posted, this has only the amount that remains.
   posted: List<Entry>,
   clues: read Clues,
+  expects_rest: Bool = false,  // What the receipt lacks is left for a later one to pay.
 }
 
 // Returns none if there's no allocation whose strength is at least `weakest`.
@@ -37,7 +39,11 @@ pub fn Search.best(self, weakest: Strength) -> Shortlist? {
 
   // Explaining one option's shortfall rules out the fee for all. Dropping that option alone would
   // break a tie in favor of another fee.
-  if short_by_fee.any(items => @awaits_installment(items)) {
+  if not short_by_fee.is_empty()
+      and @expecting_rest().leave_shortfall(short_by_fee, best.options[0].evidence)
+        is some(left_short) {
+    best = left_short
+  } else if short_by_fee.any(items => @awaits_installment(items)) {
     best = @without_allowance().shortlist(weakest)
   } else if not short_by_fee.is_empty()
       and @without_allowance().credit_for_fee(short_by_fee, best.options[0].evidence)
@@ -65,7 +71,7 @@ fn Search.shortlist(self, weakest: Strength) -> Shortlist {
 
   var best = Shortlist.new(weakest, @settings.options_shown)
   if @clues.is_decided {
-    @offer(edit best, @decided_items(), :overruled)
+    @offer(edit best, @listed_items(@receipt.id), :overruled)
   } else {
     @search_by_reference(edit best)
     if not @names_only_paid_invoices() { @search_by_payer(edit best) }
@@ -74,12 +80,12 @@ fn Search.shortlist(self, weakest: Strength) -> Shortlist {
   best
 }
 
-// Returns what the decision lists, with no more open on each than the amount that it gives.
-fn Search.decided_items(self) -> List<OpenItem> {
+// Returns what a receipt names, with no more open on each than any amount that its decision gives.
+fn Search.listed_items(self, receipt_id: Str) -> List<OpenItem> {
   claim @knows(result)
 
-  @open_items(@clues.named).map(item => {
-    cap = @catalog.cap(@receipt.id, item.document) else return item
+  @open_items(@catalog.clues_of(receipt_id).named).map(item => {
+    cap = @catalog.cap(receipt_id, item.document) else return item
     OpenItem { ..item, balance: min(item.balance, cap) }
   })
 }
@@ -239,6 +245,7 @@ fn Search.rests_on_list(self, entries: [Entry]) -> Bool {
 fn Search.fit(self, items: [OpenItem]) -> Fit {
   shortfall = allocation.shortfall(@receipt, items)
   if shortfall == 0 { return :exact }
+  if shortfall > 0 and @expects_rest { return :rest_to_come }
   if shortfall > @settings.fee_allowance { return :part_payment }
   if shortfall > 0 { return :less_fee }
   if @receipt.amount > allocation.total(items, :invoice) { :overpayment } else { :credit_left }

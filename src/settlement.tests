@@ -1100,3 +1100,26 @@ test "a posted fee stands though the next payment has the shortfall" {
   expect settled.ledger.invoices.get("INV-1001")?.fees == 15
   expect show(settled.outcome("R2")) == "INV-1002 payment 500.00"
 }
+
+test "a shortfall is left on the invoice that the later receipt names" {
+  invoices = with_1002(500) + [invoice("INV-1003", 300)]
+  receipts = [receipt("R1", 1285, "INV-1001 INV-1003"), for_both(515)]
+  decided = List.filled(each(0, 1), Decision { receipt: "R1", invoices: ["INV-1001", "INV-1003"] })
+  expect run(invoices, receipts, fee: 20, decided: decided) == [
+    "INV-1003 payment 300.00, INV-1001 payment 985.00",
+    "INV-1001 payment 15.00, INV-1002 payment 500.00",
+  ]
+}
+
+test "a tie stays a tie, with no fee, if a later receipt makes up one of its options" {
+  invoices = with_1002(500) + [invoice("INV-1003", 1000, due: 29)]
+  expect run(invoices, [receipt("R1", 985, "INV-1001 INV-1003"), for_both(515)], fee: 20)[0]
+    == "tie: INV-1003 payment 985.00 | INV-1001 payment 985.00"
+}
+
+test "where README.md says that a later receipt doesn't make up a shortfall" {
+  part_paid = [for_1001("R1", 985), for_both(315), receipt("R0", 200, "INV-1002", on: 20)]
+  expect run(with_1002(500), part_paid, fee: 20)[0] == paid_less_fee
+  expect run(with_1002(980), [receipt("R1", 985), for_both(995)], fee: 20)
+    == ["INV-1002 payment 980.00", "INV-1001 payment 995.00, INV-1001 fee 5.00"]
+}

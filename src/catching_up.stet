@@ -1,0 +1,96 @@
+// Leaves a shortfall open, and doesn't write it off, where it comes with a later payment.
+part of search
+
+fn Search.expecting_rest(self) -> Search { Search { ..@without_allowance(), expects_rest: true } }
+
+// Returns the same allocations with no fee, if a later receipt makes up what any of them lacks.
+// Each of `short_by_fee` is a choice of items that needs a fee, and has `support` for its evidence.
+fn Search.leave_shortfall(self, short_by_fee: [List<OpenItem>], support: Evidence) -> Shortlist? {
+  proved require @settings.fee_allowance == 0 and every items in short_by_fee { @knows(items) }
+  claim if result is some(best) { @is_sound(best) }
+
+  if short_by_fee.all(items => @places_for_shortfall(items).is_empty()) { return none }
+
+  var best = Shortlist.new(:payer_only, @settings.options_shown)
+  for items in short_by_fee {
+    for order in @orders_to_leave_short(items) {
+      @offer(edit best, order, support.reference, support.guesses)
+    }
+  }
+
+  best
+}
+
+// Puts last an invoice whose shortfall a later receipt makes up, so that it's the one left open.
+fn Search.orders_to_leave_short(self, items: [OpenItem]) -> List<List<OpenItem>> {
+  claim every order in result { is_permutation(order, items) }
+
+  places = @places_for_shortfall(items)
+  if places.is_empty() { return allocation.oldest_first_orders(@receipt, items) }
+
+  // A decision never ties.
+  chosen = if @clues.is_decided { places.last_items(1) } else { places[..] }
+  chosen.map(at => items[..at] + items[at + 1..] + items[at..at + 1])
+}
+
+// Returns the positions of the invoices on which a later receipt could pay the shortfall, in rising
+// order. Of those that the very same receipts could pay, it's only the last, as for a fee.
+fn Search.places_for_shortfall(self, items: [OpenItem]) -> List<Size> {
+  var later = Set<Text>()
+  for item in items.filter(one => one.is_invoice()) {
+    for payment in @catalog.combined_after(item.document.id, @receipt.date) {
+      later.add(payment.receipt)
+    }
+  }
+
+  if later.is_empty() { return [] }
+
+  shortfall = allocation.shortfall(@receipt, items)
+  taken = Set.of(items.map(item => key_of(item)))
+  var receipts_by_item = Map<DocumentKey, List<Text>>()
+  for id in later {
+    for item in @made_up_by(id, taken, shortfall) {
+      receipts_by_item.get_or_insert(key_of(item), []).push(id)
+    }
+  }
+
+  var last_by_receipts = Map<List<Text>, Size>()
+  for at, item in items {
+    receipts = receipts_by_item.get(key_of(item)) else continue
+    if item.balance >= shortfall { last_by_receipts[receipts] = at }
+  }
+
+  last_by_receipts.values().sorted()
+}
+
+// If the later receipt is exactly the shortfall plus the others that it names, this returns the
+// invoices among `taken` on which it could pay that.
+fn Search.made_up_by(
+  self,
+  later: Str,
+  taken: Set<DocumentKey>,
+  shortfall: Money,
+) -> List<OpenItem> {
+  account = @ledger.account_of(later)
+  if account.remaining != account.opening { return [] }
+
+  named = @listed_items(later)
+  others = named.filter(item => not taken.has(key_of(item)))
+  invoiced = allocation.total(others, :invoice)
+
+  // It may or may not have deducted the credit notes that it names.
+  deducted = invoiced + shortfall - account.opening
+  is_exact = deducted == 0
+    or (deducted == allocation.total(others, :credit) and allocation.can_go_together(named))
+  if invoiced == 0 or not is_exact { return [] }
+
+  clues = @catalog.clues_of(later)
+  named.filter(
+    item => item.is_invoice()
+      and taken.has(key_of(item))
+      and item.balance >= shortfall
+      and (clues.is_decided or clues.could_be_for(item.document.customer))
+  )
+}
+
+fn key_of(item: OpenItem) -> DocumentKey { (item.document.kind, item.document.id) }
