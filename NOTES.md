@@ -7,7 +7,7 @@
 1. Every cent of a receipt is accounted for: it equals what was applied plus what remains.
 2. Every cent of an invoice is accounted for: it equals its payments, credits, fees and unpaid balance, and it's never overpaid.
 3. No credit is spent twice, or given to another customer.
-4. No receipt has more written off as a bank fee than the allowance that I set, which is one fixed amount for each receipt. This rule and 8 to 10 are for new fees, and a posted fee stands.
+4. No receipt has more written off as a bank fee than the allowance that I set, which is one fixed amount for each receipt. This rule, 8 to 10, 22 and 23 are for new fees, and a posted fee stands.
 5. When two different allocations are equally well supported, the receipt stays unresolved, and I'm shown both.
 6. The order of the records makes no difference to the answer.
 7. Every receipt comes with a reason for what was done with it.
@@ -59,6 +59,7 @@
 - Credit notes replace a fee on whichever invoices would have had it, even if the reference names more or fewer, or the search limit is too low to try invoices and credit notes together. Credit that explains all that the reference names goes first, unless another receipt could pay that shortfall.
 - A receipt can pay the invoices of several customers only if its reference or a decision names them, and then it uses no credit.
 - A part payment goes to the earliest due date first, and credit notes are used oldest first. If the money runs out among several of the same day, that's a tie, with one option for each of them in which it goes first.
+- Invoices are added to a reference only less the credit notes that it names. So a receipt that is exact for all of the invoices, but names just some of them and a credit note that it didn't deduct, pays just those, whatever the limit.
 - Nothing that another receipt names is added to a reference. If another receipt names anything that the reference does, all that is added is credit in place of a fee.
 - An invoice isn't written off whole as a fee if the receipt is found to match without it.
 - Within one allocation, credit goes to the first invoices and the fee to the last. A smaller fee is no better evidence than a larger one.

@@ -116,7 +116,7 @@ fn main() {
 
 `allocation.decision()` gives the decision that applies an allocation, to add to `Books.decisions`. Its amounts are in `caps`. `evidence.doubt` says if the search limit is why an allocation waits, or a bare number is why it ties. The other reasons to wait are `could_be_chance()`, `adds_with_fee()` and `has_outsize_fee`.
 
-The list of payers is `Books.payers`, with rows such as `ListedPayer { payer: "J SMITH", customer: "Acme Ltd" }`. Where only the list makes the payer the customer, `evidence.payer` is `:listed` and not `:customer`.
+The list of payers is `Books.payers`, with rows such as `ListedPayer { payer: "J SMITH", customer: "Acme Ltd" }`. Where only the list makes the payer the customer, `evidence.payer` is `:listed` and not `:customer`. Where a shortfall is left for a later receipt that names other invoices too, `evidence.fit` is `:rest_to_come`.
 
 To keep a journal without files, add `settled.new_postings()` to the next run's `Books.posted`. The ledger's accounts include both its `posted` entries and its new `entries`. `settled.explain` adds to an unmatched receipt's reason any posted fees that it could have paid, which are in `settled.missed_fees`.
 
@@ -167,7 +167,8 @@ Where the limit may hide an equal or better match, the allocation waits to be co
 
 ## Limits
 
-- One invoice less a fee is applied even if an exact combination lies past the search limit.
+- One invoice less a fee is applied even if an exact combination lies past the search limit, unless the reference names only other invoices.
+- A match that the search does find can be chance too. With many invoices open, a reference that names too few may be completed to the cent by the wrong ones, and no limit changes that.
 - A mention that reads as two of the payer's invoices names both, as 1042 does INV-1042 and PRO-1042. A part payment then goes to the older.
 - Other years and amounts can still name an invoice. After INV-2031, each of "2027", "Sept 2027", "janvier 2027", "2027 Jan", "Q1 2027", ",2027" and "/2027/01/07" also names INV-2027. So does "2031 Jan 2027", which gives no id with its letters. The day in "7 Jan" can name a document whose whole id is 7.
 - The word after an id can still be taken as part of it. "INV-1001-A/C" and "inv 1001 a/c" name INV-1001A, and so does "INV-1001 A/C" if INV-1001 isn't in your files. That also names an invoice whose id is written `INV-1001 A`.
@@ -224,6 +225,6 @@ Which customers a payer could be is only tested. So it's only tested, on example
 - The two readings of a number make a tie.
 - The receipt is still unresolved when the run ends, and the balances still have room for each option.
 
-**Only tested.** A matcher would keep all of the above if it applied nothing, paid the wrong customer's invoice, ignored a decision, or took a fee on an invoice that stays open. So which invoices are paid rests on tests. Besides examples, there's a slow, plain matcher that tries every subset. On small generated books with references, credit notes, fees, decisions, journals and lists of payers, every receipt has to end the same way in both, with the same options. The plain one has no search limit, so other tests check that a low limit hides only the options of a tie that are past it, never breaks a tie between two customers, and has a receipt wait in just the three cases that are listed under "How evidence is ranked". In other cases the limit can hide a better match without warning. That an allocation's decision applies just that allocation is tested on those books too, and so is reading its line back, with odd characters in the ids. The reasons are tested too.
+**Only tested.** A matcher would keep all of the above if it applied nothing, paid the wrong customer's invoice, ignored a decision, or took a fee on an invoice that stays open. So which invoices are paid rests on tests. Besides examples, there's a slow, plain matcher that tries every subset. On small generated books with references, credit notes, fees, decisions, journals and lists of payers, every receipt has to end the same way in both, with the same options. The plain one has no search limit, so other tests check that a low limit hides only the options of a tie that are past it, never breaks a tie between two customers, and has a receipt wait in just the cases that are listed under "How evidence is ranked". Where a reference names invoices and the amount doesn't match, they check that a receipt on its own gets what a high limit gives it, or nothing. In other cases the limit can hide a better match without warning. That a later receipt makes up a shortfall is only tested, and so is reading a reference. That an allocation's decision applies just that allocation is tested on those books too, and so is reading its line back, with odd characters in the ids. The reasons are tested too.
 
-100,000 invoices and as many receipts take about four seconds, with `--post` too, and half that once they're posted. Receipts with no references cost more. For one customer, the time grows with their invoices times those receipts: 10,000 of each take six seconds if the amounts match, and a minute if they don't. So does memory, if the invoices are identical and the receipts came on one day: 2,000 of each take 400 MB, and 4,000 take 1.5 GB. A receipt that names its invoices by number alone and doesn't match them costs about as much as one with no reference, since its exact match is looked for: 10,000 for one customer take three seconds. A receipt that ties among thousands of combinations takes about 25 ms. Each fee is checked against its customer's open credit notes, so 100,000 fees from one customer with 1,000 of them take five seconds. A list of 100,000 payers adds little. But a payer who is listed for many customers has each receipt tried against all of their invoices: 2,000 receipts for 100 customers add little, and 20,000 for 1,000 take 30 seconds and 2 GB.
+100,000 invoices and as many receipts take about four seconds, with `--post` too, and half that once they're posted. Receipts with no references cost more. For one customer, the time grows with their invoices times those receipts: 10,000 of each take six seconds if the amounts match, and a minute if they don't. So does memory, if the invoices are identical and the receipts came on one day: 2,000 of each take 400 MB, and 4,000 take 1.5 GB. A receipt that names its invoices by number alone and doesn't match them costs about as much as one with no reference, since its exact match is looked for: 10,000 for one customer take three seconds. If one that names its invoice is more than that comes to, its customer's other invoices are searched: 4,000 of those with 8,000 open take two seconds. A part payment that names thousands of invoices of one due date is costly: 20,000 take 25 seconds and 14 GB. A receipt that ties among thousands of combinations takes about 25 ms. Each fee is checked against its customer's open credit notes, so 100,000 fees from one customer with 1,000 of them take five seconds. A list of 100,000 payers adds little. But a payer who is listed for many customers has each receipt tried against all of their invoices: 2,000 receipts for 100 customers add little, and 20,000 for 1,000 take 30 seconds and 2 GB.

@@ -44,7 +44,7 @@ pub type Catalog {
   credits_by_customer: Map<Text, List<DocumentIndex>>,
   decided: Map<Text, List<DocumentIndex>> = Map(),     // The key is a receipt's id.
   installments: Map<Text, List<Installment>> = Map(),  // The key is an invoice's id.
-  combined: Map<Text, List<CombinedPayment>> = Map(),  // So is this one's.
+  combined: Map<Text, List<CombinedPayment>> = Map(),  // The key is an invoice's id.
   caps: Map<CapKey, Amount>,
   ids: references.Ids = references.Ids.new(),
 }

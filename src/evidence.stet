@@ -101,12 +101,8 @@ table strength_of(payer: Payer, reference: Reference, fit: Fit, is_one_guess: Bo
 // A receipt that leaves its shortfall to a later one keeps the turn that it had with a fee.
 // Otherwise the later one could go first, and take the whole invoice.
 pub fn Evidence.strength(self) -> Strength {
-  strength_of(
-    @payer,
-    @reference,
-    if @fit is :rest_to_come { :less_fee } else { @fit },
-    @guesses == 1,
-  )
+  fit: Fit = if @fit is :rest_to_come { :less_fee } else { @fit }
+  strength_of(@payer, @reference, fit, @guesses == 1)
 }
 
 // A round sum is often within a fee of some combination, and the records can't tell if it's chance.
