@@ -431,6 +431,16 @@ fn has_rival(books: Books, paid: Receipt, option: Allocation) -> Bool {
     )
 }
 
+// Says whether a later receipt, which could pay one of the option's invoices, names others too.
+fn is_named_later(books: Books, paid: Receipt, option: Allocation) -> Bool {
+  ids = ids_in(option)
+  books.receipts.any(
+    other => other.date > paid.date
+      and could_pay(books, other, books.invoices.filter(one => ids.has(one.id)))
+      and books.invoices.any(one => names(books, other, one.id) and not ids.has(one.id))
+  )
+}
+
 test "the decision for an option that is shown applies just that option" (first: u32) {
   is_catching_up = each(false, true)
   for seed in seeds(first) {
@@ -442,7 +452,18 @@ test "the decision for an option that is shown applies just that option" (first:
       for option in open_options(settled.outcome(paid.id)) {
         decided = settle(Books { ..books, decisions: others + [option.decision()] }, settings)
         if has_rival(books, paid, option) { continue }
-        expect decided.ledger.entries.filter(entry => entry.receipt == paid.id) == option.entries
+        own = decided.ledger.entries.filter(entry => entry.receipt == paid.id)
+        if decided.outcome(paid.id) is :applied(chosen) and chosen.evidence.fit is :rest_to_come {
+          // A later receipt could pay the fee, so only that is left out.
+          expect option.evidence.fit is :less_fee and is_named_later(books, paid, option)
+          expect own.all(entry => ids_in(option).has(entry.invoice) and entry.source != :fee)
+          for Entry { source, .. } in option.entries.filter(entry => entry.source != :fee) {
+            expect sum_where(own, entry => entry.source == source)
+              == sum_where(option.entries, entry => entry.source == source)
+          }
+        } else {
+          expect own == option.entries
+        }
       }
     }
   }

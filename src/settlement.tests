@@ -1123,3 +1123,15 @@ test "where README.md says that a later receipt doesn't make up a shortfall" {
   expect run(with_1002(980), [receipt("R1", 985), for_both(995)], fee: 20)
     == ["INV-1002 payment 980.00", "INV-1001 payment 995.00, INV-1001 fee 5.00"]
 }
+
+test "a decision goes first, so it can find that a later receipt pays the fee that was shown" {
+  invoices = with_1002(500) + [invoice("INV-1003", 1000)]
+  receipts = [
+    receipt("R1", 985, "INV-1001 INV-1003"),
+    for_both(515),
+    receipt("R3", 500, "INV-1002", on: 32),
+  ]
+  expect run(invoices, receipts, fee: 20)[0].starts_with("tie: {paid_less_fee} | ")
+  expect run(invoices, receipts, fee: 20, decided: [to_1001("R1")])[..2]
+    == ["INV-1001 payment 985.00", "INV-1001 payment 15.00"]
+}
