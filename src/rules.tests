@@ -441,31 +441,42 @@ fn is_named_later(books: Books, paid: Receipt, option: Allocation) -> Bool {
   )
 }
 
+fn expect_decisions_to_apply(books: Books, seed: Int) {
+  settings = random_settings(seed)
+  settled = settle(books, settings)
+  for paid in books.receipts {
+    others = books.decisions.filter(one => one.receipt != paid.id)
+    for option in open_options(settled.outcome(paid.id)) {
+      decided = settle(Books { ..books, decisions: others + [option.decision()] }, settings)
+      if has_rival(books, paid, option) { continue }
+      own = decided.ledger.entries.filter(entry => entry.receipt == paid.id)
+      if decided.outcome(paid.id) is :applied(chosen) and chosen.evidence.fit is :rest_to_come {
+        // A later receipt could pay the fee, so only that is left out.
+        expect option.evidence.fit is :less_fee and is_named_later(books, paid, option)
+        expect own.all(entry => ids_in(option).has(entry.invoice) and entry.source != :fee)
+        for Entry { source, .. } in option.entries.filter(entry => entry.source != :fee) {
+          expect sum_where(own, entry => entry.source == source)
+            == sum_where(option.entries, entry => entry.source == source)
+        }
+      } else {
+        expect own == option.entries
+      }
+    }
+  }
+}
+
 test "the decision for an option that is shown applies just that option" (first: u32) {
   is_catching_up = each(false, true)
   for seed in seeds(first) {
     books = if is_catching_up { generated.muddled_catch_up_books(seed) } else { random_books(seed) }
-    settings = random_settings(seed)
-    settled = settle(books, settings)
-    for paid in books.receipts {
-      others = books.decisions.filter(one => one.receipt != paid.id)
-      for option in open_options(settled.outcome(paid.id)) {
-        decided = settle(Books { ..books, decisions: others + [option.decision()] }, settings)
-        if has_rival(books, paid, option) { continue }
-        own = decided.ledger.entries.filter(entry => entry.receipt == paid.id)
-        if decided.outcome(paid.id) is :applied(chosen) and chosen.evidence.fit is :rest_to_come {
-          // A later receipt could pay the fee, so only that is left out.
-          expect option.evidence.fit is :less_fee and is_named_later(books, paid, option)
-          expect own.all(entry => ids_in(option).has(entry.invoice) and entry.source != :fee)
-          for Entry { source, .. } in option.entries.filter(entry => entry.source != :fee) {
-            expect sum_where(own, entry => entry.source == source)
-              == sum_where(option.entries, entry => entry.source == source)
-          }
-        } else {
-          expect own == option.entries
-        }
-      }
-    }
+    expect_decisions_to_apply(books, seed)
+  }
+}
+
+// Few books have such an option, and one of these does.
+test "the decision for an option whose fee a later receipt could pay leaves out just that fee" {
+  for seed in seeds(3_887_320_759) {
+    expect_decisions_to_apply(generated.muddled_catch_up_books(seed), seed)
   }
 }
 
