@@ -40,7 +40,7 @@ pub spec fn names_an_invoice(catalog: Catalog, clues: Clues, entries: [Entry]) -
   any entry in entries { names(catalog, clues, :invoice, entry.invoice) }
 }
 
-// Rule 8. Another receipt, which is no larger than the fee and hasn't been applied anywhere, names
+// Rule 7. Another receipt, which is no larger than the fee and hasn't been applied anywhere, names
 // one of the invoices and could pay it. What remains of a posted receipt counts as one, if its
 // decision names the invoice.
 pub spec fn leaves_an_installment(
@@ -71,7 +71,7 @@ pub spec fn is_from(clues: Clues, customer: Text) -> Bool {
   clues.customers.is_empty() or clues.customers.has(customer)
 }
 
-// Rule 9. Nobody has decided on the entries, and some credit notes add up to their fee. The receipt
+// Rule 8. Nobody has decided on the entries, and some credit notes add up to their fee. The receipt
 // may use each, none has been used at all, and the search limit reaches that many of the
 // customer's.
 pub spec fn leaves_credit(
@@ -155,7 +155,7 @@ pub spec fn may_use(
     and if names_an_invoice(catalog, clues, entries) { catalog.times_named.get(index) == 0 }
 }
 
-// Rule 10. Nobody has decided on the entries, the reference names none of their invoices, and they
+// Rule 9. Nobody has decided on the entries, the reference names none of their invoices, and they
 // have a second invoice, or a credit note that it doesn't name either.
 pub spec fn is_guessed_combination(catalog: Catalog, clues: Clues, entries: [Entry]) -> Bool {
   not clues.is_decided and not names_an_invoice(catalog, clues, entries) and any entry in entries {
@@ -164,7 +164,7 @@ pub spec fn is_guessed_combination(catalog: Catalog, clues: Clues, entries: [Ent
   }
 }
 
-// Rule 22. Nobody has decided on the entries, the reference names some invoice, and they have an
+// Rule 9. Nobody has decided on the entries, the reference names some invoice, and they have an
 // invoice or a credit note that it doesn't name.
 pub spec fn adds_to_reference(catalog: Catalog, clues: Clues, entries: [Entry]) -> Bool {
   not clues.is_decided
@@ -175,7 +175,7 @@ pub spec fn adds_to_reference(catalog: Catalog, clues: Clues, entries: [Entry]) 
     }
 }
 
-// Rule 23. Nobody has decided on the entries, and their fee is larger than the receipt. `opening`
+// Rule 9. Nobody has decided on the entries, and their fee is larger than the receipt. `opening`
 // is its whole amount, since a posted receipt gets no fee.
 pub spec fn outweighs_receipt(
   ledger: Ledger,
