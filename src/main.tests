@@ -576,6 +576,20 @@ test "a receipt that was left unmatched is posted once its payer is listed" with
   })
 }
 
+test "a shortfall that a listed payer makes up later is posted with no fee" with scenarios {
+  with_tool(() => {
+    start_journal([("INV-1001", "1000"), ("INV-1002", "500")], "INV-1001", "985")
+    add_line("receipts", "R2,J SMITH,INV-1001 INV-1002,2026-12-05,515")
+    write_file("payers", "payer,customer\nJ SMITH,Acme Ltd\n")
+    expect added_by("{post_command} --payers payers") == journal_header + """
+      1,R1,2026-12-01,Acme Ltd,INV-1001,payment,,985.00
+      1,R2,2026-12-05,Acme Ltd,INV-1001,payment,,15.00
+      1,R2,2026-12-05,Acme Ltd,INV-1002,payment,,500.00
+
+      """
+  })
+}
+
 test "a row does nothing unless a document has that very customer" with scenarios {
   with_tool(() => {
     write_listed_books([("MR J SMITH", "", "1000")])

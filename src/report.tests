@@ -123,6 +123,37 @@ test "a fee that is larger than its receipt says so" {
     .contains("with a decision, since the fee is larger than the receipt.\n")
 }
 
+test "a fee that waits for two reasons gives both" {
+  (reference, first) = each(
+    ("INV-1001", "it has both a fee and a document that the reference doesn't name"),
+    ("", "it could match by chance"),
+  )
+  books = Books {
+    invoices: [invoice("INV-1001", 100)],
+    receipts: [receipt("R1", 5, reference)],
+    credits: [credit("CN-1", 80)],
+  }
+
+  expect text(settlement.settle(books, Settings { fee_allowance: 20 })).contains("""
+      You have to confirm this with a decision, since {first}, and the fee is larger than the receipt.
+        80.00 of credit note CN-1 set against INV-1001
+        5.00 paid to INV-1001
+        15.00 bank fee written off INV-1001
+    """)
+}
+
+test "the search limit is given after the other reasons to wait" {
+  books = Books {
+    invoices: List.filled_by(17, at => invoice("INV-{1001 + at}", 100))
+      + [invoice("INV-1018", 755), invoice("INV-1019", 855)],
+    receipts: [receipt("R1", 1700, "INV-1001")],
+  }
+
+  expect text(settlement.settle(books, Settings { fee_allowance: 20 })).contains(
+    "since it has both a fee and a document that the reference doesn't name, and the search limit may hide a match that is as good or better.\n"
+  )
+}
+
 test "posted receipts come after the applied ones, with their entries and batches" {
   books = Books {
     invoices: [invoice("A1", 100), invoice("A2", 50), invoice("A3", 7)],

@@ -908,6 +908,25 @@ test "a receipt waits if the limit left untried some invoices that could be adde
   expect limited(naming_one_of_nineteen(1700), 400_000) == paid_in_full(numbered(1001, 1017, 100))
 }
 
+test "added invoices and a fee wait if the limit hides an exact match" {
+  hundreds = numbered(1001, 1017, 100)
+  books = Books {
+    invoices: hundreds + [invoice("INV-1018", 755), invoice("INV-1019", 855)],
+    receipts: [receipt("R1", 1700, "INV-1001")],
+  }
+
+  expect limited(books)
+    == "confirm: INV-1001 payment 100.00, INV-1018 payment 755.00, INV-1019 payment 845.00, INV-1019 fee 10.00"
+  expect limited(books, 400_000) == paid_in_full(hundreds)
+}
+
+test "invoices that another receipt names don't count toward the limit" {
+  invoices = naming_one_of_nineteen(1700).invoices
+  receipts = [receipt("R1", 1700, "INV-1001"), receipt("R2", 11_000, "INV-1018 INV-1019", on: 34)]
+  expect run(invoices, receipts, fee: 20)
+    == [paid_in_full(invoices[..17]), paid_in_full(invoices[17..])]
+}
+
 test "a receipt doesn't wait if nothing that the limit left untried could rank higher" {
   (amount, expected) = each(
     (Amount(5100), "INV-1001 payment 100.00, INV-1018 payment 5000.00"),
@@ -1056,6 +1075,16 @@ test "a date or an amount doesn't take the money from an invoice that is given w
     == ["INV-2031 payment 300.00"]
 }
 
+test "nor does it if the payer is listed, or isn't recognized" {
+  books = Books {
+    invoices: with_2027(800),
+    receipts: [receipt("R1", 300, "INV-2031 7 Jan 2027", "J SMITH")],
+    payers: List.filled(each(0, 1), listed("J SMITH")),
+  }
+
+  expect show(outcome_of_r1(books)) == "INV-2031 payment 300.00"
+}
+
 test "a number that isn't in a date still names its invoice, and so does a year with no id" {
   reference = each("INV-2031 2027", "INV-2031,2027", "INV-2031 Jan INV-2027")
   expect run(with_2027(800), [receipt("R1", 1800, reference)], fee: 20)
@@ -1089,6 +1118,31 @@ test "the fee stays unless a later receipt names the invoice, and has just the s
   )
   invoices = with_1002(500) + [invoice("B1", 1, "Birch")]
   expect run(invoices, [for_1001("R1", 985), next], fee: 20)[0] == paid_less_fee
+}
+
+test "a later receipt that is set aside leaves the fee" {
+  set_aside = Decision { receipt: "R2", invoices: [] }
+  expect run(with_1002(500), [for_1001("R1", 985), for_both(515)], fee: 20, decided: [set_aside])
+    == [paid_less_fee, "set_aside"]
+}
+
+test "of a small receipt and a later one that both have the shortfall, the earlier pays it" {
+  both = [for_1001("R1", 985), for_both(515)]
+  expect run(with_1002(500), both + [for_1001("R3", 15, on: 32)], fee: 20)
+    == ["INV-1001 payment 985.00", "INV-1002 payment 500.00", "INV-1001 payment 15.00"]
+  expect run(with_1002(500), both + [for_1001("R3", 15, on: 38)], fee: 20) == [
+    "INV-1001 payment 985.00",
+    "INV-1001 payment 15.00, INV-1002 payment 500.00",
+    "already_paid",
+  ]
+}
+
+test "the later receipt may deduct a credit note that it names" {
+  receipts = [for_1001("R1", 985), receipt("R2", 415, "INV-1001 INV-1002 CN-1", on: 34)]
+  expect run(with_1002(500), receipts, [credit("CN-1", 100)], fee: 20) == [
+    "INV-1001 payment 985.00",
+    "INV-1001 credit CN-1 15.00, INV-1002 credit CN-1 85.00, INV-1002 payment 415.00",
+  ]
 }
 
 test "a posted fee stands though the next payment has the shortfall" {
