@@ -11,166 +11,161 @@ fn Search.other_reading(self, support: Evidence) -> Shortlist? {
   if exact.options.is_empty() { none } else { exact }
 }
 
-// `found` is the best evidence, and `short_by_fee` has the choices that needed a fee, before credit
-// was looked for in its place.
-fn Search.limit_may_hide_a_match(
-  self,
-  only: Allocation,
-  found: Evidence,
-  short_by_fee: [List<OpenItem>],
-) -> Bool {
-  if @clues.is_decided { return false }
-
-  Evidence { reference, fit, guesses, .. } = only.evidence
-  if (fit is :part_payment or short_by_fee.any(items => @fee_swallows_one(items, items)))
-      and not @can_search_all(@open_items(@clues.named)) {
-    return true
-  }
-
-  if @names_an_invoice() and @has_untried_better(only, found, short_by_fee) { return true }
-
-  // One document at a time is always tried.
-  if not fit.matches or guesses <= 1 { return false }
-
-  paid = @ledger.invoices.get(only.entries[0].invoice) else panic("every invoice has an account")
-  namesakes = @clues.customers.filter(customer => customer != paid.invoice.customer)
-  if reference is :names_none {
-    namesakes.any(customer => @has_untried_guess(customer, guesses))
-  } else {
-    namesakes.any(customer => @has_untried_credit(customer, guesses, short_by_fee))
-  }
+// Judges whether the search limit may hide a match that is as good as a receipt's only best
+// allocation, or better.
+type LimitCheck {
+  search: read Search,
+  allocation: read Allocation,
+  before_credit: Evidence,         // If credit replaced a fee, this is the fee's evidence.
+  short_by_fee: [List<OpenItem>],  // The choices of items that needed a fee at first.
 }
 
-// Says whether the amount doesn't match what the reference names, and the limit left untried a
-// combination that could go before the allocation.
-fn Search.has_untried_better(
-  self,
-  only: Allocation,
-  found: Evidence,
-  short_by_fee: [List<OpenItem>],
-) -> Bool {
-  named = @open_items(@clues.named)
-  if found.reference is :names_none {
-    return found.strength() != :one_exact
-      and (@has_untried_choice(named) or @has_untried_exact_guess(found))
+// These are README.md's four cases, in its order. The first three only count combinations, so any
+// untried one is enough. The fourth also compares sums, in the functions named `could_…_add_up`.
+fn LimitCheck.may_hide_a_match(self) -> Bool {
+  not @search.clues.is_decided
+    and (@may_hide_namesakes_match()
+      or @may_hide_namesakes_credit()
+      or @may_hide_choice_in_long_reference()
+      or @may_hide_match_for_wrong_amount())
+}
+
+// Case 1. The match is by payer and amount, and a namesake has an untried combination that is no
+// larger.
+fn LimitCheck.may_hide_namesakes_match(self) -> Bool {
+  Evidence { reference, fit, guesses, .. } = @allocation.evidence
+  reference is :names_none and fit.matches and guesses > 1 and @namesakes().any(customer => {
+    count = @search.guessable(@search.catalog.documents_of(customer)).size
+
+    // The only combination of them all is the whole account, which is always tried.
+    @largest_tried(count) < min(guesses, count - 1)
+  })
+}
+
+// Case 2. Credit replaced a fee that tied with a namesake's, who has an untried combination of
+// credit notes that is no larger.
+fn LimitCheck.may_hide_namesakes_credit(self) -> Bool {
+  Evidence { reference, guesses, .. } = @allocation.evidence
+  reference != :names_none and guesses > 1 and @namesakes().any(customer => {
+    count = @search.addable(@search.catalog.credits_of(customer)).size
+    @largest_tried(count) < min(guesses, count)
+      and @short_by_fee.any(items => items.all(item => item.document.customer == customer))
+  })
+}
+
+// Case 3. It's a part payment, or had a fee as large as an invoice, and the reference names too
+// many documents to try each choice of them.
+fn LimitCheck.may_hide_choice_in_long_reference(self) -> Bool {
+  could_be_for_fewer = @allocation.evidence.fit is :part_payment
+    or @short_by_fee.any(items => @search.fee_swallows_one(items, items))
+  could_be_for_fewer and not @search.can_search_all(@search.open_items(@search.clues.named))
+}
+
+// Case 4. The amount doesn't match the invoices that the reference names, and something untried
+// could add up to it and rank higher.
+fn LimitCheck.may_hide_match_for_wrong_amount(self) -> Bool {
+  if not @search.names_an_invoice() { return false }
+
+  named = @search.open_items(@search.clues.named)
+  Evidence { reference, fit, guesses, .. } = @before_credit
+  if reference is :names_none {
+    return @before_credit.strength() != :one_exact
+      and (@could_choice_add_up(named) or @could_guess_add_up())
   }
 
-  if @fit(named).matches and allocation.can_go_together(named) { return false }
+  if @search.fit(named).matches and allocation.can_go_together(named) { return false }
 
-  trusted = @trusted(named)
-  if found.fit is :less_fee and @has_untried_credit_for_fee(only, found, trusted, short_by_fee) {
-    return true
-  }
+  trusted = @search.trusted(named)
+  if fit is :less_fee and @could_credit_add_up(trusted) { return true }
 
   // A match among the named items goes before any addition, and was chosen from all of them.
-  if found.fit.matches and found.guesses == 0 { return false }
-  @has_untried_choice(named) or @has_untried_addition(only, found, trusted)
+  if fit.matches and guesses == 0 { return false }
+  @could_choice_add_up(named) or @could_addition_add_up(trusted)
 }
 
 // Says whether the choices among the named items were left untried, and one of them could match.
-fn Search.has_untried_choice(self, named: [OpenItem]) -> Bool {
-  not @can_search_all(named)
+fn LimitCheck.could_choice_add_up(self, named: [OpenItem]) -> Bool {
+  amount = @search.receipt.amount
+  not @search.can_search_all(named)
     and combinations.could_reach(
       named.map(item => item.net()),
       1,
       named.size - 1,
-      @receipt.amount,
-      @receipt.amount + @settings.fee_allowance,
+      amount,
+      amount + @search.settings.fee_allowance,
     )
 }
 
-// Says whether adding more to the reference than the limit lets be tried could rank higher.
-fn Search.has_untried_addition(
-  self,
-  only: Allocation,
-  found: Evidence,
-  trusted: [OpenItem],
-) -> Bool {
-  // More guesses only go first if they take away the need for a fee, or if nothing else matches.
-  if found.fit is :exact or not @may_add_to_reference() { return false }
-  may_be_short = not found.fit.matches and @payer(trusted) is :customer
-  fee: Money = if may_be_short { @settings.fee_allowance } else { 0 }
-
-  // If credit has replaced a fee, the whole pool is either that very allocation or isn't exact.
-  pool = @pool_to_add(trusted)
-  most = if only.evidence.fit is :exact { pool.size - 1 } else { pool.size }
-  @could_match_untried(trusted, pool, most, fee)
-}
-
-// Says whether a guess from the payer and the amount that was left untried could rank higher.
-fn Search.has_untried_exact_guess(self, found: Evidence) -> Bool {
-  @accounts().any(account => {
-    most = if found.fit is :exact { found.guesses - 1 } else { account.pool.size }
-    @could_match_untried(account.named_credits, account.pool, most)
+// Says whether an untried guess from the payer and the amount could be exact, and rank higher.
+fn LimitCheck.could_guess_add_up(self) -> Bool {
+  @search.accounts().any(account => {
+    most = if @before_credit.fit is :exact { @before_credit.guesses - 1 } else { account.pool.size }
+    @could_untried_add_up(account.named_credits, account.pool, most)
   })
 }
 
-// Says whether credit notes that were left untried could replace the fee, in a way that would go
-// before the allocation or tie with it.
-fn Search.has_untried_credit_for_fee(
-  self,
-  only: Allocation,
-  found: Evidence,
-  trusted: [OpenItem],
-  short_by_fee: [List<OpenItem>],
-) -> Bool {
-  // Credit that explains all that the reference names goes first, however many notes it takes.
-  paid = Set.of(only.entries.map(entry => entry.invoice))
-  leaves_some = trusted.any(item => item.is_invoice() and not paid.has(item.document.id))
-  if leaves_some and @could_credit_fill(trusted) { return true }
+// Says whether an untried addition to the reference could match, and rank higher.
+fn LimitCheck.could_addition_add_up(self, trusted: [OpenItem]) -> Bool {
+  // More guesses only go first if they take away the need for a fee, or if nothing else matches.
+  if @before_credit.fit is :exact or not @search.may_add_to_reference() { return false }
+  may_be_short = not @before_credit.fit.matches and @search.payer(trusted) is :customer
+  fee: Money = if may_be_short { @search.settings.fee_allowance } else { 0 }
 
-  most: Int? = if only.evidence.fit is :exact {
-    only.evidence.guesses - found.guesses
-  } else {
-    none
-  }
-
-  short_by_fee.any(items => @could_credit_fill(items, most))
+  // If credit has replaced a fee, the whole pool is either that very allocation or isn't exact.
+  pool = @search.pool_to_add(trusted)
+  most = if @allocation.evidence.fit is :exact { pool.size - 1 } else { pool.size }
+  @could_untried_add_up(trusted, pool, most, fee)
 }
 
-fn Search.could_credit_fill(self, items: [OpenItem], most: Int? = none) -> Bool {
-  if allocation.shortfall(@receipt, items) <= 0 or @payer(items) is :other_customer { return false }
+// Says whether untried credit notes could replace the fee, and rank higher or tie.
+fn LimitCheck.could_credit_add_up(self, trusted: [OpenItem]) -> Bool {
+  // Credit that explains all that the reference names goes first, however many notes it takes.
+  paid = Set.of(@allocation.entries.map(entry => entry.invoice))
+  leaves_some = trusted.any(item => item.is_invoice() and not paid.has(item.document.id))
+  if leaves_some and @could_notes_add_up(trusted) { return true }
 
-  credits = @pool_to_add(items)
-  @could_match_untried(items, credits, most else credits.size)
+  Evidence { fit, guesses, .. } = @allocation.evidence
+  notes_used: Int? = if fit is :exact { guesses - @before_credit.guesses } else { none }
+  @short_by_fee.any(items => @could_notes_add_up(items, notes_used))
+}
+
+// Says whether an untried choice of up to `most` credit notes could be just what the items lack.
+fn LimitCheck.could_notes_add_up(self, items: [OpenItem], most: Int? = none) -> Bool {
+  if allocation.shortfall(@search.receipt, items) <= 0 or @search.payer(items) is :other_customer {
+    return false
+  }
+
+  credits = @search.pool_to_add(items)
+  @could_untried_add_up(items, credits, most else credits.size)
 }
 
 // Says whether adding up to `most` of the pool to `known` could leave the receipt short by no more
 // than `fee`, with more of the pool than the limit lets be tried.
-fn Search.could_match_untried(
+fn LimitCheck.could_untried_add_up(
   self,
   known: [OpenItem],
   pool: [OpenItem],
   most: Int,
   fee: Money = 0,
 ) -> Bool {
-  missing = -allocation.shortfall(@receipt, known)
+  missing = -allocation.shortfall(@search.receipt, known)
   combinations.could_reach(
     pool.map(item => item.net()),
-    combinations.largest_size(pool.size, @settings.search_limit) + 1,
+    @largest_tried(pool.size) + 1,
     min(most, pool.size),
     missing,
     missing + fee,
   )
 }
 
-// Says whether any combination of up to `most` of the customer's documents was left untried.
-fn Search.has_untried_guess(self, customer: Str, most: Size) -> Bool {
-  count = @guessable(@catalog.documents_of(customer)).size
-
-  // The only combination of them all is the whole account, which is always tried.
-  combinations.largest_size(count, @settings.search_limit) < min(most, count - 1)
+// Returns how many of `count` documents are tried at a time. Single ones always are.
+fn LimitCheck.largest_tried(self, count: Size) -> Size {
+  combinations.largest_size(count, @search.settings.search_limit)
 }
 
-// Says whether the customer's invoices were as well supported with a fee, which up to `most` of
-// their credit notes might explain in a combination that was left untried.
-fn Search.has_untried_credit(
-  self,
-  customer: Str,
-  most: Size,
-  short_by_fee: [List<OpenItem>],
-) -> Bool {
-  count = @addable(@catalog.credits_of(customer)).size
-  combinations.largest_size(count, @settings.search_limit) < min(most, count)
-    and short_by_fee.any(items => items.all(item => item.document.customer == customer))
+// Returns the customers that the payer could be, apart from the one who is paid.
+fn LimitCheck.namesakes(self) -> List<Text> {
+  paid = @search.ledger.invoices.get(@allocation.entries[0].invoice)
+    else panic("every invoice has an account")
+  @search.clues.customers.filter(customer => customer != paid.invoice.customer)
 }

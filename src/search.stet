@@ -57,9 +57,10 @@ pub fn Search.best(self, weakest: Strength) -> Shortlist? {
   if not first.evidence.strength().is_at_least(weakest) { return none }
 
   if @other_reading(first.evidence) is some(exact) { return best.tied_with(exact) }
-  if best.options is [only]
-      and @limit_may_hide_a_match(only, replaced else only.evidence, short_by_fee) {
-    best.doubt_search_limit()
+  if best.options is [only] {
+    before_credit = replaced else only.evidence
+    check = LimitCheck { search: self, allocation: only, before_credit, short_by_fee }
+    if check.may_hide_a_match() { best.doubt_search_limit() }
   }
 
   best
