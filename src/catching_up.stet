@@ -1,8 +1,6 @@
 // Leaves a shortfall open, and doesn't write it off, where it comes with a later payment.
 part of search
 
-fn Search.expecting_rest(self) -> Search { Search { ..@without_allowance(), expects_rest: true } }
-
 // Returns the same allocations with no fee, if a later receipt makes up what any of them lacks.
 // Each of `short_by_fee` is a choice of items that needs a fee, and has `support` for its evidence.
 fn Search.leave_shortfall(self, short_by_fee: [List<OpenItem>], support: Evidence) -> Shortlist? {
@@ -14,7 +12,12 @@ fn Search.leave_shortfall(self, short_by_fee: [List<OpenItem>], support: Evidenc
   var best = Shortlist.new(:payer_only, @settings.options_shown)
   for items in short_by_fee {
     for order in @orders_to_leave_short(items) {
-      @offer(edit best, order, support.reference, support.guesses)
+      left_open = Evidence {
+        ..@evidence(order, support.reference, support.guesses),
+        fit: :rest_to_come,
+      }
+
+      best.offer(@allocate(order, left_open), order)
     }
   }
 

@@ -11,23 +11,32 @@ fn Search.other_reading(self, support: Evidence) -> Shortlist? {
   if exact.options.is_empty() { none } else { exact }
 }
 
-// Judges whether the search limit may hide a match that is as good as a receipt's only best
-// allocation, or better.
+// Says whether the limit may hide a match that is as good as the only best allocation, or better.
+fn Search.limit_may_hide_a_match(self, finding: Finding) -> Bool {
+  [only] = finding.best.options else return false
+  if @clues.is_decided { return false }
+
+  check = LimitCheck {
+    search: self,
+    allocation: only,
+    before_credit: finding.before_credit else only.evidence,
+    short_by_fee: finding.short_by_fee,
+  }
+
+  // These are README.md's four cases, in its order. The first three only count combinations. The
+  // fourth also compares sums, in the functions that are named `could_…_add_up`.
+  check.may_hide_namesakes_match()
+    or check.may_hide_namesakes_credit()
+    or check.may_hide_choice_in_long_reference()
+    or check.may_hide_match_for_wrong_amount()
+}
+
+// The allocation that is in question, and how the search came to it.
 type LimitCheck {
   search: read Search,
   allocation: read Allocation,
-  before_credit: Evidence,         // If credit replaced a fee, this is the fee's evidence.
+  before_credit: Evidence,         // This is the allocation's own, unless credit replaced a fee.
   short_by_fee: [List<OpenItem>],  // The choices of items that needed a fee at first.
-}
-
-// These are README.md's four cases, in its order. The first three only count combinations, so any
-// untried one is enough. The fourth also compares sums, in the functions named `could_…_add_up`.
-fn LimitCheck.may_hide_a_match(self) -> Bool {
-  not @search.clues.is_decided
-    and (@may_hide_namesakes_match()
-      or @may_hide_namesakes_credit()
-      or @may_hide_choice_in_long_reference()
-      or @may_hide_match_for_wrong_amount())
 }
 
 // Case 1. The match is by payer and amount, and a namesake has an untried combination that is no

@@ -1,6 +1,41 @@
 // Looks for a better explanation of a shortfall, before it's written off as a bank fee.
 part of search
 
+// A receipt's best allocations, once any fee in them has been questioned.
+type Finding {
+  best: Shortlist,
+  short_by_fee: List<List<OpenItem>> = [],  // The choices of items that needed a fee at first.
+  before_credit: Evidence? = none,          // If credit replaced that fee, this is its evidence.
+}
+
+// If the allocations need a fee, this tries three other explanations of the shortfall, in order.
+// Explaining one option's rules out the fee for all, since dropping that option alone would break a
+// tie in favor of another fee.
+fn Search.explain_shortfall(self, take found: Shortlist) -> Finding {
+  short_by_fee = found.take_short_by_fee()
+  if short_by_fee.is_empty() { return Finding { best: found } }
+
+  support = found.options[0].evidence
+  no_fee = Search { ..self, settings: Settings { ..@settings, fee_allowance: 0 } }
+
+  // The rest is to come with a later receipt, which pays other invoices too.
+  if no_fee.leave_shortfall(short_by_fee, support) is some(best) {
+    return Finding { best, short_by_fee }
+  }
+
+  // The receipt is an installment, and is ranked afresh as one.
+  if short_by_fee.any(items => @awaits_installment(items)) {
+    return Finding { best: no_fee.shortlist(found.weakest), short_by_fee }
+  }
+
+  // The customer deducted credit notes.
+  if no_fee.credit_for_fee(short_by_fee, support) is some(best) {
+    return Finding { best, short_by_fee, before_credit: support }
+  }
+
+  Finding { best: found, short_by_fee }
+}
+
 // Says whether another receipt, which this run hasn't applied, could pay what this one lacks.
 fn Search.awaits_installment(self, items: [OpenItem]) -> Bool {
   proved require @is_consistent()
@@ -28,10 +63,6 @@ fn Search.awaits_installment(self, items: [OpenItem]) -> Bool {
           and @ledger.receipts.get(other.receipt)?.remaining == other.amount
       )
   )
-}
-
-fn Search.without_allowance(self) -> Search {
-  Search { ..self, settings: Settings { ..@settings, fee_allowance: 0 } }
 }
 
 // Returns the allocations in which credit notes make the amount exact, if there are any. Each of

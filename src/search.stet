@@ -20,7 +20,6 @@ pub data Search {
   receipt: read Receipt,  // If it's posted, this has only the amount that remains.
   posted: List<Entry>,
   clues: read Clues,
-  expects_rest: Bool = false,  // What the receipt lacks is left for a later one to pay.
 }
 
 // Returns none if there's no allocation whose strength is at least `weakest`.
@@ -33,37 +32,15 @@ pub fn Search.best(self, weakest: Strength) -> Shortlist? {
       and fee_rules.is_fair(@catalog, @ledger, @settings.search_limit, @receipt.id, only.entries)
   }
 
-  var best = @shortlist(weakest)
-  short_by_fee = best.take_short_by_fee()
-  var replaced: Evidence? = none
-
-  // Explaining one option's shortfall rules out the fee for all. Dropping that option alone would
-  // break a tie in favor of another fee.
-  if not short_by_fee.is_empty()
-      and @expecting_rest().leave_shortfall(short_by_fee, best.options[0].evidence)
-        is some(left_short) {
-    best = left_short
-  } else if short_by_fee.any(items => @awaits_installment(items)) {
-    best = @without_allowance().shortlist(weakest)
-  } else if not short_by_fee.is_empty()
-      and @without_allowance().credit_for_fee(short_by_fee, best.options[0].evidence)
-        is some(credited) {
-    replaced = best.options[0].evidence
-    best = credited
-  }
+  var finding = @explain_shortfall(@shortlist(weakest))
 
   // Guessing at credit is weaker evidence than the fee was, so it may have to wait for its turn.
-  first = try best.options.first()
+  first = try finding.best.options.first()
   if not first.evidence.strength().is_at_least(weakest) { return none }
 
-  if @other_reading(first.evidence) is some(exact) { return best.tied_with(exact) }
-  if best.options is [only] {
-    before_credit = replaced else only.evidence
-    check = LimitCheck { search: self, allocation: only, before_credit, short_by_fee }
-    if check.may_hide_a_match() { best.doubt_search_limit() }
-  }
-
-  best
+  if @other_reading(first.evidence) is some(exact) { return finding.best.tied_with(exact) }
+  if @limit_may_hide_a_match(finding) { finding.best.doubt_search_limit() }
+  finding.best
 }
 
 // Ranks the allocations as though any shortfall within the allowance could be a fee.
@@ -224,13 +201,16 @@ fn Search.offer(
   }
 
   if not allocation.can_go_together(items) { return }
-  var support = @evidence(items, reference, guesses)
-  if not best.would_keep(support) { return }
+  support = @evidence(items, reference, guesses)
+  if best.would_keep(support) { best.offer(@allocate(items, support), items) }
+}
 
+// Divides the receipt among the items, with a fee if the evidence has one.
+fn Search.allocate(self, items: [OpenItem], take support: Evidence) -> Allocation {
   fee = Balance(if support.fit is :less_fee { allocation.shortfall(@receipt, items) } else { 0 })
   entries = allocation.entries(@receipt, items, fee)
   if support.payer is :customer and @rests_on_list(entries) { support.payer = :listed }
-  best.offer(Allocation { entries, evidence: support, posted: @posted }, items)
+  Allocation { entries, evidence: support, posted: @posted }
 }
 
 // Says whether the payer is listed, and is by name none of the customers who are paid. This goes by
@@ -246,7 +226,6 @@ fn Search.rests_on_list(self, entries: [Entry]) -> Bool {
 fn Search.fit(self, items: [OpenItem]) -> Fit {
   shortfall = allocation.shortfall(@receipt, items)
   if shortfall == 0 { return :exact }
-  if shortfall > 0 and @expects_rest { return :rest_to_come }
   if shortfall > @settings.fee_allowance { return :part_payment }
   if shortfall > 0 { return :less_fee }
   if @receipt.amount > allocation.total(items, :invoice) { :overpayment } else { :credit_left }
