@@ -56,7 +56,7 @@ test "a receipt on its own gets every one of the best allocations, and no other"
   }
 }
 
-type BooksKind = plain | posted | listed | catching_up
+type BooksKind = plain | posted | listed | rest_to_come
 
 test "receipts take their turns as they do in the plain matcher" (first: u32) {
   kind = each(BooksKind.all)
@@ -65,7 +65,7 @@ test "receipts take their turns as they do in the plain matcher" (first: u32) {
       :plain => random_books(seed)
       :posted => generated.posted_books(seed)
       :listed => generated.listed_books(seed)
-      :catching_up => generated.muddled_catch_up_books(seed)
+      :rest_to_come => generated.muddled_rest_books(seed)
     }
 
     settings = unlimited(seed)

@@ -29,8 +29,8 @@ pub data Clues {
 // A receipt that names an invoice, and could be paying it.
 pub data Installment { receipt: Text, amount: Balance }
 
-// A receipt that names several invoices.
-pub data CombinedPayment { receipt: Text, date: Date }
+// A receipt that names several invoices, and so could bring the rest of one along with the others.
+pub data RestCandidate { receipt: Text, date: Date }
 
 // A decision's receipt, and the kind and id of one of its documents.
 type CapKey = (Text, DocumentKind, Text)
@@ -42,9 +42,9 @@ pub type Catalog {
   directory: payers.Directory,
   by_customer: Map<Text, List<DocumentIndex>> = Map(),
   credits_by_customer: Map<Text, List<DocumentIndex>>,
-  decided: Map<Text, List<DocumentIndex>> = Map(),     // The key is a receipt's id.
-  installments: Map<Text, List<Installment>> = Map(),  // The key is an invoice's id.
-  combined: Map<Text, List<CombinedPayment>> = Map(),  // The key is an invoice's id.
+  decided: Map<Text, List<DocumentIndex>> = Map(),          // The key is a receipt's id.
+  installments: Map<Text, List<Installment>> = Map(),       // The key is an invoice's id.
+  rest_candidates: Map<Text, List<RestCandidate>> = Map(),  // The key is an invoice's id.
   caps: Map<CapKey, Amount>,
   ids: references.Ids = references.Ids.new(),
 }
@@ -108,7 +108,7 @@ pub fn Catalog.new(books: Books) -> Catalog {
   catalog.times_named = count_mentions(documents.size, catalog.clues_by_receipt)
   catalog.installments =
     list_installments(catalog.documents, books.receipts, catalog.clues_by_receipt)
-  catalog.combined = catalog.list_combined(books.receipts)
+  catalog.rest_candidates = catalog.list_rest_candidates(books.receipts)
   catalog
 }
 
@@ -227,19 +227,19 @@ fn list_installments(
 }
 
 // Returns the receipts that name each invoice with others, earliest first.
-fn Catalog.list_combined(self, receipts: [Receipt]) -> Map<Text, List<CombinedPayment>> {
-  var combined = Map<Text, List<CombinedPayment>>()
+fn Catalog.list_rest_candidates(self, receipts: [Receipt]) -> Map<Text, List<RestCandidate>> {
+  var candidates = Map<Text, List<RestCandidate>>()
   for receipt in receipts {
     invoices = @clues_of(receipt.id).named.filter(index => @documents[index].kind is :invoice)
     if invoices.size < 2 { continue }
     for index in invoices {
-      combined.get_or_insert(@documents[index].id, [])
-        .push(CombinedPayment { receipt: receipt.id, date: receipt.date })
+      candidates.get_or_insert(@documents[index].id, [])
+        .push(RestCandidate { receipt: receipt.id, date: receipt.date })
     }
   }
 
-  for _, edit of_one in combined { of_one.sort_by(one => one.date) }
-  combined
+  for _, edit of_one in candidates { of_one.sort_by(one => one.date) }
+  candidates
 }
 
 // The entries are this receipt's, and are for documents of the catalog. They pay no more than the
@@ -288,8 +288,8 @@ pub fn Catalog.installments_up_to(self, invoice: Str, most: Money) -> [Installme
   smallest_first[..smallest_first.partition_point(one => one.amount <= most)]
 }
 
-pub fn Catalog.combined_after(self, invoice: Str, date: Date) -> [CombinedPayment] {
-  earliest_first = @combined.get(invoice) else return []
+pub fn Catalog.rest_candidates_after(self, invoice: Str, date: Date) -> [RestCandidate] {
+  earliest_first = @rest_candidates.get(invoice) else return []
   earliest_first[earliest_first.partition_point(one => one.date <= date)..]
 }
 

@@ -19,7 +19,7 @@ fn Search.explain_shortfall(self, take found: Shortlist) -> Finding {
   no_fee = Search { ..self, settings: Settings { ..@settings, fee_allowance: 0 } }
 
   // The rest is to come with a later receipt, which pays other invoices too.
-  if no_fee.leave_shortfall(short_by_fee, support) is some(best) {
+  if no_fee.leave_rest_to_come(short_by_fee, support) is some(best) {
     return Finding { best, short_by_fee }
   }
 

@@ -253,7 +253,7 @@ pub fn misnamed_books(seed: Int) -> Books {
 
 // R1 is a little short of some invoices. R2 comes later, names one or more of those with all the
 // rest, and makes up just what is owed.
-pub fn catch_up_books(seed: Int) -> Books {
+pub fn rest_to_come_books(seed: Int) -> Books {
   var rng = random.stream(seed, 11), books = Books {}
   for at in 0..2 + rng.below(4) {
     books.invoices.push(invoice("A{at}", tens(edit rng, 3) + 40, due: pick(edit rng, [0, 30, 30])))
@@ -284,8 +284,8 @@ pub fn catch_up_books(seed: Int) -> Books {
 
 // The same, but each reference may name other documents, a third receipt may make up the shortfall
 // too, and there may be more decisions.
-pub fn muddled_catch_up_books(seed: Int) -> Books {
-  var rng = random.stream(seed, 12), books = catch_up_books(seed)
+pub fn muddled_rest_books(seed: Int) -> Books {
+  var rng = random.stream(seed, 12), books = rest_to_come_books(seed)
   ids = books.invoices.map(one => Text(one.id)) + books.credits.map(one => Text(one.id))
   if rng.below(2) == 0 {
     books.receipts.push(Receipt { ..books.receipts[1], id: "R3" })

@@ -104,8 +104,8 @@ fn View.best_if_numbers_are_ids(self) -> List<Choice> {
   best = top(@choices())
   if best.all(choice => choice.fee == 0) { return best }
 
-  if best.any(choice => not @made_up_later(choice).is_empty()) {
-    return best.flat_map(choice => @left_short(choice))
+  if best.any(choice => not @papers_for_rest(choice).is_empty()) {
+    return best.flat_map(choice => @with_rest_to_come(choice))
   }
 
   no_fee = View { ..self, allowance: 0 }
@@ -281,7 +281,7 @@ fn View.has_installment(self, papers: [Paper]) -> Bool {
 
 // Returns the later receipts that name the invoice with others, and are those plus the choice's
 // fee.
-fn View.catching_up(self, choice: Choice, invoice: Paper) -> List<Receipt> {
+fn View.receipts_with_rest(self, choice: Choice, invoice: Paper) -> List<Receipt> {
   @unapplied.filter(other => {
     theirs = View { ..self, receipt: other }
     decision = @books.decisions.first_where(one => one.receipt == other.id)
@@ -300,21 +300,23 @@ fn View.catching_up(self, choice: Choice, invoice: Paper) -> List<Receipt> {
 
 // Returns the invoices that later receipts could pay the fee on, but for any that the same receipts
 // could pay after it.
-fn View.made_up_later(self, choice: Choice) -> List<Paper> {
+fn View.papers_for_rest(self, choice: Choice) -> List<Paper> {
   var found = List<Paper>()
   for paper in choice.papers {
-    payers = @catching_up(choice, paper)
+    payers = @receipts_with_rest(choice, paper)
     if payers.is_empty() { continue }
-    found.retain(earlier => choice.step != :decision and @catching_up(choice, earlier) != payers)
+    found.retain(
+      earlier => choice.step != :decision and @receipts_with_rest(choice, earlier) != payers
+    )
     found.push(paper)
   }
 
   found
 }
 
-fn View.left_short(self, choice: Choice) -> List<Choice> {
+fn View.with_rest_to_come(self, choice: Choice) -> List<Choice> {
   var orders =
-    @made_up_later(choice).map(last => choice.papers.filter(paper => paper != last) + [last])
+    @papers_for_rest(choice).map(last => choice.papers.filter(paper => paper != last) + [last])
   if orders.is_empty() {
     orders = @oldest_first(choice.step, choice.papers).map(one => one.papers)
   }

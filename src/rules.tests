@@ -130,9 +130,9 @@ fn best_options(outcome: Outcome) -> List<Allocation> {
 }
 
 test "the options that are shown differ, rank equally and can still be chosen" (first: u32) {
-  is_catching_up = each(false, true)
+  has_rest_to_come = each(false, true)
   for seed in seeds(first) {
-    books = if is_catching_up { generated.muddled_catch_up_books(seed) } else { random_books(seed) }
+    books = if has_rest_to_come { generated.muddled_rest_books(seed) } else { random_books(seed) }
     settled = settle(books, random_settings(seed))
     for _, outcome in settled.outcomes {
       options = open_options(outcome)
@@ -306,7 +306,7 @@ test "a customer who makes up a shortfall with the next payment has paid everyth
 ) {
   for seed in seeds(first) {
     settings = Settings { ..random_settings(seed), fee_allowance: 15 }
-    ledger = settle(generated.catch_up_books(seed), settings).ledger
+    ledger = settle(generated.rest_to_come_books(seed), settings).ledger
     expect ledger.invoices.all((_, account) => account.paid == account.invoice.amount)
   }
 }
@@ -466,9 +466,9 @@ fn expect_decisions_to_apply(books: Books, seed: Int) {
 }
 
 test "the decision for an option that is shown applies just that option" (first: u32) {
-  is_catching_up = each(false, true)
+  has_rest_to_come = each(false, true)
   for seed in seeds(first) {
-    books = if is_catching_up { generated.muddled_catch_up_books(seed) } else { random_books(seed) }
+    books = if has_rest_to_come { generated.muddled_rest_books(seed) } else { random_books(seed) }
     expect_decisions_to_apply(books, seed)
   }
 }
@@ -476,7 +476,7 @@ test "the decision for an option that is shown applies just that option" (first:
 // Few books have such an option, and one of these does.
 test "the decision for an option whose fee a later receipt could pay leaves out just that fee" {
   for seed in seeds(3_887_320_759) {
-    expect_decisions_to_apply(generated.muddled_catch_up_books(seed), seed)
+    expect_decisions_to_apply(generated.muddled_rest_books(seed), seed)
   }
 }
 

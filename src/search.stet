@@ -1,5 +1,5 @@
 // Finds the best supported allocations of one receipt, given what is open in the ledger now.
-part catching_up, doubts, fees, guessing, proofs/search
+part doubts, fees, guessing, rest_to_come, proofs/search
 
 import ./allocation { OpenItem }
 import ./catalog { Catalog, Clues, DocumentIndex, Installment, credits_among }

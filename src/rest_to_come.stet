@@ -1,17 +1,22 @@
-// Leaves a shortfall open, and doesn't write it off, where it comes with a later payment.
+// Leaves a shortfall open, and doesn't write it off, where a later receipt pays it along with other
+// invoices. That shortfall is the "rest to come".
 part of search
 
 // Returns the same allocations with no fee, if a later receipt makes up what any of them lacks.
 // Each of `short_by_fee` is a choice of items that needs a fee, and has `support` for its evidence.
-fn Search.leave_shortfall(self, short_by_fee: [List<OpenItem>], support: Evidence) -> Shortlist? {
+fn Search.leave_rest_to_come(
+  self,
+  short_by_fee: [List<OpenItem>],
+  support: Evidence,
+) -> Shortlist? {
   proved require @settings.fee_allowance == 0 and every items in short_by_fee { @knows(items) }
   claim if result is some(best) { @is_sound(best) }
 
-  if short_by_fee.all(items => @places_for_shortfall(items).is_empty()) { return none }
+  if short_by_fee.all(items => @places_for_rest(items).is_empty()) { return none }
 
   var best = Shortlist.new(:payer_only, @settings.options_shown)
   for items in short_by_fee {
-    for order in @orders_to_leave_short(items) {
+    for order in @orders_for_rest(items) {
       left_open = Evidence {
         ..@evidence(order, support.reference, support.guesses),
         fit: :rest_to_come,
@@ -25,10 +30,10 @@ fn Search.leave_shortfall(self, short_by_fee: [List<OpenItem>], support: Evidenc
 }
 
 // Puts last an invoice whose shortfall a later receipt makes up, so that it's the one left open.
-fn Search.orders_to_leave_short(self, items: [OpenItem]) -> List<List<OpenItem>> {
+fn Search.orders_for_rest(self, items: [OpenItem]) -> List<List<OpenItem>> {
   claim every order in result { is_permutation(order, items) }
 
-  places = @places_for_shortfall(items)
+  places = @places_for_rest(items)
   if places.is_empty() { return allocation.oldest_first_orders(@receipt, items) }
 
   // A decision never ties.
@@ -38,11 +43,11 @@ fn Search.orders_to_leave_short(self, items: [OpenItem]) -> List<List<OpenItem>>
 
 // Returns the positions of the invoices on which a later receipt could pay the shortfall, in rising
 // order. Of those that the very same receipts could pay, it's only the last, as for a fee.
-fn Search.places_for_shortfall(self, items: [OpenItem]) -> List<Size> {
+fn Search.places_for_rest(self, items: [OpenItem]) -> List<Size> {
   var later = Set<Text>()
   for item in items.filter(one => one.is_invoice()) {
-    for payment in @catalog.combined_after(item.document.id, @receipt.date) {
-      later.add(payment.receipt)
+    for candidate in @catalog.rest_candidates_after(item.document.id, @receipt.date) {
+      later.add(candidate.receipt)
     }
   }
 
@@ -52,7 +57,7 @@ fn Search.places_for_shortfall(self, items: [OpenItem]) -> List<Size> {
   taken = Set.of(items.map(item => key_of(item)))
   var receipts_by_item = Map<DocumentKey, List<Text>>()
   for id in later {
-    for item in @made_up_by(id, taken, shortfall) {
+    for item in @invoices_for_rest(id, taken, shortfall) {
       receipts_by_item.get_or_insert(key_of(item), []).push(id)
     }
   }
@@ -68,7 +73,7 @@ fn Search.places_for_shortfall(self, items: [OpenItem]) -> List<Size> {
 
 // If the later receipt is exactly the shortfall plus the others that it names, this returns the
 // invoices among `taken` on which it could pay that.
-fn Search.made_up_by(
+fn Search.invoices_for_rest(
   self,
   later: Str,
   taken: Set<DocumentKey>,
