@@ -45,6 +45,7 @@ pub type Reference = evidence.Reference
 pub type Fit = evidence.Fit
 pub type Timing = evidence.Timing
 pub type Doubt = evidence.Doubt
+pub type ReasonToWait = evidence.ReasonToWait
 pub type Strength = evidence.Strength
 
 // Where every cent went.

@@ -111,9 +111,28 @@ pub fn Evidence.could_be_chance(self) -> Bool { @strength() is :several_less_fee
 // With a fee to make up the difference, a few open documents explain many a part payment.
 pub fn Evidence.adds_with_fee(self) -> Bool { @adds_to_reference and @fit is :less_fee }
 
-pub fn Evidence.needs_confirming(self) -> Bool {
-  @could_be_chance() or @adds_with_fee() or @has_outsize_fee or @doubt == :search_limit
+// Why an allocation isn't applied until a person confirms it, in the order that they're reported.
+pub table ReasonToWait | phrase: Str {
+  chance               | "it could match by chance"
+  added_with_fee       | "it has both a fee and a document that the reference doesn't name"
+  outsize_fee          | "the fee is larger than the receipt"
+  search_limit         | Doubt.search_limit.phrase
 }
+
+fn Evidence.gives(self, reason: ReasonToWait) -> Bool {
+  match reason {
+    :chance => @could_be_chance()
+    :added_with_fee => @adds_with_fee()
+    :outsize_fee => @has_outsize_fee
+    :search_limit => @doubt == :search_limit
+  }
+}
+
+pub fn Evidence.reasons_to_wait(self) -> List<ReasonToWait> {
+  ReasonToWait.all.filter(reason => @gives(reason))
+}
+
+pub fn Evidence.needs_confirming(self) -> Bool { ReasonToWait.all.any(reason => @gives(reason)) }
 
 // A lower rank is better, and allocations of equal rank tie. No id or position has a part in it.
 pub type Rank = (Int, Bool, Bool, Int, Int)

@@ -60,7 +60,7 @@ pub type Outcome =
   | applied(Allocation)
   | tied(Tie)
   | contested(Contest)
-  | unconfirmed(Allocation)  // It waits for a decision, and its evidence says why.
+  | unconfirmed(Allocation)  // It waits for a decision, and its evidence has the reasons to wait.
   | unmatched(NoMatch)
   | posted  // Its account has entries from the journal, and this run adds none.
 

@@ -2,7 +2,6 @@
 import printf
 import unicode
 import ./decision_lines
-import ./evidence { Evidence }
 import ./ledger { Ledger, ReceiptAccount }
 import ./outcome { Allocation, Outcome }
 import ./records { Entry, Money, Receipt }
@@ -79,12 +78,8 @@ fn receipt_block(account: ReceiptAccount, outcome: Outcome, settled: Settlement)
       block.add(line(1, "Otherwise") + option_lines(receipt, contest.allocation, ledger))
     }
     :unconfirmed(allocation) => {
-      block.add(
-        line(
-          1,
-          "You have to confirm this with a decision, since {why_confirm(allocation.evidence)}.",
-        )
-      )
+      reasons = allocation.evidence.reasons_to_wait().map(reason => reason.phrase).join(", and ")
+      block.add(line(1, "You have to confirm this with a decision, since {reasons}."))
       block.add(option_lines(receipt, allocation, ledger))
     }
     :unmatched(why) => block.add(line(1, "Why: {settled.explain(receipt.id, why)}."))
@@ -102,18 +97,6 @@ fn posted_lines(account: ReceiptAccount) -> Text {
   lines
     + line(1, "{money(account.remaining)} remains")
     + line(1, "Why: it's in the journal, and the rest waits for a decision that can apply it.")
-}
-
-fn why_confirm(evidence: Evidence) -> Text {
-  var reasons = List<Text>()
-  if evidence.could_be_chance() { reasons.push("it could match by chance") }
-  if evidence.adds_with_fee() {
-    reasons.push("it has both a fee and a document that the reference doesn't name")
-  }
-
-  if evidence.has_outsize_fee { reasons.push("the fee is larger than the receipt") }
-  if evidence.doubt is some(doubt) { reasons.push(doubt.phrase) }
-  reasons.join(", and ")
 }
 
 // Shows an allocation that wasn't applied, and the line that would apply it.
