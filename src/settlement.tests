@@ -1,32 +1,6 @@
+import ./examples { for_1001, only_1001, paid_less_fee, run, show, to_1001 }
 import ./records { Amount, Balance, Cap, CreditNote, Decision, Invoice }
 import ./samples { credit, invoice, listed, receipt, show_entries }
-
-fn show(outcome: Outcome) -> Text {
-  match outcome {
-    :applied(allocation) => show_entries(allocation.entries)
-    :tied(tie) => "tie: {tie.options.map(option => show_entries(option.entries)).join(" | ")}"
-    :contested(contest) =>
-      "contested: {contest.rivals.map(rival => "{rival.document} by {rival.receipt}").join(", ")}"
-    :unconfirmed(allocation) => "confirm: {show_entries(allocation.entries)}"
-    :unmatched(why) => why.name
-    :posted => "posted"
-  }
-}
-
-// Returns what became of each receipt, in the order given.
-fn run(
-  invoices: List<Invoice>,
-  receipts: List<Receipt>,
-  credits: List<CreditNote> = [],
-  fee: Balance = 0,
-  decided: List<Decision> = [],
-) -> List<Text> {
-  settled = settle(
-    Books { invoices, receipts, credits, decisions: decided },
-    Settings { fee_allowance: fee },
-  )
-  receipts.map(one => show(settled.outcome(one.id)))
-}
 
 test "a receipt pays the invoices that it names" {
   invoices = [invoice("A1", 100), invoice("A2", 50), invoice("A3", 150)]
@@ -142,7 +116,7 @@ test "the payer and the amount find an invoice, several invoices, or a credit th
   expect run(invoices, [receipt("R", 93)], credits) == ["A1 credit C1 7.00, A1 payment 93.00"]
   expect run(invoices, [receipt("R", 91)], credits) == ["A1 payment 91.00"]
   expect run(invoices, [receipt("R", 143)], credits, fee: 2)
-    == ["confirm: A1 payment 100.00, A2 payment 43.00, A2 fee 2.00"]
+    == ["confirm (chance): A1 payment 100.00, A2 payment 43.00, A2 fee 2.00"]
 }
 
 test "the amount alone is never enough" {
@@ -335,49 +309,30 @@ test "a receipt that names just its invoice goes before an earlier one that list
     == ["A2 payment 100.00", "A1 payment 100.00"]
 }
 
-// Runs receipts against one invoice of 1,000.00, with an allowance of 20.00 unless another is
-// given.
-fn run_1001(
-  receipts: List<Receipt>,
-  credits: List<CreditNote> = [],
-  decided: List<Decision> = [],
-  fee: Balance = 20,
-) -> List<Text> {
-  run([invoice("INV-1001", 1000)], receipts, credits, fee, decided)
-}
-
-fn for_1001(id: Str, amount: Amount, payer: Str = "Acme", on: Int = 30) -> Receipt {
-  receipt(id, amount, "INV-1001", payer, on)
-}
-
-fn to_1001(receipt_id: Str) -> Decision { Decision { receipt: receipt_id, invoices: ["INV-1001"] } }
-
-const paid_less_fee = "INV-1001 payment 985.00, INV-1001 fee 15.00"
-
 test "a shortfall that another receipt pays isn't a fee" {
   amounts: List<Amount> = [985, 15]
   first = each(0, 1)
   receipts = [for_1001("R1", amounts[first]), for_1001("R2", amounts[1 - first], on: each(30, 34))]
   credits = [credit("CN-1", 15)].first_items(each(0, 1)).map(one => one)
   decided = ["R1", "R2"].first_items(each(0, 1, 2)).map(id => to_1001(id))
-  expect run_1001(receipts, credits, decided)
+  expect run(only_1001, receipts, credits, fee: 20, decided: decided)
     == receipts.map(one => "INV-1001 payment {one.amount}")
 }
 
 test "the fee goes with the last installment, however small" {
-  expect run_1001([for_1001("R1", 985), for_1001("R2", 10, on: 34)])
+  expect run(only_1001, [for_1001("R1", 985), for_1001("R2", 10, on: 34)], fee: 20)
     == ["INV-1001 payment 985.00", "INV-1001 payment 10.00, INV-1001 fee 5.00"]
-  expect run_1001([for_1001("R1", 10), for_1001("R2", 985, on: 34)])
+  expect run(only_1001, [for_1001("R1", 10), for_1001("R2", 985, on: 34)], fee: 20)
     == ["INV-1001 payment 10.00", "INV-1001 payment 985.00, INV-1001 fee 5.00"]
 }
 
 test "a second receipt that is larger, set aside or another customer's leaves the fee" {
   first = for_1001("R1", 985)
-  expect run_1001([first, for_1001("R2", each(985, 15.01), on: 34)])
+  expect run(only_1001, [first, for_1001("R2", each(985, 15.01), on: 34)], fee: 20)
     == [paid_less_fee, "already_paid"]
 
   set_aside = Decision { receipt: "R2", invoices: [] }
-  expect run_1001([first, for_1001("R2", 15, on: 34)], decided: [set_aside])
+  expect run(only_1001, [first, for_1001("R2", 15, on: 34)], fee: 20, decided: [set_aside])
     == [paid_less_fee, "set_aside"]
 
   invoices = [invoice("INV-1001", 1000), invoice("B1", 500, "Birch")]
@@ -411,18 +366,19 @@ const paid_less_credit = "INV-1001 credit CN-1 15.00, INV-1001 payment 985.00"
 test "credit notes that explain a shortfall go before a fee, whether or not the payer is known" {
   receipts = [for_1001("R1", 985, each("Acme", "J Smith"))]
   fee = Balance(each(20, 0))
-  expect run_1001(receipts, [credit("CN-1", 15)], fee: fee) == [paid_less_credit]
-  expect run_1001(receipts, [credit("CN-1", 10), credit("CN-2", 5)], fee: fee)
+  expect run(only_1001, receipts, [credit("CN-1", 15)], fee: fee) == [paid_less_credit]
+  expect run(only_1001, receipts, [credit("CN-1", 10), credit("CN-2", 5)], fee: fee)
     == ["INV-1001 credit CN-1 10.00, INV-1001 credit CN-2 5.00, INV-1001 payment 985.00"]
-  expect run_1001(receipts, [credit("CN-1", 15), credit("CN-2", 15)], fee: fee)
+  expect run(only_1001, receipts, [credit("CN-1", 15), credit("CN-2", 15)], fee: fee)
     == ["tie: {paid_less_credit} | INV-1001 credit CN-2 15.00, INV-1001 payment 985.00"]
 }
 
 test "credit that is too small, too late, another customer's or not in the decision leaves the fee" {
   receipts = [for_1001("R1", 985, each("Acme", "J Smith"))]
   credits = [credit("CN-1", 10), credit("CN-2", 15, issued: 31), credit("CN-3", 15, "Birch")]
-  expect run_1001(receipts, credits) == [paid_less_fee]
-  expect run_1001(receipts, [credit("CN-1", 15)], [to_1001("R1")]) == [paid_less_fee]
+  expect run(only_1001, receipts, credits, fee: 20) == [paid_less_fee]
+  expect run(only_1001, receipts, [credit("CN-1", 15)], fee: 20, decided: [to_1001("R1")])
+    == [paid_less_fee]
 }
 
 test "credit isn't guessed for another customer, or where another receipt names it" {
@@ -477,14 +433,9 @@ test "a payer who isn't recognized gets no guess but credit that is exact" {
 }
 
 test "credit notes that are only found one at a time make one allocation, and not a tie" {
-  books = Books {
-    invoices: [invoice("A1", 100)],
-    receipts: [receipt("R", 70, "A1")],
-    credits: [credit("C1", 16), credit("C2", 14)],
-  }
-
-  expect show(settle(books, Settings { fee_allowance: 20, search_limit: 0 }).outcome("R"))
-    == "A1 credit C1 16.00, A1 credit C2 14.00, A1 payment 70.00"
+  credits = [credit("C1", 16), credit("C2", 14)]
+  expect run([invoice("A1", 100)], [receipt("R", 70, "A1")], credits, fee: 20, limit: 0)
+    == ["A1 credit C1 16.00, A1 credit C2 14.00, A1 payment 70.00"]
 }
 
 test "credit goes before a fee even if the customer has too many invoices to try in pairs" {
@@ -499,39 +450,36 @@ fn three_open() -> List<Invoice> {
 const two_less_fee = "INV-1 payment 412.30, INV-2 payment 587.70, INV-2 fee 8.75"
 
 test "what is left of a credit note goes before a fee" {
-  books = Books {
-    invoices: [invoice("A1", 100), invoice("A2", 200), invoice("A3", 500)],
-    receipts: [receipt("R1", 97), receipt("R2", 198)],
-    credits: [credit("C1", 5)],
-    decisions: [Decision { receipt: "R1", invoices: ["A1"], credits: ["C1"] }],
-  }
-
-  settled = settle(books, Settings { fee_allowance: 5, search_limit: each(0, 100_000) })
-  expect show(settled.outcome("R2")) == "A2 credit C1 2.00, A2 payment 198.00"
+  invoices = [invoice("A1", 100), invoice("A2", 200), invoice("A3", 500)]
+  receipts = [receipt("R1", 97), receipt("R2", 198)]
+  decided = [Decision { receipt: "R1", invoices: ["A1"], credits: ["C1"] }]
+  limit = Size(each(0, 100_000))
+  expect run(invoices, receipts, [credit("C1", 5)], fee: 5, decided: decided, limit: limit)[1]
+    == "A2 credit C1 2.00, A2 payment 198.00"
 }
 
 test "a round sum on account closes no invoices by chance" {
   books = Books { invoices: three_open(), receipts: [receipt("R1", 1000)] }
   settled = settle(books, Settings { fee_allowance: 20 })
-  expect show(settled.outcome("R1")) == "confirm: {two_less_fee}"
+  expect show(settled.outcome("R1")) == "confirm (chance): {two_less_fee}"
   expect settled.ledger.receipts.get("R1")?.remaining == 1000
   expect settled.ledger.invoices.all((_, account) => account.unpaid == account.invoice.amount)
 }
 
 test "a guessed credit note counts toward a combination, and so does the whole account" {
   expect run(three_open(), [receipt("R1", 1620)], [credit("C1", 100)], fee: 20)
-    == ["confirm: INV-3 credit C1 100.00, INV-3 payment 1620.00, INV-3 fee 10.00"]
+    == ["confirm (chance): INV-3 credit C1 100.00, INV-3 payment 1620.00, INV-3 fee 10.00"]
 
   invoices = List.filled_by(50, at => invoice("A{at}", 100))
-  expect run(invoices, [receipt("R1", 4990)], fee: 20)[0].starts_with("confirm: ")
+  expect run(invoices, [receipt("R1", 4990)], fee: 20)[0].starts_with("confirm (chance): ")
 }
 
 test "what a receipt would need once it's confirmed is kept from others" {
   first = receipt("R1", 1000)
   expect run(three_open(), [first, receipt("R2", 2738.76, on: 34)], fee: 20)
-    == ["confirm: {two_less_fee}", "contested: INV-1 by R1, INV-2 by R1"]
+    == ["confirm (chance): {two_less_fee}", "contested: INV-1 by R1, INV-2 by R1"]
   expect run(three_open(), [first, receipt("R2", 1000, on: each(30, 34))], fee: 20)
-    == ["confirm: {two_less_fee}", "confirm: {two_less_fee}"]
+    == ["confirm (chance): {two_less_fee}", "confirm (chance): {two_less_fee}"]
 }
 
 test "combinations less a fee that are equally well supported are still a tie" {
@@ -545,7 +493,8 @@ test "a combination less a fee is applied if a decision or the reference names a
   confirmed = Decision { receipt: "R1", invoices: ["INV-1", "INV-2"] }
   expect run(three_open(), [receipt("R1", 1000)], fee: 20, decided: [confirmed]) == [two_less_fee]
   expect run(three_open(), [receipt("R1", 1000, "INV-1 INV-2")], fee: 20) == [two_less_fee]
-  expect run(three_open(), [receipt("R1", 1000, "INV-1")], fee: 20) == ["confirm: {two_less_fee}"]
+  expect run(three_open(), [receipt("R1", 1000, "INV-1")], fee: 20)
+    == ["confirm (added_with_fee): {two_less_fee}"]
 }
 
 test "an exact combination, and one invoice less a fee, need no reference" {
@@ -627,8 +576,9 @@ test "a decision's amounts limit what it takes, and don't make more open than th
 
 test "an invoice's amount in a decision covers its fee too" {
   caps = [Cap { kind: :invoice, id: "INV-1001", amount: 300 }]
-  expect run_1001([receipt("R1", 290)], decided: [Decision { ..to_1001("R1"), caps }])
-    == ["INV-1001 payment 290.00, INV-1001 fee 10.00"]
+  expect run(only_1001, [receipt("R1", 290)], fee: 20, decided: [
+    Decision { ..to_1001("R1"), caps },
+  ]) == ["INV-1001 payment 290.00, INV-1001 fee 10.00"]
 }
 
 test "a decision's amount has to be for something that it lists, once, and within its own" {
@@ -646,13 +596,21 @@ test "a decision's amount has to be for something that it lists, once, and withi
 }
 
 test "a credit note explains the shortfall of the last installment" {
-  expect run_1001([for_1001("R1", 500), for_1001("R2", 485, on: 34)], [credit("CN-1", 15)])
-    == ["INV-1001 payment 500.00", "INV-1001 credit CN-1 15.00, INV-1001 payment 485.00"]
+  expect run(
+    only_1001,
+    [for_1001("R1", 500), for_1001("R2", 485, on: 34)],
+    [credit("CN-1", 15)],
+    fee: 20,
+  ) == ["INV-1001 payment 500.00", "INV-1001 credit CN-1 15.00, INV-1001 payment 485.00"]
 }
 
 test "a duplicate payment doesn't keep a credit note from explaining a shortfall" {
-  expect run_1001([for_1001("R1", 985), for_1001("R2", 985, on: 34)], [credit("CN-1", 15)])
-    == [paid_less_credit, "already_paid"]
+  expect run(
+    only_1001,
+    [for_1001("R1", 985), for_1001("R2", 985, on: 34)],
+    [credit("CN-1", 15)],
+    fee: 20,
+  ) == [paid_less_credit, "already_paid"]
 }
 
 test "a credit note that another receipt names is left for it" {
@@ -680,8 +638,12 @@ test "credit explains all that a reference names, unless another receipt could p
 }
 
 test "credit isn't guessed for an installment that is short by more than a fee" {
-  expect run_1001([for_1001("R1", 500), for_1001("R2", 400, on: 34)], [credit("CN-1", 100)])
-    == ["INV-1001 payment 500.00", "INV-1001 payment 400.00"]
+  expect run(
+    only_1001,
+    [for_1001("R1", 500), for_1001("R2", 400, on: 34)],
+    [credit("CN-1", 100)],
+    fee: 20,
+  ) == ["INV-1001 payment 500.00", "INV-1001 payment 400.00"]
 }
 
 fn rent_invoices() -> List<Invoice> { [invoice("INV-2027", 900), invoice("INV-2010", 500, due: 9)] }
@@ -717,79 +679,75 @@ test "both readings of a number are shown however few options are, and all of th
 }
 
 // Acme Inc and Acme Ltd each have three invoices that come to 600.00, and some that are far larger.
-fn namesakes(large_count: Size, paid: Receipt, search_limit: Size = 100_000) -> Text {
+fn namesakes(large_count: Size) -> List<Invoice> {
   small: List<Amount> = [100, 200, 300, 9000, 110, 210, 280]
-  invoices = List.filled_by(
-    7,
-    at => invoice("A{at}", small[at], if at < 4 { "Acme Inc" } else { "Acme Ltd" }),
-  ) + List.filled_by(large_count, at => invoice("B{at}", 10_000, "Acme Ltd"))
-  settings = Settings { fee_allowance: 20, search_limit }
-  show(settle(Books { invoices, receipts: [paid] }, settings).outcome(paid.id))
+  List.filled_by(7, at => invoice("A{at}", small[at], if at < 4 { "Acme Inc" } else { "Acme Ltd" }))
+    + List.filled_by(large_count, at => invoice("B{at}", 10_000, "Acme Ltd"))
 }
 
 const three_of_inc = "A0 payment 100.00, A1 payment 200.00, A2 payment 300.00"
 
 test "a match waits if the search limit may hide its equal for another customer" {
-  expect namesakes(82, receipt("R1", 600, payer: "ACME")) == "confirm: {three_of_inc}"
+  expect run(namesakes(82), [receipt("R1", 600, payer: "ACME")], fee: 20)
+    == ["confirm (search_limit): {three_of_inc}"]
 }
 
 test "a match doesn't wait if every customer that the payer could be was searched that far" {
   tie = "tie: {three_of_inc} | A4 payment 110.00, A5 payment 210.00, A6 payment 280.00"
-  expect namesakes(81, receipt("R1", 600, payer: "ACME")) == tie
-  expect namesakes(82, receipt("R1", 600, payer: "ACME"), 200_000) == tie
-  expect namesakes(82, receipt("R1", 600, payer: "ACME INC")) == three_of_inc
-  expect namesakes(82, receipt("R1", 9100, payer: "ACME"))
-    == "A0 payment 100.00, A3 payment 9000.00"
+  either = receipt("R1", 600, payer: "ACME")
+  expect run(namesakes(81), [either], fee: 20) == [tie]
+  expect run(namesakes(82), [either], fee: 20, limit: 200_000) == [tie]
+  expect run(namesakes(82), [receipt("R1", 600, payer: "ACME INC")], fee: 20) == [three_of_inc]
+  expect run(namesakes(82), [receipt("R1", 9100, payer: "ACME")], fee: 20)
+    == ["A0 payment 100.00, A3 payment 9000.00"]
 }
 
-// The receipt names all 17 invoices, which are 100.00 each but for the oldest.
-fn seventeen(oldest: Amount, amount: Amount, search_limit: Size = 100_000) -> Text {
-  invoices = List.filled_by(
+// They're 100.00 each but for the oldest.
+fn seventeen(oldest: Amount) -> List<Invoice> {
+  List.filled_by(
     17,
     at => invoice("INV-{1001 + at}", if at == 0 { oldest } else { 100 }, due: 30 + at),
   )
-  receipts = [receipt("R1", amount, invoices.map(one => Text(one.id)).join(" "))]
-  show(
-    settle(Books { invoices, receipts }, Settings { fee_allowance: 20, search_limit }).outcome("R1")
-  )
 }
+
+fn for_seventeen(amount: Amount) -> Receipt { receipt("R1", amount, ids_of(seventeen(100))) }
 
 fn hundreds_up_to(last: Int) -> Text {
   List.filled_by(last - 1001, at => "INV-{1002 + at} payment 100.00").join(", ")
 }
 
 test "a part payment or a whole invoice's fee waits if the reference names too many to try" {
-  expect seventeen(55, 1600)
-    == "confirm: INV-1001 payment 55.00, {hundreds_up_to(1016)}, INV-1017 payment 45.00"
-  expect seventeen(15, 1600)
-    == "confirm: INV-1001 payment 15.00, {hundreds_up_to(1016)}, INV-1017 payment 85.00, INV-1017 fee 15.00"
+  expect run(seventeen(55), [for_seventeen(1600)], fee: 20) == [
+    "confirm (search_limit): INV-1001 payment 55.00, {hundreds_up_to(1016)}, INV-1017 payment 45.00",
+  ]
+  expect run(seventeen(15), [for_seventeen(1600)], fee: 20) == [
+    "confirm (search_limit): INV-1001 payment 15.00, {hundreds_up_to(1016)}, INV-1017 payment 85.00, INV-1017 fee 15.00",
+  ]
 }
 
 test "a long reference doesn't wait if every choice was tried, or the amount is for all of it" {
-  expect seventeen(55, 1600, 200_000) == hundreds_up_to(1017)
-  expect seventeen(55, each(1655, 1700)) == "INV-1001 payment 55.00, {hundreds_up_to(1017)}"
-  expect seventeen(55, 1645)
-    == "INV-1001 payment 55.00, {hundreds_up_to(1016)}, INV-1017 payment 90.00, INV-1017 fee 10.00"
+  invoices = seventeen(55)
+  expect run(invoices, [for_seventeen(1600)], fee: 20, limit: 200_000) == [hundreds_up_to(1017)]
+  expect run(invoices, [for_seventeen(each(1655, 1700))], fee: 20)
+    == ["INV-1001 payment 55.00, {hundreds_up_to(1017)}"]
+  expect run(invoices, [for_seventeen(1645)], fee: 20) == [
+    "INV-1001 payment 55.00, {hundreds_up_to(1016)}, INV-1017 payment 90.00, INV-1017 fee 10.00",
+  ]
 }
 
 test "credit in place of a fee waits if the limit may hide as much for a namesake's invoice" {
-  books = Books {
-    invoices: [invoice("A1", 100, "Acme Inc"), invoice("B1", 100, "Acme Ltd")],
-    receipts: [receipt("R", 98, "A1 B1")],
-    credits: ["C1", "C2"].map(id => credit(id, 1, "Acme Inc"))
-      + [credit("D1", 1, "Acme Ltd"), credit("D2", 1, "Acme Ltd"), credit("D3", 9, "Acme Ltd")],
-  }
-
-  expect settle(books, Settings { fee_allowance: 5 }).outcome("R") is :tied(_)
-  expect show(settle(books, Settings { fee_allowance: 5, search_limit: 3 }).outcome("R"))
-    == "confirm: A1 credit C1 1.00, A1 credit C2 1.00, A1 payment 98.00"
+  invoices = [invoice("A1", 100, "Acme Inc"), invoice("B1", 100, "Acme Ltd")]
+  receipts = [receipt("R", 98, "A1 B1")]
+  credits = ["C1", "C2"].map(id => credit(id, 1, "Acme Inc"))
+    + [credit("D1", 1, "Acme Ltd"), credit("D2", 1, "Acme Ltd"), credit("D3", 9, "Acme Ltd")]
+  expect run(invoices, receipts, credits, fee: 5)[0].starts_with("tie: ")
+  expect run(invoices, receipts, credits, fee: 5, limit: 3)
+    == ["confirm (search_limit): A1 credit C1 1.00, A1 credit C2 1.00, A1 payment 98.00"]
 }
 
 test "one invoice less a fee is applied even if an exact pair lies past the search limit" {
   invoices = [invoice("A1", 101), invoice("A2", 60), invoice("A3", 40)]
-  books = Books { invoices, receipts: [receipt("R", 100)] }
-  expect show(settle(books, Settings { fee_allowance: 5, search_limit: 3 }).outcome("R"))
-    == "A1 payment 100.00, A1 fee 1.00"
+  expect run(invoices, [receipt("R", 100)], fee: 5, limit: 3) == ["A1 payment 100.00, A1 fee 1.00"]
 }
 
 test "a mention that reads as two of the payer's invoices names both" {
@@ -799,7 +757,8 @@ test "a mention that reads as two of the payer's invoices names both" {
 }
 
 test "a receipt that names nothing doesn't hold off a fee" {
-  expect run_1001([for_1001("R1", 985), receipt("R2", 15, on: 34)]) == [paid_less_fee, "no_fit"]
+  expect run(only_1001, [for_1001("R1", 985), receipt("R2", 15, on: 34)], fee: 20)
+    == [paid_less_fee, "no_fit"]
 }
 
 test "MUELLER isn't Müller" {
@@ -809,14 +768,10 @@ test "MUELLER isn't Müller" {
 
 test "a payer who is listed for two customers pays the one that matches, or else ties" {
   rows = [listed("SMITH"), listed("SMITH", "Birch")]
-  settled = settle(Books {
-    invoices: [invoice("A1", 100), invoice("B1", 100, "Birch"), invoice("B2", 70, "Birch")],
-    receipts: [receipt("R1", 100, payer: "Smith"), receipt("R2", 70, payer: "Smith")],
-    payers: each(copy rows[..], rows.reversed()),
-  })
-
-  expect show(settled.outcome("R1")) == "tie: A1 payment 100.00 | B1 payment 100.00"
-  expect show(settled.outcome("R2")) == "B2 payment 70.00"
+  invoices = [invoice("A1", 100), invoice("B1", 100, "Birch"), invoice("B2", 70, "Birch")]
+  receipts = [receipt("R1", 100, payer: "Smith"), receipt("R2", 70, payer: "Smith")]
+  expect run(invoices, receipts, payers: each(copy rows[..], rows.reversed()))
+    == ["tie: A1 payment 100.00 | B1 payment 100.00", "B2 payment 70.00"]
 }
 
 fn payer_in_reason(books: Books) -> Text {
@@ -862,69 +817,39 @@ fn paid_in_full(invoices: [Invoice]) -> Text {
   invoices.map(one => "{one.id} payment {one.amount}").join(", ")
 }
 
-// Returns what became of R1, with an allowance of 20.00. If it waits, this checks that nothing is
-// applied, and that its decision applies what was shown.
-fn outcome_of_r1(books: Books, search_limit: Size = 100_000) -> Outcome {
-  settings = Settings { fee_allowance: 20, search_limit }
-  settled = settle(books, settings)
-  if settled.outcome("R1") is :unconfirmed(shown) {
-    expect settled.new_postings().is_empty()
-    decided = Books { ..books, decisions: [shown.decision()] }
-    expect settle(decided, settings).ledger.entries == shown.entries
-  }
-
-  settled.outcome("R1")
-}
-
-// If R1 waits, the limit has to be why.
-fn limited(books: Books, search_limit: Size = 100_000) -> Text {
-  outcome = outcome_of_r1(books, search_limit)
-  if outcome is :unconfirmed(shown) { expect shown.evidence.doubt == :search_limit }
-  show(outcome)
-}
-
 test "a receipt that is exact for every invoice pays them, though its reference was cut short" {
   invoices = numbered(1001, 1019, 100)
-  receipts = [receipt("R1", 1900, "INV-1001 INV-1002 IN")]
-  expect limited(Books { invoices, receipts }) == paid_in_full(invoices)
+  expect run(invoices, [receipt("R1", 1900, "INV-1001 INV-1002 IN")], fee: 20)
+    == [paid_in_full(invoices)]
 }
 
 test "a receipt that is exact for every invoice pays them, though it names a credit note too" {
   invoices = numbered(101, 116, 1000)
   receipts = [receipt("R1", 16_000, "{ids_of(invoices)} CN-1")]
-  expect limited(Books { invoices, receipts, credits: [credit("CN-1", 50)] })
-    == paid_in_full(invoices)
+  expect run(invoices, receipts, [credit("CN-1", 50)], fee: 20) == [paid_in_full(invoices)]
 }
 
-fn naming_one_of_nineteen(amount: Amount) -> Books {
-  Books {
-    invoices: numbered(1001, 1017, 100) + [invoice("INV-1018", 5000), invoice("INV-1019", 6000)],
-    receipts: [receipt("R1", amount, "INV-1001")],
-  }
-}
+const nineteen = numbered(1001, 1017, 100) + [invoice("INV-1018", 5000), invoice("INV-1019", 6000)]
 
 test "a receipt waits if the limit left untried some invoices that could be added to its reference" {
-  expect limited(naming_one_of_nineteen(1700)) == "confirm: INV-1001 payment 100.00"
-  expect limited(naming_one_of_nineteen(1700), 400_000) == paid_in_full(numbered(1001, 1017, 100))
+  receipts = [for_1001("R1", 1700)]
+  expect run(nineteen, receipts, fee: 20) == ["confirm (search_limit): INV-1001 payment 100.00"]
+  expect run(nineteen, receipts, fee: 20, limit: 400_000) == [paid_in_full(nineteen[..17])]
 }
 
 test "added invoices and a fee wait if the limit hides an exact match" {
-  hundreds = numbered(1001, 1017, 100)
-  books = Books {
-    invoices: hundreds + [invoice("INV-1018", 755), invoice("INV-1019", 855)],
-    receipts: [receipt("R1", 1700, "INV-1001")],
-  }
-
-  expect limited(books)
-    == "confirm: INV-1001 payment 100.00, INV-1018 payment 755.00, INV-1019 payment 845.00, INV-1019 fee 10.00"
-  expect limited(books, 400_000) == paid_in_full(hundreds)
+  invoices = numbered(1001, 1017, 100) + [invoice("INV-1018", 755), invoice("INV-1019", 855)]
+  receipts = [for_1001("R1", 1700)]
+  expect run(invoices, receipts, fee: 20) == [
+    "confirm (added_with_fee, search_limit): INV-1001 payment 100.00, INV-1018 payment 755.00, INV-1019 payment 845.00, INV-1019 fee 10.00",
+  ]
+  expect run(invoices, receipts, fee: 20, limit: 400_000) == [paid_in_full(invoices[..17])]
 }
 
 test "invoices that another receipt names don't count toward the limit" {
-  invoices = naming_one_of_nineteen(1700).invoices
-  receipts = [receipt("R1", 1700, "INV-1001"), receipt("R2", 11_000, "INV-1018 INV-1019", on: 34)]
-  expect run(invoices, receipts, fee: 20)
-    == [paid_in_full(invoices[..17]), paid_in_full(invoices[17..])]
+  receipts = [for_1001("R1", 1700), receipt("R2", 11_000, "INV-1018 INV-1019", on: 34)]
+  expect run(nineteen, receipts, fee: 20)
+    == [paid_in_full(nineteen[..17]), paid_in_full(nineteen[17..])]
 }
 
 test "a receipt doesn't wait if nothing that the limit left untried could rank higher" {
@@ -934,102 +859,89 @@ test "a receipt doesn't wait if nothing that the limit left untried could rank h
     (90, "INV-1001 payment 90.00, INV-1001 fee 10.00"),
     (150, "INV-1001 payment 100.00"),
   )
-  expect limited(naming_one_of_nineteen(amount)) == expected
+  expect run(nineteen, [for_1001("R1", amount)], fee: 20) == [expected]
 }
 
 test "credit isn't added to a reference that names more than the limit can choose among" {
-  (last, note, ending) = each(
-    (Amount(100), Amount(100), "INV-117 payment 100.00"),
-    (100, 90, "INV-117 payment 90.00, INV-117 fee 10.00"),
-    (10, 10, "INV-117 payment 10.00"),
+  (last, note, reasons, ending) = each(
+    (Amount(100), Amount(100), "search_limit", "INV-117 payment 100.00"),
+    (100, 90, "added_with_fee, search_limit", "INV-117 payment 90.00, INV-117 fee 10.00"),
+    (10, 10, "search_limit", "INV-117 payment 10.00"),
   )
   invoices = numbered(101, 116, 1000) + [invoice("INV-117", last)]
-  books = Books {
-    invoices,
-    receipts: [receipt("R1", 16_000, ids_of(invoices))],
-    credits: [credit("CN-1", note)],
-  }
-
+  receipts = [receipt("R1", 16_000, ids_of(invoices))]
+  credits = [credit("CN-1", note)]
   first = "INV-101 credit CN-1 {note}, INV-101 payment {1000 - note}"
-  expect limited(books) == "confirm: {first}, {paid_in_full(invoices[1..16])}, {ending}"
-  expect limited(books, 400_000) == paid_in_full(invoices[..16])
+  expect run(invoices, receipts, credits, fee: 20)
+    == ["confirm ({reasons}): {first}, {paid_in_full(invoices[1..16])}, {ending}"]
+  expect run(invoices, receipts, credits, fee: 20, limit: 400_000) == [paid_in_full(invoices[..16])]
 }
 
 test "the oldest credit note isn't spent if the limit hides which of the named ones was deducted" {
   invoices = numbered(101, 115, 1000)
-  books = Books {
-    invoices,
-    receipts: [receipt("R1", 14_970, "{ids_of(invoices)} CN-1 CN-2")],
-    credits: [credit("CN-1", 50, issued: -31), credit("CN-2", 30)],
-  }
-
+  receipts = [receipt("R1", 14_970, "{ids_of(invoices)} CN-1 CN-2")]
+  credits = [credit("CN-1", 50, issued: -31), credit("CN-2", 30)]
   rest = "30.00, INV-101 payment 970.00, {paid_in_full(invoices[1..])}"
-  expect limited(books) == "confirm: INV-101 credit CN-1 {rest}"
-  expect limited(books, 400_000) == "INV-101 credit CN-2 {rest}"
+  expect run(invoices, receipts, credits, fee: 20)
+    == ["confirm (search_limit): INV-101 credit CN-1 {rest}"]
+  expect run(invoices, receipts, credits, fee: 20, limit: 400_000) == ["INV-101 credit CN-2 {rest}"]
 }
 
 test "a fee on more or fewer than the named invoices waits if the limit hides credit in its place" {
-  (reference, amount, shown) = each(
-    ("A1", Amount(127), "A1 payment 100.00, A2 payment 27.00, A2 fee 3.00"),
-    ("A1 A2", 97, "A1 payment 97.00, A1 fee 3.00"),
-  )
-  books = Books {
-    invoices: [invoice("A1", 100), invoice("A2", 30)],
-    receipts: [receipt("R1", amount, reference)],
-    credits: ["C1", "C2", "C3"].map(id => credit(id, 1)),
-  }
-
-  expect limited(books, 3) == "confirm: {shown}"
+  invoices = [invoice("A1", 100), invoice("A2", 30)]
+  credits = ["C1", "C2", "C3"].map(id => credit(id, 1))
+  expect run(invoices, [receipt("R1", 127, "A1")], credits, fee: 20, limit: 3)
+    == ["confirm (added_with_fee, search_limit): A1 payment 100.00, A2 payment 27.00, A2 fee 3.00"]
+  expect run(invoices, [receipt("R1", 97, "A1 A2")], credits, fee: 20, limit: 3)
+    == ["confirm (search_limit): A1 payment 97.00, A1 fee 3.00"]
 }
 
-fn with_three_notes(amount: Amount, reference: Str) -> Books {
-  Books {
-    invoices: [invoice("INV-1001", 1000)],
-    receipts: [receipt("R1", amount, reference)],
-    credits: [credit("CN-1", 120), credit("CN-2", 175), credit("CN-3", 190)],
-  }
-}
+const three_notes: List<CreditNote> = [
+  credit("CN-1", 120),
+  credit("CN-2", 175),
+  credit("CN-3", 190),
+]
 
-const three_notes =
+const all_three =
   "INV-1001 credit CN-1 120.00, INV-1001 credit CN-2 175.00, INV-1001 credit CN-3 190.00"
 
 const one_note_and_fee = "INV-1001 credit CN-1 120.00, INV-1001 payment 865.00, INV-1001 fee 15.00"
 
 test "a half payment doesn't close its invoice with guessed credit notes and a fee" {
-  books = with_three_notes(500, "INV-1001 first half")
-  expect show(outcome_of_r1(books))
-    == "confirm: {three_notes}, INV-1001 payment 500.00, INV-1001 fee 15.00"
-  expect show(outcome_of_r1(Books { ..books, decisions: [to_1001("R1")] }))
-    == "INV-1001 payment 500.00"
+  receipts = [receipt("R1", 500, "INV-1001 first half")]
+  expect run(only_1001, receipts, three_notes, fee: 20)
+    == ["confirm (added_with_fee): {all_three}, INV-1001 payment 500.00, INV-1001 fee 15.00"]
+  expect run(only_1001, receipts, three_notes, fee: 20, decided: [to_1001("R1")])
+    == ["INV-1001 payment 500.00"]
 }
 
 test "a credit note that is added to a reference waits only if there's a fee too" {
-  expect show(outcome_of_r1(with_three_notes(865, "INV-1001"))) == "confirm: {one_note_and_fee}"
-  expect show(outcome_of_r1(with_three_notes(865, "INV-1001 CN-1"))) == one_note_and_fee
-  expect show(outcome_of_r1(with_three_notes(515, "INV-1001")))
-    == "{three_notes}, INV-1001 payment 515.00"
+  expect run(only_1001, [for_1001("R1", 865)], three_notes, fee: 20)
+    == ["confirm (added_with_fee): {one_note_and_fee}"]
+  expect run(only_1001, [receipt("R1", 865, "INV-1001 CN-1")], three_notes, fee: 20)
+    == [one_note_and_fee]
+  expect run(only_1001, [for_1001("R1", 515)], three_notes, fee: 20)
+    == ["{all_three}, INV-1001 payment 515.00"]
 }
 
 test "an invoice that is added to a reference waits if there's a fee" {
   invoices = [invoice("INV-1001", 10), invoice("INV-1002", 500)]
-  expect show(outcome_of_r1(Books { invoices, receipts: [for_1001("R1", 500)] }))
-    == "confirm: INV-1001 payment 10.00, INV-1002 payment 490.00, INV-1002 fee 10.00"
+  expect run(invoices, [for_1001("R1", 500)], fee: 20) == [
+    "confirm (added_with_fee): INV-1001 payment 10.00, INV-1002 payment 490.00, INV-1002 fee 10.00",
+  ]
 }
 
 test "so does one of the payer's invoices, if the reference names only another customer's" {
   invoices = [invoice("INV-1001", 900, "Birch"), invoice("INV-1002", 510)]
-  expect show(outcome_of_r1(Books { invoices, receipts: [for_1001("R1", 500)] }))
-    == "confirm: INV-1002 payment 500.00, INV-1002 fee 10.00"
-}
-
-fn small_invoice(receipts: List<Receipt>) -> Books {
-  Books { invoices: [invoice("INV-1001", 20)], receipts }
+  expect run(invoices, [for_1001("R1", 500)], fee: 20)
+    == ["confirm (added_with_fee): INV-1002 payment 500.00, INV-1002 fee 10.00"]
 }
 
 test "a fee that is larger than its receipt waits" {
-  (amount, status) = each((Amount(0.01), "confirm: "), (9.99, "confirm: "), (10, ""))
-  expect show(outcome_of_r1(small_invoice([receipt("R1", amount, each("", "INV-1001"))])))
-    == "{status}INV-1001 payment {amount}, INV-1001 fee {20 - amount}"
+  waits = "confirm (outsize_fee): "
+  (amount, status) = each((Amount(0.01), waits), (Amount(9.99), waits), (Amount(10), ""))
+  expect run([invoice("INV-1001", 20)], [receipt("R1", amount, each("", "INV-1001"))], fee: 20)
+    == ["{status}INV-1001 payment {amount}, INV-1001 fee {20 - amount}"]
 }
 
 test "a cent that checks the account leaves the invoice to the real payment, or to exact credit" {
@@ -1076,13 +988,9 @@ test "a date or an amount doesn't take the money from an invoice that is given w
 }
 
 test "nor does it if the payer is listed, or isn't recognized" {
-  books = Books {
-    invoices: with_2027(800),
-    receipts: [receipt("R1", 300, "INV-2031 7 Jan 2027", "J SMITH")],
-    payers: List.filled(each(0, 1), listed("J SMITH")),
-  }
-
-  expect show(outcome_of_r1(books)) == "INV-2031 payment 300.00"
+  receipts = [receipt("R1", 300, "INV-2031 7 Jan 2027", "J SMITH")]
+  payers = List.filled(each(0, 1), listed("J SMITH"))
+  expect run(with_2027(800), receipts, fee: 20, payers: payers) == ["INV-2031 payment 300.00"]
 }
 
 test "a number that isn't in a date still names its invoice, and so does a year with no id" {
