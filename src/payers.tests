@@ -1,6 +1,7 @@
 import random
+import ./examples { run }
 import ./generated { pick, seeds }
-import ./samples { listed }
+import ./samples { invoice, listed, receipt }
 
 test "case, accents, punctuation and the spelling of a legal form don't matter" {
   directory = Directory.new(["Müller & Sons Ltd.", "Delta B.V."])
@@ -105,4 +106,26 @@ test "a row for an unknown customer finds nobody, and hides nobody" {
 test "one row doesn't lead on to another" {
   directory = Directory.new(["Acme", "Birch"], [listed("SMITH", "Birch"), listed("Birch")])
   expect directory.customers_for("SMITH") == ["Birch"]
+}
+
+test "a payer who leaves off Ltd isn't taken for another customer" {
+  invoices = [invoice("A1", 500, "Smith & Co Ltd"), invoice("B1", 900, "Smith")]
+  expect run(invoices, [receipt("R", 500, payer: "SMITH & CO")]) == ["A1 payment 500.00"]
+}
+
+test "a payer is recognized as a bank spaces and spells the name" {
+  (customer, payer) = each(
+    ("Acme Co., Ltd.", "ACME CO.LTD"),
+    ("Acme S.A.", "ACME S A"),
+    ("Acme Ltd", "ACMELTD"),
+    ("Łódź Steel", "LODZ STEEL"),
+    ("Ørsted", "ORSTED"),
+  )
+  expect run([invoice("A1", 500, customer)], [receipt("R", 500, payer: payer)])
+    == ["A1 payment 500.00"]
+}
+
+test "MUELLER isn't Müller" {
+  expect run([invoice("A1", 500, "Müller")], [receipt("R", 500, payer: "MUELLER")])
+    == ["unknown_payer"]
 }

@@ -1,9 +1,11 @@
 // Writes references around ids that are known, and checks that just those are read back.
 import random { Rng }
+import ../matcher { settle }
 import ./catalog { Catalog }
+import ./examples { run, show }
 import ./generated { pick, seeds }
-import ./records { Books }
-import ./samples { credit, invoice, receipt }
+import ./records { Amount, Books, Invoice, Settings }
+import ./samples { credit, invoice, listed, receipt }
 
 // Each of these is also a day, a month, a year or part of an amount.
 const numbers: List<Int> = [1, 5, 10, 12, 30, 50, 250, 2027]
@@ -229,4 +231,123 @@ test "a year is from 2000 to 2099, and another customer's id doesn't rule it out
 
   others = Books { invoices: [invoice("B1", 1, "Birch")] }
   expect named(ids, "B1 May 2000", others) == ["B1", "INV-2000"]
+}
+
+// The rest settle whole examples, to see where the money goes.
+
+test "a date, an amount or a bank's code doesn't send the money to an invoice that it resembles" {
+  invoices = [invoice("INV-2010", 500), invoice("INV-2027", 1200), invoice("29", 900)]
+  reference = each(
+    "rent 2027-01-30",
+    "paid 30.01.2027",
+    "EUR 2027.50",
+    "tx 9f2027ab",
+    "INV-2027B",
+    "from GB29NWBK60161331926819",
+  )
+  expect run(invoices, [receipt("R", 500, reference)]) == ["INV-2010 payment 500.00"]
+}
+
+test "a stranger's payout isn't applied to an invoice whose id is inside its code" {
+  expect run([invoice("A12", 900)], [receipt("R", 500, "payout 4f3a12b9", "Stripe")])
+    == ["unknown_payer"]
+}
+
+test "an id that has lost or gained a gap still says which of two equal invoices is paid" {
+  invoices = [invoice("INV-2026-001", 500, due: 0), invoice("INV-2026-002", 500)]
+  expect run(invoices, [receipt("R", 500, each("INV2026001", "INV-20 26-001"))])
+    == ["INV-2026-001 payment 500.00"]
+}
+
+test "another customer's credit note 1042 doesn't hide the payer's own INV-1042" {
+  invoices = [invoice("INV-1042", 500, due: 0), invoice("INV-1043", 500)]
+  expect run(invoices, [receipt("R", 500, "1042")], [credit("1042", 10, "Birch")])
+    == ["INV-1042 payment 500.00"]
+}
+
+test "a mention that reads as two of the payer's invoices names both" {
+  invoices = [invoice("INV-1042", 500, due: 20), invoice("PRO-1042", 500)]
+  expect run(invoices, [receipt("R", 600, "1042")])
+    == ["INV-1042 payment 500.00, PRO-1042 payment 100.00"]
+}
+
+test "the word after an id isn't taken as part of it" {
+  invoices = [invoice("INV-1001", 500), invoice("INV-1001A", 800), invoice("INV-1001-2", 900)]
+  (reference, paid) = each(
+    ("INV-1001 A/C 5521", "INV-1001"),
+    ("INV-1001, 2 of 3", "INV-1001"),
+    ("INV-1001 (2 Dec)", "INV-1001"),
+    ("INV-1001A", "INV-1001A"),
+    ("INV-1001-A", "INV-1001A"),
+    ("inv 1001 a", "INV-1001A"),
+    ("INV-1001-2", "INV-1001-2"),
+  )
+  expect run(invoices, [receipt("R1", 500, reference)], fee: 20) == ["{paid} payment 500.00"]
+}
+
+test "an id isn't joined up across a comma to reach another customer's invoice" {
+  receipts = [receipt("R1", 250, "INV-10, 1 of 2", "J SMITH")]
+  expect run([invoice("INV-101", 500, "Birch")], receipts, fee: 20) == ["unknown_payer"]
+}
+
+fn with_2027(amount: Amount) -> List<Invoice> {
+  [invoice("INV-2027", amount, due: 19), invoice("INV-2031", 1000)]
+}
+
+test "a date or an amount doesn't take the money from an invoice that is given with its letters" {
+  reference = each(
+    "INV-2031 7 Jan 2027",
+    "INV-2031 January 2027",
+    "INV-2031 07-JAN-2027",
+    "INV-2031-2027-01-07",
+    "INV-2031,2027.00",
+  )
+  expect run(with_2027(each(800, 310)), [receipt("R1", 300, reference)], fee: 20)
+    == ["INV-2031 payment 300.00"]
+}
+
+test "a date doesn't send the money astray if the payer is listed or isn't recognized, either" {
+  receipts = [receipt("R1", 300, "INV-2031 7 Jan 2027", "J SMITH")]
+  payers = List.filled(each(0, 1), listed("J SMITH"))
+  expect run(with_2027(800), receipts, fee: 20, payers: payers) == ["INV-2031 payment 300.00"]
+}
+
+test "a number that isn't in a date still names its invoice, and so does a year with no id" {
+  reference = each("INV-2031 2027", "INV-2031,2027", "INV-2031 Jan INV-2027")
+  expect run(with_2027(800), [receipt("R1", 1800, reference)], fee: 20)
+    == ["INV-2027 payment 800.00, INV-2031 payment 1000.00"]
+  expect run(with_2027(800), [receipt("R1", 1000, "Rent January 2027")], fee: 20)
+    == ["tie: INV-2027 payment 800.00 | INV-2031 payment 1000.00"]
+}
+
+fn rent_invoices() -> List<Invoice> { [invoice("INV-2027", 900), invoice("INV-2010", 500, due: 9)] }
+
+test "a number alone ties with an exact amount for another invoice, whatever their dates" {
+  expect run(rent_invoices(), [receipt("R1", 500, each("Rent January 2027", "PO2027"))], fee: 20)
+    == ["tie: INV-2027 payment 500.00 | INV-2010 payment 500.00"]
+}
+
+test "a whole id isn't in doubt, and nor is a number that matches or has no exact rival" {
+  (amount, reference) = each((Amount(500), "INV-2027"), (400, "Rent January 2027"), (900, "PO2027"))
+  expect run(rent_invoices(), [receipt("R1", amount, reference)], fee: 20)
+    == ["INV-2027 payment {amount}"]
+}
+
+test "ids that have no letters are named by number alone, unless one with letters is named too" {
+  invoices = [invoice("2027", 900), invoice("2010", 500), invoice("A1", 700, due: 40)]
+  expect run(invoices, [receipt("R1", 500, "INV-2027")])
+    == ["tie: 2027 payment 500.00 | 2010 payment 500.00"]
+  expect run(invoices, [receipt("R1", 500, "2027 A1")]) == ["2027 payment 500.00"]
+  expect run(rent_invoices(), [receipt("R1", 500, "INV-2027, January 2027")])
+    == ["INV-2027 payment 500.00"]
+}
+
+test "both readings of a number are shown however few options are, and all of them are held" {
+  invoices = ["INV-2026", "INV-2027"].map(id => invoice(id, 900))
+    + ["A1", "A2", "A3"].map(id => invoice(id, 500))
+  receipts = [receipt("R1", 500, "2026 2027"), receipt("R2", 1, "A3", on: 34)]
+  settled = settle(Books { invoices, receipts }, Settings { options_shown: 2 })
+  expect show(settled.outcome("R1")) == "tie: INV-2026 payment 500.00 | A1 payment 500.00"
+  expect settled.outcome("R1") is :tied(tie) and tie.not_shown == 3
+  expect show(settled.outcome("R2")) == "contested: A3 by R1"
 }
