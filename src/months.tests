@@ -1,30 +1,9 @@
 // Tries the rules on the journal, on small books that are settled again and again.
 import random
-import ../matcher { Settlement, report_text, settle }
+import ../matcher { report_text, settle }
 import ./generated { earlier_books, posted_books, random_books, random_settings, seeds }
-import ./records { Books, Entry, Money }
-
-fn sum_where(entries: [Entry], counts: fn(Entry) -> Bool) -> Money {
-  entries.filter(counts).sum(entry => entry.amount)
-}
-
-fn expect_accounts_to_match(books: Books, settled: Settlement) {
-  entries = books.posted.map(posting => posting.entry)
-  for one in books.invoices {
-    unpaid = one.amount - sum_where(entries, entry => entry.invoice == one.id)
-    expect settled.ledger.invoices.get(one.id)?.unpaid == unpaid
-  }
-
-  for one in books.credits {
-    remaining = one.amount - sum_where(entries, entry => entry.source == :credit(one.id))
-    expect settled.ledger.credits.get(one.id)?.remaining == remaining
-  }
-
-  for one in books.receipts {
-    paid = sum_where(entries, entry => entry.receipt == one.id and entry.source is :payment)
-    expect settled.ledger.account_of(one.id).remaining == one.amount - paid
-  }
-}
+import ./lookups { expect_accounts_to_match, sum_where }
+import ./records { Books, Entry }
 
 test "each journal is accepted by the next run, and adds up to the accounts" (first: u32) {
   for seed in seeds(first) {
@@ -34,7 +13,7 @@ test "each journal is accepted by the next run, and adds up to the accounts" (fi
     for month, records in [earlier_books(second, edit rng), second, second, all, all] {
       settled = settle(Books { ..records, posted: journal }, random_settings(seed + month))
       journal += settled.new_postings()
-      expect_accounts_to_match(Books { ..records, posted: journal }, settled)
+      expect_accounts_to_match(records, journal.map(posting => posting.entry), settled)
     }
   }
 }

@@ -4,15 +4,14 @@ import time
 import ../matcher { Settlement, report_text, settle }
 import ./evidence { Evidence, Strength }
 import ./generated { pick, random_books, random_settings, seeds, tens }
-import ./outcome { Allocation, NoMatch, Outcome }
+import ./lookups {
+  best_options, customers_of, expect_accounts_to_match, ids_in, open_options, sum_where,
+}
+import ./outcome { Allocation, NoMatch }
 import ./records {
   Amount, Books, Cap, CreditNote, Decision, Entry, Invoice, Money, Receipt, Settings,
 }
 import ./samples { credit, invoice, receipt, show_entries }
-
-fn sum_where(entries: [Entry], counts: fn(Entry) -> Bool) -> Money {
-  entries.sum(entry => if counts(entry) { entry.amount } else { 0 })
-}
 
 fn applied_entries(settled: Settlement) -> List<Entry> {
   settled.outcomes.values()
@@ -28,23 +27,14 @@ test "the accounts agree with the records and the allocations that are shown as 
     entries = applied_entries(settled)
     expect entries == settled.ledger.entries
     expect settled.outcomes.keys().sorted() == books.receipts.map(one => one.id).sorted()
-    for one in books.invoices {
-      taken = sum_where(entries, entry => entry.invoice == one.id)
-      expect settled.ledger.invoices.get(one.id)?.unpaid == one.amount - taken
-    }
-
-    for one in books.credits {
-      used = sum_where(entries, entry => entry.source == :credit(one.id))
-      expect settled.ledger.credits.get(one.id)?.remaining == one.amount - used
-    }
-
+    expect_accounts_to_match(books, entries, settled)
     for one in books.receipts {
       own = entries.filter(entry => entry.receipt == one.id)
-      remaining = one.amount - sum_where(own, entry => entry.source is :payment)
-      expect settled.ledger.receipts.get(one.id)?.remaining == remaining
 
       // Nothing is written off, and no credit is spent, while the customer's money lies unused.
-      if remaining > 0 { expect own.all(entry => entry.source is :payment) }
+      if settled.ledger.account_of(one.id).remaining > 0 {
+        expect own.all(entry => entry.source is :payment)
+      }
 
       // A fee is only for closing invoices, or for making up the amounts that a decision gives.
       if own.any(entry => entry.source is :fee) {
@@ -116,19 +106,6 @@ test "how the ids sort makes no difference" (first: u32) {
   }
 }
 
-fn open_options(outcome: Outcome) -> List<Allocation> {
-  match outcome {
-    :tied(tie) => tie.options
-    :contested(contest) => [contest.allocation]
-    :unconfirmed(chosen) => [chosen]
-    :applied(_) | :unmatched(_) | :posted => []
-  }
-}
-
-fn best_options(outcome: Outcome) -> List<Allocation> {
-  if outcome is :applied(chosen) { [chosen] } else { open_options(outcome) }
-}
-
 test "the options that are shown differ, rank equally and can still be chosen" (first: u32) {
   has_rest_to_come = each(false, true)
   for seed in seeds(first) {
@@ -191,15 +168,6 @@ fn best_subsets(books: Books, allowance: Money) -> List<List<Text>> {
 
   best = ranked.map(pair => pair.0).min() else return []
   ranked.filter(pair => pair.0 == best).map(pair => pair.1).sorted()
-}
-
-fn ids_in(option: Allocation) -> List<Text> {
-  var ids = Set.of(option.entries.map(entry => entry.invoice))
-  for entry in option.entries {
-    if entry.source is :credit(id) { ids.add(id) }
-  }
-
-  ids.keys().sorted()
 }
 
 test "a receipt with no reference gets just the best matches that trying everything finds" (
@@ -482,10 +450,6 @@ test "the decision for an option whose fee a later receipt could pay leaves out 
 
 fn is_recognized(books: Books, paid: Receipt) -> Bool {
   is_from_another_customer(books, paid, "No such customer")
-}
-
-fn customers_of(books: Books, option: Allocation) -> List<Text> {
-  books.invoices.filter(one => ids_in(option).has(one.id)).map(one => Text(one.customer))
 }
 
 test "the reason for an allocation is true of the records" (first: u32) {
