@@ -315,6 +315,11 @@ pub fn random_settings(seed: Int) -> Settings {
   }
 }
 
+// Settings under which books this small have every combination tried, and every option shown.
+pub fn unlimited(seed: Int) -> Settings {
+  Settings { fee_allowance: random_settings(seed).fee_allowance, options_shown: 1000 }
+}
+
 pub fn seeds(first: u32) -> List<Int> {
   List.filled_by(books_per_seed, at => Int(first) * books_per_seed + at)
 }

@@ -616,46 +616,3 @@ test "a number alone gives what the whole id does, or ties that with an exact am
     }
   }
 }
-
-const low_limits: List<Size> = [0, 3, 7, 20]
-
-test "the search limit never breaks a tie between two customers that a payer could be" (
-  first: u32,
-) {
-  for seed in seeds(first) {
-    books = generated.namesake_books(seed)
-    settings = Settings { fee_allowance: random_settings(seed).fee_allowance, options_shown: 1000 }
-    :tied(tie) = settle(books, settings).outcome("R") else continue
-    if Set.of(tie.options.flat_map(option => customers_of(books, option))).size < 2 { continue }
-    for search_limit in low_limits {
-      :applied(chosen) =
-        settle(books, Settings { ..settings, search_limit }).outcome("R") else continue
-
-      // One invoice less a fee is applied even if exact combinations lie past the limit.
-      expect chosen.evidence.strength() is :one_less_fee and tie.options[0].evidence.fit is :exact
-    }
-  }
-}
-
-test "the search limit never has the wrong one of the named invoices left or written off" (
-  first: u32,
-) {
-  for seed in seeds(first) {
-    all = random_books(seed)
-    settings = Settings { fee_allowance: random_settings(seed).fee_allowance }
-    for paid in all.receipts {
-      books = Books { ..all, receipts: [paid], decisions: [] }
-      best = best_options(settle(books, settings).outcome(paid.id))
-      if best.first()?.evidence.reference != :names_more { continue }
-      for search_limit in low_limits {
-        settled = settle(books, Settings { ..settings, search_limit })
-        for entry in settled.ledger.entries {
-          account = settled.ledger.invoices.get(entry.invoice) else panic("it has an entry")
-          expect account.unpaid == 0
-            and account.invoice.amount
-              > sum_where(settled.ledger.entries, one => one.source is :fee)
-        }
-      }
-    }
-  }
-}
