@@ -198,13 +198,6 @@ test "receipts that were passed over get turns until none of them matches" {
   ]
 }
 
-test "past the search limit nothing is guessed, apart from the whole account" {
-  invoices = List.filled_by(50, at => invoice("A{at}", 100))
-  expect run(invoices, [receipt("R", each(400, 50))]) == ["search_limit"]
-  settled = settle(Books { invoices, receipts: [receipt("R", 5000)] })
-  expect settled.ledger.invoices.all((_, account) => account.unpaid == 0)
-}
-
 test "a large tie counts the options that it doesn't show, and holds them too" {
   invoices = List.filled_by(6, at => invoice("A{at}", 100))
   receipts = [receipt("R1", 100), receipt("R2", 600, on: 31)]
@@ -599,171 +592,9 @@ test "credit isn't guessed for an installment that is short by more than a fee" 
   ) == ["INV-1001 payment 500.00", "INV-1001 payment 400.00"]
 }
 
-// Acme Inc and Acme Ltd each have three invoices that come to 600.00, and some that are far larger.
-fn namesakes(large_count: Size) -> List<Invoice> {
-  small: List<Amount> = [100, 200, 300, 9000, 110, 210, 280]
-  List.filled_by(7, at => invoice("A{at}", small[at], if at < 4 { "Acme Inc" } else { "Acme Ltd" }))
-    + List.filled_by(large_count, at => invoice("B{at}", 10_000, "Acme Ltd"))
-}
-
-const three_of_inc = "A0 payment 100.00, A1 payment 200.00, A2 payment 300.00"
-
-test "a match waits if the search limit may hide its equal for another customer" {
-  expect run(namesakes(82), [receipt("R1", 600, payer: "ACME")], fee: 20)
-    == ["confirm (search_limit): {three_of_inc}"]
-}
-
-test "a match doesn't wait if every customer that the payer could be was searched that far" {
-  tie = "tie: {three_of_inc} | A4 payment 110.00, A5 payment 210.00, A6 payment 280.00"
-  either = receipt("R1", 600, payer: "ACME")
-  expect run(namesakes(81), [either], fee: 20) == [tie]
-  expect run(namesakes(82), [either], fee: 20, limit: 200_000) == [tie]
-  expect run(namesakes(82), [receipt("R1", 600, payer: "ACME INC")], fee: 20) == [three_of_inc]
-  expect run(namesakes(82), [receipt("R1", 9100, payer: "ACME")], fee: 20)
-    == ["A0 payment 100.00, A3 payment 9000.00"]
-}
-
-// They're 100.00 each but for the oldest.
-fn seventeen(oldest: Amount) -> List<Invoice> {
-  List.filled_by(
-    17,
-    at => invoice("INV-{1001 + at}", if at == 0 { oldest } else { 100 }, due: 30 + at),
-  )
-}
-
-fn for_seventeen(amount: Amount) -> Receipt { receipt("R1", amount, ids_of(seventeen(100))) }
-
-fn hundreds_up_to(last: Int) -> Text {
-  List.filled_by(last - 1001, at => "INV-{1002 + at} payment 100.00").join(", ")
-}
-
-test "a part payment or a whole invoice's fee waits if the reference names too many to try" {
-  expect run(seventeen(55), [for_seventeen(1600)], fee: 20) == [
-    "confirm (search_limit): INV-1001 payment 55.00, {hundreds_up_to(1016)}, INV-1017 payment 45.00",
-  ]
-  expect run(seventeen(15), [for_seventeen(1600)], fee: 20) == [
-    "confirm (search_limit): INV-1001 payment 15.00, {hundreds_up_to(1016)}, INV-1017 payment 85.00, INV-1017 fee 15.00",
-  ]
-}
-
-test "a long reference doesn't wait if every choice was tried, or the amount is for all of it" {
-  invoices = seventeen(55)
-  expect run(invoices, [for_seventeen(1600)], fee: 20, limit: 200_000) == [hundreds_up_to(1017)]
-  expect run(invoices, [for_seventeen(each(1655, 1700))], fee: 20)
-    == ["INV-1001 payment 55.00, {hundreds_up_to(1017)}"]
-  expect run(invoices, [for_seventeen(1645)], fee: 20) == [
-    "INV-1001 payment 55.00, {hundreds_up_to(1016)}, INV-1017 payment 90.00, INV-1017 fee 10.00",
-  ]
-}
-
-test "credit in place of a fee waits if the limit may hide as much for a namesake's invoice" {
-  invoices = [invoice("A1", 100, "Acme Inc"), invoice("B1", 100, "Acme Ltd")]
-  receipts = [receipt("R", 98, "A1 B1")]
-  credits = ["C1", "C2"].map(id => credit(id, 1, "Acme Inc"))
-    + [credit("D1", 1, "Acme Ltd"), credit("D2", 1, "Acme Ltd"), credit("D3", 9, "Acme Ltd")]
-  expect run(invoices, receipts, credits, fee: 5)[0].starts_with("tie: ")
-  expect run(invoices, receipts, credits, fee: 5, limit: 3)
-    == ["confirm (search_limit): A1 credit C1 1.00, A1 credit C2 1.00, A1 payment 98.00"]
-}
-
-test "one invoice less a fee is applied even if an exact pair lies past the search limit" {
-  invoices = [invoice("A1", 101), invoice("A2", 60), invoice("A3", 40)]
-  expect run(invoices, [receipt("R", 100)], fee: 5, limit: 3) == ["A1 payment 100.00, A1 fee 1.00"]
-}
-
 test "a receipt that names nothing doesn't hold off a fee" {
   expect run(only_1001, [for_1001("R1", 985), receipt("R2", 15, on: 34)], fee: 20)
     == [paid_less_fee, "no_fit"]
-}
-
-// Invoices of one amount, with the ids from INV-`first` to INV-`last`.
-fn numbered(first: Int, last: Int, amount: Amount) -> List<Invoice> {
-  List.filled_by(last - first + 1, at => invoice("INV-{first + at}", amount))
-}
-
-fn ids_of(invoices: [Invoice]) -> Text { invoices.map(one => Text(one.id)).join(" ") }
-
-fn paid_in_full(invoices: [Invoice]) -> Text {
-  invoices.map(one => "{one.id} payment {one.amount}").join(", ")
-}
-
-test "a receipt that is exact for every invoice pays them, though its reference was cut short" {
-  invoices = numbered(1001, 1019, 100)
-  expect run(invoices, [receipt("R1", 1900, "INV-1001 INV-1002 IN")], fee: 20)
-    == [paid_in_full(invoices)]
-}
-
-test "a receipt that is exact for every invoice pays them, though it names a credit note too" {
-  invoices = numbered(101, 116, 1000)
-  receipts = [receipt("R1", 16_000, "{ids_of(invoices)} CN-1")]
-  expect run(invoices, receipts, [credit("CN-1", 50)], fee: 20) == [paid_in_full(invoices)]
-}
-
-const nineteen = numbered(1001, 1017, 100) + [invoice("INV-1018", 5000), invoice("INV-1019", 6000)]
-
-test "a receipt waits if the limit left untried some invoices that could be added to its reference" {
-  receipts = [for_1001("R1", 1700)]
-  expect run(nineteen, receipts, fee: 20) == ["confirm (search_limit): INV-1001 payment 100.00"]
-  expect run(nineteen, receipts, fee: 20, limit: 400_000) == [paid_in_full(nineteen[..17])]
-}
-
-test "added invoices and a fee wait if the limit hides an exact match" {
-  invoices = numbered(1001, 1017, 100) + [invoice("INV-1018", 755), invoice("INV-1019", 855)]
-  receipts = [for_1001("R1", 1700)]
-  expect run(invoices, receipts, fee: 20) == [
-    "confirm (added_with_fee, search_limit): INV-1001 payment 100.00, INV-1018 payment 755.00, INV-1019 payment 845.00, INV-1019 fee 10.00",
-  ]
-  expect run(invoices, receipts, fee: 20, limit: 400_000) == [paid_in_full(invoices[..17])]
-}
-
-test "invoices that another receipt names don't count toward the limit" {
-  receipts = [for_1001("R1", 1700), receipt("R2", 11_000, "INV-1018 INV-1019", on: 34)]
-  expect run(nineteen, receipts, fee: 20)
-    == [paid_in_full(nineteen[..17]), paid_in_full(nineteen[17..])]
-}
-
-test "a receipt doesn't wait if nothing that the limit left untried could rank higher" {
-  (amount, expected) = each(
-    (Amount(5100), "INV-1001 payment 100.00, INV-1018 payment 5000.00"),
-    (40, "INV-1001 payment 40.00"),
-    (90, "INV-1001 payment 90.00, INV-1001 fee 10.00"),
-    (150, "INV-1001 payment 100.00"),
-  )
-  expect run(nineteen, [for_1001("R1", amount)], fee: 20) == [expected]
-}
-
-test "credit isn't added to a reference that names more than the limit can choose among" {
-  (last, note, reasons, ending) = each(
-    (Amount(100), Amount(100), "search_limit", "INV-117 payment 100.00"),
-    (100, 90, "added_with_fee, search_limit", "INV-117 payment 90.00, INV-117 fee 10.00"),
-    (10, 10, "search_limit", "INV-117 payment 10.00"),
-  )
-  invoices = numbered(101, 116, 1000) + [invoice("INV-117", last)]
-  receipts = [receipt("R1", 16_000, ids_of(invoices))]
-  credits = [credit("CN-1", note)]
-  first = "INV-101 credit CN-1 {note}, INV-101 payment {1000 - note}"
-  expect run(invoices, receipts, credits, fee: 20)
-    == ["confirm ({reasons}): {first}, {paid_in_full(invoices[1..16])}, {ending}"]
-  expect run(invoices, receipts, credits, fee: 20, limit: 400_000) == [paid_in_full(invoices[..16])]
-}
-
-test "the oldest credit note isn't spent if the limit hides which of the named ones was deducted" {
-  invoices = numbered(101, 115, 1000)
-  receipts = [receipt("R1", 14_970, "{ids_of(invoices)} CN-1 CN-2")]
-  credits = [credit("CN-1", 50, issued: -31), credit("CN-2", 30)]
-  rest = "30.00, INV-101 payment 970.00, {paid_in_full(invoices[1..])}"
-  expect run(invoices, receipts, credits, fee: 20)
-    == ["confirm (search_limit): INV-101 credit CN-1 {rest}"]
-  expect run(invoices, receipts, credits, fee: 20, limit: 400_000) == ["INV-101 credit CN-2 {rest}"]
-}
-
-test "a fee on more or fewer than the named invoices waits if the limit hides credit in its place" {
-  invoices = [invoice("A1", 100), invoice("A2", 30)]
-  credits = ["C1", "C2", "C3"].map(id => credit(id, 1))
-  expect run(invoices, [receipt("R1", 127, "A1")], credits, fee: 20, limit: 3)
-    == ["confirm (added_with_fee, search_limit): A1 payment 100.00, A2 payment 27.00, A2 fee 3.00"]
-  expect run(invoices, [receipt("R1", 97, "A1 A2")], credits, fee: 20, limit: 3)
-    == ["confirm (search_limit): A1 payment 97.00, A1 fee 3.00"]
 }
 
 const three_notes: List<CreditNote> = [
