@@ -409,8 +409,9 @@ fn is_named_later(books: Books, paid: Receipt, option: Allocation) -> Bool {
   )
 }
 
-fn expect_decisions_to_apply(books: Books, seed: Int) {
-  settings = random_settings(seed)
+// Decides on each option that is shown, and returns how many left their fee to a later receipt.
+fn expect_decisions_to_apply(books: Books, settings: Settings) -> Int {
+  var fees_left = 0
   settled = settle(books, settings)
   for paid in books.receipts {
     others = books.decisions.filter(one => one.receipt != paid.id)
@@ -420,6 +421,7 @@ fn expect_decisions_to_apply(books: Books, seed: Int) {
       own = decided.ledger.entries.filter(entry => entry.receipt == paid.id)
       if decided.outcome(paid.id) is :applied(chosen) and chosen.evidence.fit is :rest_to_come {
         // A later receipt could pay the fee, so only that is left out.
+        fees_left += 1
         expect option.evidence.fit is :less_fee and is_named_later(books, paid, option)
         expect own.all(entry => ids_in(option).has(entry.invoice) and entry.source != :fee)
         for Entry { source, .. } in option.entries.filter(entry => entry.source != :fee) {
@@ -431,21 +433,33 @@ fn expect_decisions_to_apply(books: Books, seed: Int) {
       }
     }
   }
+
+  fees_left
 }
 
 test "the decision for an option that is shown applies just that option" (first: u32) {
   has_rest_to_come = each(false, true)
   for seed in seeds(first) {
     books = if has_rest_to_come { generated.muddled_rest_books(seed) } else { random_books(seed) }
-    expect_decisions_to_apply(books, seed)
+    _ = expect_decisions_to_apply(books, random_settings(seed))
   }
 }
 
-// Few books have such an option, and one of these does.
+// Few generated books have such an option.
 test "the decision for an option whose fee a later receipt could pay leaves out just that fee" {
-  for seed in seeds(3_887_320_759) {
-    expect_decisions_to_apply(generated.muddled_rest_books(seed), seed)
+  caps = [Cap { kind: :invoice, id: "A0", amount: 49 }]
+  books = Books {
+    invoices: [invoice("A0", 50, due: 0), invoice("A1", 50, due: 0), invoice("A2", 70)],
+    receipts: [
+      receipt("R1", 105, "A1 A2 A0 C0"),
+      receipt("R2", 35, on: 36),
+      receipt("R3", 65, "A2 A1 A0 C0", on: 36),
+    ],
+    credits: [credit("C0", 15)],
+    decisions: [Decision { receipt: "R2", invoices: ["A0"], credits: ["C0"], caps }],
   }
+
+  expect expect_decisions_to_apply(books, Settings { fee_allowance: 15, options_shown: 2 }) == 1
 }
 
 fn is_recognized(books: Books, paid: Receipt) -> Bool {
