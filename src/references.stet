@@ -59,58 +59,70 @@ pub data Mention {
 
 // `is_own` says whether a document is the payer's.
 pub fn Ids.mentions(self, reference: Str, is_own: fn(Size) -> Bool) -> List<Mention> {
-  var text = Reference.new(reference), found = List<Mention>(), at = 0
-  while at < text.texts.size {
-    if @likeliest(text, at, is_own) is some(mention) {
+  var scan = Scan.new(reference), found = List<Mention>(), at = 0
+  while at < scan.texts.size {
+    if @mention_at(scan, at, is_own) is some(mention) {
       at = mention.end
-      if text.figure_joined_to(mention.start, at) is some(size) {
-        for later in at + 1..at + size { text.continues_figure[later] = true }
-      }
-
+      scan.mark_figure_after(mention)
       found.push(mention)
     } else {
       at += 1
     }
   }
 
-  without_chance_ones(found, text.phrase.words)
+  without_chance_ones(found, scan.phrase.words)
 }
 
-type Reference { phrase: Phrase, texts: List<Text>, continues_figure: List<Bool> }
+// A reference that is being read. `continues_figure` marks the later words of each date or amount.
+type Scan { phrase: Phrase, texts: List<Text>, continues_figure: List<Bool> }
 
-fn Reference.new(reference: Str) -> Reference {
+fn Scan.new(reference: Str) -> Scan {
   phrase = words.with_gaps(reference)
-  Reference {
+  Scan {
     phrase,
     texts: phrase.words.map(word => word.text),
     continues_figure: figures.continuations(phrase.words),
   }
 }
 
-fn Reference.mention(self, start: Size, end: Size, take documents: List<Size>) -> Mention {
+fn Scan.mention(self, start: Size, end: Size, take documents: List<Size>) -> Mention {
   is_year = end == start + 1 and figures.ends_with_month_and_year(@texts[..end])
   Mention { start, end, documents, has_letters: @has_letters(start, end), is_year }
 }
 
-fn Reference.has_letters(self, start: Size, end: Size) -> Bool {
+fn Scan.has_letters(self, start: Size, end: Size) -> Bool {
   not @texts[start..end].all(word => words.is_number(word))
 }
 
 // Counts the words of a date or an amount that a hyphen or a comma joins to an id with letters. The
 // id's own digits keep it from being recognized otherwise, as in INV-2031-2027-01-07.
-fn Reference.figure_joined_to(self, start: Size, end: Size) -> Size? {
+fn Scan.figure_joined_to(self, start: Size, end: Size) -> Size? {
   is_joined = @phrase.gap_before(end) is "-" | "," and @has_letters(start, end)
   if is_joined { figures.leading_size(@phrase.words[end..]) } else { none }
 }
 
+// A figure that is joined to an id only shows once the id's end is known. It's marked then, so that
+// the rest of the scan takes no id from inside it, such as INV-2027 in INV-2031-2027-01-07.
+fn Scan.mark_figure_after(edit self, mention: Mention) {
+  size = @figure_joined_to(mention.start, mention.end) else return
+  for at in mention.end + 1..mention.end + size { @continues_figure[at] = true }
+}
+
 // An id may have a whole date or amount in it, but can't begin or end inside one.
-fn Reference.cuts_a_figure(self, start: Size, end: Size) -> Bool {
+fn Scan.cuts_a_figure(self, start: Size, end: Size) -> Bool {
   @continues_figure[start] or @continues_figure.get(end) == true
 }
 
-// An id as it's written goes first, unless the same words also read as the payer's own document.
-fn Ids.likeliest(self, text: Reference, at: Size, is_own: fn(Size) -> Bool) -> Mention? {
-  tried = [@longest_id(text, at), @own_number(text, at, is_own), @respaced_id(text, at)]
+// The reference has the id's words at `start`, and this says whether it has the id's gaps too.
+fn Scan.has_as_written(self, id: Phrase, start: Size) -> Bool {
+  @phrase.gap_before(start).ends_with(id.gap_before(0))
+    and every at in 1..id.words.size { @phrase.gap_before(start + at) == id.gap_before(at) }
+    and @phrase.gap_before(start + id.words.size).starts_with(id.tail)
+}
+
+// An id with the same words goes first, unless those also read as the payer's own document.
+fn Ids.mention_at(self, scan: Scan, at: Size, is_own: fn(Size) -> Bool) -> Mention? {
+  tried = [@longest_id(scan, at), @own_number(scan, at, is_own), @respaced_id(scan, at)]
   readings = tried.filter_map(reading => reading)
   first = try readings.first()
   own = readings.first_where(
@@ -119,63 +131,62 @@ fn Ids.likeliest(self, text: Reference, at: Size, is_own: fn(Size) -> Bool) -> M
   own else first
 }
 
-// Once an id is there just as it's written, with a space after it, a longer one has to be as it's
-// written too. So "INV-1001 A/C" doesn't name INV-1001A.
-fn Ids.longest_id(self, text: Reference, start: Size) -> Mention? {
-  var longest: Mention? = none, is_complete = false
-  for end in start + 1..min(start + @most_words, text.texts.size) + 1 {
-    alike = @by_words.get(text.texts[start..end]) else continue
+// The reference has the same words as the ids of these documents, up to `end`.
+type Candidate { end: Size, documents: [Size] }
 
-    // An id as it's written may only seem to end inside a figure, as in INV-1001,07-01-2027.
-    is_cut = text.cuts_a_figure(start, end)
-    if is_cut and (text.continues_figure[start] or text.figure_joined_to(start, end) is none) {
-      continue
-    }
-
-    if longest is some(shorter)
-        and shorter.documents.any(
-          position => starts_with_space(@gap_after(position, text, start))
-        ) {
-      is_complete = true
-    }
-
-    documents = if is_complete or is_cut {
-      alike.filter(position => @gap_after(position, text, start) is not none)
+// Finds the longest id whose words begin at `start`. Its gaps may differ, except in two cases:
+// - It seems to end inside a figure, as INV-1001 does in INV-1001,07-01-2027.
+// - A shorter id is there just as it's written, with a space after it. So "INV-1001 A/C" doesn't
+//   name INV-1001A.
+fn Ids.longest_id(self, scan: Scan, start: Size) -> Mention? {
+  candidates = @candidates(scan, start)
+  for at, Candidate { end, documents } in reverse candidates {
+    must_be_as_written = scan.cuts_a_figure(start, end)
+      or candidates[..at].any(shorter => @is_whole_before_space(shorter, scan, start))
+    fitting = if must_be_as_written {
+      documents.filter(position => scan.has_as_written(@id(position), start))
     } else {
-      @with_same_commas(alike, text, start, end)
+      @with_same_commas(documents, scan, start, end)
     }
 
-    if not documents.is_empty() { longest = text.mention(start, end, documents) }
+    if not fitting.is_empty() { return scan.mention(start, end, fitting) }
   }
 
-  longest
+  none
+}
+
+// Returns the ids whose words begin at `start`, shortest first. None begins inside a figure, and
+// one only seems to end inside a figure if a whole one is joined to its end.
+fn Ids.candidates(self, scan: Scan, start: Size) -> List<Candidate> {
+  if scan.continues_figure[start] { return [] }
+
+  var found = List<Candidate>()
+  for end in start + 1..min(start + @most_words, scan.texts.size) + 1 {
+    documents = @by_words.get(scan.texts[start..end]) else continue
+    if not scan.cuts_a_figure(start, end) or scan.figure_joined_to(start, end) is not none {
+      found.push(Candidate { end, documents })
+    }
+  }
+
+  found
+}
+
+// Says whether the reference has one of the ids just as it's written, with a space after it.
+fn Ids.is_whole_before_space(self, candidate: Candidate, scan: Scan, start: Size) -> Bool {
+  candidate.documents.any(position => {
+    id = @id(position)
+    scan.has_as_written(id, start)
+      and scan.phrase.gap_before(candidate.end)[id.tail.size..].chars.first()?.is_space() == true
+  })
 }
 
 fn Ids.id(self, position: Size) -> Phrase {
   words.with_gaps(@as_written.get(position) else panic("each position has an id"))
 }
 
-// The reference has the words of the document's id at `start`. If it has the id just as it's
-// written, this returns the gap that follows.
-fn Ids.gap_after(self, position: Size, text: Reference, start: Size) -> Text? {
-  id = @id(position)
-  is_as_written = text.phrase.gap_before(start).ends_with(id.gap_before(0))
-    and every at in 1..id.words.size { text.phrase.gap_before(start + at) == id.gap_before(at) }
-  if not is_as_written { return none }
-  Text(try text.phrase.gap_before(start + id.words.size).strip_prefix(id.tail))
-}
-
-fn starts_with_space(gap: Str?) -> Bool { gap?.chars.first()?.is_space() == true }
-
 // Returns the documents whose ids have each comma that the reference has between these words.
-fn Ids.with_same_commas(
-  self,
-  documents: [Size],
-  text: Reference,
-  start: Size,
-  end: Size,
-) -> List<Size> {
-  crossed = find_commas(text.phrase.words[start..end])
+fn Ids.with_same_commas(self, documents: [Size], scan: Scan, start: Size, end: Size) -> List<Size> {
+  crossed = find_commas(scan.phrase.words[start..end])
   documents.filter(position => crossed.all(at => find_commas(@id(position).words).has(at)))
 }
 
@@ -191,21 +202,21 @@ fn find_commas(text: [Word]) -> List<Int> {
 }
 
 // A number alone could be anything, so it only names one of the payer's own invoices.
-fn Ids.own_number(self, text: Reference, at: Size, is_own: fn(Size) -> Bool) -> Mention? {
-  if text.cuts_a_figure(at, at + 1) { return none }
-  documents = (try @invoices_by_number.get(text.texts[at])).filter(position => is_own(position))
-  if documents.is_empty() { none } else { text.mention(at, at + 1, documents) }
+fn Ids.own_number(self, scan: Scan, at: Size, is_own: fn(Size) -> Bool) -> Mention? {
+  if scan.cuts_a_figure(at, at + 1) { return none }
+  documents = (try @invoices_by_number.get(scan.texts[at])).filter(position => is_own(position))
+  if documents.is_empty() { none } else { scan.mention(at, at + 1, documents) }
 }
 
 // Finds the longest id that has lost or gained gaps, as INV-2026-001 has in INV2026001. The digits
 // of a date or an amount are never joined up.
-fn Ids.respaced_id(self, text: Reference, start: Size) -> Mention? {
+fn Ids.respaced_id(self, scan: Scan, start: Size) -> Mention? {
   var longest: Mention? = none, spelling = ""
-  for end in start + 1..text.texts.size + 1 {
-    spelling.add(text.texts[end - 1])
-    if spelling.size > @longest_spelling or text.cuts_a_figure(start, end) { break }
-    documents = @with_same_commas(@by_spelling.get(spelling) else continue, text, start, end)
-    if not documents.is_empty() { longest = text.mention(start, end, documents) }
+  for end in start + 1..scan.texts.size + 1 {
+    spelling.add(scan.texts[end - 1])
+    if spelling.size > @longest_spelling or scan.cuts_a_figure(start, end) { break }
+    documents = @with_same_commas(@by_spelling.get(spelling) else continue, scan, start, end)
+    if not documents.is_empty() { longest = scan.mention(start, end, documents) }
   }
 
   longest
