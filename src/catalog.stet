@@ -8,7 +8,7 @@ import ./payers
 import ./records {
   Amount, Balance, Books, CreditNote, Decision, DocumentKind, Entry, Invoice, Money, Receipt,
 }
-import ./references
+import ./references { Reading }
 
 // An invoice or a credit note. A credit note is due on the day that it's issued.
 pub data Document { kind: DocumentKind, id: Text, customer: Text, issued: Date, due: Date }
@@ -311,17 +311,9 @@ fn Catalog.clues(self, receipt: Receipt) -> Clues {
     return Clues { customers, only_listed_for, named, is_decided: true }
   }
 
-  var mentions =
-    @ids.mentions(receipt.reference, index => customers.has(@documents[index].customer))
-  spells_an_invoice = mentions.any(
-    mention => mention.has_letters
-      and @belonging_to(mention.documents, customers)
-        .any(index => @documents[index].kind is :invoice)
-  )
-
-  // A payer who writes one id with its letters would hardly leave them off another.
-  if spells_an_invoice { mentions.retain(mention => not mention.is_year) }
-  var named = mentions.flat_map(mention => @likeliest(mention.documents, customers))
+  Reading { mentions, spells_an_invoice } =
+    @ids.read(receipt.reference, index => customers.has(@documents[index].customer))
+  var named = mentions.flat_map(alike => @likeliest(alike, customers))
   named.sort()
   named.dedup()
   Clues { customers, only_listed_for, named, spells_an_invoice }

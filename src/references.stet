@@ -17,15 +17,17 @@ pub type Ids {
   by_words: Map<List<Text>, List<Size>> = Map(),
   by_spelling: Map<Text, List<Size>> = Map(),  // The key is the words with nothing between them.
   invoices_by_number: Map<Text, List<Size>> = Map(),
-  as_written: Map<Size, Text> = Map(),  // The key is a position.
+  as_written: Map<Size, WrittenId> = Map(),  // The key is a position.
   most_words: Size = 0,
   longest_spelling: Size = 0,
 }
 
+type WrittenId { kind: DocumentKind, id: Text }
+
 pub fn Ids.new() -> Ids { Ids {} }
 
 pub fn Ids.add(edit self, kind: DocumentKind, id: Str, position: Size) {
-  @as_written[position] = id.trim()
+  @as_written[position] = WrittenId { kind, id: id.trim() }
   id_words = words.split(id)
   @by_words.get_or_insert(id_words, []).push(position)
   @most_words = max(@most_words, id_words.size)
@@ -48,18 +50,38 @@ fn bare_number(id_words: [Text]) -> Text? {
   if is_bare and not words.is_number(id_words[0]) { number } else { none }
 }
 
-// The words from `start` up to `end` read as the id of each of the documents.
-pub data Mention {
-  start: Size,
-  end: Size,
-  documents: List<Size>,
-  has_letters: Bool,
-  is_year: Bool,  // It's a number alone that follows a month's name, and could be its year.
+// What a reference names. Each mention has the positions of the documents whose ids it reads as.
+pub data Reading {
+  mentions: List<List<Size>>,
+  spells_an_invoice: Bool,  // It names one of the payer's invoices by more than a number.
 }
 
 // `is_own` says whether a document is the payer's.
-pub fn Ids.mentions(self, reference: Str, is_own: fn(Size) -> Bool) -> List<Mention> {
-  var scan = Scan.new(reference), found = List<Mention>(), at = 0
+pub fn Ids.read(self, reference: Str, is_own: fn(Size) -> Bool) -> Reading {
+  var scan = Scan.new(reference)
+  var mentions = without_chance_ones(@mentions(edit scan, is_own), scan.phrase.words)
+  spells_an_invoice = mentions.any(
+    mention => scan.has_letters(mention.start, mention.end)
+      and mention.documents.any(
+        position => is_own(position) and @written(position).kind is :invoice
+      )
+  )
+
+  if spells_an_invoice { mentions.retain(mention => not scan.could_be_year(mention)) }
+  Reading { mentions: mentions.map(mention => mention.documents), spells_an_invoice }
+}
+
+// A payer who writes one id with its letters would hardly leave them off another. So beside such an
+// id, a number alone names nothing if it could be the year after a month's name.
+fn Scan.could_be_year(self, mention: Mention) -> Bool {
+  mention.end == mention.start + 1 and figures.ends_with_month_and_year(@texts[..mention.end])
+}
+
+// The words from `start` up to `end` read as the id of each of the documents.
+type Mention { start: Size, end: Size, documents: List<Size> }
+
+fn Ids.mentions(self, edit scan: Scan, is_own: fn(Size) -> Bool) -> List<Mention> {
+  var found = List<Mention>(), at = 0
   while at < scan.texts.size {
     if @mention_at(scan, at, is_own) is some(mention) {
       at = mention.end
@@ -70,7 +92,7 @@ pub fn Ids.mentions(self, reference: Str, is_own: fn(Size) -> Bool) -> List<Ment
     }
   }
 
-  without_chance_ones(found, scan.phrase.words)
+  found
 }
 
 // A reference that is being read. `continues_figure` marks the later words of each date or amount.
@@ -83,11 +105,6 @@ fn Scan.new(reference: Str) -> Scan {
     texts: phrase.words.map(word => word.text),
     continues_figure: figures.continuations(phrase.words),
   }
-}
-
-fn Scan.mention(self, start: Size, end: Size, take documents: List<Size>) -> Mention {
-  is_year = end == start + 1 and figures.ends_with_month_and_year(@texts[..end])
-  Mention { start, end, documents, has_letters: @has_letters(start, end), is_year }
 }
 
 fn Scan.has_letters(self, start: Size, end: Size) -> Bool {
@@ -149,7 +166,7 @@ fn Ids.longest_id(self, scan: Scan, start: Size) -> Mention? {
       @with_same_commas(documents, scan, start, end)
     }
 
-    if not fitting.is_empty() { return scan.mention(start, end, fitting) }
+    if not fitting.is_empty() { return Mention { start, end, documents: fitting } }
   }
 
   none
@@ -180,9 +197,11 @@ fn Ids.is_whole_before_space(self, candidate: Candidate, scan: Scan, start: Size
   })
 }
 
-fn Ids.id(self, position: Size) -> Phrase {
-  words.with_gaps(@as_written.get(position) else panic("each position has an id"))
+fn Ids.written(self, position: Size) -> read WrittenId {
+  @as_written.get(position) else panic("each position has an id")
 }
+
+fn Ids.id(self, position: Size) -> Phrase { words.with_gaps(@written(position).id) }
 
 // Returns the documents whose ids have each comma that the reference has between these words.
 fn Ids.with_same_commas(self, documents: [Size], scan: Scan, start: Size, end: Size) -> List<Size> {
@@ -205,7 +224,7 @@ fn find_commas(text: [Word]) -> List<Int> {
 fn Ids.own_number(self, scan: Scan, at: Size, is_own: fn(Size) -> Bool) -> Mention? {
   if scan.cuts_a_figure(at, at + 1) { return none }
   documents = (try @invoices_by_number.get(scan.texts[at])).filter(position => is_own(position))
-  if documents.is_empty() { none } else { scan.mention(at, at + 1, documents) }
+  if documents.is_empty() { none } else { Mention { start: at, end: at + 1, documents } }
 }
 
 // Finds the longest id that has lost or gained gaps, as INV-2026-001 has in INV2026001. The digits
@@ -216,7 +235,7 @@ fn Ids.respaced_id(self, scan: Scan, start: Size) -> Mention? {
     spelling.add(scan.texts[end - 1])
     if spelling.size > @longest_spelling or scan.cuts_a_figure(start, end) { break }
     documents = @with_same_commas(@by_spelling.get(spelling) else continue, scan, start, end)
-    if not documents.is_empty() { longest = scan.mention(start, end, documents) }
+    if not documents.is_empty() { longest = Mention { start, end, documents } }
   }
 
   longest
