@@ -6,12 +6,15 @@ import ./fee_rules { could_pay }
 import ./ledger { cents_from }
 import ./payers
 import ./records {
-  Amount, Balance, Books, CreditNote, Decision, DocumentKind, Entry, Invoice, Money, Receipt,
+  Amount, Balance, Books, CreditNote, Decision, DocumentKey, DocumentKind, Entry, Invoice, Money,
+  Receipt,
 }
 import ./references { Reading }
 
 // An invoice or a credit note. A credit note is due on the day that it's issued.
 pub data Document { kind: DocumentKind, id: Text, customer: Text, issued: Date, due: Date }
+
+pub fn Document.key(self) -> DocumentKey { (@kind, @id) }
 
 // A position in `Catalog.documents`.
 pub type DocumentIndex = Size
@@ -32,8 +35,8 @@ pub data Installment { receipt: Text, amount: Balance }
 // A receipt that names several invoices, and so could bring the rest of one along with the others.
 pub data RestCandidate { receipt: Text, date: Date }
 
-// A decision's receipt, and the kind and id of one of its documents.
-type CapKey = (Text, DocumentKind, Text)
+// A decision's receipt, and one of its documents.
+type CapKey = (Text, DocumentKey)
 
 pub type Catalog {
   pub readonly documents: List<Frozen<Document>>,  // These are in order of due date.
@@ -100,7 +103,7 @@ pub fn Catalog.new(books: Books) -> Catalog {
 
   for index, document in documents {
     catalog.by_customer.get_or_insert(document.customer, []).push(index)
-    catalog.ids.add(document.kind, document.id, index)
+    catalog.ids.add(document.key(), index)
   }
 
   catalog.decided = list_decided(documents, books.decisions)
@@ -159,15 +162,15 @@ fn list_decided(
     result.has(id) == decisions.any(decision => decision.receipt == id)
   }
 
-  var by_id = Map<(DocumentKind, Text), DocumentIndex>()
-  for index, document in documents { by_id[(document.kind, document.id)] = index }
+  var by_key = Map<DocumentKey, DocumentIndex>()
+  for index, document in documents { by_key[document.key()] = index }
 
   var decided = Map<Text, List<DocumentIndex>>()
   for decision in decisions {
     keys = decision.invoices.map(id => (DocumentKind.invoice, id))
       + decision.credits.map(id => (DocumentKind.credit, id))
     decided[decision.receipt] =
-      keys.map(key => by_id.get(key) else panic("a decision's documents exist"))
+      keys.map(key => by_key.get(key) else panic("a decision's documents exist"))
   }
 
   decided
@@ -176,7 +179,7 @@ fn list_decided(
 fn list_caps(decisions: [Decision]) -> Map<CapKey, Amount> {
   var caps = Map<CapKey, Amount>()
   for decision in decisions {
-    for cap in decision.caps { caps[(decision.receipt, cap.kind, cap.id)] = cap.amount }
+    for cap in decision.caps { caps[(decision.receipt, cap.key())] = cap.amount }
   }
 
   caps
@@ -295,7 +298,7 @@ pub fn Catalog.rest_candidates_after(self, invoice: Str, date: Date) -> [RestCan
 
 // Returns the amount that the receipt's decision gives for the document, if it gives one.
 pub fn Catalog.cap(self, receipt_id: Str, document: Document) -> Amount? {
-  @caps.get((receipt_id, document.kind, document.id))
+  @caps.get((receipt_id, document.key()))
 }
 
 pub fn Catalog.clues_of(self, receipt_id: Str) -> read Clues {

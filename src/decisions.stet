@@ -1,6 +1,6 @@
 // Checks the decisions by which a person resolves ties and overrules the matcher.
 import ./ledger { Ledger }
-import ./records { Amount, Decision, DocumentKind }
+import ./records { Amount, Decision, DocumentKey }
 
 pub table Problem   | phrase: Str {
   unknown_receipt   | "is for a receipt that doesn't exist"
@@ -42,7 +42,7 @@ fn problem_with(decision: Decision, ledger: Ledger) -> Problem? {
   receipt = ledger.receipts.get(decision.receipt) else return :unknown_receipt
   if has_repeat(decision.invoices) or has_repeat(decision.credits) { return :repeated_document }
 
-  var customers = Set<Text>(), amounts = Map<(DocumentKind, Text), Amount>()
+  var customers = Set<Text>(), amounts = Map<DocumentKey, Amount>()
   for id in decision.invoices {
     account = ledger.invoices.get(id) else return :unknown_invoice
     customers.add(account.invoice.customer)
@@ -58,9 +58,9 @@ fn problem_with(decision: Decision, ledger: Ledger) -> Problem? {
     amounts[(:credit, id)] = account.credit.amount
   }
 
-  if has_repeat(decision.caps.map(cap => (cap.kind, cap.id))) { return :repeated_document }
+  if has_repeat(decision.caps.map(cap => cap.key())) { return :repeated_document }
   for cap in decision.caps {
-    own_amount = amounts.get((cap.kind, cap.id)) else return :stray_amount
+    own_amount = amounts.get(cap.key()) else return :stray_amount
     if cap.amount > own_amount { return :amount_too_large }
   }
 

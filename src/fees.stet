@@ -92,7 +92,7 @@ fn Search.credit_for_fee(self, short_by_fee: [List<OpenItem>], support: Evidence
   }
 
   reference: Reference = if support.reference is :names_none { :names_none } else { :names_part }
-  var best = Shortlist.new(:payer_only, @settings.options_shown), offered = Set<ItemIds>()
+  var best = Shortlist.new(:payer_only, @settings.options_shown), offered = Set<List<DocumentKey>>()
 
   // A tie can have thousands of options, but those with the same gap need only one search.
   groups = @group_by_gap(short_by_fee)
@@ -117,7 +117,7 @@ fn Search.credit_for_fee(self, short_by_fee: [List<OpenItem>], support: Evidence
         // Choices that already have a credit note each can be completed with each other's.
         exact = items + copy credits
         prove if must_find { allocation.go_together(exact) }
-        if offered.add(exact.map(item => (item.is_invoice(), item.document.id)).sorted()) {
+        if offered.add(sorted_keys(exact)) {
           @offer(edit best, exact, reference, support.guesses + credits.size)
         }
       }
@@ -127,8 +127,11 @@ fn Search.credit_for_fee(self, short_by_fee: [List<OpenItem>], support: Evidence
   if best.options.is_empty() { none } else { best }
 }
 
-// Whether each item is an invoice, and its id, in sorted order.
-type ItemIds = List<(Bool, Text)>
+fn sorted_keys(items: [OpenItem]) -> List<DocumentKey> {
+  var keys = items.map(item => item.document.key())
+  keys.sort_by(key => (Int(key.0), key.1[..]))
+  keys
+}
 
 // What a choice of items lacks, and the credit notes that it has used already.
 type Gap { customer: Text, fee: Money, used_credits: List<Text> }

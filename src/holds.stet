@@ -2,10 +2,8 @@
 // choose any of the allocations that they're shown.
 import ./allocation
 import ./ledger { Ledger, cents_taken }
-import ./outcome { Rival }
-import ./records { DocumentKind, Entry, Money }
-
-pub type DocumentKey = (DocumentKind, Text)
+import ./outcome { Rival, totals_taken }
+import ./records { DocumentKey, Entry, Money }
 
 // The most that one receipt could take from each document, whichever of its options is chosen.
 pub type Demands { amounts: Map<DocumentKey, Money> = Map() }
@@ -27,17 +25,7 @@ pub fn Demands.new() -> Demands { Demands {} }
 pub fn Demands.add_option(edit self, entries: [Entry]) {
   claim @cover(entries) and every key: DocumentKey { (old self).cents(key) <= @cents(key) }
 
-  var taken = Map<DocumentKey, Money>()
-  for at, entry in entries {
-    invariant every key: DocumentKey {
-      (taken.get(key)?.units else 0) == cents_taken(entries[..at], key.0, key.1)
-    }
-
-    taken.get_or_insert((:invoice, entry.invoice), 0) += entry.amount
-    if entry.source is :credit(id) { taken.get_or_insert((:credit, id), 0) += entry.amount }
-  }
-
-  @include(Demands { amounts: taken })
+  @include(Demands { amounts: totals_taken(entries) })
 }
 
 // Makes room for the options of `other` too.

@@ -3,7 +3,7 @@ import ./allocation
 import ./catalog { Catalog }
 import ./ledger { Ledger }
 import ./outcome { totals_taken }
-import ./records { Amount, Books, Cap, Decision, DocumentKind, Receipt }
+import ./records { Amount, Books, Cap, Decision, DocumentKey, DocumentKind, Receipt }
 
 // Returns the books as the search sees them. A posted receipt is only there if its decision can
 // apply more of it, and then it has the amount that remains. The decisions have to be valid.
@@ -87,12 +87,12 @@ fn left_to_follow(decision: Decision, ledger: Ledger) -> Decision? {
   if account.opening == 0 { return none }
 
   posted = totals_taken(account.posted_entries())
-  var caps = List<Cap>(), used_up = Set<(DocumentKind, Text)>()
+  var caps = List<Cap>(), used_up = Set<DocumentKey>()
   for cap in decision.caps {
-    if Amount.of(cap.amount - (posted.get((cap.kind, cap.id)) else 0)) is some(amount) {
+    if Amount.of(cap.amount - (posted.get(cap.key()) else 0)) is some(amount) {
       caps.push(Cap { ..cap, amount })
     } else {
-      used_up.add((cap.kind, cap.id))
+      used_up.add(cap.key())
     }
   }
 
@@ -104,7 +104,7 @@ fn left_to_follow(decision: Decision, ledger: Ledger) -> Decision? {
 fn still_open(
   kind: DocumentKind,
   ids: [Text],
-  used_up: Set<(DocumentKind, Text)>,
+  used_up: Set<DocumentKey>,
   ledger: Ledger,
 ) -> List<Text> {
   ids.filter(id => not used_up.has((kind, id)) and allocation.balance(ledger, kind, id) > 0)

@@ -6,7 +6,7 @@ import ./generated { misnamed_books, random_books, random_settings, seeds, unlim
 import ./lookups { best_options, customers_of, sum_where }
 import ./model { Paper }
 import ./outcome { Allocation, totals_taken }
-import ./records { Amount, Books, DocumentKind, Invoice, Money, Receipt, Settings }
+import ./records { Amount, Books, DocumentKey, DocumentKind, Invoice, Money, Receipt, Settings }
 import ./samples { credit, invoice, receipt }
 
 // Invoices of one amount, with the ids from INV-`first` to INV-`last`.
@@ -188,11 +188,7 @@ test "a fee on more or fewer than the named invoices waits if the limit hides cr
 
 // Returns what the books' one receipt takes from each document, which is nothing unless it's
 // applied.
-fn taken(
-  books: Books,
-  fee_allowance: Money,
-  search_limit: Size,
-) -> Map<(DocumentKind, Text), Money> {
+fn taken(books: Books, fee_allowance: Money, search_limit: Size) -> Map<DocumentKey, Money> {
   totals_taken(settle(books, Settings { fee_allowance, search_limit }).ledger.entries)
 }
 

@@ -1,6 +1,7 @@
 // What can become of a receipt.
 import ./evidence { Evidence }
-import ./records { Cap, Decision, DocumentKind, Entry, Money }
+import ./ledger { cents_taken }
+import ./records { Cap, Decision, DocumentKey, DocumentKind, Entry, Money }
 
 pub data Allocation {
   entries: List<Entry>,
@@ -27,9 +28,17 @@ pub fn Allocation.decision(self) -> Decision {
 }
 
 // Returns how much the entries take from each document, in the order that they first do.
-pub fn totals_taken(entries: [Entry]) -> Map<(DocumentKind, Text), Money> {
-  var totals = Map<(DocumentKind, Text), Money>()
-  for entry in entries {
+pub fn totals_taken(entries: [Entry]) -> Map<DocumentKey, Money> {
+  claim every key: DocumentKey {
+    (result.get(key)?.units else 0) == cents_taken(entries, key.0, key.1)
+  }
+
+  var totals = Map<DocumentKey, Money>()
+  for at, entry in entries {
+    invariant every key: DocumentKey {
+      (totals.get(key)?.units else 0) == cents_taken(entries[..at], key.0, key.1)
+    }
+
     totals.get_or_insert((:invoice, entry.invoice), 0) += entry.amount
     if entry.source is :credit(id) { totals.get_or_insert((:credit, id), 0) += entry.amount }
   }

@@ -43,6 +43,8 @@ pub data Decision {
 // than that were open, so an invoice's covers payment, credit and fee together.
 pub data Cap { kind: DocumentKind, id: Text, amount: Amount }
 
+pub fn Cap.key(self) -> DocumentKey { (@kind, @id) }
+
 // What reduces an invoice: the receipt's money, a fee that the bank took from it, or a credit note.
 pub type Source = payment | fee | credit(Text)
 
@@ -74,6 +76,9 @@ pub table DocumentKind | noun: Str {
   invoice              | "invoice"
   credit               | "credit note"
 }
+
+// Ids are only unique within one kind of record, so it takes both to say which document is meant.
+pub type DocumentKey = (DocumentKind, Text)
 
 pub type OptionCount = Int where it >= 2, "must be at least 2"
 

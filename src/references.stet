@@ -1,6 +1,6 @@
 // Finds the ids in a receipt's reference, among whatever else the payer and the bank wrote.
 import ./figures
-import ./records { DocumentKind }
+import ./records { DocumentKey }
 import ./words { Phrase, Word }
 
 // Shorter numbers turn up in references by chance, as days, months and "1 of 2".
@@ -17,17 +17,16 @@ pub type Ids {
   by_words: Map<List<Text>, List<Size>> = Map(),
   by_spelling: Map<Text, List<Size>> = Map(),  // The key is the words with nothing between them.
   invoices_by_number: Map<Text, List<Size>> = Map(),
-  as_written: Map<Size, WrittenId> = Map(),  // The key is a position.
+  as_written: Map<Size, DocumentKey> = Map(),  // The key is a position.
   most_words: Size = 0,
   longest_spelling: Size = 0,
 }
 
-type WrittenId { kind: DocumentKind, id: Text }
-
 pub fn Ids.new() -> Ids { Ids {} }
 
-pub fn Ids.add(edit self, kind: DocumentKind, id: Str, position: Size) {
-  @as_written[position] = WrittenId { kind, id: id.trim() }
+pub fn Ids.add(edit self, key: DocumentKey, position: Size) {
+  (kind, id) = key
+  @as_written[position] = (kind, id.trim())
   id_words = words.split(id)
   @by_words.get_or_insert(id_words, []).push(position)
   @most_words = max(@most_words, id_words.size)
@@ -62,9 +61,7 @@ pub fn Ids.read(self, reference: Str, is_own: fn(Size) -> Bool) -> Reading {
   var mentions = without_chance_ones(@mentions(edit scan, is_own), scan.phrase.words)
   spells_an_invoice = mentions.any(
     mention => scan.has_letters(mention.start, mention.end)
-      and mention.documents.any(
-        position => is_own(position) and @written(position).kind is :invoice
-      )
+      and mention.documents.any(position => is_own(position) and @is_invoice(position))
   )
 
   if spells_an_invoice { mentions.retain(mention => not scan.could_be_year(mention)) }
@@ -197,11 +194,16 @@ fn Ids.is_whole_before_space(self, candidate: Candidate, scan: Scan, start: Size
   })
 }
 
-fn Ids.written(self, position: Size) -> read WrittenId {
+fn Ids.written(self, position: Size) -> read DocumentKey {
   @as_written.get(position) else panic("each position has an id")
 }
 
-fn Ids.id(self, position: Size) -> Phrase { words.with_gaps(@written(position).id) }
+fn Ids.is_invoice(self, position: Size) -> Bool { @written(position) is (:invoice, _) }
+
+fn Ids.id(self, position: Size) -> Phrase {
+  (_, id) = @written(position)
+  words.with_gaps(id)
+}
 
 // Returns the documents whose ids have each comma that the reference has between these words.
 fn Ids.with_same_commas(self, documents: [Size], scan: Scan, start: Size, end: Size) -> List<Size> {

@@ -54,17 +54,17 @@ fn Search.places_for_rest(self, items: [OpenItem]) -> List<Size> {
   if later.is_empty() { return [] }
 
   shortfall = allocation.shortfall(@receipt, items)
-  taken = Set.of(items.map(item => key_of(item)))
+  taken = Set.of(items.map(item => item.document.key()))
   var receipts_by_item = Map<DocumentKey, List<Text>>()
   for id in later {
     for item in @invoices_for_rest(id, taken, shortfall) {
-      receipts_by_item.get_or_insert(key_of(item), []).push(id)
+      receipts_by_item.get_or_insert(item.document.key(), []).push(id)
     }
   }
 
   var last_by_receipts = Map<List<Text>, Size>()
   for at, item in items {
-    receipts = receipts_by_item.get(key_of(item)) else continue
+    receipts = receipts_by_item.get(item.document.key()) else continue
     if item.balance >= shortfall { last_by_receipts[receipts] = at }
   }
 
@@ -83,7 +83,7 @@ fn Search.invoices_for_rest(
   if account.remaining != account.opening { return [] }
 
   named = @listed_items(later)
-  others = named.filter(item => not taken.has(key_of(item)))
+  others = named.filter(item => not taken.has(item.document.key()))
   invoiced = allocation.total(others, :invoice)
 
   // It may or may not have deducted the credit notes that it names.
@@ -95,10 +95,8 @@ fn Search.invoices_for_rest(
   clues = @catalog.clues_of(later)
   named.filter(
     item => item.is_invoice()
-      and taken.has(key_of(item))
+      and taken.has(item.document.key())
       and item.balance >= shortfall
       and (clues.is_decided or clues.could_be_for(item.document.customer))
   )
 }
-
-fn key_of(item: OpenItem) -> DocumentKey { (item.document.kind, item.document.id) }

@@ -6,10 +6,9 @@ import ./catalog { Catalog, Clues, DocumentIndex, Installment, credits_among }
 import ./combinations
 import ./evidence { Evidence, Fit, Payer, Reference, Strength }
 import ./fee_rules { cents_chosen, fee_cents, is_chosen }
-import ./holds { DocumentKey }
 import ./ledger { Ledger }
 import ./outcome { Allocation, NoMatch }
-import ./records { Amount, Balance, Entry, Money, Receipt, Settings }
+import ./records { Amount, Balance, DocumentKey, Entry, Money, Receipt, Settings }
 import ./shortlist { Shortlist }
 import ./words
 

@@ -6,13 +6,13 @@ import ./catalog { Catalog }
 import ./decisions { InvalidDecision }
 import ./evidence { Strength }
 import ./fee_rules { fees_stay_fair, is_fair, keeps_fair }
-import ./holds { Demands, DocumentKey, Holds }
+import ./holds { Demands, Holds }
 import ./journal
 import ./ledger { DuplicateId, InvalidPosting, Ledger }
 import ./outcome { Allocation, Contest, NoMatch, Outcome, Tie, applied_entries }
 import ./records {
-  Amount, Books, Entry, ListedPayer, Money, Posting, Receipt, Settings, has_countable_total,
-  has_same_records, has_unique_ids,
+  Amount, Books, DocumentKey, Entry, ListedPayer, Money, Posting, Receipt, Settings,
+  has_countable_total, has_same_records, has_unique_ids,
 }
 import ./search { Search }
 import ./shortlist { Shortlist }
