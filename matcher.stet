@@ -11,6 +11,7 @@ import ./src/outcome
 import ./src/records
 import ./src/report
 import ./src/settlement
+import ./src/total
 
 // What goes in.
 pub type Books = records.Books
@@ -63,7 +64,7 @@ pub type RecordKind = records.RecordKind
 pub type InvalidPosting = ledger.InvalidPosting
 pub type InvalidDecision = decisions.InvalidDecision
 pub type Problem = decisions.Problem
-pub type TotalTooLarge = settlement.TotalTooLarge
+pub type TotalTooLarge = total.TotalTooLarge
 pub type BatchTooLarge = settlement.BatchTooLarge
 
 // Proposes an allocation for each receipt that has a clear one, and leaves the rest unapplied.

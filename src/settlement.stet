@@ -1,7 +1,6 @@
 // Runs the matching: who gets a turn when, and whether a proposal is applied.
 part proofs/settlement
 
-import time { Date }
 import ./catalog { Catalog }
 import ./decisions { InvalidDecision }
 import ./evidence { Strength }
@@ -9,13 +8,15 @@ import ./fee_rules { fees_stay_fair, is_fair, keeps_fair }
 import ./holds { Demands, Holds }
 import ./journal
 import ./ledger { DuplicateId, InvalidPosting, Ledger }
+import ./ordering { in_date_order, sorts_alike }
 import ./outcome { Allocation, Contest, NoMatch, Outcome, Tie, applied_entries }
 import ./records {
-  Amount, Books, DocumentKey, Entry, ListedPayer, Money, Posting, Receipt, Settings,
-  has_countable_total, has_same_records, has_unique_ids,
+  Books, DocumentKey, Entry, Posting, Receipt, Settings, has_countable_total, has_same_records,
+  has_unique_ids,
 }
 import ./search { Search }
 import ./shortlist { Shortlist }
+import ./total { TotalTooLarge, check_total }
 
 pub data Settlement {
   ledger: Ledger,
@@ -132,12 +133,6 @@ spec fn fees_are_fair(
       is_fair(catalog, ledger, settings.search_limit, id, allocation.entries)
     }
   }
-}
-
-pub data TotalTooLarge {}
-
-TotalTooLarge is Shown {
-  fn text(self) -> Text { "the amounts add up to more than can be counted" }
 }
 
 pub fn settle(books: Books, settings: Settings = Settings {}) -> Settlement
@@ -396,54 +391,4 @@ fn Run.apply(edit self, receipt: Str, allocation: Allocation) {
   @ledger.post_all(allocation.entries) catch _ { panic("an allocation takes only what is open") }
   proof fees_stay_fair(@catalog, old @ledger, @ledger, @settings.search_limit)
   @outcomes[receipt] = :applied(allocation)
-}
-
-// Once the total is known to fit, no sum of some of the amounts can overflow.
-fn check_total(books: Books, settings: Settings) {
-  claim succeeds == has_countable_total(books, settings)
-
-  var total: Money = settings.fee_allowance
-  total = add_up(total, books.invoices.map(invoice => invoice.amount))
-  total = add_up(total, books.receipts.map(receipt => receipt.amount))
-  _ = add_up(total, books.credits.map(credit => credit.amount))
-}
-
-fn add_up(start: Money, amounts: [Amount]) -> Money {
-  spec cents = start.units + amounts.sum(amount => amount.units)
-
-  claim if cents < 1 << 63 { succeeds and result.units == cents } else { fails }
-
-  var total = start
-  for amount in amounts { total = total.checked_add(amount) else fail TotalTooLarge {} }
-  total
-}
-
-// The ids only decide the order in which things are listed, and never who is paid.
-fn in_date_order(books: Books) -> Books {
-  claim has_unique_ids(result) == has_unique_ids(books) and has_same_records(result, books)
-
-  Books {
-    invoices: books.invoices.sorted_by(invoice => (invoice.due, invoice.id[..])),
-    receipts: books.receipts.sorted_by(receipt => (receipt.date, receipt.id[..])),
-    credits: books.credits.sorted_by(credit => (credit.issued, credit.id[..])),
-    decisions: books.decisions.sorted_by(decision => decision.receipt[..]),
-    posted: books.posted.sorted_by(posting => listing_key(posting)),
-    payers: in_name_order(books.payers),
-  }
-}
-
-fn in_name_order(rows: [ListedPayer]) -> List<ListedPayer> {
-  rows.sorted_by(row => (row.customer[..], row.payer[..]))
-}
-
-// Every field has a part in this, so only postings that are the same in all of them are level.
-fn listing_key(posting: Posting) -> (Int, Str, Int, Str, Str, Money, Date, Str) {
-  Entry { receipt, invoice, source, amount } = posting.entry
-  (place, credit): (Int, Str) = match source {
-    :credit(id) => (0, id)
-    :payment => (1, "")
-    :fee => (2, "")
-  }
-
-  (posting.batch, invoice, place, credit, receipt, amount, posting.date, posting.customer)
 }

@@ -1,5 +1,5 @@
 // The plainest examples, in which a receipt pays what it names.
-import ./examples { run, show }
+import ./examples { run }
 import ./samples { credit, invoice, receipt }
 
 test "a receipt pays the invoices that it names" {
@@ -40,20 +40,4 @@ test "a doubtful reference needs the amount to match" {
 test "a part payment of two invoices that are due together is a tie" {
   expect run([invoice("A1", 100), invoice("A2", 70)], [receipt("R", 30, "A1 A2")])
     == ["tie: A1 payment 30.00 | A2 payment 30.00"]
-}
-
-test "amounts too large to add up are refused" {
-  huge: Money = 90_000_000_000_000_000
-  books = Books { invoices: [invoice("A1", huge), invoice("A2", huge)] }
-  expect settle(books) fails TotalTooLarge {}
-}
-
-test "a total of one cent under 2^63 is accepted, and the allowance counts toward it" {
-  books = Books {
-    invoices: [invoice("A1", Money.units(Int.max_value() - 100))],
-    receipts: [receipt("R", 1, "A1")],
-  }
-
-  expect show(settle(books).outcome("R")) == "A1 payment 1.00"
-  expect settle(books, Settings { fee_allowance: 0.01 }) fails TotalTooLarge {}
 }
