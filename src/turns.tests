@@ -1,7 +1,5 @@
 // Examples of receipts that want the same documents.
-import ../matcher { settle }
 import ./examples { run }
-import ./records { Books, Settings }
 import ./samples { credit, invoice, receipt }
 
 test "a later receipt that names an invoice goes before an earlier one that doesn't" {
