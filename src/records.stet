@@ -13,7 +13,7 @@ fn has_letter_or_digit(text: Str) -> Bool {
   text.chars.any(char => unicode.is_letter(char) or unicode.is_digit(char))
 }
 
-// `amount` is what is still open on the invoice.
+// `amount` is what was open on the invoice before any entries in the journal.
 pub data Invoice { id: Name, customer: Name, issued: Date, due: Date, amount: Amount }
 
 // `payer` and `reference` are as the bank gives them, and may be empty.
