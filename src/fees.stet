@@ -12,6 +12,8 @@ type Finding {
 // Explaining one option's rules out the fee for all, since dropping that option alone would break a
 // tie in favor of another fee.
 fn Search.explain_shortfall(self, take found: Shortlist) -> Finding {
+  proved require @is_consistent() and @is_sound(found)
+
   short_by_fee = found.take_short_by_fee()
   if short_by_fee.is_empty() { return Finding { best: found } }
 

@@ -16,17 +16,28 @@ fn Search.leave_rest_to_come(
 
   var best = Shortlist.new(:payer_only, @settings.options_shown)
   for items in short_by_fee {
-    for order in @orders_for_rest(items) {
-      left_open = Evidence {
-        ..@evidence(order, support.reference, support.guesses),
-        fit: :rest_to_come,
-      }
-
-      best.offer(@allocate(order, left_open), order)
-    }
+    for order in @orders_for_rest(items) { @offer_with_rest_to_come(edit best, order, support) }
   }
 
   best
+}
+
+fn Search.offer_with_rest_to_come(
+  self,
+  edit best: Shortlist,
+  items: [OpenItem],
+  with_fee: Evidence,
+) {
+  proved require @knows(items)
+  require allocation.can_go_together(items)
+  claim if @is_sound(old best) { @is_sound(best) }
+
+  support = Evidence {
+    ..@evidence(items, with_fee.reference, with_fee.guesses),
+    fit: :rest_to_come,
+  }
+
+  best.offer(@allocate(items, support), items)
 }
 
 // Puts last an invoice whose shortfall a later receipt makes up, so that it's the one left open.
