@@ -9,7 +9,8 @@ fn Search.leave_rest_to_come(
   short_by_fee: [List<OpenItem>],
   support: Evidence,
 ) -> Shortlist? {
-  proved require @settings.fee_allowance == 0 and every items in short_by_fee { @knows(items) }
+  proved require @settings.fee_allowance == 0
+  proved require every items in short_by_fee { @knows(items) and allocation.go_together(items) }
   claim if result is some(best) { @is_sound(best) }
 
   if short_by_fee.all(items => @places_for_rest(items).is_empty()) { return none }
@@ -28,8 +29,7 @@ fn Search.offer_with_rest_to_come(
   items: [OpenItem],
   with_fee: Evidence,
 ) {
-  proved require @knows(items)
-  require allocation.can_go_together(items)
+  proved require @knows(items) and allocation.go_together(items)
   claim if @is_sound(old best) { @is_sound(best) }
 
   support = Evidence {

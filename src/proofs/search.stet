@@ -7,7 +7,7 @@ spec fn Search.is_sound(self, best: Shortlist) -> Bool {
       and if fee_cents(option.entries) > 0 {
         any items in best.short_by_fee { @settles(option.entries, items) }
       }
-  } and every items in best.short_by_fee { @knows(items) }
+  } and every items in best.short_by_fee { @knows(items) and allocation.go_together(items) }
 }
 
 spec fn Search.is_sound_option(self, option: Allocation) -> Bool {
