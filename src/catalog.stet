@@ -103,7 +103,7 @@ pub fn Catalog.new(books: Books) -> Catalog {
 
   for index, document in documents {
     catalog.by_customer.get_or_insert(document.customer, []).push(index)
-    catalog.ids.add(document.key(), index)
+    catalog.ids.add(document.key())
   }
 
   catalog.decided = list_decided(documents, books.decisions)

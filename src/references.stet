@@ -17,16 +17,18 @@ pub type Ids {
   by_words: Map<List<Text>, List<Size>> = Map(),
   by_spelling: Map<Text, List<Size>> = Map(),  // The key is the words with nothing between them.
   invoices_by_number: Map<Text, List<Size>> = Map(),
-  as_written: Map<Size, DocumentKey> = Map(),  // The key is a position.
+  as_written: List<DocumentKey> = [],  // These are by position.
   most_words: Size = 0,
   longest_spelling: Size = 0,
 }
 
 pub fn Ids.new() -> Ids { Ids {} }
 
-pub fn Ids.add(edit self, key: DocumentKey, position: Size) {
+// Gives the document the next position, starting from 0.
+pub fn Ids.add(edit self, key: DocumentKey) {
   (kind, id) = key
-  @as_written[position] = (kind, id.trim())
+  position = @as_written.size
+  @as_written.push((kind, id.trim()))
   id_words = words.split(id)
   @by_words.get_or_insert(id_words, []).push(position)
   @most_words = max(@most_words, id_words.size)
@@ -194,14 +196,10 @@ fn Ids.is_whole_before_space(self, candidate: Candidate, scan: Scan, start: Size
   })
 }
 
-fn Ids.written(self, position: Size) -> read DocumentKey {
-  @as_written.get(position) else panic("each position has an id")
-}
-
-fn Ids.is_invoice(self, position: Size) -> Bool { @written(position) is (:invoice, _) }
+fn Ids.is_invoice(self, position: Size) -> Bool { @as_written[position] is (:invoice, _) }
 
 fn Ids.id(self, position: Size) -> Phrase {
-  (_, id) = @written(position)
+  (_, id) = @as_written[position]
   words.with_gaps(id)
 }
 
