@@ -27,6 +27,10 @@ settle_example() {
 expect_exit 0 settle_example
 diff "$example/report.txt" out
 
+# README.md shows part of that report.
+grep -A2 '^R-2:' out > short
+grep -A2 '^    R-2:' "$example/../README.md" | cut -c5- | diff - short
+
 expect_exit 0 settle_example --decisions "$example/decisions.csv"
 expect_text out 'APPLIED (4)'
 expect_text out 'Why: a person chose this, and the amount is exact.'
