@@ -214,3 +214,15 @@ test "the last batch that can be numbered is accepted, but nothing can be posted
   books.decisions = [decision("R1", "A2")]
   expect settle(books).new_postings() fails BatchTooLarge {}
 }
+
+test "where README.md says that a second run settles a tie, with a fee" {
+  var books = Books {
+    invoices: [invoice("A1", 1000), invoice("A2", 1000)],
+    receipts: [receipt("R1", 300, "A1 A2"), receipt("R2", 690, "A1", on: 31)],
+  }
+
+  first = settle(books, allowance)
+  expect first.outcome("R1") is :tied(_)
+  books.posted = first.new_postings()
+  expect new_entries(books) == "A1 payment 300.00, A1 fee 10.00"
+}

@@ -351,3 +351,15 @@ test "both readings of a number are shown however few options are, and all of th
   expect settled.outcome("R1") is :tied(tie) and tie.not_shown == 3
   expect show(settled.outcome("R2")) == "contested: A3 by R1"
 }
+
+test "where README.md says that a stranger's stray number spends a credit note" {
+  receipts = [receipt("R1", 300, "INV-1001 1 of 3", "J SMITH")]
+  expect run([invoice("INV-1001", 1000)], receipts, [credit("3", 200)], fee: 20)
+    == ["INV-1001 credit 3 200.00, INV-1001 payment 300.00"]
+}
+
+test "where README.md says that an id counts as no reference" {
+  invoices = [invoice("INV-2001", 800), invoice("INV-2002", 400)]
+  expect run(invoices, [receipt("R1", 400, each("INV-1001", "INV-2001/01"))], fee: 20)
+    == ["INV-2002 payment 400.00"]
+}

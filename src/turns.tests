@@ -84,3 +84,19 @@ test "receipts that were passed over get turns until none of them matches" {
     "A1 payment 90.00",
   ]
 }
+
+test "where README.md says that a second payment of another customer's invoice pays the payer's own" {
+  invoices = [invoice("B1", 250, "Birch"), invoice("A1", 250)]
+  expect run(invoices, [receipt("R1", 250, "B1", "Birch"), receipt("R2", 250, "B1", on: 31)])
+    == ["B1 payment 250.00", "A1 payment 250.00"]
+}
+
+test "where README.md says that a weaker receipt contests an exact last installment" {
+  receipts = [
+    receipt("R1", 400, "A1"),
+    receipt("R2", 600, "A1", on: 34),
+    receipt("R3", 100, "A1", on: 34),
+  ]
+  expect run([invoice("A1", 1000)], receipts)
+    == ["A1 payment 400.00", "contested: A1 by R3", "contested: A1 by R2"]
+}
