@@ -91,9 +91,9 @@ pub fn settle(books: Books, settings: Settings = Settings {}) -> Settlement
   // What is shown for each receipt is what the ledger did with it.
   claim if succeeds { result.shows_the_ledger() }
 
-  // No new fee is written off that an installment or credit notes explain. Unless a person decides
-  // on it, none is on a guessed combination, comes with a document that was added to a reference,
-  // or is larger than its receipt. These are rules 7 to 9 in NOTES.md.
+  // No new fee is written off that an installment explains. Unless a person decides on it, nor is
+  // one that credit notes explain, that is on a guessed combination, that comes with a document
+  // added to a reference, or that is larger than its receipt. These are rules 7 to 9 in NOTES.md.
   // - What a reference names, and which customer a payer is, are taken as the matcher reads them.
   claim if succeeds { result.keeps_fee_rules(books, settings) }
 
